@@ -1,0 +1,49 @@
+// What the volunteer center's server keeps: volunteers, and the items that make up their history.
+import time
+
+pub type VolunteerId = distinct Int
+pub type ShiftId = distinct Int
+
+pub table Kind | noun: Str {
+  signup       | "sign-up"
+  hours        | "hours"
+  certificate  | "certificate"
+}
+
+// Each kind of item is numbered separately, so it takes both to name one.
+pub data ItemKey { kind: Kind, id: Int }
+
+pub data Signup { shift: ShiftId, place: Text, start: Moment, end: Moment, attended: Bool }
+  where start < end, "a shift has to end after it starts"
+
+// Hours that were worked outside any shift have none.
+pub data Hours { shift: ShiftId?, date: time.Date, minutes: Size }
+
+pub data Certificate { course: Text }
+
+pub type Content = signup(Signup) | hours(Hours) | certificate(Certificate)
+
+// A void item stays on the server but doesn't count, like a canceled sign-up.
+pub data Item { id: Int, version: Int, volunteer: VolunteerId, is_void: Bool, content: Content }
+
+pub fn Item.kind(self) -> Kind {
+  match @content {
+    :signup(_) => :signup
+    :hours(_) => :hours
+    :certificate(_) => :certificate
+  }
+}
+
+pub fn Item.key(self) -> ItemKey { ItemKey { kind: @kind(), id: @id } }
+
+// One person should have at most one sign-up for a shift, and one entry of hours.
+pub data Slot { kind: Kind, shift: ShiftId }
+
+// Returns the slot that the item is for, whether or not it's void.
+pub fn Item.slot(self) -> Slot? {
+  match @content {
+    :signup(signup) => Slot { kind: :signup, shift: signup.shift }
+    :hours(hours) => Slot { kind: :hours, shift: try hours.shift }
+    :certificate(_) => none
+  }
+}

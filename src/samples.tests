@@ -1,0 +1,33 @@
+// Short ways for tests to make records.
+import time
+import ./records { Certificate, Hours, Item, ShiftId, Signup, VolunteerId }
+
+const day = time.Date { year: 2027, month: 1, day: 4 }
+
+pub fn at_hour(hour: Int) -> Moment { day.start_of_day() + 1h * hour }
+
+// Shift n lasts from n o'clock for two hours, so it overlaps the shifts numbered next to it.
+pub fn signup(
+  id: Int,
+  owner: Int,
+  shift: Int,
+  attended: Bool = false,
+  place: Str = "Pantry",
+) -> Item {
+  start = at_hour(shift)
+  end = at_hour(shift + 2)
+  content = Signup { shift: ShiftId(shift), place, start, end, attended }
+  Item { id, version: 1, volunteer: VolunteerId(owner), is_void: false, content: :signup(content) }
+}
+
+pub fn hours(id: Int, owner: Int, shift: Int?, minutes: Size) -> Item {
+  content = Hours { shift: shift.map(number => ShiftId(number)), date: day, minutes }
+  Item { id, version: 1, volunteer: VolunteerId(owner), is_void: false, content: :hours(content) }
+}
+
+pub fn certificate(id: Int, owner: Int, course: Str) -> Item {
+  content = records.Content.certificate(Certificate { course })
+  Item { id, version: 1, volunteer: VolunteerId(owner), is_void: false, content }
+}
+
+pub fn voided(item: Item) -> Item { Item { ..item, is_void: true } }
