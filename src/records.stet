@@ -4,6 +4,40 @@ import time
 pub type VolunteerId = distinct Int
 pub type ShiftId = distinct Int
 
+pub table Field     | label: Str {
+  name              | "name"
+  email             | "email"
+  phone             | "phone"
+  address           | "address"
+  birth_date        | "birth date"
+  emergency_contact | "emergency contact"
+}
+
+pub data Volunteer {
+  id: VolunteerId,
+  version: Int,
+  is_retired: Bool,
+  registered: Moment,
+  updated: Moment,
+  name: Text? = none,
+  email: Text? = none,
+  phone: Text? = none,
+  address: Text? = none,
+  birth_date: Text? = none,
+  emergency_contact: Text? = none,
+}
+
+pub fn Volunteer.get(self, field: Field) -> Text? {
+  match field {
+    :name => @name
+    :email => @email
+    :phone => @phone
+    :address => @address
+    :birth_date => @birth_date
+    :emergency_contact => @emergency_contact
+  }
+}
+
 pub table Kind | noun: Str {
   signup       | "sign-up"
   hours        | "hours"
@@ -47,3 +81,6 @@ pub fn Item.slot(self) -> Slot? {
     :certificate(_) => none
   }
 }
+
+// A volunteer, and everything that's filed under them.
+pub data Record { volunteer: Volunteer, items: List<Item> }

@@ -1,10 +1,23 @@
 // Short ways for tests to make records.
 import time
-import ./records { Certificate, Hours, Item, ShiftId, Signup, VolunteerId }
+import ./records { Certificate, Hours, Item, ShiftId, Signup, Volunteer, VolunteerId }
 
 const day = time.Date { year: 2027, month: 1, day: 4 }
 
 pub fn at_hour(hour: Int) -> Moment { day.start_of_day() + 1h * hour }
+
+// A volunteer with a higher id registered later, and was updated later.
+pub fn volunteer(id: Int, name: Str) -> Volunteer {
+  registered = at_hour(id - 10_000)
+  Volunteer {
+    id: VolunteerId(id),
+    version: 1,
+    is_retired: false,
+    registered,
+    updated: registered,
+    name,
+  }
+}
 
 // Shift n lasts from n o'clock for two hours, so it overlaps the shifts numbered next to it.
 pub fn signup(

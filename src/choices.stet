@@ -1,0 +1,55 @@
+// Chooses which record survives a merge, and the best value for each of its fields.
+import unicode
+import ./fields
+import ./records { Field, Record, Volunteer }
+
+// The record with the longer history survives, since less has to move. In a tie it's the older one.
+pub fn should_survive(record: Record, other: Record) -> Bool {
+  seniority(record) < seniority(other)
+}
+
+fn seniority(record: Record) -> (Int, Moment, Int) {
+  counted = record.items.count(item => not item.is_void)
+  (-counted, record.volunteer.registered, Int(record.volunteer.id))
+}
+
+// A value of none is a field that's not set.
+pub data FieldChange { field: Field, before: Text?, after: Text? }
+
+// Returns the changes that give the survivor the best value of each field.
+pub fn best_fields(survivor: Volunteer, spare: Volunteer) -> List<FieldChange> {
+  // Every new value is the spare's own, and none is blank.
+  claim every change in result {
+    change.before == survivor.get(change.field)
+      and change.after == spare.get(change.field)
+      and change.after is some(text)
+      and not unicode.trim(text).is_empty()
+  }
+
+  Field.all.filter(field => is_better(field, spare, survivor)).map(field => {
+    FieldChange { field, before: survivor.get(field), after: spare.get(field) }
+  })
+}
+
+// Any value beats a blank, a plausible one beats one that isn't, and a fuller name beats a shorter
+// one. After that, the record that was updated last is taken to be the current one.
+fn is_better(field: Field, candidate: Volunteer, holder: Volunteer) -> Bool {
+  offered = filled_in(candidate, field) else return false
+  held = filled_in(holder, field) else return true
+  offered_form = fields.normalized(field, offered) else return false
+  held_form = fields.normalized(field, held) else return true
+  if offered_form == held_form { return false }
+  if field is :name and full_words(offered) != full_words(held) {
+    return full_words(offered) > full_words(held)
+  }
+
+  candidate.updated > holder.updated
+}
+
+fn filled_in(volunteer: Volunteer, field: Field) -> Text? {
+  text = try volunteer.get(field)
+  if unicode.trim(text).is_empty() { none } else { text }
+}
+
+// Counts the words of a name that aren't just initials.
+fn full_words(name: Str) -> Int { fields.words(name).count(word => word.char_count() > 1) }

@@ -1,0 +1,35 @@
+import ./samples { signup, voided, volunteer }
+
+test "the longer history survives, and then the earlier registration" {
+  older = Record { volunteer: volunteer(1, "Ann"), items: [voided(signup(1, 1, 9))] }
+  newer = Record { volunteer: volunteer(2, "Ann"), items: [] }
+  busier = Record { ..newer, items: [signup(2, 2, 9)] }
+  expect should_survive(older, newer) and not should_survive(newer, older)
+  expect should_survive(busier, older) and not should_survive(older, busier)
+}
+
+// Returns the phone number that's kept, whichever of the two records survives.
+fn kept_phone(older: Text?, newer: Text?) -> Text? {
+  first = Volunteer { ..volunteer(1, "Ann"), phone: older }
+  second = Volunteer { ..volunteer(2, "Ann"), phone: newer }
+  kept = if best_fields(first, second).is_empty() { older } else { newer }
+  expect kept == if best_fields(second, first).is_empty() { newer } else { older }
+  kept
+}
+
+test "a value beats a blank, a plausible one beats the rest, and then the newer one wins" {
+  expect kept_phone("ask Bo", none) == "ask Bo"
+  expect kept_phone("ask Bo", " ") == "ask Bo"
+  expect kept_phone("555-0101", "n/a") == "555-0101"
+  expect kept_phone("555-0101", "555-0202") == "555-0202"
+}
+
+test "the same value, typed another way, changes nothing" {
+  expect best_fields(volunteer(1, "Zoë Díaz"), volunteer(2, "ZOE DIAZ")).is_empty()
+}
+
+test "a full name beats a newer one with an initial" {
+  expect best_fields(volunteer(2, "A. Lee"), volunteer(1, "Ann Lee"))
+    == [FieldChange { field: :name, before: "A. Lee", after: "Ann Lee" }]
+  expect best_fields(volunteer(1, "Ann Lee"), volunteer(2, "A. Lee")).is_empty()
+}

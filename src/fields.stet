@@ -1,0 +1,60 @@
+// Makes sense of what people typed in the fields of their registration.
+import text_search
+import time
+import unicode
+import ./records { Field }
+
+const min_phone_digits = 7
+
+// Only this many digits are compared, so that a country code makes no difference.
+const compared_phone_digits = 10
+
+// Returns the words in lower case and without accents. "O'Brien" is one word.
+pub fn words(text: Str) -> List<Text> {
+  folded = text_search.fold(text).replace("'", "").replace("’", "")
+  unicode
+    .split_where(folded, c => c.is_space() or unicode.is_punctuation_or_symbol(c))
+    .filter(word => not word.is_empty())
+    .map(word => "{word}")
+}
+
+// Returns a form of the value that's the same however it was typed, or none if the value isn't
+// plausible for its field, like "n/a" for a phone number.
+pub fn normalized(field: Field, typed: Str) -> Text? {
+  text = unicode.trim(typed)
+  match field {
+    :email => {
+      (user, some(host)) = text.cut('@') else return none
+      if user.is_empty() or not host.has('.') or text.has(' ') { return none }
+      unicode.lower(text)
+    }
+    :phone => {
+      var digits = ""
+      for c in text.chars {
+        if c.is_digit() { digits.push_char(c) }
+      }
+
+      if digits.size < min_phone_digits { return none }
+      "{digits.last_bytes(compared_phone_digits)}"
+    }
+    :birth_date => "{try time.Date.parse(text)}"
+    :name | :address | :emergency_contact => {
+      joined = words(text).join(" ")
+      if joined is "" | "n a" | "none" | "unknown" { none } else { joined }
+    }
+  }
+}
+
+test normalized {
+  :email, " Ann@Example.org " => "ann@example.org"
+  :email, "ann@example"       => none
+  :email, "@example.org"      => none
+  :phone, "+1 (555) 010-2233" => "5550102233"
+  :phone, "555"               => none
+  :birth_date, "1990-02-28"   => "1990-02-28"
+  :birth_date, "1990-02-30"   => none
+  :name, "Zoë  O’Brien-Díaz"  => "zoe obrien diaz"
+  :address, "12 Elm St."      => "12 elm st"
+  :address, "N/A"             => none
+  :address, " "               => none
+}
