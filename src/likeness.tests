@@ -1,0 +1,69 @@
+import ./samples { volunteer }
+
+fn name_clue(first: Str, second: Str) -> Clue? {
+  clue = compare_names(Name(first), Name(second))
+  expect clue == compare_names(Name(second), Name(first))
+  clue
+}
+
+test name_clue {
+  "Zoë O'Brien", "OBRIEN, Zoe"   => :same_name
+  "Ann Marie Lee", "Ann Lee"     => :similar_name
+  "A. Lee", "Ann Lee"            => :similar_name
+  "Chris Park", "Christine Park" => :similar_name
+  "Jon Smith", "John Smtih"      => :similar_name
+  "Sara Meyer", "Sarah Meier"    => :similar_name
+  "Ann Lee", "Ann Okafor"        => :same_given_name
+  "Wei Li", "Wei Lu"             => :same_given_name
+  "Ann Lee", "Bo Lee"            => none
+  "", ""                         => none
+}
+
+fn is_listed(first: Volunteer, second: Volunteer) -> Bool {
+  not candidates([first, second]).is_empty()
+}
+
+fn at_home(id: Int, name: Str, birth_date: Text?) -> Volunteer {
+  Volunteer { ..volunteer(id, name), phone: "555-0101", address: "12 Elm St", birth_date }
+}
+
+test "a name alone isn't enough, and nor is a detail that's blank on both" {
+  expect not is_listed(volunteer(1, "Ann Lee"), volunteer(2, "Ann Lee"))
+  expect not is_listed(
+    Volunteer { ..volunteer(1, "Ann Lee"), phone: "n/a" },
+    Volunteer { ..volunteer(2, "Ann Lee"), phone: "n/a" },
+  )
+}
+
+test "a household isn't one person" {
+  expect not is_listed(at_home(1, "Ann Lee", none), at_home(2, "Bo Lee", none))
+  expect not is_listed(at_home(1, "Ann Lee", "2001-05-05"), at_home(2, "Bo Lee", "2001-05-05"))
+  expect not is_listed(at_home(1, "Bo Lee", "1970-05-05"), at_home(2, "Bo Lee", "2001-05-05"))
+}
+
+test "a new family name needs the birth date and one more detail" {
+  expect is_listed(at_home(1, "Ann Lee", "2001-05-05"), at_home(2, "Ann Okafor", "2001-05-05"))
+  expect not is_listed(at_home(1, "Ann Lee", none), at_home(2, "Ann Okafor", none))
+}
+
+test "a mistyped birth date is overlooked if the name and the email are the same" {
+  expect is_listed(
+    Volunteer { ..at_home(1, "Ann Lee", "2001-05-06"), email: "ann@example.org" },
+    Volunteer { ..at_home(2, "Ann Lee", "2001-06-05"), email: "Ann@example.org" },
+  )
+}
+
+test "a retired record isn't listed" {
+  retired = Volunteer { ..at_home(2, "Ann Lee", none), is_retired: true }
+  expect not is_listed(at_home(1, "Ann Lee", none), retired)
+}
+
+test "each pair is listed once, likeliest first" {
+  found = candidates([
+    at_home(3, "Ann Lee", none),
+    at_home(1, "A Lee", none),
+    at_home(2, "Ann Lee", none),
+  ])
+  expect found.map(pair => (Int(pair.first), Int(pair.second))) == [(2, 3), (1, 2), (1, 3)]
+  expect found[0].clues == [:same_name, :same_phone, :same_address]
+}
