@@ -1,0 +1,70 @@
+// Nobody can be in two places at once, so two records that are booked that way are two people.
+import ./likeness { Candidate }
+import ./records { Item, Signup, VolunteerId }
+
+// Canceled sign-ups aren't bookings.
+fn booking(item: Item) -> Signup? {
+  if not item.is_void and item.content is :signup(signup) { signup } else { none }
+}
+
+// A shift doesn't overlap one that starts just as it ends.
+fn is_clash(a: Signup, b: Signup) -> Bool {
+  a.start < b.end and b.start < a.end and a.place != b.place
+}
+
+pub spec fn have_clash(first: [Item], second: [Item]) -> Bool {
+  any x in first {
+    any y in second {
+      booking(x) is some(a) and booking(y) is some(b) and is_clash(a, b)
+    }
+  }
+}
+
+// Returns a booking from each list, if there are two that one person couldn't have kept.
+pub fn find_clash(first: [Item], second: [Item]) -> (Signup, Signup)? {
+  claim (result is not none) == have_clash(first, second)
+
+  for x in first {
+    if x.is_void { continue }
+    :signup(a) = x.content else continue
+    for y in second {
+      if not y.is_void and y.content is :signup(b) and is_clash(a, b) { return (a, b) }
+    }
+  }
+
+  none
+}
+
+// Returns the candidates that have no clash. `signups` has the sign-ups of everyone in them.
+pub fn without_clashes(
+  candidates: [Candidate],
+  signups: Map<VolunteerId, List<Item>>,
+) -> List<Candidate> {
+  require every pair in candidates { signups.has(pair.first) and signups.has(pair.second) }
+  claim every pair in candidates {
+    result.has(pair) == not have_clash(signups[pair.first], signups[pair.second])
+  }
+
+  // There's no moment at which the two people of a suggested pair are booked at different places.
+  claim every pair in result {
+    every x in signups[pair.first] {
+      every y in signups[pair.second] {
+        every moment: Moment {
+          if place_at(x, moment) is some(here) and place_at(y, moment) is some(there) {
+            here == there
+          }
+        }
+      }
+    }
+  }
+
+  candidates.filter(pair => find_clash(signups[pair.first], signups[pair.second]) is none)
+}
+
+// Where the item has its volunteer be at that moment, if anywhere.
+spec fn place_at(item: Item, moment: Moment) -> Str? {
+  match item.content {
+    :signup(signup) if not item.is_void and signup.start <= moment < signup.end => signup.place
+    else => none
+  }
+}
