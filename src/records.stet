@@ -1,4 +1,5 @@
 // What the volunteer center's server keeps: volunteers, and the items that make up their history.
+import json { Json }
 import time
 
 pub type VolunteerId = distinct Int
@@ -84,3 +85,8 @@ pub fn Item.slot(self) -> Slot? {
 
 // A volunteer, and everything that's filed under them.
 pub data Record { volunteer: Volunteer, items: List<Item> }
+
+pub Volunteer is Json { is_retired as "retired" }
+pub Signup is Json
+pub Hours is Json
+pub Certificate is Json

@@ -1,0 +1,18 @@
+# What the center's server has to offer
+Every call has `Authorization: Bearer TOKEN`, and every body is JSON. Ids and versions are whole numbers, and times are RFC 3339. Fields that aren't named here are ignored.
+
+## Reading
+| Call | Returns |
+|-|-|
+| `GET /volunteers` | a page of volunteers |
+| `GET /volunteers/ID/signups` | a page of that volunteer's sign-ups |
+
+A page is `{"items": […], "next": "CURSOR"}`. The next one is fetched by adding `?page=CURSOR`, and the last has a null `next`. An entry may be on two pages, but none may be skipped.
+
+A volunteer has `id`, `version`, `retired`, `registered` and `updated`. These are text, and may be null or missing: `name`, `email`, `phone`, `address`, `birth_date` (as 1990-02-28) and `emergency_contact`.
+
+Every item has `id`, `version`, `volunteer` and `void`. A void item, such as a canceled sign-up, is still listed but doesn't count.
+
+| Item | Its other fields |
+|-|-|
+| sign-up | `shift` (an id), `place`, `start`, `end`, `attended` |
