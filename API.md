@@ -5,7 +5,8 @@ Every call has `Authorization: Bearer TOKEN`, and every body is JSON. Ids and ve
 | Call | Returns |
 |-|-|
 | `GET /volunteers` | a page of volunteers |
-| `GET /volunteers/ID/signups` | a page of that volunteer's sign-ups |
+| `GET /volunteers/ID` | one volunteer, even a retired one |
+| `GET /volunteers/ID/signups`, `…/hours`, `…/certificates` | a page of that volunteer's items |
 
 A page is `{"items": […], "next": "CURSOR"}`. The next one is fetched by adding `?page=CURSOR`, and the last has a null `next`. An entry may be on two pages, but none may be skipped.
 
@@ -16,3 +17,5 @@ Every item has `id`, `version`, `volunteer` and `void`. A void item, such as a c
 | Item | Its other fields |
 |-|-|
 | sign-up | `shift` (an id), `place`, `start`, `end`, `attended` |
+| hours | `shift` (null for work outside any shift), `date`, `minutes` |
+| certificate | `course` |

@@ -3,7 +3,7 @@ import error
 import format
 import json { Json }
 import web
-import ./records { Certificate, Content, Hours, Item, Kind, Signup, Volunteer, VolunteerId }
+import ./records { Certificate, Content, Hours, Item, Kind, Record, Signup, Volunteer, VolunteerId }
 
 pub type Center { api: web.Client }
 
@@ -53,6 +53,23 @@ pub fn Center.signups(self, owner: VolunteerId) -> List<Item> {
   @items<Signup>(owner, :signup, signup => :signup(signup))
 }
 
+pub fn Center.record(self, id: VolunteerId) -> Record {
+  volunteer = @api.get_json<Volunteer>(
+    "/volunteers/{Int(id)}"
+  ) catch error.Error { cause: :missing, .. } {
+    fail error.other("the server has no volunteer {id}")
+  }
+
+  if volunteer.id != id {
+    fail error.other("the server sent someone else for volunteer {id}")
+  }
+
+  items = @signups(id)
+    + @items<Hours>(id, :hours, hours => :hours(hours))
+    + @items<Certificate>(id, :certificate, certificate => :certificate(certificate))
+  Record { volunteer, items }
+}
+
 fn Center.items<T: Json + Owned>(
   self,
   owner: VolunteerId,
@@ -64,11 +81,13 @@ fn Center.items<T: Json + Owned>(
     fail error.other("the server listed someone else's {collection(kind)} for volunteer {owner}")
   }
 
-  listed.map(entry => Item {
+  items = listed.map(entry => Item {
     id: entry.id,
     version: entry.version,
     volunteer: owner,
     is_void: entry.void,
     content: as_content(entry.content.value),
   })
+
+  Map.of(items, item => (item.id, item)).values()
 }

@@ -15,6 +15,11 @@ pub FakeCenter is Peers {
 
     match request.route {
       ["GET", "volunteers"] => page(request, @volunteers.map(volunteer => json.encode(volunteer)))
+      ["GET", "volunteers", id] => {
+        found = @volunteers.first_where(volunteer => "{volunteer.id}" == id)
+          else return FakeResponse { status: 404 }
+        FakeResponse { body: json.encode(found) }
+      }
       ["GET", "volunteers", id, listed] => {
         owned = @items.filter(item => "{item.volunteer}" == id and collection(item) == listed)
         page(request, owned.map(item => item_json(item)))

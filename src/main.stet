@@ -1,24 +1,56 @@
 // volunteer-merge: merges duplicate volunteers on a volunteer center's server.
 import cli
+import error
 import io
-import ./center
+import system
+import ./center { Center }
+import ./dialog { Refusal }
+import ./merge
+import ./records { VolunteerId }
 import ./suggest
 
 // Merges duplicate volunteers on the server at CENTER_URL.
 type Command =
-  | suggest  // list likely duplicates
+  | suggest                                           // list likely duplicates
+  | preview(first: Int, second: Int, PreviewOptions)  // show what merging two volunteers would do
+
+data PreviewOptions {
+  keep: Int?,  // the volunteer whose record survives
+}
 
 Command is cli.Cli
+PreviewOptions is cli.Cli { keep as "--keep ID" }
 
+const exit_refused: u8 = 1
 const exit_bad_usage: u8 = 2
 const exit_failed: u8 = 3
+
+fn request(first: Int, second: Int, keep: Int?) -> merge.Request {
+  merge.Request {
+    first: VolunteerId(first),
+    second: VolunteerId(second),
+    keep: keep.map(id => VolunteerId(id)),
+  }
+}
+
+fn run(command: Command, server: Center) {
+  match command {
+    :suggest => suggest.run(server)
+    :preview(first, second, options) => merge.preview(server, request(first, second, options.keep))
+  }
+}
+
+fn report(exit_code: u8, message: Str) -> u8 {
+  io.report(exit_code, "volunteer-merge: {system.unquoted_line(message)}")
+}
 
 fn main() -> u8 {
   command = cli.read<Command>("volunteer-merge") catch e { return cli.report(e) }
   server = center.from_env() catch e { return io.report(exit_bad_usage, "volunteer-merge: {e}") }
-  match command {
-    :suggest => suggest.run(server) catch e {
-      return io.report(exit_failed, "volunteer-merge: {e}")
+  run(command, server) catch e {
+    return match e {
+      Refusal(refusal) => report(exit_refused, refusal.reason)
+      error.Error(failure) => report(exit_failed, failure.operator_message())
     }
   }
 

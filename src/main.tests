@@ -4,7 +4,7 @@ import server/scenarios {
 }
 import ./fake_center { FakeCenter }
 import ./records { Item, Volunteer }
-import ./samples { signup, volunteer }
+import ./samples { certificate, hours, signup, voided, volunteer }
 
 with scenarios
 with Peers = FakeCenter {}
@@ -26,6 +26,24 @@ fn people() -> List<Volunteer> {
       address: "12 Elm St",
     },
     Volunteer { ..volunteer(3, "Bo Park"), email: "bo@example.org" },
+  ]
+}
+
+// Both of Ann's records have shift 9. The second has her attendance, and more of her minutes.
+fn history() -> List<Item> {
+  [
+    signup(10, 1, 1, attended: true),
+    hours(10, 1, 1, 120),
+    signup(11, 1, 9),
+    hours(11, 1, 9, 60),
+    certificate(10, 1, "First aid"),
+    signup(20, 2, 9, attended: true),
+    hours(20, 2, 9, 110),
+    voided(signup(21, 2, 14)),
+    signup(22, 2, 1),
+    certificate(20, 2, "Food safety"),
+    signup(30, 3, 9),
+    hours(30, 3, 9, 120),
   ]
 }
 
@@ -80,5 +98,61 @@ test "a missing setting or a wrong token is reported" {
     expect run_command("CENTER_URL= suggest").exit_code == 2
     run = run_command("CENTER_TOKEN=wrong suggest")
     expect run.exit_code == 3 and run.stderr.contains("401")
+  })
+}
+
+// ## Previewing
+
+const plan = """
+  Keep 1 (Ann Lee) and retire 2 (A. Lee).
+    name: keep "Ann Lee", not "A. Lee"
+    email: change "ann@old.example" to "ann@new.example"
+    phone: keep "555-0101", not "555 0101"
+    address: change nothing to "12 Elm St"
+    void as a double: sign-up 11 (Pantry on 2027-01-04 09:00 UTC)
+    void as a double: hours 11 (60 minutes on 2027-01-04)
+    move: sign-up 20 (Pantry on 2027-01-04 09:00 UTC, attended)
+    move: sign-up 21 (Pantry on 2027-01-04 14:00 UTC, void)
+    void as a double: sign-up 22 (Pantry on 2027-01-04 01:00 UTC)
+    move: hours 20 (110 minutes on 2027-01-04)
+    move: certificate 20 (Food safety)
+
+  """
+
+test "a preview shows the survivor, its fields and what happens to each item" {
+  with_center(people(), history(), () => {
+    expect run_command(each("preview 1 2", "preview 2 1")) == CommandResult { stdout: plan }
+    expect run_command("preview 1 2 --keep 2").stdout.starts_with("Keep 2 (A. Lee) and retire 1")
+  })
+}
+
+test "a preview warns of a clash" {
+  with_center(people(), history() + [signup(23, 2, 10, place: "Park")], () => {
+    expect run_command("preview 1 2 --keep 1").stdout.ends_with(
+      "one is booked at Pantry on 2027-01-04 09:00 UTC, and the other at Park on 2027-01-04 10:00 UTC.\n"
+    )
+  })
+}
+
+fn stopped(exit_code: Int, message: Str) -> CommandResult {
+  CommandResult { exit_code, stderr: "volunteer-merge: {message}\n" }
+}
+
+test "a pair has to be two volunteers who aren't retired" {
+  with_center(people() + [Volunteer { ..volunteer(4, "Cy"), is_retired: true }], [], () => {
+    expect run_command("preview 1 1") == stopped(1, "a volunteer can't be merged with themselves")
+    expect run_command("preview 1 2 --keep 3")
+      == stopped(1, "--keep has to be one of the two volunteers")
+    expect run_command(each("preview 1 4", "preview 4 1")) == stopped(1, "volunteer 4 is retired")
+    expect run_command("preview 1 5") == stopped(3, "the server has no volunteer 5")
+  })
+}
+
+test "a server that lists the wrong person's items isn't believed" {
+  with_center(people(), history(), () => {
+    body = `{"items": [{"id": 1, "version": 1, "volunteer": 3, "void": false, "course": "CPR"}]}`
+    set_peer_behavior("center", Behavior { path: "/volunteers/2/certificates", body })
+    expect run_command("preview 1 2")
+      == stopped(3, "the server listed someone else's certificates for volunteer 2")
   })
 }
