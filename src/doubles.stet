@@ -75,7 +75,7 @@ pub fn combine(items: [Item], survivor: VolunteerId) -> List<Item> {
   })
 }
 
-spec fn are_doubles(first: Item, second: Item) -> Bool {
+pub spec fn are_doubles(first: Item, second: Item) -> Bool {
   not first.is_void and not second.is_void and match (first.content, second.content) {
     (:signup(a), :signup(b)) => a.shift == b.shift
     (:hours(a), :hours(b)) => a.shift is not none and a.shift == b.shift

@@ -3,7 +3,7 @@ import ./center { Center }
 import ./choices
 import ./clashes
 import ./dialog { refuse, say }
-import ./doubles
+import ./merging
 import ./pairs { Pair }
 import ./records { Field, VolunteerId }
 import ./wording
@@ -47,13 +47,9 @@ fn show_plan(pair: Pair) {
     }
   }
 
-  combined = doubles.combine(pair.items, pair.survivor.id)
-  for at, item in pair.items {
-    if combined[at].is_void != item.is_void {
-      say("  void as a double: {wording.item(item)}")
-    } else if combined[at] != item {
-      say("  move: {wording.item(item)}")
-    }
+  for change in merging.item_writes(pair) {
+    action = if change.after.is_void == change.before.is_void { "move" } else { "void as a double" }
+    say("  {action}: {wording.item(change.before)}")
   }
 
   if clashes.find_clash(pair.items_of(pair.survivor), pair.items_of(pair.spare)) is some((a, b)) {

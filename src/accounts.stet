@@ -1,0 +1,70 @@
+// The account of one merge, which has all that's needed to finish it or to reverse it.
+import ./choices { FieldChange }
+import ./pairs { Pair }
+import ./records { Item, ItemKey, Volunteer, VolunteerId }
+import ./writes { Revision, Write }
+
+pub type Stage = merging | merged
+
+pub data Account {
+  number: Int,
+  started: Moment,
+  stage: Stage = :merging,
+  // Both volunteers, as they were when the merge was approved.
+  survivor: Volunteer,
+  spare: Volunteer,
+  // The changes to the survivor that were approved.
+  fields: List<FieldChange>,
+  // The items that the two had then, and any later ones that the merge changed, as first seen.
+  items: Map<ItemKey, Item>,
+  // The items that the merge took from the spare, and those that it voided, or was about to.
+  moved: Set<ItemKey> = Set(),
+  voided: Set<ItemKey> = Set(),
+  // The latest batch of writes, any of which may still be on its way to the server.
+  in_flight: List<Revision> = [],
+}
+
+pub fn Account.new(number: Int, started: Moment, pair: Pair) -> Account {
+  Account {
+    number,
+    started,
+    survivor: pair.survivor,
+    spare: pair.spare,
+    fields: choices.best_fields(pair.survivor, pair.spare),
+    items: Map.of(pair.items, item => (item.key(), item)),
+  }
+}
+
+// Whether the account says enough to reverse this write of a merge.
+pub spec fn can_reverse(account: Account, write: Write) -> Bool {
+  match write {
+    :item(change) => {
+      key = change.before.key()
+      account.items.has(key)
+        and (change.after.volunteer == change.before.volunteer or account.moved.has(key))
+        and (change.after.is_void == change.before.is_void or account.voided.has(key))
+    }
+    :volunteer(change) => every field in change.fields { account.fields.has(field) }
+  }
+}
+
+// Writes down what a merge is about to do to the items of `pair`.
+pub fn Account.note(edit self, pair: Pair, batch: [Write]) {
+  claim every write in batch {
+    if write is :item(_) { can_reverse(self, write) }
+  }
+
+  // An earlier batch may have stopped before it voided these. If someone else voids one later, an
+  // undo mustn't take that for the merge's doing.
+  for item in pair.items {
+    if not item.is_void { _ = @voided.swap_remove(item.key()) }
+  }
+
+  for write in batch {
+    :item(change) = write else continue
+    key = change.before.key()
+    if not @items.has(key) { @items[key] = change.before }
+    if change.after.volunteer != change.before.volunteer { @moved.add(key) }
+    if change.after.is_void != change.before.is_void { @voided.add(key) }
+  }
+}

@@ -1,0 +1,66 @@
+// Works out what's left of a merge from what the server has now, so it can start at any point.
+import ./accounts { Account }
+import ./doubles
+import ./pairs { Pair }
+import ./writes { ItemWrite, VolunteerWrite, Write }
+
+// The survivor has every item, and no shift counts twice.
+pub spec fn is_one_history(pair: Pair) -> Bool {
+  every i, first in pair.items {
+    first.volunteer == pair.survivor.id
+      and every j, second in pair.items { i == j or not doubles.are_doubles(first, second) }
+  }
+}
+
+// Returns the writes to make next, in order. Read the pair again after them, until there are none.
+pub fn next_batch(account: Account, pair: Pair) -> List<Write> {
+  claim if result.is_empty() { pair.spare.is_retired and is_one_history(pair) }
+
+  // Only the spare is ever retired, and only once it has nothing left.
+  claim every write in result {
+    if write is :volunteer(change) and change.is_retired and not change.before.is_retired {
+      change.before == pair.spare
+        and every item in pair.items { item.volunteer == pair.survivor.id }
+    }
+  }
+
+  changes = item_writes(pair)
+  if not changes.is_empty() {
+    // Doubles go first, since a server may not let one person have a shift twice.
+    voids = changes.filter(change => change.after.is_void)
+    moves = changes.filter(change => not change.after.is_void)
+    return (voids + moves).map(change => Write.item(change))
+  }
+
+  if not pair.spare.is_retired {
+    return [:volunteer(VolunteerWrite { before: pair.spare, is_retired: true })]
+  }
+
+  // These go last, since a server may not let two active volunteers have the same email. A field
+  // that someone has edited since the merge was approved is left as they set it.
+  fields = account.fields.filter(change => pair.survivor.get(change.field) == change.before)
+  if fields.is_empty() { return [] }
+  [
+    :volunteer(VolunteerWrite {
+      before: pair.survivor,
+      is_retired: pair.survivor.is_retired,
+      fields,
+    }),
+  ]
+}
+
+pub fn item_writes(pair: Pair) -> List<ItemWrite> {
+  claim if result.is_empty() { is_one_history(pair) }
+
+  combined = doubles.combine(pair.items, pair.survivor.id)
+  var changes = List<ItemWrite>()
+  for at, before in pair.items {
+    invariant if changes.is_empty() {
+      every done in 0..at { combined[done] == pair.items[done] }
+    }
+
+    if combined[at] != before { changes.push(ItemWrite { before, after: combined[at] }) }
+  }
+
+  changes
+}
