@@ -19,3 +19,13 @@ Every item has `id`, `version`, `volunteer` and `void`. A void item, such as a c
 | sign-up | `shift` (an id), `place`, `start`, `end`, `attended` |
 | hours | `shift` (null for work outside any shift), `date`, `minutes` |
 | certificate | `course` |
+
+## Writing
+| Call | Fields that it may set |
+|-|-|
+| `PATCH /signups/ID`, `/hours/ID`, `/certificates/ID` | `volunteer` and `void` |
+| `PATCH /volunteers/ID` | `retired`, and the six text fields, which null clears |
+
+Each has the version that was read, as in `If-Match: "7"`. **The server has to answer 412, and change nothing, if that's no longer the version.** Every change raises the version, whoever makes it.
+
+The server may refuse a change with 409 or 422. It has to let items move away from a retired volunteer, and let a retired volunteer come back. Nothing is ever created or deleted.

@@ -1,4 +1,5 @@
 // The account of one merge, which has all that's needed to finish it or to reverse it.
+import json { Json }
 import ./choices { FieldChange }
 import ./pairs { Pair }
 import ./records { Item, ItemKey, Volunteer, VolunteerId }
@@ -8,6 +9,7 @@ pub type Stage = merging | merged
 
 pub data Account {
   number: Int,
+  server: Text,
   started: Moment,
   stage: Stage = :merging,
   // Both volunteers, as they were when the merge was approved.
@@ -24,9 +26,12 @@ pub data Account {
   in_flight: List<Revision> = [],
 }
 
-pub fn Account.new(number: Int, started: Moment, pair: Pair) -> Account {
+pub Account is Json { is_saved = true }
+
+pub fn Account.new(number: Int, server: Str, started: Moment, pair: Pair) -> Account {
   Account {
     number,
+    server,
     started,
     survivor: pair.survivor,
     spare: pair.spare,

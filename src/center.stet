@@ -3,13 +3,15 @@ import error
 import format
 import json { Json }
 import web
+import ./pairs { Pair }
 import ./records { Certificate, Content, Hours, Item, Kind, Record, Signup, Volunteer, VolunteerId }
+import ./writes { Revision, Write }
 
 pub type Center { api: web.Client }
 
 pub fn from_env() -> Center {
   api = web.from_env(url: "CENTER_URL", bearer: "CENTER_TOKEN")
-  Center { api: web.Client { ..api, retry: web.Retry {} } }
+  Center { api: web.Client { ..api, retry: web.Retry { keep_last_response: true } } }
 }
 
 table collection(kind: Kind) -> Str {
@@ -70,6 +72,12 @@ pub fn Center.record(self, id: VolunteerId) -> Record {
   Record { volunteer, items }
 }
 
+// The spare is read first, so that an item that's moving to the survivor can't be missed.
+pub fn Center.pair(self, survivor: VolunteerId, spare: VolunteerId) -> Pair {
+  spare_record = @record(spare)
+  Pair(@record(survivor), spare_record)
+}
+
 fn Center.items<T: Json + Owned>(
   self,
   owner: VolunteerId,
@@ -90,4 +98,49 @@ fn Center.items<T: Json + Owned>(
   })
 
   Map.of(items, item => (item.id, item)).values()
+}
+
+// A write is out of date if what it's for has changed or gone since it was read. That can be the
+// write's own doing, if a reply was lost and it was sent again.
+pub type Outcome = done | out_of_date | rejected(u16)
+
+pub fn Center.apply(self, write: Write) -> Outcome { @patch(write.revision(), patch_body(write)) }
+
+fn patch_body(write: Write) -> Text {
+  match write {
+    :item(change) => json.object()
+      .put("volunteer", change.after.volunteer)
+      .put("void", change.after.is_void)
+      .finish()
+    :volunteer(change) => {
+      var body = json.object().put("retired", change.is_retired)
+      for field in change.fields { body = body.put(field.field.name, field.after) }
+      body.finish()
+    }
+  }
+}
+
+// The version makes the call safe to repeat, since at most one copy of it can take effect.
+fn Center.patch(self, revision: Revision, body: Str) -> Outcome {
+  path: Url = match revision.subject {
+    :item(key) => "/{collection(key.kind)}/{key.id}"
+    :volunteer(id) => "/volunteers/{Int(id)}"
+  }
+
+  call = web.Request {
+    method: "PATCH",
+    headers: [("if-match", "\"{revision.version}\"")],
+    body: :json(body),
+    effect: :repeatable,
+  }
+
+  sent = @api.send(path, call)
+  :response(response) =
+    sent else fail error.other("the server didn't confirm a change: {sent.describe()}")
+  match response.status {
+    200..=299 => :done
+    404 | 412 => :out_of_date
+    409 | 422 => :rejected(response.status)
+    else => fail error.other("the server answered a change with status {response.status}")
+  }
 }

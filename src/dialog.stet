@@ -1,8 +1,23 @@
 // How the commands talk to the member of staff who runs them.
+import io
 import printf
 
 // Names and places come from the public, so they mustn't be able to control the terminal.
 pub fn say(line: Str) { Console.print(printf.replace_control_chars(line)) }
+
+const max_answer_bytes = 1024
+
+// Asks until the answer is one of the options, and returns its position. There's no default.
+pub fn ask(question: Str, options: [Text]) -> Size {
+  loop {
+    say("{question} [{options.join("/")}]")
+    line = io.read_stdin_line(max_answer_bytes) else fail refuse("the question wasn't answered")
+    answer = line.utf8_lossy().trim().lower_ascii()
+    if options.find(answer) is some(at) { return at }
+  }
+}
+
+pub fn confirm(question: Str) -> Bool { ask(question, ["y", "n"]) == 0 }
 
 // The command won't do what was asked, though nothing has gone wrong.
 pub data Refusal { reason: Text }

@@ -1,11 +1,15 @@
 // A server that behaves as API.md says.
-import json
+import json { Json }
 import server/scenarios { FakeResponse, PeerRequest, Peers }
-import ./records { Item, Volunteer }
+import ./records { Item, Volunteer, VolunteerId }
 
 const page_size = 3
 
-pub shared type FakeCenter { pub volunteers: List<Volunteer> = [], pub items: List<Item> = [] }
+pub shared type FakeCenter {
+  pub volunteers: List<Volunteer> = [],
+  pub items: List<Item> = [],
+  pub patches: Int = 0,
+}
 
 pub FakeCenter is Peers {
   fn respond(edit self, request: PeerRequest) -> FakeResponse {
@@ -24,6 +28,16 @@ pub FakeCenter is Peers {
         owned = @items.filter(item => "{item.volunteer}" == id and collection(item) == listed)
         page(request, owned.map(item => item_json(item)))
       }
+      ["PATCH", patched, id] => {
+        @patches += 1
+        status = if patched == "volunteers" {
+          @patch_volunteer(id, request)
+        } else {
+          @patch_item(patched, id, request)
+        }
+
+        FakeResponse { status }
+      }
       else => FakeResponse { status: 404 }
     }
   }
@@ -32,6 +46,82 @@ pub FakeCenter is Peers {
 pub fn FakeCenter.load(edit self, volunteers: [Volunteer], items: [Item]) {
   @volunteers = copy volunteers
   @items = copy items
+}
+
+data VolunteerPatch is Json {
+  retired: Bool? = none,
+  name: Text?? = none,
+  email: Text?? = none,
+  phone: Text?? = none,
+  address: Text?? = none,
+  birth_date: Text?? = none,
+  emergency_contact: Text?? = none,
+}
+
+// Like a strict server, this doesn't let two active volunteers have the same email.
+fn FakeCenter.patch_volunteer(edit self, id: Str, request: PeerRequest) -> Int {
+  at = @volunteers.find_where(volunteer => "{volunteer.id}" == id) else return 404
+  was = @volunteers[at]
+  if request.header("if-match") != "\"{was.version}\"" { return 412 }
+  patch = json.decode_strict<VolunteerPatch>(request.body) catch _ { return 400 }
+  now = Volunteer {
+    ..was,
+    version: was.version + 1,
+    is_retired: patch.retired else was.is_retired,
+    name: patch.name else was.name,
+    email: patch.email else was.email,
+    phone: patch.phone else was.phone,
+    address: patch.address else was.address,
+    birth_date: patch.birth_date else was.birth_date,
+    emergency_contact: patch.emergency_contact else was.emergency_contact,
+  }
+
+  is_taken = @volunteers.any(
+    other => other.id != now.id and not other.is_retired and other.email == now.email
+  )
+  if is_taken and now.email is not none and not now.is_retired { return 409 }
+  @volunteers[at] = now
+  200
+}
+
+data ItemPatch is Json { volunteer: VolunteerId? = none, void: Bool? = none }
+
+// Like a strict server, this doesn't give anything to a retired volunteer, or book anyone twice.
+fn FakeCenter.patch_item(edit self, patched: Str, id: Str, request: PeerRequest) -> Int {
+  at = @items.find_where(item => collection(item) == patched and "{item.id}" == id) else return 404
+  was = @items[at]
+  if request.header("if-match") != "\"{was.version}\"" { return 412 }
+  patch = json.decode_strict<ItemPatch>(request.body) catch _ { return 400 }
+  now = Item {
+    ..was,
+    version: was.version + 1,
+    volunteer: patch.volunteer else was.volunteer,
+    is_void: patch.void else was.is_void,
+  }
+
+  is_retired = @volunteers.any(volunteer => volunteer.id == now.volunteer and volunteer.is_retired)
+  if is_retired and now.volunteer != was.volunteer { return 409 }
+  if @items.any(other => other.id != now.id and is_same_booking(other, now)) { return 409 }
+  @items[at] = now
+  200
+}
+
+fn is_same_booking(first: Item, second: Item) -> Bool {
+  (:signup(a), :signup(b)) = (first.content, second.content) else return false
+  a.shift == b.shift
+    and first.volunteer == second.volunteer
+    and not first.is_void
+    and not second.is_void
+}
+
+// What the server holds, without the versions.
+pub data State { volunteers: List<Volunteer>, items: List<Item> }
+
+pub fn FakeCenter.state(self) -> State {
+  State {
+    volunteers: @volunteers.map(volunteer => Volunteer { ..volunteer, version: 1 }),
+    items: @items.map(item => Item { ..item, version: 1 }),
+  }
 }
 
 fn collection(item: Item) -> Str {

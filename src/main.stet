@@ -3,6 +3,8 @@ import cli
 import error
 import io
 import system
+import ./archive { Archive }
+import ./batches { Rejected }
 import ./center { Center }
 import ./dialog { Refusal }
 import ./merge
@@ -13,12 +15,20 @@ import ./suggest
 type Command =
   | suggest                                           // list likely duplicates
   | preview(first: Int, second: Int, PreviewOptions)  // show what merging two volunteers would do
+  | merge(first: Int, second: Int, MergeOptions)      // merge two volunteers
 
 data PreviewOptions {
   keep: Int?,  // the volunteer whose record survives
 }
 
+data MergeOptions {
+  keep: Int?,         // the volunteer whose record survives
+  yes: Bool,          // don't ask for approval
+  allow_clash: Bool,  // merge them even if they were booked at different places at once
+}
+
 Command is cli.Cli
+MergeOptions is cli.Cli { keep as "--keep ID" }
 PreviewOptions is cli.Cli { keep as "--keep ID" }
 
 const exit_refused: u8 = 1
@@ -33,10 +43,14 @@ fn request(first: Int, second: Int, keep: Int?) -> merge.Request {
   }
 }
 
-fn run(command: Command, server: Center) {
+fn run(command: Command, server: Center, store: Archive) {
   match command {
     :suggest => suggest.run(server)
     :preview(first, second, options) => merge.preview(server, request(first, second, options.keep))
+    :merge(first, second, options) => {
+      approval = merge.Approval { is_given: options.yes, allows_clash: options.allow_clash }
+      merge.run(server, store, request(first, second, options.keep), approval)
+    }
   }
 }
 
@@ -47,10 +61,13 @@ fn report(exit_code: u8, message: Str) -> u8 {
 fn main() -> u8 {
   command = cli.read<Command>("volunteer-merge") catch e { return cli.report(e) }
   server = center.from_env() catch e { return io.report(exit_bad_usage, "volunteer-merge: {e}") }
-  run(command, server) catch e {
+  store = archive.from_env() catch e { return io.report(exit_bad_usage, "volunteer-merge: {e}") }
+  run(command, server, store) catch e {
     return match e {
       Refusal(refusal) => report(exit_refused, refusal.reason)
       error.Error(failure) => report(exit_failed, failure.operator_message())
+      Rejected(rejected) => report(exit_failed, rejected.reason())
+      io.Error(failure) => report(exit_failed, "{failure}")
     }
   }
 

@@ -1,8 +1,9 @@
 // These tests run the real main against a fake center, on a simulated machine.
 import server/scenarios {
-  Behavior, CommandResult, Peers, peer_address, run_command, set_peer_behavior,
+  Behavior, CommandResult, Peers, peer_address, read_file, write_file, run_command,
+  set_peer_behavior,
 }
-import ./fake_center { FakeCenter }
+import ./fake_center { FakeCenter, State }
 import ./records { Item, Volunteer }
 import ./samples { certificate, hours, signup, voided, volunteer }
 
@@ -11,7 +12,11 @@ with Peers = FakeCenter {}
 
 fn with_center(volunteers: [Volunteer], items: [Item], story: fn()) {
   Peers.load(volunteers, items)
-  settings: [Str] = ["CENTER_URL={peer_address("center")}", "CENTER_TOKEN=test-token"]
+  settings: [Str] = [
+    "CENTER_URL={peer_address("center")}",
+    "CENTER_TOKEN=test-token",
+    "MERGE_ACCOUNTS=merges",
+  ]
   scenarios.run(main, autostart: false, settings: settings, story)
 }
 
@@ -45,6 +50,32 @@ fn history() -> List<Item> {
     signup(30, 3, 9),
     hours(30, 3, 9, 120),
   ]
+}
+
+fn unmerged() -> State { State { volunteers: people(), items: history() } }
+
+fn merged() -> State {
+  State {
+    volunteers: [
+      Volunteer { ..people()[0], email: "ann@new.example", address: "12 Elm St" },
+      Volunteer { ..people()[1], is_retired: true },
+      people()[2],
+    ],
+    items: [
+      signup(10, 1, 1, attended: true),
+      hours(10, 1, 1, 120),
+      voided(signup(11, 1, 9)),
+      voided(hours(11, 1, 9, 60)),
+      certificate(10, 1, "First aid"),
+      signup(20, 1, 9, attended: true),
+      hours(20, 1, 9, 110),
+      voided(signup(21, 1, 14)),
+      voided(signup(22, 1, 1)),
+      certificate(20, 1, "Food safety"),
+      signup(30, 3, 9),
+      hours(30, 3, 9, 120),
+    ],
+  }
 }
 
 // ## Suggesting
@@ -154,5 +185,58 @@ test "a server that lists the wrong person's items isn't believed" {
     set_peer_behavior("center", Behavior { path: "/volunteers/2/certificates", body })
     expect run_command("preview 1 2")
       == stopped(3, "the server listed someone else's certificates for volunteer 2")
+  })
+}
+
+// ## Merging
+
+const merge_done = "Merged 2 into 1. This is merge 1.\n"
+
+test "a merge shows its plan, asks, and then carries it out" {
+  with_center(people(), history(), () => {
+    expect run_command("merge 2 1", input: "maybe\nY\n")
+      == CommandResult { stdout: plan + "Merge them? [y/n]\n".repeat(2) + merge_done }
+    expect Peers.state() == merged()
+    expect run_command("suggest").stdout == "No likely duplicates.\n"
+  })
+}
+
+test "nothing changes without approval" {
+  with_center(people(), history(), () => {
+    expect run_command("merge 1 2", input: each("n\n", "", "\n")).exit_code == 1
+    expect Peers.patches == 0 and read_file("merges/1.json") is none
+  })
+}
+
+test "a pair with a clash is only merged if staff insist" {
+  with_center(people(), history() + [signup(23, 2, 10, place: "Park")], () => {
+    expect run_command("merge 1 2 --yes").exit_code == 1 and Peers.patches == 0
+    expect run_command("merge 1 2 --yes --allow-clash").exit_code == 0
+  })
+}
+
+test "nothing is merged while an account can't be read" {
+  with_center(people(), history(), () => {
+    write_file("merges/1.json", "\{")
+    expect run_command("merge 1 2 --yes").exit_code == 3 and Peers.patches == 0
+  })
+}
+
+test "one server's accounts aren't used for another" {
+  with_center(people(), history(), () => {
+    expect run_command("merge 1 2 --yes").exit_code == 0
+    expect run_command("CENTER_URL={peer_address("other")} merge 1 3 --yes") == stopped(
+      3,
+      "these accounts are for {peer_address("center")}, so set MERGE_ACCOUNTS to another folder",
+    )
+  })
+}
+
+test "a server that ignores writes doesn't get them forever" {
+  with_center(people(), history(), () => {
+    set_peer_behavior("center", Behavior { path: "/hours/20", response: :status(200) })
+    run = run_command("merge 1 2 --yes")
+    expect run.exit_code == 3 and run.stderr.contains("keep changing")
+    expect not Peers.volunteers[1].is_retired
   })
 }

@@ -1,17 +1,71 @@
-// The `preview` command.
+// The `preview` and `merge` commands.
+import error
+import ./accounts { Account }
+import ./archive { Archive }
+import ./batches
 import ./center { Center }
 import ./choices
 import ./clashes
 import ./dialog { refuse, say }
 import ./merging
 import ./pairs { Pair }
-import ./records { Field, VolunteerId }
+import ./records { Field, Signup, VolunteerId }
 import ./wording
 
 // The two volunteers that staff named, and the one that they want to survive, if they said.
 pub data Request { first: VolunteerId, second: VolunteerId, keep: VolunteerId? }
 
 pub fn preview(server: Center, request: Request) { show_plan(choose_survivor(server, request)) }
+
+pub data Approval { is_given: Bool, allows_clash: Bool }
+
+pub fn run(server: Center, store: Archive, request: Request, approval: Approval) {
+  _lock = store.lock()
+  earlier = store.accounts()
+  pair = choose_survivor(server, request)
+  show_plan(pair)
+  if not is_approved(pair, approval) { fail refuse("nothing was merged") }
+
+  number = (earlier.last()?.number else 0) + 1
+  var account = Account(number, store.server, Clock.now(), pair)
+  finish(server, store, edit account)
+}
+
+fn is_approved(pair: Pair, approval: Approval) -> Bool {
+  if clash(pair) is not none and not approval.allows_clash {
+    fail refuse("if you're sure that they're one person, add --allow-clash")
+  }
+
+  approval.is_given or dialog.confirm("Merge them?")
+}
+
+fn finish(server: Center, store: Archive, edit account: Account) {
+  send_batches(server, store, edit account)
+  account.stage = :merged
+  account.in_flight = []
+  store.save(account)
+  say("Merged {account.spare.id} into {account.survivor.id}. This is merge {account.number}.")
+}
+
+fn send_batches(server: Center, store: Archive, edit account: Account) {
+  for _ in 0..batches.max_batches {
+    pair = server.pair(account.survivor.id, account.spare.id)
+    if pair.survivor.is_retired {
+      fail error.other("volunteer {pair.survivor.id} has been retired")
+    }
+
+    batch = merging.next_batch(account, pair)
+    account.note(pair, batch)
+    if batch.is_empty() { return }
+    batches.send(server, store, edit account, batch)
+  }
+
+  fail batches.never_settles()
+}
+
+fn clash(pair: Pair) -> (Signup, Signup)? {
+  clashes.find_clash(pair.items_of(pair.survivor), pair.items_of(pair.spare))
+}
 
 fn choose_survivor(server: Center, request: Request) -> Pair {
   if request.first == request.second { fail refuse("a volunteer can't be merged with themselves") }
@@ -52,7 +106,7 @@ fn show_plan(pair: Pair) {
     say("  {action}: {wording.item(change.before)}")
   }
 
-  if clashes.find_clash(pair.items_of(pair.survivor), pair.items_of(pair.spare)) is some((a, b)) {
+  if clash(pair) is some((a, b)) {
     say(
       "These may be two people: one is booked at {wording.booking(a)}, and the other at {wording.booking(b)}."
     )

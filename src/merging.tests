@@ -13,7 +13,9 @@ fn pair_of(first: Volunteer, second: Volunteer, items: [Item]) -> Pair {
   )
 }
 
-fn approved() -> Account { Account(1, at_hour(0), pair_of(survivor(), spare(), [])) }
+fn approved() -> Account {
+  Account(1, "server", at_hour(0), pair_of(survivor(), spare(), []))
+}
 
 test "doubles are voided before anything else moves" {
   pair = pair_of(survivor(), spare(), [hours(1, 1, 9, 60), hours(2, 2, 9, 90), hours(3, 2, 9, 30)])

@@ -2,6 +2,7 @@
 import time
 import ./choices { FieldChange }
 import ./records { Item, Signup, Volunteer }
+import ./writes { Write }
 
 pub fn volunteer(person: Volunteer) -> Text { "{person.id} ({person.name else "no name"})" }
 
@@ -28,4 +29,11 @@ pub fn item(shown: Item) -> Text {
   }
 
   "{shown.kind().noun} {shown.id} ({details}{if shown.is_void { ", void" } else { "" }})"
+}
+
+pub fn subject(write: Write) -> Text {
+  match write {
+    :item(change) => item(change.before)
+    :volunteer(change) => "volunteer {volunteer(change.before)}"
+  }
 }

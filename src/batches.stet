@@ -1,0 +1,32 @@
+// Sends writes to the server, always after saving the account that explains them.
+import error
+import ./accounts { Account }
+import ./archive { Archive }
+import ./center { Center }
+import ./wording
+import ./writes { Write }
+
+// A merge or an undo takes a few batches, and another whenever someone else's edit gets in between.
+// This stops one that would never end, as on a server that ignores writes.
+pub const max_batches = 20
+
+pub fn never_settles() -> error.Error { error.other("the records keep changing on the server") }
+
+pub data Rejected { write: Write, status: u16 }
+
+pub fn Rejected.reason(self) -> Text {
+  "the server refused to change {wording.subject(@write)}, with status {@status}"
+}
+
+// Makes the writes in order. It stops early if one is out of date, as the rest may be too.
+pub fn send(server: Center, store: Archive, edit account: Account, batch: [Write]) {
+  account.in_flight = batch.map(write => write.revision())
+  store.save(account)
+  for write in batch {
+    match server.apply(write) {
+      :done => {}
+      :out_of_date => return
+      :rejected(status) => fail Rejected { write, status }
+    }
+  }
+}
