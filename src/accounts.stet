@@ -40,6 +40,12 @@ pub fn Account.new(number: Int, server: Str, started: Moment, pair: Pair) -> Acc
   }
 }
 
+pub fn Account.involves(self, id: VolunteerId) -> Bool { @survivor.id == id or @spare.id == id }
+
+pub fn Account.command_to_finish(self) -> Text {
+  "volunteer-merge merge {@survivor.id} {@spare.id}"
+}
+
 // Whether the account says enough to reverse this write of a merge.
 pub spec fn can_reverse(account: Account, write: Write) -> Bool {
   match write {

@@ -106,6 +106,9 @@ pub type Outcome = done | out_of_date | rejected(u16)
 
 pub fn Center.apply(self, write: Write) -> Outcome { @patch(write.revision(), patch_body(write)) }
 
+// Raises the version if it's still this one, so that no write that was planned for it can land.
+pub fn Center.outdate(self, revision: Revision) { _ = @patch(revision, `{}`) }
+
 fn patch_body(write: Write) -> Text {
   match write {
     :item(change) => json.object()

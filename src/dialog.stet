@@ -5,6 +5,8 @@ import printf
 // Names and places come from the public, so they mustn't be able to control the terminal.
 pub fn say(line: Str) { Console.print(printf.replace_control_chars(line)) }
 
+pub fn warn(line: Str) { io.print_error(printf.replace_control_chars(line)) }
+
 const max_answer_bytes = 1024
 
 // Asks until the answer is one of the options, and returns its position. There's no default.

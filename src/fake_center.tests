@@ -1,7 +1,7 @@
 // A server that behaves as API.md says.
 import json { Json }
 import server/scenarios { FakeResponse, PeerRequest, Peers }
-import ./records { Item, Volunteer, VolunteerId }
+import ./records { Item, ShiftId, Volunteer, VolunteerId }
 
 const page_size = 3
 
@@ -30,12 +30,15 @@ pub FakeCenter is Peers {
       }
       ["PATCH", patched, id] => {
         @patches += 1
+        worked = @worked_shifts()
         status = if patched == "volunteers" {
           @patch_volunteer(id, request)
         } else {
           @patch_item(patched, id, request)
         }
 
+        // Not even for a moment does a worked shift go uncounted.
+        expect @worked_shifts() == worked
         FakeResponse { status }
       }
       else => FakeResponse { status: 404 }
@@ -112,6 +115,20 @@ fn is_same_booking(first: Item, second: Item) -> Bool {
     and first.volunteer == second.volunteer
     and not first.is_void
     and not second.is_void
+}
+
+fn FakeCenter.worked_shifts(self) -> Set<(Text, ShiftId?)> {
+  Set.of(@items.filter(item => not item.is_void).filter_map(item => match item.content {
+    :signup(signup) if signup.attended => ("attended", some(signup.shift))
+    :hours(hours) => ("logged", hours.shift)
+    else => none
+  }))
+}
+
+// Adds or replaces an item, as someone else who uses the server would.
+pub fn FakeCenter.put_item(edit self, item: Item) {
+  at = @items.find_where(had => had.key() == item.key()) else return @items.push(item)
+  @items[at] = Item { ..item, version: @items[at].version + 1 }
 }
 
 // What the server holds, without the versions.

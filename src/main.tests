@@ -1,6 +1,7 @@
 // These tests run the real main against a fake center, on a simulated machine.
+import tasks
 import server/scenarios {
-  Behavior, CommandResult, Peers, peer_address, read_file, write_file, run_command,
+  Behavior, CommandResult, Peers, peer_address, read_file, write_file, set_peer, run_command,
   set_peer_behavior,
 }
 import ./fake_center { FakeCenter, State }
@@ -238,5 +239,81 @@ test "a server that ignores writes doesn't get them forever" {
     run = run_command("merge 1 2 --yes")
     expect run.exit_code == 3 and run.stderr.contains("keep changing")
     expect not Peers.volunteers[1].is_retired
+  })
+}
+
+// ## Finishing a merge that was cut off
+
+// Leaves merge 1 with its doubles voided, sign-ups 20 and 21 moved, and the rest still to do.
+fn cut_off_merge(response: scenarios.PeerResponse = :status(500)) {
+  set_peer_behavior("center", Behavior { path: "/hours/20", response })
+  run = run_command("merge 1 2 --yes")
+  expect run.exit_code == 3
+  expect run.stderr.contains(
+    "Merge 1 isn't finished. To finish it, run `volunteer-merge merge 1 2`."
+  )
+  set_peer("center", :ok)
+}
+
+test "a merge that was cut off is finished by running it again" {
+  with_center(people(), history(), () => {
+    cut_off_merge(each(:status(500), :status(409), :status(401), :drop, :stall))
+    expect run_command("merge 2 1") == CommandResult { stdout: "Finishing merge 1.\n" + merge_done }
+    expect Peers.state() == merged()
+    expect run_command("merge 1 2")
+      == CommandResult { stdout: "2 is already merged into 1, by merge 1.\n" }
+  })
+}
+
+test "an unfinished merge holds up other merges of its volunteers" {
+  with_center(people(), history(), () => {
+    cut_off_merge()
+    expect run_command(each("merge 3 2 --yes", "merge 1 3 --yes", "merge 1 2 --keep 2 --yes"))
+      == stopped(1, "merge 1 isn't finished, so first run `volunteer-merge merge 1 2`")
+  })
+}
+
+test "what's added to the spare in the meantime is merged too" {
+  with_center(people(), history(), () => {
+    cut_off_merge()
+    Peers.put_item(hours(21, 2, 1, 30))
+    Peers.put_item(certificate(21, 2, "CPR"))
+    expect run_command("merge 1 2").exit_code == 0
+    expect Peers.state().items
+      == merged().items + [voided(hours(21, 1, 1, 30)), certificate(21, 1, "CPR")]
+  })
+}
+
+test "an edit that's made between a read and a write isn't overwritten" {
+  with_center(people(), history(), () => {
+    set_peer_behavior("center", Behavior { path: "/signups/11", response: :slow(2s) })
+    (run, _) = tasks.all(
+      () => run_command("merge 1 2 --yes"),
+      () => {
+        _ = tasks.sleep(1s)
+        Peers.put_item(voided(certificate(20, 2, "Food safety")))
+      },
+    )
+    expect run.exit_code == 0
+    expect Peers.state().items.has(voided(certificate(20, 1, "Food safety")))
+  })
+}
+
+test "whatever fails, running a merge again finishes it" {
+  with_center(people(), history(), () => {
+    _ = simulate(() => run_command("merge 1 2 --yes"))
+    expect run_command("merge 1 2 --yes").exit_code == 0
+    expect Peers.state() == merged()
+  })
+}
+
+test "of two opposite merges at once, only one happens" {
+  with_center(people(), history(), () => {
+    runs = simulate(
+      only: [],
+      () => tasks.map([1, 2], kept => run_command("merge 1 2 --yes --keep {kept}")),
+    )
+    expect runs.map(run => run.exit_code).sorted() == [0, 1]
+    expect Peers.volunteers.count(volunteer => volunteer.is_retired) == 1
   })
 }

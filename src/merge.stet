@@ -15,20 +15,71 @@ import ./wording
 // The two volunteers that staff named, and the one that they want to survive, if they said.
 pub data Request { first: VolunteerId, second: VolunteerId, keep: VolunteerId? }
 
-pub fn preview(server: Center, request: Request) { show_plan(choose_survivor(server, request)) }
+fn Request.check(self) {
+  if @first == @second { fail refuse("a volunteer can't be merged with themselves") }
+  if @keep is some(kept) and kept != @first and kept != @second {
+    fail refuse("--keep has to be one of the two volunteers")
+  }
+}
+
+fn Request.is_for(self, account: Account) -> Bool {
+  account.involves(@first) and account.involves(@second) and @keep != account.spare.id
+}
+
+pub fn preview(server: Center, request: Request) {
+  request.check()
+  show_plan(choose_survivor(server, request))
+}
 
 pub data Approval { is_given: Bool, allows_clash: Bool }
 
 pub fn run(server: Center, store: Archive, request: Request, approval: Approval) {
+  request.check()
   _lock = store.lock()
   earlier = store.accounts()
+  latest = earlier.last_where(account => request.is_for(account))
+  if latest is some(done)
+      and done.stage is :merged
+      and server.record(done.spare.id).volunteer.is_retired {
+    return say("{done.spare.id} is already merged into {done.survivor.id}, by merge {done.number}.")
+  }
+
+  var account = if latest is some(begun) and begun.stage is :merging {
+    say("Finishing merge {begun.number}.")
+    copy begun
+  } else {
+    begin(server, store, earlier, request, approval)
+  }
+
+  finish(server, store, edit account) catch e {
+    dialog.warn(
+      "Merge {account.number} isn't finished. To finish it, run `{account.command_to_finish()}`."
+    )
+    fail e
+  }
+
+  say("Merged {account.spare.id} into {account.survivor.id}. This is merge {account.number}.")
+}
+
+// Returns the account of a new merge, once staff have approved it.
+fn begin(
+  server: Center,
+  store: Archive,
+  earlier: [Account],
+  request: Request,
+  approval: Approval,
+) -> Account {
+  for other in earlier {
+    if other.stage is :merging
+        and (other.involves(request.first) or other.involves(request.second)) {
+      fail refuse("merge {other.number} isn't finished, so first run `{other.command_to_finish()}`")
+    }
+  }
+
   pair = choose_survivor(server, request)
   show_plan(pair)
   if not is_approved(pair, approval) { fail refuse("nothing was merged") }
-
-  number = (earlier.last()?.number else 0) + 1
-  var account = Account(number, store.server, Clock.now(), pair)
-  finish(server, store, edit account)
+  Account((earlier.last()?.number else 0) + 1, store.server, Clock.now(), pair)
 }
 
 fn is_approved(pair: Pair, approval: Approval) -> Bool {
@@ -40,11 +91,11 @@ fn is_approved(pair: Pair, approval: Approval) -> Bool {
 }
 
 fn finish(server: Center, store: Archive, edit account: Account) {
+  batches.cancel_in_flight(server, account)
   send_batches(server, store, edit account)
   account.stage = :merged
   account.in_flight = []
   store.save(account)
-  say("Merged {account.spare.id} into {account.survivor.id}. This is merge {account.number}.")
 }
 
 fn send_batches(server: Center, store: Archive, edit account: Account) {
@@ -68,11 +119,6 @@ fn clash(pair: Pair) -> (Signup, Signup)? {
 }
 
 fn choose_survivor(server: Center, request: Request) -> Pair {
-  if request.first == request.second { fail refuse("a volunteer can't be merged with themselves") }
-  if request.keep is some(kept) and kept != request.first and kept != request.second {
-    fail refuse("--keep has to be one of the two volunteers")
-  }
-
   first = server.record(request.first)
   second = server.record(request.second)
   if first.volunteer.is_retired { fail refuse("volunteer {request.first} is retired") }
