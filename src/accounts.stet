@@ -2,7 +2,7 @@
 import json { Json }
 import ./choices { FieldChange }
 import ./pairs { Pair }
-import ./records { Item, ItemKey, Volunteer, VolunteerId }
+import ./records { Field, Item, ItemKey, Volunteer, VolunteerId }
 import ./writes { Revision, Write }
 
 pub type Stage = merging | merged
@@ -24,7 +24,15 @@ pub data Account {
   voided: Set<ItemKey> = Set(),
   // The latest batch of writes, any of which may still be on its way to the server.
   in_flight: List<Revision> = [],
-}
+  // What staff answered during an undo: whose each added item is, whose each edit is, and which
+  // items to leave as they are because the server won't restore them.
+  owners: Map<ItemKey, VolunteerId> = Map(),
+  edits: List<Edit> = [],
+  left: Set<ItemKey> = Set(),
+} where survivor.id != spare.id
+
+// A value that one of the survivor's fields was given after the merge.
+pub data Edit { field: Field, value: Text?, owner: VolunteerId, spare_had: Text? }
 
 pub Account is Json { is_saved = true }
 

@@ -1,17 +1,10 @@
 import ./choices { FieldChange }
 import ./records { Item, Record, Volunteer, VolunteerId }
-import ./samples { at_hour, hours, signup, voided, volunteer }
+import ./samples { at_hour, hours, pair_of, signup, voided, volunteer }
 
 fn survivor() -> Volunteer { volunteer(1, "A. Lee") }
 fn spare() -> Volunteer { volunteer(2, "Ann Lee") }
 fn retired_spare() -> Volunteer { Volunteer { ..spare(), is_retired: true } }
-
-fn pair_of(first: Volunteer, second: Volunteer, items: [Item]) -> Pair {
-  Pair(
-    Record { volunteer: first, items: items.filter(item => item.volunteer == first.id) },
-    Record { volunteer: second, items: items.filter(item => item.volunteer == second.id) },
-  )
-}
 
 fn approved() -> Account {
   Account(1, "server", at_hour(0), pair_of(survivor(), spare(), []))

@@ -1,6 +1,7 @@
 // Short ways for tests to make records.
 import time
-import ./records { Certificate, Hours, Item, ShiftId, Signup, Volunteer, VolunteerId }
+import ./pairs { Pair }
+import ./records { Record, Certificate, Hours, Item, ShiftId, Signup, Volunteer, VolunteerId }
 
 const day = time.Date { year: 2027, month: 1, day: 4 }
 
@@ -44,3 +45,10 @@ pub fn certificate(id: Int, owner: Int, course: Str) -> Item {
 }
 
 pub fn voided(item: Item) -> Item { Item { ..item, is_void: true } }
+
+pub fn pair_of(first: Volunteer, second: Volunteer, items: [Item]) -> Pair {
+  Pair(
+    Record { volunteer: first, items: items.filter(item => item.volunteer == first.id) },
+    Record { volunteer: second, items: items.filter(item => item.volunteer == second.id) },
+  )
+}

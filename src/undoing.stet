@@ -1,0 +1,148 @@
+// Works out what's left of an undo from what the server has now, so it can start at any point.
+import ./accounts { Account }
+import ./choices { FieldChange }
+import ./pairs { Pair }
+import ./records { Field, Item, Slot, VolunteerId }
+import ./writes { ItemWrite, VolunteerWrite, Write }
+
+// Something that the survivor has gained since the merge, which could belong to either person.
+pub type Question = item(Item) | field(Field)
+
+pub type Step = ask(List<Question>) | send(List<Write>) | done
+
+// Read the pair again after each step, until it's done.
+pub fn next_step(account: Account, pair: Pair) -> Step {
+  // The undo neither writes nor ends while there's an added item that nobody was asked about.
+  claim result is :ask(_) or every item in pair.items {
+    item.volunteer != account.survivor.id
+      or account.items.has(item.key())
+      or account.owners.has(item.key())
+  }
+
+  // In the end the spare is back, and the survivor has nothing that the merge took from it, unless
+  // staff agreed to leave it.
+  claim if result is :done {
+    not pair.spare.is_retired and every item in pair.items {
+      item.volunteer != account.survivor.id
+        or not account.moved.has(item.key())
+        or account.left.has(item.key())
+    }
+  }
+
+  added = pair.items.filter(item => is_unexplained(account, item))
+  edited = Field.all.filter(field => is_edited(account, field, pair.survivor.get(field)))
+  if not added.is_empty() or not edited.is_empty() {
+    return :ask(edited.map(field => Question.field(field)) + added.map(item => Question.item(item)))
+  }
+
+  // This is the reverse of a merge's order, and for the same reasons.
+  changes = item_writes(account, pair)
+  moves = changes.filter(change => change.after.is_void == change.before.is_void)
+  revivals = changes.filter(change => change.after.is_void != change.before.is_void)
+  batch = volunteer_writes(account, pair).map(change => Write.volunteer(change))
+    + (moves + revivals).map(change => Write.item(change))
+  if batch.is_empty() { :done } else { :send(batch) }
+}
+
+// ## Items
+
+fn is_unexplained(account: Account, item: Item) -> Bool {
+  item.volunteer == account.survivor.id
+    and not account.items.has(item.key())
+    and not account.owners.has(item.key())
+}
+
+fn item_writes(account: Account, pair: Pair) -> List<ItemWrite> {
+  taken = taken_slots(account, pair)
+  pair.items
+    .map(before => ItemWrite { before, after: restored(account, before, taken) })
+    .filter(change => change.after != change.before)
+}
+
+// Returns the item as it should be after the undo. What the merge didn't change is left as it is.
+fn restored(account: Account, item: Item, taken: Set<(VolunteerId, Slot)>) -> Item {
+  if not is_ours_to_change(account, item) { return item }
+  volunteer = owner_afterward(account, item)
+  is_replaced = item.slot() is some(slot) and taken.has((volunteer, slot))
+  is_revived = account.voided.has(item.key()) and not is_replaced
+  Item { ..item, volunteer, is_void: item.is_void and not is_revived }
+}
+
+// An item that's with the spare has been restored already, or was never merged.
+fn is_ours_to_change(account: Account, item: Item) -> Bool {
+  item.volunteer == account.survivor.id and not account.left.has(item.key())
+}
+
+fn owner_afterward(account: Account, item: Item) -> VolunteerId {
+  if not is_ours_to_change(account, item) { return item.volunteer }
+  if account.moved.has(item.key()) { return account.spare.id }
+  account.owners.get(item.key()) else item.volunteer
+}
+
+// Returns the slots that each person will have filled by an item that they didn't have before.
+// Reviving a double for one of those would make its shift count twice.
+fn taken_slots(account: Account, pair: Pair) -> Set<(VolunteerId, Slot)> {
+  newcomers = pair.items.filter(item => {
+    counted_before = account.items.get(item.key()) is some(was) and not was.is_void
+    not item.is_void and (not counted_before or account.left.has(item.key()))
+  })
+
+  Set.of(newcomers.filter_map(item => (owner_afterward(account, item), try item.slot())))
+}
+
+// ## Fields
+
+fn is_from_merge(account: Account, field: Field, value: Text?) -> Bool {
+  account.fields.any(change => change.field == field and change.after == value)
+}
+
+fn owner_of_edit(account: Account, field: Field, value: Text?) -> VolunteerId? {
+  account.edits.last_where(answer => answer.field == field and answer.value == value)?.owner
+}
+
+fn is_edited(account: Account, field: Field, value: Text?) -> Bool {
+  value != account.survivor.get(field)
+    and not is_from_merge(account, field, value)
+    and owner_of_edit(account, field, value) is none
+}
+
+fn volunteer_writes(account: Account, pair: Pair) -> List<VolunteerWrite> {
+  var batch = List<VolunteerWrite>()
+  taken_back =
+    Field.all.filter_map(field => survivor_change(account, field, pair.survivor.get(field)))
+  if not taken_back.is_empty() {
+    batch.push(VolunteerWrite {
+      before: pair.survivor,
+      is_retired: pair.survivor.is_retired,
+      fields: taken_back,
+    })
+  }
+
+  handed_over = Field.all.filter_map(field => spare_change(account, field, pair.spare.get(field)))
+  if pair.spare.is_retired or not handed_over.is_empty() {
+    batch.push(VolunteerWrite { before: pair.spare, is_retired: false, fields: handed_over })
+  }
+
+  batch
+}
+
+// The survivor gets its old value back if the one that it has now is the spare's.
+fn survivor_change(account: Account, field: Field, value: Text?) -> FieldChange? {
+  original = account.survivor.get(field)
+  is_spares =
+    is_from_merge(account, field, value) or owner_of_edit(account, field, value) == account.spare.id
+  if is_spares and value != original {
+    FieldChange { field, before: value, after: original }
+  } else {
+    none
+  }
+}
+
+// The spare gets an edit that staff said was its own, unless its field has changed since they did.
+fn spare_change(account: Account, field: Field, value: Text?) -> FieldChange? {
+  answer = try account.edits.last_where(
+    answer => answer.field == field and answer.owner == account.spare.id
+  )
+  if value != answer.spare_had or value == answer.value { return none }
+  FieldChange { field, before: value, after: answer.value }
+}
