@@ -5,7 +5,7 @@ import ./pairs { Pair }
 import ./records { Field, Item, ItemKey, Volunteer, VolunteerId }
 import ./writes { Revision, Write }
 
-pub type Stage = merging | merged
+pub type Stage = merging | merged | undoing | undone
 
 pub data Account {
   number: Int,
@@ -50,7 +50,10 @@ pub fn Account.new(number: Int, server: Str, started: Moment, pair: Pair) -> Acc
 
 pub fn Account.involves(self, id: VolunteerId) -> Bool { @survivor.id == id or @spare.id == id }
 
+pub fn Account.is_unfinished(self) -> Bool { @stage is :merging | :undoing }
+
 pub fn Account.command_to_finish(self) -> Text {
+  if @stage is :undoing { return "volunteer-merge undo {@number}" }
   "volunteer-merge merge {@survivor.id} {@spare.id}"
 }
 

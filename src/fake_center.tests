@@ -131,6 +131,14 @@ pub fn FakeCenter.put_item(edit self, item: Item) {
   @items[at] = Item { ..item, version: @items[at].version + 1 }
 }
 
+pub fn FakeCenter.set_phone(edit self, id: Int, phone: Text) {
+  for edit volunteer in @volunteers {
+    if volunteer.id == VolunteerId(id) {
+      volunteer = Volunteer { ..volunteer, version: volunteer.version + 1, phone }
+    }
+  }
+}
+
 // What the server holds, without the versions.
 pub data State { volunteers: List<Volunteer>, items: List<Item> }
 

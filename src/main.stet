@@ -10,12 +10,14 @@ import ./dialog { Refusal }
 import ./merge
 import ./records { VolunteerId }
 import ./suggest
+import ./undo
 
 // Merges duplicate volunteers on the server at CENTER_URL.
 type Command =
   | suggest                                           // list likely duplicates
   | preview(first: Int, second: Int, PreviewOptions)  // show what merging two volunteers would do
   | merge(first: Int, second: Int, MergeOptions)      // merge two volunteers
+  | undo(merge: Int)                                  // reverse a merge
 
 data PreviewOptions {
   keep: Int?,  // the volunteer whose record survives
@@ -51,6 +53,7 @@ fn run(command: Command, server: Center, store: Archive) {
       approval = merge.Approval { is_given: options.yes, allows_clash: options.allow_clash }
       merge.run(server, store, request(first, second, options.keep), approval)
     }
+    :undo(number) => undo.run(server, store, number)
   }
 }
 

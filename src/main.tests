@@ -1,7 +1,7 @@
 // These tests run the real main against a fake center, on a simulated machine.
 import tasks
 import server/scenarios {
-  Behavior, CommandResult, Peers, peer_address, read_file, write_file, set_peer, run_command,
+  Behavior, CommandResult, Peers, peer_address, read_file, wait, write_file, set_peer, run_command,
   set_peer_behavior,
 }
 import ./fake_center { FakeCenter, State }
@@ -315,5 +315,119 @@ test "of two opposite merges at once, only one happens" {
     )
     expect runs.map(run => run.exit_code).sorted() == [0, 1]
     expect Peers.volunteers.count(volunteer => volunteer.is_retired) == 1
+  })
+}
+
+// ## Undoing
+
+const undo_done = "Merge 1 is undone: 1 (Ann Lee) and 2 (A. Lee) are separate again.\n"
+const whose = "Does it belong to 1 (Ann Lee) or 2 (A. Lee)? [1/2]\n"
+
+fn after_merge(story: fn()) {
+  with_center(people(), history(), () => {
+    expect run_command("merge 1 2 --yes").exit_code == 0
+    story()
+  })
+}
+
+test "an undo puts everything back, and the pair can be merged again" {
+  after_merge(() => {
+    expect run_command("undo 1") == CommandResult { stdout: undo_done }
+    expect Peers.state() == unmerged()
+    expect run_command("undo 1") == CommandResult { stdout: "Merge 1 is already undone.\n" }
+    expect run_command("undo 2") == stopped(1, "there's no merge 2")
+    expect run_command("merge 1 2 --yes").stdout.ends_with("This is merge 2.\n")
+    expect Peers.state() == merged()
+  })
+}
+
+test "an undo asks about everything that was added, before it changes anything" {
+  after_merge(() => {
+    Peers.set_phone(1, "555-0909")
+    Peers.put_item(signup(40, 1, 18))
+    Peers.put_item(certificate(40, 1, "CPR"))
+
+    patches = Peers.patches
+    expect run_command("undo 1", input: "2\n1\n").stderr
+      == "volunteer-merge: the question wasn't answered\n"
+    expect Peers.patches == patches
+
+    expect run_command("undo 1", input: "2\n1\n2\n").stdout
+      == "Edited since the merge: phone is now \"555-0909\"\n"
+        + whose
+        + "Added since the merge: sign-up 40 (Pantry on 2027-01-04 18:00 UTC)\n"
+        + whose
+        + "Added since the merge: certificate 40 (CPR)\n"
+        + whose
+        + undo_done
+    expect Peers.state() == State {
+      volunteers: [people()[0], Volunteer { ..people()[1], phone: "555-0909" }, people()[2]],
+      items: history() + [signup(40, 1, 18), certificate(40, 2, "CPR")],
+    }
+  })
+}
+
+test "an item that has gone to someone else is reported, and not taken back" {
+  after_merge(() => {
+    Peers.put_item(certificate(20, 3, "Food safety"))
+    expect run_command("undo 1").stdout
+      == "Neither of them has this any more: certificate 20 (Food safety)\n" + undo_done
+    expect Peers.state().items.has(certificate(20, 3, "Food safety"))
+  })
+}
+
+test "staff decide whether to leave an item that the server won't restore" {
+  after_merge(() => {
+    set_peer_behavior("center", Behavior { path: "/signups/22", response: :status(409) })
+    run = run_command("undo 1", input: "n\n")
+    expect run.exit_code == 3 and run.stderr.contains("To finish it, run `volunteer-merge undo 1`")
+    expect run_command("merge 1 2 --yes")
+      == stopped(1, "merge 1 isn't finished, so first run `volunteer-merge undo 1`")
+
+    expect run_command("undo 1", input: "y\n").stdout.ends_with(
+      "Not as it was, and now with 1: sign-up 22 (Pantry on 2027-01-04 01:00 UTC, void)\n"
+        + undo_done
+    )
+    expect Peers.state().items.filter(item => not history().has(item)) == [voided(signup(22, 1, 1))]
+  })
+}
+
+test "merges that share a volunteer are undone newest first" {
+  after_merge(() => {
+    expect run_command("merge 1 3 --yes --keep {each(1, 3)}").exit_code == 0
+    expect run_command("undo 1")
+      == stopped(1, "merge 2 came later and shares a volunteer with it, so undo that first")
+    expect run_command("undo 2").exit_code == 0 and Peers.state() == merged()
+    expect run_command("undo 1").exit_code == 0 and Peers.state() == unmerged()
+  })
+}
+
+test "a write of the merge that arrives after the undo has no effect" {
+  with_center(people(), history(), () => {
+    cut_off_merge(:late(20s))
+    expect run_command("undo 1").exit_code == 0
+    wait(1m)
+    expect Peers.state() == unmerged()
+  })
+}
+
+test "whatever fails in a merge, it can be undone" {
+  with_center(people(), history(), () => {
+    _ = simulate(() => run_command("merge 1 2 --yes"))
+    expect run_command("undo 1").exit_code == if read_file("merges/1.json") is none { 1 } else { 0 }
+    expect Peers.state() == unmerged()
+  })
+}
+
+test "whatever fails, running an undo again finishes it" {
+  after_merge(() => {
+    Peers.set_phone(1, "555-0909")
+    Peers.put_item(signup(40, 1, 18))
+    _ = simulate(() => run_command("undo 1", input: "2\n2\n"))
+    expect run_command("undo 1", input: "2\n2\n").exit_code == 0
+    expect Peers.state() == State {
+      volunteers: [people()[0], Volunteer { ..people()[1], phone: "555-0909" }, people()[2]],
+      items: history() + [signup(40, 2, 18)],
+    }
   })
 }

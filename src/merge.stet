@@ -70,8 +70,7 @@ fn begin(
   approval: Approval,
 ) -> Account {
   for other in earlier {
-    if other.stage is :merging
-        and (other.involves(request.first) or other.involves(request.second)) {
+    if other.is_unfinished() and (other.involves(request.first) or other.involves(request.second)) {
       fail refuse("merge {other.number} isn't finished, so first run `{other.command_to_finish()}`")
     }
   }
