@@ -7,6 +7,7 @@ import ./archive { Archive }
 import ./batches { Rejected }
 import ./center { Center }
 import ./dialog { Refusal }
+import ./history
 import ./merge
 import ./records { VolunteerId }
 import ./suggest
@@ -18,6 +19,7 @@ type Command =
   | preview(first: Int, second: Int, PreviewOptions)  // show what merging two volunteers would do
   | merge(first: Int, second: Int, MergeOptions)      // merge two volunteers
   | undo(merge: Int)                                  // reverse a merge
+  | history                                           // list past merges
 
 data PreviewOptions {
   keep: Int?,  // the volunteer whose record survives
@@ -47,13 +49,14 @@ fn request(first: Int, second: Int, keep: Int?) -> merge.Request {
 
 fn run(command: Command, server: Center, store: Archive) {
   match command {
-    :suggest => suggest.run(server)
+    :suggest => suggest.run(server, store)
     :preview(first, second, options) => merge.preview(server, request(first, second, options.keep))
     :merge(first, second, options) => {
       approval = merge.Approval { is_given: options.yes, allows_clash: options.allow_clash }
       merge.run(server, store, request(first, second, options.keep), approval)
     }
     :undo(number) => undo.run(server, store, number)
+    :history => history.run(store)
   }
 }
 

@@ -431,3 +431,27 @@ test "whatever fails, running an undo again finishes it" {
     }
   })
 }
+
+// ## Looking back
+
+test "the history shows how each merge stands" {
+  with_center(people(), history(), () => {
+    expect run_command("history").stdout == "No merges yet.\n"
+    listed = "Merge 1, 2027-03-01 09:00 UTC: 2 (A. Lee) into 1 (Ann Lee), "
+    cut_off_merge()
+    expect run_command("history").stdout
+      == listed + "unfinished, so run `volunteer-merge merge 1 2`\n"
+    expect run_command("merge 1 2").exit_code == 0
+    expect run_command("history").stdout == listed + "5 moved, 3 voided\n"
+    expect run_command("undo 1").exit_code == 0
+    expect run_command("history").stdout == listed + "undone\n"
+  })
+}
+
+test "a suggestion says if merging that pair has been undone before" {
+  after_merge(() => {
+    expect run_command("undo 1").exit_code == 0
+    expect run_command("suggest").stdout
+      == "1 (Ann Lee) and 2 (A. Lee): similar name, same phone (but merge 1 was undone)\n"
+  })
+}

@@ -1,5 +1,6 @@
 // The `suggest` command.
 import tasks
+import ./archive { Archive }
 import ./center { Center }
 import ./clashes
 import ./dialog { say }
@@ -9,7 +10,8 @@ import ./wording
 
 const max_calls_at_once = 8
 
-pub fn run(server: Center) {
+pub fn run(server: Center, store: Archive) {
+  undone = store.accounts().filter(account => account.stage is :undone)
   volunteers = server.volunteers()
   candidates = likeness.candidates(volunteers)
   suggested = clashes.without_clashes(candidates, signups_of(server, candidates))
@@ -18,7 +20,10 @@ pub fn run(server: Center) {
   labels = Map.of(volunteers, volunteer => (volunteer.id, wording.volunteer(volunteer)))
   for pair in suggested {
     clues = pair.clues.map(clue => clue.label).join(", ")
-    say("{labels[pair.first]} and {labels[pair.second]}: {clues}")
+    mistake =
+      undone.last_where(account => account.involves(pair.first) and account.involves(pair.second))
+    warning = if mistake is some(account) { " (but merge {account.number} was undone)" } else { "" }
+    say("{labels[pair.first]} and {labels[pair.second]}: {clues}{warning}")
   }
 }
 
