@@ -455,3 +455,98 @@ test "a suggestion says if merging that pair has been undone before" {
       == "1 (Ann Lee) and 2 (A. Lee): similar name, same phone (but merge 1 was undone)\n"
   })
 }
+
+// ## Generated histories
+
+// There are few shifts, so that doubles and overlaps are common.
+type Shift = Int where 1 <= it <= 4
+type Minutes = Int where 0 <= it <= 3
+type Owner = Int where 1 <= it <= 3
+type Drawn = booked(Shift, attended: Bool) | logged(Shift?, Minutes) | trained
+data Entry { owner: Owner, is_void: Bool, drawn: Drawn }
+type Entries = List<Entry> where it.size <= 16
+
+fn drawn_items(entries: [Entry]) -> List<Item> {
+  var items = List<Item>(), bookings = Set<(Int, Int)>()
+  for id, entry in entries {
+    item = match entry.drawn {
+      :booked(shift, attended) => {
+        // The fake doesn't let one record hold a shift twice.
+        if bookings.has((entry.owner, shift)) { continue }
+        if not entry.is_void { bookings.add((entry.owner, shift)) }
+        signup(id, entry.owner, shift, attended, if shift <= 2 { "Pantry" } else { "Park" })
+      }
+      :logged(shift, minutes) => hours(id, entry.owner, shift, minutes)
+      :trained => certificate(id, entry.owner, "CPR")
+    }
+
+    items.push(Item { ..item, is_void: entry.is_void })
+  }
+
+  items
+}
+
+// What counts for these volunteers in the center's reports.
+data Tally { minutes: List<Int> = [], attendance: List<Bool> = [], certificates: Int = 0 }
+
+fn tally(items: [Item], owners: [Int], shift: Int?) -> Tally {
+  var found = Tally {}
+  for item in items {
+    if item.is_void or not owners.has(Int(item.volunteer)) { continue }
+    match item.content {
+      :hours(logged) => if logged.shift.map(id => Int(id)) == shift {
+        found.minutes.push(logged.minutes)
+      }
+      :signup(booked) => if Int(booked.shift) == shift { found.attendance.push(booked.attended) }
+      :certificate(_) => if shift is none { found.certificates += 1 }
+    }
+  }
+
+  found
+}
+
+test "any history counts each shift once after a merge, and comes back after an undo" (
+  entries: Entries,
+  keeps_first: Bool,
+) {
+  before = drawn_items(entries)
+  kept = if keeps_first { 1 } else { 2 }
+  with_center(people(), before, () => {
+    expect run_command("merge 1 2 --yes --allow-clash --keep {kept}").exit_code == 0
+    after = Peers.state().items
+    expect tally(after, [kept], none) == tally(before, [1, 2], none)
+    for shift in 1..=4 {
+      both = tally(before, [1, 2], shift)
+      expect tally(after, [kept], shift) == Tally {
+        minutes: copy both.minutes.sorted().last_items(1),
+        attendance: copy both.attendance.sorted().last_items(1),
+      }
+    }
+
+    expect after.all(
+      item => Int(item.volunteer) == kept or before.has(item) and Int(item.volunteer) == 3
+    )
+    expect run_command("undo 1") == CommandResult {
+      stdout: if keeps_first {
+        undo_done
+      } else {
+        "Merge 1 is undone: 2 (A. Lee) and 1 (Ann Lee) are separate again.\n"
+      },
+    }
+
+    expect Peers.state() == State { volunteers: people(), items: before }
+  })
+}
+
+test "for any history, a likely pair is suggested unless it has a clash" (entries: Entries) {
+  items = drawn_items(entries)
+  is_booked =
+    [1, 2].map(owner => [2, 3].map(shift => not tally(items, [owner], shift).attendance.is_empty()))
+
+  // Shifts 2 and 3 are the only ones that overlap and are at different places.
+  has_clash = (is_booked[0][0] and is_booked[1][1]) or (is_booked[0][1] and is_booked[1][0])
+  with_center(people(), items, () => {
+    expect run_command("suggest").stdout
+      .starts_with(if has_clash { "No likely" } else { "1 (Ann Lee) and 2" })
+  })
+}
