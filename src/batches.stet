@@ -20,6 +20,16 @@ pub fn Rejected.reason(self) -> Text {
 
 // Makes the writes in order. It stops early if one is out of date, as the rest may be too.
 pub fn send(server: Center, store: Archive, edit account: Account, batch: [Write]) {
+  // No write is sent until the account is saved.
+  claim before Center.apply(_, write) {
+    batch.has(write)
+      and last Archive.save(_, saved) returned _
+      and identical(saved, Account { ..old account, in_flight: saved.in_flight })
+      and saved.in_flight.has(write.revision())
+  }
+
+  claim identical(account, Account { ..old account, in_flight: account.in_flight })
+
   account.in_flight = batch.map(write => write.revision())
   store.save(account)
   for write in batch {

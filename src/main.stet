@@ -35,6 +35,9 @@ Command is cli.Cli
 MergeOptions is cli.Cli { keep as "--keep ID" }
 PreviewOptions is cli.Cli { keep as "--keep ID" }
 
+// Every write goes through the one function that saves the account first.
+claim never uses Center.apply except [batches.send]
+
 const exit_refused: u8 = 1
 const exit_bad_usage: u8 = 2
 const exit_failed: u8 = 3
@@ -48,6 +51,9 @@ fn request(first: Int, second: Int, keep: Int?) -> merge.Request {
 }
 
 fn run(command: Command, server: Center, store: Archive) {
+  // Looking changes nothing on the server.
+  claim if command is :suggest | :preview(_, _, _) | :history { Center.patch never called }
+
   match command {
     :suggest => suggest.run(server, store)
     :preview(first, second, options) => merge.preview(server, request(first, second, options.keep))

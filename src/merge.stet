@@ -34,6 +34,14 @@ pub fn preview(server: Center, request: Request) {
 pub data Approval { is_given: Bool, allows_clash: Bool }
 
 pub fn run(server: Center, store: Archive, request: Request, approval: Approval) {
+  // Nothing is written unless this run got approval, or an earlier one did and saved an account.
+  claim before finish(_, _, _) {
+    begin returned _
+      or any Archive.accounts(_) returned saved {
+        saved.any(account => request.is_for(account) and account.stage is :merging)
+      }
+  }
+
   request.check()
   _lock = store.lock()
   earlier = store.accounts()
@@ -69,6 +77,9 @@ fn begin(
   request: Request,
   approval: Approval,
 ) -> Account {
+  claim if succeeds { approval.is_given or dialog.confirm returned true }
+  claim Center.apply never called
+
   for other in earlier {
     if other.is_unfinished() and (other.involves(request.first) or other.involves(request.second)) {
       fail refuse("merge {other.number} isn't finished, so first run `{other.command_to_finish()}`")
@@ -98,6 +109,16 @@ fn finish(server: Center, store: Archive, edit account: Account) {
 }
 
 fn send_batches(server: Center, store: Archive, edit account: Account) {
+  // The account that's saved before a batch has all that's needed to reverse it.
+  claim before batches.send(_, _, noted, batch) {
+    every write in batch { accounts.can_reverse(noted, write) }
+  }
+
+  // A merge only ends once a fresh read shows one history and a retired spare.
+  claim if succeeds {
+    last Center.pair returned pair and pair.spare.is_retired and merging.is_one_history(pair)
+  }
+
   for _ in 0..batches.max_batches {
     pair = server.pair(account.survivor.id, account.spare.id)
     if pair.survivor.is_retired {
