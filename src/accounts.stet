@@ -76,6 +76,23 @@ pub fn Account.note(edit self, pair: Pair, batch: [Write]) {
     if write is :item(_) { can_reverse(self, write) }
   }
 
+  // It doesn't record a move or a void that isn't in the batch.
+  claim every key in @moved {
+    (old @moved).has(key) or any write in batch {
+      write is :item(change)
+        and change.before.key() == key
+        and change.after.volunteer != change.before.volunteer
+    }
+  }
+
+  claim every key in @voided {
+    (old @voided).has(key) or any write in batch {
+      write is :item(change)
+        and change.before.key() == key
+        and change.after.is_void != change.before.is_void
+    }
+  }
+
   // An earlier batch may have stopped before it voided these. If someone else voids one later, an
   // undo mustn't take that for the merge's doing.
   for item in pair.items {

@@ -12,6 +12,12 @@ pub spec fn is_one_history(pair: Pair) -> Bool {
   }
 }
 
+pub spec fn is_planned(pair: Pair, change: ItemWrite) -> Bool {
+  any at, item in pair.items {
+    change.before == item and change.after == doubles.combine(pair.items, pair.survivor.id)[at]
+  }
+}
+
 // Returns the writes to make next, in order. Read the pair again after them, until there are none.
 pub fn next_batch(account: Account, pair: Pair) -> List<Write> {
   claim if result.is_empty() { pair.spare.is_retired and is_one_history(pair) }
@@ -22,6 +28,16 @@ pub fn next_batch(account: Account, pair: Pair) -> List<Write> {
       change.before == pair.spare
         and every item in pair.items { item.volunteer == pair.survivor.id }
     }
+  }
+
+  // The items that are written are just those that combining the two histories changes.
+  claim every write in result {
+    if write is :item(change) { is_planned(pair, change) }
+  }
+
+  claim every at, before in pair.items {
+    after = doubles.combine(pair.items, pair.survivor.id)[at]
+    after == before or result.has(:item(ItemWrite { before, after }))
   }
 
   changes = item_writes(pair)
@@ -51,12 +67,28 @@ pub fn next_batch(account: Account, pair: Pair) -> List<Write> {
 
 pub fn item_writes(pair: Pair) -> List<ItemWrite> {
   claim if result.is_empty() { is_one_history(pair) }
+  claim every change in result { is_planned(pair, change) }
+  claim every at, before in pair.items {
+    after = doubles.combine(pair.items, pair.survivor.id)[at]
+    after == before or result.has(ItemWrite { before, after })
+  }
 
   combined = doubles.combine(pair.items, pair.survivor.id)
   var changes = List<ItemWrite>()
   for at, before in pair.items {
     invariant if changes.is_empty() {
       every done in 0..at { combined[done] == pair.items[done] }
+    }
+
+    invariant every change in changes {
+      any done in 0..at {
+        change.before == pair.items[done] and change.after == combined[done]
+      }
+    }
+
+    invariant every done in 0..at {
+      combined[done] == pair.items[done]
+        or changes.has(ItemWrite { before: pair.items[done], after: combined[done] })
     }
 
     if combined[at] != before { changes.push(ItemWrite { before, after: combined[at] }) }

@@ -1,6 +1,8 @@
 // Works out what's left of an undo from what the server has now, so it can start at any point.
 import ./accounts { Account }
 import ./choices { FieldChange }
+import ./doubles
+import ./merging
 import ./pairs { Pair }
 import ./records { Field, Item, Slot, VolunteerId }
 import ./writes { ItemWrite, VolunteerWrite, Write }
@@ -66,6 +68,26 @@ fn restored(account: Account, item: Item, taken: Set<(VolunteerId, Slot)>) -> It
   is_replaced = item.slot() is some(slot) and taken.has((volunteer, slot))
   is_revived = account.voided.has(item.key()) and not is_replaced
   Item { ..item, volunteer, is_void: item.is_void and not is_revived }
+}
+
+// If nothing happens between a merge and its undo, each item ends up exactly as it began.
+pub proof fn undo_reverses_merge(fresh: Account, pair: Pair, at: Size) {
+  require fresh.survivor == pair.survivor and fresh.spare == pair.spare
+  require fresh.moved.is_empty()
+    and fresh.voided.is_empty()
+    and fresh.owners.is_empty()
+    and fresh.left.is_empty()
+  require at < pair.items.size
+  require pair.items[at].volunteer == pair.survivor.id or pair.items[at].volunteer == pair.spare.id
+  claim restored(noted(fresh, pair), doubles.combine(pair.items, pair.survivor.id)[at], Set())
+    == pair.items[at]
+}
+
+// The account as a merge saves it with its first batch.
+fn noted(fresh: Account, pair: Pair) -> Account {
+  var account = fresh
+  account.note(pair, merging.next_batch(fresh, pair))
+  account
 }
 
 // An item that's with the spare has been restored already, or was never merged.
