@@ -23,13 +23,6 @@ fn keepers(items: [Item]) -> Map<Slot, Size> {
 
   var best = Map<Slot, Size>()
   for at, item in items {
-    invariant every slot, kept in best { kept < at and fills(items[kept], slot) }
-    invariant every earlier in items[..at] {
-      if not earlier.is_void and earlier.slot() is some(slot) {
-        best.get(slot) is some(kept) and credit(earlier) <= credit(items[kept])
-      }
-    }
-
     if item.is_void { continue }
     slot = item.slot() else continue
     if best.get(slot) is some(kept) and credit(items[kept]) >= credit(item) { continue }

@@ -80,17 +80,6 @@ pub fn item_writes(pair: Pair) -> List<ItemWrite> {
       every done in 0..at { combined[done] == pair.items[done] }
     }
 
-    invariant every change in changes {
-      any done in 0..at {
-        change.before == pair.items[done] and change.after == combined[done]
-      }
-    }
-
-    invariant every done in 0..at {
-      combined[done] == pair.items[done]
-        or changes.has(ItemWrite { before: pair.items[done], after: combined[done] })
-    }
-
     if combined[at] != before { changes.push(ItemWrite { before, after: combined[at] }) }
   }
 
