@@ -1,0 +1,134 @@
+#!/usr/bin/env python3
+# Runs the built program, $PROGRAM, over a real socket against a city-sized center, which was written
+# from API.md. Two of its 50,000 records have 2,000 shifts each, and share half of them.
+import collections
+import datetime
+import http.server
+import json
+import os
+import random
+import subprocess
+import threading
+import time
+import urllib.parse
+
+VOLUNTEERS, DUPLICATES, SHIFTS, PAGE = 50_000, 500, 2_000, 500
+rng = random.Random(1)
+tables = {"volunteers": {}, "signups": {}, "hours": {}, "certificates": {}}
+
+
+def add(table, **fields):
+    row = {"id": len(tables[table]) + 1, "version": 1, **fields}
+    tables[table][row["id"]] = row
+    return row["id"]
+
+
+def at(hour):
+    return (datetime.datetime(2020, 1, 1) + datetime.timedelta(hours=hour)).isoformat() + "Z"
+
+
+def register(name, **fields):
+    blanks = dict.fromkeys(["email", "phone", "address", "birth_date", "emergency_contact"])
+    return add("volunteers", name=name, retired=False, registered=at(0), updated=at(0), **{**blanks, **fields})
+
+
+def work(volunteer, shift, minutes, place="Pantry"):
+    item = {"volunteer": volunteer, "void": False, "shift": shift}
+    add("signups", **item, place=place, start=at(8 * shift), end=at(8 * shift + 3), attended=True)
+    add("hours", **item, date=at(8 * shift)[:10], minutes=minutes)
+
+
+def word():
+    return "".join(rng.choices("abcdefghijklmnopqrstuvwxyz", k=7)).title()
+
+
+names = [f"{word()} {word()}" for _ in range(VOLUNTEERS - DUPLICATES)]
+for number, name in enumerate(names):
+    # A tenth have the same made-up birth date, so each of those is compared with all the others.
+    register(name, phone=f"555{number:07}", birth_date=None if number % 10 else "1900-01-01")
+twins = [register(names[n].upper(), phone=f"+1 555 {n:07}", email=f"{n}@example.org") for n in range(DUPLICATES)]
+for shift in range(SHIFTS):
+    work(1, shift, 120)
+    work(twins[0], shift + SHIFTS // 2, 150)
+add("certificates", volunteer=twins[0], void=False, course="First aid")
+work(2, 1, 60)
+work(twins[1], 1, 60, place="Park")
+
+
+class Center(http.server.BaseHTTPRequestHandler):
+    protocol_version = "HTTP/1.1"
+    disable_nagle_algorithm = True
+
+    def do_GET(self):
+        url = urllib.parse.urlparse(self.path)
+        route = url.path.split("/")[1:]
+        if len(route) == 2:
+            return self.reply(200, tables["volunteers"][int(route[1])])
+        if len(route) == 1:
+            rows = list(tables["volunteers"].values())
+        else:
+            owner = int(route[1])
+            rows = [row for row in tables[route[2]].values() if row["volunteer"] == owner]
+        start = int(dict(urllib.parse.parse_qsl(url.query)).get("page", 0))
+        end = start + PAGE
+        self.reply(200, {"items": rows[start:end], "next": str(end) if end < len(rows) else None})
+
+    def do_PATCH(self):
+        changes = json.loads(self.rfile.read(int(self.headers["Content-Length"])))
+        _, table, number = self.path.split("/")
+        row = tables[table][int(number)]
+        if self.headers["If-Match"] != f'"{row["version"]}"':
+            return self.reply(412, {})
+        row.update(changes, version=row["version"] + 1)
+        self.reply(200, row)
+
+    def reply(self, status, value):
+        assert self.headers["Authorization"] == "Bearer placeholder"
+        body = json.dumps(value).encode()
+        self.send_response(status)
+        self.send_header("Content-Length", str(len(body)))
+        self.end_headers()
+        self.wfile.write(body)
+
+    def log_message(self, *_):
+        pass
+
+
+class Server(http.server.ThreadingHTTPServer):
+    request_queue_size = 64
+
+
+def run(*arguments, answers=""):
+    settings = {"CENTER_URL": os.environ["URL"], "CENTER_TOKEN": "placeholder", "MERGE_ACCOUNTS": "merges"}
+    started = time.monotonic()
+    result = subprocess.run(
+        [os.environ["PROGRAM"], *map(str, arguments)],
+        env={**os.environ, **settings}, input=answers, stdout=subprocess.PIPE, text=True, check=True,
+    )
+    print(f"{arguments[0]} took {time.monotonic() - started:.1f} s")
+    return result.stdout.splitlines()
+
+
+def state():
+    return {name: [{**row, "version": 0} for row in rows.values()] for name, rows in tables.items()}
+
+
+threading.Thread(target=Server(("127.0.0.1", int(os.environ["PORT"])), Center).serve_forever, daemon=True).start()
+
+suggested = {int(line.split()[0]) for line in run("suggest")}
+assert suggested == set(range(1, DUPLICATES + 1)) - {2}, suggested
+
+before = state()
+run("merge", 1, twins[0], "--keep", 1, answers="y\n")
+for table in ["signups", "hours"]:
+    counted = [row for row in tables[table].values() if row["volunteer"] in (1, twins[0]) and not row["void"]]
+    assert collections.Counter((row["volunteer"], row["shift"]) for row in counted) == {
+        (1, shift): 1 for shift in range(SHIFTS * 3 // 2)
+    }
+assert tables["volunteers"][1]["email"] == "0@example.org" and tables["volunteers"][twins[0]]["retired"]
+assert run("history")[0].endswith("4001 moved, 2000 voided")
+
+added = add("certificates", volunteer=1, void=False, course="CPR")
+run("undo", 1, answers=f"{twins[0]}\n")
+before["certificates"].append({**tables["certificates"][added], "version": 0, "volunteer": twins[0]})
+assert state() == before
