@@ -299,6 +299,18 @@ test "an edit that's made between a read and a write isn't overwritten" {
   })
 }
 
+test "staff are told if someone voids the item that a double was voided for" {
+  with_center(people(), history(), () => {
+    cut_off_merge()
+    Peers.put_item(voided(hours(20, 2, 9, 110)))
+    expect run_command("merge 1 2").stdout
+      == "Finishing merge 1.\n"
+        + "Check this, as the item that was kept in its place no longer counts: "
+        + "hours 11 (60 minutes on 2027-01-04, void)\n"
+        + merge_done
+  })
+}
+
 test "whatever fails, running a merge again finishes it" {
   with_center(people(), history(), () => {
     _ = simulate(() => run_command("merge 1 2 --yes"))

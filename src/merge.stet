@@ -102,13 +102,18 @@ fn is_approved(pair: Pair, approval: Approval) -> Bool {
 
 fn finish(server: Center, store: Archive, edit account: Account) {
   batches.cancel_in_flight(server, account)
-  send_batches(server, store, edit account)
+  pair = send_batches(server, store, edit account)
+  for item in merging.uncovered_doubles(account, pair) {
+    say("Check this, as the item that was kept in its place no longer counts: {wording.item(item)}")
+  }
+
   account.stage = :merged
   account.in_flight = []
   store.save(account)
 }
 
-fn send_batches(server: Center, store: Archive, edit account: Account) {
+// Returns the pair as it ended up.
+fn send_batches(server: Center, store: Archive, edit account: Account) -> Pair {
   // The account that's saved before a batch has all that's needed to reverse it.
   claim before batches.send(_, _, noted, batch) {
     every write in batch { accounts.can_reverse(noted, write) }
@@ -127,7 +132,7 @@ fn send_batches(server: Center, store: Archive, edit account: Account) {
 
     batch = merging.next_batch(account, pair)
     account.note(pair, batch)
-    if batch.is_empty() { return }
+    if batch.is_empty() { return pair }
     batches.send(server, store, edit account, batch)
   }
 

@@ -2,6 +2,7 @@
 import ./accounts { Account }
 import ./doubles
 import ./pairs { Pair }
+import ./records { Item }
 import ./writes { ItemWrite, VolunteerWrite, Write }
 
 // The survivor has every item, and no shift counts twice.
@@ -84,4 +85,14 @@ pub fn item_writes(pair: Pair) -> List<ItemWrite> {
   }
 
   changes
+}
+
+// Returns the doubles that the merge voided, and whose shift now has nothing that counts. Someone
+// voided or removed the other item meanwhile, and only they know whether they meant to drop the
+// shift.
+pub fn uncovered_doubles(account: Account, pair: Pair) -> List<Item> {
+  filled = Set.of(pair.items.filter(item => not item.is_void).filter_map(item => item.slot()))
+  pair.items.filter(item => {
+    account.voided.has(item.key()) and item.slot() is some(slot) and not filled.has(slot)
+  })
 }
