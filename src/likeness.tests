@@ -15,6 +15,8 @@ test name_clue {
   "Sara Meyer", "Sarah Meier"    => :similar_name
   "Ann Lee", "Ann Okafor"        => :same_given_name
   "Wei Li", "Wei Lu"             => :same_given_name
+  "Ann Clark", "Ann Clarke"      => :similar_name
+  "A. Lee", "Ann Okafor"         => none
   "Ann Lee", "Bo Lee"            => none
   "", ""                         => none
 }

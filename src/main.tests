@@ -1,8 +1,8 @@
 // These tests run the real main against a fake center, on a simulated machine.
 import tasks
 import server/scenarios {
-  Behavior, CommandResult, Peers, peer_address, read_file, wait, write_file, set_peer, run_command,
-  set_peer_behavior,
+  Behavior, CommandResult, Peers, peer_address, read_file, start_command, wait, write_file,
+  set_peer, run_command, set_peer_behavior,
 }
 import ./fake_center { FakeCenter, State }
 import ./records { Item, Volunteer }
@@ -111,6 +111,7 @@ test "nothing is suggested if someone's sign-ups can't be read" {
         Behavior { path, response: :status(503) },
         Behavior { path, body: `{"items": [{"id": 1}]}` },
         Behavior { path, body: `{"items": [], "next": "again"}` },
+        Behavior { path, body: `{"items": [], "next": "0"}` },
       ),
     )
     run = run_command("suggest")
@@ -233,6 +234,23 @@ test "one server's accounts aren't used for another" {
   })
 }
 
+test "accounts are kept under the home folder by default" {
+  with_center(people(), history(), () => {
+    expect run_command("MERGE_ACCOUNTS= HOME=home merge 1 2 --yes").exit_code == 0
+    expect read_file("home/.local/share/volunteer-merge/1.json") is not none
+  })
+}
+
+test "a merge that's waiting for approval keeps other changes out" {
+  with_center(people(), history(), () => {
+    waiting = start_command("merge 1 2")
+    wait(5s)
+    expect run_command("merge 1 3 --yes") == stopped(3, "another merge or undo is still running")
+    waiting.signal(:kill)
+    expect Peers.patches == 0
+  })
+}
+
 test "a server that ignores writes doesn't get them forever" {
   with_center(people(), history(), () => {
     set_peer_behavior("center", Behavior { path: "/hours/20", response: :status(200) })
@@ -308,6 +326,15 @@ test "staff are told if someone voids the item that a double was voided for" {
         + "Check this, as the item that was kept in its place no longer counts: "
         + "hours 11 (60 minutes on 2027-01-04, void)\n"
         + merge_done
+  })
+}
+
+test "the spare isn't retired if the survivor has been" {
+  with_center(people(), history(), () => {
+    cut_off_merge()
+    Peers.load([Volunteer { ..people()[0], is_retired: true }, people()[1]], history())
+    expect run_command("merge 1 2").stderr.contains("volunteer 1 has been retired")
+    expect not Peers.volunteers[1].is_retired
   })
 }
 
@@ -401,6 +428,16 @@ test "staff decide whether to leave an item that the server won't restore" {
         + undo_done
     )
     expect Peers.state().items.filter(item => not history().has(item)) == [voided(signup(22, 1, 1))]
+  })
+}
+
+test "an undo stops if the server won't restore a volunteer's own record" {
+  after_merge(() => {
+    newcomer = Volunteer { ..volunteer(4, "Cy"), email: "ann@old.example" }
+    Peers.load(merged().volunteers + [newcomer], merged().items)
+    run = run_command("undo 1", input: "y\n")
+    expect run.exit_code == 3 and run.stderr.contains("refused to change volunteer 1 (Ann Lee)")
+    expect Peers.state().items == merged().items
   })
 }
 
