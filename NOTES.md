@@ -1,8 +1,9 @@
 # Notes
 
 ## Open questions
-- **Which server?** SPEC.md names no API, so this program assumes a plain one, in which an item moves by changing its `volunteer` and every write names the version that it read. Only src/center.stet knows the routes.
+- **Which server?** SPEC.md names no API, so this program assumes the one in API.md, in which an item moves by changing its `volunteer` and every write names the version that it read. Only src/center.stet knows the routes.
 - **Can one shift have two rightful entries of hours,** as with a morning and an afternoon? SPEC.md says "exactly once", so the longest entry is kept and the others are voided, even if they were on the same record.
+- **Can hours outside any shift be doubles?** Nothing identifies the work, so they're all kept, even with the same date and length.
 
 ## Rules that must always hold
 1. After a merge, every shift that I worked counts exactly once: none is lost and none is doubled.
@@ -12,3 +13,26 @@
 5. Reversing a merge gives me back what I had.
 6. Reversing a merge never guesses whose something is. It asks about whatever was added since.
 7. What someone else changes while the command runs isn't overwritten.
+
+## Other rules
+**Suggesting**
+- A pair is likely if the names are the same or similar, and they share an email, a phone number, a birth date or an address. Case, accents, punctuation, word order and a country code are ignored. A similar name has an initial or a shortened given name, other middle names, or a typo in a word of four letters or more.
+- A pair with different family names needs the same given name and birth date, and one more detail. A pair with different birth dates needs the same name and email.
+- Places are the same only if they're spelled the same. Canceled sign-ups don't clash, and nor do shifts that only touch.
+- If anyone's sign-ups can't be read, nothing is suggested. A pair whose merge was undone is still suggested, with a warning.
+
+**Merging**
+- The record with more items that count survives, and in a tie, the one that registered first.
+- For each field, any value beats a blank, a plausible one beats one that isn't, a fuller name beats a shorter one, and then the record that was updated last wins. A field that's edited on the survivor after the approval is left alone.
+- Of double sign-ups, an attended one is kept. Of double hours, the longest is kept. In a tie it's the survivor's. The others are voided and filed under the survivor, and nothing is deleted. All certificates are kept.
+- Items that arrive after the approval are merged by the same rules, without asking again.
+- If someone voids or removes the kept item while a merge is under way, its double stays void, and staff are told to check it.
+- An unfinished merge or undo holds up any other merge of its two volunteers. A run waits a minute for another run to end, and then gives up. It also gives up after 20 batches of writes, and can be run again.
+- A folder of accounts belongs to one `CENTER_URL`. If the server's address changes, edit `server` in each file.
+
+**Undoing**
+- Merges that share a volunteer are undone newest first.
+- It asks about each new item on the survivor, and each of its fields that has been edited. There's no default answer. If an edit is the spare's, the spare gets it and the survivor gets its old value back.
+- A moved item goes back with any corrections that were made to it since, such as a mark of attendance. One that has been deleted or given to a third person is reported, and left alone.
+- A voided double stays void if its owner now has that shift by another item that they didn't have before.
+- If the server refuses to restore an item, staff are asked whether to leave it. If it refuses a volunteer's own record, the undo stops until that's put right on the server.
