@@ -19,9 +19,9 @@ Accounts are JSON files in `MERGE_ACCOUNTS`, or else in ~/.local/share/volunteer
 The exit code is 0 if it's done, 1 if the command or the person running it declined, 2 for a wrong option or setting, and 3 if the server or the disk failed.
 
 ## What's proved
-- **Each shift counts once.** Combining two histories leaves no shift with two sign-ups or two entries of hours. It loses no booking, no attendance and no shift's longest entry, and it only voids an item that has a double. A merge is only marked as done once a fresh read shows the spare retired, every item with the survivor and no doubles.
-- **Nobody is in two places.** Given their sign-ups, the filter on suggestions passes no pair that's booked at different places at any one moment, and drops no other pair. Fetching the sign-ups and printing the list are only tested.
-- **Approval comes first.** A merge only goes ahead after a yes, a `--yes`, or from the saved account of an unfinished one. `suggest`, `preview` and `history` send no changes.
+- **Each shift counts once.** Combining two histories leaves no shift with two sign-ups or two entries of hours. It loses no booking, no attendance and no shift's longest entry, and it only voids an item that has a double. A merge's writing only ends in success once a fresh read shows the spare retired, every item with the survivor and no doubles.
+- **Nobody is in two places.** Given their sign-ups, the filter on suggestions passes no pair that's booked at different places at any one moment. That it passes the others is only tested, as are fetching the sign-ups and printing the list.
+- **Approval comes first.** A merge only goes ahead after a yes, a `--yes`, or from the saved account of an unfinished one. `suggest`, `preview` and `history` send no changes. Reading the answer is only tested.
 - **It's written down first.** No change is sent until the account has been saved, and a merge's account names each move, void and new field value before it's sent.
 - **An undo is the inverse.** If a merge's items were written in one batch and nothing has changed since, the undo's rule gives each item back exactly as it was. An undo doesn't plan a change, or end, while the survivor has an item that's neither in the account nor answered for.
 
