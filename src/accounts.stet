@@ -94,9 +94,10 @@ pub fn Account.note(edit self, pair: Pair, batch: [Write]) {
   }
 
   // An earlier batch may have stopped before it voided these. If someone else voids one later, an
-  // undo mustn't take that for the merge's doing.
+  // undo mustn't take that for the merge's doing. The write that voids a double also files it under
+  // the survivor, so one that's still with the spare wasn't voided by the merge either.
   for item in pair.items {
-    if not item.is_void { _ = @voided.swap_remove(item.key()) }
+    if not item.is_void or item.volunteer == @spare.id { _ = @voided.swap_remove(item.key()) }
   }
 
   for write in batch {

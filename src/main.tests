@@ -415,6 +415,18 @@ test "an item that has gone to someone else is reported, and not taken back" {
   })
 }
 
+test "an undo doesn't revive what the spare canceled before the merge got to it" {
+  with_center(people(), history(), () => {
+    set_peer_behavior("center", Behavior { path: "/signups/22", response: :status(500) })
+    expect run_command("merge 1 2 --yes").exit_code == 3
+    set_peer("center", :ok)
+    Peers.put_item(voided(signup(22, 2, 1)))
+    expect run_command("merge 1 2").exit_code == 0
+    expect run_command("undo 1").exit_code == 0
+    expect Peers.state().items.filter(item => not history().has(item)) == [voided(signup(22, 2, 1))]
+  })
+}
+
 test "staff decide whether to leave an item that the server won't restore" {
   after_merge(() => {
     set_peer_behavior("center", Behavior { path: "/signups/22", response: :status(409) })
