@@ -427,6 +427,15 @@ test "an undo doesn't revive what the spare canceled before the merge got to it"
   })
 }
 
+test "an undo doesn't double a shift that an old item has been corrected to" {
+  after_merge(() => {
+    Peers.put_item(hours(10, 1, 9, 120))
+    expect run_command("undo 1").stdout
+      == "Not as it was, and now with 1: hours 11 (60 minutes on 2027-01-04, void)\n" + undo_done
+    expect tally(Peers.state().items, [1], 9).minutes == [120]
+  })
+}
+
 test "staff decide whether to leave an item that the server won't restore" {
   after_merge(() => {
     set_peer_behavior("center", Behavior { path: "/signups/22", response: :status(409) })

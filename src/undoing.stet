@@ -104,12 +104,14 @@ fn owner_afterward(account: Account, item: Item) -> VolunteerId {
 // Returns the slots that each person will have filled by an item that they didn't have before.
 // Reviving a double for one of those would make its shift count twice.
 fn taken_slots(account: Account, pair: Pair) -> Set<(VolunteerId, Slot)> {
-  newcomers = pair.items.filter(item => {
-    counted_before = account.items.get(item.key()) is some(was) and not was.is_void
-    not item.is_void and (not counted_before or account.left.has(item.key()))
-  })
-
+  newcomers = pair.items.filter(item => not item.is_void and not counted_before(account, item))
   Set.of(newcomers.filter_map(item => (owner_afterward(account, item), try item.slot())))
+}
+
+// Whether the item counted before the merge for the same person and shift as it will afterward.
+fn counted_before(account: Account, item: Item) -> Bool {
+  was = account.items.get(item.key()) else return false
+  not was.is_void and was.volunteer == owner_afterward(account, item) and was.slot() == item.slot()
 }
 
 // ## Fields

@@ -77,3 +77,13 @@ test "a double stays void if the item that displaced it has to stay" {
   pair = pair_of(survivor(), spare(), [voided(hours(1, 1, 9, 60)), hours(2, 1, 9, 90)])
   expect next_step(account, pair) == :done
 }
+
+test "a double stays void if its owner has been given the item that displaced it" {
+  before = pair_of(survivor(), spare(), [hours(1, 1, 9, 90), hours(2, 2, 9, 60)])
+  var account = Account(1, "server", at_hour(0), before)
+  account.note(before, merging.next_batch(account, before))
+
+  double = voided(hours(2, 1, 9, 60))
+  pair = pair_of(survivor(), spare(), [double, hours(1, 2, 9, 90)])
+  expect next_step(account, pair) == :send([item_write(double, voided(hours(2, 2, 9, 60)))])
+}
