@@ -32,7 +32,7 @@
 
 **Undoing**
 - Merges that share a volunteer are undone newest first.
-- It asks about each new item on the survivor, and each of its fields that has been edited. There's no default answer. If an edit is the spare's, the spare gets it and the survivor gets its old value back.
+- It asks about each item on the survivor that wasn't its own at the approval and that the merge didn't move there, and about each of its fields that has been edited. There's no default answer. If an edit is the spare's, the spare gets it and the survivor gets its old value back.
 - A moved item goes back with any corrections that were made to it since, such as a mark of attendance. One that has been deleted or given to a third person is reported, and left alone.
 - A voided double stays void if its owner now has that shift by another item that they didn't have for it before, such as a new one, one that they've been given, or one whose shift was corrected.
 - If the server refuses to restore an item, staff are asked whether to leave it. If it refuses a volunteer's own record, the undo stops until that's put right on the server.

@@ -436,6 +436,19 @@ test "an undo doesn't double a shift that an old item has been corrected to" {
   })
 }
 
+test "an undo asks about an item of the spare's that someone else gave to the survivor" {
+  with_center(people(), history(), () => {
+    waiting = start_command("merge 1 2")
+    wait(5s)
+    Peers.put_item(certificate(20, 1, "Food safety"))
+    waiting.type_text("y\n")
+    wait(1m)
+    expect run_command("undo 1", input: "2\n").stdout
+      == "Added since the merge: certificate 20 (Food safety)\n" + whose + undo_done
+    expect Peers.state() == unmerged()
+  })
+}
+
 test "staff decide whether to leave an item that the server won't restore" {
   after_merge(() => {
     set_peer_behavior("center", Behavior { path: "/signups/22", response: :status(409) })

@@ -4,7 +4,7 @@ import ./choices { FieldChange }
 import ./doubles
 import ./merging
 import ./pairs { Pair }
-import ./records { Field, Item, Slot, VolunteerId }
+import ./records { Field, Item, ItemKey, Slot, VolunteerId }
 import ./writes { ItemWrite, VolunteerWrite, Write }
 
 // Something that the survivor has gained since the merge, which could belong to either person.
@@ -50,8 +50,15 @@ pub fn next_step(account: Account, pair: Pair) -> Step {
 
 fn is_unexplained(account: Account, item: Item) -> Bool {
   item.volunteer == account.survivor.id
-    and not account.items.has(item.key())
+    and not is_on_record(account, item.key())
     and not account.owners.has(item.key())
+}
+
+// Whether the account says how the survivor came by the item: it was its own, or the merge moved
+// it.
+fn is_on_record(account: Account, key: ItemKey) -> Bool {
+  was = account.items.get(key) else return false
+  was.volunteer == account.survivor.id or account.moved.has(key)
 }
 
 fn item_writes(account: Account, pair: Pair) -> List<ItemWrite> {
