@@ -19,6 +19,8 @@ pub data Account {
   fields: List<FieldChange>,
   // The items that the two had then, and any later ones that the merge changed, as first seen.
   items: Map<ItemKey, Item>,
+  // The later ones that were first seen on the survivor, and so may be either person's.
+  added: Set<ItemKey> = Set(),
   // The items that the merge took from the spare, and those that it voided, or was about to.
   moved: Set<ItemKey> = Set(),
   voided: Set<ItemKey> = Set(),
@@ -103,7 +105,11 @@ pub fn Account.note(edit self, pair: Pair, batch: [Write]) {
   for write in batch {
     :item(change) = write else continue
     key = change.before.key()
-    if not @items.has(key) { @items[key] = change.before }
+    if not @items.has(key) {
+      @items[key] = change.before
+      if change.before.volunteer == @survivor.id { @added.add(key) }
+    }
+
     if change.after.volunteer != change.before.volunteer { @moved.add(key) }
     if change.after.is_void != change.before.is_void { @voided.add(key) }
   }

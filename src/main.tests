@@ -449,6 +449,17 @@ test "an undo asks about an item of the spare's that someone else gave to the su
   })
 }
 
+test "an undo asks about an item that reached the survivor during the merge, and was voided" {
+  with_center(people(), history(), () => {
+    cut_off_merge()
+    Peers.put_item(hours(40, 1, 1, 30))
+    expect run_command("merge 1 2").exit_code == 0
+    expect run_command("undo 1", input: "2\n").stdout
+      == "Added since the merge: hours 40 (30 minutes on 2027-01-04, void)\n" + whose + undo_done
+    expect Peers.state().items == history() + [hours(40, 2, 1, 30)]
+  })
+}
+
 test "staff decide whether to leave an item that the server won't restore" {
   after_merge(() => {
     set_peer_behavior("center", Behavior { path: "/signups/22", response: :status(409) })

@@ -104,9 +104,10 @@ fn report_unrestored(account: Account, pair: Pair) {
   current = Map.of(pair.items, item => (item.key(), item))
   for key, was in account.items {
     if not account.moved.has(key) and not account.voided.has(key) { continue }
+    owner = account.owners.get(key) else was.volunteer
     match current.get(key) {
       none => say("Neither of them has this any more: {wording.item(was)}")
-      some(now) => if now.volunteer != was.volunteer or now.is_void != was.is_void {
+      some(now) => if now.volunteer != owner or now.is_void != was.is_void {
         say("Not as it was, and now with {now.volunteer}: {wording.item(now)}")
       }
     }

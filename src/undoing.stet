@@ -40,9 +40,9 @@ pub fn next_step(account: Account, pair: Pair) -> Step {
   // This is the reverse of a merge's order, and for the same reasons.
   changes = item_writes(account, pair)
   moves = changes.filter(change => change.after.is_void == change.before.is_void)
-  revivals = changes.filter(change => change.after.is_void != change.before.is_void)
+  revived = changes.filter(change => change.after.is_void != change.before.is_void)
   batch = volunteer_writes(account, pair).map(change => Write.volunteer(change))
-    + (moves + revivals).map(change => Write.item(change))
+    + (moves + revived).map(change => Write.item(change))
   if batch.is_empty() { :done } else { :send(batch) }
 }
 
@@ -58,23 +58,23 @@ fn is_unexplained(account: Account, item: Item) -> Bool {
 // it.
 fn is_on_record(account: Account, key: ItemKey) -> Bool {
   was = account.items.get(key) else return false
-  was.volunteer == account.survivor.id or account.moved.has(key)
+  account.moved.has(key) or (was.volunteer == account.survivor.id and not account.added.has(key))
 }
 
 fn item_writes(account: Account, pair: Pair) -> List<ItemWrite> {
-  taken = taken_slots(account, pair)
+  revived = revivals(account, pair)
   pair.items
-    .map(before => ItemWrite { before, after: restored(account, before, taken) })
+    .map(before => ItemWrite { before, after: restored(account, before, revived) })
     .filter(change => change.after != change.before)
 }
 
 // Returns the item as it should be after the undo. What the merge didn't change is left as it is.
-fn restored(account: Account, item: Item, taken: Set<(VolunteerId, Slot)>) -> Item {
-  if not is_ours_to_change(account, item) { return item }
-  volunteer = owner_afterward(account, item)
-  is_replaced = item.slot() is some(slot) and taken.has((volunteer, slot))
-  is_revived = account.voided.has(item.key()) and not is_replaced
-  Item { ..item, volunteer, is_void: item.is_void and not is_revived }
+fn restored(account: Account, item: Item, revived: Set<ItemKey>) -> Item {
+  Item {
+    ..item,
+    volunteer: owner_afterward(account, item),
+    is_void: item.is_void and not revived.has(item.key()),
+  }
 }
 
 // If nothing happens between a merge and its undo, each item ends up exactly as it began.
@@ -86,7 +86,9 @@ pub proof fn undo_reverses_merge(fresh: Account, pair: Pair, at: Size) {
     and fresh.left.is_empty()
   require at < pair.items.size
   require pair.items[at].volunteer == pair.survivor.id or pair.items[at].volunteer == pair.spare.id
-  claim restored(noted(fresh, pair), doubles.combine(pair.items, pair.survivor.id)[at], Set())
+
+  spec account = noted(fresh, pair)
+  claim restored(account, doubles.combine(pair.items, pair.survivor.id)[at], account.voided)
     == pair.items[at]
 }
 
@@ -108,17 +110,46 @@ fn owner_afterward(account: Account, item: Item) -> VolunteerId {
   account.owners.get(item.key()) else item.volunteer
 }
 
-// Returns the slots that each person will have filled by an item that they didn't have before.
-// Reviving a double for one of those would make its shift count twice.
-fn taken_slots(account: Account, pair: Pair) -> Set<(VolunteerId, Slot)> {
-  newcomers = pair.items.filter(item => not item.is_void and not counted_before(account, item))
-  Set.of(newcomers.filter_map(item => (owner_afterward(account, item), try item.slot())))
+// One person's slot for a shift.
+data Seat { owner: VolunteerId, slot: Slot }
+
+fn seat_afterward(account: Account, item: Item) -> Seat? {
+  Seat { owner: owner_afterward(account, item), slot: try item.slot() }
+}
+
+fn is_voided_by_merge(account: Account, item: Item) -> Bool {
+  item.is_void and account.voided.has(item.key()) and is_ours_to_change(account, item)
+}
+
+// Returns the doubles to bring back. Two items may only share a seat if both had it before.
+fn revivals(account: Account, pair: Pair) -> Set<ItemKey> {
+  counting = pair.items.filter(item => not item.is_void)
+  newcomers = counting.filter(item => not counted_before(account, item))
+  var filled = Set.of(counting.filter_map(item => seat_afterward(account, item)))
+  var taken = Set.of(newcomers.filter_map(item => seat_afterward(account, item)))
+  var revived = Set<ItemKey>()
+  for item in pair.items {
+    if not is_voided_by_merge(account, item) { continue }
+    if seat_afterward(account, item) is some(seat) {
+      is_newcomer = not counted_before(account, item)
+      if taken.has(seat) or (is_newcomer and filled.has(seat)) { continue }
+      filled.add(seat)
+      if is_newcomer { taken.add(seat) }
+    }
+
+    revived.add(item.key())
+  }
+
+  revived
 }
 
 // Whether the item counted before the merge for the same person and shift as it will afterward.
 fn counted_before(account: Account, item: Item) -> Bool {
   was = account.items.get(item.key()) else return false
-  not was.is_void and was.volunteer == owner_afterward(account, item) and was.slot() == item.slot()
+  not was.is_void
+    and not account.added.has(item.key())
+    and was.volunteer == owner_afterward(account, item)
+    and was.slot() == item.slot()
 }
 
 // ## Fields

@@ -87,3 +87,16 @@ test "a double stays void if its owner has been given the item that displaced it
   pair = pair_of(survivor(), spare(), [double, hours(1, 2, 9, 90)])
   expect next_step(account, pair) == :send([item_write(double, voided(hours(2, 2, 9, 60)))])
 }
+
+test "of an old double and one that was added during the merge, only the first comes back" {
+  old_one = hours(1, 1, 9, 60)
+  added = hours(3, 1, 9, 30)
+  var account = merged()
+  late = pair_of(survivor(), spare(), [voided(old_one), hours(2, 1, 9, 90), added])
+  account.note(late, merging.next_batch(account, late))
+  account.owners[added.key()] = VolunteerId(1)
+
+  (first, second) = each((old_one, added), (added, old_one))
+  pair = pair_of(survivor(), spare(), [voided(first), voided(second), hours(2, 2, 9, 90)])
+  expect next_step(account, pair) == :send([item_write(voided(first), first)])
+}
