@@ -20,6 +20,10 @@ table collection(kind: Kind) -> Str {
   :certificate => "certificates"
 }
 
+fn list_path(owner: VolunteerId, kind: Kind) -> Url {
+  "/volunteers/{Int(owner)}/{collection(kind)}"
+}
+
 data Page<T> { items: List<T>, next: Text? = none }
 Page<T: Json> is Json
 
@@ -34,6 +38,19 @@ data ListedItem<T> {
 ListedItem<T: Json> is Json
 
 fn Center.all_pages<T: Json + Owned>(self, path: Url) -> List<T> {
+  // It reads as far as the last page, and drops nothing.
+  claim if succeeds {
+    any web.Client.get_json<Page<T>>(_, _) returned page { page.next is none }
+  }
+
+  claim if succeeds {
+    every web.Client.get_json<Page<T>>(_, _) returned page {
+      every entry in page.items {
+        any kept in result { identical(kept, entry) }
+      }
+    }
+  }
+
   var page = @api.get_json<Page<T>>(path)
   var entries = List<T>(), cursors = Set<Text>()
   loop {
@@ -52,6 +69,24 @@ pub fn Center.volunteers(self) -> List<Volunteer> {
 }
 
 pub fn Center.signups(self, owner: VolunteerId) -> List<Item> {
+  // These are the sign-ups that the server lists for this volunteer, with none left out.
+  claim if succeeds {
+    last Center.all_pages<ListedItem<Signup>>(_, path) returned listed
+      and path == list_path(owner, :signup)
+      and (every entry in listed { result.any(item => item.id == entry.id) })
+      and every item in result {
+        any entry in listed {
+          item == Item {
+            id: entry.id,
+            version: entry.version,
+            volunteer: owner,
+            is_void: entry.void,
+            content: :signup(entry.content.value),
+          } and entry.volunteer == owner
+        }
+      }
+  }
+
   @items<Signup>(owner, :signup, signup => :signup(signup))
 }
 
@@ -84,7 +119,7 @@ fn Center.items<T: Json + Owned>(
   kind: Kind,
   as_content: fn(T) -> Content,
 ) -> List<Item> {
-  listed = @all_pages<ListedItem<T>>("/volunteers/{Int(owner)}/{collection(kind)}")
+  listed = @all_pages<ListedItem<T>>(list_path(owner, kind))
   if listed.any(entry => entry.volunteer != owner) {
     fail error.other("the server listed someone else's {collection(kind)} for volunteer {owner}")
   }

@@ -101,6 +101,16 @@ test "people who are booked at different places at once aren't suggested" {
   })
 }
 
+test "a clash only rules out its own pair" {
+  triplets = [1, 2, 3].map(id => Volunteer { ..volunteer(id, "Ann Lee"), phone: "555-0101" })
+  (first, second) = each((1, 2), (1, 3), (2, 3))
+  with_center(triplets, [signup(1, first, 9), signup(2, second, 9, place: "Park")], () => {
+    others = [(1, 2), (1, 3), (2, 3)].filter(pair => pair != (first, second))
+    lines = others.map(((a, b)) => "{a} (Ann Lee) and {b} (Ann Lee): same name, same phone\n")
+    expect run_command("suggest") == CommandResult { stdout: lines.join("") }
+  })
+}
+
 test "nothing is suggested if someone's sign-ups can't be read" {
   with_center(people(), [], () => {
     path = "/volunteers/2/signups"

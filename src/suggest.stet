@@ -1,5 +1,6 @@
 // The `suggest` command.
 import tasks
+import ./accounts { Account }
 import ./archive { Archive }
 import ./center { Center }
 import ./clashes
@@ -11,24 +12,68 @@ import ./wording
 const max_calls_at_once = 8
 
 pub fn run(server: Center, store: Archive) {
+  // A pair is only shown if each one's own sign-ups were fetched, and they have no clash.
+  claim before show(pair, _, _) {
+    any Center.signups(_, first) returned firsts {
+      first == pair.first
+        and any Center.signups(_, second) returned seconds {
+          second == pair.second and not clashes.have_clash(firsts, seconds)
+        }
+    }
+  }
+
+  // Each id has its own volunteer's label, and there's no other way to print a pair.
+  claim before show(_, labels, _) {
+    every id, label in labels {
+      any Center.volunteers(_) returned listed {
+        any volunteer in listed { volunteer.id == id and label == wording.volunteer(volunteer) }
+      }
+    }
+  }
+
+  // Every pair that passes the filter is shown.
+  claim if succeeds {
+    last clashes.without_clashes returned passed and every pair in passed { show(pair) called }
+  }
+
+  claim never uses Console except [show, say_none]
+
   undone = store.accounts().filter(account => account.stage is :undone)
   volunteers = server.volunteers()
   candidates = likeness.candidates(volunteers)
   suggested = clashes.without_clashes(candidates, signups_of(server, candidates))
-  if suggested.is_empty() { return say("No likely duplicates.") }
+  if suggested.is_empty() { return say_none() }
 
   labels = Map.of(volunteers, volunteer => (volunteer.id, wording.volunteer(volunteer)))
-  for pair in suggested {
-    clues = pair.clues.map(clue => clue.label).join(", ")
-    mistake =
-      undone.last_where(account => account.involves(pair.first) and account.involves(pair.second))
-    warning = if mistake is some(account) { " (but merge {account.number} was undone)" } else { "" }
-    say("{labels[pair.first]} and {labels[pair.second]}: {clues}{warning}")
+  for at, pair in suggested {
+    invariant every done in 0..at { show(suggested[done]) called }
+
+    show(pair, labels, undone)
   }
+}
+
+fn say_none() { say("No likely duplicates.") }
+
+fn show(pair: Candidate, labels: Map<VolunteerId, Text>, undone: [Account]) {
+  claim before say(line) {
+    line.starts_with("{labels[pair.first]} and {labels[pair.second]}: ")
+  }
+
+  clues = pair.clues.map(clue => clue.label).join(", ")
+  mistake =
+    undone.last_where(account => account.involves(pair.first) and account.involves(pair.second))
+  warning = if mistake is some(account) { " (but merge {account.number} was undone)" } else { "" }
+  say("{labels[pair.first]} and {labels[pair.second]}: {clues}{warning}")
 }
 
 // Fails if anyone's can't be read, since a pair that wasn't checked mustn't be suggested.
 fn signups_of(server: Center, candidates: [Candidate]) -> Map<VolunteerId, List<Item>> {
+  claim if succeeds {
+    every id, signups in result {
+      any Center.signups(_, owner) returned fetched { owner == id and fetched == signups }
+    }
+  }
+
   ids = Set.of(candidates.flat_map(pair => [pair.first, pair.second])).keys()
   Map.of_pairs(tasks.map(ids, max_tasks: max_calls_at_once, id => (id, server.signups(id))))
 }
