@@ -52,6 +52,16 @@ pub fn Account.new(number: Int, server: Str, started: Moment, pair: Pair) -> Acc
 
 pub fn Account.involves(self, id: VolunteerId) -> Bool { @survivor.id == id or @spare.id == id }
 
+pub spec fn Account.is_about(self, pair: Pair) -> Bool {
+  @survivor.id == pair.survivor.id and @spare.id == pair.spare.id
+}
+
+// Whose staff said an item is. A file that names anyone else has been damaged, so that's no answer.
+pub fn Account.named_owner(self, key: ItemKey) -> VolunteerId? {
+  owner = try @owners.get(key)
+  if @involves(owner) { owner } else { none }
+}
+
 pub fn Account.is_unfinished(self) -> Bool { @stage is :merging | :undoing }
 
 pub fn Account.command_to_finish(self) -> Text {

@@ -91,6 +91,10 @@ pub fn Center.signups(self, owner: VolunteerId) -> List<Item> {
 }
 
 pub fn Center.record(self, id: VolunteerId) -> Record {
+  claim if succeeds {
+    result.volunteer.id == id and records.has_only_its_own(result)
+  }
+
   volunteer = @api.get_json<Volunteer>(
     "/volunteers/{Int(id)}"
   ) catch error.Error { cause: :missing, .. } {
@@ -109,6 +113,8 @@ pub fn Center.record(self, id: VolunteerId) -> Record {
 
 // The spare is read first, so that an item that's moving to the survivor can't be missed.
 pub fn Center.pair(self, survivor: VolunteerId, spare: VolunteerId) -> Pair {
+  claim if succeeds { result.survivor.id == survivor and result.spare.id == spare }
+
   spare_record = @record(spare)
   Pair(@record(survivor), spare_record)
 }

@@ -12,6 +12,7 @@ import ./merge
 import ./records { VolunteerId }
 import ./suggest
 import ./undo
+import ./writes
 
 // Merges duplicate volunteers on the server at CENTER_URL.
 type Command =
@@ -37,6 +38,14 @@ PreviewOptions is cli.Cli { keep as "--keep ID" }
 
 // Every write goes through the one function that saves the account first.
 claim never uses Center.apply except [batches.send]
+
+// Each write is made from the latest read, which was of the two volunteers in the saved account.
+claim before Center.apply(_, write) {
+  last Center.pair returned pair
+    and writes.is_made_from(write, pair)
+    and last Archive.save(_, saved) returned _
+    and saved.is_about(pair)
+}
 
 const exit_refused: u8 = 1
 const exit_bad_usage: u8 = 2

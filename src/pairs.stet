@@ -1,5 +1,5 @@
 // The two records of a merge, as they were last read from the server.
-import ./records { Item, ItemKey, Record, Volunteer }
+import ./records { Item, ItemKey, Record, Volunteer, has_only_its_own }
 
 // The survivor's items come first.
 pub type Pair {
@@ -11,9 +11,15 @@ pub type Pair {
   claim every i, first in @items {
     every j, second in @items { i == j or first.key() != second.key() }
   }
+  // Nobody else's item is ever part of a pair.
+  claim every item in @items {
+    item.volunteer == @survivor.id or item.volunteer == @spare.id
+  }
 
 // An item that moved between the two reads is in both records, and its newer version is used.
 pub fn Pair.new(survivor: Record, spare: Record) -> Pair {
+  proved require has_only_its_own(survivor) and has_only_its_own(spare)
+
   var newest = Map<ItemKey, Item>()
   for item in survivor.items + spare.items {
     invariant every key, kept in newest { kept.key() == key }

@@ -86,6 +86,10 @@ pub fn Item.slot(self) -> Slot? {
 // A volunteer, and everything that's filed under them.
 pub data Record { volunteer: Volunteer, items: List<Item> }
 
+pub spec fn has_only_its_own(record: Record) -> Bool {
+  every item in record.items { item.volunteer == record.volunteer.id }
+}
+
 pub Volunteer is Json { is_retired as "retired" }
 pub Signup is Json
 pub Hours is Json

@@ -14,6 +14,11 @@ pub type Step = ask(List<Question>) | send(List<Write>) | done
 
 // Read the pair again after each step, until it's done.
 pub fn next_step(account: Account, pair: Pair) -> Step {
+  proved require account.is_about(pair)
+  claim if result is :send(batch) {
+    every write in batch { writes.is_made_from(write, pair) }
+  }
+
   // The undo neither writes nor ends while there's an added item that nobody was asked about.
   claim result is :ask(_) or every item in pair.items {
     item.volunteer != account.survivor.id
@@ -37,13 +42,27 @@ pub fn next_step(account: Account, pair: Pair) -> Step {
     return :ask(edited.map(field => Question.field(field)) + added.map(item => Question.item(item)))
   }
 
-  // This is the reverse of a merge's order, and for the same reasons.
+  batch = next_batch(account, pair)
+  if batch.is_empty() { :done } else { :send(batch) }
+}
+
+// This is the reverse of a merge's order, and for the same reasons.
+fn next_batch(account: Account, pair: Pair) -> List<Write> {
+  claim every write in result {
+    match write {
+      :item(change) => item_writes(account, pair).has(change)
+      :volunteer(change) => volunteer_writes(account, pair).has(change)
+    }
+  }
+
+  claim every change in item_writes(account, pair) { result.has(:item(change)) }
+  claim every change in volunteer_writes(account, pair) { result.has(:volunteer(change)) }
+
   changes = item_writes(account, pair)
   moves = changes.filter(change => change.after.is_void == change.before.is_void)
   revived = changes.filter(change => change.after.is_void != change.before.is_void)
-  batch = volunteer_writes(account, pair).map(change => Write.volunteer(change))
+  volunteer_writes(account, pair).map(change => Write.volunteer(change))
     + (moves + revived).map(change => Write.item(change))
-  if batch.is_empty() { :done } else { :send(batch) }
 }
 
 // ## Items
@@ -51,7 +70,7 @@ pub fn next_step(account: Account, pair: Pair) -> Step {
 fn is_unexplained(account: Account, item: Item) -> Bool {
   item.volunteer == account.survivor.id
     and not is_on_record(account, item.key())
-    and not account.owners.has(item.key())
+    and account.named_owner(item.key()) is none
 }
 
 // Whether the account says how the survivor came by the item: it was its own, or the merge moved
@@ -62,6 +81,16 @@ fn is_on_record(account: Account, key: ItemKey) -> Bool {
 }
 
 fn item_writes(account: Account, pair: Pair) -> List<ItemWrite> {
+  claim every change in result {
+    pair.items.has(change.before)
+      and change.after == restored(account, change.before, revivals(account, pair))
+  }
+
+  claim every before in pair.items {
+    after = restored(account, before, revivals(account, pair))
+    after == before or result.has(ItemWrite { before, after })
+  }
+
   revived = revivals(account, pair)
   pair.items
     .map(before => ItemWrite { before, after: restored(account, before, revived) })
@@ -107,7 +136,7 @@ fn is_ours_to_change(account: Account, item: Item) -> Bool {
 fn owner_afterward(account: Account, item: Item) -> VolunteerId {
   if not is_ours_to_change(account, item) { return item.volunteer }
   if account.moved.has(item.key()) { return account.spare.id }
-  account.owners.get(item.key()) else item.volunteer
+  account.named_owner(item.key()) else item.volunteer
 }
 
 // One person's slot for a shift.

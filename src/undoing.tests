@@ -49,6 +49,13 @@ test "an added item is asked about, and goes where staff say" {
   expect next_step(account, pair) == :send([item_write(added, certificate(1, 2, "CPR"))])
 }
 
+test "an account that names a third owner doesn't give them the item" {
+  added = certificate(1, 1, "CPR")
+  var account = merged()
+  account.owners[added.key()] = VolunteerId(3)
+  expect next_step(account, pair_of(survivor(), spare(), [added])) == :ask([:item(added)])
+}
+
 test "an edited field is asked about, and goes where staff say" {
   edited = volunteer(1, "Ann Okafor")
   pair = pair_of(edited, spare(), [])

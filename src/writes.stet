@@ -1,6 +1,7 @@
 // The changes that this program can ask the server to make. Each is one call.
 import json { Json }
 import ./choices { FieldChange }
+import ./pairs { Pair }
 import ./records { Item, ItemKey, Volunteer, VolunteerId }
 
 pub type Write = item(ItemWrite) | volunteer(VolunteerWrite)
@@ -9,6 +10,16 @@ pub type Write = item(ItemWrite) | volunteer(VolunteerWrite)
 pub data ItemWrite { before: Item, after: Item }
 
 pub data VolunteerWrite { before: Volunteer, is_retired: Bool, fields: List<FieldChange> = [] }
+
+// Whether the write starts from one of the two volunteers or their items, exactly as that was read,
+// and gives nothing to anyone else.
+pub spec fn is_made_from(write: Write, pair: Pair) -> Bool {
+  match write {
+    :item(change) => pair.items.has(change.before)
+      and (change.after.volunteer == pair.survivor.id or change.after.volunteer == pair.spare.id)
+    :volunteer(change) => change.before == pair.survivor or change.before == pair.spare
+  }
+}
 
 // The version of an item or a volunteer that a write was planned for.
 pub data Revision { subject: Subject, version: Int }
