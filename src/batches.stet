@@ -44,5 +44,10 @@ pub fn send(server: Center, store: Archive, edit account: Account, batch: [Write
 // A write that got no reply may reach the server at any time, even after an undo has looked and
 // found nothing to put back. So a run that picks up from another begins by ruling those out.
 pub fn cancel_in_flight(server: Center, account: Account) {
+  claim before Center.outdate(_, revision) { account.in_flight.has(revision) }
+  claim if succeeds {
+    every revision in account.in_flight { Center.outdate(_, revision) called }
+  }
+
   for revision in account.in_flight { server.outdate(revision) }
 }

@@ -5,7 +5,7 @@ import json { Json }
 import web
 import ./pairs { Pair }
 import ./records { Certificate, Content, Hours, Item, Kind, Record, Signup, Volunteer, VolunteerId }
-import ./writes { Revision, Write }
+import ./writes { Revision, Subject, Write }
 
 pub type Center { api: web.Client }
 
@@ -145,10 +145,27 @@ fn Center.items<T: Json + Owned>(
 // write's own doing, if a reply was lost and it was sent again.
 pub type Outcome = done | out_of_date | rejected(u16)
 
-pub fn Center.apply(self, write: Write) -> Outcome { @patch(write.revision(), patch_body(write)) }
+pub fn Center.apply(self, write: Write) -> Outcome {
+  // The call is for the item or the volunteer that the write was made from, at that version.
+  claim before Center.patch(_, revision, body) {
+    body == patch_body(write) and match (write, revision.subject) {
+      (:item(change), :item(key)) =>
+        key == change.before.key() and revision.version == change.before.version
+      (:volunteer(change), :volunteer(id)) =>
+        id == change.before.id and revision.version == change.before.version
+      else => false
+    }
+  }
+
+  @patch(write.revision(), patch_body(write))
+}
 
 // Raises the version if it's still this one, so that no write that was planned for it can land.
-pub fn Center.outdate(self, revision: Revision) { _ = @patch(revision, `{}`) }
+pub fn Center.outdate(self, revision: Revision) {
+  claim before Center.patch(_, sent, body) { sent == revision and body == `{}` }
+
+  _ = @patch(revision, `{}`)
+}
 
 fn patch_body(write: Write) -> Text {
   match write {
@@ -164,11 +181,17 @@ fn patch_body(write: Write) -> Text {
   }
 }
 
-// The version makes the call safe to repeat, since at most one copy of it can take effect.
-fn Center.patch(self, revision: Revision, body: Str) -> Outcome {
-  path: Url = match revision.subject {
+fn path_of(subject: Subject) -> Url {
+  match subject {
     :item(key) => "/{collection(key.kind)}/{key.id}"
     :volunteer(id) => "/volunteers/{Int(id)}"
+  }
+}
+
+// The version makes the call safe to repeat, since at most one copy of it can take effect.
+fn Center.patch(self, revision: Revision, body: Str) -> Outcome {
+  claim before web.Client.send(_, path, call) {
+    path == path_of(revision.subject) and call.headers == [("if-match", "\"{revision.version}\"")]
   }
 
   call = web.Request {
@@ -178,7 +201,7 @@ fn Center.patch(self, revision: Revision, body: Str) -> Outcome {
     effect: :repeatable,
   }
 
-  sent = @api.send(path, call)
+  sent = @api.send(path_of(revision.subject), call)
   :response(response) =
     sent else fail error.other("the server didn't confirm a change: {sent.describe()}")
   match response.status {

@@ -9,7 +9,11 @@ pub shared type FakeCenter {
   pub volunteers: List<Volunteer> = [],
   pub items: List<Item> = [],
   pub patches: Int = 0,
+  pub rival: OtherEdit? = none,
 }
+
+// A change that someone else makes.
+pub type OtherEdit = item(Item) | volunteer(Volunteer)
 
 pub FakeCenter is Peers {
   fn respond(edit self, request: PeerRequest) -> FakeResponse {
@@ -30,6 +34,7 @@ pub FakeCenter is Peers {
       }
       ["PATCH", patched, id] => {
         @patches += 1
+        @let_rival_in(patched, id)
         worked = @worked_shifts()
         status = if patched == "volunteers" {
           @patch_volunteer(id, request)
@@ -129,6 +134,28 @@ fn FakeCenter.worked_shifts(self) -> Set<(Text, ShiftId?)> {
 pub fn FakeCenter.put_item(edit self, item: Item) {
   at = @items.find_where(had => had.key() == item.key()) else return @items.push(item)
   @items[at] = Item { ..item, version: @items[at].version + 1 }
+}
+
+pub fn FakeCenter.put_volunteer(edit self, edited: Volunteer) {
+  for edit volunteer in @volunteers {
+    if volunteer.id == edited.id {
+      volunteer = Volunteer { ..edited, version: volunteer.version + 1 }
+    }
+  }
+}
+
+// Makes the change just as the next PATCH of the same item or volunteer arrives.
+pub fn FakeCenter.get_in_first(edit self, change: OtherEdit) { @rival = change }
+
+fn FakeCenter.let_rival_in(edit self, patched: Str, id: Str) {
+  match @rival {
+    some(:item(item)) if patched == collection(item) and id == "{item.id}" => @put_item(item)
+    some(:volunteer(edited)) if patched == "volunteers" and id == "{edited.id}" =>
+      @put_volunteer(edited)
+    else => return
+  }
+
+  @rival = none
 }
 
 pub fn FakeCenter.set_phone(edit self, id: Int, phone: Text) {

@@ -3,6 +3,7 @@ import cli
 import error
 import io
 import system
+import web
 import ./archive { Archive }
 import ./batches { Rejected }
 import ./center { Center }
@@ -35,6 +36,11 @@ data MergeOptions {
 Command is cli.Cli
 MergeOptions is cli.Cli { keep as "--keep ID" }
 PreviewOptions is cli.Cli { keep as "--keep ID" }
+
+// The only calls are reads, and PATCHes that name a version.
+claim never uses network except [web.Client.get_json, Center.patch]
+claim never uses Center.patch except [Center.apply, Center.outdate]
+claim never uses Center.outdate except [batches.cancel_in_flight]
 
 // Every write goes through the one function that saves the account first.
 claim never uses Center.apply except [batches.send]

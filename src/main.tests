@@ -327,6 +327,15 @@ test "an edit that's made between a read and a write isn't overwritten" {
   })
 }
 
+test "a field that's edited between a read and a write isn't overwritten" {
+  with_center(people(), history(), () => {
+    Peers.get_in_first(:volunteer(Volunteer { ..people()[0], email: "ann@own.example" }))
+    expect run_command("merge 1 2 --yes").exit_code == 0
+    expect Peers.state().volunteers[0]
+      == Volunteer { ..merged().volunteers[0], email: "ann@own.example" }
+  })
+}
+
 test "staff are told if someone voids the item that a double was voided for" {
   with_center(people(), history(), () => {
     cut_off_merge()
@@ -467,6 +476,27 @@ test "an undo asks about an item that reached the survivor during the merge, and
     expect run_command("undo 1", input: "2\n").stdout
       == "Added since the merge: hours 40 (30 minutes on 2027-01-04, void)\n" + whose + undo_done
     expect Peers.state().items == history() + [hours(40, 2, 1, 30)]
+  })
+}
+
+test "an undo doesn't overwrite a field that's edited between its read and its write" {
+  after_merge(() => {
+    Peers.get_in_first(:volunteer(Volunteer { ..merged().volunteers[0], address: "9 Oak St" }))
+    expect run_command("undo 1", input: "1\n").stdout
+      == "Edited since the merge: address is now \"9 Oak St\"\n" + whose + undo_done
+    expect Peers.state().volunteers[0] == Volunteer { ..people()[0], address: "9 Oak St" }
+  })
+}
+
+test "an undo doesn't overwrite an item that's changed between its read and its write" {
+  after_merge(() => {
+    (changed, expected) = each(
+      (voided(certificate(20, 1, "Food safety")), voided(certificate(20, 2, "Food safety"))),
+      (certificate(20, 3, "Food safety"), certificate(20, 3, "Food safety")),
+    )
+    Peers.get_in_first(:item(changed))
+    expect run_command("undo 1").exit_code == 0
+    expect Peers.state().items.filter(item => not history().has(item)) == [expected]
   })
 }
 
