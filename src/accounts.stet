@@ -39,6 +39,9 @@ pub data Edit { field: Field, value: Text?, owner: VolunteerId, spare_had: Text?
 pub Account is Json { is_saved = true }
 
 pub fn Account.new(number: Int, server: Str, started: Moment, pair: Pair) -> Account {
+  claim result.survivor == pair.survivor and result.spare == pair.spare
+  claim result.fields == choices.best_fields(pair.survivor, pair.spare)
+
   Account {
     number,
     server,
@@ -54,6 +57,14 @@ pub fn Account.involves(self, id: VolunteerId) -> Bool { @survivor.id == id or @
 
 pub spec fn Account.is_about(self, pair: Pair) -> Bool {
   @survivor.id == pair.survivor.id and @spare.id == pair.spare.id
+}
+
+// Whether the two are accounts of one approval, though either may have got further.
+pub spec fn Account.has_plan_of(self, other: Account) -> Bool {
+  @number == other.number
+    and @survivor == other.survivor
+    and @spare == other.spare
+    and @fields == other.fields
 }
 
 // Whose staff said an item is. A file that names anyone else has been damaged, so that's no answer.

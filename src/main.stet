@@ -66,6 +66,17 @@ fn request(first: Int, second: Int, keep: Int?) -> merge.Request {
 }
 
 fn run(command: Command, server: Center, store: Archive) {
+  // A merge is of the volunteers that staff named, and only --yes approves it in advance.
+  claim before merge.run(_, _, asked, approval) {
+    command is :merge(first, second, options)
+      and Int(asked.first) == first
+      and Int(asked.second) == second
+      and asked.keep.map(id => Int(id)) == options.keep
+      and approval.is_given == options.yes
+  }
+
+  claim before undo.run(_, _, number) { command == :undo(number) }
+
   // Looking changes nothing on the server.
   claim if command is :suggest | :preview(_, _, _) | :history { Center.patch never called }
 

@@ -4,18 +4,25 @@ import ./accounts { Account }
 import ./archive { Archive }
 import ./batches
 import ./center { Center }
-import ./choices
+import ./choices { FieldChange }
 import ./clashes
 import ./dialog { refuse, say }
 import ./merging
 import ./pairs { Pair }
 import ./records { Field, Signup, VolunteerId }
 import ./wording
+import ./writes { ItemWrite }
 
 // The two volunteers that staff named, and the one that they want to survive, if they said.
 pub data Request { first: VolunteerId, second: VolunteerId, keep: VolunteerId? }
 
+spec fn Request.is_valid(self) -> Bool {
+  @first != @second and (@keep is none or @keep == @first or @keep == @second)
+}
+
 fn Request.check(self) {
+  claim succeeds == @is_valid()
+
   if @first == @second { fail refuse("a volunteer can't be merged with themselves") }
   if @keep is some(kept) and kept != @first and kept != @second {
     fail refuse("--keep has to be one of the two volunteers")
@@ -24,6 +31,12 @@ fn Request.check(self) {
 
 fn Request.is_for(self, account: Account) -> Bool {
   account.involves(@first) and account.involves(@second) and @keep != account.spare.id
+}
+
+spec fn is_as_named(request: Request, survivor: VolunteerId, spare: VolunteerId) -> Bool {
+  ((survivor == request.first and spare == request.second)
+      or (survivor == request.second and spare == request.first))
+    and (request.keep is none or request.keep == survivor)
 }
 
 pub fn preview(server: Center, request: Request) {
@@ -41,6 +54,17 @@ pub fn run(server: Center, store: Archive, request: Request, approval: Approval)
         saved.any(account => request.is_for(account) and account.stage is :merging)
       }
   }
+
+  // That's the account which is carried out, and it's for the two volunteers that staff named.
+  claim before finish(_, _, account) {
+    is_as_named(request, account.survivor.id, account.spare.id)
+      and ((last begin returned approved and identical(account, approved))
+        or any Archive.accounts(_) returned saved {
+          any begun in saved { identical(account, begun) and begun.stage is :merging }
+        })
+  }
+
+  claim never uses batches.send except [finish]
 
   request.check()
   _lock = store.lock()
@@ -79,6 +103,19 @@ fn begin(
 ) -> Account {
   claim if succeeds { approval.is_given or dialog.confirm returned true }
   claim Center.apply never called
+  claim if succeeds and request.is_valid() {
+    is_as_named(request, result.survivor.id, result.spare.id)
+  }
+
+  // One plan is shown before staff are asked, and the account has that plan.
+  claim show_plan.calls.size <= 1
+  claim before dialog.confirm(_) { show_plan returned _ }
+  claim if succeeds {
+    last show_plan(shown) returned _
+      and result.survivor == shown.survivor
+      and result.spare == shown.spare
+      and result.fields == choices.best_fields(shown.survivor, shown.spare)
+  }
 
   for other in earlier {
     if other.is_unfinished() and (other.involves(request.first) or other.involves(request.second)) {
@@ -101,6 +138,17 @@ fn is_approved(pair: Pair, approval: Approval) -> Bool {
 }
 
 fn finish(server: Center, store: Archive, edit account: Account) {
+  claim before Archive.save(_, saved) { saved.has_plan_of(old account) }
+
+  // The only fields that are written are the survivor's, and only as approved.
+  claim before Center.apply(_, write) {
+    if write is :volunteer(change) {
+      every field in change.fields {
+        change.before.id == (old account).survivor.id and (old account).fields.has(field)
+      }
+    }
+  }
+
   batches.cancel_in_flight(server, account)
   pair = send_batches(server, store, edit account)
   for item in merging.uncovered_doubles(account, pair) {
@@ -144,6 +192,10 @@ fn clash(pair: Pair) -> (Signup, Signup)? {
 }
 
 fn choose_survivor(server: Center, request: Request) -> Pair {
+  claim if succeeds and request.is_valid() {
+    is_as_named(request, result.survivor.id, result.spare.id)
+  }
+
   first = server.record(request.first)
   second = server.record(request.second)
   if first.volunteer.is_retired { fail refuse("volunteer {request.first} is retired") }
@@ -159,27 +211,43 @@ fn choose_survivor(server: Center, request: Request) -> Pair {
 }
 
 fn show_plan(pair: Pair) {
-  say("Keep {wording.volunteer(pair.survivor)} and retire {wording.volunteer(pair.spare)}.")
+  // Staff see who's kept, and every change to a field or an item.
+  claim say(heading(pair)) called
+  claim every change in choices.best_fields(pair.survivor, pair.spare) {
+    say(field_line(change)) called
+  }
+
+  claim every change in merging.item_writes(pair) { say(item_line(change)) called }
+
+  say(heading(pair))
 
   changes = choices.best_fields(pair.survivor, pair.spare)
   for field in Field.all {
     held = pair.survivor.get(field)
     offered = pair.spare.get(field)
     if changes.first_where(change => change.field == field) is some(change) {
-      say("  {wording.field_change(change)}")
+      say(field_line(change))
     } else if offered is not none and offered != held {
       say("  {field.label}: keep {wording.value(held)}, not {wording.value(offered)}")
     }
   }
 
-  for change in merging.item_writes(pair) {
-    action = if change.after.is_void == change.before.is_void { "move" } else { "void as a double" }
-    say("  {action}: {wording.item(change.before)}")
-  }
+  for change in merging.item_writes(pair) { say(item_line(change)) }
 
   if clash(pair) is some((a, b)) {
     say(
       "These may be two people: one is booked at {wording.booking(a)}, and the other at {wording.booking(b)}."
     )
   }
+}
+
+fn heading(pair: Pair) -> Text {
+  "Keep {wording.volunteer(pair.survivor)} and retire {wording.volunteer(pair.spare)}."
+}
+
+fn field_line(change: FieldChange) -> Text { "  {wording.field_change(change)}" }
+
+fn item_line(change: ItemWrite) -> Text {
+  action = if change.after.is_void == change.before.is_void { "move" } else { "void as a double" }
+  "  {action}: {wording.item(change.before)}"
 }

@@ -10,6 +10,14 @@ import ./undoing { Question }
 import ./wording
 
 pub fn run(server: Center, store: Archive, number: Int) {
+  // It only works on the saved account of the merge that staff named.
+  claim before Archive.save(_, saved) {
+    saved.number == number
+      and any Archive.accounts(_) returned all {
+        any named in all { saved.has_plan_of(named) }
+      }
+  }
+
   _lock = store.lock()
   all = store.accounts()
   var account = copy all.first_where(found => found.number == number)
