@@ -41,6 +41,7 @@ pub Account is Json { is_saved = true }
 pub fn Account.new(number: Int, server: Str, started: Moment, pair: Pair) -> Account {
   claim result.survivor == pair.survivor and result.spare == pair.spare
   claim result.fields == choices.best_fields(pair.survivor, pair.spare)
+  claim result.owners.is_empty() and result.edits.is_empty() and result.left.is_empty()
 
   Account {
     number,

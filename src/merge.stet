@@ -140,6 +140,11 @@ fn is_approved(pair: Pair, approval: Approval) -> Bool {
 fn finish(server: Center, store: Archive, edit account: Account) {
   claim before Archive.save(_, saved) { saved.has_plan_of(old account) }
 
+  // A merge records no answers.
+  claim before Archive.save(_, saved) {
+    identical(saved.owners, (old account).owners) and saved.edits == (old account).edits
+  }
+
   // The only fields that are written are the survivor's, and only as approved.
   claim before Center.apply(_, write) {
     if write is :volunteer(change) {

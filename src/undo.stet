@@ -1,11 +1,12 @@
 // The `undo` command.
+import io
 import ./accounts { Account, Edit }
 import ./archive { Archive }
 import ./batches { Rejected }
 import ./center { Center }
 import ./dialog { refuse, say }
 import ./pairs { Pair }
-import ./records { VolunteerId }
+import ./records { Field, Item, VolunteerId }
 import ./undoing { Question }
 import ./wording
 
@@ -51,12 +52,27 @@ fn is_built_on(later: Account, account: Account) -> Bool {
 
 // Returns the pair as it ended up.
 fn finish(server: Center, store: Archive, edit account: Account) -> Pair {
+  // An owner is only ever recorded from an answer.
+  claim before undoing.next_step(used, _) { has_only_answers(old account, used) }
+  claim before Archive.save(_, saved) { has_only_answers(old account, saved) }
+
+  // It only ends once a fresh read leaves nothing to ask or to write.
+  claim if succeeds {
+    last Center.pair returned pair and undoing.next_step(account, pair) is :done
+  }
+
   batches.cancel_in_flight(server, account)
   var sent = 0
   loop {
+    invariant has_only_answers(old account, account)
+
     pair = server.pair(account.survivor.id, account.spare.id)
     match undoing.next_step(account, pair) {
-      :ask(questions) => for question in questions { ask(edit account, pair, question) }
+      :ask(questions) => for question in questions {
+        invariant has_only_answers(old account, account)
+
+        ask(edit account, pair, question)
+      }
       :send(batch) => {
         if sent == batches.max_batches { fail batches.never_settles() }
         account.stage = :undoing
@@ -75,20 +91,49 @@ fn finish(server: Center, store: Archive, edit account: Account) -> Pair {
   }
 }
 
+// Whether every owner that `now` has, and `was` didn't, is staff's answer about that item or value.
+spec fn has_only_answers(was: Account, now: Account) -> Bool {
+  (every key, owner in now.owners {
+    was.owners.get(key) == owner
+      or any ask_about_item(_, item) returned answer { item.key() == key and answer == owner }
+  })
+    and every recorded in now.edits {
+      was.edits.has(recorded) or any ask_about_field(_, field, value) returned answer {
+        recorded.field == field and recorded.value == value and recorded.owner == answer
+      }
+    }
+}
+
 fn ask(edit account: Account, pair: Pair, question: Question) {
   match question {
     :item(item) => {
-      say("Added since the merge: {wording.item(item)}")
-      owner = ask_whose(account)
+      owner = ask_about_item(account, item)
       account.owners[item.key()] = owner
     }
     :field(field) => {
       value = pair.survivor.get(field)
-      say("Edited since the merge: {field.label} is now {wording.value(value)}")
-      owner = ask_whose(account)
+      owner = ask_about_field(account, field, value)
       account.edits.push(Edit { field, value, owner, spare_had: pair.spare.get(field) })
     }
   }
+}
+
+fn ask_about_item(account: Account, item: Item) -> VolunteerId {
+  claim if succeeds { was_typed(result) }
+
+  say("Added since the merge: {wording.item(item)}")
+  ask_whose(account)
+}
+
+fn ask_about_field(account: Account, field: Field, value: Text?) -> VolunteerId {
+  claim if succeeds { was_typed(result) }
+
+  say("Edited since the merge: {field.label} is now {wording.value(value)}")
+  ask_whose(account)
+}
+
+spec fn was_typed(id: VolunteerId) -> Bool {
+  last io.read_stdin_line returned some(line) and dialog.as_answer(line) == "{id}"
 }
 
 fn ask_whose(account: Account) -> VolunteerId {
@@ -101,6 +146,14 @@ fn ask_whose(account: Account) -> VolunteerId {
 // A server may never take an item back, as when a canceled seat has gone to someone else, and that
 // shouldn't hold up the rest. But nothing can be separated without the volunteers' own records.
 fn offer_to_leave(edit account: Account, rejected: Rejected) {
+  claim identical(account, Account { ..old account, left: account.left })
+  claim every key in account.left {
+    (old account).left.has(key)
+      or (rejected.write is :item(change)
+        and change.before.key() == key
+        and dialog.confirm returned true)
+  }
+
   :item(change) = rejected.write else fail rejected
   say("Can't restore an item: {rejected.reason()}.")
   if not dialog.confirm("Leave it as it is, and go on?") { fail rejected }
