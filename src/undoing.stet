@@ -12,6 +12,33 @@ pub type Question = item(Item) | field(Field)
 
 pub type Step = ask(List<Question>) | send(List<Write>) | done
 
+// Whether the survivor has the item, though it wasn't its own at the approval, the merge didn't
+// move it there, and nobody has said whose it is.
+spec fn needs_owner(account: Account, item: Item) -> Bool {
+  key = item.key()
+  first_owner = account.items.get(key)?.volunteer
+  item.volunteer == account.survivor.id
+    and not (first_owner == account.survivor.id and not account.added.has(key))
+    and not (first_owner is not none and account.moved.has(key))
+    and account.owners.get(key) != account.survivor.id
+    and account.owners.get(key) != account.spare.id
+}
+
+// Whether a value of the survivor's is neither its old one nor the merge's, and nobody has said
+// whose it is.
+spec fn needs_author(account: Account, field: Field, value: Text?) -> Bool {
+  value != account.survivor.get(field)
+    and not (any change in account.fields { change.field == field and change.after == value })
+    and not was_named(account, field, value, account.survivor.id)
+    and not was_named(account, field, value, account.spare.id)
+}
+
+spec fn was_named(account: Account, field: Field, value: Text?, owner: VolunteerId) -> Bool {
+  any answer in account.edits {
+    answer.field == field and answer.value == value and answer.owner == owner
+  }
+}
+
 // Read the pair again after each step, until it's done.
 pub fn next_step(account: Account, pair: Pair) -> Step {
   proved require account.is_about(pair)
@@ -33,6 +60,43 @@ pub fn next_step(account: Account, pair: Pair) -> Step {
       item.volunteer != account.survivor.id
         or not account.moved.has(item.key())
         or account.left.has(item.key())
+    }
+  }
+
+  // Staff are asked about each added item and each edited field, and about nothing else.
+  claim every item in pair.items {
+    needs_owner(account, item) == (result is :ask(questions) and questions.has(:item(item)))
+  }
+
+  claim every field in Field.all {
+    needs_author(account, field, pair.survivor.get(field))
+      == (result is :ask(questions) and questions.has(:field(field)))
+  }
+
+  claim if result is :ask(questions) {
+    not questions.is_empty() and every question in questions {
+      if question is :item(item) { pair.items.has(item) }
+    }
+  }
+
+  // An item only changes hands if the merge took it from the spare, or staff said it's the spare's.
+  claim if result is :send(batch) {
+    every write in batch {
+      if write is :item(change) and change.after.volunteer != change.before.volunteer {
+        key = change.before.key()
+        change.after.volunteer == account.spare.id
+          and (account.moved.has(key) or account.owners.get(key) == account.spare.id)
+      }
+    }
+  }
+
+  // In the end the survivor has no item that staff said is the spare's, unless they agreed to leave
+  // it.
+  claim if result is :done {
+    every item in pair.items {
+      if account.owners.get(item.key()) == account.spare.id {
+        item.volunteer == account.spare.id or account.left.has(item.key())
+      }
     }
   }
 
@@ -188,7 +252,9 @@ fn is_from_merge(account: Account, field: Field, value: Text?) -> Bool {
 }
 
 fn owner_of_edit(account: Account, field: Field, value: Text?) -> VolunteerId? {
-  account.edits.last_where(answer => answer.field == field and answer.value == value)?.owner
+  account.edits.last_where(answer => {
+    answer.field == field and answer.value == value and account.involves(answer.owner)
+  })?.owner
 }
 
 fn is_edited(account: Account, field: Field, value: Text?) -> Bool {
