@@ -5,7 +5,7 @@ import server/scenarios {
   set_peer, run_command, set_peer_behavior,
 }
 import ./fake_center { FakeCenter, State }
-import ./records { Item, Volunteer }
+import ./records { Field, Item, Volunteer }
 import ./samples { certificate, hours, signup, voided, volunteer }
 
 with scenarios
@@ -682,5 +682,60 @@ test "for any history, a likely pair is suggested unless it has a clash" (entrie
   with_center(people(), items, () => {
     expect run_command("suggest").stdout
       .starts_with(if has_clash { "No likely" } else { "1 (Ann Lee) and 2" })
+  })
+}
+
+// ## Generated fields
+
+// Whether each of the two filled a field in, and whose a later edit of the survivor's is.
+data FieldStory { survivor_has: Bool, spare_has: Bool, edit_for: Person? }
+type Person = Int where 1 <= it <= 2
+
+// The values of a field are all different, and equally plausible.
+fn typed(field: Field, variant: Int) -> Text {
+  match field {
+    :email => "ann{variant}@example.org"
+    :phone => "555-010{variant}"
+    :birth_date => "1990-02-0{variant}"
+    :name | :address | :emergency_contact => "{field.label} no{variant}"
+  }
+}
+
+fn with_fields(id: Int, value: fn(Field) -> Text?) -> Volunteer {
+  Volunteer {
+    ..volunteer(id, ""),
+    name: value(:name),
+    email: value(:email),
+    phone: value(:phone),
+    address: value(:address),
+    birth_date: value(:birth_date),
+    emergency_contact: value(:emergency_contact),
+  }
+}
+
+test "any fields come back after an undo, and each edit goes where staff say" (
+  stories: [FieldStory; 6],
+) {
+  first =
+    with_fields(1, field => if stories[Int(field)].survivor_has { typed(field, 1) } else { none })
+  second =
+    with_fields(2, field => if stories[Int(field)].spare_has { typed(field, 2) } else { none })
+  with_center([first, second], [], () => {
+    expect run_command("merge 1 2 --yes").exit_code == 0
+    best = with_fields(1, field => second.get(field) else first.get(field))
+    expect Peers.state().volunteers == [best, Volunteer { ..second, is_retired: true }]
+
+    Peers.put_volunteer(with_fields(1, field => {
+      if stories[Int(field)].edit_for is none { best.get(field) } else { typed(field, 3) }
+    }))
+
+    answers = stories.filter_map(story => story.edit_for).map(owner => "{owner}\n")
+    run = run_command("undo 1", input: answers.join(""))
+    expect run.exit_code == 0 and run.stdout.count("Edited since") == answers.size
+    expect Peers.state().volunteers == [first, second].map(was => {
+      with_fields(Int(was.id), field => {
+        if stories[Int(field)].edit_for == Int(was.id) { typed(field, 3) } else { was.get(field) }
+      })
+    })
   })
 }

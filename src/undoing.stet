@@ -28,14 +28,34 @@ spec fn needs_owner(account: Account, item: Item) -> Bool {
 // whose it is.
 spec fn needs_author(account: Account, field: Field, value: Text?) -> Bool {
   value != account.survivor.get(field)
-    and not (any change in account.fields { change.field == field and change.after == value })
+    and not was_merged_in(account, field, value)
     and not was_named(account, field, value, account.survivor.id)
     and not was_named(account, field, value, account.spare.id)
+}
+
+spec fn was_merged_in(account: Account, field: Field, value: Text?) -> Bool {
+  any change in account.fields { change.field == field and change.after == value }
 }
 
 spec fn was_named(account: Account, field: Field, value: Text?, owner: VolunteerId) -> Bool {
   any answer in account.edits {
     answer.field == field and answer.value == value and answer.owner == owner
+  }
+}
+
+// An undo retires nobody. The survivor only loses a value that's the merge's or that staff said is
+// the spare's, and gets its old one back. The spare only gets a value that staff said is its own.
+spec fn is_fair_to(account: Account, write: VolunteerWrite) -> Bool {
+  (write.before.is_retired or not write.is_retired) and every change in write.fields {
+    field = change.field
+    held = write.before.get(field)
+    if write.before.id == account.survivor.id {
+      change.after == account.survivor.get(field)
+        and (was_merged_in(account, field, held)
+          or was_named(account, field, held, account.spare.id))
+    } else {
+      was_named(account, field, change.after, account.spare.id)
+    }
   }
 }
 
@@ -97,6 +117,36 @@ pub fn next_step(account: Account, pair: Pair) -> Step {
       if account.owners.get(item.key()) == account.spare.id {
         item.volunteer == account.spare.id or account.left.has(item.key())
       }
+    }
+  }
+
+  // In the end each of the survivor's fields is as it was, or has an edit that staff said is its
+  // own.
+  claim if result is :done {
+    every field in Field.all {
+      value = pair.survivor.get(field)
+      value == account.survivor.get(field) or was_named(account, field, value, account.survivor.id)
+    }
+  }
+
+  // In the end the spare has the last edit of each field that staff said is its own, unless that
+  // field has changed since they did.
+  claim if result is :done {
+    every at, answer in account.edits {
+      is_last = every later_at, later in account.edits {
+        later_at <= at or later.field != answer.field or later.owner != account.spare.id
+      }
+
+      if answer.owner == account.spare.id and is_last {
+        pair.spare.get(answer.field) == answer.value
+          or pair.spare.get(answer.field) != answer.spare_had
+      }
+    }
+  }
+
+  claim if result is :send(batch) {
+    every write in batch {
+      if write is :volunteer(change) { is_fair_to(account, change) }
     }
   }
 
