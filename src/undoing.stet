@@ -59,6 +59,27 @@ spec fn is_fair_to(account: Account, write: VolunteerWrite) -> Bool {
   }
 }
 
+// Whether the pair has this item once the batch has been written.
+spec fn is_left_by(batch: [Write], pair: Pair, item: Item) -> Bool {
+  (any write in batch { write is :item(change) and change.after == item })
+    or (pair.items.has(item)
+      and every write in batch { not (write is :item(change) and change.before == item) })
+}
+
+spec fn is_no_new_double(account: Account, first: Item, second: Item) -> Bool {
+  first.key() == second.key()
+    or first.volunteer != second.volunteer
+    or not doubles.are_doubles(first, second)
+    or (counts_as_before(account, first) and counts_as_before(account, second))
+}
+
+spec fn counts_as_before(account: Account, item: Item) -> Bool {
+  account.items.get(item.key()) is some(was)
+    and not account.added.has(item.key())
+    and was.volunteer == item.volunteer
+    and doubles.are_doubles(was, item)
+}
+
 // Read the pair again after each step, until it's done.
 pub fn next_step(account: Account, pair: Pair) -> Step {
   proved require account.is_about(pair)
@@ -147,6 +168,30 @@ pub fn next_step(account: Account, pair: Pair) -> Step {
   claim if result is :send(batch) {
     every write in batch {
       if write is :volunteer(change) { is_fair_to(account, change) }
+    }
+  }
+
+  // A revived item only shares its shift with another if their owner had both before the merge.
+  claim if result is :send(batch) {
+    every write in batch {
+      if write is :item(change) and change.before.is_void and not change.after.is_void {
+        every other: Item {
+          if is_left_by(batch, pair, other) { is_no_new_double(account, change.after, other) }
+        }
+      }
+    }
+  }
+
+  // In the end a double that the merge voided is only still void on the survivor if the shift
+  // counts for them by another item, or staff agreed to leave it.
+  claim if result is :done {
+    every item in pair.items {
+      if item.is_void and account.voided.has(item.key()) and item.volunteer == account.survivor.id {
+        account.left.has(item.key()) or any other in pair.items {
+          other.volunteer == item.volunteer
+            and doubles.are_doubles(Item { ..item, is_void: false }, other)
+        }
+      }
     }
   }
 
@@ -264,14 +309,85 @@ fn is_voided_by_merge(account: Account, item: Item) -> Bool {
   item.is_void and account.voided.has(item.key()) and is_ours_to_change(account, item)
 }
 
+spec fn will_count(revived: Set<ItemKey>, item: Item) -> Bool {
+  not item.is_void or revived.has(item.key())
+}
+
+spec fn share_seat(account: Account, first: Item, second: Item) -> Bool {
+  seat_afterward(account, first) is some(seat) and seat_afterward(account, second) == seat
+}
+
+spec fn shares_only_as_before(account: Account, pair: Pair, revived: Set<ItemKey>) -> Bool {
+  every i, item in pair.items {
+    every j, other in pair.items {
+      if i != j
+          and revived.has(item.key())
+          and will_count(revived, other)
+          and share_seat(account, item, other) {
+        counted_before(account, item) and counted_before(account, other)
+      }
+    }
+  }
+}
+
+spec fn is_displaced(account: Account, pair: Pair, revived: Set<ItemKey>, item: Item) -> Bool {
+  any other in pair.items {
+    will_count(revived, other)
+      and share_seat(account, item, other)
+      and not (counted_before(account, item) and counted_before(account, other))
+  }
+}
+
 // Returns the doubles to bring back. Two items may only share a seat if both had it before.
 fn revivals(account: Account, pair: Pair) -> Set<ItemKey> {
+  claim every item in pair.items {
+    if result.has(item.key()) { is_voided_by_merge(account, item) }
+  }
+
+  claim shares_only_as_before(account, pair, result)
+  claim every item in pair.items {
+    if is_voided_by_merge(account, item) and not result.has(item.key()) {
+      is_displaced(account, pair, result, item)
+    }
+  }
+
   counting = pair.items.filter(item => not item.is_void)
   newcomers = counting.filter(item => not counted_before(account, item))
   var filled = Set.of(counting.filter_map(item => seat_afterward(account, item)))
   var taken = Set.of(newcomers.filter_map(item => seat_afterward(account, item)))
   var revived = Set<ItemKey>()
-  for item in pair.items {
+  for at, item in pair.items {
+    invariant every i, other in pair.items {
+      if revived.has(other.key()) { i < at and is_voided_by_merge(account, other) }
+    }
+
+    invariant every other in pair.items {
+      if will_count(revived, other) and seat_afterward(account, other) is some(seat) {
+        filled.has(seat) and (counted_before(account, other) or taken.has(seat))
+      }
+    }
+
+    invariant every seat in filled {
+      any other in pair.items {
+        will_count(revived, other) and seat_afterward(account, other) == seat
+      }
+    }
+
+    invariant every seat in taken {
+      any other in pair.items {
+        will_count(revived, other)
+          and seat_afterward(account, other) == seat
+          and not counted_before(account, other)
+      }
+    }
+
+    invariant shares_only_as_before(account, pair, revived)
+    invariant every i in 0..at {
+      if is_voided_by_merge(account, pair.items[i]) and not revived.has(pair.items[i].key()) {
+        is_displaced(account, pair, revived, pair.items[i])
+      }
+    }
+
     if not is_voided_by_merge(account, item) { continue }
     if seat_afterward(account, item) is some(seat) {
       is_newcomer = not counted_before(account, item)
