@@ -1,4 +1,6 @@
 // Works out what's left of an undo from what the server has now, so it can start at any point.
+part undo_rules
+
 import ./accounts { Account }
 import ./choices { FieldChange }
 import ./doubles
@@ -12,75 +14,7 @@ pub type Question = item(Item) | field(Field)
 
 pub type Step = ask(List<Question>) | send(List<Write>) | done
 
-// Whether the survivor has the item, though it wasn't its own at the approval, the merge didn't
-// move it there, and nobody has said whose it is.
-spec fn needs_owner(account: Account, item: Item) -> Bool {
-  key = item.key()
-  first_owner = account.items.get(key)?.volunteer
-  item.volunteer == account.survivor.id
-    and not (first_owner == account.survivor.id and not account.added.has(key))
-    and not (first_owner is not none and account.moved.has(key))
-    and account.owners.get(key) != account.survivor.id
-    and account.owners.get(key) != account.spare.id
-}
-
-// Whether a value of the survivor's is neither its old one nor the merge's, and nobody has said
-// whose it is.
-spec fn needs_author(account: Account, field: Field, value: Text?) -> Bool {
-  value != account.survivor.get(field)
-    and not was_merged_in(account, field, value)
-    and not was_named(account, field, value, account.survivor.id)
-    and not was_named(account, field, value, account.spare.id)
-}
-
-spec fn was_merged_in(account: Account, field: Field, value: Text?) -> Bool {
-  any change in account.fields { change.field == field and change.after == value }
-}
-
-spec fn was_named(account: Account, field: Field, value: Text?, owner: VolunteerId) -> Bool {
-  any answer in account.edits {
-    answer.field == field and answer.value == value and answer.owner == owner
-  }
-}
-
-// An undo retires nobody. The survivor only loses a value that's the merge's or that staff said is
-// the spare's, and gets its old one back. The spare only gets a value that staff said is its own.
-spec fn is_fair_to(account: Account, write: VolunteerWrite) -> Bool {
-  (write.before.is_retired or not write.is_retired) and every change in write.fields {
-    field = change.field
-    held = write.before.get(field)
-    if write.before.id == account.survivor.id {
-      change.after == account.survivor.get(field)
-        and (was_merged_in(account, field, held)
-          or was_named(account, field, held, account.spare.id))
-    } else {
-      was_named(account, field, change.after, account.spare.id)
-    }
-  }
-}
-
-// Whether the pair has this item once the batch has been written.
-spec fn is_left_by(batch: [Write], pair: Pair, item: Item) -> Bool {
-  (any write in batch { write is :item(change) and change.after == item })
-    or (pair.items.has(item)
-      and every write in batch { not (write is :item(change) and change.before == item) })
-}
-
-spec fn is_no_new_double(account: Account, first: Item, second: Item) -> Bool {
-  first.key() == second.key()
-    or first.volunteer != second.volunteer
-    or not doubles.are_doubles(first, second)
-    or (counts_as_before(account, first) and counts_as_before(account, second))
-}
-
-spec fn counts_as_before(account: Account, item: Item) -> Bool {
-  account.items.get(item.key()) is some(was)
-    and not account.added.has(item.key())
-    and was.volunteer == item.volunteer
-    and doubles.are_doubles(was, item)
-}
-
-// Read the pair again after each step, until it's done.
+// Read the pair again after each step, until it's done. Its rules are in undo_rules.stet.
 pub fn next_step(account: Account, pair: Pair) -> Step {
   proved require account.is_about(pair)
   claim if result is :send(batch) {
@@ -104,96 +38,19 @@ pub fn next_step(account: Account, pair: Pair) -> Step {
     }
   }
 
-  // Staff are asked about each added item and each edited field, and about nothing else.
-  claim every item in pair.items {
-    needs_owner(account, item) == (result is :ask(questions) and questions.has(:item(item)))
-  }
-
-  claim every field in Field.all {
-    needs_author(account, field, pair.survivor.get(field))
-      == (result is :ask(questions) and questions.has(:field(field)))
-  }
-
-  claim if result is :ask(questions) {
-    not questions.is_empty() and every question in questions {
-      if question is :item(item) { pair.items.has(item) }
-    }
-  }
-
-  // An item only changes hands if the merge took it from the spare, or staff said it's the spare's.
-  claim if result is :send(batch) {
-    every write in batch {
-      if write is :item(change) and change.after.volunteer != change.before.volunteer {
-        key = change.before.key()
-        change.after.volunteer == account.spare.id
-          and (account.moved.has(key) or account.owners.get(key) == account.spare.id)
-      }
-    }
-  }
-
-  // In the end the survivor has no item that staff said is the spare's, unless they agreed to leave
-  // it.
-  claim if result is :done {
-    every item in pair.items {
-      if account.owners.get(item.key()) == account.spare.id {
-        item.volunteer == account.spare.id or account.left.has(item.key())
-      }
-    }
-  }
-
-  // In the end each of the survivor's fields is as it was, or has an edit that staff said is its
-  // own.
-  claim if result is :done {
-    every field in Field.all {
-      value = pair.survivor.get(field)
-      value == account.survivor.get(field) or was_named(account, field, value, account.survivor.id)
-    }
-  }
-
-  // In the end the spare has the last edit of each field that staff said is its own, unless that
-  // field has changed since they did.
-  claim if result is :done {
-    every at, answer in account.edits {
-      is_last = every later_at, later in account.edits {
-        later_at <= at or later.field != answer.field or later.owner != account.spare.id
-      }
-
-      if answer.owner == account.spare.id and is_last {
-        pair.spare.get(answer.field) == answer.value
-          or pair.spare.get(answer.field) != answer.spare_had
-      }
-    }
-  }
-
+  claim asks_what_it_must(account, pair, result)
+  claim if result is :send(batch) { moves_only_the_spares(account, batch) }
+  claim if result is :send(batch) { doubles_nothing(account, pair, batch) }
   claim if result is :send(batch) {
     every write in batch {
       if write is :volunteer(change) { is_fair_to(account, change) }
     }
   }
 
-  // A revived item only shares its shift with another if their owner had both before the merge.
-  claim if result is :send(batch) {
-    every write in batch {
-      if write is :item(change) and change.before.is_void and not change.after.is_void {
-        every other: Item {
-          if is_left_by(batch, pair, other) { is_no_new_double(account, change.after, other) }
-        }
-      }
-    }
-  }
-
-  // In the end a double that the merge voided is only still void on the survivor if the shift
-  // counts for them by another item, or staff agreed to leave it.
-  claim if result is :done {
-    every item in pair.items {
-      if item.is_void and account.voided.has(item.key()) and item.volunteer == account.survivor.id {
-        account.left.has(item.key()) or any other in pair.items {
-          other.volunteer == item.volunteer
-            and doubles.are_doubles(Item { ..item, is_void: false }, other)
-        }
-      }
-    }
-  }
+  claim if result is :done { spare_has_its_items(account, pair) }
+  claim if result is :done { survivor_has_its_fields(account, pair) }
+  claim if result is :done { spare_has_its_edits(account, pair) }
+  claim if result is :done { loses_no_shift(account, pair) }
 
   added = pair.items.filter(item => is_unexplained(account, item))
   edited = Field.all.filter(field => is_edited(account, field, pair.survivor.get(field)))
@@ -201,26 +58,28 @@ pub fn next_step(account: Account, pair: Pair) -> Step {
     return :ask(edited.map(field => Question.field(field)) + added.map(item => Question.item(item)))
   }
 
-  batch = next_batch(account, pair)
+  revived = revivals(account, pair)
+  batch = in_order(volunteer_writes(account, pair), item_writes(account, pair, revived))
+  proof batch_doubles_nothing(account, pair, revived, batch)
+  proof if batch.is_empty() { no_shift_is_lost(account, pair, revived) }
   if batch.is_empty() { :done } else { :send(batch) }
 }
 
 // This is the reverse of a merge's order, and for the same reasons.
-fn next_batch(account: Account, pair: Pair) -> List<Write> {
+fn in_order(volunteers: [VolunteerWrite], items: [ItemWrite]) -> List<Write> {
   claim every write in result {
     match write {
-      :item(change) => item_writes(account, pair).has(change)
-      :volunteer(change) => volunteer_writes(account, pair).has(change)
+      :item(change) => items.has(change)
+      :volunteer(change) => volunteers.has(change)
     }
   }
 
-  claim every change in item_writes(account, pair) { result.has(:item(change)) }
-  claim every change in volunteer_writes(account, pair) { result.has(:volunteer(change)) }
+  claim every change in items { result.has(:item(change)) }
+  claim result.is_empty() == (volunteers.is_empty() and items.is_empty())
 
-  changes = item_writes(account, pair)
-  moves = changes.filter(change => change.after.is_void == change.before.is_void)
-  revived = changes.filter(change => change.after.is_void != change.before.is_void)
-  volunteer_writes(account, pair).map(change => Write.volunteer(change))
+  moves = items.filter(change => change.after.is_void == change.before.is_void)
+  revived = items.filter(change => change.after.is_void != change.before.is_void)
+  volunteers.map(change => Write.volunteer(change))
     + (moves + revived).map(change => Write.item(change))
 }
 
@@ -239,18 +98,16 @@ fn is_on_record(account: Account, key: ItemKey) -> Bool {
   account.moved.has(key) or (was.volunteer == account.survivor.id and not account.added.has(key))
 }
 
-fn item_writes(account: Account, pair: Pair) -> List<ItemWrite> {
+fn item_writes(account: Account, pair: Pair, revived: Set<ItemKey>) -> List<ItemWrite> {
   claim every change in result {
-    pair.items.has(change.before)
-      and change.after == restored(account, change.before, revivals(account, pair))
+    pair.items.has(change.before) and change.after == restored(account, change.before, revived)
   }
 
   claim every before in pair.items {
-    after = restored(account, before, revivals(account, pair))
+    after = restored(account, before, revived)
     after == before or result.has(ItemWrite { before, after })
   }
 
-  revived = revivals(account, pair)
   pair.items
     .map(before => ItemWrite { before, after: restored(account, before, revived) })
     .filter(change => change.after != change.before)
@@ -263,28 +120,6 @@ fn restored(account: Account, item: Item, revived: Set<ItemKey>) -> Item {
     volunteer: owner_afterward(account, item),
     is_void: item.is_void and not revived.has(item.key()),
   }
-}
-
-// If nothing happens between a merge and its undo, each item ends up exactly as it began.
-pub proof fn undo_reverses_merge(fresh: Account, pair: Pair, at: Size) {
-  require fresh.survivor == pair.survivor and fresh.spare == pair.spare
-  require fresh.moved.is_empty()
-    and fresh.voided.is_empty()
-    and fresh.owners.is_empty()
-    and fresh.left.is_empty()
-  require at < pair.items.size
-  require pair.items[at].volunteer == pair.survivor.id or pair.items[at].volunteer == pair.spare.id
-
-  spec account = noted(fresh, pair)
-  claim restored(account, doubles.combine(pair.items, pair.survivor.id)[at], account.voided)
-    == pair.items[at]
-}
-
-// The account as a merge saves it with its first batch.
-fn noted(fresh: Account, pair: Pair) -> Account {
-  var account = fresh
-  account.note(pair, merging.next_batch(fresh, pair))
-  account
 }
 
 // An item that's with the spare has been restored already, or was never merged.
@@ -430,6 +265,19 @@ fn is_edited(account: Account, field: Field, value: Text?) -> Bool {
 }
 
 fn volunteer_writes(account: Account, pair: Pair) -> List<VolunteerWrite> {
+  claim if account.is_about(pair) {
+    every change in result { is_fair_to(account, change) }
+  }
+
+  claim if result.is_empty() {
+    not pair.spare.is_retired and spare_has_its_edits(account, pair)
+  }
+
+  claim if result.is_empty()
+      and every field in Field.all { not needs_author(account, field, pair.survivor.get(field)) } {
+    survivor_has_its_fields(account, pair)
+  }
+
   var batch = List<VolunteerWrite>()
   taken_back =
     Field.all.filter_map(field => survivor_change(account, field, pair.survivor.get(field)))
@@ -463,6 +311,12 @@ fn survivor_change(account: Account, field: Field, value: Text?) -> FieldChange?
 
 // The spare gets an edit that staff said was its own, unless its field has changed since they did.
 fn spare_change(account: Account, field: Field, value: Text?) -> FieldChange? {
+  claim every at, answer in account.edits {
+    if answer.field == field and is_last_for_spare(account, at) and value == answer.spare_had {
+      value == answer.value or result is not none
+    }
+  }
+
   answer = try account.edits.last_where(
     answer => answer.field == field and answer.owner == account.spare.id
   )

@@ -1,0 +1,234 @@
+// The rules that an undo's steps are proved to keep, and the lemmas that show it.
+part of undoing
+
+// ## Asking
+
+// Staff are asked about each added item and each edited field, and about nothing else.
+spec fn asks_what_it_must(account: Account, pair: Pair, step: Step) -> Bool {
+  questions: [Question] = if step is :ask(asked) { asked } else { [] }
+  (step is :ask(_)) == (questions.size > 0)
+    and (every item in pair.items { needs_owner(account, item) == questions.has(:item(item)) })
+    and (every field in Field.all {
+      needs_author(account, field, pair.survivor.get(field)) == questions.has(:field(field))
+    })
+    and every question in questions {
+      if question is :item(item) { pair.items.has(item) }
+    }
+}
+
+// Whether the survivor has the item, though it wasn't its own at the approval, the merge didn't
+// move it there, and nobody has said whose it is.
+spec fn needs_owner(account: Account, item: Item) -> Bool {
+  key = item.key()
+  first_owner = account.items.get(key)?.volunteer
+  item.volunteer == account.survivor.id
+    and not (first_owner == account.survivor.id and not account.added.has(key))
+    and not (first_owner is not none and account.moved.has(key))
+    and account.owners.get(key) != account.survivor.id
+    and account.owners.get(key) != account.spare.id
+}
+
+// Whether a value of the survivor's is neither its old one nor the merge's, and nobody has said
+// whose it is.
+spec fn needs_author(account: Account, field: Field, value: Text?) -> Bool {
+  value != account.survivor.get(field)
+    and not was_merged_in(account, field, value)
+    and not was_named(account, field, value, account.survivor.id)
+    and not was_named(account, field, value, account.spare.id)
+}
+
+spec fn was_merged_in(account: Account, field: Field, value: Text?) -> Bool {
+  any change in account.fields { change.field == field and change.after == value }
+}
+
+spec fn was_named(account: Account, field: Field, value: Text?, owner: VolunteerId) -> Bool {
+  any answer in account.edits {
+    answer.field == field and answer.value == value and answer.owner == owner
+  }
+}
+
+// ## Owners
+
+// An item only changes hands if the merge took it from the spare, or staff said it's the spare's.
+spec fn moves_only_the_spares(account: Account, batch: [Write]) -> Bool {
+  every write in batch {
+    if write is :item(change) and change.after.volunteer != change.before.volunteer {
+      key = change.before.key()
+      change.after.volunteer == account.spare.id
+        and (account.moved.has(key) or account.owners.get(key) == account.spare.id)
+    }
+  }
+}
+
+// The spare has each item that staff said is its own, unless they agreed to leave it.
+spec fn spare_has_its_items(account: Account, pair: Pair) -> Bool {
+  every item in pair.items {
+    if account.owners.get(item.key()) == account.spare.id {
+      item.volunteer == account.spare.id or account.left.has(item.key())
+    }
+  }
+}
+
+// ## Fields
+
+// Each of the survivor's fields is as it was, or has an edit that staff said is its own.
+spec fn survivor_has_its_fields(account: Account, pair: Pair) -> Bool {
+  every field in Field.all {
+    value = pair.survivor.get(field)
+    value == account.survivor.get(field) or was_named(account, field, value, account.survivor.id)
+  }
+}
+
+// The spare has the last edit of each field that staff said is its own, unless that field has
+// changed since they did.
+spec fn spare_has_its_edits(account: Account, pair: Pair) -> Bool {
+  every at, answer in account.edits {
+    value = pair.spare.get(answer.field)
+    if is_last_for_spare(account, at) { value == answer.value or value != answer.spare_had }
+  }
+}
+
+spec fn is_last_for_spare(account: Account, at: Int) -> Bool {
+  account.edits.get(at) is some(answer)
+    and answer.owner == account.spare.id
+    and every i, later in account.edits {
+      i <= at or later.field != answer.field or later.owner != account.spare.id
+    }
+}
+
+// An undo retires nobody. The survivor only loses a value that's the merge's or that staff said is
+// the spare's, and gets its old one back. The spare only gets a value that staff said is its own.
+spec fn is_fair_to(account: Account, write: VolunteerWrite) -> Bool {
+  (write.before.is_retired or not write.is_retired) and every change in write.fields {
+    field = change.field
+    held = write.before.get(field)
+    if write.before.id == account.survivor.id {
+      change.after == account.survivor.get(field)
+        and (was_merged_in(account, field, held)
+          or was_named(account, field, held, account.spare.id))
+    } else {
+      was_named(account, field, change.after, account.spare.id)
+    }
+  }
+}
+
+// ## Doubles
+
+// A revived item only shares its shift with another if their owner had both before the merge.
+spec fn doubles_nothing(account: Account, pair: Pair, batch: [Write]) -> Bool {
+  every write in batch {
+    if write is :item(change) and change.before.is_void and not change.after.is_void {
+      every other: Item {
+        if is_left_by(batch, pair, other) { is_no_new_double(account, change.after, other) }
+      }
+    }
+  }
+}
+
+// A double that the merge voided is only still void on the survivor if the shift counts for them by
+// another item, or staff agreed to leave it.
+spec fn loses_no_shift(account: Account, pair: Pair) -> Bool {
+  every item in pair.items {
+    if item.is_void and account.voided.has(item.key()) and item.volunteer == account.survivor.id {
+      account.left.has(item.key()) or any other in pair.items {
+        other.volunteer == item.volunteer
+          and doubles.are_doubles(Item { ..item, is_void: false }, other)
+      }
+    }
+  }
+}
+
+// Whether the pair has this item once the batch has been written.
+spec fn is_left_by(batch: [Write], pair: Pair, item: Item) -> Bool {
+  (any write in batch { write is :item(change) and change.after == item })
+    or (pair.items.has(item)
+      and every write in batch { not (write is :item(change) and change.before == item) })
+}
+
+spec fn is_no_new_double(account: Account, first: Item, second: Item) -> Bool {
+  first.key() == second.key()
+    or first.volunteer != second.volunteer
+    or not doubles.are_doubles(first, second)
+    or (counts_as_before(account, first) and counts_as_before(account, second))
+}
+
+spec fn counts_as_before(account: Account, item: Item) -> Bool {
+  account.items.get(item.key()) is some(was)
+    and not account.added.has(item.key())
+    and was.volunteer == item.volunteer
+    and doubles.are_doubles(was, item)
+}
+
+proof fn batch_doubles_nothing(
+  account: Account,
+  pair: Pair,
+  revived: Set<ItemKey>,
+  batch: [Write],
+) {
+  require shares_only_as_before(account, pair, revived)
+  require every write in batch {
+    if write is :item(change) {
+      pair.items.has(change.before) and change.after == restored(account, change.before, revived)
+    }
+  }
+
+  require every before in pair.items {
+    after = restored(account, before, revived)
+    after == before or batch.has(:item(ItemWrite { before, after }))
+  }
+
+  claim doubles_nothing(account, pair, batch)
+
+  prove every other: Item {
+    if is_left_by(batch, pair, other) {
+      any item in pair.items { other == restored(account, item, revived) }
+    }
+  }
+
+  prove every item in pair.items {
+    every other in pair.items {
+      if revived.has(item.key()) {
+        is_no_new_double(
+          account,
+          restored(account, item, revived),
+          restored(account, other, revived),
+        )
+      }
+    }
+  }
+}
+
+proof fn no_shift_is_lost(account: Account, pair: Pair, revived: Set<ItemKey>) {
+  require every item in pair.items { restored(account, item, revived) == item }
+  require every item in pair.items {
+    if is_voided_by_merge(account, item) and not revived.has(item.key()) {
+      is_displaced(account, pair, revived, item)
+    }
+  }
+
+  claim loses_no_shift(account, pair)
+}
+
+// ## Reversing a merge
+
+// If nothing happens between a merge and its undo, each item ends up exactly as it began.
+pub proof fn undo_reverses_merge(fresh: Account, pair: Pair, at: Size) {
+  require fresh.survivor == pair.survivor and fresh.spare == pair.spare
+  require fresh.moved.is_empty()
+    and fresh.voided.is_empty()
+    and fresh.owners.is_empty()
+    and fresh.left.is_empty()
+  require at < pair.items.size
+  require pair.items[at].volunteer == pair.survivor.id or pair.items[at].volunteer == pair.spare.id
+
+  spec account = noted(fresh, pair)
+  claim restored(account, doubles.combine(pair.items, pair.survivor.id)[at], account.voided)
+    == pair.items[at]
+}
+
+// The account as a merge saves it with its first batch.
+fn noted(fresh: Account, pair: Pair) -> Account {
+  var account = fresh
+  account.note(pair, merging.next_batch(fresh, pair))
+  account
+}
