@@ -41,6 +41,10 @@ pub Account is Json { is_saved = true }
 pub fn Account.new(number: Int, server: Str, started: Moment, pair: Pair) -> Account {
   claim result.survivor == pair.survivor and result.spare == pair.spare
   claim result.fields == choices.best_fields(pair.survivor, pair.spare)
+  claim every item in pair.items {
+    result.explains(item) and result.items.get(item.key()) == item
+  }
+
   claim result.owners.is_empty() and result.edits.is_empty() and result.left.is_empty()
 
   Account {
@@ -94,10 +98,60 @@ pub spec fn can_reverse(account: Account, write: Write) -> Bool {
   }
 }
 
+// Whether the account has the item as it began, and notes all that has happened to it since, except
+// for its version. That's so for as long as only this merge and its undo write to it.
+pub spec fn Account.explains(self, item: Item) -> Bool {
+  key = item.key()
+  @items.get(key) is some(was)
+    and not @added.has(key)
+    and @involves(was.volunteer)
+    and item.id == was.id
+    and item.content == was.content
+    and (not @moved.has(key) or was.volunteer == @spare.id)
+    and (not @voided.has(key) or not was.is_void)
+    and (item.volunteer == was.volunteer or (item.volunteer == @survivor.id and @moved.has(key)))
+    and (item.is_void == was.is_void or (item.volunteer == @survivor.id and @voided.has(key)))
+}
+
+// Whether each item that `was` explained is explained by `now`, from the same beginning.
+spec fn still_explains(was: Account, now: Account, pair: Pair) -> Bool {
+  every item in pair.items {
+    if was.explains(item) {
+      now.explains(item) and now.items.get(item.key()) == was.items.get(item.key())
+    }
+  }
+}
+
+// The same, whichever of the batch's writes land.
+pub spec fn keeps_track(was: Account, now: Account, pair: Pair, batch: [Write]) -> Bool {
+  still_explains(was, now, pair) and every write in batch {
+    if write is :item(change) and was.explains(change.before) { now.explains(change.after) }
+  }
+}
+
+// Whether all that the batch does to the pair's items is to give them to the survivor and void
+// them.
+pub spec fn only_merges(pair: Pair, batch: [Write]) -> Bool {
+  every write in batch {
+    if write is :item(change) {
+      pair.items.has(change.before)
+        and change.after == Item {
+          ..change.before,
+          volunteer: pair.survivor.id,
+          is_void: change.before.is_void or change.after.is_void,
+        }
+    }
+  }
+}
+
 // Writes down what a merge is about to do to the items of `pair`.
 pub fn Account.note(edit self, pair: Pair, batch: [Write]) {
   claim every write in batch {
     if write is :item(_) { can_reverse(self, write) }
+  }
+
+  claim if (old self).is_about(pair) and only_merges(pair, batch) {
+    keeps_track(old self, self, pair, batch)
   }
 
   // It doesn't record a move or a void that isn't in the batch.
@@ -121,10 +175,20 @@ pub fn Account.note(edit self, pair: Pair, batch: [Write]) {
   // undo mustn't take that for the merge's doing. The write that voids a double also files it under
   // the survivor, so one that's still with the spare wasn't voided by the merge either.
   for item in pair.items {
+    invariant still_explains(old self, self, pair)
+
     if not item.is_void or item.volunteer == @spare.id { _ = @voided.swap_remove(item.key()) }
   }
 
-  for write in batch {
+  for at, write in batch {
+    invariant if (old self).is_about(pair) and only_merges(pair, batch) {
+      still_explains(old self, self, pair)
+    }
+
+    invariant every done in 0..at {
+      if batch[done] is :item(_) { can_reverse(self, batch[done]) }
+    }
+
     :item(change) = write else continue
     key = change.before.key()
     if not @items.has(key) {

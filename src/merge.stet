@@ -172,6 +172,12 @@ fn send_batches(server: Center, store: Archive, edit account: Account) -> Pair {
     every write in batch { accounts.can_reverse(noted, write) }
   }
 
+  // However many batches it takes, and wherever one is cut off, the account can reverse the merge.
+  claim before batches.send(_, _, noted, batch) {
+    last merging.next_batch(earlier, pair) returned _
+      and accounts.keeps_track(earlier, noted, pair, batch)
+  }
+
   // A merge only ends once a fresh read shows one history and a retired spare.
   claim if succeeds {
     last Center.pair returned pair and pair.spare.is_retired and merging.is_one_history(pair)

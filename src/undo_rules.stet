@@ -211,24 +211,46 @@ proof fn no_shift_is_lost(account: Account, pair: Pair, revived: Set<ItemKey>) {
 
 // ## Reversing a merge
 
-// If nothing happens between a merge and its undo, each item ends up exactly as it began.
-pub proof fn undo_reverses_merge(fresh: Account, pair: Pair, at: Size) {
-  require fresh.survivor == pair.survivor and fresh.spare == pair.spare
-  require fresh.moved.is_empty()
-    and fresh.voided.is_empty()
-    and fresh.owners.is_empty()
-    and fresh.left.is_empty()
-  require at < pair.items.size
-  require pair.items[at].volunteer == pair.survivor.id or pair.items[at].volunteer == pair.spare.id
-
-  spec account = noted(fresh, pair)
-  claim restored(account, doubles.combine(pair.items, pair.survivor.id)[at], account.voided)
-    == pair.items[at]
+// Nobody else has changed or added an item since the merge was approved.
+spec fn is_undisturbed(account: Account, pair: Pair) -> Bool {
+  account.owners.is_empty()
+    and account.left.is_empty()
+    and every item in pair.items { account.explains(item) }
 }
 
-// The account as a merge saves it with its first batch.
-fn noted(fresh: Account, pair: Pair) -> Account {
-  var account = fresh
-  account.note(pair, merging.next_batch(fresh, pair))
-  account
+// Nothing is asked about items, and each is exactly as it began once the step has been taken.
+spec fn reverses_merge(account: Account, pair: Pair, step: Step) -> Bool {
+  match step {
+    :ask(questions) => every question in questions { question is :field(_) }
+    :send(batch) => every item: Item {
+      if is_left_by(batch, pair, item) { is_as_it_began(account, item) }
+    }
+    :done => every item in pair.items { is_as_it_began(account, item) }
+  }
+}
+
+// The account still explains it, so an undo that's cut off can go on.
+spec fn is_as_it_began(account: Account, item: Item) -> Bool {
+  account.items.get(item.key()) is some(was)
+    and item == Item { ..was, version: item.version }
+    and account.explains(item)
+}
+
+proof fn restoring_reverses(account: Account, pair: Pair, revived: Set<ItemKey>) {
+  require account.is_about(pair) and is_undisturbed(account, pair)
+  require every item in pair.items {
+    if revived.has(item.key()) {
+      is_voided_by_merge(account, item)
+    } else if is_voided_by_merge(account, item) {
+      is_displaced(account, pair, revived, item)
+    }
+  }
+
+  claim every item in pair.items { is_as_it_began(account, restored(account, item, revived)) }
+
+  prove every item in pair.items {
+    if will_count(revived, item) or is_voided_by_merge(account, item) {
+      counted_before(account, item)
+    }
+  }
 }

@@ -4,7 +4,6 @@ part undo_rules
 import ./accounts { Account }
 import ./choices { FieldChange }
 import ./doubles
-import ./merging
 import ./pairs { Pair }
 import ./records { Field, Item, ItemKey, Slot, VolunteerId }
 import ./writes { ItemWrite, VolunteerWrite, Write }
@@ -51,6 +50,7 @@ pub fn next_step(account: Account, pair: Pair) -> Step {
   claim if result is :done { survivor_has_its_fields(account, pair) }
   claim if result is :done { spare_has_its_edits(account, pair) }
   claim if result is :done { loses_no_shift(account, pair) }
+  claim if is_undisturbed(account, pair) { reverses_merge(account, pair, result) }
 
   added = pair.items.filter(item => is_unexplained(account, item))
   edited = Field.all.filter(field => is_edited(account, field, pair.survivor.get(field)))
@@ -62,6 +62,7 @@ pub fn next_step(account: Account, pair: Pair) -> Step {
   batch = in_order(volunteer_writes(account, pair), item_writes(account, pair, revived))
   proof batch_doubles_nothing(account, pair, revived, batch)
   proof if batch.is_empty() { no_shift_is_lost(account, pair, revived) }
+  proof if is_undisturbed(account, pair) { restoring_reverses(account, pair, revived) }
   if batch.is_empty() { :done } else { :send(batch) }
 }
 

@@ -1,4 +1,5 @@
 import ./accounts { Edit }
+import ./merging
 import ./records { Volunteer }
 import ./samples { at_hour, certificate, hours, pair_of, voided, volunteer }
 
