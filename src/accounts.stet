@@ -72,6 +72,15 @@ pub spec fn Account.has_plan_of(self, other: Account) -> Bool {
     and @fields == other.fields
 }
 
+// Whether they also agree about all that the merge did.
+pub spec fn Account.has_record_of(self, other: Account) -> Bool {
+  @has_plan_of(other)
+    and identical(@items, other.items)
+    and identical(@added, other.added)
+    and identical(@moved, other.moved)
+    and identical(@voided, other.voided)
+}
+
 // Whose staff said an item is. A file that names anyone else has been damaged, so that's no answer.
 pub fn Account.named_owner(self, key: ItemKey) -> VolunteerId? {
   owner = try @owners.get(key)

@@ -53,5 +53,7 @@ fn Archive.load(self, number: Int) -> Account {
 // Once this returns, the account survives a power cut. It's private because it has personal
 // details.
 pub fn Archive.save(self, account: Account) {
+  claim if succeeds { io.save_private returned _ }
+
   io.save_private("{@folder}/{account.number}.json", json.pretty(json.encode(account)) + "\n")
 }

@@ -140,6 +140,15 @@ fn is_approved(pair: Pair, approval: Approval) -> Bool {
 fn finish(server: Center, store: Archive, edit account: Account) {
   claim before Archive.save(_, saved) { saved.has_plan_of(old account) }
 
+  // However many batches it takes, and wherever one is cut off, the account can reverse the merge.
+  claim before Archive.save(_, saved) {
+    last merging.next_batch(earlier, pair) returned batch
+      and accounts.keeps_track(earlier, saved, pair, batch)
+  }
+
+  // Nothing is read while an earlier run's write could still land.
+  claim before Center.pair(_, _, _) { batches.cancel_in_flight returned _ }
+
   // A merge records no answers.
   claim before Archive.save(_, saved) {
     identical(saved.owners, (old account).owners) and saved.edits == (old account).edits
@@ -172,10 +181,14 @@ fn send_batches(server: Center, store: Archive, edit account: Account) -> Pair {
     every write in batch { accounts.can_reverse(noted, write) }
   }
 
-  // However many batches it takes, and wherever one is cut off, the account can reverse the merge.
-  claim before batches.send(_, _, noted, batch) {
-    last merging.next_batch(earlier, pair) returned _
-      and accounts.keeps_track(earlier, noted, pair, batch)
+  // What's sent is the plan, which is made from the account as it was last saved.
+  claim before batches.send(_, _, _, batch) {
+    last merging.next_batch returned planned and planned == batch
+  }
+
+  claim before merging.next_batch(used, _) {
+    (not Archive.save called and identical(used, old account))
+      or (last Archive.save(_, saved) returned _ and identical(used, saved))
   }
 
   // A merge only ends once a fresh read shows one history and a retired spare.

@@ -56,6 +56,20 @@ fn finish(server: Center, store: Archive, edit account: Account) -> Pair {
   claim before undoing.next_step(used, _) { has_only_answers(old account, used) }
   claim before Archive.save(_, saved) { has_only_answers(old account, saved) }
 
+  // What's sent is the plan, which is made from the latest read and what the merge wrote down.
+  claim before batches.send(_, _, _, batch) {
+    last undoing.next_step returned :send(planned) and planned == batch
+  }
+
+  claim before undoing.next_step(used, pair) {
+    used.has_record_of(old account) and last Center.pair returned fresh and fresh == pair
+  }
+
+  claim before Archive.save(_, saved) { saved.has_record_of(old account) }
+
+  // Nothing is read while an earlier run's write could still land.
+  claim before Center.pair(_, _, _) { batches.cancel_in_flight returned _ }
+
   // It only ends once a fresh read leaves nothing to ask or to write.
   claim if succeeds {
     last Center.pair returned pair and undoing.next_step(account, pair) is :done
