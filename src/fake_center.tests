@@ -9,6 +9,8 @@ pub shared type FakeCenter {
   pub volunteers: List<Volunteer> = [],
   pub items: List<Item> = [],
   pub patches: Int = 0,
+  // Once it has had this many PATCHes, it turns the rest away.
+  pub patch_limit: Int? = none,
   pub rival: OtherEdit? = none,
 }
 
@@ -33,6 +35,7 @@ pub FakeCenter is Peers {
         page(request, owned.map(item => item_json(item)))
       }
       ["PATCH", patched, id] => {
+        if @patches == @patch_limit { return FakeResponse { status: 403 } }
         @patches += 1
         @let_rival_in(patched, id)
         worked = @worked_shifts()
@@ -142,6 +145,10 @@ pub fn FakeCenter.put_volunteer(edit self, edited: Volunteer) {
       volunteer = Volunteer { ..edited, version: volunteer.version + 1 }
     }
   }
+}
+
+pub fn FakeCenter.cut_off_after(edit self, patches: Int?) {
+  @patch_limit = patches.map(more => @patches + more)
 }
 
 // Makes the change just as the next PATCH of the same item or volunteer arrives.

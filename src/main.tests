@@ -5,7 +5,7 @@ import server/scenarios {
   set_peer, run_command, set_peer_behavior,
 }
 import ./fake_center { FakeCenter, State }
-import ./records { Field, Item, Volunteer }
+import ./records { Field, Item, Volunteer, VolunteerId }
 import ./samples { certificate, hours, signup, voided, volunteer }
 
 with scenarios
@@ -566,6 +566,21 @@ test "whatever fails, running an undo again finishes it" {
   })
 }
 
+test "of two undos at once, only one asks and writes" {
+  after_merge(() => {
+    Peers.put_item(certificate(40, 1, "CPR"))
+    runs = simulate(
+      only: [],
+      () => tasks.map([1, 2], owner => run_command("undo 1", input: "{owner}\n")),
+    )
+    first = if runs[0].stdout.ends_with(undo_done) { 0 } else { 1 }
+    expect runs[first].stdout.ends_with(whose + undo_done)
+    expect runs[1 - first] == CommandResult { stdout: "Merge 1 is already undone.\n" }
+    expect Peers.state()
+      == State { ..unmerged(), items: history() + [certificate(40, first + 1, "CPR")] }
+  })
+}
+
 // ## Looking back
 
 test "the history shows how each merge stands" {
@@ -669,6 +684,56 @@ test "any history counts each shift once after a merge, and comes back after an 
     }
 
     expect Peers.state() == State { volunteers: people(), items: before }
+  })
+}
+
+type Patches = Int where 0 <= it <= 8
+type Additions = List<(Shift, Minutes)> where it.size <= 3
+
+// The server stops taking writes after this many, unless the command finishes first.
+fn run_until_cut_off(arguments: Str, input: Str, patches: Int) {
+  Peers.cut_off_after(patches)
+  run = run_command(arguments, input: input)
+  Peers.cut_off_after(none)
+  expect run.exit_code == if run.stderr.contains("status 403") { 3 } else { 0 }
+}
+
+test "any history comes back, wherever its merge and its undo are cut off" (
+  entries: Entries,
+  merge_patches: [Patches; 2],
+  undo_patches: Patches,
+  additions: Additions,
+  named: Person,
+) {
+  before = drawn_items(entries)
+  added = List.filled_by(additions.size, at => hours(100 + at, 1, additions[at].0, additions[at].1))
+  with_center(people(), before, () => {
+    command = "merge 1 2 --yes --allow-clash --keep 1"
+    run_until_cut_off(command, "", merge_patches[0])
+    for item in added { Peers.put_item(item) }
+    run_until_cut_off(command, "", merge_patches[1])
+
+    answers = "{named}\n".repeat(added.size)
+    run_until_cut_off("undo 1", answers, undo_patches)
+    expect run_command("undo 1", input: answers).exit_code == 0
+
+    // Everything is with its owner, and the third person's records were never written.
+    after = Peers.state().items
+    unmerged_items = before + added.map(item => Item { ..item, volunteer: VolunteerId(named) })
+    expect after.map(item => voided(item)) == unmerged_items.map(item => voided(item))
+    expect Peers.state().volunteers == people() and Peers.volunteers[2].version == 1
+    expect Peers.items.all(item => Int(item.volunteer) != 3 or item.version == 1)
+
+    // An item is only left void if its owner's shift counts by another, and one of them is new.
+    for at, item in unmerged_items {
+      if after[at] == item { continue }
+      expect after[at] == voided(item)
+      expect after.any(other => {
+        not other.is_void
+          and (other.volunteer, other.slot()) == (item.volunteer, item.slot())
+          and (other.id >= 100 or item.id >= 100)
+      })
+    }
   })
 }
 
