@@ -1,4 +1,5 @@
 // These tests run the real main against a fake center, on a simulated machine.
+import json
 import tasks
 import server/scenarios {
   Behavior, CommandResult, Peers, peer_address, read_file, start_command, wait, write_file,
@@ -197,6 +198,14 @@ test "a server that lists the wrong person's items isn't believed" {
     set_peer_behavior("center", Behavior { path: "/volunteers/2/certificates", body })
     expect run_command("preview 1 2")
       == stopped(3, "the server listed someone else's certificates for volunteer 2")
+  })
+}
+
+test "a server that sends the wrong volunteer isn't believed" {
+  with_center(people(), history(), () => {
+    set_peer_behavior("center", Behavior { path: "/volunteers/2", body: json.encode(people()[2]) })
+    expect run_command("merge 1 2 --yes")
+      == stopped(3, "the server sent someone else for volunteer 2")
   })
 }
 
@@ -533,6 +542,32 @@ test "merges that share a volunteer are undone newest first" {
       == stopped(1, "merge 2 came later and shares a volunteer with it, so undo that first")
     expect run_command("undo 2").exit_code == 0 and Peers.state() == merged()
     expect run_command("undo 1").exit_code == 0 and Peers.state() == unmerged()
+  })
+}
+
+test "a later merge of the spare alone also has to be undone first" {
+  after_merge(() => {
+    Peers.put_volunteer(Volunteer { ..people()[1], email: none })
+    expect run_command("merge 2 3 --yes").exit_code == 0
+    expect run_command("undo 1")
+      == stopped(1, "merge 2 came later and shares a volunteer with it, so undo that first")
+  })
+}
+
+test "an account that's filed under another number isn't used" {
+  after_merge(() => {
+    write_file("merges/2.json", read_file("merges/1.json") else panic("the merge saved it"))
+    expect run_command("undo 2") == stopped(3, "2.json is the account of merge 1")
+    expect Peers.state() == merged()
+  })
+}
+
+test "a server that ignores an undo's writes doesn't get them forever" {
+  after_merge(() => {
+    set_peer_behavior("center", Behavior { path: "/hours/20", response: :status(200) })
+    run = run_command("undo 1")
+    expect run.exit_code == 3 and run.stderr.contains("keep changing")
+    expect run_command("history").stdout.ends_with("unfinished, so run `volunteer-merge undo 1`\n")
   })
 }
 
