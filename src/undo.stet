@@ -82,11 +82,7 @@ fn finish(server: Center, store: Archive, edit account: Account) -> Pair {
 
     pair = server.pair(account.survivor.id, account.spare.id)
     match undoing.next_step(account, pair) {
-      :ask(questions) => for question in questions {
-        invariant has_only_answers(old account, account)
-
-        ask(edit account, pair, question)
-      }
+      :ask(questions) => for question in questions { ask(edit account, pair, question) }
       :send(batch) => {
         if sent == batches.max_batches { fail batches.never_settles() }
         account.stage = :undoing

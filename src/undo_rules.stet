@@ -179,12 +179,6 @@ proof fn batch_doubles_nothing(
 
   claim doubles_nothing(account, pair, batch)
 
-  prove every other: Item {
-    if is_left_by(batch, pair, other) {
-      any item in pair.items { other == restored(account, item, revived) }
-    }
-  }
-
   prove every item in pair.items {
     every other in pair.items {
       if revived.has(item.key()) {
@@ -247,10 +241,4 @@ proof fn restoring_reverses(account: Account, pair: Pair, revived: Set<ItemKey>)
   }
 
   claim every item in pair.items { is_as_it_began(account, restored(account, item, revived)) }
-
-  prove every item in pair.items {
-    if will_count(revived, item) or is_voided_by_merge(account, item) {
-      counted_before(account, item)
-    }
-  }
 }
