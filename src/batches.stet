@@ -29,6 +29,7 @@ pub fn send(server: Center, store: Archive, edit account: Account, batch: [Write
   }
 
   claim identical(account, Account { ..old account, in_flight: account.in_flight })
+  claim account.in_flight == batch.map(write => write.revision())
   claim if succeeds {
     last Archive.save(_, saved) returned _ and identical(saved, account)
   }

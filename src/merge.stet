@@ -147,7 +147,9 @@ fn finish(server: Center, store: Archive, edit account: Account) {
   }
 
   // Nothing is read while an earlier run's write could still land.
-  claim before Center.pair(_, _, _) { batches.cancel_in_flight returned _ }
+  claim before Center.pair(_, _, _) {
+    any batches.cancel_in_flight(_, used) returned _ { used.in_flight == (old account).in_flight }
+  }
 
   // A merge records no answers.
   claim before Archive.save(_, saved) {

@@ -36,7 +36,7 @@ pub fn run(server: Center, store: Archive) {
     last clashes.without_clashes returned passed and every pair in passed { show(pair) called }
   }
 
-  claim never uses Console except [show, say_none]
+  claim never uses Stdout except [show, say_none]
 
   undone = store.accounts().filter(account => account.stage is :undone)
   volunteers = server.volunteers()

@@ -56,6 +56,9 @@ fn finish(server: Center, store: Archive, edit account: Account) -> Pair {
   claim before undoing.next_step(used, _) { has_only_answers(old account, used) }
   claim before Archive.save(_, saved) { has_only_answers(old account, saved) }
 
+  // An item is only left as it is if the server refused it, and staff agreed.
+  claim before undoing.next_step(used, _) { has_only_agreed_to_leave(old account, used) }
+
   // What's sent is the plan, which is made from the latest read and what the merge wrote down.
   claim before batches.send(_, _, _, batch) {
     last undoing.next_step returned :send(planned) and planned == batch
@@ -68,7 +71,9 @@ fn finish(server: Center, store: Archive, edit account: Account) -> Pair {
   claim before Archive.save(_, saved) { saved.has_record_of(old account) }
 
   // Nothing is read while an earlier run's write could still land.
-  claim before Center.pair(_, _, _) { batches.cancel_in_flight returned _ }
+  claim before Center.pair(_, _, _) {
+    any batches.cancel_in_flight(_, used) returned _ { used.in_flight == (old account).in_flight }
+  }
 
   // It only ends once a fresh read leaves nothing to ask or to write.
   claim if succeeds {
@@ -79,6 +84,7 @@ fn finish(server: Center, store: Archive, edit account: Account) -> Pair {
   var sent = 0
   loop {
     invariant has_only_answers(old account, account)
+    invariant has_only_agreed_to_leave(old account, account)
 
     pair = server.pair(account.survivor.id, account.spare.id)
     match undoing.next_step(account, pair) {
@@ -114,7 +120,20 @@ spec fn has_only_answers(was: Account, now: Account) -> Bool {
     }
 }
 
+spec fn has_only_agreed_to_leave(was: Account, now: Account) -> Bool {
+  every key in now.left {
+    was.left.has(key) or any offer_to_leave(_, rejected) returned _ {
+      rejected.write is :item(change) and change.before.key() == key
+    }
+  }
+}
+
 fn ask(edit account: Account, pair: Pair, question: Question) {
+  // An answer about a field notes what the spare has now, so that a later edit of that is kept.
+  claim if succeeds and question is :field(field) {
+    account.edits.last() is some(answer) and answer.spare_had == pair.spare.get(field)
+  }
+
   match question {
     :item(item) => {
       owner = ask_about_item(account, item)
@@ -157,6 +176,7 @@ fn ask_whose(account: Account) -> VolunteerId {
 // shouldn't hold up the rest. But nothing can be separated without the volunteers' own records.
 fn offer_to_leave(edit account: Account, rejected: Rejected) {
   claim identical(account, Account { ..old account, left: account.left })
+  claim if succeeds { dialog.confirm returned true }
   claim every key in account.left {
     (old account).left.has(key)
       or (rejected.write is :item(change)
