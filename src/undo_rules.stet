@@ -159,6 +159,65 @@ spec fn counts_as_before(account: Account, item: Item) -> Bool {
     and doubles.are_doubles(was, item)
 }
 
+// ## Reversing a merge
+
+// Nobody else has changed or added an item since the merge was approved.
+spec fn is_undisturbed(account: Account, pair: Pair) -> Bool {
+  account.owners.is_empty()
+    and account.left.is_empty()
+    and every item in pair.items { account.explains(item) }
+}
+
+// Nothing is asked about items, and each is exactly as it began once the step has been taken.
+spec fn reverses_merge(account: Account, pair: Pair, step: Step) -> Bool {
+  match step {
+    :ask(questions) => every question in questions { question is :field(_) }
+    :send(batch) => every item: Item {
+      if is_left_by(batch, pair, item) { is_as_it_began(account, item) }
+    }
+    :done => every item in pair.items { is_as_it_began(account, item) }
+  }
+}
+
+// The account still explains it, so an undo that's cut off can go on.
+spec fn is_as_it_began(account: Account, item: Item) -> Bool {
+  account.items.get(item.key()) is some(was)
+    and item == Item { ..was, version: item.version }
+    and account.explains(item)
+}
+
+// ## Lemmas
+// Unlike the rules above, these speak of the code's own helpers.
+
+spec fn will_count(revived: Set<ItemKey>, item: Item) -> Bool {
+  not item.is_void or revived.has(item.key())
+}
+
+spec fn share_seat(account: Account, first: Item, second: Item) -> Bool {
+  seat_afterward(account, first) is some(seat) and seat_afterward(account, second) == seat
+}
+
+spec fn shares_only_as_before(account: Account, pair: Pair, revived: Set<ItemKey>) -> Bool {
+  every i, item in pair.items {
+    every j, other in pair.items {
+      if i != j
+          and revived.has(item.key())
+          and will_count(revived, other)
+          and share_seat(account, item, other) {
+        counted_before(account, item) and counted_before(account, other)
+      }
+    }
+  }
+}
+
+spec fn is_displaced(account: Account, pair: Pair, revived: Set<ItemKey>, item: Item) -> Bool {
+  any other in pair.items {
+    will_count(revived, other)
+      and share_seat(account, item, other)
+      and not (counted_before(account, item) and counted_before(account, other))
+  }
+}
+
 proof fn batch_doubles_nothing(
   account: Account,
   pair: Pair,
@@ -201,33 +260,6 @@ proof fn no_shift_is_lost(account: Account, pair: Pair, revived: Set<ItemKey>) {
   }
 
   claim loses_no_shift(account, pair)
-}
-
-// ## Reversing a merge
-
-// Nobody else has changed or added an item since the merge was approved.
-spec fn is_undisturbed(account: Account, pair: Pair) -> Bool {
-  account.owners.is_empty()
-    and account.left.is_empty()
-    and every item in pair.items { account.explains(item) }
-}
-
-// Nothing is asked about items, and each is exactly as it began once the step has been taken.
-spec fn reverses_merge(account: Account, pair: Pair, step: Step) -> Bool {
-  match step {
-    :ask(questions) => every question in questions { question is :field(_) }
-    :send(batch) => every item: Item {
-      if is_left_by(batch, pair, item) { is_as_it_began(account, item) }
-    }
-    :done => every item in pair.items { is_as_it_began(account, item) }
-  }
-}
-
-// The account still explains it, so an undo that's cut off can go on.
-spec fn is_as_it_began(account: Account, item: Item) -> Bool {
-  account.items.get(item.key()) is some(was)
-    and item == Item { ..was, version: item.version }
-    and account.explains(item)
 }
 
 proof fn restoring_reverses(account: Account, pair: Pair, revived: Set<ItemKey>) {

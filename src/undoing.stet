@@ -145,35 +145,6 @@ fn is_voided_by_merge(account: Account, item: Item) -> Bool {
   item.is_void and account.voided.has(item.key()) and is_ours_to_change(account, item)
 }
 
-spec fn will_count(revived: Set<ItemKey>, item: Item) -> Bool {
-  not item.is_void or revived.has(item.key())
-}
-
-spec fn share_seat(account: Account, first: Item, second: Item) -> Bool {
-  seat_afterward(account, first) is some(seat) and seat_afterward(account, second) == seat
-}
-
-spec fn shares_only_as_before(account: Account, pair: Pair, revived: Set<ItemKey>) -> Bool {
-  every i, item in pair.items {
-    every j, other in pair.items {
-      if i != j
-          and revived.has(item.key())
-          and will_count(revived, other)
-          and share_seat(account, item, other) {
-        counted_before(account, item) and counted_before(account, other)
-      }
-    }
-  }
-}
-
-spec fn is_displaced(account: Account, pair: Pair, revived: Set<ItemKey>, item: Item) -> Bool {
-  any other in pair.items {
-    will_count(revived, other)
-      and share_seat(account, item, other)
-      and not (counted_before(account, item) and counted_before(account, other))
-  }
-}
-
 // Returns the doubles to bring back. Two items may only share a seat if both had it before.
 fn revivals(account: Account, pair: Pair) -> Set<ItemKey> {
   claim every item in pair.items {
