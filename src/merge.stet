@@ -146,7 +146,7 @@ fn finish(server: Center, store: Archive, edit account: Account) {
       and accounts.keeps_track(earlier, saved, pair, batch)
   }
 
-  // Nothing is read while an earlier run's write could still land.
+  // Nothing is read until the server has been told to cancel an earlier run's writes.
   claim before Center.pair(_, _, _) {
     any batches.cancel_in_flight(_, used) returned _ { used.in_flight == (old account).in_flight }
   }
