@@ -302,6 +302,13 @@ test "a merge that was cut off is finished by running it again" {
   })
 }
 
+test "a merge gets further with each run, even if the server only takes a few writes at a time" {
+  with_center(people(), history(), () => {
+    for _ in 0..3 { run_until_cut_off("merge 1 2 --yes", "", 4) }
+    expect Peers.state() == merged()
+  })
+}
+
 test "an unfinished merge holds up other merges of its volunteers" {
   with_center(people(), history(), () => {
     cut_off_merge()
