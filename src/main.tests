@@ -779,6 +779,32 @@ test "any history comes back, wherever its merge and its undo are cut off" (
   })
 }
 
+// A run needs one write to cancel the last run's, and one to get further.
+type Allowance = Int where 2 <= it <= 8
+
+test "any merge or undo ends after enough runs, however few writes the server takes from each" (
+  entries: Entries,
+  allowance: Allowance,
+  is_merge_finished: Bool,
+) {
+  before = drawn_items(entries)
+  with_center(people(), before, () => {
+    // Each item and each volunteer takes at most one write.
+    runs = (before.size + 2).ceil_div(allowance - 1)
+    for _ in 0..if is_merge_finished { runs } else { 1 } {
+      run_until_cut_off("merge 1 2 --yes --allow-clash --keep 1", "", allowance)
+    }
+
+    if is_merge_finished {
+      expect not run_command("history").stdout.contains("unfinished")
+    }
+
+    for _ in 0..runs { run_until_cut_off("undo 1", "", allowance) }
+    expect run_command("history").stdout.ends_with("undone\n")
+    expect Peers.state() == State { volunteers: people(), items: before }
+  })
+}
+
 test "for any history, a likely pair is suggested unless it has a clash" (entries: Entries) {
   items = drawn_items(entries)
   is_booked =
