@@ -28,6 +28,12 @@ pub fn send(server: Center, store: Archive, edit account: Account, batch: [Write
       and saved.in_flight.has(write.revision())
   }
 
+  // Nor until the one before it has landed, which `cancel_in_flight` relies on.
+  claim before Center.apply(_, write) {
+    batch.get(Center.apply.calls.size) == write
+      and every Center.apply(_, _) returned outcome { outcome is :done }
+  }
+
   claim identical(account, Account { ..old account, in_flight: account.in_flight })
   claim account.in_flight == batch.map(write => write.revision())
   claim if succeeds {
@@ -36,7 +42,9 @@ pub fn send(server: Center, store: Archive, edit account: Account, batch: [Write
 
   account.in_flight = batch.map(write => write.revision())
   store.save(account)
-  for write in batch {
+  for at, write in batch {
+    invariant Center.apply.calls.size == at
+
     match server.apply(write) {
       :done => {}
       :out_of_date => return
@@ -49,9 +57,25 @@ pub fn send(server: Center, store: Archive, edit account: Account, batch: [Write
 // found nothing to put back. So a run that picks up from another begins by ruling those out.
 pub fn cancel_in_flight(server: Center, account: Account) {
   claim before Center.outdate(_, revision) { account.in_flight.has(revision) }
+
+  // Each write's version was found to have changed, or it comes after one that never landed.
   claim if succeeds {
-    every revision in account.in_flight { Center.outdate(_, revision) called }
+    every at, revision in account.in_flight {
+      (last Center.pair returned pair
+          and account.is_about(pair)
+          and not writes.is_current(revision, pair))
+        or Center.outdate(_, revision) called
+        or any earlier in 0..at { Center.outdate(_, account.in_flight[earlier]) returned :done }
+    }
   }
 
-  for revision in account.in_flight { server.outdate(revision) }
+  if account.in_flight.is_empty() { return }
+
+  // A server may only take so many writes from a run, so none is spent on one that can't land.
+  pair = server.pair(account.survivor.id, account.spare.id)
+  current = writes.current_revisions(pair)
+  for revision in account.in_flight {
+    // If this one never landed, the rest were never sent.
+    if current.has(revision) and server.outdate(revision) is :done { return }
+  }
 }

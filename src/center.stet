@@ -161,10 +161,10 @@ pub fn Center.apply(self, write: Write) -> Outcome {
 }
 
 // Raises the version if it's still this one, so that no write that was planned for it can land.
-pub fn Center.outdate(self, revision: Revision) {
+pub fn Center.outdate(self, revision: Revision) -> Outcome {
   claim before Center.patch(_, sent, body) { sent == revision and body == `{}` }
 
-  _ = @patch(revision, `{}`)
+  @patch(revision, `{}`)
 }
 
 fn patch_body(write: Write) -> Text {

@@ -146,9 +146,9 @@ fn finish(server: Center, store: Archive, edit account: Account) {
       and accounts.keeps_track(earlier, saved, pair, batch)
   }
 
-  // Nothing is read until the server has been told to cancel an earlier run's writes.
-  claim before Center.pair(_, _, _) {
-    any batches.cancel_in_flight(_, used) returned _ { used.in_flight == (old account).in_flight }
+  // Nothing is planned until an earlier run's writes have been canceled.
+  claim before merging.next_batch(_, _) {
+    any batches.cancel_in_flight(_, used) returned _ { identical(used, old account) }
   }
 
   // A merge records no answers.

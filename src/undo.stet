@@ -70,9 +70,9 @@ fn finish(server: Center, store: Archive, edit account: Account) -> Pair {
 
   claim before Archive.save(_, saved) { saved.has_record_of(old account) }
 
-  // Nothing is read until the server has been told to cancel an earlier run's writes.
-  claim before Center.pair(_, _, _) {
-    any batches.cancel_in_flight(_, used) returned _ { used.in_flight == (old account).in_flight }
+  // Nothing is planned until an earlier run's writes have been canceled.
+  claim before undoing.next_step(_, _) {
+    any batches.cancel_in_flight(_, used) returned _ { identical(used, old account) }
   }
 
   // It only ends once a fresh read leaves nothing to ask or to write.

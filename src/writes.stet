@@ -29,10 +29,35 @@ pub Revision is Json
 
 pub fn Write.revision(self) -> Revision {
   match self {
-    :item(write) => Revision { subject: :item(write.before.key()), version: write.before.version }
-    :volunteer(write) => Revision {
-      subject: :volunteer(write.before.id),
-      version: write.before.version,
-    }
+    :item(write) => item_revision(write.before)
+    :volunteer(write) => volunteer_revision(write.before)
   }
+}
+
+// Whether a write that was planned for this revision could still land, as far as the read shows.
+pub spec fn is_current(revision: Revision, pair: Pair) -> Bool {
+  match revision.subject {
+    :item(key) => any item in pair.items { item.key() == key and item.version == revision.version }
+    :volunteer(id) => (id == pair.survivor.id and revision.version == pair.survivor.version)
+      or (id == pair.spare.id and revision.version == pair.spare.version)
+  }
+}
+
+pub fn current_revisions(pair: Pair) -> Set<Revision> {
+  claim every revision: Revision {
+    if is_current(revision, pair) { result.has(revision) }
+  }
+
+  var current = Set.of(pair.items.map(item => item_revision(item)))
+  current.add(volunteer_revision(pair.survivor))
+  current.add(volunteer_revision(pair.spare))
+  current
+}
+
+fn item_revision(item: Item) -> Revision {
+  Revision { subject: :item(item.key()), version: item.version }
+}
+
+fn volunteer_revision(volunteer: Volunteer) -> Revision {
+  Revision { subject: :volunteer(volunteer.id), version: volunteer.version }
 }
