@@ -587,6 +587,41 @@ test "a write of the merge that arrives after the undo has no effect" {
   })
 }
 
+const cancel_question = """
+  The server refused to cancel a change to hours 20, with status 409. That change may still arrive.
+  Go on anyway? [y/n]
+
+  """
+
+test "staff decide whether to go on if the server won't cancel a write" {
+  with_center(people(), history(), () => {
+    cut_off_merge(:late(20s))
+    set_peer_behavior("center", Behavior { path: "/hours/20", response: :status(409) })
+    expect run_command(each("undo 1", "merge 1 2"), input: "n\n").stdout.ends_with(cancel_question)
+
+    set_peer("center", :ok)
+    wait(1m)
+    expect run_command("undo 1").exit_code == 0 and Peers.state() == unmerged()
+  })
+}
+
+test "a refusal isn't taken as final while an earlier copy of the write may still arrive" {
+  after_merge(() => {
+    set_peer_behavior("center", Behavior { path: "/hours/20", response: :slow(30s) })
+    (run, _) = tasks.all(
+      () => run_command("undo 1", input: "y\n"),
+      () => {
+        _ = tasks.sleep(5s)
+        set_peer_behavior("center", Behavior { path: "/hours/20", response: :status(409) })
+      },
+    )
+    set_peer("center", :ok)
+    wait(1m)
+    expect run_command("undo 1").exit_code == 0 and Peers.state() == unmerged()
+    expect run.exit_code == 3
+  })
+}
+
 test "whatever fails in a merge, it can be undone" {
   with_center(people(), history(), () => {
     _ = simulate(() => run_command("merge 1 2 --yes"))
