@@ -3,6 +3,7 @@ import error
 import ./accounts { Account }
 import ./archive { Archive }
 import ./center { Center }
+import ./dialog
 import ./wording
 import ./writes { Write }
 
@@ -58,14 +59,14 @@ pub fn send(server: Center, store: Archive, edit account: Account, batch: [Write
 pub fn cancel_in_flight(server: Center, account: Account) {
   claim before Center.outdate(_, revision) { account.in_flight.has(revision) }
 
-  // Each write's version was found to have changed, or it comes after one that never landed.
+  // None of the writes can land any more, unless staff agreed to go on without knowing that.
   claim if succeeds {
-    every at, revision in account.in_flight {
+    dialog.confirm returned true or every at, revision in account.in_flight {
       (last Center.pair returned pair
           and account.is_about(pair)
           and not writes.is_current(revision, pair))
-        or Center.outdate(_, revision) called
-        or any earlier in 0..at { Center.outdate(_, account.in_flight[earlier]) returned :done }
+        or Center.outdate(_, revision) returned :out_of_date
+        or any stop in 0..=at { Center.outdate(_, account.in_flight[stop]) returned :done }
     }
   }
 

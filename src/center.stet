@@ -194,6 +194,11 @@ fn Center.patch(self, revision: Revision, body: Str) -> Outcome {
     path == path_of(revision.subject) and call.headers == [("if-match", "\"{revision.version}\"")]
   }
 
+  // A refusal is final, since no other copy of the call can be on its way.
+  claim if succeeds and result is :rejected(_) {
+    last web.Client.send returned :response(response) and not response.maybe_duplicate
+  }
+
   call = web.Request {
     method: "PATCH",
     headers: [("if-match", "\"{revision.version}\"")],
