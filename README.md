@@ -28,7 +28,7 @@ The numbers are those of the rules in NOTES.md. The proofs are about what the pr
    - It's of the two volunteers that staff named. Before they're asked, they get a line for the survivor and for each field and item that would change. The account has that survivor, spare and field changes, and the merge writes no other text field. Items are planned again from each read, so later arrivals are merged without being shown.
    - An undo works on the account whose number was given.
    - Every change is to one of the account's two volunteers, or to an item that one of them had at the latest read, and gives nothing to anyone else. The only other writes are empty PATCHes, for what the account lists as in flight.
-4. **It's written down first.** No change is sent until the account has been saved, and a merge's account names each move, void and new field value before it's sent. Each write waits for the one before it to land. Before a later run plans anything, it sends an empty PATCH to cancel the write that may still be on its way.
+4. **It's written down first.** No change is sent until the account has been saved, and a merge's account names each move, void and new field value before it's sent. Each write waits for the one before it to land. Before a later run plans anything, it cancels the write that may still be on its way, with an empty PATCH. If the server refuses that, it only goes on after a typed yes.
 5. **An undo gives back what each person had.**
    - If nobody else has changed or added an item, the undo's plan puts each one back exactly as it was. That's so for any number of batches, whichever of the merge's or the undo's writes landed. It's proved a step at a time: a new account describes every item, each batch keeps that true, and the plan follows from it.
    - Whatever others have done, it only ends once a fresh read shows the spare active, no moved item with the survivor, and each of the survivor's fields either as it was or with an edit that staff said is its own. A double that the merge voided is only still void on the survivor if that shift counts for them by another item. The exception is an item that the server refused, and that staff agreed to leave.

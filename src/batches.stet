@@ -5,7 +5,7 @@ import ./archive { Archive }
 import ./center { Center }
 import ./dialog
 import ./wording
-import ./writes { Write }
+import ./writes { Revision, Write }
 
 // A merge or an undo takes a few batches, and another whenever someone else's edit gets in between.
 // This stops one that would never end, as on a server that ignores writes.
@@ -76,7 +76,21 @@ pub fn cancel_in_flight(server: Center, account: Account) {
   pair = server.pair(account.survivor.id, account.spare.id)
   current = writes.current_revisions(pair)
   for revision in account.in_flight {
+    if not current.has(revision) { continue }
+
     // If this one never landed, the rest were never sent.
-    if current.has(revision) and server.outdate(revision) is :done { return }
+    match server.outdate(revision) {
+      :done => return
+      :out_of_date => {}
+      :rejected(status) => return offer_to_go_on(revision, status)
+    }
   }
+}
+
+// A server may never let an item change, as when it's locked, and that shouldn't hold up the rest.
+fn offer_to_go_on(revision: Revision, status: u16) {
+  dialog.say(
+    "The server refused to cancel a change to {wording.revision(revision)}, with status {status}. That change may still arrive."
+  )
+  if not dialog.confirm("Go on anyway?") { fail dialog.refuse("nothing was changed") }
 }

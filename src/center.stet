@@ -212,6 +212,8 @@ fn Center.patch(self, revision: Revision, body: Str) -> Outcome {
   match response.status {
     200..=299 => :done
     404 | 412 => :out_of_date
+    409 | 422 if response.maybe_duplicate =>
+      fail error.other("the server refused a change, but an earlier try of it may still arrive")
     409 | 422 => :rejected(response.status)
     else => fail error.other("the server answered a change with status {response.status}")
   }

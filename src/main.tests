@@ -524,7 +524,8 @@ test "staff decide whether to leave an item that the server won't restore" {
     expect run_command("merge 1 2 --yes")
       == stopped(1, "merge 1 isn't finished, so first run `volunteer-merge undo 1`")
 
-    expect run_command("undo 1", input: "y\n").stdout.ends_with(
+    // The server won't cancel the refused write either, which is the first question.
+    expect run_command("undo 1", input: "y\ny\n").stdout.ends_with(
       "Not as it was, and now with 1: sign-up 22 (Pantry on 2027-01-04 01:00 UTC, void)\n"
         + undo_done
     )

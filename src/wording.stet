@@ -2,7 +2,7 @@
 import time
 import ./choices { FieldChange }
 import ./records { Item, Signup, Volunteer }
-import ./writes { Write }
+import ./writes { Revision, Write }
 
 pub fn volunteer(person: Volunteer) -> Text { "{person.id} ({person.name else "no name"})" }
 
@@ -35,5 +35,12 @@ pub fn subject(write: Write) -> Text {
   match write {
     :item(change) => item(change.before)
     :volunteer(change) => "volunteer {volunteer(change.before)}"
+  }
+}
+
+pub fn revision(shown: Revision) -> Text {
+  match shown.subject {
+    :item(key) => "{key.kind.noun} {key.id}"
+    :volunteer(id) => "volunteer {id}"
   }
 }
