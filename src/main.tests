@@ -462,6 +462,17 @@ test "an undo doesn't revive what the spare canceled before the merge got to it"
   })
 }
 
+test "an undo doesn't revive what the survivor canceled before the merge got to it" {
+  with_center(people(), history(), () => {
+    run_until_cut_off("merge 1 2 --yes", "", 0)
+    Peers.put_item(voided(hours(11, 1, 9, 60)))
+    if each(false, true) { expect run_command("merge 1 2").exit_code == 0 }
+    expect run_command("undo 1").exit_code == 0
+    expect Peers.state().items.filter(item => not history().has(item))
+      == [voided(hours(11, 1, 9, 60))]
+  })
+}
+
 test "an undo doesn't double a shift that an old item has been corrected to" {
   after_merge(() => {
     Peers.put_item(hours(10, 1, 9, 120))
