@@ -11,6 +11,8 @@ pub shared type FakeCenter {
   pub patches: Int = 0,
   // Once it has had this many PATCHes, it turns the rest away.
   pub patch_limit: Int? = none,
+  // The path of the last PATCH that it turned away.
+  pub turned_away: Text? = none,
   pub rival: OtherEdit? = none,
 }
 
@@ -35,7 +37,11 @@ pub FakeCenter is Peers {
         page(request, owned.map(item => item_json(item)))
       }
       ["PATCH", patched, id] => {
-        if @patches == @patch_limit { return FakeResponse { status: 403 } }
+        if @patches == @patch_limit {
+          @turned_away = "/{patched}/{id}"
+          return FakeResponse { status: 403 }
+        }
+
         @patches += 1
         @let_rival_in(patched, id)
         worked = @worked_shifts()
@@ -190,6 +196,8 @@ fn collection(item: Item) -> Str {
     :certificate(_) => "certificates"
   }
 }
+
+pub fn path_of(item: Item) -> Text { "/{collection(item)}/{item.id}" }
 
 fn item_json(item: Item) -> Text {
   content = match item.content {

@@ -5,7 +5,8 @@ import server/scenarios {
   Behavior, CommandResult, Peers, peer_address, read_file, start_command, wait, write_file,
   set_peer, run_command, set_peer_behavior,
 }
-import ./fake_center { FakeCenter, State }
+import ./doubles
+import ./fake_center { FakeCenter, State, path_of }
 import ./records { Field, Item, Volunteer, VolunteerId }
 import ./samples { certificate, hours, signup, voided, volunteer }
 
@@ -823,6 +824,46 @@ test "any history comes back, wherever its merge and its undo are cut off" (
           and (other.id >= 100 or item.id >= 100)
       })
     }
+  })
+}
+
+// What staff run between a merge that was cut off and its undo.
+type Interlude = nothing | finished_merge | abandoned_undo
+
+test "any double that's canceled before the merge tries to void it stays canceled" (
+  entries: Entries,
+  patches: Patches,
+  choice: Size,
+  interlude: Interlude,
+) {
+  // Both records have every shift's hours, so that there are always doubles to cancel.
+  logged = List.filled_by(8, at => hours(100 + at, at % 2 + 1, at / 2 + 1, at % 3))
+  before = drawn_items(entries) + logged
+  with_center(people(), before, () => {
+    run_until_cut_off("merge 1 2 --yes --allow-clash --keep 1", "", patches)
+    theirs = [1, 2].flat_map(owner => before.filter(item => Int(item.volunteer) == owner))
+    planned = doubles.combine(theirs, VolunteerId(1)).filter(item => item.is_void)
+    untried = Peers.items.filter(item => {
+      not item.is_void
+        and planned.any(double => double.key() == item.key())
+        and Peers.turned_away != path_of(item)
+    })
+
+    if untried.is_empty() { return }
+    canceled = untried[choice % untried.size]
+    Peers.put_item(voided(canceled))
+
+    Peers.put_item(certificate(200, 1, "CPR"))
+    match interlude {
+      :nothing => {}
+      :finished_merge => expect run_command("merge 1 2").exit_code == 0
+      :abandoned_undo => expect run_command("undo 1").exit_code == 1
+    }
+
+    expect run_command("undo 1", input: "1\n").exit_code == 0
+    expect Peers.state().items
+      == before.map(item => if item.key() == canceled.key() { voided(item) } else { item })
+        + [certificate(200, 1, "CPR")]
   })
 }
 
