@@ -2,7 +2,12 @@
 
 ## Open questions
 - **Which server?** SPEC.md names no API, so this program assumes the one in API.md, in which an item moves by changing its `volunteer` and every write names the version that it read. Only src/center.stet knows the routes.
-- **Can the server say who made a change?** In API.md it can't, so rules 5 to 7 have a blind spot: a change that's just what this program had planned is taken for its own, and one that just reverses its write is taken for a write that never landed. So an undo revives a double of the survivor's that someone canceled while the merge was cut off, or canceled again while the undo was unfinished. And a field that someone set to the very value that the merge had planned is put back without a question.
+- **Can the server say who made a change?** In API.md it can't, so rules 5 to 7 have a blind spot: a change that's just what this program had planned is taken for its own, and one that just reverses its write is taken for a write that never landed. So an undo:
+  - revives a double of the survivor's that someone canceled between the merge's read and its write, or whose write was the very one that the merge was cut off at;
+  - revives a double a second time if someone canceled it again while the undo was unfinished;
+  - takes back, without a question, a field value or an item of the spare's that someone gave to the survivor by hand while the merge was cut off.
+
+  The alternative is to ask about each of these, even when nobody else has touched anything.
 - **Can one shift have two rightful entries of hours,** as with a morning and an afternoon? SPEC.md says "exactly once", so the longest entry is kept and the others are voided, even if they were on the same record.
 - **Can hours outside any shift be doubles?** Nothing identifies the work, so they're all kept, even with the same date and length.
 
@@ -37,6 +42,6 @@
 - It asks about each item on the survivor that wasn't its own at the approval and that the merge didn't move there, and about each of its fields that has been edited. There's no default answer. If an edit is the spare's, the spare gets it and the survivor gets its old value back.
 - A moved item goes back with any corrections that were made to it since, such as a mark of attendance. One that has been deleted or given to a third person is reported, and left alone.
 - A voided double stays void if its owner now has that shift by another item that they didn't have for it before, such as a new one, one that they've been given, or one whose shift was corrected.
-- A double of the spare's that someone canceled before the merge got to it stays canceled.
+- A double that someone canceled before the merge got to it stays canceled, apart from the blind spot above.
 - An item that reached the survivor during the merge, and was voided by it, is asked about too. If it and an older double would give one person the same shift, only the one that the server lists first comes back.
 - If the server refuses to restore an item, staff are asked whether to leave it. If it refuses a volunteer's own record, the undo stops until that's put right on the server.

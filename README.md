@@ -30,7 +30,7 @@ The numbers are those of the rules in NOTES.md. The proofs are about what the pr
    - Every change is to one of the account's two volunteers, or to an item that one of them had at the latest read, and gives nothing to anyone else. The only other writes are empty PATCHes, for what the account lists as in flight.
 4. **It's written down first.** No change is sent until the account has been saved, and a merge's account names each move, void and new field value before it's sent. Each write waits for the one before it to land. Before a later run plans anything, it cancels the write that may still be on its way, with an empty PATCH. If the server refuses that, it only goes on after a typed yes.
 5. **An undo gives back what each person had.**
-   - If nobody else has changed or added an item, the undo's plan puts each one back exactly as it was. That's so for any number of batches, whichever of the merge's or the undo's writes landed. It's proved a step at a time: a new account describes every item, each batch keeps that true, and the plan follows from it.
+   - If nobody else has changed or added an item, the undo's plan puts each one back exactly as it was. That's so for any number of batches, whichever of the merge's or the undo's writes landed. It's proved a step at a time: a new account describes every item, each batch keeps that true, and the plan follows from it. After a cut-off, the account forgets the voids from the canceled write onward, and no others. That none of those had landed is only tested.
    - Whatever others have done, it only ends once a fresh read shows the spare active, no moved item with the survivor, and each of the survivor's fields either as it was or with an edit that staff said is its own. A double that the merge voided is only still void on the survivor if that shift counts for them by another item. The exception is an item that the server refused, and that staff agreed to leave.
    - As of the latest read, it never revives an item for someone who has that shift by another, unless they had both for it before the merge.
 6. **An undo never guesses.**

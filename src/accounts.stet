@@ -209,3 +209,11 @@ pub fn Account.note(edit self, pair: Pair, batch: [Write]) {
     if change.after.is_void != change.before.is_void { @voided.add(key) }
   }
 }
+
+// Takes back the voids that were noted for these writes of a merge, which never landed. If one of
+// those items is void all the same, that's someone else's doing, and an undo mustn't revive it.
+pub fn Account.forget_voids(edit self, unmade: [Revision]) {
+  for revision in unmade {
+    if revision.subject is :item(key) { _ = @voided.swap_remove(key) }
+  }
+}

@@ -29,7 +29,7 @@ pub fn send(server: Center, store: Archive, edit account: Account, batch: [Write
       and saved.in_flight.has(write.revision())
   }
 
-  // Nor until the one before it has landed, which `cancel_in_flight` relies on.
+  // Nor until the one before it has landed, which `stop_writes` relies on.
   claim before Center.apply(_, write) {
     batch.get(Center.apply.calls.size) == write
       and every Center.apply(_, _) returned outcome { outcome is :done }
@@ -55,8 +55,48 @@ pub fn send(server: Center, store: Archive, edit account: Account, batch: [Write
 }
 
 // A write that got no reply may reach the server at any time, even after an undo has looked and
-// found nothing to put back. So a run that picks up from another begins by ruling those out.
-pub fn cancel_in_flight(server: Center, account: Account) {
+// found nothing to put back. So a run that picks up from another begins by ruling those out, and
+// goes on from the account that this returns.
+pub fn cancel_in_flight(server: Center, store: Archive, account: Account) -> Account {
+  // All that the account loses is the voids of writes that were shown never to have landed.
+  claim if succeeds {
+    identical(result, Account { ..account, voided: result.voided, in_flight: [] })
+      and result.voided.all(key => account.voided.has(key))
+      and every key in account.voided {
+        result.voided.has(key)
+          or (last stop_writes(_, stopped) returned first
+            and identical(stopped, account)
+            and account.in_flight[first..].any(revision => revision.subject == :item(key)))
+      }
+  }
+
+  claim if succeeds and not account.in_flight.is_empty() {
+    last stop_writes(_, stopped) returned _
+      and identical(stopped, account)
+      and last Archive.save(_, saved) returned _
+      and identical(saved, result)
+  }
+
+  if account.in_flight.is_empty() { return account }
+  first_unmade = stop_writes(server, account)
+  var settled = Account { ..copy account, in_flight: [] }
+  if account.stage is :merging { settled.forget_voids(account.in_flight[first_unmade..]) }
+  store.save(settled)
+  settled
+}
+
+// Returns the position from which the writes in flight are known never to have landed.
+fn stop_writes(server: Center, account: Account) -> Size {
+  claim if succeeds {
+    result == account.in_flight.size
+      or (result < account.in_flight.size
+        and Center.outdate(_, account.in_flight[result]) returned :done)
+      or (0 < result < account.in_flight.size
+        and any Center.outdate(_, revision) returned outcome {
+          revision == account.in_flight[result - 1] and outcome is :rejected(_)
+        })
+  }
+
   claim before Center.outdate(_, revision) { account.in_flight.has(revision) }
 
   // None of the writes can land any more, unless staff agreed to go on without knowing that.
@@ -70,21 +110,24 @@ pub fn cancel_in_flight(server: Center, account: Account) {
     }
   }
 
-  if account.in_flight.is_empty() { return }
-
   // A server may only take so many writes from a run, so none is spent on one that can't land.
   pair = server.pair(account.survivor.id, account.spare.id)
   current = writes.current_revisions(pair)
-  for revision in account.in_flight {
+  for at, revision in account.in_flight {
     if not current.has(revision) { continue }
 
     // If this one never landed, the rest were never sent.
     match server.outdate(revision) {
-      :done => return
+      :done => return at
       :out_of_date => {}
-      :rejected(status) => return offer_to_go_on(revision, status)
+      :rejected(status) => {
+        offer_to_go_on(revision, status)
+        return at + 1
+      }
     }
   }
+
+  account.in_flight.size
 }
 
 // A server may never let an item change, as when it's locked, and that shouldn't hold up the rest.

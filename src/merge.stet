@@ -48,7 +48,7 @@ pub data Approval { is_given: Bool, allows_clash: Bool }
 
 pub fn run(server: Center, store: Archive, request: Request, approval: Approval) {
   // Nothing is written unless this run got approval, or an earlier one did and saved an account.
-  claim before finish(_, _, _) {
+  claim before Center.patch(_, _, _) {
     begin returned _
       or any Archive.accounts(_) returned saved {
         saved.any(account => request.is_for(account) and account.stage is :merging)
@@ -56,12 +56,17 @@ pub fn run(server: Center, store: Archive, request: Request, approval: Approval)
   }
 
   // That's the account which is carried out, and it's for the two volunteers that staff named.
-  claim before finish(_, _, account) {
+  claim before batches.cancel_in_flight(_, _, account) {
     is_as_named(request, account.survivor.id, account.spare.id)
       and ((last begin returned approved and identical(account, approved))
         or any Archive.accounts(_) returned saved {
           any begun in saved { identical(account, begun) and begun.stage is :merging }
         })
+  }
+
+  // Nothing is planned until an earlier run's writes have been canceled.
+  claim before finish(_, _, account) {
+    last batches.cancel_in_flight returned settled and identical(account, settled)
   }
 
   claim never uses batches.send except [finish]
@@ -83,7 +88,10 @@ pub fn run(server: Center, store: Archive, request: Request, approval: Approval)
     begin(server, store, earlier, request, approval)
   }
 
-  finish(server, store, edit account) catch e {
+  {
+    account = batches.cancel_in_flight(server, store, account)
+    finish(server, store, edit account)
+  } catch e {
     dialog.warn(
       "Merge {account.number} isn't finished. To finish it, run `{account.command_to_finish()}`."
     )
@@ -146,11 +154,6 @@ fn finish(server: Center, store: Archive, edit account: Account) {
       and accounts.keeps_track(earlier, saved, pair, batch)
   }
 
-  // Nothing is planned until an earlier run's writes have been canceled.
-  claim before merging.next_batch(_, _) {
-    any batches.cancel_in_flight(_, used) returned _ { identical(used, old account) }
-  }
-
   // A merge records no answers.
   claim before Archive.save(_, saved) {
     identical(saved.owners, (old account).owners) and saved.edits == (old account).edits
@@ -165,7 +168,6 @@ fn finish(server: Center, store: Archive, edit account: Account) {
     }
   }
 
-  batches.cancel_in_flight(server, account)
   pair = send_batches(server, store, edit account)
   for item in merging.uncovered_doubles(account, pair) {
     say("Check this, as the item that was kept in its place no longer counts: {wording.item(item)}")

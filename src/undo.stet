@@ -19,6 +19,15 @@ pub fn run(server: Center, store: Archive, number: Int) {
       }
   }
 
+  // Nothing is planned until an earlier run's writes have been canceled.
+  claim before finish(_, _, account) {
+    last batches.cancel_in_flight(_, _, used) returned settled
+      and identical(account, settled)
+      and any Archive.accounts(_) returned all {
+        any named in all { identical(used, named) }
+      }
+  }
+
   _lock = store.lock()
   all = store.accounts()
   var account = copy all.first_where(found => found.number == number)
@@ -30,7 +39,10 @@ pub fn run(server: Center, store: Archive, number: Int) {
     )
   }
 
-  pair = finish(server, store, edit account) catch e {
+  pair = {
+    account = batches.cancel_in_flight(server, store, account)
+    finish(server, store, edit account)
+  } catch e {
     if account.stage is :undoing {
       dialog.warn("The undo isn't finished. To finish it, run `{account.command_to_finish()}`.")
     }
@@ -70,17 +82,11 @@ fn finish(server: Center, store: Archive, edit account: Account) -> Pair {
 
   claim before Archive.save(_, saved) { saved.has_record_of(old account) }
 
-  // Nothing is planned until an earlier run's writes have been canceled.
-  claim before undoing.next_step(_, _) {
-    any batches.cancel_in_flight(_, used) returned _ { identical(used, old account) }
-  }
-
   // It only ends once a fresh read leaves nothing to ask or to write.
   claim if succeeds {
     last Center.pair returned pair and undoing.next_step(account, pair) is :done
   }
 
-  batches.cancel_in_flight(server, account)
   var sent = 0
   loop {
     invariant has_only_answers(old account, account)
