@@ -695,6 +695,34 @@ test "a suggestion says if merging that pair has been undone before" {
   })
 }
 
+test "people who clash aren't suggested while their sign-ups are on another record" {
+  triplets = [1, 2, 3].map(id => Volunteer { ..volunteer(id, "Ann Lee"), phone: "555-0101" })
+  with_center(triplets, [signup(1, 2, 9), signup(2, 3, 9, place: "Park")], () => {
+    expect run_command("merge 1 2 --yes --keep 1").exit_code == 0
+    run_until_cut_off("undo 1", "", 1)
+    expect run_command("suggest") == CommandResult {
+      stdout: "No likely duplicates.\n",
+      stderr: "Volunteers 1 and 2 were left out, as merge 1 was under way.\n",
+    }
+  })
+}
+
+test "nor are they if a merge moves their sign-ups while those are being read" {
+  triplets = [1, 2, 3].map(id => Volunteer { ..volunteer(id, "Ann Lee"), phone: "555-0101" })
+  with_center(triplets, [signup(1, 2, 9), signup(2, 3, 9, place: "Park")], () => {
+    set_peer_behavior("center", Behavior { path: "/volunteers/2/signups", response: :slow(8s) })
+    (run, _) = tasks.all(
+      () => run_command("suggest"),
+      () => {
+        _ = tasks.sleep(1s)
+        set_peer("center", :ok)
+        expect run_command("merge 1 2 --yes --keep 1").exit_code == 0
+      },
+    )
+    expect run.stdout == "No likely duplicates.\n"
+  })
+}
+
 // ## Generated histories
 
 // There are few shifts, so that doubles and overlaps are common.
