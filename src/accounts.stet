@@ -213,6 +213,12 @@ pub fn Account.note(edit self, pair: Pair, batch: [Write]) {
 // Takes back the voids that were noted for these writes of a merge, which never landed. If one of
 // those items is void all the same, that's someone else's doing, and an undo mustn't revive it.
 pub fn Account.forget_voids(edit self, unmade: [Revision]) {
+  claim identical(self, Account { ..old self, voided: @voided })
+  claim every key: ItemKey {
+    @voided.has(key)
+      == ((old @voided).has(key) and not unmade.any(revision => revision.subject == :item(key)))
+  }
+
   for revision in unmade {
     if revision.subject is :item(key) { _ = @voided.swap_remove(key) }
   }

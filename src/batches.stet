@@ -61,7 +61,7 @@ pub fn cancel_in_flight(server: Center, store: Archive, account: Account) -> Acc
   // All that the account loses is the voids of writes that were shown never to have landed.
   claim if succeeds {
     identical(result, Account { ..account, voided: result.voided, in_flight: [] })
-      and result.voided.all(key => account.voided.has(key))
+      and (every key in result.voided { account.voided.has(key) })
       and every key in account.voided {
         result.voided.has(key)
           or (last stop_writes(_, stopped) returned first
