@@ -22,6 +22,23 @@ pub fn run(server: Center, store: Archive) {
     }
   }
 
+  // Those were all of their sign-ups, since no merge or undo of theirs was under way at any time
+  // between two reads of the accounts, one before the server was read and one after.
+  claim before Center.volunteers(_) { Archive.accounts called }
+  claim before Center.signups(_, _) { Archive.accounts.calls.size == 1 }
+  claim before show(pair, _, _) {
+    Archive.accounts.calls.size == 2
+      and last Archive.accounts returned latest
+      and every account in latest {
+        if account.involves(pair.first) or account.involves(pair.second) {
+          account.stage is :merged | :undone
+            and every Archive.accounts(_) returned saved {
+              any was in saved { was.number == account.number and was.stage == account.stage }
+            }
+        }
+      }
+  }
+
   // Each id has its own volunteer's label, and there's no other way to print a pair.
   claim before show(_, labels, _) {
     every id, label in labels {
