@@ -25,6 +25,7 @@
 - A pair is likely if the names are the same or similar, and they share an email, a phone number, a birth date or an address. Case, accents, punctuation, word order and a country code are ignored. A similar name has an initial or a shortened given name, other middle names, or a typo in a word of four letters or more.
 - A pair with different family names needs the same given name and birth date, and one more detail. A pair with different birth dates needs the same name and email.
 - Places are the same only if they're spelled the same. Canceled sign-ups don't clash, and nor do shifts that only touch.
+- The two volunteers of a merge or an undo that's under way are left out, with a warning, since their sign-ups may be on each other's records.
 - If anyone's sign-ups can't be read, nothing is suggested. A pair whose merge was undone is still suggested, with a warning.
 
 **Merging**

@@ -22,7 +22,7 @@ The exit code is 0 if it's done, 1 if the command or the person running it decli
 The numbers are those of the rules in NOTES.md. The proofs are about what the program reads, plans, saves and sends, so they all suppose that the server keeps to API.md.
 
 1. **Each shift counts once.** Combining two histories leaves no shift with two sign-ups or two entries of hours. It loses no booking, no attendance and no shift's longest entry, and it only voids an item that has a double. A merge's writing only ends in success once a fresh read shows the spare retired, every item with the survivor and no doubles.
-2. **Nobody is in two places.** `suggest` only prints a pair if it has fetched each one's own sign-ups, and there's no moment at which they're booked at different places. No sign-up on a fetched page is left out, each line begins with the labels of the two who were checked, and every likely pair with no clash is printed.
+2. **Nobody is in two places.** `suggest` only prints a pair if it has fetched each one's own sign-ups, and there's no moment at which they're booked at different places. No sign-up on a fetched page is left out, each line begins with the labels of the two who were checked, and every likely pair with no clash is printed. The exception is anyone whose merge or undo is under way, who is never printed.
 3. **Only what staff approved changes.**
    - A merge only goes ahead after a typed yes, a `--yes`, or from the saved account of an unfinished one. `suggest`, `preview` and `history` send no changes.
    - It's of the two volunteers that staff named. Before they're asked, they get a line for the survivor and for each field and item that would change. The account has that survivor, spare and field changes, and the merge writes no other text field. Items are planned again from each read, so later arrivals are merged without being shown.

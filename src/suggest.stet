@@ -48,25 +48,58 @@ pub fn run(server: Center, store: Archive) {
     }
   }
 
-  // Every pair that passes the filter is shown.
+  // Every other likely pair is checked for a clash, and each that passes is shown.
+  claim before clashes.without_clashes(checked, _) {
+    last likeness.candidates returned likely and every pair in likely {
+      checked.has(pair)
+        or any Archive.accounts(_) returned earlier {
+          last Archive.accounts returned latest and any account in latest {
+            is_about_either(account, pair) and was_under_way(account, earlier)
+          }
+        }
+    }
+  }
+
   claim if succeeds {
     last clashes.without_clashes returned passed and every pair in passed { show(pair) called }
   }
 
   claim never uses Stdout except [show, say_none]
 
-  undone = store.accounts().filter(account => account.stage is :undone)
+  earlier = store.accounts()
   volunteers = server.volunteers()
-  candidates = likeness.candidates(volunteers)
-  suggested = clashes.without_clashes(candidates, signups_of(server, candidates))
+  likely = likeness.candidates(volunteers)
+  signups = signups_of(server, likely)
+  latest = store.accounts()
+
+  // While a merge or an undo is under way, one person's sign-ups may be on the other's record.
+  under_way = latest.filter(account => was_under_way(account, earlier))
+  for account in under_way {
+    dialog.warn(
+      "Volunteers {account.survivor.id} and {account.spare.id} were left out, as merge {account.number} was under way."
+    )
+  }
+
+  candidates = likely.filter(pair => not under_way.any(account => is_about_either(account, pair)))
+  suggested = clashes.without_clashes(candidates, signups)
   if suggested.is_empty() { return say_none() }
 
+  undone = latest.filter(account => account.stage is :undone)
   labels = Map.of(volunteers, volunteer => (volunteer.id, wording.volunteer(volunteer)))
   for at, pair in suggested {
     invariant every done in 0..at { show(suggested[done]) called }
 
     show(pair, labels, undone)
   }
+}
+
+fn was_under_way(account: Account, earlier: [Account]) -> Bool {
+  account.is_unfinished()
+    or not earlier.any(was => was.number == account.number and was.stage == account.stage)
+}
+
+fn is_about_either(account: Account, pair: Candidate) -> Bool {
+  account.involves(pair.first) or account.involves(pair.second)
 }
 
 fn say_none() { say("No likely duplicates.") }
