@@ -318,6 +318,14 @@ test "an unfinished merge holds up other merges of its volunteers" {
   })
 }
 
+test "a preview doesn't show a new plan while an unfinished merge stands in its way" {
+  with_center(people(), history(), () => {
+    run_until_cut_off("merge 1 2 --yes --keep 2", "", 0)
+    expect run_command(each("preview 1 2", "preview 3 1"))
+      == stopped(1, "merge 1 isn't finished, so first run `volunteer-merge merge 2 1`")
+  })
+}
+
 test "what's added to the spare in the meantime is merged too" {
   with_center(people(), history(), () => {
     cut_off_merge()
