@@ -53,6 +53,14 @@ claim before Center.apply(_, write) {
     and saved.is_about(pair)
 }
 
+// No new plan is made for anyone whose earlier merge or undo is unfinished.
+claim before merge.choose_survivor(_, asked) {
+  last Archive.accounts returned saved and every account in saved {
+    account.stage is :merged | :undone
+      or not (account.involves(asked.first) or account.involves(asked.second))
+  }
+}
+
 const exit_refused: u8 = 1
 const exit_bad_usage: u8 = 2
 const exit_failed: u8 = 3
