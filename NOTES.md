@@ -34,7 +34,7 @@
 - Of double sign-ups, an attended one is kept. Of double hours, the longest is kept. In a tie it's the survivor's. The others are voided and filed under the survivor, and nothing is deleted. All certificates are kept.
 - Items that arrive after the approval are merged by the same rules, without asking again.
 - If someone voids or removes the kept item while a merge is under way, its double stays void, and staff are told to check it.
-- An unfinished merge or undo holds up any other merge of its two volunteers. A run waits a minute for another run to end, and then gives up. It also gives up after 20 batches of writes, and can be run again.
+- An unfinished merge or undo holds up any other merge of its two volunteers, and any preview. A run waits a minute for another run to end, and then gives up. It also gives up after 20 batches of writes, and can be run again.
 - If the server refuses to cancel a write of a merge or an undo that was cut off, staff are asked whether to go on, even with `--yes`. If they do, that write could still land.
 - A folder of accounts belongs to one `CENTER_URL`. If the server's address changes, edit `server` in each file.
 

@@ -90,7 +90,8 @@ fn run(command: Command, server: Center, store: Archive) {
 
   match command {
     :suggest => suggest.run(server, store)
-    :preview(first, second, options) => merge.preview(server, request(first, second, options.keep))
+    :preview(first, second, options) =>
+      merge.preview(server, store, request(first, second, options.keep))
     :merge(first, second, options) => {
       approval = merge.Approval { is_given: options.yes, allows_clash: options.allow_clash }
       merge.run(server, store, request(first, second, options.keep), approval)

@@ -39,8 +39,17 @@ spec fn is_as_named(request: Request, survivor: VolunteerId, spare: VolunteerId)
     and (request.keep is none or request.keep == survivor)
 }
 
-pub fn preview(server: Center, request: Request) {
+fn Request.check_not_held_up(self, earlier: [Account]) {
+  for other in earlier {
+    if other.is_unfinished() and (other.involves(@first) or other.involves(@second)) {
+      fail refuse("merge {other.number} isn't finished, so first run `{other.command_to_finish()}`")
+    }
+  }
+}
+
+pub fn preview(server: Center, store: Archive, request: Request) {
   request.check()
+  request.check_not_held_up(store.accounts())
   show_plan(choose_survivor(server, request))
 }
 
@@ -125,12 +134,7 @@ fn begin(
       and result.fields == choices.best_fields(shown.survivor, shown.spare)
   }
 
-  for other in earlier {
-    if other.is_unfinished() and (other.involves(request.first) or other.involves(request.second)) {
-      fail refuse("merge {other.number} isn't finished, so first run `{other.command_to_finish()}`")
-    }
-  }
-
+  request.check_not_held_up(earlier)
   pair = choose_survivor(server, request)
   show_plan(pair)
   if not is_approved(pair, approval) { fail refuse("nothing was merged") }
