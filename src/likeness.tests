@@ -7,18 +7,22 @@ fn name_clue(first: Str, second: Str) -> Clue? {
 }
 
 test name_clue {
-  "Zoë O'Brien", "OBRIEN, Zoe"   => :same_name
-  "Ann Marie Lee", "Ann Lee"     => :similar_name
-  "A. Lee", "Ann Lee"            => :similar_name
-  "Chris Park", "Christine Park" => :similar_name
-  "Jon Smith", "John Smtih"      => :similar_name
-  "Sara Meyer", "Sarah Meier"    => :similar_name
-  "Ann Lee", "Ann Okafor"        => :same_given_name
-  "Wei Li", "Wei Lu"             => :same_given_name
-  "Ann Clark", "Ann Clarke"      => :similar_name
-  "A. Lee", "Ann Okafor"         => none
-  "Ann Lee", "Bo Lee"            => none
-  "", ""                         => none
+  "Zoë O'Brien", "OBRIEN, Zoe"       => :same_name
+  "Ann Marie Lee", "Ann Lee"         => :similar_name
+  "A. Lee", "Ann Lee"                => :similar_name
+  "Chris Park", "Christine Park"     => :similar_name
+  "Jon Smith", "John Smtih"          => :similar_name
+  "Sara Meyer", "Sarah Meier"        => :similar_name
+  "Lee, A.", "Ann Lee"               => :similar_name
+  "Smith Jon", "John Smith"          => :similar_name
+  "John Smith, Jr.", "J. Smith, Jr." => :similar_name
+  "Al Smith, Jr.", "Bo Smith, Jr."   => none
+  "Ann Lee", "Ann Okafor"            => :same_given_name
+  "Wei Li", "Wei Lu"                 => :same_given_name
+  "Ann Clark", "Ann Clarke"          => :similar_name
+  "A. Lee", "Ann Okafor"             => none
+  "Ann Lee", "Bo Lee"                => none
+  "", ""                             => none
 }
 
 fn is_listed(first: Volunteer, second: Volunteer) -> Bool {
@@ -40,6 +44,7 @@ test "a name alone isn't enough, and nor is a detail that's blank on both" {
 test "a household isn't one person" {
   expect not is_listed(at_home(1, "Ann Lee", none), at_home(2, "Bo Lee", none))
   expect not is_listed(at_home(1, "Ann Lee", "2001-05-05"), at_home(2, "Bo Lee", "2001-05-05"))
+  expect not is_listed(at_home(1, "Lee, Ann", "2001-05-05"), at_home(2, "Lee, Bo", "2001-05-05"))
   expect not is_listed(at_home(1, "Bo Lee", "1970-05-05"), at_home(2, "Bo Lee", "2001-05-05"))
 }
 
