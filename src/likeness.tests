@@ -74,3 +74,42 @@ test "each pair is listed once, likeliest first" {
   expect found.map(pair => (Int(pair.first), Int(pair.second))) == [(2, 3), (1, 2), (1, 3)]
   expect found[0].clues == [:same_name, :same_phone, :same_address]
 }
+
+table GivenName | typed: Str {
+  ann           | "Ann"
+  initial       | "A."
+  annie         | "Annie"
+  ann_marie     | "Ann Marie"
+  bo            | "Bo"
+}
+
+table FamilyName | typed: Str {
+  clark          | "Clark"
+  clarke         | "Clarke"
+  clarkson       | "Clarkson"
+  okafor         | "Okafor"
+}
+
+data FullName { given: GivenName, family: FamilyName }
+
+fn FullName.given_first(self) -> Text { "{@given.typed} {@family.typed}" }
+fn FullName.with_comma(self) -> Text { "{@family.typed}, {@given.typed}" }
+fn FullName.family_first(self) -> Text { "{@family.typed} {@given.typed}" }
+
+fn clues_between(first: Str, second: Str) -> List<Clue>? {
+  candidates([at_home(1, first, "2001-05-05"), at_home(2, second, "2001-05-05")]).first()?.clues
+}
+
+test "any two names are judged the same, whichever way round they're written" (
+  first: FullName,
+  second: FullName,
+) {
+  clues = clues_between(first.given_first(), second.given_first())
+  expect clues_between(first.with_comma(), second.given_first()) == clues
+  expect clues_between(first.with_comma(), second.with_comma()) == clues
+
+  // Without a comma, the order only shows if the names are alike.
+  if not (clues else []).has(:same_given_name) {
+    expect clues_between(first.family_first(), second.given_first()) == clues
+  }
+}
