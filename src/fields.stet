@@ -18,6 +18,14 @@ pub fn words(text: Str) -> List<Text> {
     .map(word => "{word}")
 }
 
+// Returns the words of a name, with the given name first if a comma shows that it was typed last.
+pub fn name_words(name: Str) -> List<Text> {
+  (family, some(rest)) = name.cut(',') else return words(name)
+  given = words(rest)
+  is_suffix = given.join("") is "jr" | "sr" | "ii" | "iii" | "iv" | "md" | "phd" | "rn" | "esq"
+  if is_suffix { words(name) } else { given + words(family) }
+}
+
 // Returns a form of the value that's the same however it was typed, or none if the value isn't
 // plausible for its field, like "n/a" for a phone number.
 pub fn normalized(field: Field, typed: Str) -> Text? {
@@ -39,7 +47,7 @@ pub fn normalized(field: Field, typed: Str) -> Text? {
     }
     :birth_date => "{try time.Date.parse(text)}"
     :name | :address | :emergency_contact => {
-      joined = words(text).join(" ")
+      joined = (if field is :name { name_words(text) } else { words(text) }).join(" ")
       if joined is "" | "n a" | "none" | "unknown" { none } else { joined }
     }
   }
@@ -54,6 +62,8 @@ test normalized {
   :birth_date, "1990-02-28"   => "1990-02-28"
   :birth_date, "1990-02-30"   => none
   :name, "Zoë  O’Brien-Díaz"  => "zoe obrien diaz"
+  :name, "de la Cruz, Ana"    => "ana de la cruz"
+  :name, "Ann Lee, M.D."      => "ann lee m d"
   :address, "12 Elm St."      => "12 elm st"
   :address, "N/A"             => none
   :address, " "               => none

@@ -40,7 +40,7 @@ fn normalized_field(volunteer: Volunteer, field: Field) -> Text? {
 }
 
 fn Name.new(text: Str) -> Name {
-  words = fields.words(text)
+  words = fields.name_words(text)
   Name { words: words.map(word => word.char_list()), sorted_words: words.sorted() }
 }
 
@@ -102,10 +102,27 @@ fn compare_names(first: Name, second: Name) -> Clue? {
 
   given = first.words[0]
   other_given = second.words[0]
-  is_short_form = is_prefix(given, other_given) or is_prefix(other_given, given)
-  if not is_short_form and not is_same_or_typo(given, other_given) { return none }
-  if is_same_or_typo(try first.words.last(), try second.words.last()) { return :similar_name }
+  if is_same_or_typo(try first.words.last(), try second.words.last())
+      and is_similar_given_name(given, other_given) {
+    return :similar_name
+  }
+
+  if is_similar_reversed(first, second) or is_similar_reversed(second, first) {
+    return :similar_name
+  }
+
   if given == other_given { :same_given_name } else { none }
+}
+
+// Whether the names are similar, supposing that the first begins with its family name.
+fn is_similar_reversed(reversed: Name, other: Name) -> Bool {
+  [family, given, ..] = reversed.words else return false
+  [other_given, .., other_family] = other.words else return false
+  is_same_or_typo(family, other_family) and is_similar_given_name(given, other_given)
+}
+
+fn is_similar_given_name(a: [Char], b: [Char]) -> Bool {
+  is_prefix(a, b) or is_prefix(b, a) or is_same_or_typo(a, b)
 }
 
 fn is_prefix(short: [Char], long: [Char]) -> Bool { long.first_items(short.size) == short }
