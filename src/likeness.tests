@@ -41,6 +41,20 @@ test "a name alone isn't enough, and nor is a detail that's blank on both" {
   )
 }
 
+fn is_same_phone(first: Str, second: Str) -> Bool {
+  is_listed(
+    Volunteer { ..volunteer(1, "Ann Lee"), phone: first },
+    Volunteer { ..volunteer(2, "Ann Lee"), phone: second },
+  )
+}
+
+test is_same_phone {
+  "+33 6 12 34 56 78", "06 12 34 56 78" => true
+  "+47 912 34 567", "912 34 567"        => true
+  "(212) 555-0101", "(312) 555-0101"    => false
+  "000-000-0000", "000-000-0000"        => false
+}
+
 test "a household isn't one person" {
   expect not is_listed(at_home(1, "Ann Lee", none), at_home(2, "Bo Lee", none))
   expect not is_listed(at_home(1, "Ann Lee", "2001-05-05"), at_home(2, "Bo Lee", "2001-05-05"))
