@@ -127,3 +127,20 @@ test "any two names are judged the same, whichever way round they're written" (
     expect clues_between(first.family_first(), second.given_first()) == clues
   }
 }
+
+type CountryCode = Int where 1 <= it <= 999
+type NationalNumber = Int where 1_000_000 <= it <= 99_999_999_999
+
+fn spellings(code: Int, number: Int) -> List<Text> {
+  ["{number}", "0{number}", "+{code} {number}", "00{code} {number}"]
+}
+
+test "any phone number is the same with or without its country code, and unlike the next one" (
+  code: CountryCode,
+  number: NationalNumber,
+) {
+  for first in spellings(code, number) {
+    expect spellings(code, number).all(second => is_same_phone(first, second))
+    expect not spellings(code, number + 1).any(second => is_same_phone(first, second))
+  }
+}
