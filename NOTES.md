@@ -22,7 +22,7 @@
 
 ## Other rules
 **Suggesting**
-- A pair is likely if the names are the same or similar, and they share an email, a phone number, a birth date or an address. Case, accents, punctuation, word order and a country code are ignored. A similar name has an initial or a shortened given name, other middle names, or a typo in a word of four letters or more.
+- A pair is likely if the names are the same or similar, and they share an email, a phone number, a birth date or an address. Case, accents, punctuation, word order, and a country or area code that only one of them gave, are ignored. A similar name has an initial or a shortened given name, other middle names, or a typo in a word of four letters or more.
 - The family name is the last word, or what comes before a comma, unless only a suffix such as Jr. follows that. One name of a pair may also begin with it, with no comma.
 - A pair with different family names needs the same given name and birth date, and one more detail. A pair with different birth dates needs the same name and email.
 - Places are the same only if they're spelled the same. Canceled sign-ups don't clash, and nor do shifts that only touch.

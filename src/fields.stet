@@ -6,7 +6,7 @@ import ./records { Field }
 
 const min_phone_digits = 7
 
-// Only this many digits are compared, so that a country code makes no difference.
+// At most this many digits are compared, since what comes before them is dialed in many ways.
 const compared_phone_digits = 10
 
 // Returns the words in lower case and without accents. "O'Brien" is one word.
@@ -39,7 +39,8 @@ pub fn normalized(field: Field, typed: Str) -> Text? {
     :phone => {
       var digits = ""
       for c in text.chars {
-        if c.is_digit() { digits.push_char(c) }
+        // A zero at the start is only for dialing.
+        if c.is_digit() and (c != '0' or not digits.is_empty()) { digits.push_char(c) }
       }
 
       if digits.size < min_phone_digits { return none }
@@ -51,6 +52,16 @@ pub fn normalized(field: Field, typed: Str) -> Text? {
       if joined is "" | "n a" | "none" | "unknown" { none } else { joined }
     }
   }
+}
+
+// Whether two normalized values are the same. A phone number may lack its country or area code.
+pub fn is_same(field: Field, a: Str, b: Str) -> Bool {
+  if field is :phone { a.ends_with(b) or b.ends_with(a) } else { a == b }
+}
+
+// Returns the part of a normalized value that it shares with any that's the same.
+pub fn common_part(field: Field, value: Str) -> Str {
+  if field is :phone { value.last_bytes(min_phone_digits) } else { value }
 }
 
 test normalized {

@@ -57,7 +57,7 @@ pub fn candidates(volunteers: [Volunteer]) -> List<Candidate> {
   for at, profile in profiles {
     for detail in Detail.all {
       value = profile.get(detail) else continue
-      edit group = sharers.get_or_insert((detail, value), [])
+      edit group = sharers.get_or_insert((detail, fields.common_part(detail.field, value)), [])
       for earlier in group {
         if compare(profiles[earlier], profile) is some(candidate) {
           found[(earlier, at)] = candidate
@@ -77,7 +77,7 @@ fn compare(first: Profile, second: Profile) -> Candidate? {
   var clues: List<Clue> = [try compare_names(first.name, second.name)]
   for detail in Detail.all {
     if first.get(detail) is some(a) and second.get(detail) is some(b) {
-      if a == b {
+      if fields.is_same(detail.field, a, b) {
         clues.push(detail.clue)
       } else if detail is :birth_date {
         clues.push(:different_birth_dates)
