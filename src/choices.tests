@@ -33,3 +33,11 @@ test "a full name beats a newer one with an initial" {
     == [FieldChange { field: :name, before: "A. Lee", after: "Ann Lee" }]
   expect best_fields(volunteer(1, "Ann Lee"), volunteer(2, "A. Lee")).is_empty()
 }
+
+// The volunteer with the higher id was updated later, in 2025.
+fn born(id: Int, birth_date: Text) -> Volunteer { Volunteer { ..volunteer(id, "Ann"), birth_date } }
+
+test "a birth date that can't be true doesn't replace one that can" {
+  expect best_fields(born(1, "1990-02-28"), born(2, each("2090-02-28", "0001-01-01", "1900-01-01")))
+    .is_empty()
+}
