@@ -41,3 +41,19 @@ test "a birth date that can't be true doesn't replace one that can" {
   expect best_fields(born(1, "1990-02-28"), born(2, each("2090-02-28", "0001-01-01", "1900-01-01")))
     .is_empty()
 }
+
+type BirthYear = Int where 1 <= it <= 9999
+
+test "whatever two birth dates are, a merge keeps one that a living person could have" (
+  year: BirthYear,
+  is_real_one_newer: Bool,
+) {
+  real = born(if is_real_one_newer { 2 } else { 1 }, "1990-02-28")
+  other = born(if is_real_one_newer { 1 } else { 2 }, "{year.zero_pad(4)}-06-15")
+  is_possible = 1910 <= year <= 2025
+  expected = if is_possible and not is_real_one_newer { other.birth_date } else { real.birth_date }
+  for (survivor, spare) in [(real, other), (other, real)] {
+    kept = if best_fields(survivor, spare).is_empty() { survivor } else { spare }
+    expect kept.birth_date == expected
+  }
+}
