@@ -31,7 +31,7 @@
 
 **Merging**
 - The record with more items that count survives, and in a tie, the one that registered first.
-- For each field, any value beats a blank, a plausible one beats one that isn't, a fuller name beats a shorter one, and then the record that was updated last wins. A field that's edited on the survivor after the approval is left alone.
+- For each field, any value beats a blank, a plausible one beats one that isn't, a name with more words that aren't initials beats one with fewer, and then the record that was updated last wins. A birth date isn't plausible if it's after the record's last update, or more than 115 years before. A field that's edited on the survivor after the approval is left alone.
 - Of double sign-ups, an attended one is kept. Of double hours, the longest is kept. In a tie it's the survivor's. The others are voided and filed under the survivor, and nothing is deleted. All certificates are kept.
 - Items that arrive after the approval are merged by the same rules, without asking again.
 - If someone voids or removes the kept item while a merge is under way, its double stays void, and staff are told to check it.

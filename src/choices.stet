@@ -1,4 +1,5 @@
 // Chooses which record survives a merge, and the best value for each of its fields.
+import time
 import unicode
 import ./fields
 import ./records { Field, Record, Volunteer }
@@ -36,14 +37,25 @@ pub fn best_fields(survivor: Volunteer, spare: Volunteer) -> List<FieldChange> {
 fn is_better(field: Field, candidate: Volunteer, holder: Volunteer) -> Bool {
   offered = filled_in(candidate, field) else return false
   held = filled_in(holder, field) else return true
-  offered_form = fields.normalized(field, offered) else return false
-  held_form = fields.normalized(field, held) else return true
+  offered_form = plausible_form(candidate, field, offered) else return false
+  held_form = plausible_form(holder, field, held) else return true
   if offered_form == held_form { return false }
   if field is :name and full_words(offered) != full_words(held) {
     return full_words(offered) > full_words(held)
   }
 
   candidate.updated > holder.updated
+}
+
+const max_age = 115
+
+// A birth date also has to be one that the volunteer could have had when the record was updated.
+fn plausible_form(volunteer: Volunteer, field: Field, typed: Str) -> Text? {
+  form = try fields.normalized(field, typed)
+  if field is not :birth_date { return form }
+  born = try time.Date.parse(form)
+  updated = time.date(volunteer.updated)
+  if born <= updated and updated.year - born.year <= max_age { form } else { none }
 }
 
 fn filled_in(volunteer: Volunteer, field: Field) -> Text? {
