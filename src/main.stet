@@ -81,6 +81,7 @@ fn run(command: Command, server: Center, store: Archive) {
       and Int(asked.second) == second
       and asked.keep.map(id => Int(id)) == options.keep
       and approval.is_given == options.yes
+      and approval.allows_clash == options.allow_clash
   }
 
   claim before undo.run(_, _, number) { command == :undo(number) }

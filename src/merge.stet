@@ -124,6 +124,12 @@ fn begin(
     is_as_named(request, result.survivor.id, result.spare.id)
   }
 
+  // Two who were booked at different places at once are only merged if staff insist.
+  claim if succeeds and not approval.allows_clash {
+    last show_plan(shown) returned _
+      and not clashes.have_clash(shown.items_of(shown.survivor), shown.items_of(shown.spare))
+  }
+
   // One plan is shown before staff are asked, and the account has that plan.
   claim show_plan.calls.size <= 1
   claim before dialog.confirm(_) { show_plan returned _ }
@@ -199,9 +205,12 @@ fn send_batches(server: Center, store: Archive, edit account: Account) -> Pair {
       or (last Archive.save(_, saved) returned _ and identical(used, saved))
   }
 
-  // A merge only ends once a fresh read shows one history and a retired spare.
+  // A merge only ends once a fresh read shows one history, on the one record that's active.
   claim if succeeds {
-    last Center.pair returned pair and pair.spare.is_retired and merging.is_one_history(pair)
+    last Center.pair returned pair
+      and not pair.survivor.is_retired
+      and pair.spare.is_retired
+      and merging.is_one_history(pair)
   }
 
   for _ in 0..batches.max_batches {

@@ -114,6 +114,13 @@ spec fn is_fair_to(account: Account, write: VolunteerWrite) -> Bool {
 
 // ## Doubles
 
+// Whatever counted before a batch still counts after it.
+spec fn voids_nothing(batch: [Write]) -> Bool {
+  every write in batch {
+    if write is :item(change) { change.before.is_void or not change.after.is_void }
+  }
+}
+
 // A revived item only shares its shift with another if their owner had both before the merge.
 spec fn doubles_nothing(account: Account, pair: Pair, batch: [Write]) -> Bool {
   every write in batch {

@@ -39,6 +39,7 @@ pub fn next_step(account: Account, pair: Pair) -> Step {
 
   claim asks_what_it_must(account, pair, result)
   claim if result is :send(batch) { moves_only_the_spares(account, batch) }
+  claim if result is :send(batch) { voids_nothing(batch) }
   claim if result is :send(batch) { doubles_nothing(account, pair, batch) }
   claim if result is :send(batch) {
     every write in batch {
