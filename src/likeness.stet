@@ -132,6 +132,9 @@ const min_letters_for_typo = 4
 
 // A typo is one letter that's wrong, added or left out, or two that are swapped.
 fn is_same_or_typo(a: [Char], b: [Char]) -> Bool {
+  // Most words are ruled out here, which is quicker, since no typo changes both ends of one.
+  if a.first() != b.first() and a.last() != b.last() { return false }
+
   var same = 0
   while same < a.size and same < b.size and a[same] == b[same] { same += 1 }
   if same == a.size and same == b.size { return true }

@@ -25,6 +25,15 @@ test name_clue {
   "", ""                             => none
 }
 
+test "a typo of any kind is overlooked anywhere in a word" {
+  word = "abcd"
+  at = each(0..4)
+  swapped = if at < 3 { "{word[at + 1..at + 2]}{word[at..at + 1]}{word[at + 2..]}" } else { "dx" }
+  rest = word[at + 1..]
+  typo = each("x{rest}", "{rest}", "x{word[at..]}", swapped)
+  expect is_same_or_typo(word.char_list(), "{word[..at]}{typo}".char_list())
+}
+
 fn is_listed(first: Volunteer, second: Volunteer) -> Bool {
   not candidates([first, second]).is_empty()
 }
