@@ -10,6 +10,11 @@
   The alternative is to ask about each of these, even when nobody else has touched anything.
 - **Can one shift have two rightful entries of hours,** as with a morning and an afternoon? SPEC.md says "exactly once", so the longest entry is kept and the others are voided, even if they were on the same record.
 - **Can hours outside any shift be doubles?** Nothing identifies the work, so they're all kept, even with the same date and length.
+- **Should a merge ask again if things change after the approval?** It finishes even if a clash has appeared since, and gives the survivor the field values that were approved, even if the spare's have been edited. If someone voids the item that was kept, the shift is left uncounted, with a warning. The alternative is to stop and ask.
+- **Does a PATCH change a volunteer's `updated`?** If so, a merge makes the survivor's old values look new, and they beat a third registration's newer ones in the next merge. The alternative is to go by the dates in the accounts.
+- **Can an item reach a retired volunteer?** One that arrives after the merge has ended stays on the spare, and running the merge again only says that it's done. The alternative is for that run to move it.
+- **Should an undo revive a double that it would now only report?** A double stays void if someone gave it back to the spare by hand. It also does if it's the first spare's in a chain of two merges, and a newer item for its shift kept it void when the second was undone. Either way the spare is left without that shift, and staff are told "Not as it was".
+- **Can a sign-up have no length, or hours be negative?** API.md rules both out. Either stops its volunteer's merges and undos, even if it's void, and such a sign-up in any likely pair stops `suggest`. The alternative is to accept them.
 
 ## Rules that must always hold
 1. After a merge, every shift that I worked counts exactly once: none is lost and none is doubled.

@@ -19,12 +19,13 @@ Accounts are JSON files in `MERGE_ACCOUNTS`, or else in ~/.local/share/volunteer
 The exit code is 0 if it's done, 1 if the command or the person running it declined, 2 for a wrong option or setting, and 3 if the server or the disk failed.
 
 ## What's proved
-The numbers are those of the rules in NOTES.md. The proofs are about what the program reads, plans, saves and sends, so they all suppose that the server keeps to API.md.
+The numbers are those of the rules in NOTES.md. The proofs are about what the program reads, plans, saves and sends, so they all suppose that the server keeps to API.md. Rules 5 to 7 don't cover someone else's change that looks just like one which the program had planned (see the open questions in NOTES.md).
 
-1. **Each shift counts once.** Combining two histories leaves no shift with two sign-ups or two entries of hours. It loses no booking, no attendance and no shift's longest entry, and it only voids an item that has a double. A merge's writing only ends in success once a fresh read shows the spare retired, every item with the survivor and no doubles.
+1. **Each shift counts once.** Combining two histories leaves no shift with two sign-ups or two entries of hours. It loses no booking, no attendance and no shift's longest entry, and it only voids an item that has a double. A merge's writing only ends in success once a fresh read shows the survivor active, the spare retired, every item with the survivor and no doubles.
 2. **Nobody is in two places.** `suggest` only prints a pair if it has fetched each one's own sign-ups, and there's no moment at which they're booked at different places. No sign-up on a fetched page is left out, each line begins with the labels of the two who were checked, and every likely pair with no clash is printed. The exception is anyone whose merge or undo is under way, who is never printed.
 3. **Only what staff approved changes.**
    - A merge only goes ahead after a typed yes, a `--yes`, or from the saved account of an unfinished one. `suggest`, `preview` and `history` send no changes.
+   - If the two were booked at different places at once when the plan was shown, it also needs `--allow-clash`.
    - It's of the two volunteers that staff named. Before they're asked, they get a line for the survivor and for each field and item that would change. The account has that survivor, spare and field changes, and the merge writes no other text field. Items are planned again from each read, so later arrivals are merged without being shown.
    - An undo works on the account whose number was given.
    - Every change is to one of the account's two volunteers, or to an item that one of them had at the latest read, and gives nothing to anyone else. The only other writes are empty PATCHes, for what the account lists as in flight.
@@ -32,12 +33,12 @@ The numbers are those of the rules in NOTES.md. The proofs are about what the pr
 5. **An undo gives back what each person had.**
    - If nobody else has changed or added an item, the undo's plan puts each one back exactly as it was. That's so for any number of batches, whichever of the merge's or the undo's writes landed. It's proved a step at a time: a new account describes every item, each batch keeps that true, and the plan follows from it. After a cut-off, the account forgets the voids from the canceled write onward, and no others. That none of those had landed is only tested.
    - Whatever others have done, it only ends once a fresh read shows the spare active, no moved item with the survivor, and each of the survivor's fields either as it was or with an edit that staff said is its own. A double that the merge voided is only still void on the survivor if that shift counts for them by another item. The exception is an item that the server refused, and that staff agreed to leave.
-   - As of the latest read, it never revives an item for someone who has that shift by another, unless they had both for it before the merge.
+   - It never voids an item. As of the latest read, it never revives an item for someone who has that shift by another, unless they had both for it before the merge.
 6. **An undo never guesses.**
    - Before it plans a change or ends, it asks about each item on the survivor that wasn't its own at the approval or moved there by the merge, and about each field whose value is neither the old one nor the merge's.
    - An owner is only ever recorded from the id that staff typed in answer to that question.
    - An item only changes hands if the merge took it from the spare, or staff said that it's the spare's, and the undo doesn't end until it has or staff have agreed to leave it. The spare only gets a field value that staff said is its own, and does get it unless its own field has changed since.
-7. **No write is blind.** Each change is made from an item or a volunteer exactly as it was at the latest read, and its PATCH has that version in `If-Match`. There's no other way for the program to write to the server. This doesn't cover a change that can't be told from the program's own (see the open questions in NOTES.md).
+7. **No write is blind.** Each change is made from an item or a volunteer exactly as it was at the latest read, and its PATCH has that version in `If-Match`. There's no other way for the program to write to the server.
 
 ## What's checked as it runs
 - The server sent the volunteer that was asked for, listed only that volunteer's items, and gave each shift an end after its start.
@@ -46,6 +47,7 @@ The numbers are those of the rules in NOTES.md. The proofs are about what the pr
 ## What's only tested
 - The routes, the bodies of the PATCHes, following a page's cursor, and reading a volunteer's items for a merge or an undo. Generated histories and fields are merged, counted and undone against a fake server, cut off at generated points.
 - That a saved account reads back the same.
-- That a merge or an undo does finish, and a merge can be undone, after a lost or late call, a kill, a power cut or a failing disk, with someone else's edit between a read and a write, and with a second run at the same time.
+- That a merge or an undo does finish, and a merge can be undone, after a lost or late call, a kill, a power cut or a failing disk, with someone else's edit between a read and a write, with a second run at the same time, and on a server that takes as few as two writes from each run.
+- That a double which someone cancels ahead of a cut-off merge stays canceled.
 - Which registrations look alike, which record survives, which field values win, the order in which merges may be undone, and the wording of what's printed.
 - The built program, against a stand-in server with 50,000 volunteers and a pair that has 8,000 items. It has never been run against a real center's server.
