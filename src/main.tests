@@ -280,6 +280,40 @@ test "a server that ignores writes doesn't get them forever" {
   })
 }
 
+// ## Hours that would be lost
+
+fn twins() -> List<Volunteer> {
+  [1, 2].map(id => Volunteer { ..volunteer(id, "Ann Lee"), email: "ann@example.org" })
+}
+
+fn counting() -> List<Item> { Peers.state().items.filter(item => not item.is_void) }
+
+test "a merge that would lose hours says so, and only goes on if staff allow it" {
+  with_center(twins(), [hours(1, 1, 7, 180), hours(2, 1, 7, 150), certificate(1, 2, "CPR")], () => {
+    preview = run_command("preview 1 2")
+    expect preview.exit_code == 0
+    expect preview.stdout.lines().has("Shift 7 would drop from 330 to 180 minutes.")
+
+    declined = run_command(each("merge 1 2 --yes", "merge 1 2 --yes --allow-clash", "merge 1 2"))
+    expect declined.exit_code == 1 and declined.stdout == preview.stdout
+    expect declined.stderr.contains("--allow-lost-hours")
+    expect Peers.patches == 0 and read_file("merges/1.json") is none
+
+    expect run_command("merge 1 2 --allow-lost-hours", input: "n\n").exit_code == 1
+    expect run_command("merge 1 2 --yes --allow-lost-hours").exit_code == 0
+    expect counting() == [hours(1, 1, 7, 180), certificate(1, 1, "CPR")]
+  })
+}
+
+test "no hours are lost to an exact repeat, or to an entry that's as long as the rest together" {
+  split = [hours(1, 1, 7, 180), hours(2, 1, 7, 150), hours(3, 1, 8, 60), hours(4, 1, 8, 60)]
+  with_center(twins(), split + [hours(5, 2, 7, 330)], () => {
+    run = run_command("merge 1 2 --yes")
+    expect run.exit_code == 0 and not run.stdout.contains("would drop")
+    expect counting() == [hours(3, 1, 8, 60), hours(5, 1, 7, 330)]
+  })
+}
+
 // ## Finishing a merge that was cut off
 
 // Leaves merge 1 with its doubles voided, sign-ups 20 and 21 moved, and the rest still to do.
