@@ -847,6 +847,45 @@ test "any history counts each shift once after a merge, and comes back after an 
   })
 }
 
+// There are few shifts, dates and lengths, so that several entries and exact repeats are common.
+data Logged { owner: Person, shift: Shift?, is_next_day: Bool, minutes: Minutes, is_void: Bool }
+
+fn logged_items(logbook: [Logged]) -> List<Item> {
+  List.filled_by(logbook.size, id => {
+    entry = logbook[id]
+    item = hours(id, entry.owner, entry.shift, entry.minutes * 60, entry.is_next_day)
+    Item { ..item, is_void: entry.is_void }
+  })
+}
+
+// Returns the lines that should warn of lost hours, and asks nothing of the program's own code.
+fn expected_drops(logbook: [Logged]) -> List<Text> {
+  [1, 2, 3, 4].filter_map(shift => {
+    entries = logbook.filter(entry => entry.shift == shift and not entry.is_void)
+    kept = try entries.map(entry => entry.minutes * 60).max()
+    sums = [1, 2].map(owner => {
+      Set.of(entries.filter(entry => entry.owner == owner)).keys().sum(entry => entry.minutes * 60)
+    })
+
+    had = max(sums[0], sums[1])
+    if had > kept { "Shift {shift} would drop from {had} to {kept} minutes." } else { none }
+  })
+}
+
+test "for any hours, a merge is declined just if a shift would drop, and names each one" (
+  logbook: [Logged; 24],
+  kept: Person,
+) {
+  drops = expected_drops(logbook)
+  with_center(people(), logged_items(logbook), () => {
+    run = run_command("merge 1 2 --yes --keep {kept}")
+    expect run.stdout.lines().filter(line => line.starts_with("Shift")).join("\n")
+      == drops.join("\n")
+    expect run.exit_code == if drops.is_empty() { 0 } else { 1 }
+    expect (Peers.patches == 0) == not drops.is_empty()
+  })
+}
+
 type Patches = Int where 0 <= it <= 8
 type Additions = List<(Shift, Minutes)> where it.size <= 3
 

@@ -7,6 +7,7 @@ import ./center { Center }
 import ./choices { FieldChange }
 import ./clashes
 import ./dialog { refuse, say }
+import ./lost_hours
 import ./merging
 import ./pairs { Pair }
 import ./records { Field, Signup, VolunteerId }
@@ -128,6 +129,11 @@ fn begin(
   claim if succeeds and not approval.allows_clash {
     last show_plan(shown) returned _
       and not clashes.have_clash(shown.items_of(shown.survivor), shown.items_of(shown.spare))
+  }
+
+  // Nobody ends up with fewer minutes for a shift.
+  claim if succeeds {
+    last show_plan(shown) returned _ and lost_hours.keeps_all_minutes(shown)
   }
 
   // One plan is shown before staff are asked, and the account has that plan.

@@ -34,8 +34,9 @@ pub fn signup(
   Item { id, version: 1, volunteer: VolunteerId(owner), is_void: false, content: :signup(content) }
 }
 
-pub fn hours(id: Int, owner: Int, shift: Int?, minutes: Size) -> Item {
-  content = Hours { shift: shift.map(number => ShiftId(number)), date: day, minutes }
+pub fn hours(id: Int, owner: Int, shift: Int?, minutes: Size, is_next_day: Bool = false) -> Item {
+  date = if is_next_day { time.date(at_hour(24)) } else { day }
+  content = Hours { shift: shift.map(number => ShiftId(number)), date, minutes }
   Item { id, version: 1, volunteer: VolunteerId(owner), is_void: false, content: :hours(content) }
 }
 
