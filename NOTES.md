@@ -8,7 +8,6 @@
   - takes back, without a question, a field value or an item of the spare's that someone gave to the survivor by hand while the merge was cut off.
 
   The alternative is to ask about each of these, even when nobody else has touched anything.
-- **Can one shift have two rightful entries of hours,** as with a morning and an afternoon? SPEC.md says "exactly once", so the longest entry is kept and the others are voided, even if they were on the same record.
 - **Can hours outside any shift be doubles?** Nothing identifies the work, so they're all kept, even with the same date and length.
 - **Should a merge ask again if things change after the approval?** It finishes even if a clash has appeared since, and gives the survivor the field values that were approved, even if the spare's have been edited. If someone voids the item that was kept, the shift is left uncounted, with a warning. The alternative is to stop and ask.
 - **Does a PATCH change a volunteer's `updated`?** If so, a merge makes the survivor's old values look new, and they beat a third registration's newer ones in the next merge. The alternative is to go by the dates in the accounts.
@@ -24,6 +23,7 @@
 5. Reversing a merge gives me back what I had.
 6. Reversing a merge never guesses whose something is. It asks about whatever was added since.
 7. What someone else changes while the command runs isn't overwritten.
+8. Unless staff allowed it, no approved plan gives me fewer minutes for a shift than either record had, exact repeats aside.
 
 ## Other rules
 **Suggesting**
@@ -38,6 +38,7 @@
 - The record with more items that count survives, and in a tie, the one that registered first.
 - For each field, any value beats a blank, a plausible one beats one that isn't, a name with more words that aren't initials beats one with fewer, and then the record that was updated last wins. A birth date isn't plausible if it's after the record's last update, or more than 115 years before. A field that's edited on the survivor after the approval is left alone.
 - Of double sign-ups, an attended one is kept. Of double hours, the longest is kept. In a tie it's the survivor's. The others are voided and filed under the survivor, and nothing is deleted. All certificates are kept.
+- A shift would drop if one record's entries of hours for it add up to more than the entry that's kept. Void entries don't count, and those with the same date and length count once. The plan has a line for each such shift, in order, and the merge is declined without `--allow-lost-hours`. Like a clash, this is only judged when the plan is shown.
 - Items that arrive after the approval are merged by the same rules, without asking again.
 - If someone voids or removes the kept item while a merge is under way, its double stays void, and staff are told to check it.
 - An unfinished merge or undo holds up any other merge of its two volunteers, and any preview. A run waits a minute for another run to end, and then gives up. It also gives up after 20 batches of writes, and can be run again.

@@ -12,6 +12,8 @@ Build it with `stet release -o out/volunteer-merge`, and keep the files in out/ 
 
 `merge` takes `--keep ID` to choose the survivor, `--yes` to approve without being asked, and `--allow-clash` to merge two records that were booked at different places at once.
 
+A shift keeps just one entry of hours. If a record has several that add up to more, the plan says `Shift 7 would drop from 330 to 180 minutes.` and `merge` declines. Correct the entries on the server, or add `--allow-lost-hours`.
+
 If a merge or an undo is cut off, run it again to finish it. An unfinished merge can also be undone.
 
 Accounts are JSON files in `MERGE_ACCOUNTS`, or else in ~/.local/share/volunteer-merge. They hold personal details, so only their owner can read them. **Run every merge for a server from the same folder, and back it up:** it's the only way to undo one, and what keeps two merges from running at once.
@@ -39,6 +41,7 @@ The numbers are those of the rules in NOTES.md. The proofs are about what the pr
    - An owner is only ever recorded from the id that staff typed in answer to that question.
    - An item only changes hands if the merge took it from the spare, or staff said that it's the spare's, and the undo doesn't end until it has or staff have agreed to leave it. The spare only gets a field value that staff said is its own, and does get it unless its own field has changed since.
 7. **No write is blind.** Each change is made from an item or a volunteer exactly as it was at the latest read, and its PATCH has that version in `If-Match`. There's no other way for the program to write to the server.
+8. **No hours are lost unawares.** Without `--allow-lost-hours`, a plan is only approved if it leaves each shift with at least the minutes that either record had when it was shown, counting exact repeats once. That no other plan is declined for this, and the lines that name the shifts, are only tested.
 
 ## What's checked as it runs
 - The server sent the volunteer that was asked for, listed only that volunteer's items, and gave each shift an end after its start.

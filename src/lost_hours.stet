@@ -2,7 +2,7 @@
 // up to.
 import ./doubles
 import ./pairs { Pair }
-import ./records { Item, ShiftId }
+import ./records { Hours, Item, ShiftId }
 
 // Adds up the entries for a shift that aren't void, counting exact repeats once.
 spec fn minutes_for(items: [Item], shift: ShiftId) -> Int {
@@ -24,4 +24,61 @@ pub spec fn keeps_all_minutes(pair: Pair) -> Bool {
     after >= minutes_for(pair.items_of(pair.survivor), shift)
       and after >= minutes_for(pair.items_of(pair.spare), shift)
   }
+}
+
+pub data Drop { shift: ShiftId, before: i128, after: i128 }
+
+// Returns the shifts that a merge would leave with fewer minutes than one record had, in order.
+pub fn drops(pair: Pair) -> List<Drop> {
+  claim if result.is_empty() { keeps_all_minutes(pair) }
+
+  survivors = totals(pair.items_of(pair.survivor))
+  spares = totals(pair.items_of(pair.spare))
+  kept = totals(doubles.combine(pair.items, pair.survivor.id))
+  var found = List<Drop>()
+  shifts = survivors.keys() + spares.keys().filter(shift => not survivors.has(shift))
+  for at, shift in shifts {
+    invariant if found.is_empty() {
+      every done in shifts[..at] {
+        (kept.get(done) else 0) >= max(survivors.get(done) else 0, spares.get(done) else 0)
+      }
+    }
+
+    after = kept.get(shift) else 0
+    before = max(survivors.get(shift) else 0, spares.get(shift) else 0)
+    if after < before { found.push(Drop { shift, before, after }) }
+  }
+
+  prove every shift: ShiftId {
+    if survivors.has(shift) or spares.has(shift) { shifts.has(shift) }
+  }
+
+  prove if found.is_empty() {
+    every shift: ShiftId {
+      (kept.get(shift) else 0) >= max(survivors.get(shift) else 0, spares.get(shift) else 0)
+    }
+  }
+
+  found.sorted_by(drop => Int(drop.shift))
+}
+
+// API.md sets no limit on an entry's minutes, so their sum may not fit in an Int.
+fn totals(items: [Item]) -> Map<ShiftId, i128> {
+  claim every shift: ShiftId { (result.get(shift) else 0) == minutes_for(items, shift) }
+
+  var sums = Map<ShiftId, i128>(), seen = Set<Hours>()
+  for at, item in items {
+    invariant every shift: ShiftId { (sums.get(shift) else 0) == minutes_for(items[..at], shift) }
+    invariant every hours: Hours {
+      seen.has(hours)
+        == any done in items[..at] { not done.is_void and done.content == :hours(hours) }
+    }
+
+    :hours(hours) = item.content else continue
+    if item.is_void or seen.has(hours) { continue }
+    seen.add(hours)
+    if hours.shift is some(shift) { sums[shift] = (sums.get(shift) else 0) + hours.minutes }
+  }
+
+  sums
 }

@@ -28,9 +28,10 @@ data PreviewOptions {
 }
 
 data MergeOptions {
-  keep: Int?,         // the volunteer whose record survives
-  yes: Bool,          // don't ask for approval
-  allow_clash: Bool,  // merge them even if they were booked at different places at once
+  keep: Int?,              // the volunteer whose record survives
+  yes: Bool,               // don't ask for approval
+  allow_clash: Bool,       // merge them even if they were booked at different places at once
+  allow_lost_hours: Bool,  // merge them even if a shift would be left with fewer minutes
 }
 
 Command is cli.Cli
@@ -82,6 +83,7 @@ fn run(command: Command, server: Center, store: Archive) {
       and asked.keep.map(id => Int(id)) == options.keep
       and approval.is_given == options.yes
       and approval.allows_clash == options.allow_clash
+      and approval.allows_lost_hours == options.allow_lost_hours
   }
 
   claim before undo.run(_, _, number) { command == :undo(number) }
@@ -94,7 +96,12 @@ fn run(command: Command, server: Center, store: Archive) {
     :preview(first, second, options) =>
       merge.preview(server, store, request(first, second, options.keep))
     :merge(first, second, options) => {
-      approval = merge.Approval { is_given: options.yes, allows_clash: options.allow_clash }
+      approval = merge.Approval {
+        is_given: options.yes,
+        allows_clash: options.allow_clash,
+        allows_lost_hours: options.allow_lost_hours,
+      }
+
       merge.run(server, store, request(first, second, options.keep), approval)
     }
     :undo(number) => undo.run(server, store, number)

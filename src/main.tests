@@ -314,6 +314,43 @@ test "no hours are lost to an exact repeat, or to an entry that's as long as the
   })
 }
 
+test "a merge with both a clash and lost hours names both options, and needs both" {
+  clashing = [signup(1, 1, 9), signup(2, 2, 9, place: "Park")]
+  with_center(twins(), clashing + [hours(1, 2, 7, 180), hours(2, 2, 7, 150)], () => {
+    advice = run_command("merge 1 2 --yes").stderr
+    expect advice.contains("--allow-clash") and advice.contains("--allow-lost-hours")
+    expect run_command("merge 1 2 --yes --allow-lost-hours").exit_code == 1 and Peers.patches == 0
+    expect run_command("merge 1 2 --yes --allow-lost-hours --allow-clash").exit_code == 0
+  })
+}
+
+test "lost hours are only judged when the plan is shown" {
+  with_center(twins(), [hours(1, 1, 7, 180), hours(2, 1, 7, 150)], () => {
+    run_until_cut_off("merge 1 2 --yes --allow-lost-hours", "", 0)
+    expect run_command("merge 1 2").exit_code == 0 and counting() == [hours(1, 1, 7, 180)]
+  })
+}
+
+test "the longest entries that can be read still add up" {
+  with_center(twins(), List.filled_by(200, id => hours(id, 1, 7, (1 << 56) - id)), () => {
+    expect run_command("preview 1 2").stdout
+      .ends_with("Shift 7 would drop from 14411518807585567300 to 72057594037927936 minutes.\n")
+  })
+}
+
+test "only a merge takes --allow-lost-hours" {
+  (arguments, complaint) = each(
+    ("merge 1 2 --allow-lost-hours", "CENTER_URL"),
+    ("merge 1 2 --keep 2 --yes --allow-clash --allow-lost-hours", "CENTER_URL"),
+    ("preview 1 2 --allow-lost-hours", "unknown"),
+    ("undo 1 --allow-lost-hours", "unknown"),
+  )
+  scenarios.run(main, autostart: false, () => {
+    run = run_command(arguments)
+    expect run.exit_code == 2 and run.stdout == "" and run.stderr.contains(complaint)
+  })
+}
+
 // ## Finishing a merge that was cut off
 
 // Leaves merge 1 with its doubles voided, sign-ups 20 and 21 moved, and the rest still to do.
@@ -821,7 +858,8 @@ test "any history counts each shift once after a merge, and comes back after an 
   before = drawn_items(entries)
   kept = if keeps_first { 1 } else { 2 }
   with_center(people(), before, () => {
-    expect run_command("merge 1 2 --yes --allow-clash --keep {kept}").exit_code == 0
+    expect run_command("merge 1 2 --yes --allow-clash --allow-lost-hours --keep {kept}").exit_code
+      == 0
     after = Peers.state().items
     expect tally(after, [kept], none) == tally(before, [1, 2], none)
     for shift in 1..=4 {
@@ -907,7 +945,7 @@ test "any history comes back, wherever its merge and its undo are cut off" (
   before = drawn_items(entries)
   added = List.filled_by(additions.size, at => hours(100 + at, 1, additions[at].0, additions[at].1))
   with_center(people(), before, () => {
-    command = "merge 1 2 --yes --allow-clash --keep 1"
+    command = "merge 1 2 --yes --allow-clash --allow-lost-hours --keep 1"
     run_until_cut_off(command, "", merge_patches[0])
     for item in added { Peers.put_item(item) }
     run_until_cut_off(command, "", merge_patches[1])
@@ -949,7 +987,7 @@ test "any double that's canceled before the merge tries to void it stays cancele
   logged = List.filled_by(8, at => hours(100 + at, at % 2 + 1, at / 2 + 1, at % 3))
   before = drawn_items(entries) + logged
   with_center(people(), before, () => {
-    run_until_cut_off("merge 1 2 --yes --allow-clash --keep 1", "", patches)
+    run_until_cut_off("merge 1 2 --yes --allow-clash --allow-lost-hours --keep 1", "", patches)
     theirs = [1, 2].flat_map(owner => before.filter(item => Int(item.volunteer) == owner))
     planned = doubles.combine(theirs, VolunteerId(1)).filter(item => item.is_void)
     untried = Peers.items.filter(item => {
@@ -989,7 +1027,7 @@ test "any merge or undo ends after enough runs, however few writes the server ta
     // Each item and each volunteer takes at most one write.
     runs = (before.size + 2).ceil_div(allowance - 1)
     for _ in 0..if is_merge_finished { runs } else { 1 } {
-      run_until_cut_off("merge 1 2 --yes --allow-clash --keep 1", "", allowance)
+      run_until_cut_off("merge 1 2 --yes --allow-clash --allow-lost-hours --keep 1", "", allowance)
     }
 
     if is_merge_finished {

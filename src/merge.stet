@@ -54,7 +54,7 @@ pub fn preview(server: Center, store: Archive, request: Request) {
   show_plan(choose_survivor(server, request))
 }
 
-pub data Approval { is_given: Bool, allows_clash: Bool }
+pub data Approval { is_given: Bool, allows_clash: Bool, allows_lost_hours: Bool }
 
 pub fn run(server: Center, store: Archive, request: Request, approval: Approval) {
   // Nothing is written unless this run got approval, or an earlier one did and saved an account.
@@ -131,8 +131,8 @@ fn begin(
       and not clashes.have_clash(shown.items_of(shown.survivor), shown.items_of(shown.spare))
   }
 
-  // Nobody ends up with fewer minutes for a shift.
-  claim if succeeds {
+  // Nobody ends up with fewer minutes for a shift, unless staff allow it.
+  claim if succeeds and not approval.allows_lost_hours {
     last show_plan(shown) returned _ and lost_hours.keeps_all_minutes(shown)
   }
 
@@ -154,10 +154,16 @@ fn begin(
 }
 
 fn is_approved(pair: Pair, approval: Approval) -> Bool {
+  var objections = List<Str>()
   if clash(pair) is not none and not approval.allows_clash {
-    fail refuse("if you're sure that they're one person, add --allow-clash")
+    objections.push("if you're sure that they're one person, add --allow-clash")
   }
 
+  if not lost_hours.drops(pair).is_empty() and not approval.allows_lost_hours {
+    objections.push("correct the hours on the server first, or add --allow-lost-hours")
+  }
+
+  if not objections.is_empty() { fail refuse(objections.join("; ")) }
   approval.is_given or dialog.confirm("Merge them?")
 }
 
@@ -280,6 +286,9 @@ fn show_plan(pair: Pair) {
   }
 
   for change in merging.item_writes(pair) { say(item_line(change)) }
+  for drop in lost_hours.drops(pair) {
+    say("Shift {drop.shift} would drop from {drop.before} to {drop.after} minutes.")
+  }
 
   if clash(pair) is some((a, b)) {
     say(
