@@ -750,6 +750,61 @@ test "of two undos at once, only one asks and writes" {
   })
 }
 
+// ## Items that reach the retired spare
+
+fn after_merging_twins(items: [Item], story: fn()) {
+  with_center(twins() + [volunteer(3, "Ann Lee")], items, () => {
+    expect run_command("merge 1 2 --yes --keep 1").exit_code == 0
+    story()
+  })
+}
+
+const already_merged = "2 is already merged into 1, by merge 1.\n"
+
+test "items that reach the retired spare are merged under the same number, and given back" {
+  after_merging_twins([hours(1, 1, 7, 60)], () => {
+    for item in [hours(2, 2, 7, 90), hours(3, 2, 8, 120), certificate(1, 1, "CPR")] {
+      Peers.put_item(item)
+    }
+
+    (before, patches, saved) = (Peers.state(), Peers.patches, read_file("merges/1.json"))
+    expect run_command("merge 1 2", input: "n\n").exit_code == 1
+    expect Peers.patches == patches and read_file("merges/1.json") == saved
+
+    expect run_command("merge 1 2 --yes").stdout == """
+      Since merge 1, 2 (Ann Lee) has gained items. Give them to 1 (Ann Lee).
+        void as a double: hours 1 (60 minutes on 2027-01-04)
+        move: hours 2 (90 minutes on 2027-01-04)
+        move: hours 3 (120 minutes on 2027-01-04)
+      {merge_done}
+      """
+    expect counting() == [hours(2, 1, 7, 90), hours(3, 1, 8, 120), certificate(1, 1, "CPR")]
+    expect run_command("history").stdout.lines().size == 1
+    expect run_command("merge 1 2") == CommandResult { stdout: already_merged }
+
+    run = run_command("undo 1", input: "1\n")
+    expect run.exit_code == 0 and run.stdout.lines().size == 3
+    expect run.stdout.starts_with("Added since the merge: certificate 1 (CPR)\n")
+    expect Peers.state().items == before.items
+  })
+}
+
+test "late items aren't merged past a later merge of the same volunteer" {
+  after_merging_twins([], () => {
+    expect run_command("merge 1 3 --yes --keep {each(1, 3)}").exit_code == 0
+    expect run_command("merge 1 2") == CommandResult { stdout: already_merged }
+
+    Peers.put_item(hours(1, 2, 7, 60))
+    patches = Peers.patches
+    expect run_command("merge 1 2 --yes")
+      == stopped(1, "merge 2 came later and shares a volunteer with it, so undo that first")
+    expect Peers.patches == patches
+
+    expect run_command("undo 2").exit_code == 0
+    expect run_command("merge 1 2 --yes").exit_code == 0 and counting() == [hours(1, 1, 7, 60)]
+  })
+}
+
 // ## Looking back
 
 test "the history shows how each merge stands" {
