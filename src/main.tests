@@ -1029,6 +1029,52 @@ test "any history comes back, wherever its merge and its undo are cut off" (
   })
 }
 
+// Returns what the spare is given after its merge.
+fn late_items(entries: [Entry], before: [Item]) -> List<Item> {
+  drawn_items(entries.map(entry => Entry { ..entry, owner: 2 }))
+    .map(item => Item { ..item, id: 100 + item.id })
+    // The fake doesn't let one record hold a shift twice, as an undo would have the spare do.
+    .filter(item => {
+      item.kind() is not :signup
+        or not before.any(had => had.volunteer == item.volunteer and had.slot() == item.slot())
+    })
+}
+
+test "any late items count once after another merge, and come back wherever that's cut off" (
+  entries: Entries,
+  late_entries: [Entry; 6],
+  patches: Patches,
+  is_finished: Bool,
+) {
+  before = drawn_items(entries)
+  gained = [hours(200, 1, 5, 180)]
+  late = late_items(late_entries, before) + gained
+  with_center(people(), before, () => {
+    command = "merge 1 2 --yes --allow-clash --allow-lost-hours --keep 1"
+    expect run_command(command).exit_code == 0
+    for item in late { Peers.put_item(item) }
+    run_until_cut_off(command, "", patches)
+
+    if is_finished {
+      expect run_command(command).exit_code == 0
+      after = Peers.state().items
+      expect after.all(item => Int(item.volunteer) != 2)
+      expect tally(after, [1], none) == tally(before + late, [1, 2], none)
+      for shift in 1..=4 {
+        both = tally(before + late, [1, 2], shift)
+        expect tally(after, [1], shift) == Tally {
+          minutes: copy both.minutes.sorted().last_items(1),
+          attendance: copy both.attendance.sorted().last_items(1),
+        }
+      }
+    }
+
+    run = run_command("undo 1", input: "1\n".repeat(gained.size))
+    expect run.exit_code == 0 and run.stdout.count(whose) == gained.size
+    expect Peers.state() == State { volunteers: people(), items: before + late }
+  })
+}
+
 // What staff run between a merge that was cut off and its undo.
 type Interlude = nothing | finished_merge | abandoned_undo
 

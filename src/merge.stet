@@ -81,6 +81,15 @@ pub fn run(server: Center, store: Archive, request: Request, approval: Approval)
 
   claim never uses batches.send except [finish]
 
+  // It never reports success while the spare still has an item, as far as the latest read shows.
+  claim if succeeds {
+    (last Center.pair returned pair and merging.is_one_history(pair))
+      or (last Center.record returned spare
+        and (spare.volunteer.id == request.first or spare.volunteer.id == request.second)
+        and spare.volunteer.is_retired
+        and spare.items.is_empty())
+  }
+
   request.check()
   _lock = store.lock()
   earlier = store.accounts()
