@@ -11,7 +11,6 @@
 - **Can hours outside any shift be doubles?** Nothing identifies the work, so they're all kept, even with the same date and length.
 - **Should a merge ask again if things change after the approval?** It finishes even if a clash has appeared since, and gives the survivor the field values that were approved, even if the spare's have been edited. If someone voids the item that was kept, the shift is left uncounted, with a warning. The alternative is to stop and ask.
 - **Does a PATCH change a volunteer's `updated`?** If so, a merge makes the survivor's old values look new, and they beat a third registration's newer ones in the next merge. The alternative is to go by the dates in the accounts.
-- **Can an item reach a retired volunteer?** One that arrives after the merge has ended stays on the spare, and running the merge again only says that it's done. The alternative is for that run to move it.
 - **Should an undo revive a double that it would now only report?** A double stays void if someone gave it back to the spare by hand. It also does if it's the first spare's in a chain of two merges, and a newer item for its shift kept it void when the second was undone. Either way the spare is left without that shift, and staff are told "Not as it was".
 - **Can a sign-up have no length, or hours be negative?** API.md rules both out. Either stops its volunteer's merges and undos, even if it's void, and such a sign-up in any likely pair stops `suggest`. The alternative is to accept them.
 
@@ -20,7 +19,7 @@
 2. I'm never suggested as a duplicate of someone who was booked at another place at the same time as me.
 3. Nothing on the server changes unless staff approved it, and nobody else's records change.
 4. Whatever a merge changes was written down first, so a merge that's cut off at any point can be finished or reversed.
-5. Reversing a merge gives me back what I had.
+5. Reversing a merge gives me back what I had, late items included.
 6. Reversing a merge never guesses whose something is. It asks about whatever was added since.
 7. What someone else changes while the command runs isn't overwritten.
 8. Unless staff allowed it, no approved plan gives me fewer minutes for a shift than either record had, exact repeats aside.
@@ -40,6 +39,7 @@
 - Of double sign-ups, an attended one is kept. Of double hours, the longest is kept. In a tie it's the survivor's. The others are voided and filed under the survivor, and nothing is deleted. All certificates are kept.
 - A shift would drop if one record's entries of hours for it add up to more than the entry that's kept. Void entries don't count, and those with the same date and length count once. The plan has a line for each such shift, in order, and the merge is declined without `--allow-lost-hours`. Like a clash, this is only judged when the plan is shown.
 - Items that arrive after the approval are merged by the same rules, without asking again.
+- Late items are those that the spare has after its merge has ended, even void ones. Running the merge again shows a plan for them, and merges them with the usual approval, rules and refusals, under the same number. Text fields are left alone. It's declined if a later merge that isn't undone shares a volunteer with it. `preview` only says that the spare is retired.
 - If someone voids or removes the kept item while a merge is under way, its double stays void, and staff are told to check it.
 - An unfinished merge or undo holds up any other merge of its two volunteers, and any preview. A run waits a minute for another run to end, and then gives up. It also gives up after 20 batches of writes, and can be run again.
 - If the server refuses to cancel a write of a merge or an undo that was cut off, staff are asked whether to go on, even with `--yes`. If they do, that write could still land.
@@ -48,6 +48,7 @@
 **Undoing**
 - Merges that share a volunteer are undone newest first.
 - It asks about each item on the survivor that wasn't its own at the approval and that the merge didn't move there, and about each of its fields that has been edited. There's no default answer. If an edit is the spare's, the spare gets it and the survivor gets its old value back.
+- Late items go back to the spare as they were, without a question. What the survivor has gained is still judged from the first approval.
 - A moved item goes back with any corrections that were made to it since, such as a mark of attendance. One that has been deleted or given to a third person is reported, and left alone.
 - A voided double stays void if its owner now has that shift by another item that they didn't have for it before, such as a new one, one that they've been given, or one whose shift was corrected.
 - A double that someone canceled before the merge got to it stays canceled, apart from the blind spot above.

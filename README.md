@@ -16,6 +16,8 @@ A shift keeps just one entry of hours. If a record has several that add up to mo
 
 If a merge or an undo is cut off, run it again to finish it. An unfinished merge can also be undone.
 
+If items reach the retired spare later, run the same `merge` again. It shows a plan for them, asks, and adds them to that merge, so its undo gives them back too.
+
 Accounts are JSON files in `MERGE_ACCOUNTS`, or else in ~/.local/share/volunteer-merge. They hold personal details, so only their owner can read them. **Run every merge for a server from the same folder, and back it up:** it's the only way to undo one, and what keeps two merges from running at once.
 
 The exit code is 0 if it's done, 1 if the command or the person running it declined, 2 for a wrong option or setting, and 3 if the server or the disk failed.

@@ -1,6 +1,7 @@
 // The account of one merge, which has all that's needed to finish it or to reverse it.
 import json { Json }
 import ./choices { FieldChange }
+import ./dialog
 import ./pairs { Pair }
 import ./records { Field, Item, ItemKey, Volunteer, VolunteerId }
 import ./writes { Revision, Write }
@@ -17,6 +18,8 @@ pub data Account {
   spare: Volunteer,
   // The changes to the survivor that were approved.
   fields: List<FieldChange>,
+  // How many times staff have approved more items, which reached the spare after the merge ended.
+  reopenings: Size = 0,
   // The items that the two had then, and any later ones that the merge changed, as first seen.
   items: Map<ItemKey, Item>,
   // The later ones that were first seen on the survivor, and so may be either person's.
@@ -92,6 +95,40 @@ pub fn Account.is_unfinished(self) -> Bool { @stage is :merging | :undoing }
 pub fn Account.command_to_finish(self) -> Text {
   if @stage is :undoing { return "volunteer-merge undo {@number}" }
   "volunteer-merge merge {@survivor.id} {@spare.id}"
+}
+
+// An account only describes its two records for as long as no later merge has changed them.
+pub fn Account.check_not_built_on(self, all: [Account]) {
+  claim fails == any later in all { is_built_on(later, self) }
+
+  if all.last_where(later => is_built_on(later, self)) is some(later) {
+    fail dialog.refuse(
+      "merge {later.number} came later and shares a volunteer with it, so undo that first"
+    )
+  }
+}
+
+pub fn is_built_on(later: Account, account: Account) -> Bool {
+  later.number > account.number
+    and later.stage is not :undone
+    and (later.involves(account.survivor.id) or later.involves(account.spare.id))
+}
+
+// Takes a merge that had ended up again, for the items that the spare of `pair` has gained.
+pub fn Account.reopen(edit self, pair: Pair) {
+  claim @has_plan_of(old self) and @stage is :merging and @reopenings == old @reopenings + 1
+  claim identical(@owners, old @owners) and @edits == old @edits
+
+  @stage = :merging
+  @reopenings += 1
+
+  // Whatever such an item was before, an undo is to give it back as it is now. A void one keeps its
+  // past, so that staff are told if it's a double that someone gave back by hand.
+  for item in pair.items_of(pair.spare) {
+    if item.is_void { continue }
+    @items[item.key()] = item
+    _ = @added.swap_remove(item.key())
+  }
 }
 
 // Whether the account says enough to reverse this write of a merge.

@@ -14,6 +14,8 @@ pub shared type FakeCenter {
   // The path of the last PATCH that it turned away.
   pub turned_away: Text? = none,
   pub rival: OtherEdit? = none,
+  // The emails that several active volunteers had from the start.
+  pub shared_emails: List<Text> = [],
 }
 
 // A change that someone else makes.
@@ -63,6 +65,8 @@ pub FakeCenter is Peers {
 pub fn FakeCenter.load(edit self, volunteers: [Volunteer], items: [Item]) {
   @volunteers = copy volunteers
   @items = copy items
+  emails = volunteers.filter(person => not person.is_retired).filter_map(person => person.email)
+  @shared_emails = emails.filter(email => emails.count(other => other == email) > 1)
 }
 
 data VolunteerPatch is Json {
@@ -75,7 +79,7 @@ data VolunteerPatch is Json {
   emergency_contact: Text?? = none,
 }
 
-// Like a strict server, this doesn't let two active volunteers have the same email.
+// Like a strict server, this doesn't let two active volunteers come to share an email.
 fn FakeCenter.patch_volunteer(edit self, id: Str, request: PeerRequest) -> Int {
   at = @volunteers.find_where(volunteer => "{volunteer.id}" == id) else return 404
   was = @volunteers[at]
@@ -96,7 +100,13 @@ fn FakeCenter.patch_volunteer(edit self, id: Str, request: PeerRequest) -> Int {
   is_taken = @volunteers.any(
     other => other.id != now.id and not other.is_retired and other.email == now.email
   )
-  if is_taken and now.email is not none and not now.is_retired { return 409 }
+  if is_taken
+      and now.email is some(email)
+      and not @shared_emails.has(email)
+      and not now.is_retired {
+    return 409
+  }
+
   @volunteers[at] = now
   200
 }

@@ -805,6 +805,73 @@ test "late items aren't merged past a later merge of the same volunteer" {
   })
 }
 
+test "late items get the usual refusals" {
+  after_merging_twins([signup(1, 1, 9)], () => {
+    (late, option) = each(
+      ([signup(2, 2, 9, place: "Park"), certificate(1, 2, "CPR")], "--allow-clash"),
+      ([hours(1, 2, 7, 180), hours(2, 2, 7, 150)], "--allow-lost-hours"),
+    )
+    for item in late { Peers.put_item(item) }
+    patches = Peers.patches
+    run = run_command("merge 2 1 --yes")
+    expect run.exit_code == 1 and run.stderr.contains(option)
+    expect run_command("merge 1 2 --yes --keep 2 {option}") == stopped(1, "volunteer 2 is retired")
+
+    Peers.put_volunteer(Volunteer { ..twins()[0], is_retired: true })
+    expect run_command("merge 1 2 --yes {option}") == stopped(1, "volunteer 1 is retired")
+    expect Peers.patches == patches
+
+    Peers.put_volunteer(twins()[0])
+    expect run_command("merge 2 1 --yes {option}").exit_code == 0
+  })
+}
+
+test "late items leave the text fields alone, even one that has been put back as it was" {
+  after_merge(() => {
+    Peers.put_volunteer(people()[0])
+    Peers.put_item(voided(certificate(40, 2, "CPR")))
+    run_until_cut_off("merge 1 2 --yes", "", each(0, 9))
+    expect run_command("merge 1 2").exit_code == 0
+    expect Peers.state() == State {
+      volunteers: [people()[0]] + merged().volunteers[1..],
+      items: merged().items + [voided(certificate(40, 1, "CPR"))],
+    }
+  })
+}
+
+test "an item that someone gave to the retired spare goes back there as it was" {
+  after_merging_twins([hours(1, 1, 7, 60), hours(2, 1, 8, 60)], () => {
+    given = [hours(1, 2, 7, 60), hours(2, 2, 7, 90)]
+    for item in given { Peers.put_item(item) }
+    expect run_command("merge 1 2 --yes --allow-lost-hours").exit_code == 0
+    expect run_command("undo 1").stdout.starts_with("Merge 1 is undone")
+    expect Peers.state().items == given
+  })
+}
+
+test "whatever fails while late items are merged, that can be finished or undone" {
+  after_merge(() => {
+    Peers.put_item(hours(40, 2, 1, 150))
+    _ = simulate(() => run_command("merge 1 2 --yes"))
+    if each(false, true) {
+      expect run_command("merge 1 2 --yes").exit_code == 0
+      expect tally(Peers.state().items, [1], 1).minutes == [150]
+    }
+
+    expect run_command("undo 1").exit_code == 0
+    expect Peers.state() == State { ..unmerged(), items: history() + [hours(40, 2, 1, 150)] }
+  })
+}
+
+test "of two merges of the same late items at once, only one writes" {
+  after_merging_twins([], () => {
+    Peers.put_item(hours(1, 2, 7, 60))
+    runs = simulate(only: [], () => tasks.map([1, 2], _ => run_command("merge 1 2 --yes")))
+    expect runs.count(run => run.stdout == already_merged) == 1
+    expect runs.all(run => run.exit_code == 0) and counting() == [hours(1, 1, 7, 60)]
+  })
+}
+
 // ## Looking back
 
 test "the history shows how each merge stands" {

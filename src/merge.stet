@@ -10,7 +10,7 @@ import ./dialog { refuse, say }
 import ./lost_hours
 import ./merging
 import ./pairs { Pair }
-import ./records { Field, Signup, VolunteerId }
+import ./records { Field, Record, Signup, VolunteerId }
 import ./wording
 import ./writes { ItemWrite }
 
@@ -60,6 +60,7 @@ pub fn run(server: Center, store: Archive, request: Request, approval: Approval)
   // Nothing is written unless this run got approval, or an earlier one did and saved an account.
   claim before Center.patch(_, _, _) {
     begin returned _
+      or reopen returned _
       or any Archive.accounts(_) returned saved {
         saved.any(account => request.is_for(account) and account.stage is :merging)
       }
@@ -69,9 +70,18 @@ pub fn run(server: Center, store: Archive, request: Request, approval: Approval)
   claim before batches.cancel_in_flight(_, _, account) {
     is_as_named(request, account.survivor.id, account.spare.id)
       and ((last begin returned approved and identical(account, approved))
+        or (last reopen returned approved and identical(account, approved))
         or any Archive.accounts(_) returned saved {
           any begun in saved { identical(account, begun) and begun.stage is :merging }
         })
+  }
+
+  // Late items join the saved account of the merge that retired their owner.
+  claim before reopen(_, all, done, spare, _) {
+    last Archive.accounts returned saved
+      and identical(all, saved)
+      and (any ended in saved { identical(done, ended) and ended.stage is :merged })
+      and spare.volunteer.is_retired
   }
 
   // Nothing is planned until an earlier run's writes have been canceled.
@@ -94,19 +104,29 @@ pub fn run(server: Center, store: Archive, request: Request, approval: Approval)
   _lock = store.lock()
   earlier = store.accounts()
   latest = earlier.last_where(account => request.is_for(account))
-  if latest is some(done)
-      and done.stage is :merged
-      and server.record(done.spare.id).volunteer.is_retired {
-    return say("{done.spare.id} is already merged into {done.survivor.id}, by merge {done.number}.")
+  if latest is some(done) and done.stage is :merged {
+    spare = server.record(done.spare.id)
+    if spare.volunteer.is_retired and spare.items.is_empty() {
+      return say(
+        "{done.spare.id} is already merged into {done.survivor.id}, by merge {done.number}."
+      )
+    }
+
+    if spare.volunteer.is_retired {
+      return carry_out(server, store, reopen(server, earlier, done, spare, approval))
+    }
   }
 
-  var account = if latest is some(begun) and begun.stage is :merging {
+  if latest is some(begun) and begun.stage is :merging {
     say("Finishing merge {begun.number}.")
-    copy begun
-  } else {
-    begin(server, store, earlier, request, approval)
+    return carry_out(server, store, begun)
   }
 
+  carry_out(server, store, begin(server, store, earlier, request, approval))
+}
+
+fn carry_out(server: Center, store: Archive, approved: Account) {
+  var account = copy approved
   {
     account = batches.cancel_in_flight(server, store, account)
     finish(server, store, edit account)
@@ -162,6 +182,49 @@ fn begin(
   Account((earlier.last()?.number else 0) + 1, store.server, Clock.now(), pair)
 }
 
+// Returns the account of a merge that had ended, once staff have approved adding the spare's items.
+fn reopen(
+  server: Center,
+  earlier: [Account],
+  done: Account,
+  spare: Record,
+  approval: Approval,
+) -> Account {
+  proved require spare.volunteer.id == done.spare.id and records.has_only_its_own(spare)
+  claim if succeeds { approval.is_given or dialog.confirm returned true }
+  claim Center.apply never called
+  claim if succeeds { result.has_plan_of(done) and result.reopenings > 0 }
+  claim if succeeds {
+    every later in earlier { not accounts.is_built_on(later, done) }
+  }
+
+  // One plan is shown before staff are asked, and it's declined for the same reasons as a new one.
+  claim show_items.calls.size <= 1
+  claim before dialog.confirm(_) { show_items returned _ }
+  claim if succeeds {
+    last show_items(shown) returned _
+      and done.is_about(shown)
+      and (approval.allows_clash
+        or not clashes.have_clash(shown.items_of(shown.survivor), shown.items_of(shown.spare)))
+      and (approval.allows_lost_hours or lost_hours.keeps_all_minutes(shown))
+  }
+
+  done.check_not_built_on(earlier)
+  survivor = server.record(done.survivor.id)
+  if survivor.volunteer.is_retired { fail refuse("volunteer {done.survivor.id} is retired") }
+
+  pair = Pair(survivor, spare)
+  say(
+    "Since merge {done.number}, {wording.volunteer(pair.spare)} has gained items. Give them to {wording.volunteer(pair.survivor)}."
+  )
+  show_items(pair)
+  if not is_approved(pair, approval) { fail refuse("nothing was merged") }
+
+  var account = copy done
+  account.reopen(pair)
+  account
+}
+
 fn is_approved(pair: Pair, approval: Approval) -> Bool {
   var objections = List<Str>()
   if clash(pair) is not none and not approval.allows_clash {
@@ -194,7 +257,9 @@ fn finish(server: Center, store: Archive, edit account: Account) {
   claim before Center.apply(_, write) {
     if write is :volunteer(change) {
       every field in change.fields {
-        change.before.id == (old account).survivor.id and (old account).fields.has(field)
+        change.before.id == (old account).survivor.id
+          and (old account).fields.has(field)
+          and (old account).reopenings == 0
       }
     }
   }
@@ -279,7 +344,7 @@ fn show_plan(pair: Pair) {
     say(field_line(change)) called
   }
 
-  claim every change in merging.item_writes(pair) { say(item_line(change)) called }
+  claim show_items(pair) called
 
   say(heading(pair))
 
@@ -293,6 +358,12 @@ fn show_plan(pair: Pair) {
       say("  {field.label}: keep {wording.value(held)}, not {wording.value(offered)}")
     }
   }
+
+  show_items(pair)
+}
+
+fn show_items(pair: Pair) {
+  claim every change in merging.item_writes(pair) { say(item_line(change)) called }
 
   for change in merging.item_writes(pair) { say(item_line(change)) }
   for drop in lost_hours.drops(pair) {

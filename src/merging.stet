@@ -33,6 +33,11 @@ pub fn next_batch(account: Account, pair: Pair) -> List<Write> {
     }
   }
 
+  // Late items bring no text fields with them.
+  claim every write in result {
+    if write is :volunteer(change) and account.reopenings > 0 { change.fields.is_empty() }
+  }
+
   // The items that are written are just those that combining the two histories changes.
   claim every write in result {
     if write is :item(change) { is_planned(pair, change) }
@@ -54,6 +59,10 @@ pub fn next_batch(account: Account, pair: Pair) -> List<Write> {
   if not pair.spare.is_retired {
     return [:volunteer(VolunteerWrite { before: pair.spare, is_retired: true })]
   }
+
+  // The fields were dealt with when the merge first ended, so any that's as it was has been put
+  // back.
+  if account.reopenings > 0 { return [] }
 
   // These go last, since a server may not let two active volunteers have the same email. A field
   // that someone has edited since the merge was approved is left as they set it.

@@ -33,11 +33,7 @@ pub fn run(server: Center, store: Archive, number: Int) {
   var account = copy all.first_where(found => found.number == number)
     else fail refuse("there's no merge {number}")
   if account.stage is :undone { return say("Merge {number} is already undone.") }
-  if all.last_where(later => is_built_on(later, account)) is some(later) {
-    fail refuse(
-      "merge {later.number} came later and shares a volunteer with it, so undo that first"
-    )
-  }
+  account.check_not_built_on(all)
 
   pair = {
     account = batches.cancel_in_flight(server, store, account)
@@ -54,12 +50,6 @@ pub fn run(server: Center, store: Archive, number: Int) {
   say(
     "Merge {number} is undone: {wording.volunteer(pair.survivor)} and {wording.volunteer(pair.spare)} are separate again."
   )
-}
-
-fn is_built_on(later: Account, account: Account) -> Bool {
-  later.number > account.number
-    and later.stage is not :undone
-    and (later.involves(account.survivor.id) or later.involves(account.spare.id))
 }
 
 // Returns the pair as it ended up.
