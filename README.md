@@ -37,7 +37,7 @@ The numbers are those of the rules in NOTES.md. The proofs are about what the pr
 5. **An undo gives back what each person had.**
    - If nobody else has changed or added an item, the undo's plan puts each one back exactly as it was. That's so for any number of batches, whichever of the merge's or the undo's writes landed. It's proved a step at a time: a new account describes every item, each batch keeps that true, and the plan follows from it. After a cut-off, the account forgets the voids from the canceled write onward, and no others. That none of those had landed is only tested.
    - Whatever others have done, it only ends once a fresh read shows the spare active, no moved item with the survivor, and each of the survivor's fields either as it was or with an edit that staff said is its own. A double that the merge voided is only still void on the survivor if that shift counts for them by another item. The exception is an item that the server refused, and that staff agreed to leave.
-   - It never voids an item. As of the latest read, it never revives an item for someone who has that shift by another, unless they had both for it before the merge.
+   - It never voids an item. As of the latest read, it never revives an item for someone who has that shift by another, unless both were theirs for it when the merge first saw them, or both counted on the survivor when late items were approved.
 6. **An undo never guesses.**
    - Before it plans a change or ends, it asks about each item on the survivor that wasn't its own at the approval or moved there by the merge, and about each field whose value is neither the old one nor the merge's.
    - An owner is only ever recorded from the id that staff typed in answer to that question.

@@ -3,7 +3,7 @@ import json { Json }
 import ./choices { FieldChange }
 import ./dialog
 import ./pairs { Pair }
-import ./records { Field, Item, ItemKey, Volunteer, VolunteerId }
+import ./records { Field, Item, ItemKey, Slot, Volunteer, VolunteerId }
 import ./writes { Revision, Write }
 
 pub type Stage = merging | merged | undoing | undone
@@ -24,6 +24,8 @@ pub data Account {
   items: Map<ItemKey, Item>,
   // The later ones that were first seen on the survivor, and so may be either person's.
   added: Set<ItemKey> = Set(),
+  // The items that counted on the survivor when the merge was reopened, and what each was for.
+  counted_at_reopening: Map<ItemKey, Slot> = Map(),
   // The items that the merge took from the spare, and those that it voided, or was about to.
   moved: Set<ItemKey> = Set(),
   voided: Set<ItemKey> = Set(),
@@ -80,6 +82,7 @@ pub spec fn Account.has_record_of(self, other: Account) -> Bool {
   @has_plan_of(other)
     and identical(@items, other.items)
     and identical(@added, other.added)
+    and identical(@counted_at_reopening, other.counted_at_reopening)
     and identical(@moved, other.moved)
     and identical(@voided, other.voided)
 }
@@ -121,6 +124,9 @@ pub fn Account.reopen(edit self, pair: Pair) {
 
   @stage = :merging
   @reopenings += 1
+  for item in pair.items_of(pair.survivor) {
+    if not item.is_void and item.slot() is some(slot) { @counted_at_reopening[item.key()] = slot }
+  }
 
   // Whatever such an item was before, an undo is to give it back as it is now. A void one keeps its
   // past, so that staff are told if it's a double that someone gave back by hand.

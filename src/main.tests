@@ -849,6 +849,27 @@ test "an item that someone gave to the retired spare goes back there as it was" 
   })
 }
 
+test "entries that counted together until late items were merged come back together" {
+  after_merging_twins([hours(1, 1, 7, 180)], () => {
+    Peers.put_item(hours(2, 1, 7, each(150, 200)))
+    Peers.put_item(hours(3, 2, 7, each(30, 400)))
+    before = Peers.state().items
+    expect run_command("merge 1 2 --yes --allow-lost-hours").exit_code == 0 and counting().size == 1
+    expect run_command("undo 1", input: "1\n").stdout.count(" since the merge") == 1
+    expect Peers.state().items == before
+  })
+}
+
+test "late items don't bring back a double whose owner has logged that shift again" {
+  after_merging_twins([hours(1, 1, 7, 60), hours(2, 2, 7, 90)], () => {
+    Peers.put_item(hours(3, 1, 7, 120))
+    Peers.put_item(certificate(1, 2, "CPR"))
+    expect run_command("merge 1 2 --yes --allow-lost-hours").exit_code == 0
+    expect run_command("undo 1", input: "1\n").exit_code == 0
+    expect counting() == [hours(2, 2, 7, 90), hours(3, 1, 7, 120), certificate(1, 2, "CPR")]
+  })
+}
+
 test "whatever fails while late items are merged, that can be finished or undone" {
   after_merge(() => {
     Peers.put_item(hours(40, 2, 1, 150))
@@ -1114,7 +1135,7 @@ test "any late items count once after another merge, and come back wherever that
   is_finished: Bool,
 ) {
   before = drawn_items(entries)
-  gained = [hours(200, 1, 5, 180)]
+  gained = [hours(200, 1, 5, 180), hours(201, 1, 5, 150)]
   late = late_items(late_entries, before) + gained
   with_center(people(), before, () => {
     command = "merge 1 2 --yes --allow-clash --allow-lost-hours --keep 1"

@@ -121,7 +121,8 @@ spec fn voids_nothing(batch: [Write]) -> Bool {
   }
 }
 
-// A revived item only shares its shift with another if their owner had both before the merge.
+// A revived item only shares its shift with another if their owner had both before the merge, or
+// both counted on the survivor when the merge was reopened.
 spec fn doubles_nothing(account: Account, pair: Pair, batch: [Write]) -> Bool {
   every write in batch {
     if write is :item(change) and change.before.is_void and not change.after.is_void {
@@ -157,6 +158,8 @@ spec fn is_no_new_double(account: Account, first: Item, second: Item) -> Bool {
     or first.volunteer != second.volunteer
     or not doubles.are_doubles(first, second)
     or (counts_as_before(account, first) and counts_as_before(account, second))
+    or (account.counted_at_reopening.get(first.key()) == first.slot()
+      and account.counted_at_reopening.get(second.key()) == second.slot())
 }
 
 spec fn counts_as_before(account: Account, item: Item) -> Bool {
@@ -211,7 +214,8 @@ spec fn shares_only_as_before(account: Account, pair: Pair, revived: Set<ItemKey
           and revived.has(item.key())
           and will_count(revived, other)
           and share_seat(account, item, other) {
-        counted_before(account, item) and counted_before(account, other)
+        (counted_before(account, item) and counted_before(account, other))
+          or (counted_at_reopening(account, item) and counted_at_reopening(account, other))
       }
     }
   }

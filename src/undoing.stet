@@ -146,7 +146,8 @@ fn is_voided_by_merge(account: Account, item: Item) -> Bool {
   item.is_void and account.voided.has(item.key()) and is_ours_to_change(account, item)
 }
 
-// Returns the doubles to bring back. Two items may only share a seat if both had it before.
+// Returns the doubles to bring back. Two items may only share a seat if both had it before, or if
+// both counted when the merge was reopened.
 fn revivals(account: Account, pair: Pair) -> Set<ItemKey> {
   claim every item in pair.items {
     if result.has(item.key()) { is_voided_by_merge(account, item) }
@@ -163,6 +164,8 @@ fn revivals(account: Account, pair: Pair) -> Set<ItemKey> {
   newcomers = counting.filter(item => not counted_before(account, item))
   var filled = Set.of(counting.filter_map(item => seat_afterward(account, item)))
   var taken = Set.of(newcomers.filter_map(item => seat_afterward(account, item)))
+  outsiders = counting.filter(item => not counted_at_reopening(account, item))
+  var taken_by_outsider = Set.of(outsiders.filter_map(item => seat_afterward(account, item)))
   var revived = Set<ItemKey>()
   for at, item in pair.items {
     invariant every i, other in pair.items {
@@ -171,7 +174,9 @@ fn revivals(account: Account, pair: Pair) -> Set<ItemKey> {
 
     invariant every other in pair.items {
       if will_count(revived, other) and seat_afterward(account, other) is some(seat) {
-        filled.has(seat) and (counted_before(account, other) or taken.has(seat))
+        filled.has(seat)
+          and (counted_before(account, other) or taken.has(seat))
+          and (counted_at_reopening(account, other) or taken_by_outsider.has(seat))
       }
     }
 
@@ -199,9 +204,13 @@ fn revivals(account: Account, pair: Pair) -> Set<ItemKey> {
     if not is_voided_by_merge(account, item) { continue }
     if seat_afterward(account, item) is some(seat) {
       is_newcomer = not counted_before(account, item)
-      if taken.has(seat) or (is_newcomer and filled.has(seat)) { continue }
+      is_outsider = not counted_at_reopening(account, item)
+      may_share =
+        not (is_newcomer or taken.has(seat)) or not (is_outsider or taken_by_outsider.has(seat))
+      if filled.has(seat) and not may_share { continue }
       filled.add(seat)
       if is_newcomer { taken.add(seat) }
+      if is_outsider { taken_by_outsider.add(seat) }
     }
 
     revived.add(item.key())
@@ -217,6 +226,11 @@ fn counted_before(account: Account, item: Item) -> Bool {
     and not account.added.has(item.key())
     and was.volunteer == owner_afterward(account, item)
     and was.slot() == item.slot()
+}
+
+// Whether the item counted on the survivor, for the same shift, when late items were approved.
+fn counted_at_reopening(account: Account, item: Item) -> Bool {
+  item.slot() is some(slot) and account.counted_at_reopening.get(item.key()) == slot
 }
 
 // ## Fields
