@@ -48,7 +48,7 @@
 **Undoing**
 - Merges that share a volunteer are undone newest first.
 - It asks about each item on the survivor that wasn't its own at the approval and that the merge didn't move there, and about each of its fields that has been edited. There's no default answer. If an edit is the spare's, the spare gets it and the survivor gets its old value back.
-- Late items go back to the spare as they were, without a question. What the survivor has gained is still judged from the first approval.
+- Late items go back to the spare as they were, without a question. What the survivor has gained is still judged from the first approval. If the spare has booked a shift again, its old booking that the merge voided stays void. Its old hours come back beside the late ones, since both may be rightful.
 - A moved item goes back with any corrections that were made to it since, such as a mark of attendance. One that has been deleted or given to a third person is reported, and left alone.
 - A voided double stays void if its owner now has that shift by another item that they didn't have for it before, such as a new one, one that they've been given, or one whose shift was corrected. But items that counted together on the survivor when late items were approved may count together again.
 - A double that someone canceled before the merge got to it stays canceled, apart from the blind spot above.

@@ -124,14 +124,21 @@ pub fn Account.reopen(edit self, pair: Pair) {
 
   @stage = :merging
   @reopenings += 1
+  late = pair.items_of(pair.spare).filter(item => not item.is_void)
+  late_slots = Set.of(late.filter_map(item => item.slot()))
   for item in pair.items_of(pair.survivor) {
-    if not item.is_void and item.slot() is some(slot) { @counted_at_reopening[item.key()] = slot }
+    slot = item.slot() else continue
+    if not item.is_void {
+      @counted_at_reopening[item.key()] = slot
+    } else if slot.kind is :signup and late_slots.has(slot) and @moved.has(item.key()) {
+      // The spare has booked this shift again, so an undo mustn't revive its old booking too.
+      _ = @voided.swap_remove(item.key())
+    }
   }
 
-  // Whatever such an item was before, an undo is to give it back as it is now. A void one keeps its
+  // Whatever a late item was before, an undo is to give it back as it is now. A void one keeps its
   // past, so that staff are told if it's a double that someone gave back by hand.
-  for item in pair.items_of(pair.spare) {
-    if item.is_void { continue }
+  for item in late {
     @items[item.key()] = item
     _ = @added.swap_remove(item.key())
   }

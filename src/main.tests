@@ -870,6 +870,16 @@ test "late items don't bring back a double whose owner has logged that shift aga
   })
 }
 
+test "an undo gives the spare a late booking in place of the one that the merge voided" {
+  after_merging_twins([signup(1, 1, 9), signup(2, 2, 9)], () => {
+    late = signup(3, 2, 9, attended: each(false, true))
+    Peers.put_item(late)
+    expect run_command("merge 1 2 --yes").exit_code == 0
+    expect run_command("undo 1").stdout.starts_with("Not as it was, and now with 2: sign-up 2 ")
+    expect Peers.state().items == [signup(1, 1, 9), voided(signup(2, 2, 9)), late]
+  })
+}
+
 test "whatever fails while late items are merged, that can be finished or undone" {
   after_merge(() => {
     Peers.put_item(hours(40, 2, 1, 150))
