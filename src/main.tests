@@ -955,6 +955,26 @@ test "nor are they if a merge moves their sign-ups while those are being read" {
   })
 }
 
+test "nor are they if late items are merged while their sign-ups are being read" {
+  triplets = [1, 2, 3].map(id => Volunteer { ..volunteer(id, "Ann Lee"), phone: "555-0101" })
+  with_center(triplets, [signup(1, 3, 9, place: "Park")], () => {
+    expect run_command("merge 1 2 --yes --keep 1").exit_code == 0
+    Peers.put_item(signup(2, 2, 9))
+    set_peer_behavior("center", Behavior { path: "/volunteers/3/signups", response: :slow(8s) })
+    (run, _) = tasks.all(
+      () => run_command("suggest"),
+      () => {
+        _ = tasks.sleep(1s)
+        expect run_command("merge 1 2 --yes").exit_code == 0
+      },
+    )
+    expect run == CommandResult {
+      stdout: "No likely duplicates.\n",
+      stderr: "Volunteers 1 and 2 were left out, as merge 1 was under way.\n",
+    }
+  })
+}
+
 // ## Generated histories
 
 // There are few shifts, so that doubles and overlaps are common.

@@ -33,7 +33,11 @@ pub fn run(server: Center, store: Archive) {
         if account.involves(pair.first) or account.involves(pair.second) {
           account.stage is :merged | :undone
             and every Archive.accounts(_) returned saved {
-              any was in saved { was.number == account.number and was.stage == account.stage }
+              any was in saved {
+                was.number == account.number
+                  and was.stage == account.stage
+                  and was.reopenings == account.reopenings
+              }
             }
         }
       }
@@ -94,8 +98,11 @@ pub fn run(server: Center, store: Archive) {
 }
 
 fn was_under_way(account: Account, earlier: [Account]) -> Bool {
-  account.is_unfinished()
-    or not earlier.any(was => was.number == account.number and was.stage == account.stage)
+  account.is_unfinished() or not earlier.any(was => {
+    was.number == account.number
+      and was.stage == account.stage
+      and was.reopenings == account.reopenings
+  })
 }
 
 fn is_about_either(account: Account, pair: Candidate) -> Bool {
