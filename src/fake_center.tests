@@ -16,6 +16,8 @@ pub shared type FakeCenter {
   pub rival: OtherEdit? = none,
   // The emails that several active volunteers had from the start.
   pub shared_emails: List<Text> = [],
+  // If this is set, each change to a volunteer is made a minute later, and sets its `updated`.
+  pub present: Moment? = none,
 }
 
 // A change that someone else makes.
@@ -87,7 +89,6 @@ fn FakeCenter.patch_volunteer(edit self, id: Str, request: PeerRequest) -> Int {
   patch = json.decode_strict<VolunteerPatch>(request.body) catch _ { return 400 }
   now = Volunteer {
     ..was,
-    version: was.version + 1,
     is_retired: patch.retired else was.is_retired,
     name: patch.name else was.name,
     email: patch.email else was.email,
@@ -107,7 +108,7 @@ fn FakeCenter.patch_volunteer(edit self, id: Str, request: PeerRequest) -> Int {
     return 409
   }
 
-  @volunteers[at] = now
+  @put_volunteer(now)
   200
 }
 
@@ -156,9 +157,11 @@ pub fn FakeCenter.put_item(edit self, item: Item) {
 }
 
 pub fn FakeCenter.put_volunteer(edit self, edited: Volunteer) {
+  @present = @present.map(moment => moment + 1m)
+  updated = @present else edited.updated
   for edit volunteer in @volunteers {
     if volunteer.id == edited.id {
-      volunteer = Volunteer { ..edited, version: volunteer.version + 1 }
+      volunteer = Volunteer { ..edited, version: volunteer.version + 1, updated }
     }
   }
 }
@@ -182,12 +185,14 @@ fn FakeCenter.let_rival_in(edit self, patched: Str, id: Str) {
 }
 
 pub fn FakeCenter.set_phone(edit self, id: Int, phone: Text) {
-  for edit volunteer in @volunteers {
-    if volunteer.id == VolunteerId(id) {
-      volunteer = Volunteer { ..volunteer, version: volunteer.version + 1, phone }
-    }
-  }
+  @put_volunteer(Volunteer { ..@volunteer(id), phone })
 }
+
+pub fn FakeCenter.volunteer(self, id: Int) -> Volunteer {
+  @volunteers.first_where(found => found.id == VolunteerId(id)) else panic("the test loaded it")
+}
+
+pub fn FakeCenter.set_updated_from(edit self, present: Moment) { @present = present }
 
 // What the server holds, without the versions.
 pub data State { volunteers: List<Volunteer>, items: List<Item> }

@@ -8,7 +8,7 @@ import server/scenarios {
 import ./doubles
 import ./fake_center { FakeCenter, State, path_of }
 import ./records { Field, Item, Volunteer, VolunteerId }
-import ./samples { certificate, hours, signup, voided, volunteer }
+import ./samples { at_hour, certificate, hours, signup, voided, volunteer }
 
 with scenarios
 with Peers = FakeCenter {}
@@ -900,6 +900,45 @@ test "of two merges of the same late items at once, only one writes" {
     runs = simulate(only: [], () => tasks.map([1, 2], _ => run_command("merge 1 2 --yes")))
     expect runs.count(run => run.stdout == already_merged) == 1
     expect runs.all(run => run.exit_code == 0) and counting() == [hours(1, 1, 7, 60)]
+  })
+}
+
+// ## The age of a value
+
+fn updated_in(month: Int, id: Int, phone: Text?) -> Volunteer {
+  Volunteer { ..volunteer(id, "Ann Lee"), updated: at_hour((month - 13) * 730), phone }
+}
+
+// On this server, every PATCH of a volunteer sets its `updated`.
+fn with_stamping_center(volunteers: [Volunteer], story: fn()) {
+  Peers.set_updated_from(at_hour(0))
+  with_center(volunteers, [], story)
+}
+
+fn registered_thrice() -> List<Volunteer> {
+  [
+    updated_in(1, 1, "555-010-1111"),
+    Volunteer { ..updated_in(2, 2, none), address: "12 Elm St" },
+    updated_in(3, 3, "555-010-3333"),
+  ]
+}
+
+test "neither a merge nor its undo makes an old phone number beat a newer one" {
+  with_stamping_center(registered_thrice(), () => {
+    expect run_command("merge 1 2 --yes").exit_code == 0
+    if each(false, true) { expect run_command("undo 1").exit_code == 0 }
+    expect run_command("preview 1 3").stdout.contains(`phone: change "555-010-1111"`)
+    expect run_command("merge 1 3 --yes").exit_code == 0
+    expect Peers.volunteer(1).phone == "555-010-3333"
+  })
+}
+
+test "a phone number that's edited between two merges is as new as its record" {
+  with_stamping_center(registered_thrice(), () => {
+    expect run_command("merge 1 2 --yes").exit_code == 0
+    Peers.set_phone(1, "555-010-4444")
+    expect run_command("merge 1 3 --yes").exit_code == 0
+    expect Peers.volunteer(1).phone == "555-010-4444"
   })
 }
 
