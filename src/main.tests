@@ -1365,3 +1365,76 @@ test "any fields come back after an undo, and each edit goes where staff say" (
     })
   })
 }
+
+// ## Generated registrations
+
+// Each number picks one of the volunteers who are active at that point.
+type Pick = Int where 0 <= it <= 11
+type Deed = merged(Pick, Pick) | undid_latest | edited_phone(Pick) | touched(Pick)
+type Month = Int where 1 <= it <= 6
+type PhoneVariant = Int where 1 <= it <= 3
+
+// The model carries a date along with each phone number. With none, it goes by its record's.
+data Dated { id: Int, phone: Text?, date: Moment? }
+data PastMerge { number: Int, survivor: Dated, spare: Dated, winner: Text? }
+
+fn pinned(value: Dated) -> Dated {
+  Dated { ..value, date: value.date else Peers.volunteer(value.id).updated }
+}
+
+fn date_of(value: Dated) -> Moment { value.date else panic("it was pinned") }
+
+test "after any merges, undos and edits, the phone number that was given last wins" (
+  registrations: [(Month, PhoneVariant?); 4],
+  deeds: [Deed; 12],
+) {
+  volunteers = List.filled_by(4, at => {
+    (month, variant) = registrations[at]
+    updated_in(month, at + 1, variant.map(number => typed(:phone, number)))
+  })
+
+  var active = volunteers.map(given => Dated { id: Int(given.id), phone: given.phone, date: none })
+  var past = List<PastMerge>(), merges = 0
+  with_stamping_center(volunteers, () => {
+    for step, deed in deeds {
+      match deed {
+        :merged(first, second) => {
+          if active.size < 2 { continue }
+          var survivor = pinned(active.remove(first % active.size))
+          var spare = pinned(active.remove(second % active.size))
+          if survivor.phone == spare.phone {
+            survivor.date = max(date_of(survivor), date_of(spare))
+            spare.date = survivor.date
+          }
+
+          spare_wins = spare.phone is not none
+            and (survivor.phone is none or date_of(spare) > date_of(survivor))
+          winner = if spare_wins { spare } else { survivor }
+          active.push(Dated { ..winner, id: survivor.id })
+          merges += 1
+          past.push(PastMerge { number: merges, survivor, spare, winner: winner.phone })
+          command = "merge {survivor.id} {spare.id} --yes --keep {survivor.id}"
+          expect run_command(command).exit_code == 0
+        }
+        :undid_latest => {
+          latest = past.pop() else continue
+          for edit now in active {
+            if now.id == latest.survivor.id and now.phone == latest.winner { now = latest.survivor }
+          }
+
+          active.push(latest.spare)
+          expect run_command("undo {latest.number}", input: "{latest.survivor.id}\n").exit_code == 0
+        }
+        :edited_phone(pick) => {
+          at = pick % active.size
+          phone = "555-020-{step.zero_pad(4)}"
+          active[at] = Dated { id: active[at].id, phone, date: none }
+          Peers.set_phone(active[at].id, phone)
+        }
+        :touched(pick) => Peers.put_volunteer(Peers.volunteer(active[pick % active.size].id))
+      }
+
+      for value in active { expect Peers.volunteer(value.id).phone == value.phone }
+    }
+  })
+}
