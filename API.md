@@ -26,6 +26,6 @@ Every item has `id`, `version`, `volunteer` and `void`. A void item, such as a c
 | `PATCH /signups/ID`, `/hours/ID`, `/certificates/ID` | `volunteer` and `void` |
 | `PATCH /volunteers/ID` | `retired`, and the six text fields, which null clears |
 
-Each has the version that was read, as in `If-Match: "7"`. **The server has to answer 412, and change nothing, if that's no longer the version.** Every change raises the version, whoever makes it, and so does a PATCH of `{}`. That's how a later run cancels a write that may still be on its way. A read has to show every change that the server has confirmed.
+Each has the version that was read, as in `If-Match: "7"`. **The server has to answer 412, and change nothing, if that's no longer the version.** Every change raises the version, whoever makes it, and so does a PATCH of `{}`. That's how a later run cancels a write that may still be on its way. A PATCH of a volunteer may change its `updated`. A read has to show every change that the server has confirmed.
 
 The server may refuse a change with 409 or 422. It has to let items move away from a retired volunteer, and let a retired volunteer come back. Nothing is ever created or deleted.

@@ -10,7 +10,6 @@
   The alternative is to ask about each of these, even when nobody else has touched anything.
 - **Can hours outside any shift be doubles?** Nothing identifies the work, so they're all kept, even with the same date and length.
 - **Should a merge ask again if things change after the approval?** It finishes even if a clash has appeared since, and gives the survivor the field values that were approved, even if the spare's have been edited. If someone voids the item that was kept, the shift is left uncounted, with a warning. The alternative is to stop and ask.
-- **Does a PATCH change a volunteer's `updated`?** If so, a merge makes the survivor's old values look new, and they beat a third registration's newer ones in the next merge. The alternative is to go by the dates in the accounts.
 - **Should an undo revive a double that it would now only report?** A double stays void if someone gave it back to the spare by hand. It also does if it's the first spare's in a chain of two merges, and a newer item for its shift kept it void when the second was undone. Either way the spare is left without that shift, and staff are told "Not as it was".
 - **Can a sign-up have no length, or hours be negative?** API.md rules both out. Either stops its volunteer's merges and undos, even if it's void, and such a sign-up in any likely pair stops `suggest`. The alternative is to accept them.
 
@@ -35,7 +34,8 @@
 
 **Merging**
 - The record with more items that count survives, and in a tie, the one that registered first.
-- For each field, any value beats a blank, a plausible one beats one that isn't, a name with more words that aren't initials beats one with fewer, and then the record that was updated last wins. A birth date isn't plausible if it's after the record's last update, or more than 115 years before. A field that's edited on the survivor after the approval is left alone.
+- For each field, any value beats a blank, a plausible one beats one that isn't, a name with more words that aren't initials beats one with fewer, and then the value that was given last wins. A birth date isn't plausible if it's after it was given, or more than 115 years before. A field that's edited on the survivor after the approval is left alone.
+- A PATCH may change `updated`. So a value that's unchanged since a merge or its undo is as old as it was before that merge, on the record that it came from. If both had it, however it was typed, that's the newer. Any other value was given at its record's `updated`.
 - Of double sign-ups, an attended one is kept. Of double hours, the longest is kept. In a tie it's the survivor's. The others are voided and filed under the survivor, and nothing is deleted. All certificates are kept.
 - A shift would drop if one record's entries of hours for it add up to more than the entry that's kept. Void entries don't count, and those with the same date and length count once. The plan has a line for each such shift, in order, and the merge is declined without `--allow-lost-hours`. Like a clash, this is only judged when the plan is shown.
 - Items that arrive after the approval are merged by the same rules, without asking again.

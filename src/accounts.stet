@@ -36,16 +36,24 @@ pub data Account {
   owners: Map<ItemKey, VolunteerId> = Map(),
   edits: List<Edit> = [],
   left: Set<ItemKey> = Set(),
-} where survivor.id != spare.id
+  // The number of the latest merge when this one was undone. Older accounts don't have it.
+  undone_after: Int? = none,
+} where survivor.id != spare.id and (undone_after else number) >= number
 
 // A value that one of the survivor's fields was given after the merge.
 pub data Edit { field: Field, value: Text?, owner: VolunteerId, spare_had: Text? }
 
 pub Account is Json { is_saved = true }
 
-pub fn Account.new(number: Int, server: Str, started: Moment, pair: Pair) -> Account {
+pub fn Account.new(
+  number: Int,
+  server: Str,
+  started: Moment,
+  pair: Pair,
+  fields: [FieldChange],
+) -> Account {
   claim result.survivor == pair.survivor and result.spare == pair.spare
-  claim result.fields == choices.best_fields(pair.survivor, pair.spare)
+  claim result.fields == fields
   claim every item in pair.items {
     result.explains(item) and result.items.get(item.key()) == item
   }
@@ -58,7 +66,7 @@ pub fn Account.new(number: Int, server: Str, started: Moment, pair: Pair) -> Acc
     started,
     survivor: pair.survivor,
     spare: pair.spare,
-    fields: choices.best_fields(pair.survivor, pair.spare),
+    fields,
     items: Map.of(pair.items, item => (item.key(), item)),
   }
 }

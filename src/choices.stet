@@ -1,6 +1,7 @@
 // Chooses which record survives a merge, and the best value for each of its fields.
 import time
 import unicode
+import ./ages { Ages }
 import ./fields
 import ./records { Field, Record, Volunteer }
 
@@ -18,7 +19,7 @@ fn seniority(record: Record) -> (Int, Moment, Int) {
 pub data FieldChange { field: Field, before: Text?, after: Text? }
 
 // Returns the changes that give the survivor the best value of each field.
-pub fn best_fields(survivor: Volunteer, spare: Volunteer) -> List<FieldChange> {
+pub fn best_fields(survivor: Volunteer, spare: Volunteer, ages: Ages) -> List<FieldChange> {
   // Every new value is the spare's own, and none is blank.
   claim every change in result {
     change.before == survivor.get(change.field)
@@ -27,35 +28,37 @@ pub fn best_fields(survivor: Volunteer, spare: Volunteer) -> List<FieldChange> {
       and not unicode.trim(text).is_empty()
   }
 
-  Field.all.filter(field => is_better(field, spare, survivor)).map(field => {
+  Field.all.filter(field => is_better(field, spare, survivor, ages)).map(field => {
     FieldChange { field, before: survivor.get(field), after: spare.get(field) }
   })
 }
 
 // Any value beats a blank, a plausible one beats one that isn't, and a fuller name beats a shorter
-// one. After that, the record that was updated last is taken to be the current one.
-fn is_better(field: Field, candidate: Volunteer, holder: Volunteer) -> Bool {
+// one. After that, the value that was given last is taken to be the current one.
+fn is_better(field: Field, candidate: Volunteer, holder: Volunteer, ages: Ages) -> Bool {
   offered = filled_in(candidate, field) else return false
   held = filled_in(holder, field) else return true
-  offered_form = plausible_form(candidate, field, offered) else return false
-  held_form = plausible_form(holder, field, held) else return true
+  offered_at = ages.given_at(candidate, field)
+  held_at = ages.given_at(holder, field)
+  offered_form = plausible_form(field, offered, offered_at) else return false
+  held_form = plausible_form(field, held, held_at) else return true
   if offered_form == held_form { return false }
   if field is :name and full_words(offered) != full_words(held) {
     return full_words(offered) > full_words(held)
   }
 
-  candidate.updated > holder.updated
+  offered_at > held_at
 }
 
 const max_age = 115
 
-// A birth date also has to be one that the volunteer could have had when the record was updated.
-fn plausible_form(volunteer: Volunteer, field: Field, typed: Str) -> Text? {
+// A birth date also has to be one that the volunteer could have had when it was given.
+fn plausible_form(field: Field, typed: Str, given_at: Moment) -> Text? {
   form = try fields.normalized(field, typed)
   if field is not :birth_date { return form }
   born = try time.Date.parse(form)
-  updated = time.date(volunteer.updated)
-  if born <= updated and updated.year - born.year <= max_age { form } else { none }
+  given = time.date(given_at)
+  if born <= given and given.year - born.year <= max_age { form } else { none }
 }
 
 fn filled_in(volunteer: Volunteer, field: Field) -> Text? {

@@ -942,6 +942,56 @@ test "a phone number that's edited between two merges is as new as its record" {
   })
 }
 
+test "a value that both records had is as new as the newer, however it was typed" {
+  again = updated_in(4, 2, "(555) 010 1111")
+  with_stamping_center([registered_thrice()[0], again, registered_thrice()[2]], () => {
+    expect run_command("merge 1 2 --yes").exit_code == 0
+    expect run_command("merge 1 3 --yes").exit_code == 0
+    expect Peers.volunteer(1).phone == "555-010-1111"
+  })
+}
+
+test "a merge doesn't make a birth date plausible that was in the future when it was given" {
+  unborn = Volunteer { ..registered_thrice()[0], birth_date: "2026-12-01" }
+  born = Volunteer { ..updated_in(0, 3, none), birth_date: "1990-02-28" }
+  with_stamping_center([unborn, registered_thrice()[1], born], () => {
+    expect run_command("merge 1 2 --yes").exit_code == 0
+    expect run_command("merge 1 3 --yes").exit_code == 0
+    expect Peers.volunteer(1).birth_date == "1990-02-28"
+  })
+}
+
+// Returns 1's phone number once 4 has been merged into it, after two merges were undone.
+fn phone_after_two_undos(interlude: fn()) -> Text? {
+  phones = ["555-010-1111", "555-010-2222", "555-010-3333", "555-010-4444"]
+  volunteers =
+    [(1, 1), (2, 2), (0, 3), (3, 4)].map(((month, id)) => updated_in(month, id, phones[id - 1]))
+  with_stamping_center(volunteers, () => {
+    for command in ["merge 1 2 --yes", "merge 1 3 --yes --keep 1", "undo 2", "undo 1"] {
+      expect run_command(command).exit_code == 0
+    }
+
+    interlude()
+    expect run_command("merge 1 4 --yes").exit_code == 0
+  })
+
+  Peers.volunteer(1).phone
+}
+
+test "a value that an undo took away is new if someone types it again" {
+  expect phone_after_two_undos(() => Peers.set_phone(1, "555-010-2222")) == "555-010-2222"
+}
+
+test "values are dated from accounts that don't say when they were undone" {
+  expect phone_after_two_undos(() => {
+    for path in ["merges/1.json", "merges/2.json"] {
+      saved = read_file(path) else panic("the undo saved it")
+      expect saved.contains(",\n  \"undone_after\": 2")
+      write_file(path, saved.replace(",\n  \"undone_after\": 2", ""))
+    }
+  }) == "555-010-4444"
+}
+
 // ## Looking back
 
 test "the history shows how each merge stands" {

@@ -1,6 +1,7 @@
 // The `preview` and `merge` commands.
 import error
 import ./accounts { Account }
+import ./ages { Ages }
 import ./archive { Archive }
 import ./batches
 import ./center { Center }
@@ -50,8 +51,9 @@ fn Request.check_not_held_up(self, earlier: [Account]) {
 
 pub fn preview(server: Center, store: Archive, request: Request) {
   request.check()
-  request.check_not_held_up(store.accounts())
-  show_plan(choose_survivor(server, request))
+  earlier = store.accounts()
+  request.check_not_held_up(earlier)
+  show_plan(choose_survivor(server, request), Ages(earlier))
 }
 
 pub data Approval { is_given: Bool, allows_clash: Bool, allows_lost_hours: Bool }
@@ -156,30 +158,32 @@ fn begin(
 
   // Two who were booked at different places at once are only merged if staff insist.
   claim if succeeds and not approval.allows_clash {
-    last show_plan(shown) returned _
+    last show_plan(shown, _) returned _
       and not clashes.have_clash(shown.items_of(shown.survivor), shown.items_of(shown.spare))
   }
 
   // Nobody ends up with fewer minutes for a shift, unless staff allow it.
   claim if succeeds and not approval.allows_lost_hours {
-    last show_plan(shown) returned _ and lost_hours.keeps_all_minutes(shown)
+    last show_plan(shown, _) returned _ and lost_hours.keeps_all_minutes(shown)
   }
 
   // One plan is shown before staff are asked, and the account has that plan.
   claim show_plan.calls.size <= 1
   claim before dialog.confirm(_) { show_plan returned _ }
   claim if succeeds {
-    last show_plan(shown) returned _
+    last show_plan(shown, used) returned _
       and result.survivor == shown.survivor
       and result.spare == shown.spare
-      and result.fields == choices.best_fields(shown.survivor, shown.spare)
+      and result.fields == choices.best_fields(shown.survivor, shown.spare, used)
   }
 
   request.check_not_held_up(earlier)
   pair = choose_survivor(server, request)
-  show_plan(pair)
+  ages = Ages(earlier)
+  show_plan(pair, ages)
   if not is_approved(pair, approval) { fail refuse("nothing was merged") }
-  Account((earlier.last()?.number else 0) + 1, store.server, Clock.now(), pair)
+  fields = choices.best_fields(pair.survivor, pair.spare, ages)
+  Account((earlier.last()?.number else 0) + 1, store.server, Clock.now(), pair, fields)
 }
 
 // Returns the account of a merge that had ended, once staff have approved adding the spare's items.
@@ -337,10 +341,10 @@ fn choose_survivor(server: Center, request: Request) -> Pair {
   if first_survives { Pair(first, second) } else { Pair(second, first) }
 }
 
-fn show_plan(pair: Pair) {
+fn show_plan(pair: Pair, ages: Ages) {
   // Staff see who's kept, and every change to a field or an item.
   claim say(heading(pair)) called
-  claim every change in choices.best_fields(pair.survivor, pair.spare) {
+  claim every change in choices.best_fields(pair.survivor, pair.spare, ages) {
     say(field_line(change)) called
   }
 
@@ -348,7 +352,7 @@ fn show_plan(pair: Pair) {
 
   say(heading(pair))
 
-  changes = choices.best_fields(pair.survivor, pair.spare)
+  changes = choices.best_fields(pair.survivor, pair.spare, ages)
   for field in Field.all {
     held = pair.survivor.get(field)
     offered = pair.spare.get(field)

@@ -1,14 +1,12 @@
 import ./choices { FieldChange }
 import ./records { Item, Record, Volunteer, VolunteerId }
-import ./samples { at_hour, hours, pair_of, signup, voided, volunteer }
+import ./samples { account_of, hours, pair_of, signup, voided, volunteer }
 
 fn survivor() -> Volunteer { volunteer(1, "A. Lee") }
 fn spare() -> Volunteer { volunteer(2, "Ann Lee") }
 fn retired_spare() -> Volunteer { Volunteer { ..spare(), is_retired: true } }
 
-fn approved() -> Account {
-  Account(1, "server", at_hour(0), pair_of(survivor(), spare(), []))
-}
+fn approved() -> Account { account_of(pair_of(survivor(), spare(), [])) }
 
 test "doubles are voided before anything else moves" {
   pair = pair_of(survivor(), spare(), [hours(1, 1, 9, 60), hours(2, 2, 9, 90), hours(3, 2, 9, 30)])

@@ -1,5 +1,8 @@
 // Short ways for tests to make records.
 import time
+import ./accounts { Account }
+import ./ages { Ages }
+import ./choices
 import ./pairs { Pair }
 import ./records { Record, Certificate, Hours, Item, ShiftId, Signup, Volunteer, VolunteerId }
 
@@ -52,4 +55,9 @@ pub fn pair_of(first: Volunteer, second: Volunteer, items: [Item]) -> Pair {
     Record { volunteer: first, items: items.filter(item => item.volunteer == first.id) },
     Record { volunteer: second, items: items.filter(item => item.volunteer == second.id) },
   )
+}
+
+// Returns the account of merge 1, as it's approved.
+pub fn account_of(pair: Pair) -> Account {
+  Account(1, "server", at_hour(0), pair, choices.best_fields(pair.survivor, pair.spare, Ages([])))
 }

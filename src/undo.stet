@@ -20,7 +20,7 @@ pub fn run(server: Center, store: Archive, number: Int) {
   }
 
   // Nothing is planned until an earlier run's writes have been canceled.
-  claim before finish(_, _, account) {
+  claim before finish(_, _, account, _) {
     last batches.cancel_in_flight(_, _, used) returned settled
       and identical(account, settled)
       and any Archive.accounts(_) returned all {
@@ -37,7 +37,7 @@ pub fn run(server: Center, store: Archive, number: Int) {
 
   pair = {
     account = batches.cancel_in_flight(server, store, account)
-    finish(server, store, edit account)
+    finish(server, store, edit account, latest_number: all[all.size - 1].number)
   } catch e {
     if account.stage is :undoing {
       dialog.warn("The undo isn't finished. To finish it, run `{account.command_to_finish()}`.")
@@ -53,7 +53,7 @@ pub fn run(server: Center, store: Archive, number: Int) {
 }
 
 // Returns the pair as it ended up.
-fn finish(server: Center, store: Archive, edit account: Account) -> Pair {
+fn finish(server: Center, store: Archive, edit account: Account, latest_number: Int) -> Pair {
   // An owner is only ever recorded from an answer.
   claim before undoing.next_step(used, _) { has_only_answers(old account, used) }
   claim before Archive.save(_, saved) { has_only_answers(old account, saved) }
@@ -96,7 +96,13 @@ fn finish(server: Center, store: Archive, edit account: Account) -> Pair {
         sent += 1
       }
       :done => {
-        store.save(Account { ..account, stage: :undone, in_flight: [] })
+        store.save(Account {
+          ..account,
+          stage: :undone,
+          in_flight: [],
+          undone_after: latest_number,
+        })
+
         return pair
       }
     }

@@ -1,7 +1,7 @@
 import ./accounts { Edit }
 import ./merging
 import ./records { Volunteer }
-import ./samples { at_hour, certificate, hours, pair_of, voided, volunteer }
+import ./samples { account_of, certificate, hours, pair_of, voided, volunteer }
 
 fn survivor() -> Volunteer { volunteer(1, "A. Lee") }
 fn spare() -> Volunteer { volunteer(2, "Ann Lee") }
@@ -9,7 +9,7 @@ fn spare() -> Volunteer { volunteer(2, "Ann Lee") }
 // The merge moved hours 2, voided hours 1 as their double, and gave the survivor the spare's name.
 fn merged() -> Account {
   pair = pair_of(survivor(), spare(), [hours(1, 1, 9, 60), hours(2, 2, 9, 90)])
-  var account = Account(1, "server", at_hour(0), pair)
+  var account = account_of(pair)
   account.note(pair, merging.next_batch(account, pair))
   account
 }
@@ -88,7 +88,7 @@ test "a double stays void if the item that displaced it has to stay" {
 
 test "a double stays void if its owner has been given the item that displaced it" {
   before = pair_of(survivor(), spare(), [hours(1, 1, 9, 90), hours(2, 2, 9, 60)])
-  var account = Account(1, "server", at_hour(0), before)
+  var account = account_of(before)
   account.note(before, merging.next_batch(account, before))
 
   double = voided(hours(2, 1, 9, 60))
