@@ -18,7 +18,11 @@ pub shared type FakeCenter {
   pub shared_emails: List<Text> = [],
   // If this is set, each change to a volunteer is made a minute later, and sets its `updated`.
   pub present: Moment? = none,
+  pub quirks: List<Quirk> = [],
 }
+
+// A member of the volunteer or the item at `path` is sent as this JSON, or left out if that's none.
+pub data Quirk { path: Text, member: Text, value: Text? }
 
 // A change that someone else makes.
 pub type OtherEdit = item(Item) | volunteer(Volunteer)
@@ -30,15 +34,16 @@ pub FakeCenter is Peers {
     }
 
     match request.route {
-      ["GET", "volunteers"] => page(request, @volunteers.map(volunteer => json.encode(volunteer)))
+      ["GET", "volunteers"] =>
+        page(request, @volunteers.map(volunteer => @volunteer_json(volunteer)))
       ["GET", "volunteers", id] => {
         found = @volunteers.first_where(volunteer => "{volunteer.id}" == id)
           else return FakeResponse { status: 404 }
-        FakeResponse { body: json.encode(found) }
+        FakeResponse { body: @volunteer_json(found) }
       }
       ["GET", "volunteers", id, listed] => {
         owned = @items.filter(item => "{item.volunteer}" == id and collection(item) == listed)
-        page(request, owned.map(item => item_json(item)))
+        page(request, owned.map(item => @with_quirks(path_of(item), item_json(item))))
       }
       ["PATCH", patched, id] => {
         if @patches == @patch_limit {
@@ -213,6 +218,27 @@ fn collection(item: Item) -> Str {
 }
 
 pub fn path_of(item: Item) -> Text { "/{collection(item)}/{item.id}" }
+
+pub fn FakeCenter.send_as(edit self, path: Str, member: Str, value: Text?) {
+  @quirks.push(Quirk { path, member, value })
+}
+
+fn FakeCenter.with_quirks(self, path: Str, entry: Text) -> Text {
+  var sent = copy entry
+  for quirk in @quirks {
+    if quirk.path != path { continue }
+    var tree = json.parse(sent).tree() catch _ { panic("the fake wrote it") }
+    _ = tree.remove(quirk.member)
+    sent = tree.json()
+    if quirk.value is some(value) { sent = "\{\"{quirk.member}\":{value},{sent[1..]}" }
+  }
+
+  sent
+}
+
+fn FakeCenter.volunteer_json(self, volunteer: Volunteer) -> Text {
+  @with_quirks("/volunteers/{volunteer.id}", json.encode(volunteer))
+}
 
 fn item_json(item: Item) -> Text {
   content = match item.content {

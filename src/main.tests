@@ -992,6 +992,34 @@ test "values are dated from accounts that don't say when they were undone" {
   }) == "555-010-4444"
 }
 
+// ## Odd records
+
+const twins_line = "1 (Ann Lee) and 2 (Ann Lee): same name, same email\n"
+
+fn set_times(signup_id: Int, start: Moment, end: Moment) {
+  Peers.send_as("/signups/{signup_id}", "start", json.encode(start))
+  Peers.send_as("/signups/{signup_id}", "end", json.encode(end))
+}
+
+test "a sign-up of no length is suggested, merged and given back like any other" {
+  with_center(twins(), [signup(5, 1, 9)], () => {
+    set_times(5, at_hour(9), at_hour(9))
+    expect run_command("suggest") == CommandResult { stdout: twins_line }
+    expect run_command("merge 1 2 --yes --keep {each(1, 2)}").exit_code == 0
+    expect run_command("undo 1").exit_code == 0
+    expect Peers.state() == State { volunteers: twins(), items: [signup(5, 1, 9)] }
+  })
+}
+
+test "a sign-up of no length clashes with a shift that starts then, but not one that ends then" {
+  (start, end, printed) = each((9, 12, "No likely duplicates.\n"), (8, 9, twins_line))
+  with_center(twins(), [signup(5, 1, 9), signup(6, 2, 10, place: "Park")], () => {
+    set_times(5, at_hour(9), at_hour(9))
+    set_times(6, at_hour(start), at_hour(end))
+    expect run_command("suggest") == CommandResult { stdout: printed }
+  })
+}
+
 // ## Looking back
 
 test "the history shows how each merge stands" {
