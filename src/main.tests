@@ -1389,6 +1389,23 @@ test "for any history, a likely pair is suggested unless it has a clash" (entrie
   })
 }
 
+test "sign-ups of any length at two places clash just if they share a moment" {
+  spans = [(2, each(0..=3)), (each(0..=5), each(0..=3))]
+  with_center(twins(), [signup(1, 1, 9), signup(2, 2, 10, place: "Park")], () => {
+    // Times are in half minutes, so a sign-up of no length takes up two.
+    var booked = List<Int>()
+    for at, (start, length) in spans {
+      set_times(at + 1, at_hour(9) + 30s * start, at_hour(9) + 30s * (start + length))
+      for tick in 0..if length == 0 { 2 } else { length } { booked.push(start + tick) }
+    }
+
+    has_clash = Set.of(booked).size < booked.size
+    expect run_command("suggest")
+      == CommandResult { stdout: if has_clash { "No likely duplicates.\n" } else { twins_line } }
+    expect run_command("merge 1 2 --yes").exit_code == if has_clash { 1 } else { 0 }
+  })
+}
+
 // ## Generated fields
 
 // Whether each of the two filled a field in, and whose a later edit of the survivor's is.
