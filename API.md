@@ -16,7 +16,7 @@ Every item has `id`, `version`, `volunteer` and `void`. A void item, such as a c
 
 | Item | Its other fields |
 |-|-|
-| sign-up | `shift` (an id), `place`, `start`, `end` (after the start), `attended` |
+| sign-up | `shift` (an id), `place`, `start`, `end` (not before the start), `attended` |
 | hours | `shift` (null for work outside any shift), `date` (as 2027-01-04), `minutes` (0 or more) |
 | certificate | `course` |
 

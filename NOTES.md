@@ -11,7 +11,6 @@
 - **Can hours outside any shift be doubles?** Nothing identifies the work, so they're all kept, even with the same date and length.
 - **Should a merge ask again if things change after the approval?** It finishes even if a clash has appeared since, and gives the survivor the field values that were approved, even if the spare's have been edited. If someone voids the item that was kept, the shift is left uncounted, with a warning. The alternative is to stop and ask.
 - **Should an undo revive a double that it would now only report?** A double stays void if someone gave it back to the spare by hand. It also does if it's the first spare's in a chain of two merges, and a newer item for its shift kept it void when the second was undone. Either way the spare is left without that shift, and staff are told "Not as it was".
-- **Can a sign-up have no length, or hours be negative?** API.md rules both out. Either stops its volunteer's merges and undos, even if it's void, and such a sign-up in any likely pair stops `suggest`. The alternative is to accept them.
 
 ## Rules that must always hold
 1. After a merge, every shift that I worked counts exactly once: none is lost and none is doubled.
@@ -28,7 +27,7 @@
 - A pair is likely if the names are the same or similar, and they share an email, a phone number, a birth date or an address. Case, accents, punctuation, word order, and a country or area code that only one of them gave, are ignored. A similar name has an initial or a shortened given name, other middle names, or a typo in a word of four letters or more.
 - The family name is the last word, or what comes before a comma, unless only a suffix such as Jr. follows that. One name of a pair may also begin with it, with no comma.
 - A pair with different family names needs the same given name and birth date, and one more detail. A pair with different birth dates needs the same name and email.
-- Places are the same only if they're spelled the same. Canceled sign-ups don't clash, and nor do shifts that only touch.
+- Places are the same only if they're spelled the same. Canceled sign-ups don't clash, and nor do shifts that only touch. A sign-up of no length lasts one minute.
 - The two volunteers of a merge or an undo that's under way are left out, with a warning, since their sign-ups may be on each other's records.
 - If anyone's sign-ups can't be read, nothing is suggested. A pair whose merge was undone is still suggested, with a warning.
 

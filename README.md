@@ -46,7 +46,7 @@ The numbers are those of the rules in NOTES.md. The proofs are about what the pr
 8. **No hours are lost unawares.** Without `--allow-lost-hours`, a plan is only approved if it leaves each shift with at least the minutes that either record had when it was shown, counting exact repeats once. That no other plan is declined for this, and the lines that name the shifts, are only tested.
 
 ## What's checked as it runs
-- The server sent the volunteer that was asked for, listed only that volunteer's items, and gave each shift an end after its start.
+- The server sent the volunteer that was asked for, listed only that volunteer's items, and gave no shift an end before its start.
 - An account is for this server, and is filed under its own number.
 
 ## What's only tested

@@ -9,7 +9,12 @@ fn booking(item: Item) -> Signup? {
 
 // A shift doesn't overlap one that starts just as it ends.
 fn is_clash(a: Signup, b: Signup) -> Bool {
-  a.start < b.end and b.start < a.end and a.place != b.place
+  a.start < busy_until(b) and b.start < busy_until(a) and a.place != b.place
+}
+
+// A sign-up of no length still has its volunteer be somewhere.
+fn busy_until(signup: Signup) -> Moment {
+  if signup.end == signup.start { signup.start + 1m } else { signup.end }
 }
 
 pub spec fn have_clash(first: [Item], second: [Item]) -> Bool {
@@ -65,6 +70,10 @@ pub fn without_clashes(
 spec fn place_at(item: Item, moment: Moment) -> Str? {
   match item.content {
     :signup(signup) if not item.is_void and signup.start <= moment < signup.end => signup.place
+    :signup(signup)
+      if not item.is_void
+        and signup.start == signup.end
+        and signup.start <= moment < signup.start + 1m => signup.place
     else => none
   }
 }

@@ -49,7 +49,7 @@ pub table Kind | noun: Str {
 pub data ItemKey { kind: Kind, id: Int }
 
 pub data Signup { shift: ShiftId, place: Text, start: Moment, end: Moment, attended: Bool }
-  where start < end, "a shift has to end after it starts"
+  where start <= end, "a shift can't end before it starts"
 
 // Hours that were worked outside any shift have none.
 pub data Hours { shift: ShiftId?, date: time.Date, minutes: Size }
