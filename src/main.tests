@@ -1020,6 +1020,34 @@ test "a sign-up of no length clashes with a shift that starts then, but not one 
   })
 }
 
+fn two_pairs() -> List<Volunteer> {
+  twins() + [3, 4].map(id => Volunteer { ..volunteer(id, "Bo Li"), email: "bo@example.org" })
+}
+
+const other_pair_line = "3 (Bo Li) and 4 (Bo Li): same name, same email\n"
+
+test "an odd item is named, and only keeps its own volunteer out of the suggestions" {
+  with_center(two_pairs(), [signup(5, 1, 9)], () => {
+    Peers.send_as("/signups/5", "end", "null")
+    suggested = run_command("suggest")
+    expect suggested.exit_code == 0 and suggested.stdout == other_pair_line
+    expect suggested.stderr.contains("volunteer 1's sign-up 5")
+
+    merge_run = run_command("merge 1 2 --yes")
+    expect merge_run.exit_code == 3 and merge_run.stderr.contains("volunteer 1's sign-up 5")
+    expect Peers.patches == 0
+  })
+}
+
+test "an odd volunteer is named once, and the rest are still suggested" {
+  with_center(two_pairs(), [], () => {
+    Peers.send_as("/volunteers/3", "updated", "null")
+    run = run_command("suggest")
+    expect run.exit_code == 0 and run.stdout == twins_line
+    expect run.stderr.contains("volunteer 3") and run.stderr.lines().size == 1
+  })
+}
+
 // ## Looking back
 
 test "the history shows how each merge stands" {
