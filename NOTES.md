@@ -23,13 +23,17 @@
 8. Unless staff allowed it, no approved plan gives me fewer minutes for a shift than either record had, exact repeats aside.
 
 ## Other rules
+**Odd records**
+- A volunteer or an item is odd if it breaks API.md, even if it's retired or void, or is an item that's listed for someone else. The message gives the volunteer's id, and the item's kind and id, as far as they can be read. It stops a preview, a merge or an undo of that volunteer, with exit 3.
+
 **Suggesting**
 - A pair is likely if the names are the same or similar, and they share an email, a phone number, a birth date or an address. Case, accents, punctuation, word order, and a country or area code that only one of them gave, are ignored. A similar name has an initial or a shortened given name, other middle names, or a typo in a word of four letters or more.
 - The family name is the last word, or what comes before a comma, unless only a suffix such as Jr. follows that. One name of a pair may also begin with it, with no comma.
 - A pair with different family names needs the same given name and birth date, and one more detail. A pair with different birth dates needs the same name and email.
 - Places are the same only if they're spelled the same. Canceled sign-ups don't clash, and nor do shifts that only touch. A sign-up of no length lasts one minute.
 - The two volunteers of a merge or an undo that's under way are left out, with a warning, since their sign-ups may be on each other's records.
-- If anyone's sign-ups can't be read, nothing is suggested. A pair whose merge was undone is still suggested, with a warning.
+- It reads every volunteer, and the items of those in a likely pair. Anyone with an odd record among those is left out, with a warning. If a call fails or a page can't be read, nothing is suggested.
+- A pair whose merge was undone is still suggested, with a warning.
 
 **Merging**
 - The record with more items that count survives, and in a tie, the one that registered first.

@@ -20,13 +20,15 @@ If items reach the retired spare later, run the same `merge` again. It shows a p
 
 Accounts are JSON files in `MERGE_ACCOUNTS`, or else in ~/.local/share/volunteer-merge. They hold personal details, so only their owner can read them. **Run every merge for a server from the same folder, and back it up:** it's the only way to undo one, and what keeps two merges from running at once.
 
+If a volunteer or an item breaks API.md, the message says which. `suggest` warns and leaves that volunteer out, and the other commands stop until it's put right on the server.
+
 The exit code is 0 if it's done, 1 if the command or the person running it declined, 2 for a wrong option or setting, and 3 if the server or the disk failed.
 
 ## What's proved
 The numbers are those of the rules in NOTES.md. The proofs are about what the program reads, plans, saves and sends, so they all suppose that the server keeps to API.md. Rules 5 to 7 don't cover someone else's change that looks just like one which the program had planned (see the open questions in NOTES.md).
 
 1. **Each shift counts once.** Combining two histories leaves no shift with two sign-ups or two entries of hours. It loses no booking, no attendance and no shift's longest entry, and it only voids an item that has a double. A merge's writing only ends in success once a fresh read shows the survivor active, the spare retired, every item with the survivor and no doubles.
-2. **Nobody is in two places.** `suggest` only prints a pair if it has fetched each one's own sign-ups, and there's no moment at which they're booked at different places. No sign-up on a fetched page is left out, each line begins with the labels of the two who were checked, and every likely pair with no clash is printed. The exception is anyone whose merge or undo is under way, who is never printed.
+2. **Nobody is in two places.** `suggest` only prints a pair if it has fetched each one's own sign-ups, and there's no moment at which they're booked at different places. No sign-up on a fetched page is left out, each line begins with the labels of the two who were checked, and every likely pair with no clash is printed. The exceptions are anyone whose merge or undo is under way, who is never printed, and anyone whose record or items were found to break API.md. Which records those are, and the warnings, are only tested.
 3. **Only what staff approved changes.**
    - A merge only goes ahead after a typed yes, a `--yes`, or from the saved account of an unfinished one. `suggest`, `preview` and `history` send no changes.
    - If the two were booked at different places at once when the plan was shown, it also needs `--allow-clash`.

@@ -1,7 +1,7 @@
 // The volunteer center's HTTP API, which API.md describes.
 import error
 import format
-import json { Json }
+import json { Json, RawJson }
 import web
 import ./pairs { Pair }
 import ./records { Certificate, Content, Hours, Item, Kind, Record, Signup, Volunteer, VolunteerId }
@@ -24,8 +24,8 @@ fn list_path(owner: VolunteerId, kind: Kind) -> Url {
   "/volunteers/{Int(owner)}/{collection(kind)}"
 }
 
-data Page<T> { items: List<T>, next: Text? = none }
-Page<T: Json> is Json
+// Each entry is read by itself, so that an odd one doesn't spoil its page.
+data Page is Json { items: List<RawJson>, next: Text? = none }
 
 data ListedItem<T> {
   id: Int,
@@ -37,42 +37,78 @@ data ListedItem<T> {
 
 ListedItem<T: Json> is Json
 
-fn Center.all_pages<T: Json + Owned>(self, path: Url) -> List<T> {
+fn Center.all_pages(self, path: Url) -> List<RawJson> {
   // It reads as far as the last page, and drops nothing.
   claim if succeeds {
-    any web.Client.get_json<Page<T>>(_, _) returned page { page.next is none }
+    any web.Client.get_json<Page>(_, _) returned page { page.next is none }
   }
 
   claim if succeeds {
-    every web.Client.get_json<Page<T>>(_, _) returned page {
+    every web.Client.get_json<Page>(_, _) returned page {
       every entry in page.items {
         any kept in result { identical(kept, entry) }
       }
     }
   }
 
-  var page = @api.get_json<Page<T>>(path)
-  var entries = List<T>(), cursors = Set<Text>()
+  var page = @api.get_json<Page>(path)
+  var entries = List<RawJson>(), cursors = Set<Text>()
   loop {
     Page { items, next } = take page
     entries.append(items)
     cursor = next else return entries
     if cursors.has(cursor) { fail error.other("the server's pages go around in a circle") }
     cursors.add(cursor)
-    page = @api.get_json<Page<T>>("{path}?page={cursor}")
+    page = @api.get_json<Page>("{path}?page={cursor}")
   }
 }
 
+// A volunteer or an item that breaks API.md. The message says which, so that staff can find it.
+pub data OddRecord { message: Text }
+
+data Identified is Json { id: Int }
+
+fn id_of(entry: RawJson) -> Int? { json.try_decode<Identified>(entry.text())?.id }
+
+fn odd_record(name: Str, reason: Str) -> OddRecord {
+  OddRecord { message: "{name} can't be read: {reason}" }
+}
+
+fn odd_volunteer(id: Int?, reason: Str) -> OddRecord {
+  odd_record(if id is some(known) { "volunteer {known}" } else { "a volunteer" }, reason)
+}
+
+fn odd_item(owner: VolunteerId, kind: Kind, entry: RawJson, reason: Str) -> OddRecord {
+  number = if id_of(entry) is some(id) { " {id}" } else { "" }
+  odd_record("volunteer {owner}'s {kind.noun}{number}", reason)
+}
+
+pub data Listing { volunteers: List<Volunteer>, odd: List<OddRecord> }
+
 // Returns each volunteer once, even if a change during the listing put them on two pages.
-pub fn Center.volunteers(self) -> List<Volunteer> {
-  Map.of(@all_pages<Volunteer>("/volunteers"), volunteer => (volunteer.id, volunteer)).values()
+pub fn Center.volunteers(self) -> Listing {
+  var readable = Map<VolunteerId, Volunteer>(), odd = Set<OddRecord>()
+  var odd_ids = Set<Int?>()
+  for entry in @all_pages("/volunteers") {
+    volunteer = entry.decode<Volunteer>() catch e {
+      odd.add(odd_volunteer(id_of(entry), e.public_message()))
+      odd_ids.add(id_of(entry))
+      continue
+    }
+
+    readable[volunteer.id] = volunteer
+  }
+
+  readable.retain((id, _) => not odd_ids.has(Int(id)))
+  Listing { volunteers: readable.values(), odd: odd.keys() }
 }
 
 pub fn Center.signups(self, owner: VolunteerId) -> List<Item> {
   // These are the sign-ups that the server lists for this volunteer, with none left out.
   claim if succeeds {
-    last Center.all_pages<ListedItem<Signup>>(_, path) returned listed
-      and path == list_path(owner, :signup)
+    last Center.listed_items<Signup>(_, asked, kind) returned listed
+      and asked == owner
+      and kind is :signup
       and (every entry in listed { result.any(item => item.id == entry.id) })
       and every item in result {
         any entry in listed {
@@ -90,25 +126,28 @@ pub fn Center.signups(self, owner: VolunteerId) -> List<Item> {
   @items<Signup>(owner, :signup, signup => :signup(signup))
 }
 
+pub fn Center.hours_and_certificates(self, owner: VolunteerId) -> List<Item> {
+  @items<Hours>(owner, :hours, hours => :hours(hours))
+    + @items<Certificate>(owner, :certificate, certificate => :certificate(certificate))
+}
+
 pub fn Center.record(self, id: VolunteerId) -> Record {
   claim if succeeds {
     result.volunteer.id == id and records.has_only_its_own(result)
   }
 
-  volunteer = @api.get_json<Volunteer>(
+  entry = @api.get_json<RawJson>(
     "/volunteers/{Int(id)}"
   ) catch error.Error { cause: :missing, .. } {
     fail error.other("the server has no volunteer {id}")
   }
 
+  volunteer = entry.decode<Volunteer>() catch e { fail odd_volunteer(Int(id), e.public_message()) }
   if volunteer.id != id {
     fail error.other("the server sent someone else for volunteer {id}")
   }
 
-  items = @signups(id)
-    + @items<Hours>(id, :hours, hours => :hours(hours))
-    + @items<Certificate>(id, :certificate, certificate => :certificate(certificate))
-  Record { volunteer, items }
+  Record { volunteer, items: @signups(id) + @hours_and_certificates(id) }
 }
 
 // The spare is read first, so that an item that's moving to the survivor can't be missed.
@@ -125,12 +164,7 @@ fn Center.items<T: Json + Owned>(
   kind: Kind,
   as_content: fn(T) -> Content,
 ) -> List<Item> {
-  listed = @all_pages<ListedItem<T>>(list_path(owner, kind))
-  if listed.any(entry => entry.volunteer != owner) {
-    fail error.other("the server listed someone else's {collection(kind)} for volunteer {owner}")
-  }
-
-  items = listed.map(entry => Item {
+  items = @listed_items<T>(owner, kind).map(entry => Item {
     id: entry.id,
     version: entry.version,
     volunteer: owner,
@@ -139,6 +173,39 @@ fn Center.items<T: Json + Owned>(
   })
 
   Map.of(items, item => (item.id, item)).values()
+}
+
+fn Center.listed_items<T: Json + Owned>(
+  self,
+  owner: VolunteerId,
+  kind: Kind,
+) -> List<ListedItem<T>> {
+  // An odd entry is never just skipped.
+  claim if succeeds {
+    last Center.all_pages(_, path) returned entries
+      and path == list_path(owner, kind)
+      and result.size == entries.size
+      and every at, item in result {
+        item.volunteer == owner and identical(item, json.decode<ListedItem<T>>(entries[at].text()))
+      }
+  }
+
+  @all_pages(list_path(owner, kind)).map(entry => {
+    item = json.decode<ListedItem<T>>(entry.text()) catch e {
+      fail odd_item(owner, kind, entry, e.public_message())
+    }
+
+    if item.volunteer != owner {
+      fail odd_item(
+        owner,
+        kind,
+        entry,
+        "the server listed it for them, but its volunteer is {item.volunteer}",
+      )
+    }
+
+    item
+  })
 }
 
 // A write is out of date if what it's for has changed or gone since it was read. That can be the

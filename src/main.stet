@@ -6,7 +6,7 @@ import system
 import web
 import ./archive { Archive }
 import ./batches { Rejected }
-import ./center { Center }
+import ./center { Center, OddRecord }
 import ./dialog { Refusal }
 import ./history
 import ./merge
@@ -121,6 +121,7 @@ fn main() -> u8 {
     return match e {
       Refusal(refusal) => report(exit_refused, refusal.reason)
       error.Error(failure) => report(exit_failed, failure.operator_message())
+      OddRecord(odd) => report(exit_failed, odd.message)
       Rejected(rejected) => report(exit_failed, rejected.reason())
       io.Error(failure) => report(exit_failed, "{failure}")
     }

@@ -121,7 +121,9 @@ test "nothing is suggested if someone's sign-ups can't be read" {
       each(
         Behavior { path, response: :status(404) },
         Behavior { path, response: :status(503) },
-        Behavior { path, body: `{"items": [{"id": 1}]}` },
+        Behavior { path, body: `{"items": [{"id": 1}` },
+        Behavior { path, body: `{"items": {"id": 1}}` },
+        Behavior { path, body: `{"items": [{"id": 1}], "next": "again"}` },
         Behavior { path, body: `{"items": [], "next": "again"}` },
         Behavior { path, body: `{"items": [], "next": "0"}` },
       ),
@@ -197,8 +199,10 @@ test "a server that lists the wrong person's items isn't believed" {
   with_center(people(), history(), () => {
     body = `{"items": [{"id": 1, "version": 1, "volunteer": 3, "void": false, "course": "CPR"}]}`
     set_peer_behavior("center", Behavior { path: "/volunteers/2/certificates", body })
-    expect run_command("preview 1 2")
-      == stopped(3, "the server listed someone else's certificates for volunteer 2")
+    expect run_command("preview 1 2") == stopped(
+      3,
+      "volunteer 2's certificate 1 can't be read: the server listed it for them, but its volunteer is 3",
+    )
   })
 }
 
@@ -1045,6 +1049,32 @@ test "an odd volunteer is named once, and the rest are still suggested" {
     run = run_command("suggest")
     expect run.exit_code == 0 and run.stdout == twins_line
     expect run.stderr.contains("volunteer 3") and run.stderr.lines().size == 1
+  })
+}
+
+test "an entry that isn't even an object, or repeats a member, is named as far as it can be" {
+  (entry, name) = each(
+    ("null", "volunteer 2's sign-up can't"),
+    (`{"id": 1}`, "volunteer 2's sign-up 1 can't"),
+    (`{"id": 1, "void": true, "void": false}`, "volunteer 2's sign-up 1 can't"),
+  )
+  with_center(two_pairs(), [], () => {
+    body = "\{\"items\": [{entry}]}"
+    set_peer_behavior("center", Behavior { path: "/volunteers/2/signups", body })
+    run = run_command("suggest")
+    expect run.exit_code == 0 and run.stdout == other_pair_line and run.stderr.contains(name)
+  })
+}
+
+test "a failed call or a page that can't be read still stops the suggestions" {
+  with_center(two_pairs(), [], () => {
+    path = each("/volunteers", "/volunteers/4/hours")
+    set_peer_behavior(
+      "center",
+      each(Behavior { path, response: :status(500) }, Behavior { path, body: "[]" }),
+    )
+    run = run_command("suggest")
+    expect run.exit_code == 3 and run.stdout == ""
   })
 }
 

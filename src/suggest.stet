@@ -2,7 +2,7 @@
 import tasks
 import ./accounts { Account }
 import ./archive { Archive }
-import ./center { Center }
+import ./center { Center, Listing, OddRecord }
 import ./clashes
 import ./dialog { say }
 import ./likeness { Candidate }
@@ -47,15 +47,19 @@ pub fn run(server: Center, store: Archive) {
   claim before show(_, labels, _) {
     every id, label in labels {
       any Center.volunteers(_) returned listed {
-        any volunteer in listed { volunteer.id == id and label == wording.volunteer(volunteer) }
+        any volunteer in listed.volunteers {
+          volunteer.id == id and label == wording.volunteer(volunteer)
+        }
       }
     }
   }
 
-  // Every other likely pair is checked for a clash, and each that passes is shown.
+  // Every other likely pair with no odd item is checked for a clash, and each that passes is shown.
   claim before clashes.without_clashes(checked, _) {
     last likeness.candidates returned likely and every pair in likely {
       checked.has(pair)
+        or has_odd_item(pair.first)
+        or has_odd_item(pair.second)
         or any Archive.accounts(_) returned earlier {
           last Archive.accounts returned latest and any account in latest {
             is_about_either(account, pair) and was_under_way(account, earlier)
@@ -71,7 +75,9 @@ pub fn run(server: Center, store: Archive) {
   claim never uses Stdout except [show, say_none]
 
   earlier = store.accounts()
-  volunteers = server.volunteers()
+  Listing { volunteers, odd } = server.volunteers()
+  for record in odd { warn_of(record) }
+
   likely = likeness.candidates(volunteers)
   signups = signups_of(server, likely)
   latest = store.accounts()
@@ -84,7 +90,12 @@ pub fn run(server: Center, store: Archive) {
     )
   }
 
-  candidates = likely.filter(pair => not under_way.any(account => is_about_either(account, pair)))
+  candidates = likely.filter(pair => {
+    signups.has(pair.first)
+      and signups.has(pair.second)
+      and not under_way.any(account => is_about_either(account, pair))
+  })
+
   suggested = clashes.without_clashes(candidates, signups)
   if suggested.is_empty() { return say_none() }
 
@@ -123,7 +134,26 @@ fn show(pair: Candidate, labels: Map<VolunteerId, Text>, undone: [Account]) {
   say("{labels[pair.first]} and {labels[pair.second]}: {clues}{warning}")
 }
 
-// Fails if anyone's can't be read, since a pair that wasn't checked mustn't be suggested.
+fn warn_of(odd: OddRecord) { dialog.warn("Left out, as {odd.message}") }
+
+type Fetched = signups(List<Item>) | odd(OddRecord)
+
+// Only sign-ups are compared, but any odd item would stop a merge, so the rest are read too.
+fn fetch(server: Center, id: VolunteerId) -> Fetched {
+  claim if succeeds and result is :signups(signups) {
+    last Center.signups(_, owner) returned fetched and owner == id and fetched == signups
+  }
+
+  {
+    signups = server.signups(id)
+    _ = server.hours_and_certificates(id)
+    Fetched.signups(signups)
+  } catch OddRecord(odd) {
+    :odd(odd)
+  }
+}
+
+// Leaves out anyone who has an odd item, since a pair that wasn't checked mustn't be suggested.
 fn signups_of(server: Center, candidates: [Candidate]) -> Map<VolunteerId, List<Item>> {
   claim if succeeds {
     every id, signups in result {
@@ -131,6 +161,35 @@ fn signups_of(server: Center, candidates: [Candidate]) -> Map<VolunteerId, List<
     }
   }
 
+  claim if succeeds {
+    every pair in candidates {
+      (result.has(pair.first) or has_odd_item(pair.first))
+        and (result.has(pair.second) or has_odd_item(pair.second))
+    }
+  }
+
   ids = Set.of(candidates.flat_map(pair => [pair.first, pair.second])).keys()
-  Map.of_pairs(tasks.map(ids, max_tasks: max_calls_at_once, id => (id, server.signups(id))))
+  answers = tasks.map(ids, max_tasks: max_calls_at_once, id => (id, fetch(server, id)))
+  prove every at, id in ids { answers[at].0 == id }
+  prove every answer in answers {
+    if answer.1 is :odd(_) { has_odd_item(answer.0) }
+  }
+
+  var found = Map<VolunteerId, List<Item>>()
+  for at, (id, fetched) in answers {
+    invariant every done in 0..at { found.has(ids[done]) or has_odd_item(ids[done]) }
+
+    match fetched {
+      :signups(signups) => found[id] = signups
+      :odd(odd) => warn_of(odd)
+    }
+  }
+
+  prove every id in ids { found.has(id) or has_odd_item(id) }
+  prove every pair in candidates { ids.has(pair.first) and ids.has(pair.second) }
+  found
+}
+
+spec fn has_odd_item(id: VolunteerId) -> Bool {
+  any fetch(_, owner) returned fetched { owner == id and fetched is :odd(_) }
 }
