@@ -1,6 +1,6 @@
 #!/usr/bin/env python3
 # Runs the built program, $PROGRAM, over a real socket against a city-sized center, which was written
-# from API.md. Two of its 50,000 records have 2,000 shifts each, and share half of them.
+# from API.md. Two of its 50,000 records have 2,000 shifts each, and share half of them. Two are odd.
 import collections
 import datetime
 import http.server
@@ -53,6 +53,8 @@ for shift in range(SHIFTS):
 add("certificates", volunteer=twins[0], void=False, course="First aid")
 work(2, 1, 60)
 work(twins[1], 1, 60, place="Park")
+work(3, 1, -60)
+tables["volunteers"][4]["updated"] = None
 
 
 class Center(http.server.BaseHTTPRequestHandler):
@@ -116,7 +118,7 @@ def state():
 threading.Thread(target=Server(("127.0.0.1", int(os.environ["PORT"])), Center).serve_forever, daemon=True).start()
 
 suggested = {int(line.split()[0]) for line in run("suggest")}
-assert suggested == set(range(1, DUPLICATES + 1)) - {2}, suggested
+assert suggested == set(range(1, DUPLICATES + 1)) - {2, 3, 4}, suggested
 
 before = state()
 run("merge", 1, twins[0], "--keep", 1, answers="y\n")
@@ -127,6 +129,16 @@ for table in ["signups", "hours"]:
     }
 assert tables["volunteers"][1]["email"] == "0@example.org" and tables["volunteers"][twins[0]]["retired"]
 assert run("history")[0].endswith("4001 moved, 2000 voided")
+
+# The retired spare gets as many shifts again, half of which the survivor has.
+for shift in range(SHIFTS):
+    work(twins[0], shift + 2 * SHIFTS if shift % 2 else shift // 2, 180)
+for table in ["signups", "hours"]:
+    before[table] += state()[table][-SHIFTS:]
+run("merge", 1, twins[0], "--yes")
+counted = [row for row in tables["hours"].values() if row["volunteer"] in (1, twins[0]) and not row["void"]]
+assert len(counted) == len({row["shift"] for row in counted if row["volunteer"] == 1}) == SHIFTS * 2
+assert [line.split("), ")[-1] for line in run("history")] == ["8001 moved, 4000 voided"]
 
 added = add("certificates", volunteer=1, void=False, course="CPR")
 run("undo", 1, answers=f"{twins[0]}\n")
