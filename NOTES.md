@@ -1,16 +1,9 @@
 # Notes
 
 ## Open questions
-- **Which server?** SPEC.md names no API, so this program assumes the one in API.md, in which an item moves by changing its `volunteer` and every write names the version that it read. Only src/center.stet knows the routes.
-- **Can the server say who made a change?** In API.md it can't, so rules 5 to 7 have a blind spot: a change that's just what this program had planned is taken for its own, and one that just reverses its write is taken for a write that never landed. So an undo:
-  - revives a double of the survivor's that someone canceled between the merge's read and its write, or whose write was the very one that the merge was cut off at;
-  - revives a double a second time if someone canceled it again while the undo was unfinished;
-  - takes back, without a question, a field value or an item of the spare's that someone gave to the survivor by hand while the merge was cut off.
-
-  The alternative is to ask about each of these, even when nobody else has touched anything.
-- **Can hours outside any shift be doubles?** Nothing identifies the work, so they're all kept, even with the same date and length.
-- **Should a merge ask again if things change after the approval?** It finishes even if a clash has appeared since, and gives the survivor the field values that were approved, even if the spare's have been edited. If someone voids the item that was kept, the shift is left uncounted, with a warning. The alternative is to stop and ask.
-- **Should an undo revive a double that it would now only report?** A double stays void if someone gave it back to the spare by hand. It also does if it's the first spare's in a chain of two merges, and a newer item for its shift kept it void when the second was undone. Either way the spare is left without that shift, and staff are told "Not as it was".
+- **Should `suggest` look at hours and certificates?** It does, for anyone in a likely pair, so that negative minutes leave their volunteer out. That takes three calls for each of them, where sign-ups alone would take one.
+- **Should an undo give back both old and late hours for one shift?** It does, as both were the spare's and both may be rightful. If the late entry only repeats the old one, the spare then has that shift twice. The alternative is to leave the old one void and report it, as with a sign-up.
+- **After an undo, is a value that both records had still as new as the newer?** It is, as after a merge. The alternative is for each record to get its own date back, since they turned out to be two people.
 
 ## Rules that must always hold
 1. After a merge, every shift that I worked counts exactly once: none is lost and none is doubled.
@@ -23,7 +16,9 @@
 8. Unless staff allowed it, no approved plan gives me fewer minutes for a shift than either record had, exact repeats aside.
 
 ## Other rules
-**Odd records**
+**The server**
+- It's the one in API.md. Only src/center.stet knows the routes.
+- It can't say who made a change, so rules 5 to 7 have a blind spot. A change that's just what this program had planned is taken for its own, and one that just reverses its write is taken for a write that never landed. README.md lists what that does to an undo.
 - A volunteer or an item is odd if it breaks API.md, even if it's retired or void, or is an item that's listed for someone else. The message gives the volunteer's id, and the item's kind and id, as far as they can be read. It stops a preview, a merge or an undo of that volunteer, with exit 3.
 
 **Suggesting**
@@ -39,9 +34,9 @@
 - The record with more items that count survives, and in a tie, the one that registered first.
 - For each field, any value beats a blank, a plausible one beats one that isn't, a name with more words that aren't initials beats one with fewer, and then the value that was given last wins. A birth date isn't plausible if it's after it was given, or more than 115 years before. A field that's edited on the survivor after the approval is left alone.
 - A PATCH may change `updated`. So a value that's unchanged since a merge or its undo is as old as it was before that merge, on the record that it came from. If both had it, however it was typed, that's the newer. Any other value was given at its record's `updated`.
-- Of double sign-ups, an attended one is kept. Of double hours, the longest is kept. In a tie it's the survivor's. The others are voided and filed under the survivor, and nothing is deleted. All certificates are kept.
+- Of double sign-ups, an attended one is kept. Of double hours, the longest is kept. In a tie it's the survivor's. The others are voided and filed under the survivor, and nothing is deleted. All certificates are kept, and so are all hours outside any shift, even with the same date and length.
 - A shift would drop if one record's entries of hours for it add up to more than the entry that's kept. Void entries don't count, and those with the same date and length count once. The plan has a line for each such shift, in order, and the merge is declined without `--allow-lost-hours`. Like a clash, this is only judged when the plan is shown.
-- Items that arrive after the approval are merged by the same rules, without asking again.
+- A merge doesn't ask again after its approval. Items that arrive before it ends are merged by the same rules, it finishes even if a clash has appeared, and the survivor gets the field values that were approved, even if the spare's have been edited.
 - Late items are those that the spare has after its merge has ended, even void ones. Running the merge again shows a plan for them, and merges them with the usual approval, rules and refusals, under the same number. Text fields are left alone. It's declined if a later merge that isn't undone shares a volunteer with it. `preview` only says that the spare is retired.
 - If someone voids or removes the kept item while a merge is under way, its double stays void, and staff are told to check it.
 - An unfinished merge or undo holds up any other merge of its two volunteers, and any preview. A run waits a minute for another run to end, and then gives up. It also gives up after 20 batches of writes, and can be run again.
@@ -56,4 +51,5 @@
 - A voided double stays void if its owner now has that shift by another item that they didn't have for it before, such as a new one, one that they've been given, or one whose shift was corrected. But items that counted together on the survivor when late items were approved may count together again.
 - A double that someone canceled before the merge got to it stays canceled, apart from the blind spot above.
 - An item that reached the survivor during the merge, and was voided by it, is asked about too. If it and an older double would give one person the same shift, only the one that the server lists first comes back.
+- Two other doubles stay void, and are only reported as "Not as it was": one that someone gave back to the spare by hand, and the first spare's in a chain of two merges, if a newer item for its shift kept it void when the second was undone.
 - If the server refuses to restore an item, staff are asked whether to leave it. If it refuses a volunteer's own record, the undo stops until that's put right on the server.

@@ -24,15 +24,27 @@ If a volunteer or an item breaks API.md, the message says which. `suggest` warns
 
 The exit code is 0 if it's done, 1 if the command or the person running it declined, 2 for a wrong option or setting, and 3 if the server or the disk failed.
 
-## What's proved
-The numbers are those of the rules in NOTES.md. The proofs are about what the program reads, plans, saves and sends, so they all suppose that the server keeps to API.md. Rules 5 to 7 don't cover someone else's change that looks just like one which the program had planned (see the open questions in NOTES.md).
+## Limits
+- It only works with a server that keeps to API.md.
+- That server can't say who made a change, so someone else's can be taken for the program's own. An undo:
+  - revives a double of the survivor's that someone canceled between the merge's read and its write, or whose write was the very one that the merge was cut off at;
+  - revives a double a second time if someone canceled it again while the undo was unfinished;
+  - takes back, without a question, a field value or an item of the spare's that someone gave to the survivor by hand while the merge was cut off.
+- Hours outside any shift are all kept, so work that was logged on both records counts twice.
+- A merge doesn't ask again after its approval, even if a clash or a second entry of hours appears, or the spare's fields are edited. If someone voids the item that was kept, the shift is left uncounted, with a warning.
+- An undo leaves the spare without a shift, and only reports "Not as it was", in two cases. One is a double that someone gave back to the spare by hand. The other is the first spare's double in a chain of two merges, if a newer item for its shift kept it void when the second was undone.
+- A field that's changed after a merge and then changed back counts as unchanged, and so as old as it was.
 
-1. **Each shift counts once.** Combining two histories leaves no shift with two sign-ups or two entries of hours. It loses no booking, no attendance and no shift's longest entry, and it only voids an item that has a double. A merge's writing only ends in success once a fresh read shows the survivor active, the spare retired, every item with the survivor and no doubles.
+## What's proved
+The numbers are those of the rules in NOTES.md. The proofs are about what the program reads, plans, saves and sends, so they all suppose that the server keeps to API.md. Rules 5 to 7 don't cover someone else's change that looks just like one which the program had planned (see Limits).
+
+1. **Each shift counts once.** Combining two histories leaves no shift with two sign-ups or two entries of hours. It loses no booking, no attendance and no shift's longest entry, and it only voids an item that has a double. A merge's writing only ends in success once a fresh read shows the survivor active, the spare retired, every item with the survivor and no doubles. `merge` never exits with 0 if its latest read shows an item with the spare.
 2. **Nobody is in two places.** `suggest` only prints a pair if it has fetched each one's own sign-ups, and there's no moment at which they're booked at different places. No sign-up on a fetched page is left out, each line begins with the labels of the two who were checked, and every likely pair with no clash is printed. The exceptions are anyone whose merge or undo is under way, who is never printed, and anyone whose record or items were found to break API.md. Which records those are, and the warnings, are only tested.
 3. **Only what staff approved changes.**
    - A merge only goes ahead after a typed yes, a `--yes`, or from the saved account of an unfinished one. `suggest`, `preview` and `history` send no changes.
    - If the two were booked at different places at once when the plan was shown, it also needs `--allow-clash`.
-   - It's of the two volunteers that staff named. Before they're asked, they get a line for the survivor and for each field and item that would change. The account has that survivor, spare and field changes, and the merge writes no other text field. Items are planned again from each read, so later arrivals are merged without being shown.
+   - Late items need the same approval, after a line for each item that would change. They join the saved account of their merge, only if no later merge that isn't undone shares a volunteer with it, and no text field is written for them.
+   - It's of the two volunteers that staff named. Before they're asked about a new merge, they get a line for the survivor and for each field and item that would change. The account has that survivor, spare and field changes, and the merge writes no other text field. Items are planned again from each read, so later arrivals are merged without being shown.
    - An undo works on the account whose number was given.
    - Every change is to one of the account's two volunteers, or to an item that one of them had at the latest read, and gives nothing to anyone else. The only other writes are empty PATCHes, for what the account lists as in flight.
 4. **It's written down first.** No change is sent until the account has been saved, and a merge's account names each move, void and new field value before it's sent. Each write waits for the one before it to land. Before a later run plans anything, it cancels the write that may still be on its way, with an empty PATCH. If the server refuses that, it only goes on after a typed yes.
@@ -55,6 +67,7 @@ The numbers are those of the rules in NOTES.md. The proofs are about what the pr
 - The routes, the bodies of the PATCHes, following a page's cursor, and reading a volunteer's items for a merge or an undo. Generated histories and fields are merged, counted and undone against a fake server, cut off at generated points.
 - That a saved account reads back the same.
 - That a merge or an undo does finish, and a merge can be undone, after a lost or late call, a kill, a power cut or a failing disk, with someone else's edit between a read and a write, with a second run at the same time, and on a server that takes as few as two writes from each run.
+- That an undo gives late items back exactly as they were, along with the survivor's own entries that merging them voided.
 - That a double which someone cancels ahead of a cut-off merge stays canceled.
-- Which registrations look alike, which record survives, which field values win, the order in which merges may be undone, and the wording of what's printed.
-- The built program, against a stand-in server with 50,000 volunteers and a pair that has 8,000 items. It has never been run against a real center's server.
+- Which registrations look alike, which record survives, which field values win and how old each is, the order in which merges may be undone, and the wording of what's printed.
+- The built program, against a stand-in server with 50,000 volunteers and a pair that has 8,000 items and 4,000 late ones. It has never been run against a real center's server.
