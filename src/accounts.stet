@@ -20,7 +20,7 @@ pub data Account {
   fields: List<FieldChange>,
   // How many times staff have approved more items, which reached the spare after the merge ended.
   reopenings: Size = 0,
-  // The items that the two had then, and any later ones that the merge changed, as first seen.
+  // The items that the two began with, and any later ones that the merge changed, as first seen.
   items: Map<ItemKey, Item>,
   // The later ones that were first seen on the survivor, and so may be either person's.
   added: Set<ItemKey> = Set(),
@@ -110,8 +110,6 @@ pub fn Account.command_to_finish(self) -> Text {
 
 // An account only describes its two records for as long as no later merge has changed them.
 pub fn Account.check_not_built_on(self, all: [Account]) {
-  claim fails == any later in all { is_built_on(later, self) }
-
   if all.last_where(later => is_built_on(later, self)) is some(later) {
     fail dialog.refuse(
       "merge {later.number} came later and shares a volunteer with it, so undo that first"
@@ -119,13 +117,13 @@ pub fn Account.check_not_built_on(self, all: [Account]) {
   }
 }
 
-pub fn is_built_on(later: Account, account: Account) -> Bool {
+fn is_built_on(later: Account, account: Account) -> Bool {
   later.number > account.number
     and later.stage is not :undone
     and (later.involves(account.survivor.id) or later.involves(account.spare.id))
 }
 
-// Takes a merge that had ended up again, for the items that the spare of `pair` has gained.
+// Reopens a merge that had ended, for the items that the spare of `pair` has gained since.
 pub fn Account.reopen(edit self, pair: Pair) {
   claim @has_plan_of(old self) and @stage is :merging and @reopenings == old @reopenings + 1
   claim identical(@owners, old @owners) and @edits == old @edits

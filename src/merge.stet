@@ -199,7 +199,11 @@ fn reopen(
   claim Center.apply never called
   claim if succeeds { result.has_plan_of(done) and result.reopenings > 0 }
   claim if succeeds {
-    every later in earlier { not accounts.is_built_on(later, done) }
+    every other in earlier {
+      if other.involves(done.survivor.id) or other.involves(done.spare.id) {
+        other.number <= done.number or other.stage is :undone
+      }
+    }
   }
 
   // One plan is shown before staff are asked, and it's declined for the same reasons as a new one.
