@@ -1,9 +1,9 @@
 # Notes
 
 ## Open questions
-- **Should `suggest` look at hours and certificates?** It does, for anyone in a likely pair, so that negative minutes leave their volunteer out. That takes three calls for each of them, where sign-ups alone would take one.
-- **Should an undo give back both old and late hours for one shift?** It does, as both were the spare's and both may be rightful. If the late entry only repeats the old one, the spare then has that shift twice. The alternative is to leave the old one void and report it, as with a sign-up.
-- **After an undo, is a value that both records had still as new as the newer?** It is, as after a merge. The alternative is for each record to get its own date back, since they turned out to be two people.
+- **Should `mark` exit with 1 for an id that the server doesn't have?** It exits with 3, since it's to refuse that like `merge`, which does.
+- **Has a pair had its turn if one of its records had one under another id?** It hasn't. If staff skip 1 and 2, and merge 1 into 3, triage still asks about 2 and 3. The alternative is to pass that over, as it does if 3 is merged into 1.
+- **Should `keep` and `take` outlast a plan that has changed?** They do, while the pair has the same two ids, so that a second `merge` doesn't lose a value that staff picked. The alternative is to begin again with no choices.
 
 ## Rules that must always hold
 1. After a merge, every shift that I worked counts exactly once: none is lost and none is doubled.
@@ -14,6 +14,8 @@
 6. Reversing a merge never guesses whose something is. It asks about whatever was added since.
 7. What someone else changes while the command runs isn't overwritten.
 8. Unless staff allowed it, no approved plan gives me fewer minutes for a shift than either record had, exact repeats aside.
+9. Once staff have marked me and someone else as two people, we're never suggested, and no chain of merges puts us on one record, until that mark is removed.
+10. Triage keeps every rule of suggesting and merging, and each of its merges can be finished or reversed like any other.
 
 ## Other rules
 **The server**
@@ -27,26 +29,42 @@
 - A pair with different family names needs the same given name and birth date, and one more detail. A pair with different birth dates needs the same name and email.
 - Places are the same only if they're spelled the same. Canceled sign-ups don't clash, and nor do shifts that only touch. A sign-up of no length lasts one minute.
 - The two volunteers of a merge or an undo that's under way are left out, with a warning, since their sign-ups may be on each other's records.
-- It reads every volunteer, and the items of those in a likely pair. Anyone with an odd record among those is left out, with a warning. If a call fails or a page can't be read, nothing is suggested.
+- It reads every volunteer, and all the items of those in a likely pair, even hours and certificates. Anyone with an odd record among those is left out, with a warning. If a call fails or a page can't be read, nothing is suggested.
 - A pair whose merge was undone is still suggested, with a warning.
+
+**Marks**
+- A mark stays on its two ids, and changes nothing on the server. An undo never makes, removes or asks about one.
+- It holds apart those two, and whichever records they've been merged into, through any chain of merges that aren't undone. A merge counts from its approval until its undo has ended.
+- `suggest` omits a pair that's held apart. Its plan names each such mark, and `merge` declines whatever its options, even for late items.
+- `mark` refuses the same id twice, and anyone who is unknown, retired or in an unfinished merge or undo, even if the mark is there already. If someone has brought a spare back by hand, it also waits for any such merge or undo of a record that they were merged into. It doesn't read their items.
+- `unmark` only needs the mark, so it works on retired volunteers too.
 
 **Merging**
 - The record with more items that count survives, and in a tie, the one that registered first.
 - For each field, any value beats a blank, a plausible one beats one that isn't, a name with more words that aren't initials beats one with fewer, and then the value that was given last wins. A birth date isn't plausible if it's after it was given, or more than 115 years before. A field that's edited on the survivor after the approval is left alone.
-- A PATCH may change `updated`. So a value that's unchanged since a merge or its undo is as old as it was before that merge, on the record that it came from. If both had it, however it was typed, that's the newer. Any other value was given at its record's `updated`.
+- `--take FIELD=ID` gives the survivor that volunteer's value in place of the best one, even a blank, and the value keeps its age. For a merge that was already approved, or its late items, it changes nothing, with a warning. An id outside the pair is refused even then.
+- A PATCH may change `updated`. So a value that's unchanged since a merge or its undo is as old as it was before that merge, on the record that it came from. If both had it, however it was typed, that's the newer, even after an undo. Any other value was given at its record's `updated`.
 - Of double sign-ups, an attended one is kept. Of double hours, the longest is kept. In a tie it's the survivor's. The others are voided and filed under the survivor, and nothing is deleted. All certificates are kept, and so are all hours outside any shift, even with the same date and length.
 - A shift would drop if one record's entries of hours for it add up to more than the entry that's kept. Void entries don't count, and those with the same date and length count once. The plan has a line for each such shift, in order, and the merge is declined without `--allow-lost-hours`. Like a clash, this is only judged when the plan is shown.
 - A merge doesn't ask again after its approval. Items that arrive before it ends are merged by the same rules, it finishes even if a clash has appeared, and the survivor gets the field values that were approved, even if the spare's have been edited.
 - Late items are those that the spare has after its merge has ended, even void ones. Running the merge again shows a plan for them, and merges them with the usual approval, rules and refusals, under the same number. Text fields are left alone. It's declined if a later merge that isn't undone shares a volunteer with it. `preview` only says that the spare is retired.
 - If someone voids or removes the kept item while a merge is under way, its double stays void, and staff are told to check it.
-- An unfinished merge or undo holds up any other merge of its two volunteers, and any preview. A run waits a minute for another run to end, and then gives up. It also gives up after 20 batches of writes, and can be run again.
+- An unfinished merge or undo holds up any other merge of its two volunteers, and any preview. A merge, an undo or a change to the marks waits a minute for another to end, and then gives up with exit 3. A merge or an undo also gives up after 20 batches of writes, and can be run again.
 - If the server refuses to cancel a write of a merge or an undo that was cut off, staff are asked whether to go on, even with `--yes`. If they do, that write could still land.
-- A folder of accounts belongs to one `CENTER_URL`. If the server's address changes, edit `server` in each file.
+- A folder of accounts and marks belongs to one `CENTER_URL`. If the server's address changes, edit `server` in each file.
+
+**Triage**
+- It goes through the pairs that `suggest` lists at its start, in order, and lists all volunteers only once.
+- Each pair is read again when its turn comes, and a record that has been merged since the start is replaced by its survivor. The pair is passed over if `suggest` wouldn't list it now, or if those two ids have been shown already. Such pairs aren't counted.
+- It holds nothing up while it waits for an answer. So on `merge` it reads the pair again, and if any line of the plan has changed, it says so, merges nothing, and judges the pair afresh. It does the same if `mark` is refused by then.
+- It has no way to allow lost hours. That takes the `merge` command.
+- Answers may be in any case. A `keep` or a `take` with an id outside the pair changes nothing, and asks again.
+- A failure of the server or the disk ends it with exit 3, and without the line of counts.
 
 **Undoing**
 - Merges that share a volunteer are undone newest first.
 - It asks about each item on the survivor that wasn't its own at the approval and that the merge didn't move there, and about each of its fields that has been edited. There's no default answer. If an edit is the spare's, the spare gets it and the survivor gets its old value back.
-- Late items go back to the spare as they were, without a question. What the survivor has gained is still judged from the first approval. If the spare has booked a shift again, its old booking that the merge voided stays void. Its old hours come back beside the late ones, since both may be rightful.
+- Late items go back to the spare as they were, without a question. What the survivor has gained is still judged from the first approval. If the spare has booked a shift again, its old booking that the merge voided stays void. Its old hours come back beside the late ones, since both may be rightful, even if a late entry only repeats an old one.
 - A moved item goes back with any corrections that were made to it since, such as a mark of attendance. One that has been deleted or given to a third person is reported, and left alone.
 - A voided double stays void if its owner now has that shift by another item that they didn't have for it before, such as a new one, one that they've been given, or one whose shift was corrected. But items that counted together on the survivor when late items were approved may count together again.
 - A double that someone canceled before the merge got to it stays canceled, apart from the blind spot above.
