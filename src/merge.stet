@@ -5,15 +5,14 @@ import ./ages { Ages }
 import ./archive { Archive }
 import ./batches
 import ./center { Center }
-import ./choices { FieldChange }
-import ./clashes
+import ./choices
 import ./dialog { refuse, say }
 import ./lost_hours
 import ./merging
 import ./pairs { Pair }
-import ./records { Field, Record, Signup, VolunteerId }
+import ./plans { Plan }
+import ./records { Record, VolunteerId }
 import ./wording
-import ./writes { ItemWrite }
 
 // The two volunteers that staff named, and the one that they want to survive, if they said.
 pub data Request { first: VolunteerId, second: VolunteerId, keep: VolunteerId? }
@@ -53,7 +52,7 @@ pub fn preview(server: Center, store: Archive, request: Request) {
   request.check()
   earlier = store.accounts()
   request.check_not_held_up(earlier)
-  show_plan(choose_survivor(server, request), Ages(earlier))
+  plans.show(make_plan(choose_survivor(server, request), earlier).lines())
 }
 
 pub data Approval { is_given: Bool, allows_clash: Bool, allows_lost_hours: Bool }
@@ -158,32 +157,35 @@ fn begin(
 
   // Two who were booked at different places at once are only merged if staff insist.
   claim if succeeds and not approval.allows_clash {
-    last show_plan(shown, _) returned _
-      and not clashes.have_clash(shown.items_of(shown.survivor), shown.items_of(shown.spare))
+    last make_plan returned shown and not plans.has_clash(shown.pair)
   }
 
   // Nobody ends up with fewer minutes for a shift, unless staff allow it.
   claim if succeeds and not approval.allows_lost_hours {
-    last show_plan(shown, _) returned _ and lost_hours.keeps_all_minutes(shown)
+    last make_plan returned shown and lost_hours.keeps_all_minutes(shown.pair)
   }
 
   // One plan is shown before staff are asked, and the account has that plan.
-  claim show_plan.calls.size <= 1
-  claim before dialog.confirm(_) { show_plan returned _ }
+  claim make_plan.calls.size <= 1 and plans.show.calls.size <= 1
+  claim before dialog.confirm(_) { plans.show returned _ }
   claim if succeeds {
-    last show_plan(shown, used) returned _
-      and result.survivor == shown.survivor
-      and result.spare == shown.spare
-      and result.fields == choices.best_fields(shown.survivor, shown.spare, used)
+    last make_plan returned shown
+      and last plans.show(lines) returned _
+      and lines == shown.lines()
+      and result.survivor == shown.pair.survivor
+      and result.spare == shown.pair.spare
+      and result.fields == shown.fields
   }
 
   request.check_not_held_up(earlier)
-  pair = choose_survivor(server, request)
-  ages = Ages(earlier)
-  show_plan(pair, ages)
-  if not is_approved(pair, approval) { fail refuse("nothing was merged") }
-  fields = choices.best_fields(pair.survivor, pair.spare, ages)
-  Account((earlier.last()?.number else 0) + 1, store.server, Clock.now(), pair, fields)
+  plan = make_plan(choose_survivor(server, request), earlier)
+  plans.show(plan.lines())
+  if not is_approved(plan.pair, approval) { fail refuse("nothing was merged") }
+  Account((earlier.last()?.number else 0) + 1, store.server, Clock.now(), plan.pair, plan.fields)
+}
+
+fn make_plan(pair: Pair, earlier: [Account]) -> Plan {
+  Plan { pair, fields: choices.best_fields(pair.survivor, pair.spare, Ages(earlier)) }
 }
 
 // Returns the account of a merge that had ended, once staff have approved adding the spare's items.
@@ -207,13 +209,13 @@ fn reopen(
   }
 
   // One plan is shown before staff are asked, and it's declined for the same reasons as a new one.
-  claim show_items.calls.size <= 1
-  claim before dialog.confirm(_) { show_items returned _ }
+  claim plans.item_lines.calls.size <= 1 and plans.show.calls.size <= 1
+  claim before dialog.confirm(_) { plans.show returned _ }
   claim if succeeds {
-    last show_items(shown) returned _
+    last plans.item_lines(shown) returned lines
+      and plans.show(lines) called
       and done.is_about(shown)
-      and (approval.allows_clash
-        or not clashes.have_clash(shown.items_of(shown.survivor), shown.items_of(shown.spare)))
+      and (approval.allows_clash or not plans.has_clash(shown))
       and (approval.allows_lost_hours or lost_hours.keeps_all_minutes(shown))
   }
 
@@ -225,7 +227,7 @@ fn reopen(
   say(
     "Since merge {done.number}, {wording.volunteer(pair.spare)} has gained items. Give them to {wording.volunteer(pair.survivor)}."
   )
-  show_items(pair)
+  plans.show(plans.item_lines(pair))
   if not is_approved(pair, approval) { fail refuse("nothing was merged") }
 
   var account = copy done
@@ -235,7 +237,7 @@ fn reopen(
 
 fn is_approved(pair: Pair, approval: Approval) -> Bool {
   var objections = List<Str>()
-  if clash(pair) is not none and not approval.allows_clash {
+  if plans.clash(pair) is not none and not approval.allows_clash {
     objections.push("if you're sure that they're one person, add --allow-clash")
   }
 
@@ -322,10 +324,6 @@ fn send_batches(server: Center, store: Archive, edit account: Account) -> Pair {
   fail batches.never_settles()
 }
 
-fn clash(pair: Pair) -> (Signup, Signup)? {
-  clashes.find_clash(pair.items_of(pair.survivor), pair.items_of(pair.spare))
-}
-
 fn choose_survivor(server: Center, request: Request) -> Pair {
   claim if succeeds and request.is_valid() {
     is_as_named(request, result.survivor.id, result.spare.id)
@@ -343,55 +341,4 @@ fn choose_survivor(server: Center, request: Request) -> Pair {
   }
 
   if first_survives { Pair(first, second) } else { Pair(second, first) }
-}
-
-fn show_plan(pair: Pair, ages: Ages) {
-  // Staff see who's kept, and every change to a field or an item.
-  claim say(heading(pair)) called
-  claim every change in choices.best_fields(pair.survivor, pair.spare, ages) {
-    say(field_line(change)) called
-  }
-
-  claim show_items(pair) called
-
-  say(heading(pair))
-
-  changes = choices.best_fields(pair.survivor, pair.spare, ages)
-  for field in Field.all {
-    held = pair.survivor.get(field)
-    offered = pair.spare.get(field)
-    if changes.first_where(change => change.field == field) is some(change) {
-      say(field_line(change))
-    } else if offered is not none and offered != held {
-      say("  {field.label}: keep {wording.value(held)}, not {wording.value(offered)}")
-    }
-  }
-
-  show_items(pair)
-}
-
-fn show_items(pair: Pair) {
-  claim every change in merging.item_writes(pair) { say(item_line(change)) called }
-
-  for change in merging.item_writes(pair) { say(item_line(change)) }
-  for drop in lost_hours.drops(pair) {
-    say("Shift {drop.shift} would drop from {drop.before} to {drop.after} minutes.")
-  }
-
-  if clash(pair) is some((a, b)) {
-    say(
-      "These may be two people: one is booked at {wording.booking(a)}, and the other at {wording.booking(b)}."
-    )
-  }
-}
-
-fn heading(pair: Pair) -> Text {
-  "Keep {wording.volunteer(pair.survivor)} and retire {wording.volunteer(pair.spare)}."
-}
-
-fn field_line(change: FieldChange) -> Text { "  {wording.field_change(change)}" }
-
-fn item_line(change: ItemWrite) -> Text {
-  action = if change.after.is_void == change.before.is_void { "move" } else { "void as a double" }
-  "  {action}: {wording.item(change.before)}"
 }

@@ -1,0 +1,74 @@
+// What a merge would do, as staff see it before they approve it.
+import ./choices { FieldChange }
+import ./clashes
+import ./dialog { say }
+import ./lost_hours
+import ./merging
+import ./pairs { Pair }
+import ./records { Field, Signup }
+import ./wording
+import ./writes { ItemWrite }
+
+pub data Plan { pair: Pair, fields: List<FieldChange> }
+
+pub fn show(lines: [Text]) {
+  claim every line in lines { say(line) called }
+
+  for line in lines { say(line) }
+}
+
+pub fn Plan.lines(self) -> List<Text> {
+  // Staff see who's kept, and every change to a field or an item.
+  claim result.has(heading(@pair))
+  claim every change in @fields { result.has(field_line(change)) }
+  claim every change in merging.item_writes(@pair) { result.has(item_line(change)) }
+
+  var lines: List<Text> = [heading(@pair)]
+  for field in Field.all {
+    held = @pair.survivor.get(field)
+    offered = @pair.spare.get(field)
+    changes = @fields.filter(change => change.field == field)
+    lines += changes.map(change => field_line(change))
+    if changes.is_empty() and offered is not none and offered != held {
+      lines.push("  {field.label}: keep {wording.value(held)}, not {wording.value(offered)}")
+    }
+  }
+
+  lines + item_lines(@pair)
+}
+
+pub fn item_lines(pair: Pair) -> List<Text> {
+  claim every change in merging.item_writes(pair) { result.has(item_line(change)) }
+
+  var lines = merging.item_writes(pair).map(change => item_line(change))
+  for drop in lost_hours.drops(pair) {
+    lines.push("Shift {drop.shift} would drop from {drop.before} to {drop.after} minutes.")
+  }
+
+  if clash(pair) is some((a, b)) {
+    lines.push(
+      "These may be two people: one is booked at {wording.booking(a)}, and the other at {wording.booking(b)}."
+    )
+  }
+
+  lines
+}
+
+pub spec fn has_clash(pair: Pair) -> Bool {
+  clashes.have_clash(pair.items_of(pair.survivor), pair.items_of(pair.spare))
+}
+
+pub fn clash(pair: Pair) -> (Signup, Signup)? {
+  clashes.find_clash(pair.items_of(pair.survivor), pair.items_of(pair.spare))
+}
+
+fn heading(pair: Pair) -> Text {
+  "Keep {wording.volunteer(pair.survivor)} and retire {wording.volunteer(pair.spare)}."
+}
+
+fn field_line(change: FieldChange) -> Text { "  {wording.field_change(change)}" }
+
+fn item_line(change: ItemWrite) -> Text {
+  action = if change.after.is_void == change.before.is_void { "move" } else { "void as a double" }
+  "  {action}: {wording.item(change.before)}"
+}
