@@ -3,6 +3,7 @@ import time
 import unicode
 import ./ages { Ages }
 import ./fields
+import ./picks { Pick, picked_owner }
 import ./records { Field, Record, Volunteer }
 
 // The record with the longer history survives, since less has to move. In a tie it's the older one.
@@ -17,6 +18,42 @@ fn seniority(record: Record) -> (Int, Moment, Int) {
 
 // A value of none is a field that's not set.
 pub data FieldChange { field: Field, before: Text?, after: Text? }
+
+// Returns the changes that give the survivor each value that staff picked, and the best of the
+// rest.
+pub fn chosen_fields(
+  survivor: Volunteer,
+  spare: Volunteer,
+  ages: Ages,
+  picks: [Pick],
+) -> List<FieldChange> {
+  // A change to the value that's there already would be sent again and again.
+  claim every change in result {
+    change.before == survivor.get(change.field)
+      and change.after == spare.get(change.field)
+      and change.after != change.before
+  }
+
+  // The survivor ends with the value that was picked, and is only given a blank that was picked.
+  claim every field: Field {
+    is_changed = result.any(change => change.field == field)
+    ending = if is_changed { spare.get(field) } else { survivor.get(field) }
+    match picked_owner(picks, field) {
+      some(owner) => ending
+        == if owner == spare.id { spare.get(field) } else { survivor.get(field) }
+      none => not is_changed or filled_in(spare, field) is not none
+    }
+  }
+
+  best = best_fields(survivor, spare, ages)
+  Field.all
+    .filter(field => match picked_owner(picks, field) {
+      some(owner) => owner == spare.id
+      none => best.any(change => change.field == field)
+    })
+    .map(field => FieldChange { field, before: survivor.get(field), after: spare.get(field) })
+    .filter(change => change.after != change.before)
+}
 
 // Returns the changes that give the survivor the best value of each field.
 pub fn best_fields(survivor: Volunteer, spare: Volunteer, ages: Ages) -> List<FieldChange> {

@@ -10,6 +10,7 @@ import ./center { Center, OddRecord }
 import ./dialog { Refusal }
 import ./history
 import ./merge
+import ./picks { Pick }
 import ./records { VolunteerId }
 import ./suggest
 import ./undo
@@ -24,19 +25,24 @@ type Command =
   | history                                           // list past merges
 
 data PreviewOptions {
-  keep: Int?,  // the volunteer whose record survives
+  keep: Int?,    // the volunteer whose record survives
+  picks: Picks,  // give the survivor this volunteer's value of a field
 }
 
 data MergeOptions {
   keep: Int?,              // the volunteer whose record survives
+  picks: Picks,            // give the survivor this volunteer's value of a field
   yes: Bool,               // don't ask for approval
   allow_clash: Bool,       // merge them even if they were booked at different places at once
   allow_lost_hours: Bool,  // merge them even if a shift would be left with fewer minutes
 }
 
+type Picks = List<Pick>
+  where Set.of(it.map(pick => pick.field)).size == it.size, "can't name a field twice"
+
 Command is cli.Cli
-MergeOptions is cli.Cli { keep as "--keep ID" }
-PreviewOptions is cli.Cli { keep as "--keep ID" }
+MergeOptions is cli.Cli { keep as "--keep ID", picks as "--take FIELD=ID" }
+PreviewOptions is cli.Cli { keep as "--keep ID", picks as "--take FIELD=ID" }
 
 // The only calls are reads, and PATCHes that name a version.
 claim never uses network except [web.Client.get_json, Center.patch]
@@ -66,11 +72,12 @@ const exit_refused: u8 = 1
 const exit_bad_usage: u8 = 2
 const exit_failed: u8 = 3
 
-fn request(first: Int, second: Int, keep: Int?) -> merge.Request {
+fn request(first: Int, second: Int, keep: Int?, picks: [Pick]) -> merge.Request {
   merge.Request {
     first: VolunteerId(first),
     second: VolunteerId(second),
     keep: keep.map(id => VolunteerId(id)),
+    picks,
   }
 }
 
@@ -81,6 +88,7 @@ fn run(command: Command, server: Center, store: Archive) {
       and Int(asked.first) == first
       and Int(asked.second) == second
       and asked.keep.map(id => Int(id)) == options.keep
+      and asked.picks == options.picks
       and approval.is_given == options.yes
       and approval.allows_clash == options.allow_clash
       and approval.allows_lost_hours == options.allow_lost_hours
@@ -94,7 +102,7 @@ fn run(command: Command, server: Center, store: Archive) {
   match command {
     :suggest => suggest.run(server, store)
     :preview(first, second, options) =>
-      merge.preview(server, store, request(first, second, options.keep))
+      merge.preview(server, store, request(first, second, options.keep, options.picks))
     :merge(first, second, options) => {
       approval = merge.Approval {
         is_given: options.yes,
@@ -102,7 +110,7 @@ fn run(command: Command, server: Center, store: Archive) {
         allows_lost_hours: options.allow_lost_hours,
       }
 
-      merge.run(server, store, request(first, second, options.keep), approval)
+      merge.run(server, store, request(first, second, options.keep, options.picks), approval)
     }
     :undo(number) => undo.run(server, store, number)
     :history => history.run(store)

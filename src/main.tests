@@ -996,6 +996,98 @@ test "values are dated from accounts that don't say when they were undone" {
   }) == "555-010-4444"
 }
 
+// ## Picking a value
+
+// Each is Ann Lee, with one email.
+fn anns(count: Size) -> List<Volunteer> {
+  List.filled_by(count, at => Volunteer {
+    ..volunteer(at + 1, "Ann Lee"),
+    email: "ann@example.org",
+  })
+}
+
+// They were updated in January, March and February.
+fn three_addresses() -> List<Volunteer> {
+  [(1, 1, "12 Elm St"), (3, 2, "x"), (2, 3, "3 Oak Rd")].map(((month, id, address)) => Volunteer {
+    ..updated_in(month, id, if id == 1 { "555-010-1111" } else { none }),
+    email: "ann@example.org",
+    address,
+  })
+}
+
+test "the survivor ends with the values that staff picked, and an undo reverses that" {
+  with_center(three_addresses(), [], () => {
+    expect run_command(each("merge 1 2 --yes --take address=3", "preview 1 2 --take address=3"))
+      == stopped(1, "--take has to name one of the two volunteers")
+    expect Peers.patches == 0
+
+    options = "--take address=1 --take phone=2 --take name=2"
+    shown = """
+      Keep 1 (Ann Lee) and retire 2 (Ann Lee).
+        name: keep "Ann Lee"
+        phone: change "555-010-1111" to nothing
+        address: keep "12 Elm St", not "x"
+
+      """
+    expect run_command("preview 1 2 {options}") == CommandResult { stdout: shown }
+    expect run_command("merge 1 2 --yes {options}") == CommandResult { stdout: shown + merge_done }
+    expect Peers.state().volunteers[0] == Volunteer { ..three_addresses()[0], phone: none }
+
+    run = run_command("undo 1")
+    expect run.exit_code == 0 and run.stdout.lines().size == 1
+    expect Peers.state().volunteers == three_addresses()
+  })
+}
+
+test "a value that was picked keeps its age, whichever record survives" {
+  (picked, ending) = each((1, "3 Oak Rd"), (2, "x"))
+  kept = each(1, 2)
+  with_stamping_center(three_addresses(), () => {
+    expect run_command(
+      "merge 1 2 --yes --keep {kept} --take address={picked} --take phone=2"
+    ).exit_code == 0
+    expect run_command("merge {kept} 3 --yes --keep {kept}").exit_code == 0
+    expect Peers.volunteer(kept).address == ending
+  })
+}
+
+test "a --take that's malformed, or whose field is unknown or repeated, is a wrong option" {
+  (arguments, complaint) = each(
+    ("merge 1 2 --take address=1 --take birth_date=2", "CENTER_URL"),
+    ("merge 1 2 --take shoe_size=1", "--take"),
+    ("merge 1 2 --take address", "--take"),
+    ("merge 1 2 --take address=", "--take"),
+    ("merge 1 2 --take address=1=2", "--take"),
+    ("merge 1 2 --take phone=1 --take phone=1", "--take"),
+    ("preview 1 2 --take phone=1 --take phone=2", "--take"),
+  )
+  scenarios.run(main, autostart: false, () => {
+    run = run_command(arguments)
+    expect run.exit_code == 2 and run.stdout == "" and run.stderr.contains(complaint)
+  })
+}
+
+test "--take changes nothing in a merge that was already approved, and says so" {
+  (patches, has_late_item) = each((0, false), (9, false), (9, true))
+  with_center(three_addresses(), [], () => {
+    run_until_cut_off("merge 1 2 --yes", "", patches)
+    if has_late_item { Peers.put_item(certificate(1, 2, "CPR")) }
+    run = run_command("merge 1 2 --yes --take address=1 --take phone=2")
+    expect run.exit_code == 0
+    expect run.stderr == "--take changes nothing, as merge 1 was already approved.\n"
+    expect Peers.state().volunteers[0] == Volunteer { ..three_addresses()[0], address: "x" }
+    expect Peers.items.all(item => Int(item.volunteer) == 1)
+  })
+}
+
+test "a merge ends if both have a birth date that was only plausible for the spare" {
+  both = [(1, 1), (13, 2)].map(((month, id)) => {
+    Volunteer { ..updated_in(month, id, none), birth_date: "2026-12-01" }
+  })
+
+  with_center(both, [], () => { expect run_command("merge 1 2 --yes").exit_code == 0 })
+}
+
 // ## Odd records
 
 const twins_line = "1 (Ann Lee) and 2 (Ann Lee): same name, same email\n"
@@ -1585,11 +1677,49 @@ test "any fields come back after an undo, and each edit goes where staff say" (
   })
 }
 
+// What each of the two has in a field, and whose value staff pick.
+data PickStory { values: [Filling; 2], picked: Person? }
+type Filling = missing | blank | usual | other
+
+fn filled(field: Field, filling: Filling) -> Text? {
+  match filling {
+    :missing => none
+    :blank => " "
+    :usual => typed(field, 1)
+    :other => typed(field, 2)
+  }
+}
+
+test "any picks decide just their own fields, and are undone, wherever the merge is cut off" (
+  stories: [PickStory; 6],
+  kept: Person,
+  patches: Patches,
+) {
+  both =
+    [1, 2].map(id => with_fields(id, field => filled(field, stories[Int(field)].values[id - 1])))
+  options = Field.all.filter_map(field => "--take {field.name}={try stories[Int(field)].picked}")
+  with_center(both, [], () => {
+    command = "merge 1 2 --yes --keep {kept}"
+    expect run_command(command).exit_code == 0
+    best = Peers.volunteer(kept)
+    expect run_command("undo 1").exit_code == 0
+
+    run_until_cut_off("{command} {options.join(" ")}", "", patches)
+    expect run_command(command).exit_code == 0
+    for field in Field.all {
+      source = if stories[Int(field)].picked is some(id) { both[id - 1] } else { best }
+      expect Peers.volunteer(kept).get(field) == source.get(field)
+    }
+
+    expect run_command("undo 2").exit_code == 0 and Peers.state().volunteers == both
+  })
+}
+
 // ## Generated registrations
 
 // Each number picks one of the volunteers who are active at that point.
-type Pick = Int where 0 <= it <= 11
-type Deed = merged(Pick, Pick) | undid_latest | edited_phone(Pick) | touched(Pick)
+type Choice = Int where 0 <= it <= 11
+type Deed = merged(Choice, Choice) | undid_latest | edited_phone(Choice) | touched(Choice)
 type Month = Int where 1 <= it <= 6
 type PhoneVariant = Int where 1 <= it <= 3
 

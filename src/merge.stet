@@ -10,15 +10,23 @@ import ./dialog { refuse, say }
 import ./lost_hours
 import ./merging
 import ./pairs { Pair }
+import ./picks { Pick }
 import ./plans { Plan }
 import ./records { Record, VolunteerId }
 import ./wording
 
-// The two volunteers that staff named, and the one that they want to survive, if they said.
-pub data Request { first: VolunteerId, second: VolunteerId, keep: VolunteerId? }
+// The two volunteers that staff named, and any survivor and values that they chose.
+pub data Request {
+  first: VolunteerId,
+  second: VolunteerId,
+  keep: VolunteerId? = none,
+  picks: List<Pick> = [],
+}
 
 spec fn Request.is_valid(self) -> Bool {
-  @first != @second and (@keep is none or @keep == @first or @keep == @second)
+  @first != @second
+    and (@keep is none or @keep == @first or @keep == @second)
+    and every pick in @picks { pick.owner == @first or pick.owner == @second }
 }
 
 fn Request.check(self) {
@@ -27,6 +35,10 @@ fn Request.check(self) {
   if @first == @second { fail refuse("a volunteer can't be merged with themselves") }
   if @keep is some(kept) and kept != @first and kept != @second {
     fail refuse("--keep has to be one of the two volunteers")
+  }
+
+  if @picks.any(pick => pick.owner != @first and pick.owner != @second) {
+    fail refuse("--take has to name one of the two volunteers")
   }
 }
 
@@ -48,11 +60,16 @@ fn Request.check_not_held_up(self, earlier: [Account]) {
   }
 }
 
+fn Request.warn_of_unused_picks(self, approved: Account) {
+  if @picks.is_empty() { return }
+  dialog.warn("--take changes nothing, as merge {approved.number} was already approved.")
+}
+
 pub fn preview(server: Center, store: Archive, request: Request) {
   request.check()
   earlier = store.accounts()
   request.check_not_held_up(earlier)
-  plans.show(make_plan(choose_survivor(server, request), earlier).lines())
+  plans.show(make_plan(choose_survivor(server, request), request.picks, earlier).lines())
 }
 
 pub data Approval { is_given: Bool, allows_clash: Bool, allows_lost_hours: Bool }
@@ -107,6 +124,7 @@ pub fn run(server: Center, store: Archive, request: Request, approval: Approval)
   latest = earlier.last_where(account => request.is_for(account))
   if latest is some(done) and done.stage is :merged {
     spare = server.record(done.spare.id)
+    if spare.volunteer.is_retired { request.warn_of_unused_picks(done) }
     if spare.volunteer.is_retired and spare.items.is_empty() {
       return say(
         "{done.spare.id} is already merged into {done.survivor.id}, by merge {done.number}."
@@ -119,6 +137,7 @@ pub fn run(server: Center, store: Archive, request: Request, approval: Approval)
   }
 
   if latest is some(begun) and begun.stage is :merging {
+    request.warn_of_unused_picks(begun)
     say("Finishing merge {begun.number}.")
     return carry_out(server, store, begun)
   }
@@ -177,15 +196,18 @@ fn begin(
       and result.fields == shown.fields
   }
 
+  claim before make_plan(_, picks, _) { picks == request.picks }
+
   request.check_not_held_up(earlier)
-  plan = make_plan(choose_survivor(server, request), earlier)
+  plan = make_plan(choose_survivor(server, request), request.picks, earlier)
   plans.show(plan.lines())
   if not is_approved(plan.pair, approval) { fail refuse("nothing was merged") }
   Account((earlier.last()?.number else 0) + 1, store.server, Clock.now(), plan.pair, plan.fields)
 }
 
-fn make_plan(pair: Pair, earlier: [Account]) -> Plan {
-  Plan { pair, fields: choices.best_fields(pair.survivor, pair.spare, Ages(earlier)) }
+fn make_plan(pair: Pair, picks: [Pick], earlier: [Account]) -> Plan {
+  fields = choices.chosen_fields(pair.survivor, pair.spare, Ages(earlier), picks)
+  Plan { pair, fields, picks }
 }
 
 // Returns the account of a merge that had ended, once staff have approved adding the spare's items.

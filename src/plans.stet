@@ -5,11 +5,12 @@ import ./dialog { say }
 import ./lost_hours
 import ./merging
 import ./pairs { Pair }
+import ./picks { Pick, picked_owner }
 import ./records { Field, Signup }
 import ./wording
 import ./writes { ItemWrite }
 
-pub data Plan { pair: Pair, fields: List<FieldChange> }
+pub data Plan { pair: Pair, fields: List<FieldChange>, picks: List<Pick> }
 
 pub fn show(lines: [Text]) {
   claim every line in lines { say(line) called }
@@ -25,16 +26,21 @@ pub fn Plan.lines(self) -> List<Text> {
 
   var lines: List<Text> = [heading(@pair)]
   for field in Field.all {
-    held = @pair.survivor.get(field)
-    offered = @pair.spare.get(field)
     changes = @fields.filter(change => change.field == field)
     lines += changes.map(change => field_line(change))
-    if changes.is_empty() and offered is not none and offered != held {
-      lines.push("  {field.label}: keep {wording.value(held)}, not {wording.value(offered)}")
-    }
+    if changes.is_empty() and @kept_line(field) is some(line) { lines.push(line) }
   }
 
   lines + item_lines(@pair)
+}
+
+// A field that stays as it is gets a line if staff picked it, or if the spare has another value.
+fn Plan.kept_line(self, field: Field) -> Text? {
+  held = @pair.survivor.get(field)
+  offered = @pair.spare.get(field)
+  if picked_owner(@picks, field) is none and (offered is none or offered == held) { return none }
+  line = "  {field.label}: keep {wording.value(held)}"
+  if offered == held { line } else { "{line}, not {wording.value(offered)}" }
 }
 
 pub fn item_lines(pair: Pair) -> List<Text> {
