@@ -108,6 +108,17 @@ pub fn Account.command_to_finish(self) -> Text {
   "volunteer-merge merge {@survivor.id} {@spare.id}"
 }
 
+// Nothing else may be decided about these volunteers while a merge or an undo has them half moved.
+pub fn check_not_held_up(all: [Account], ids: [VolunteerId]) {
+  for other in all {
+    if other.is_unfinished() and ids.any(id => other.involves(id)) {
+      fail dialog.refuse(
+        "merge {other.number} isn't finished, so first run `{other.command_to_finish()}`"
+      )
+    }
+  }
+}
+
 // An account only describes its two records for as long as no later merge has changed them.
 pub fn Account.check_not_built_on(self, all: [Account]) {
   if all.last_where(later => is_built_on(later, self)) is some(later) {

@@ -1,9 +1,11 @@
-// The folder that holds the accounts of all merges, with one file for each, such as 12.json.
+// The folder that holds the accounts of all merges, with one file for each, such as 12.json. It
+// also has the marks, in marks.json.
 import error
 import io
-import json
+import json { Json }
 import settings
 import ./accounts { Account }
+import ./marks { Mark }
 
 // `server` is the address that the accounts belong to, since ids mean nothing on another server.
 pub type Archive { folder: Path, pub readonly server: Text }
@@ -16,7 +18,8 @@ pub fn from_env() -> Archive {
   Archive { folder, server: url.trim_suffix("/") }
 }
 
-// Hold this from before reading the accounts until the last write to the server.
+// Hold this from before reading the accounts or the marks until the last write, here or to the
+// server.
 pub fn Archive.lock(self) -> io.Lock {
   io.make_private_folders(@folder)
   io.lock("{@folder}/", wait: 1m) catch io.Error { reason: :busy, .. } {
@@ -41,13 +44,14 @@ fn Archive.load(self, number: Int) -> Account {
     fail error.other("{number}.json is the account of merge {account.number}")
   }
 
-  if account.server != @server {
-    fail error.other(
-      "these accounts are for {account.server}, so set MERGE_ACCOUNTS to another folder"
-    )
-  }
-
+  @check_server(account.server)
   account
+}
+
+fn Archive.check_server(self, saved_for: Str) {
+  if saved_for != @server {
+    fail error.other("these accounts are for {saved_for}, so set MERGE_ACCOUNTS to another folder")
+  }
 }
 
 // Once this returns, the account survives a power cut. It's private because it has personal
@@ -56,4 +60,27 @@ pub fn Archive.save(self, account: Account) {
   claim if succeeds { io.save_private returned _ }
 
   io.save_private("{@folder}/{account.number}.json", json.pretty(json.encode(account)) + "\n")
+}
+
+data SavedMarks { server: Text, marks: List<Mark> }
+
+SavedMarks is Json { is_saved = true }
+
+// Returns the marks, sorted.
+pub fn Archive.marks(self) -> List<Mark> {
+  bytes = io.read("{@folder}/marks.json") catch io.Error { reason: :missing, .. } { return [] }
+  saved = json.decode_saved<SavedMarks>(bytes) catch e {
+    fail error.other("the marks can't be read: {e}")
+  }
+
+  @check_server(saved.server)
+  saved.marks.sorted_by(mark => (Int(mark.lower), Int(mark.higher)))
+}
+
+// Replaces the marks, as durably and privately as an account.
+pub fn Archive.save_marks(self, all: [Mark]) {
+  claim if succeeds { io.save_private returned _ }
+
+  saved = SavedMarks { server: @server, marks: all }
+  io.save_private("{@folder}/marks.json", json.pretty(json.encode(saved)) + "\n")
 }

@@ -131,11 +131,7 @@ pub fn Center.hours_and_certificates(self, owner: VolunteerId) -> List<Item> {
     + @items<Certificate>(owner, :certificate, certificate => :certificate(certificate))
 }
 
-pub fn Center.record(self, id: VolunteerId) -> Record {
-  claim if succeeds {
-    result.volunteer.id == id and records.has_only_its_own(result)
-  }
-
+pub fn Center.volunteer(self, id: VolunteerId) -> Volunteer {
   entry = @api.get_json<RawJson>(
     "/volunteers/{Int(id)}"
   ) catch error.Error { cause: :missing, .. } {
@@ -147,7 +143,15 @@ pub fn Center.record(self, id: VolunteerId) -> Record {
     fail error.other("the server sent someone else for volunteer {id}")
   }
 
-  Record { volunteer, items: @signups(id) + @hours_and_certificates(id) }
+  volunteer
+}
+
+pub fn Center.record(self, id: VolunteerId) -> Record {
+  claim if succeeds {
+    result.volunteer.id == id and records.has_only_its_own(result)
+  }
+
+  Record { volunteer: @volunteer(id), items: @signups(id) + @hours_and_certificates(id) }
 }
 
 // The spare is read first, so that an item that's moving to the survivor can't be missed.

@@ -9,6 +9,7 @@ import ./batches { Rejected }
 import ./center { Center, OddRecord }
 import ./dialog { Refusal }
 import ./history
+import ./mark
 import ./merge
 import ./picks { Pick }
 import ./records { VolunteerId }
@@ -18,11 +19,14 @@ import ./writes
 
 // Merges duplicate volunteers on the server at CENTER_URL.
 type Command =
-  | suggest                                           // list likely duplicates
+  | suggest  // list likely duplicates
   | preview(first: Int, second: Int, PreviewOptions)  // show what merging two volunteers would do
-  | merge(first: Int, second: Int, MergeOptions)      // merge two volunteers
-  | undo(merge: Int)                                  // reverse a merge
-  | history                                           // list past merges
+  | merge(first: Int, second: Int, MergeOptions)  // merge two volunteers
+  | undo(merge: Int)  // reverse a merge
+  | history  // list past merges
+  | mark(first: Int, second: Int)  // record that two volunteers are different people
+  | unmark(first: Int, second: Int)  // remove that mark
+  | marks  // list the marks
 
 data PreviewOptions {
   keep: Int?,    // the volunteer whose record survives
@@ -51,6 +55,9 @@ claim never uses Center.outdate except [batches.cancel_in_flight]
 
 // Every write goes through the one function that saves the account first.
 claim never uses Center.apply except [batches.send]
+
+// Nothing else changes the marks, so a merge or an undo never does.
+claim never uses Archive.save_marks except [mark.add, mark.remove]
 
 // Each write is made from the latest read, which was of the two volunteers in the saved account.
 claim before Center.apply(_, write) {
@@ -99,6 +106,11 @@ fn run(command: Command, server: Center, store: Archive) {
   // Looking changes nothing on the server.
   claim if command is :suggest | :preview(_, _, _) | :history { Center.patch never called }
 
+  // Nor does marking, and a mark is only made or removed when staff ask for that.
+  claim if command is :mark(_, _) | :unmark(_, _) | :marks { Center.patch never called }
+  claim before mark.add(_, _, first, second) { command == :mark(Int(first), Int(second)) }
+  claim before mark.remove(_, first, second) { command == :unmark(Int(first), Int(second)) }
+
   match command {
     :suggest => suggest.run(server, store)
     :preview(first, second, options) =>
@@ -114,6 +126,9 @@ fn run(command: Command, server: Center, store: Archive) {
     }
     :undo(number) => undo.run(server, store, number)
     :history => history.run(store)
+    :mark(first, second) => mark.add(server, store, VolunteerId(first), VolunteerId(second))
+    :unmark(first, second) => mark.remove(store, VolunteerId(first), VolunteerId(second))
+    :marks => mark.list(store)
   }
 }
 

@@ -3,7 +3,7 @@ import json
 import tasks
 import server/scenarios {
   Behavior, CommandResult, Peers, peer_address, read_file, start_command, wait, write_file,
-  set_peer, run_command, set_peer_behavior,
+  set_peer, run_command, check_all_or_nothing, check_concurrent, set_peer_behavior,
 }
 import ./doubles
 import ./fake_center { FakeCenter, Quirk, State, path_of }
@@ -1086,6 +1086,73 @@ test "a merge ends if both have a birth date that was only plausible for the spa
   })
 
   with_center(both, [], () => { expect run_command("merge 1 2 --yes").exit_code == 0 })
+}
+
+// ## Marks
+
+test "marks are made, listed in order and removed, with the lower id first" {
+  with_center(anns(10), [], () => {
+    expect run_command("marks") == CommandResult { stdout: "No marks.\n" }
+    for command in ["mark 2 10", "mark 9 2", "mark 1 2"] {
+      expect run_command(command).exit_code == 0
+    }
+
+    expect run_command("mark 2 1") == CommandResult { stdout: "Marked 1 and 2 as two people.\n" }
+    expect run_command("marks") == CommandResult { stdout: "1 and 2\n2 and 9\n2 and 10\n" }
+
+    expect run_command("unmark 9 2") == CommandResult { stdout: "Removed the mark on 2 and 9.\n" }
+    expect run_command("unmark 9 2") == stopped(1, "there's no mark on 2 and 9")
+    expect run_command("unmark 2 2").exit_code == 1
+    expect run_command("marks").stdout == "1 and 2\n2 and 10\n"
+    expect Peers.patches == 0 and run_command("history").stdout == "No merges yet.\n"
+  })
+}
+
+test "a mark is refused for anyone whom a merge would be refused for" {
+  with_center(anns(5), [], () => {
+    expect run_command("merge 1 2 --yes").exit_code == 0
+    if each(false, true) {
+      run_until_cut_off("merge 3 4 --yes", "", 0)
+    } else {
+      expect run_command("merge 3 4 --yes").exit_code == 0
+      run_until_cut_off("undo 2", "", 0)
+    }
+
+    expect run_command("mark 1 1") == stopped(1, "a volunteer can't be marked as two people")
+    for ids in ["1 2", "2 5", "5 3", "4 5", "5 9"] {
+      refused = run_command("mark {ids}")
+      expect refused.exit_code == if ids == "5 9" { 3 } else { 1 }
+      if ids != "1 2" { expect refused == run_command("merge {ids}") }
+    }
+
+    expect run_command("marks").stdout == "No marks.\n"
+  })
+}
+
+test "marks need the settings, and only belong to one server" {
+  with_center(twins(), [], () => {
+    expect run_command("CENTER_URL= mark 1 2").exit_code == 2
+    expect run_command("mark 1 2").exit_code == 0
+    run = run_command(
+      "CENTER_URL={peer_address("other")} {each("marks", "unmark 1 2", "mark 1 2")}"
+    )
+    expect run.exit_code == 3 and run.stderr.contains("set MERGE_ACCOUNTS to another folder")
+  })
+}
+
+test "a change to the marks happens completely or not at all" {
+  with_center(anns(3), [], () => {
+    expect run_command("mark 1 2").exit_code == 0
+    check_all_or_nothing(each("mark 1 3", "unmark 1 2"), reads: ["marks"])
+  })
+}
+
+test "no mark is lost when two runs change them at once" {
+  with_center(anns(3), [], () => {
+    expect run_command("mark 1 2").exit_code == 0
+    (first, second) = each(("mark 1 3", "mark 2 3"), ("unmark 1 2", "mark 2 3"))
+    check_concurrent(first, second, reads: ["marks"], busy: ["still running"])
+  })
 }
 
 // ## Odd records

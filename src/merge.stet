@@ -52,14 +52,6 @@ spec fn is_as_named(request: Request, survivor: VolunteerId, spare: VolunteerId)
     and (request.keep is none or request.keep == survivor)
 }
 
-fn Request.check_not_held_up(self, earlier: [Account]) {
-  for other in earlier {
-    if other.is_unfinished() and (other.involves(@first) or other.involves(@second)) {
-      fail refuse("merge {other.number} isn't finished, so first run `{other.command_to_finish()}`")
-    }
-  }
-}
-
 fn Request.warn_of_unused_picks(self, approved: Account) {
   if @picks.is_empty() { return }
   dialog.warn("--take changes nothing, as merge {approved.number} was already approved.")
@@ -68,7 +60,7 @@ fn Request.warn_of_unused_picks(self, approved: Account) {
 pub fn preview(server: Center, store: Archive, request: Request) {
   request.check()
   earlier = store.accounts()
-  request.check_not_held_up(earlier)
+  accounts.check_not_held_up(earlier, [request.first, request.second])
   plans.show(make_plan(choose_survivor(server, request), request.picks, earlier).lines())
 }
 
@@ -198,7 +190,7 @@ fn begin(
 
   claim before make_plan(_, picks, _) { picks == request.picks }
 
-  request.check_not_held_up(earlier)
+  accounts.check_not_held_up(earlier, [request.first, request.second])
   plan = make_plan(choose_survivor(server, request), request.picks, earlier)
   plans.show(plan.lines())
   if not is_approved(plan.pair, approval) { fail refuse("nothing was merged") }

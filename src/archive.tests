@@ -1,0 +1,3 @@
+test "any marks read back as they were saved" (saved: SavedMarks) {
+  expect json.decode_saved<SavedMarks>(json.pretty(json.encode(saved))) == saved
+}

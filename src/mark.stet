@@ -1,0 +1,55 @@
+// The `mark`, `unmark` and `marks` commands.
+import ./accounts
+import ./archive { Archive }
+import ./center { Center }
+import ./dialog { refuse, say }
+import ./marks { Mark, mark_on }
+import ./records { VolunteerId }
+
+pub fn add(server: Center, store: Archive, first: VolunteerId, second: VolunteerId) {
+  // The new mark is saved, and no other is lost or made.
+  claim if succeeds { Archive.save_marks returned _ }
+  claim before Archive.save_marks(_, saved) {
+    last Archive.marks returned had and every other: Mark {
+      saved.has(other) == (had.has(other) or other.is_on(first, second))
+    }
+  }
+
+  mark = mark_on(first, second) else fail refuse("a volunteer can't be marked as two people")
+  _lock = store.lock()
+  accounts.check_not_held_up(store.accounts(), [first, second])
+  for id in [first, second] {
+    if server.volunteer(id).is_retired { fail refuse("volunteer {id} is retired") }
+  }
+
+  // It's saved even if it's there, since the run that made it may have stopped before its sync.
+  var all = store.marks()
+  all.push_unique(mark)
+  store.save_marks(all)
+  say("Marked {mark} as two people.")
+}
+
+pub fn remove(store: Archive, first: VolunteerId, second: VolunteerId) {
+  // Just that mark is removed.
+  claim if succeeds { Archive.save_marks returned _ }
+  claim before Archive.save_marks(_, saved) {
+    last Archive.marks returned had and every other: Mark {
+      saved.has(other) == (had.has(other) and not other.is_on(first, second))
+    }
+  }
+
+  _lock = store.lock()
+  all = store.marks()
+  mark = all.first_where(found => found == mark_on(first, second)) else fail refuse(
+    "there's no mark on {min(Int(first), Int(second))} and {max(Int(first), Int(second))}"
+  )
+
+  store.save_marks(all.filter(other => other != mark))
+  say("Removed the mark on {mark}.")
+}
+
+pub fn list(store: Archive) {
+  all = store.marks()
+  if all.is_empty() { return say("No marks.") }
+  for mark in all { say("{mark}") }
+}
