@@ -111,12 +111,12 @@ pub fn Account.command_to_finish(self) -> Text {
 // Nothing else may be decided about these volunteers while a merge or an undo has them half moved.
 pub fn check_not_held_up(all: [Account], ids: [VolunteerId]) {
   for other in all {
-    if other.is_unfinished() and ids.any(id => other.involves(id)) {
-      fail dialog.refuse(
-        "merge {other.number} isn't finished, so first run `{other.command_to_finish()}`"
-      )
-    }
+    if other.is_unfinished() and ids.any(id => other.involves(id)) { fail other.held_up() }
   }
+}
+
+pub fn Account.held_up(self) -> dialog.Refusal {
+  dialog.refuse("merge {@number} isn't finished, so first run `{@command_to_finish()}`")
 }
 
 // An account only describes its two records for as long as no later merge has changed them.

@@ -4,12 +4,14 @@ import error
 import io
 import system
 import web
+import ./accounts { Account }
 import ./archive { Archive }
 import ./batches { Rejected }
 import ./center { Center, OddRecord }
 import ./dialog { Refusal }
 import ./history
 import ./mark
+import ./marks
 import ./merge
 import ./picks { Pick }
 import ./records { VolunteerId }
@@ -74,6 +76,16 @@ claim before merge.choose_survivor(_, asked) {
       or not (account.involves(asked.first) or account.involves(asked.second))
   }
 }
+
+// No merge is begun, or reopened for late items, while a mark holds its two volunteers apart.
+spec fn is_free_to_merge(first: VolunteerId, second: VolunteerId) -> Bool {
+  last Archive.accounts returned merges
+    and last Archive.marks returned all
+    and not marks.are_held_apart(all, merges, first, second)
+}
+
+claim before Account.new(_, _, _, pair, _) { is_free_to_merge(pair.survivor.id, pair.spare.id) }
+claim before Account.reopen(_, pair) { is_free_to_merge(pair.survivor.id, pair.spare.id) }
 
 const exit_refused: u8 = 1
 const exit_bad_usage: u8 = 2

@@ -1,5 +1,5 @@
 // The `mark`, `unmark` and `marks` commands.
-import ./accounts
+import ./accounts { Account }
 import ./archive { Archive }
 import ./center { Center }
 import ./dialog { refuse, say }
@@ -17,7 +17,7 @@ pub fn add(server: Center, store: Archive, first: VolunteerId, second: Volunteer
 
   mark = mark_on(first, second) else fail refuse("a volunteer can't be marked as two people")
   _lock = store.lock()
-  accounts.check_not_held_up(store.accounts(), [first, second])
+  check_settled(store.accounts(), mark)
   for id in [first, second] {
     if server.volunteer(id).is_retired { fail refuse("volunteer {id} is retired") }
   }
@@ -27,6 +27,25 @@ pub fn add(server: Center, store: Archive, first: VolunteerId, second: Volunteer
   all.push_unique(mark)
   store.save_marks(all)
   say("Marked {mark} as two people.")
+}
+
+// Finishing a merge doesn't look at the marks again, so none may be made that it could break. A
+// spare that was brought back by hand is still part of its survivor, whose merges therefore count
+// too.
+fn check_settled(merges: [Account], mark: Mark) {
+  claim if succeeds {
+    every account in merges {
+      if account.is_unfinished() {
+        not mark.holds_apart(merges, account.survivor.id, account.spare.id)
+      }
+    }
+  }
+
+  for account in merges {
+    if not account.is_unfinished() { continue }
+    ids = marks.merged_into(merges, account.survivor.id)
+    if ids.has(mark.lower) or ids.has(mark.higher) { fail account.held_up() }
+  }
 }
 
 pub fn remove(store: Archive, first: VolunteerId, second: VolunteerId) {

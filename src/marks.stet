@@ -1,5 +1,6 @@
 // A mark is staff's word that two volunteers are different people.
 import json { Json }
+import ./accounts { Account }
 import ./records { VolunteerId }
 
 pub data Mark { lower: VolunteerId, higher: VolunteerId } where Int(lower) < Int(higher)
@@ -19,4 +20,70 @@ pub fn mark_on(first: VolunteerId, second: VolunteerId) -> Mark? {
   if first == second { return none }
   if Int(first) < Int(second) { return Mark { lower: first, higher: second } }
   Mark { lower: second, higher: first }
+}
+
+// Whether `record` is `id`, or was reached from it by a chain of these merges that aren't undone.
+pub spec fn is_on_record(merges: [Account], id: VolunteerId, record: VolunteerId) -> Bool {
+  oldest = merges.first() else return id == record
+  is_on_record(merges[1..], id, record)
+    or (oldest.stage is not :undone
+      and oldest.spare.id == id
+      and is_on_record(merges[1..], oldest.survivor.id, record))
+}
+
+// Returns the record's own id, and those of all who have been merged into it.
+pub fn merged_into(merges: [Account], record: VolunteerId) -> Set<VolunteerId> {
+  claim every id: VolunteerId { result.has(id) == is_on_record(merges, id, record) }
+
+  var found = Set.of([record])
+  for at, account in reverse merges {
+    invariant every id: VolunteerId { found.has(id) == is_on_record(merges[at..], id, record) }
+
+    if account.stage is not :undone and found.has(account.survivor.id) {
+      found.add(account.spare.id)
+    }
+  }
+
+  found
+}
+
+pub spec fn Mark.holds_apart(
+  self,
+  merges: [Account],
+  first: VolunteerId,
+  second: VolunteerId,
+) -> Bool {
+  (is_on_record(merges, @lower, first) and is_on_record(merges, @higher, second))
+    or (is_on_record(merges, @lower, second) and is_on_record(merges, @higher, first))
+}
+
+pub spec fn are_held_apart(
+  all: [Mark],
+  merges: [Account],
+  first: VolunteerId,
+  second: VolunteerId,
+) -> Bool {
+  any mark in all { mark.holds_apart(merges, first, second) }
+}
+
+// Returns the marks that hold these two records apart.
+pub fn between(
+  all: [Mark],
+  merges: [Account],
+  first: VolunteerId,
+  second: VolunteerId,
+) -> List<Mark> {
+  claim every mark: Mark {
+    result.has(mark) == (all.has(mark) and mark.holds_apart(merges, first, second))
+  }
+
+  claim result.is_empty() == not are_held_apart(all, merges, first, second)
+
+  if all.is_empty() { return [] }
+  firsts = merged_into(merges, first)
+  seconds = merged_into(merges, second)
+  all.filter(mark => {
+    (firsts.has(mark.lower) and seconds.has(mark.higher))
+      or (seconds.has(mark.lower) and firsts.has(mark.higher))
+  })
 }

@@ -8,6 +8,7 @@ import ./center { Center }
 import ./choices
 import ./dialog { refuse, say }
 import ./lost_hours
+import ./marks { Mark }
 import ./merging
 import ./pairs { Pair }
 import ./picks { Pick }
@@ -61,7 +62,8 @@ pub fn preview(server: Center, store: Archive, request: Request) {
   request.check()
   earlier = store.accounts()
   accounts.check_not_held_up(earlier, [request.first, request.second])
-  plans.show(make_plan(choose_survivor(server, request), request.picks, earlier).lines())
+  pair = choose_survivor(server, request)
+  plans.show(make_plan(pair, request.picks, earlier, store.marks()).lines())
 }
 
 pub data Approval { is_given: Bool, allows_clash: Bool, allows_lost_hours: Bool }
@@ -87,7 +89,7 @@ pub fn run(server: Center, store: Archive, request: Request, approval: Approval)
   }
 
   // Late items join the saved account of the merge that retired their owner.
-  claim before reopen(_, all, done, spare, _) {
+  claim before reopen(_, _, all, done, spare, _) {
     last Archive.accounts returned saved
       and identical(all, saved)
       and (any ended in saved { identical(done, ended) and ended.stage is :merged })
@@ -124,7 +126,7 @@ pub fn run(server: Center, store: Archive, request: Request, approval: Approval)
     }
 
     if spare.volunteer.is_retired {
-      return carry_out(server, store, reopen(server, earlier, done, spare, approval))
+      return carry_out(server, store, reopen(server, store, earlier, done, spare, approval))
     }
   }
 
@@ -188,23 +190,29 @@ fn begin(
       and result.fields == shown.fields
   }
 
-  claim before make_plan(_, picks, _) { picks == request.picks }
+  claim before make_plan(_, picks, _, _) { picks == request.picks }
 
   accounts.check_not_held_up(earlier, [request.first, request.second])
-  plan = make_plan(choose_survivor(server, request), request.picks, earlier)
+  plan = make_plan(choose_survivor(server, request), request.picks, earlier, store.marks())
   plans.show(plan.lines())
-  if not is_approved(plan.pair, approval) { fail refuse("nothing was merged") }
+  if not is_approved(plan.pair, plan.marks, approval) { fail refuse("nothing was merged") }
   Account((earlier.last()?.number else 0) + 1, store.server, Clock.now(), plan.pair, plan.fields)
 }
 
-fn make_plan(pair: Pair, picks: [Pick], earlier: [Account]) -> Plan {
+fn make_plan(pair: Pair, picks: [Pick], earlier: [Account], all_marks: [Mark]) -> Plan {
   fields = choices.chosen_fields(pair.survivor, pair.spare, Ages(earlier), picks)
-  Plan { pair, fields, picks }
+  Plan {
+    pair,
+    fields,
+    picks,
+    marks: marks.between(all_marks, earlier, pair.survivor.id, pair.spare.id),
+  }
 }
 
 // Returns the account of a merge that had ended, once staff have approved adding the spare's items.
 fn reopen(
   server: Center,
+  store: Archive,
   earlier: [Account],
   done: Account,
   spare: Record,
@@ -226,7 +234,7 @@ fn reopen(
   claim plans.item_lines.calls.size <= 1 and plans.show.calls.size <= 1
   claim before dialog.confirm(_) { plans.show returned _ }
   claim if succeeds {
-    last plans.item_lines(shown) returned lines
+    last plans.item_lines(shown, _) returned lines
       and plans.show(lines) called
       and done.is_about(shown)
       and (approval.allows_clash or not plans.has_clash(shown))
@@ -238,18 +246,25 @@ fn reopen(
   if survivor.volunteer.is_retired { fail refuse("volunteer {done.survivor.id} is retired") }
 
   pair = Pair(survivor, spare)
+  apart = marks.between(store.marks(), earlier, done.survivor.id, done.spare.id)
   say(
     "Since merge {done.number}, {wording.volunteer(pair.spare)} has gained items. Give them to {wording.volunteer(pair.survivor)}."
   )
-  plans.show(plans.item_lines(pair))
-  if not is_approved(pair, approval) { fail refuse("nothing was merged") }
+  plans.show(plans.item_lines(pair, apart))
+  if not is_approved(pair, apart, approval) { fail refuse("nothing was merged") }
 
   var account = copy done
   account.reopen(pair)
   account
 }
 
-fn is_approved(pair: Pair, approval: Approval) -> Bool {
+fn is_approved(pair: Pair, apart: [Mark], approval: Approval) -> Bool {
+  if apart.first() is some(mark) {
+    fail refuse(
+      "{mark} are marked as two people, so if they're one, first run `volunteer-merge unmark {mark.lower} {mark.higher}`"
+    )
+  }
+
   var objections = List<Str>()
   if plans.clash(pair) is not none and not approval.allows_clash {
     objections.push("if you're sure that they're one person, add --allow-clash")

@@ -3,6 +3,7 @@ import ./choices { FieldChange }
 import ./clashes
 import ./dialog { say }
 import ./lost_hours
+import ./marks { Mark }
 import ./merging
 import ./pairs { Pair }
 import ./picks { Pick, picked_owner }
@@ -10,7 +11,8 @@ import ./records { Field, Signup }
 import ./wording
 import ./writes { ItemWrite }
 
-pub data Plan { pair: Pair, fields: List<FieldChange>, picks: List<Pick> }
+// `marks` are those that hold the pair apart.
+pub data Plan { pair: Pair, fields: List<FieldChange>, picks: List<Pick>, marks: List<Mark> }
 
 pub fn show(lines: [Text]) {
   claim every line in lines { say(line) called }
@@ -31,7 +33,7 @@ pub fn Plan.lines(self) -> List<Text> {
     if changes.is_empty() and @kept_line(field) is some(line) { lines.push(line) }
   }
 
-  lines + item_lines(@pair)
+  lines + item_lines(@pair, @marks)
 }
 
 // A field that stays as it is gets a line if staff picked it, or if the spare has another value.
@@ -43,7 +45,7 @@ fn Plan.kept_line(self, field: Field) -> Text? {
   if offered == held { line } else { "{line}, not {wording.value(offered)}" }
 }
 
-pub fn item_lines(pair: Pair) -> List<Text> {
+pub fn item_lines(pair: Pair, apart: [Mark]) -> List<Text> {
   claim every change in merging.item_writes(pair) { result.has(item_line(change)) }
 
   var lines = merging.item_writes(pair).map(change => item_line(change))
@@ -57,7 +59,7 @@ pub fn item_lines(pair: Pair) -> List<Text> {
     )
   }
 
-  lines
+  lines + apart.map(mark => "{mark} are marked as two people.")
 }
 
 pub spec fn has_clash(pair: Pair) -> Bool {

@@ -6,6 +6,7 @@ import ./center { Center, Listing, OddRecord }
 import ./clashes
 import ./dialog { say }
 import ./likeness { Candidate }
+import ./marks
 import ./records { Item, VolunteerId }
 import ./wording
 
@@ -43,6 +44,13 @@ pub fn run(server: Center, store: Archive) {
       }
   }
 
+  // No mark holds them apart.
+  claim before show(pair, _, _) {
+    last Archive.accounts returned latest
+      and last Archive.marks returned all
+      and not marks.are_held_apart(all, latest, pair.first, pair.second)
+  }
+
   // Each id has its own volunteer's label, and there's no other way to print a pair.
   claim before show(_, labels, _) {
     every id, label in labels {
@@ -60,6 +68,9 @@ pub fn run(server: Center, store: Archive) {
       checked.has(pair)
         or has_odd_item(pair.first)
         or has_odd_item(pair.second)
+        or (last Archive.accounts returned latest
+          and last Archive.marks returned all
+          and marks.are_held_apart(all, latest, pair.first, pair.second))
         or any Archive.accounts(_) returned earlier {
           last Archive.accounts returned latest and any account in latest {
             is_about_either(account, pair) and was_under_way(account, earlier)
@@ -81,6 +92,7 @@ pub fn run(server: Center, store: Archive) {
   likely = likeness.candidates(volunteers)
   signups = signups_of(server, likely)
   latest = store.accounts()
+  all_marks = store.marks()
 
   // While a merge or an undo is under way, one person's sign-ups may be on the other's record.
   under_way = latest.filter(account => was_under_way(account, earlier))
@@ -94,6 +106,7 @@ pub fn run(server: Center, store: Archive) {
     signups.has(pair.first)
       and signups.has(pair.second)
       and not under_way.any(account => is_about_either(account, pair))
+      and marks.between(all_marks, latest, pair.first, pair.second).is_empty()
   })
 
   suggested = clashes.without_clashes(candidates, signups)
