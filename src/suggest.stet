@@ -7,48 +7,16 @@ import ./clashes
 import ./dialog { say }
 import ./likeness { Candidate }
 import ./marks
-import ./records { Item, VolunteerId }
+import ./records { Item, Volunteer, VolunteerId }
 import ./wording
 
 const max_calls_at_once = 8
 
 pub fn run(server: Center, store: Archive) {
-  // A pair is only shown if each one's own sign-ups were fetched, and they have no clash.
-  claim before show(pair, _, _) {
-    any Center.signups(_, first) returned firsts {
-      first == pair.first
-        and any Center.signups(_, second) returned seconds {
-          second == pair.second and not clashes.have_clash(firsts, seconds)
-        }
-    }
-  }
-
-  // Those were all of their sign-ups, since no merge or undo of theirs was under way at any time
-  // between two reads of the accounts, one before the server was read and one after.
-  claim before Center.volunteers(_) { Archive.accounts called }
-  claim before Center.signups(_, _) { Archive.accounts.calls.size == 1 }
-  claim before show(pair, _, _) {
-    Archive.accounts.calls.size == 2
-      and last Archive.accounts returned latest
-      and every account in latest {
-        if account.involves(pair.first) or account.involves(pair.second) {
-          account.stage is :merged | :undone
-            and every Archive.accounts(_) returned saved {
-              any was in saved {
-                was.number == account.number
-                  and was.stage == account.stage
-                  and was.reopenings == account.reopenings
-              }
-            }
-        }
-      }
-  }
-
-  // No mark holds them apart.
-  claim before show(pair, _, _) {
-    last Archive.accounts returned latest
-      and last Archive.marks returned all
-      and not marks.are_held_apart(all, latest, pair.first, pair.second)
+  // Just the pairs that were found are shown.
+  claim before show(pair, _, _) { last find returned found and found.pairs.has(pair) }
+  claim if succeeds {
+    last find returned found and every pair in found.pairs { show(pair) called }
   }
 
   // Each id has its own volunteer's label, and there's no other way to print a pair.
@@ -62,7 +30,69 @@ pub fn run(server: Center, store: Archive) {
     }
   }
 
-  // Every other likely pair with no odd item is checked for a clash, and each that passes is shown.
+  claim never uses Stdout except [show, say_none]
+
+  found = find(server, store)
+  if found.pairs.is_empty() { return say_none() }
+
+  undone = found.accounts.filter(account => account.stage is :undone)
+  labels = labels_of(found.volunteers)
+  for at, pair in found.pairs {
+    invariant every done in 0..at { show(found.pairs[done]) called }
+
+    show(pair, labels, undone)
+  }
+}
+
+// The pairs to suggest, likeliest first, and what they were judged from.
+pub data Found { pairs: List<Candidate>, volunteers: List<Volunteer>, accounts: List<Account> }
+
+pub fn find(server: Center, store: Archive) -> Found {
+  // A pair is only suggested if each one's own sign-ups were fetched, and they have no clash.
+  claim if succeeds {
+    every pair in result.pairs {
+      any Center.signups(_, first) returned firsts {
+        first == pair.first
+          and any Center.signups(_, second) returned seconds {
+            second == pair.second and not clashes.have_clash(firsts, seconds)
+          }
+      }
+    }
+  }
+
+  // Those were all of their sign-ups, since no merge or undo of theirs was under way at any time
+  // between two reads of the accounts, one before the server was read and one after.
+  claim before Center.volunteers(_) { Archive.accounts called }
+  claim before Center.signups(_, _) { Archive.accounts.calls.size == 1 }
+  claim if succeeds {
+    Archive.accounts.calls.size == 2
+      and last Archive.accounts returned latest
+      and every pair in result.pairs {
+        every account in latest {
+          if account.involves(pair.first) or account.involves(pair.second) {
+            account.stage is :merged | :undone
+              and every Archive.accounts(_) returned saved {
+                any was in saved {
+                  was.number == account.number
+                    and was.stage == account.stage
+                    and was.reopenings == account.reopenings
+                }
+              }
+          }
+        }
+      }
+  }
+
+  // No mark holds them apart.
+  claim if succeeds {
+    last Archive.accounts returned latest
+      and last Archive.marks returned all
+      and every pair in result.pairs {
+        not marks.are_held_apart(all, latest, pair.first, pair.second)
+      }
+  }
+
+  // Every other likely pair with no odd item is checked for a clash, and kept if it passes.
   claim before clashes.without_clashes(checked, _) {
     last likeness.candidates returned likely and every pair in likely {
       checked.has(pair)
@@ -80,10 +110,8 @@ pub fn run(server: Center, store: Archive) {
   }
 
   claim if succeeds {
-    last clashes.without_clashes returned passed and every pair in passed { show(pair) called }
+    last clashes.without_clashes returned passed and passed == result.pairs
   }
-
-  claim never uses Stdout except [show, say_none]
 
   earlier = store.accounts()
   Listing { volunteers, odd } = server.volunteers()
@@ -109,16 +137,11 @@ pub fn run(server: Center, store: Archive) {
       and marks.between(all_marks, latest, pair.first, pair.second).is_empty()
   })
 
-  suggested = clashes.without_clashes(candidates, signups)
-  if suggested.is_empty() { return say_none() }
+  Found { pairs: clashes.without_clashes(candidates, signups), volunteers, accounts: latest }
+}
 
-  undone = latest.filter(account => account.stage is :undone)
-  labels = Map.of(volunteers, volunteer => (volunteer.id, wording.volunteer(volunteer)))
-  for at, pair in suggested {
-    invariant every done in 0..at { show(suggested[done]) called }
-
-    show(pair, labels, undone)
-  }
+fn labels_of(volunteers: [Volunteer]) -> Map<VolunteerId, Text> {
+  Map.of(volunteers, volunteer => (volunteer.id, wording.volunteer(volunteer)))
 }
 
 fn was_under_way(account: Account, earlier: [Account]) -> Bool {
