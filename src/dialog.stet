@@ -7,7 +7,7 @@ pub fn say(line: Str) { Console.print(printf.replace_control_chars(line)) }
 
 pub fn warn(line: Str) { io.print_error(printf.replace_control_chars(line)) }
 
-const max_answer_bytes = 1024
+pub const max_answer_bytes = 1024
 
 // Asks until the answer is one of the options, and returns its position. There's no default.
 pub fn ask(question: Str, options: [Text]) -> Size {

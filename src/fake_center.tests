@@ -19,6 +19,7 @@ pub shared type FakeCenter {
   // If this is set, each change to a volunteer is made a minute later, and sets its `updated`.
   pub present: Moment? = none,
   pub quirks: List<Quirk> = [],
+  pub refuses_listings: Bool = false,
 }
 
 // A member of the volunteer or the item at `path` is sent as this JSON, or left out if that's none.
@@ -34,6 +35,7 @@ pub FakeCenter is Peers {
     }
 
     match request.route {
+      ["GET", "volunteers"] if @refuses_listings => FakeResponse { status: 403 }
       ["GET", "volunteers"] =>
         page(request, @volunteers.map(volunteer => @volunteer_json(volunteer)))
       ["GET", "volunteers", id] => {
@@ -174,6 +176,8 @@ pub fn FakeCenter.put_volunteer(edit self, edited: Volunteer) {
 pub fn FakeCenter.cut_off_after(edit self, patches: Int?) {
   @patch_limit = patches.map(more => @patches + more)
 }
+
+pub fn FakeCenter.refuse_listings(edit self) { @refuses_listings = true }
 
 // Makes the change just as the next PATCH of the same item or volunteer arrives.
 pub fn FakeCenter.get_in_first(edit self, change: OtherEdit) { @rival = change }

@@ -16,12 +16,14 @@ import ./merge
 import ./picks { Pick }
 import ./records { VolunteerId }
 import ./suggest
+import ./triage
 import ./undo
 import ./writes
 
 // Merges duplicate volunteers on the server at CENTER_URL.
 type Command =
   | suggest  // list likely duplicates
+  | triage  // go through them, and ask what to do about each
   | preview(first: Int, second: Int, PreviewOptions)  // show what merging two volunteers would do
   | merge(first: Int, second: Int, MergeOptions)  // merge two volunteers
   | undo(merge: Int)  // reverse a merge
@@ -125,6 +127,7 @@ fn run(command: Command, server: Center, store: Archive) {
 
   match command {
     :suggest => suggest.run(server, store)
+    :triage => triage.run(server, store)
     :preview(first, second, options) =>
       merge.preview(server, store, request(first, second, options.keep, options.picks))
     :merge(first, second, options) => {

@@ -1239,6 +1239,95 @@ test "of a mark and a merge of one pair at once, only one happens" {
   })
 }
 
+// ## Triage
+
+const what_now = "What now? [skip/quit]\n"
+
+fn counts(merged: Int, marked: Int, skipped: Int) -> Text {
+  "Merged {merged}, marked {marked}, skipped {skipped}.\n"
+}
+
+// Runs triage, and does something else while it waits for its first answer.
+fn triage_with_pause(answers: Str, meanwhile: fn()) -> CommandResult {
+  triage = start_command("triage")
+  wait(5s)
+  expect triage.stdout().ends_with(what_now)
+  meanwhile()
+  triage.type_text(answers)
+  triage.close_input()
+  exit_code = triage.wait_for_exit(5m) else panic("its input has ended")
+  CommandResult { exit_code, stdout: triage.stdout(), stderr: triage.stderr() }
+}
+
+test "triage shows each suggestion with its plan, and a skip isn't remembered" {
+  with_center(people(), history(), () => {
+    expect run_command("CENTER_URL= triage").exit_code == 2
+    shown = run_command("suggest").stdout + plan
+    expect run_command("triage", input: "\nskip it\n{"x".repeat(2000)}\n Skip \n")
+      == CommandResult { stdout: shown + what_now.repeat(4) + counts(0, 0, 1) }
+    expect run_command("triage", input: each("quit\nskip\n", ""))
+      == CommandResult { stdout: shown + what_now + counts(0, 0, 0) }
+    expect Peers.patches == 0
+  })
+}
+
+test "triage goes in the order of the suggestions, and lists the volunteers once" {
+  with_center(people() + [Volunteer { ..people()[2], id: VolunteerId(5) }], [], () => {
+    run = triage_with_pause("skip\nskip\n", () => Peers.refuse_listings())
+    expect pairs_in(run.stdout) == [(3, 5), (1, 2)] and run.stdout.ends_with(counts(0, 0, 2))
+  })
+}
+
+type Hindrance = mark | clash | unlike | retired | odd | unfinished_merge
+
+// Makes sure that `suggest` no longer lists 3 and 4.
+fn hinder(hindrance: Hindrance) {
+  match hindrance {
+    :mark => expect run_command("mark 3 4").exit_code == 0
+    :clash => for item in [signup(1, 3, 9), signup(2, 4, 9, place: "Park")] { Peers.put_item(item) }
+    :unlike => Peers.put_volunteer(Volunteer { ..Peers.volunteer(4), email: none })
+    :retired => set_retired(4, true)
+    :odd => Peers.send_as("/volunteers/4", "updated", "null")
+    :unfinished_merge => run_until_cut_off("merge 3 9 --yes", "", 0)
+  }
+
+  expect not suggested_pairs().has((3, 4))
+}
+
+test "triage passes over a pair that wouldn't be suggested by its turn" {
+  hindrance = each(Hindrance.all)
+  with_center(two_pairs() + [volunteer(9, "Cy")], [], () => {
+    run = triage_with_pause("skip\nskip\n", () => hinder(hindrance))
+    expect run.exit_code == 0 and pairs_in(run.stdout) == [(1, 2)]
+    expect run.stdout.ends_with(counts(0, 0, 1)) and run.stderr == run_command("suggest").stderr
+  })
+}
+
+test "triage replaces a record that was merged meanwhile by its survivor, unless that's undone" {
+  is_undone = each(false, true)
+  namesakes = [8, 9].map(id => volunteer(id, "Bo Li"))
+  with_center(two_pairs() + namesakes, [], () => {
+    run = triage_with_pause("skip\nskip\n", () => {
+      expect run_command("merge 3 8 --yes --keep 8 --take email=8").exit_code == 0
+      expect run_command("merge 8 9 --yes --keep 9").exit_code == 0
+      if is_undone { expect run_command("undo 2").exit_code == 0 }
+      Peers.put_volunteer(Volunteer {
+        ..Peers.volunteer(if is_undone { 8 } else { 9 }),
+        email: "bo@example.org",
+      })
+    })
+
+    expect pairs_in(run.stdout) == [(1, 2), (4, if is_undone { 8 } else { 9 })]
+  })
+}
+
+test "triage doesn't replace a spare that was brought back by hand before it began" {
+  after_merging_twins([], () => {
+    set_retired(2, false)
+    expect pairs_in(run_command("triage").stdout) == [(1, 2)]
+  })
+}
+
 // ## Odd records
 
 const twins_line = "1 (Ann Lee) and 2 (Ann Lee): same name, same email\n"

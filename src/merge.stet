@@ -199,7 +199,7 @@ fn begin(
   Account((earlier.last()?.number else 0) + 1, store.server, Clock.now(), plan.pair, plan.fields)
 }
 
-fn make_plan(pair: Pair, picks: [Pick], earlier: [Account], all_marks: [Mark]) -> Plan {
+pub fn make_plan(pair: Pair, picks: [Pick], earlier: [Account], all_marks: [Mark]) -> Plan {
   fields = choices.chosen_fields(pair.survivor, pair.spare, Ages(earlier), picks)
   Plan {
     pair,
@@ -362,9 +362,14 @@ fn choose_survivor(server: Center, request: Request) -> Pair {
   second = server.record(request.second)
   if first.volunteer.is_retired { fail refuse("volunteer {request.first} is retired") }
   if second.volunteer.is_retired { fail refuse("volunteer {request.second} is retired") }
+  request.pair_of(first, second)
+}
 
-  first_survives = if request.keep is some(kept) {
-    kept == request.first
+pub fn Request.pair_of(self, first: Record, second: Record) -> Pair {
+  proved require records.has_only_its_own(first) and records.has_only_its_own(second)
+
+  first_survives = if @keep is some(kept) {
+    kept == @first
   } else {
     choices.should_survive(first, second)
   }

@@ -6,8 +6,8 @@ import ./center { Center, Listing, OddRecord }
 import ./clashes
 import ./dialog { say }
 import ./likeness { Candidate }
-import ./marks
-import ./records { Item, Volunteer, VolunteerId }
+import ./marks { Mark }
+import ./records { Item, Record, Volunteer, VolunteerId }
 import ./wording
 
 const max_calls_at_once = 8
@@ -124,11 +124,7 @@ pub fn find(server: Center, store: Archive) -> Found {
 
   // While a merge or an undo is under way, one person's sign-ups may be on the other's record.
   under_way = latest.filter(account => was_under_way(account, earlier))
-  for account in under_way {
-    dialog.warn(
-      "Volunteers {account.survivor.id} and {account.spare.id} were left out, as merge {account.number} was under way."
-    )
-  }
+  for account in under_way { warn_of_merge(account) }
 
   candidates = likely.filter(pair => {
     signups.has(pair.first)
@@ -138,6 +134,48 @@ pub fn find(server: Center, store: Archive) -> Found {
   })
 
   Found { pairs: clashes.without_clashes(candidates, signups), volunteers, accounts: latest }
+}
+
+// One pair that would be suggested, and what it was judged from.
+pub data Suggestion {
+  pair: Candidate,
+  first: Record,
+  second: Record,
+  accounts: List<Account>,
+  marks: List<Mark>,
+}
+
+// Judges just these two by the rules of `find`. `earlier` has the accounts as they were last read.
+pub fn judge(
+  server: Center,
+  store: Archive,
+  earlier: [Account],
+  first_id: VolunteerId,
+  second_id: VolunteerId,
+) -> Suggestion? {
+  (first, second) = (server.record(first_id), server.record(second_id)) catch OddRecord(odd) {
+    warn_of(odd)
+    return none
+  }
+
+  latest = store.accounts()
+  all_marks = store.marks()
+  pair = try likeness.candidates([first.volunteer, second.volunteer]).first()
+  if latest.first_where(account => {
+    (account.involves(first_id) or account.involves(second_id)) and was_under_way(account, earlier)
+  }) is some(under_way) {
+    warn_of_merge(under_way)
+    return none
+  }
+
+  if not marks.between(all_marks, latest, first_id, second_id).is_empty() { return none }
+  if clashes.find_clash(first.items, second.items) is not none { return none }
+  Suggestion { pair, first, second, accounts: latest, marks: all_marks }
+}
+
+pub fn Suggestion.show(self) {
+  undone = @accounts.filter(account => account.stage is :undone)
+  show(@pair, labels_of([@first.volunteer, @second.volunteer]), undone)
 }
 
 fn labels_of(volunteers: [Volunteer]) -> Map<VolunteerId, Text> {
@@ -168,6 +206,12 @@ fn show(pair: Candidate, labels: Map<VolunteerId, Text>, undone: [Account]) {
     undone.last_where(account => account.involves(pair.first) and account.involves(pair.second))
   warning = if mistake is some(account) { " (but merge {account.number} was undone)" } else { "" }
   say("{labels[pair.first]} and {labels[pair.second]}: {clues}{warning}")
+}
+
+fn warn_of_merge(under_way: Account) {
+  dialog.warn(
+    "Volunteers {under_way.survivor.id} and {under_way.spare.id} were left out, as merge {under_way.number} was under way."
+  )
 }
 
 fn warn_of(odd: OddRecord) { dialog.warn("Left out, as {odd.message}") }
