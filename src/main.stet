@@ -122,7 +122,10 @@ fn run(command: Command, server: Center, store: Archive) {
 
   // Nor does marking, and a mark is only made or removed when staff ask for that.
   claim if command is :mark(_, _) | :unmark(_, _) | :marks { Center.patch never called }
-  claim before mark.add(_, _, first, second) { command == :mark(Int(first), Int(second)) }
+  claim before mark.add(_, _, first, second) {
+    command is :triage or command == :mark(Int(first), Int(second))
+  }
+
   claim before mark.remove(_, first, second) { command == :unmark(Int(first), Int(second)) }
 
   match command {

@@ -1241,7 +1241,7 @@ test "of a mark and a merge of one pair at once, only one happens" {
 
 // ## Triage
 
-const what_now = "What now? [skip/quit]\n"
+const what_now = "What now? [merge/mark/skip/quit]\n"
 
 fn counts(merged: Int, marked: Int, skipped: Int) -> Text {
   "Merged {merged}, marked {marked}, skipped {skipped}.\n"
@@ -1325,6 +1325,140 @@ test "triage doesn't replace a spare that was brought back by hand before it beg
   after_merging_twins([], () => {
     set_retired(2, false)
     expect pairs_in(run_command("triage").stdout) == [(1, 2)]
+  })
+}
+
+test "each of triage's merges has its own number, and is undone like any other" {
+  with_center(anns(3), [], () => {
+    run = run_command("triage", input: "merge\nmerge\n")
+    expect run.exit_code == 0 and pairs_in(run.stdout) == [(1, 2), (1, 3)]
+    expect run.stdout.ends_with("Merged 3 into 1. This is merge 2.\n" + counts(2, 0, 0))
+    for command in ["undo 2", "undo 1"] { expect run_command(command).exit_code == 0 }
+    expect Peers.state().volunteers == anns(3)
+  })
+}
+
+test "triage carries out the same merge as the command" {
+  with_center(people(), history(), () => {
+    expect run_command("triage", input: "merge\n").stdout
+      .ends_with(plan + what_now + merge_done + counts(1, 0, 0))
+    expect Peers.state() == merged()
+  })
+}
+
+test "no pair has two turns" {
+  (answers, ending, retired, listed) = each(
+    ("merge\nskip\n", counts(1, 0, 1), 2, "No marks.\n"),
+    ("skip\nmerge\n", counts(1, 0, 1), 3, "No marks.\n"),
+    ("mark\nmerge\n", counts(1, 1, 0), 3, "1 and 2\n"),
+  )
+  with_center(anns(3), [], () => {
+    run = run_command("triage", input: answers)
+    expect run.exit_code == 0 and run.stdout.count(what_now) == 2 and run.stdout.ends_with(ending)
+    expect Peers.volunteers.filter(person => person.is_retired) == [Peers.volunteer(retired)]
+    expect run_command("marks").stdout == listed
+  })
+}
+
+test "triage says why it can't merge a pair that would lose hours, and asks again" {
+  with_center(twins(), [hours(1, 1, 7, 180), hours(2, 1, 7, 150)], () => {
+    run = run_command("triage", input: "merge\nmaybe\n")
+    expect run.exit_code == 0 and run.stdout.ends_with(counts(0, 0, 0))
+    expect run.stdout.contains("Shift 7 would drop from 330 to 180 minutes.\n")
+    expect run.stdout.count(what_now) == 3 and run.stdout.contains("--allow-lost-hours")
+    expect Peers.patches == 0 and read_file("merges/1.json") is none
+  })
+}
+
+const plan_changed = "The plan has changed since it was shown, so nothing was merged.\n"
+
+test "triage doesn't merge a pair that stopped being a suggestion while it waited" {
+  hindrance = each(Hindrance.all)
+  with_center(two_pairs()[2..] + [volunteer(9, "Cy")], [], () => {
+    run = triage_with_pause("merge\n", () => hinder(hindrance))
+    expect run.exit_code == 0 and run.stdout.ends_with(what_now + plan_changed + counts(0, 0, 0))
+    expect Peers.patches == 0
+  })
+}
+
+test "a plan that changed while triage waited is shown again, and needs another answer" {
+  with_center(twins(), [], () => {
+    run = triage_with_pause("merge\nmerge\n", () => Peers.put_item(certificate(1, 2, "CPR")))
+    expect run == CommandResult {
+      stdout: twins_line
+        + "Keep 1 (Ann Lee) and retire 2 (Ann Lee).\n"
+        + what_now
+        + plan_changed
+        + twins_line
+        + "Keep 2 (Ann Lee) and retire 1 (Ann Lee).\n"
+        + what_now
+        + "Merged 1 into 2. This is merge 1.\n"
+        + counts(1, 0, 0),
+    }
+  })
+}
+
+test "what leaves the plan as it was doesn't stop triage's merge, and isn't lost" {
+  with_center(two_pairs(), [], () => {
+    run = triage_with_pause("merge\n", () => {
+      Peers.put_item(certificate(1, 1, "CPR"))
+      expect run_command("merge 3 4 --yes").exit_code == 0
+    })
+
+    expect run.stdout.ends_with(what_now + "Merged 2 into 1. This is merge 2.\n" + counts(1, 0, 0))
+    for command in ["undo 1", "undo 2"] { expect run_command(command).exit_code == 0 }
+    expect Peers.state() == State { volunteers: two_pairs(), items: [certificate(1, 1, "CPR")] }
+  })
+}
+
+test "an answer about a record that was merged while triage waited isn't used for its survivor" {
+  with_center(anns(3), [], () => {
+    run = triage_with_pause(each("merge\nskip\n", "mark\nskip\n"), () => {
+      expect run_command("merge 2 3 --yes --keep 3").exit_code == 0
+    })
+
+    expect pairs_in(run.stdout) == [(1, 2), (1, 3)] and run.stdout.ends_with(counts(0, 0, 1))
+    expect run_command("marks").stdout == "No marks.\n" and not Peers.volunteer(3).is_retired
+  })
+}
+
+test "if the server fails during triage, what's done stays done, and the rest can be finished" {
+  with_center(anns(3), [], () => {
+    Peers.cut_off_after(1)
+    expect run_command("triage", input: "merge\nmerge\n").exit_code == 3
+    Peers.cut_off_after(none)
+    expect Peers.volunteer(2).is_retired and run_command("mark 1 3").exit_code == 1
+    expect run_command("merge 1 3").stdout
+      == "Finishing merge 2.\nMerged 3 into 1. This is merge 2.\n"
+  })
+}
+
+test "whatever fails in triage, its merge can be finished or undone" {
+  with_center(people(), history(), () => {
+    _ = simulate(() => run_command("triage", input: "merge\n"))
+    if each(false, true) {
+      expect run_command("merge 1 2 --yes").exit_code == 0 and Peers.state() == merged()
+    }
+
+    expect run_command("undo 1").exit_code == if read_file("merges/1.json") is none { 1 } else { 0 }
+    expect Peers.state() == unmerged()
+  })
+}
+
+test "triages that run at once don't merge across each other's marks, or share a number" {
+  items = [1, 2, 3].map(id => certificate(id, id, "CPR"))
+  with_center(anns(3), items, () => {
+    inputs: [Str] = ["merge\n".repeat(6), "mark\nmerge\nmerge\n", "skip\nmerge\nmerge\n"]
+    runs = simulate(only: [], () => tasks.map(inputs, input => run_command("triage", input: input)))
+    expect runs.all(run => run.exit_code == 0)
+    for line in run_command("marks").stdout.lines() {
+      ids = line.words().filter_map(word => word.to_int())
+      expect ids.is_empty() or record_of(ids[0]) != record_of(ids[1])
+    }
+
+    merges = runs.sum(run => run.stdout.count("This is merge"))
+    for number in reverse 1..merges + 1 { expect run_command("undo {number}").exit_code == 0 }
+    expect Peers.state() == State { volunteers: anns(3), items }
   })
 }
 

@@ -196,6 +196,27 @@ fn begin(
   plan = make_plan(choose_survivor(server, request), request.picks, earlier, store.marks())
   plans.show(plan.lines())
   if not is_approved(plan.pair, plan.marks, approval) { fail refuse("nothing was merged") }
+  new_account(store, earlier, plan)
+}
+
+// Carries out a plan that staff have said yes to, unless `run` would decline it. Hold the lock from
+// before reading `earlier` and all that the plan was made from.
+pub fn run_approved(server: Center, store: Archive, earlier: [Account], plan: Plan) {
+  // It's a new merge with that plan, and neither a clash nor lost hours can be allowed.
+  claim before carry_out(_, _, account) {
+    account.survivor == plan.pair.survivor
+      and account.spare == plan.pair.spare
+      and account.fields == plan.fields
+      and not plans.has_clash(plan.pair)
+      and lost_hours.keeps_all_minutes(plan.pair)
+  }
+
+  approval = Approval { is_given: true, allows_clash: false, allows_lost_hours: false }
+  check_allowed(plan.pair, plan.marks, approval)
+  carry_out(server, store, new_account(store, earlier, plan))
+}
+
+fn new_account(store: Archive, earlier: [Account], plan: Plan) -> Account {
   Account((earlier.last()?.number else 0) + 1, store.server, Clock.now(), plan.pair, plan.fields)
 }
 
@@ -259,6 +280,11 @@ fn reopen(
 }
 
 fn is_approved(pair: Pair, apart: [Mark], approval: Approval) -> Bool {
+  check_allowed(pair, apart, approval)
+  approval.is_given or dialog.confirm("Merge them?")
+}
+
+fn check_allowed(pair: Pair, apart: [Mark], approval: Approval) {
   if apart.first() is some(mark) {
     fail refuse(
       "{mark} are marked as two people, so if they're one, first run `volunteer-merge unmark {mark.lower} {mark.higher}`"
@@ -275,7 +301,6 @@ fn is_approved(pair: Pair, apart: [Mark], approval: Approval) -> Bool {
   }
 
   if not objections.is_empty() { fail refuse(objections.join("; ")) }
-  approval.is_given or dialog.confirm("Merge them?")
 }
 
 fn finish(server: Center, store: Archive, edit account: Account) {

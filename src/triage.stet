@@ -3,8 +3,9 @@ import io
 import ./accounts { Account }
 import ./archive { Archive }
 import ./center { Center }
-import ./dialog { say }
+import ./dialog { Refusal, say }
 import ./likeness { Candidate }
+import ./mark
 import ./merge { Request }
 import ./plans { Plan }
 import ./records { VolunteerId }
@@ -57,17 +58,79 @@ fn take_turn(
   edit progress: Progress,
   listed: Candidate,
 ) -> Outcome {
-  earlier = store.accounts()
-  (first, second) = progress.current_ids(listed, earlier) else return :passed_over
-  if progress.shown.has((first, second)) { return :passed_over }
-  suggestion = suggest.judge(server, store, earlier, first, second) else return :passed_over
-  progress.shown.add((first, second))
-  suggestion.show()
-  plans.show(plan_for(suggestion, Request { first, second }).lines())
-  match ask() {
-    :skip => :skipped
-    :quit => :quit
+  var previous: Request? = none
+  loop {
+    earlier = store.accounts()
+    (first, second) = progress.current_ids(listed, earlier) else return :passed_over
+    is_shown_again = previous is some(was) and was.first == first and was.second == second
+    if progress.shown.has((first, second)) and not is_shown_again { return :passed_over }
+    suggestion = suggest.judge(server, store, earlier, first, second) else return :passed_over
+    progress.shown.add((first, second))
+    suggestion.show()
+
+    request = Request { first, second }
+    if decide(server, store, suggestion, request) is some(outcome) { return outcome }
+    previous = request
   }
+}
+
+// Shows the plan, and does what staff answer. Returns none if the pair has to be judged afresh.
+fn decide(server: Center, store: Archive, suggestion: Suggestion, request: Request) -> Outcome? {
+  // A pair is only merged or marked on that answer, and the plan that's approved was shown last.
+  claim before merge_as_shown(_, _, _, approved) {
+    was_typed("merge") and last plans.show(lines) returned _ and lines == approved
+  }
+
+  claim before mark.add(_, _, first, second) {
+    was_typed("mark") and first == request.first and second == request.second
+  }
+
+  shown = plan_for(suggestion, request).lines()
+  plans.show(shown)
+  loop {
+    match ask() {
+      :merge => {
+        is_merged = merge_as_shown(server, store, request, shown) catch Refusal(refusal) {
+          say("`volunteer-merge merge` would decline this: {refusal.reason}.")
+          continue
+        }
+
+        if is_merged { return :merged }
+        say("The plan has changed since it was shown, so nothing was merged.")
+        return none
+      }
+      :mark => {
+        mark.add(server, store, request.first, request.second) catch Refusal(refusal) {
+          say("Nothing was marked, as {refusal.reason}.")
+          return none
+        }
+
+        return :marked
+      }
+      :skip => return :skipped
+      :quit => return :quit
+    }
+  }
+}
+
+// Nothing was locked while staff made up their minds, so this judges the pair again under the lock.
+// Returns false if its plan is no longer the one that was shown.
+fn merge_as_shown(server: Center, store: Archive, request: Request, shown: [Text]) -> Bool {
+  claim before Archive.accounts(_) { Archive.lock returned _ }
+  claim before merge.run_approved(_, _, earlier, plan) {
+    plan.lines() == shown
+      and last suggest.judge returned some(fresh)
+      and identical(earlier, fresh.accounts)
+      and plan == plan_for(fresh, request)
+  }
+
+  _lock = store.lock()
+  fresh =
+    suggest.judge(server, store, store.accounts(), request.first, request.second) else return false
+  plan = plan_for(fresh, request)
+  if plan.lines() != shown { return false }
+  merge.run_approved(server, store, fresh.accounts, plan)
+  true
 }
 
 fn plan_for(suggestion: Suggestion, request: Request) -> Plan {
@@ -75,11 +138,15 @@ fn plan_for(suggestion: Suggestion, request: Request) -> Plan {
   merge.make_plan(pair, request.picks, suggestion.accounts, suggestion.marks)
 }
 
-type Answer = skip | quit
+type Answer = merge | mark | skip | quit
+
+spec fn was_typed(word: Str) -> Bool {
+  last io.read_stdin_line returned some(line) and dialog.as_answer(line) == word
+}
 
 fn ask() -> Answer {
   loop {
-    say("What now? [skip/quit]")
+    say("What now? [merge/mark/skip/quit]")
     line = io.read_stdin_line(dialog.max_answer_bytes) catch io.Error { reason: :too_large, .. } {
       continue
     }
@@ -89,9 +156,11 @@ fn ask() -> Answer {
 }
 
 fn parse_answer(typed: Str) -> Answer? {
-  match typed.words().list() {
-    ["skip"] => :skip
-    ["quit"] => :quit
+  match typed {
+    "merge" => :merge
+    "mark" => :mark
+    "skip" => :skip
+    "quit" => :quit
     else => none
   }
 }
