@@ -1241,7 +1241,7 @@ test "of a mark and a merge of one pair at once, only one happens" {
 
 // ## Triage
 
-const what_now = "What now? [merge/mark/skip/quit]\n"
+const what_now = "What now? [merge/mark/keep ID/take FIELD=ID/skip/quit]\n"
 
 fn counts(merged: Int, marked: Int, skipped: Int) -> Text {
   "Merged {merged}, marked {marked}, skipped {skipped}.\n"
@@ -1419,6 +1419,53 @@ test "an answer about a record that was merged while triage waited isn't used fo
 
     expect pairs_in(run.stdout) == [(1, 2), (1, 3)] and run.stdout.ends_with(counts(0, 0, 1))
     expect run_command("marks").stdout == "No marks.\n" and not Peers.volunteer(3).is_retired
+  })
+}
+
+test "triage doesn't show a pair whose clash came from one of its own merges" {
+  with_center(anns(3), [signup(1, 2, 9), signup(2, 3, 9, place: "Park")], () => {
+    expect suggested_pairs() == [(1, 2), (1, 3)]
+    run = run_command("triage", input: "keep 1\nmerge\n")
+    expect pairs_in(run.stdout) == [(1, 2)] and run.stdout.ends_with(merge_done + counts(1, 0, 0))
+  })
+}
+
+test "keep and take change the plan as the options do, and the latest choice wins" {
+  steps: [(Str, Str)] = [
+    ("take address=2", "--take address=2"),
+    ("keep 2", "--take address=2 --keep 2"),
+    ("take phone=2", "--take address=2 --keep 2 --take phone=2"),
+    ("take address=1", "--take address=1 --keep 2 --take phone=2"),
+    ("Keep  1", "--take address=1 --keep 1 --take phone=2"),
+  ]
+  with_center(three_addresses(), [], () => {
+    previews = steps.map(step => run_command("preview 1 2 {step.1}").stdout + what_now)
+    run = run_command("triage", input: steps.map(step => "{step.0}\n").join("") + "merge\nmerge\n")
+    expect run.stdout.contains(what_now + previews.join("") + merge_done)
+
+    // The next pair begins with no choices.
+    expect run.stdout.ends_with(counts(2, 0, 0))
+    expect Peers.volunteer(1).phone is none and Peers.volunteer(1).address == "3 Oak Rd"
+  })
+}
+
+test "a keep or a take that doesn't fit the pair changes nothing, and asks again" {
+  wrong = each("keep 3", "take address=3", "take shoe_size=1", "keep", "keep 1 2", "take phone")
+  with_center(three_addresses(), [], () => {
+    run = run_command("triage", input: "take address=1\n{wrong}\nmerge\nquit\n")
+    expect run.stdout.ends_with(counts(1, 0, 0)) and run.stdout.count(what_now) == 4
+    expect Peers.state().volunteers[0] == three_addresses()[0]
+  })
+}
+
+test "what staff chose still stands when a plan that has changed is shown again" {
+  with_center(three_addresses()[..2], [], () => {
+    run = triage_with_pause(
+      "keep 1\ntake address=1\nmerge\nmerge\n",
+      () => Peers.put_item(certificate(1, 2, "CPR")),
+    )
+    expect run.stdout.contains(plan_changed) and run.stdout.ends_with(merge_done + counts(1, 0, 0))
+    expect Peers.state().volunteers[0] == three_addresses()[0]
   })
 }
 
@@ -2211,5 +2258,61 @@ test "after any merges, undos and marks, just the records with two marked people
 
       expect marked.all(((a, b)) => record_of(a) != record_of(b))
     }
+  })
+}
+
+type Reply = merge | merge_into_higher | mark | skip
+
+// The model goes by where each volunteer's certificate is, and asks nothing of the program's code.
+test "for any answers and clashes, triage asks about just the pairs that are due" (
+  replies: [Reply; 15],
+  places: [Bool?; 6],
+) {
+  bookings = List.filled_by(6, at => at).filter_map(at => {
+    signup(at + 1, at + 1, 9, place: if try places[at] { "Pantry" } else { "Park" })
+  })
+
+  items = List.filled_by(6, at => certificate(at + 1, at + 1, "CPR")) + bookings
+  with_center(anns(6), items, () => {
+    var records = List.filled_by(7, id => Int(id)), apart = List<(Int, Int)>()
+    for first in 1..=6 {
+      for second in 1..=6 {
+        if places[first - 1] == true and places[second - 1] == false { apart.push((first, second)) }
+      }
+    }
+
+    var due = List<(Int, Int)>(), input = "", merged = 0, marked = 0, skipped = 0
+    for (first, second) in suggested_pairs() {
+      (a, b) = in_order(records[first], records[second])
+      is_apart = apart.any(((x, y)) => in_order(records[x], records[y]) == (a, b))
+      if a == b or is_apart or due.has((a, b)) { continue }
+      match replies[due.size] {
+        :merge | :merge_into_higher => {
+          kept = if replies[due.size] is :merge { a } else { b }
+          input += "keep {kept}\nmerge\n"
+          records = records.map(id => if id == a or id == b { kept } else { id })
+          merged += 1
+        }
+        :mark => {
+          input += "mark\n"
+          apart.push((a, b))
+          marked += 1
+        }
+        :skip => {
+          input += "skip\n"
+          skipped += 1
+        }
+      }
+
+      due.push((a, b))
+    }
+
+    run = run_command("triage", input: input)
+    expect pairs_in(run.stdout) == due and run.stdout.ends_with(counts(merged, marked, skipped))
+    for id in 1..=6 { expect record_of(id) == records[id] }
+    expect apart.all(((a, b)) => record_of(a) != record_of(b))
+
+    for number in reverse 1..merged + 1 { expect run_command("undo {number}").exit_code == 0 }
+    expect Peers.state() == State { volunteers: anns(6), items }
   })
 }

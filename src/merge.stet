@@ -30,15 +30,17 @@ spec fn Request.is_valid(self) -> Bool {
     and every pick in @picks { pick.owner == @first or pick.owner == @second }
 }
 
+pub fn Request.involves(self, id: VolunteerId) -> Bool { id == @first or id == @second }
+
 fn Request.check(self) {
   claim succeeds == @is_valid()
 
   if @first == @second { fail refuse("a volunteer can't be merged with themselves") }
-  if @keep is some(kept) and kept != @first and kept != @second {
+  if @keep is some(kept) and not @involves(kept) {
     fail refuse("--keep has to be one of the two volunteers")
   }
 
-  if @picks.any(pick => pick.owner != @first and pick.owner != @second) {
+  if @picks.any(pick => not @involves(pick.owner)) {
     fail refuse("--take has to name one of the two volunteers")
   }
 }

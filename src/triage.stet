@@ -7,6 +7,7 @@ import ./dialog { Refusal, say }
 import ./likeness { Candidate }
 import ./mark
 import ./merge { Request }
+import ./picks { Pick }
 import ./plans { Plan }
 import ./records { VolunteerId }
 import ./suggest { Suggestion }
@@ -62,31 +63,40 @@ fn take_turn(
   loop {
     earlier = store.accounts()
     (first, second) = progress.current_ids(listed, earlier) else return :passed_over
-    is_shown_again = previous is some(was) and was.first == first and was.second == second
-    if progress.shown.has((first, second)) and not is_shown_again { return :passed_over }
+
+    // What staff chose for a pair still stands if it's shown again.
+    var request = Request { first, second }
+    if previous is some(chosen) and chosen.first == first and chosen.second == second {
+      request = chosen
+    } else if progress.shown.has((first, second)) {
+      return :passed_over
+    }
+
     suggestion = suggest.judge(server, store, earlier, first, second) else return :passed_over
     progress.shown.add((first, second))
     suggestion.show()
-
-    request = Request { first, second }
-    if decide(server, store, suggestion, request) is some(outcome) { return outcome }
+    if decide(server, store, suggestion, edit request) is some(outcome) { return outcome }
     previous = request
   }
 }
 
 // Shows the plan, and does what staff answer. Returns none if the pair has to be judged afresh.
-fn decide(server: Center, store: Archive, suggestion: Suggestion, request: Request) -> Outcome? {
+fn decide(
+  server: Center,
+  store: Archive,
+  suggestion: Suggestion,
+  edit request: Request,
+) -> Outcome? {
   // A pair is only merged or marked on that answer, and the plan that's approved was shown last.
   claim before merge_as_shown(_, _, _, approved) {
     was_typed("merge") and last plans.show(lines) returned _ and lines == approved
   }
 
   claim before mark.add(_, _, first, second) {
-    was_typed("mark") and first == request.first and second == request.second
+    was_typed("mark") and first == (old request).first and second == (old request).second
   }
 
-  shown = plan_for(suggestion, request).lines()
-  plans.show(shown)
+  var shown = show_plan(suggestion, request)
   loop {
     match ask() {
       :merge => {
@@ -106,6 +116,16 @@ fn decide(server: Center, store: Archive, suggestion: Suggestion, request: Reque
         }
 
         return :marked
+      }
+      :keep(id) | :pick(Pick { owner: id, .. }) if not request.involves(id) =>
+        say("Volunteer {id} isn't one of these two.")
+      :keep(id) => {
+        request.keep = id
+        shown = show_plan(suggestion, request)
+      }
+      :pick(pick) => {
+        request.picks.push(pick)
+        shown = show_plan(suggestion, request)
       }
       :skip => return :skipped
       :quit => return :quit
@@ -133,12 +153,18 @@ fn merge_as_shown(server: Center, store: Archive, request: Request, shown: [Text
   true
 }
 
+fn show_plan(suggestion: Suggestion, request: Request) -> List<Text> {
+  lines = plan_for(suggestion, request).lines()
+  plans.show(lines)
+  lines
+}
+
 fn plan_for(suggestion: Suggestion, request: Request) -> Plan {
   pair = request.pair_of(suggestion.first, suggestion.second)
   merge.make_plan(pair, request.picks, suggestion.accounts, suggestion.marks)
 }
 
-type Answer = merge | mark | skip | quit
+type Answer = merge | mark | keep(VolunteerId) | pick(Pick) | skip | quit
 
 spec fn was_typed(word: Str) -> Bool {
   last io.read_stdin_line returned some(line) and dialog.as_answer(line) == word
@@ -146,7 +172,7 @@ spec fn was_typed(word: Str) -> Bool {
 
 fn ask() -> Answer {
   loop {
-    say("What now? [merge/mark/skip/quit]")
+    say("What now? [merge/mark/keep ID/take FIELD=ID/skip/quit]")
     line = io.read_stdin_line(dialog.max_answer_bytes) catch io.Error { reason: :too_large, .. } {
       continue
     }
@@ -161,6 +187,10 @@ fn parse_answer(typed: Str) -> Answer? {
     "mark" => :mark
     "skip" => :skip
     "quit" => :quit
-    else => none
+    else => match typed.words().list() {
+      ["keep", id] => :keep(VolunteerId(try id.to_int()))
+      ["take", pick] => :pick(try Pick.read(pick))
+      else => none
+    }
   }
 }
