@@ -144,3 +144,23 @@ added = add("certificates", volunteer=1, void=False, course="CPR")
 run("undo", 1, answers=f"{twins[0]}\n")
 before["certificates"].append({**tables["certificates"][added], "version": 0, "volunteer": twins[0]})
 assert state() == before
+
+# Triage marks a tenth of the pairs, skips a tenth and merges the rest. Each turn reads every account,
+# so the large pair's is put aside, and that pair is merged last.
+os.rename("merges", "earlier")
+pairs = [(int(line.split()[0]), twins[int(line.split()[0]) - 1]) for line in run("suggest")]
+skipped, marked = pairs[0::10], pairs[1::10]
+answers = [
+    "mark" if pair in marked else "skip" if pair in skipped else f"keep {pair[0]}\ntake phone={pair[1]}\nmerge"
+    for pair in pairs
+]
+merged = [pair for pair in pairs if pair not in marked + skipped]
+ending = run("triage", answers="\n".join(answers) + "\n")[-1]
+assert ending == f"Merged {len(merged)}, marked {len(marked)}, skipped {len(skipped)}.", ending
+assert all(tables["volunteers"][kept]["phone"] == tables["volunteers"][spare]["phone"] for kept, spare in merged)
+assert {row["id"] for row in tables["volunteers"].values() if row["retired"]} == {spare for _, spare in merged}
+assert run("marks") == [f"{first} and {second}" for first, second in marked]
+assert [int(line.split()[0]) for line in run("suggest")] == [first for first, _ in skipped]
+assert os.stat("merges/marks.json").st_mode & 0o077 == 0
+assert run("triage", answers="keep 1\nmerge\nquit\n")[-1] == "Merged 1, marked 0, skipped 0."
+assert tables["volunteers"][twins[0]]["retired"]
