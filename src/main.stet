@@ -79,6 +79,13 @@ claim before merge.choose_survivor(_, asked) {
   }
 }
 
+claim before Account.new(_, _, _, pair, _) {
+  last Archive.accounts returned saved and every account in saved {
+    account.stage is :merged | :undone
+      or not (account.involves(pair.survivor.id) or account.involves(pair.spare.id))
+  }
+}
+
 // No merge is begun, or reopened for late items, while a mark holds its two volunteers apart.
 spec fn is_free_to_merge(first: VolunteerId, second: VolunteerId) -> Bool {
   last Archive.accounts returned merges

@@ -15,6 +15,17 @@ pub fn add(server: Center, store: Archive, first: VolunteerId, second: Volunteer
     }
   }
 
+  // It doesn't hold apart the two of a merge that's still to be finished.
+  claim before Archive.save_marks(_, _) {
+    last Archive.accounts returned merges
+      and mark_on(first, second) is some(new)
+      and every account in merges {
+        if account.is_unfinished() {
+          not new.holds_apart(merges, account.survivor.id, account.spare.id)
+        }
+      }
+  }
+
   mark = mark_on(first, second) else fail refuse("a volunteer can't be marked as two people")
   _lock = store.lock()
   check_settled(store.accounts(), mark)

@@ -87,3 +87,33 @@ pub fn between(
       or (seconds.has(mark.lower) and firsts.has(mark.higher))
   })
 }
+
+// The harm that a mark is there to prevent: if its two aren't on one record, one more merge only
+// puts them there if the mark holds that pair apart.
+pub proof fn stay_apart(mark: Mark, merges: [Account], next: Account, record: VolunteerId) {
+  require every other: VolunteerId {
+    not (is_on_record(merges, mark.lower, other) and is_on_record(merges, mark.higher, other))
+  }
+
+  require not mark.holds_apart(merges, next.survivor.id, next.spare.id)
+  claim not (is_on_record(merges + [next], mark.lower, record)
+    and is_on_record(merges + [next], mark.higher, record))
+
+  one_more_merge(merges, next, mark.lower, record)
+  one_more_merge(merges, next, mark.higher, record)
+}
+
+// A merge brings to its survivor whoever was on its spare, and changes nothing else.
+proof fn one_more_merge(merges: [Account], next: Account, id: VolunteerId, record: VolunteerId) {
+  claim is_on_record(merges + [next], id, record)
+    == (is_on_record(merges, id, record)
+      or (next.stage is not :undone
+        and record == next.survivor.id
+        and is_on_record(merges, id, next.spare.id)))
+
+  if merges.first() is some(oldest) {
+    prove identical((merges + [next])[1..], merges[1..] + [next])
+    one_more_merge(merges[1..], next, id, record)
+    one_more_merge(merges[1..], next, oldest.survivor.id, record)
+  }
+}

@@ -223,6 +223,9 @@ fn new_account(store: Archive, earlier: [Account], plan: Plan) -> Account {
 }
 
 pub fn make_plan(pair: Pair, picks: [Pick], earlier: [Account], all_marks: [Mark]) -> Plan {
+  claim result.pair == pair
+  claim result.fields == choices.chosen_fields(pair.survivor, pair.spare, Ages(earlier), picks)
+
   fields = choices.chosen_fields(pair.survivor, pair.spare, Ages(earlier), picks)
   Plan {
     pair,
@@ -262,6 +265,11 @@ fn reopen(
       and done.is_about(shown)
       and (approval.allows_clash or not plans.has_clash(shown))
       and (approval.allows_lost_hours or lost_hours.keeps_all_minutes(shown))
+  }
+
+  claim before Account.reopen(_, pair) {
+    last Archive.marks returned all
+      and not marks.are_held_apart(all, earlier, pair.survivor.id, pair.spare.id)
   }
 
   done.check_not_built_on(earlier)

@@ -137,13 +137,14 @@ pub fn find(server: Center, store: Archive) -> Found {
 }
 
 // One pair that would be suggested, and what it was judged from.
-pub data Suggestion {
-  pair: Candidate,
-  first: Record,
-  second: Record,
-  accounts: List<Account>,
-  marks: List<Mark>,
+pub type Suggestion {
+  pub readonly pair: Candidate,
+  pub readonly first: Record,
+  pub readonly second: Record,
+  pub readonly accounts: List<Account>,
+  pub readonly marks: List<Mark>,
 }
+  claim records.has_only_its_own(@first) and records.has_only_its_own(@second)
 
 // Judges just these two by the rules of `find`. `earlier` has the accounts as they were last read.
 pub fn judge(
@@ -153,6 +154,34 @@ pub fn judge(
   first_id: VolunteerId,
   second_id: VolunteerId,
 ) -> Suggestion? {
+  // It has those two as they were just read. They have no clash, and no mark holds them apart.
+  claim if succeeds and result is some(found) {
+    found.first.volunteer.id == first_id
+      and found.second.volunteer.id == second_id
+      and Center.record(_, first_id) returned found.first
+      and Center.record(_, second_id) returned found.second
+      and not clashes.have_clash(found.first.items, found.second.items)
+      and last Archive.marks returned all
+      and all == found.marks
+      and not marks.are_held_apart(all, found.accounts, first_id, second_id)
+  }
+
+  // No merge or undo of theirs was under way at any time since `earlier` was read.
+  claim before Center.record(_, _) { not Archive.accounts called }
+  claim if succeeds and result is some(found) {
+    last Archive.accounts returned latest
+      and identical(latest, found.accounts)
+      and every account in latest {
+        if account.involves(first_id) or account.involves(second_id) {
+          account.stage is :merged | :undone and any was in earlier {
+            was.number == account.number
+              and was.stage == account.stage
+              and was.reopenings == account.reopenings
+          }
+        }
+      }
+  }
+
   (first, second) = (server.record(first_id), server.record(second_id)) catch OddRecord(odd) {
     warn_of(odd)
     return none

@@ -17,6 +17,12 @@ type Outcome = merged | marked | skipped | passed_over | quit
 pub fn run(server: Center, store: Archive) {
   claim Center.volunteers.calls.size <= 1
 
+  // Nothing changes on the server, except by a plan that staff approved.
+  claim never uses Center.patch except [merge.run_approved]
+  claim never uses merge.run_approved except [merge_as_shown]
+  claim never uses merge_as_shown except [decide]
+  claim never uses mark.add except [decide]
+
   found = suggest.find(server, store)
   var progress = Progress { merges_before: found.accounts.last()?.number else 0 }
   var merged = 0, marked = 0, skipped = 0
@@ -59,6 +65,14 @@ fn take_turn(
   edit progress: Progress,
   listed: Candidate,
 ) -> Outcome {
+  // Staff are only asked about a pair that has just been judged.
+  claim before decide(_, _, suggestion, request) {
+    last suggest.judge(_, _, _, first, second) returned some(judged)
+      and identical(suggestion, judged)
+      and request.first == first
+      and request.second == second
+  }
+
   var previous: Request? = none
   loop {
     earlier = store.accounts()
@@ -139,9 +153,14 @@ fn merge_as_shown(server: Center, store: Archive, request: Request, shown: [Text
   claim before Archive.accounts(_) { Archive.lock returned _ }
   claim before merge.run_approved(_, _, earlier, plan) {
     plan.lines() == shown
-      and last suggest.judge returned some(fresh)
+      and last suggest.judge(_, _, _, request.first, request.second) returned some(fresh)
       and identical(earlier, fresh.accounts)
       and plan == plan_for(fresh, request)
+  }
+
+  claim before merge.run_approved(_, _, _, plan) {
+    ids = (plan.pair.survivor.id, plan.pair.spare.id)
+    ids == (request.first, request.second) or ids == (request.second, request.first)
   }
 
   _lock = store.lock()
@@ -171,6 +190,9 @@ spec fn was_typed(word: Str) -> Bool {
 }
 
 fn ask() -> Answer {
+  claim if succeeds and result is :merge { was_typed("merge") }
+  claim if succeeds and result is :mark { was_typed("mark") }
+
   loop {
     say("What now? [merge/mark/keep ID/take FIELD=ID/skip/quit]")
     line = io.read_stdin_line(dialog.max_answer_bytes) catch io.Error { reason: :too_large, .. } {
