@@ -112,7 +112,6 @@ proof fn one_more_merge(merges: [Account], next: Account, id: VolunteerId, recor
         and is_on_record(merges, id, next.spare.id)))
 
   if merges.first() is some(oldest) {
-    prove identical((merges + [next])[1..], merges[1..] + [next])
     one_more_merge(merges[1..], next, id, record)
     one_more_merge(merges[1..], next, oldest.survivor.id, record)
   }
