@@ -1129,9 +1129,8 @@ test "a mark is refused for anyone whom a merge would be refused for" {
   })
 }
 
-test "marks need the settings, and only belong to one server" {
+test "marks only belong to one server" {
   with_center(twins(), [], () => {
-    expect run_command("CENTER_URL= mark 1 2").exit_code == 2
     expect run_command("mark 1 2").exit_code == 0
     run = run_command(
       "CENTER_URL={peer_address("other")} {each("marks", "unmark 1 2", "mark 1 2")}"
@@ -1259,9 +1258,16 @@ fn triage_with_pause(answers: Str, meanwhile: fn()) -> CommandResult {
   CommandResult { exit_code, stdout: triage.stdout(), stderr: triage.stderr() }
 }
 
+test "triage and the marks need the settings" {
+  arguments = each("triage", "mark 1 2", "unmark 1 2", "marks")
+  scenarios.run(main, autostart: false, () => {
+    run = run_command(arguments)
+    expect run.exit_code == 2 and run.stdout == "" and run.stderr.contains("CENTER_URL")
+  })
+}
+
 test "triage shows each suggestion with its plan, and a skip isn't remembered" {
   with_center(people(), history(), () => {
-    expect run_command("CENTER_URL= triage").exit_code == 2
     shown = run_command("suggest").stdout + plan
     expect run_command("triage", input: "\nskip it\n{"x".repeat(2000)}\n Skip \n")
       == CommandResult { stdout: shown + what_now.repeat(4) + counts(0, 0, 1) }
