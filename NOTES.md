@@ -21,7 +21,7 @@
 **The server**
 - It's the one in API.md. Only src/center.stet knows the routes.
 - It can't say who made a change, so rules 5 to 7 have a blind spot. A change that's just what this program had planned is taken for its own, and one that just reverses its write is taken for a write that never landed. README.md lists what that does to an undo.
-- A volunteer or an item is odd if it breaks API.md, even if it's retired or void, or is an item that's listed for someone else. The message gives the volunteer's id, and the item's kind and id, as far as they can be read. It stops a preview, a merge or an undo of that volunteer, with exit 3.
+- A volunteer or an item is odd if it breaks API.md, even if it's retired or void, or is an item that's listed for someone else. The message gives the volunteer's id, and the item's kind and id, as far as they can be read. It stops a preview, a merge or an undo of that volunteer, with exit 3. An odd volunteer can't be marked either.
 
 **Suggesting**
 - A pair is likely if the names are the same or similar, and they share an email, a phone number, a birth date or an address. Case, accents, punctuation, word order, and a country or area code that only one of them gave, are ignored. A similar name has an initial or a shortened given name, other middle names, or a typo in a word of four letters or more.
@@ -36,7 +36,7 @@
 - A mark stays on its two ids, and changes nothing on the server. An undo never makes, removes or asks about one.
 - It holds apart those two, and whichever records they've been merged into, through any chain of merges that aren't undone. A merge counts from its approval until its undo has ended.
 - `suggest` omits a pair that's held apart. Its plan names each such mark, and `merge` declines whatever its options, even for late items.
-- `mark` refuses the same id twice, and anyone who is unknown, retired or in an unfinished merge or undo, even if the mark is there already. If someone has brought a spare back by hand, it also waits for any such merge or undo of a record that they were merged into. It doesn't read their items.
+- `mark` refuses the same id twice, and anyone who is unknown, retired or in an unfinished merge or undo, even if the mark is there already. If someone has brought a spare back by hand, it's also refused while a record that they were merged into is in one. It doesn't read their items.
 - `unmark` only needs the mark, so it works on retired volunteers too.
 
 **Merging**
@@ -56,7 +56,7 @@
 **Triage**
 - It goes through the pairs that `suggest` lists at its start, in order, and lists all volunteers only once.
 - Each pair is read again when its turn comes, and a record that has been merged since the start is replaced by its survivor. The pair is passed over if `suggest` wouldn't list it now, or if those two ids have been shown already. Such pairs aren't counted.
-- It holds nothing up while it waits for an answer. So on `merge` it reads the pair again, and if any line of the plan has changed, it says so, merges nothing, and judges the pair afresh. It does the same if `mark` is refused by then.
+- It holds nothing up while it waits for an answer. So on `merge` it reads the pair again, and if any line of the plan has changed, it says so, merges nothing, and judges the pair afresh. Any `keep` and `take` still stand, if it has the same two ids. It also judges the pair afresh if `mark` is refused by then.
 - It has no way to allow lost hours. That takes the `merge` command.
 - Answers may be in any case. A `keep` or a `take` with an id outside the pair changes nothing, and asks again.
 - A failure of the server or the disk ends it with exit 3, and without the line of counts.

@@ -5,12 +5,22 @@ A command that merges duplicate volunteers on a server that has no merge feature
 Build it with `stet release -o out/volunteer-merge`, and keep the files in out/ together. Set `CENTER_URL` to the server's address and `CENTER_TOKEN` to its token.
 
     volunteer-merge suggest        # list likely duplicates, likeliest first
+    volunteer-merge triage         # go through them, and ask what to do about each
     volunteer-merge preview 1 2    # show what merging volunteers 1 and 2 would do
     volunteer-merge merge 1 2      # show the same, ask, and merge them
     volunteer-merge history        # list past merges, with their numbers
     volunteer-merge undo 1         # reverse merge 1, asking whose each later addition is
+    volunteer-merge mark 1 2       # record that 1 and 2 are two people
+    volunteer-merge unmark 1 2     # remove that mark
+    volunteer-merge marks          # list the marks
 
 `merge` takes `--keep ID` to choose the survivor, `--yes` to approve without being asked, and `--allow-clash` to merge two records that were booked at different places at once.
+
+`merge` and `preview` take `--take FIELD=ID`, as in `--take address=1`, to give the survivor that volunteer's value, even a blank. The fields are `name`, `email`, `phone`, `address`, `birth_date` and `emergency_contact`.
+
+`triage` shows each suggestion with its plan, and takes `merge`, `mark`, `keep ID`, `take FIELD=ID`, `skip` or `quit`. Other commands can run while it waits. If the plan has changed by the time that you answer `merge`, it's shown again.
+
+A mark keeps two people out of the suggestions and stops their merge, whatever the options, until it's removed. It does the same for any records that they're merged into.
 
 A shift keeps just one entry of hours. If a record has several that add up to more, the plan says `Shift 7 would drop from 330 to 180 minutes.` and `merge` declines. Correct the entries on the server, or add `--allow-lost-hours`.
 
@@ -18,9 +28,9 @@ If a merge or an undo is cut off, run it again to finish it. An unfinished merge
 
 If items reach the retired spare later, run the same `merge` again. It shows a plan for them, asks, and adds them to that merge, so its undo gives them back too.
 
-Accounts are JSON files in `MERGE_ACCOUNTS`, or else in ~/.local/share/volunteer-merge. They hold personal details, so only their owner can read them. **Run every merge for a server from the same folder, and back it up:** it's the only way to undo one, and what keeps two merges from running at once.
+Accounts and marks are JSON files in `MERGE_ACCOUNTS`, or else in ~/.local/share/volunteer-merge. They hold personal details, so only their owner can read them. **Run every merge for a server from the same folder, and back it up:** it's the only way to undo one, the only record of the marks, and what keeps two merges from running at once.
 
-If a volunteer or an item breaks API.md, the message says which. `suggest` warns and leaves that volunteer out, and the other commands stop until it's put right on the server.
+If a volunteer or an item breaks API.md, the message says which. `suggest` and `triage` warn and leave that volunteer out, and a preview, a merge or an undo stops until it's put right on the server.
 
 The exit code is 0 if it's done, 1 if the command or the person running it declined, 2 for a wrong option or setting, and 3 if the server or the disk failed.
 
@@ -34,17 +44,20 @@ The exit code is 0 if it's done, 1 if the command or the person running it decli
 - A merge doesn't ask again after its approval, even if a clash or a second entry of hours appears, or the spare's fields are edited. If someone voids the item that was kept, the shift is left uncounted, with a warning.
 - An undo leaves the spare without a shift, and only reports "Not as it was", in two cases. One is a double that someone gave back to the spare by hand. The other is the first spare's double in a chain of two merges, if a newer item for its shift kept it void when the second was undone.
 - A field that's changed after a merge and then changed back counts as unchanged, and so as old as it was.
+- A mark only binds this program, from the version that added marks. It doesn't stop anyone from moving items on the server by hand.
+- Each turn of `triage` reads all the accounts, which takes about a tenth of a second with 11 MB of them.
 
 ## What's proved
 The numbers are those of the rules in NOTES.md. The proofs are about what the program reads, plans, saves and sends, so they all suppose that the server keeps to API.md. Rules 5 to 7 don't cover someone else's change that looks just like one which the program had planned (see Limits).
 
 1. **Each shift counts once.** Combining two histories leaves no shift with two sign-ups or two entries of hours. It loses no booking, no attendance and no shift's longest entry, and it only voids an item that has a double. A merge's writing only ends in success once a fresh read shows the survivor active, the spare retired, every item with the survivor and no doubles. `merge` never exits with 0 if its latest read shows an item with the spare.
-2. **Nobody is in two places.** `suggest` only prints a pair if it has fetched each one's own sign-ups, and there's no moment at which they're booked at different places. No sign-up on a fetched page is left out, each line begins with the labels of the two who were checked, and every likely pair with no clash is printed. The exceptions are anyone whose merge or undo is under way, who is never printed, and anyone whose record or items were found to break API.md. Which records those are, and the warnings, are only tested.
+2. **Nobody is in two places.** `suggest` only prints a pair if it has fetched each one's own sign-ups, and there's no moment at which they're booked at different places. No sign-up on a fetched page is left out, each line begins with the labels of the two who were checked, and every likely pair with no clash is printed. The exceptions are anyone whose merge or undo is under way, who is never printed, a pair that a mark holds apart, and anyone whose record or items were found to break API.md. Which records those are, and the warnings, are only tested.
 3. **Only what staff approved changes.**
-   - A merge only goes ahead after a typed yes, a `--yes`, or from the saved account of an unfinished one. `suggest`, `preview` and `history` send no changes.
+   - A merge only goes ahead after a typed yes, a `--yes`, the answer `merge` in triage, or from the saved account of an unfinished one. `suggest`, `preview`, `history`, `mark`, `unmark` and `marks` send no changes.
    - If the two were booked at different places at once when the plan was shown, it also needs `--allow-clash`.
    - Late items need the same approval, after a line for each item that would change. They join the saved account of their merge, only if no later merge that isn't undone shares a volunteer with it, and no text field is written for them.
    - It's of the two volunteers that staff named. Before they're asked about a new merge, they get a line for the survivor and for each field and item that would change. The account has that survivor, spare and field changes, and the merge writes no other text field. Items are planned again from each read, so later arrivals are merged without being shown.
+   - The plan of a new merge leaves the survivor with each value that `--take` picked, and gives it no other blank. Reading the option is only tested.
    - An undo works on the account whose number was given.
    - Every change is to one of the account's two volunteers, or to an item that one of them had at the latest read, and gives nothing to anyone else. The only other writes are empty PATCHes, for what the account lists as in flight.
 4. **It's written down first.** No change is sent until the account has been saved, and a merge's account names each move, void and new field value before it's sent. Each write waits for the one before it to land. Before a later run plans anything, it cancels the write that may still be on its way, with an empty PATCH. If the server refuses that, it only goes on after a typed yes.
@@ -58,16 +71,26 @@ The numbers are those of the rules in NOTES.md. The proofs are about what the pr
    - An item only changes hands if the merge took it from the spare, or staff said that it's the spare's, and the undo doesn't end until it has or staff have agreed to leave it. The spare only gets a field value that staff said is its own, and does get it unless its own field has changed since.
 7. **No write is blind.** Each change is made from an item or a volunteer exactly as it was at the latest read, and its PATCH has that version in `If-Match`. There's no other way for the program to write to the server.
 8. **No hours are lost unawares.** Without `--allow-lost-hours`, a plan is only approved if it leaves each shift with at least the minutes that either record had when it was shown, counting exact repeats once. That no other plan is declined for this, and the lines that name the shifts, are only tested.
+9. **Two people stay two.**
+   - No pair is suggested, and no merge is begun or given late items, if a mark holds it apart as of the latest read of the marks and the accounts. That follows chains of any length. Any other merge leaves two marked people on separate records, if they were before.
+   - No mark is made that holds apart the two of an unfinished merge.
+   - `mark` and `unmark` save just that one change. Nothing else changes the marks, apart from the answer `mark` in triage.
+10. **Triage keeps those rules.**
+    - It lists the volunteers at most once. It only asks about two whom it has just read again, who have no clash, whom no mark holds apart, and who were in no merge or undo meanwhile.
+    - It only merges after the answer `merge`, once the pair has passed those checks again, and if the plan from that fresh read has the very lines that it last showed. It never allows a clash or lost hours.
+    - Its merges are written down and sent by the same code as any other, so rules 1, 4, 5 and 7 cover them.
 
 ## What's checked as it runs
 - The server sent the volunteer that was asked for, listed only that volunteer's items, and gave no shift an end before its start.
-- An account is for this server, and is filed under its own number.
+- The marks and each account are for this server, and an account is filed under its own number.
 
 ## What's only tested
 - The routes, the bodies of the PATCHes, following a page's cursor, and reading a volunteer's items for a merge or an undo. Generated histories and fields are merged, counted and undone against a fake server, cut off at generated points.
-- That a saved account reads back the same.
+- That a saved account, or the saved marks, read back the same.
+- That a change to the marks is all or nothing after a kill, a power cut or a failing disk, and that marks, merges and triages which run at once keep out of each other's way.
+- Which pairs triage asks about and in what order, its counts, `keep` and `take`, and that it holds nothing up while it waits. Generated answers are compared with a model, and so are generated marks, merges and undos.
 - That a merge or an undo does finish, and a merge can be undone, after a lost or late call, a kill, a power cut or a failing disk, with someone else's edit between a read and a write, with a second run at the same time, and on a server that takes as few as two writes from each run.
 - That an undo gives late items back exactly as they were, along with the survivor's own entries that merging them voided.
 - That a double which someone cancels ahead of a cut-off merge stays canceled.
 - Which registrations look alike, which record survives, which field values win and how old each is, the order in which merges may be undone, and the wording of what's printed.
-- The built program, against a stand-in server with 50,000 volunteers and a pair that has 8,000 items and 4,000 late ones. It has never been run against a real center's server.
+- The built program, against a stand-in server with 50,000 volunteers and a pair that has 8,000 items and 4,000 late ones, and a triage of 497 pairs. It has never been run against a real center's server.
