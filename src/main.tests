@@ -1487,14 +1487,32 @@ test "if the server fails during triage, what's done stays done, and the rest ca
 }
 
 test "whatever fails in triage, its merge can be finished or undone" {
-  with_center(people(), history(), () => {
+  before = State { volunteers: people()[..2], items: [hours(1, 1, 7, 60), hours(2, 2, 7, 90)] }
+  with_center(before.volunteers, before.items, () => {
     _ = simulate(() => run_command("triage", input: "merge\n"))
     if each(false, true) {
-      expect run_command("merge 1 2 --yes").exit_code == 0 and Peers.state() == merged()
+      expect run_command("merge 1 2 --yes").exit_code == 0
+      expect Peers.state() == State {
+        volunteers: merged().volunteers[..2],
+        items: [voided(hours(1, 1, 7, 60)), hours(2, 1, 7, 90)],
+      }
     }
 
     expect run_command("undo 1").exit_code == if read_file("merges/1.json") is none { 1 } else { 0 }
-    expect Peers.state() == unmerged()
+    expect Peers.state() == before
+  })
+}
+
+test "of a mark and triage's merge of one pair at once, only one happens" {
+  with_center(twins(), [], () => {
+    commands: [Str] = ["mark 1 2", "triage"]
+    runs = simulate(
+      only: [],
+      () => tasks.map(commands, command => run_command(command, input: "merge\n")),
+    )
+    is_merged = Peers.volunteer(2).is_retired
+    expect runs[0].exit_code == if is_merged { 1 } else { 0 }
+    expect runs[1].stdout.ends_with(counts(if is_merged { 1 } else { 0 }, 0, 0))
   })
 }
 
