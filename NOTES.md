@@ -1,9 +1,9 @@
 # Notes
 
 ## Open questions
-- **Should `mark` exit with 1 for an id that the server doesn't have?** It exits with 3, since it's to refuse that like `merge`, which does.
-- **Has a pair had its turn if one of its records had one under another id?** It hasn't. If staff skip 1 and 2, and merge 1 into 3, triage still asks about 2 and 3. The alternative is to pass that over, as it does if 3 is merged into 1.
-- **Should `keep` and `take` outlast a plan that has changed?** They do, while the pair has the same two ids, so that a second `merge` doesn't lose a value that staff picked. The alternative is to begin again with no choices.
+- **Should `forget` keep an old merge that's unfinished?** It does, since rule 4 outranks "every merge". It warns, forgets the others and exits with 0. The alternative is to exit with 1, so that a script would notice.
+- **Should it keep an old merge that a newer one's undo has to wait for?** It does, in the same way, since rule 12 says that the newer one can still be undone. This only arises if the clock was wrong, so that a later merge has the earlier date.
+- **May a forgotten merge leave its two ids behind?** It does, since rule 9 needs them to follow a mark through it. Anyone who can read the server can still look those ids up.
 
 ## Rules that must always hold
 1. After a merge, every shift that I worked counts exactly once: none is lost and none is doubled.
@@ -16,6 +16,8 @@
 8. Unless staff allowed it, no approved plan gives me fewer minutes for a shift than either record had, exact repeats aside.
 9. Once staff have marked me and someone else as two people, we're never suggested, and no chain of merges puts us on one record, until that mark is removed.
 10. Triage keeps every rule of suggesting and merging, and each of its merges can be finished or reversed like any other.
+11. Once my merge is forgotten, none of the names, text fields or items that were saved for it are left in the folder of accounts. Other merges keep their own copies.
+12. Forgetting changes nothing on the server, and a merge that began on the given date or later can be undone just as before.
 
 ## Other rules
 **The server**
@@ -30,32 +32,32 @@
 - Places are the same only if they're spelled the same. Canceled sign-ups don't clash, and nor do shifts that only touch. A sign-up of no length lasts one minute.
 - The two volunteers of a merge or an undo that's under way are left out, with a warning, since their sign-ups may be on each other's records.
 - It reads every volunteer, and all the items of those in a likely pair, even hours and certificates. Anyone with an odd record among those is left out, with a warning. If a call fails or a page can't be read, nothing is suggested.
-- A pair whose merge was undone is still suggested, with a warning.
+- A pair whose merge was undone is still suggested, with a warning until that merge is forgotten.
 
 **Marks**
 - A mark stays on its two ids, and changes nothing on the server. An undo never makes, removes or asks about one.
-- It holds apart those two, and whichever records they've been merged into, through any chain of merges that aren't undone. A merge counts from its approval until its undo has ended.
+- It holds apart those two, and whichever records they've been merged into, through any chain of merges that aren't undone, even forgotten ones. A merge counts from its approval until its undo has ended.
 - `suggest` omits a pair that's held apart. Its plan names each such mark, and `merge` declines whatever its options, even for late items.
-- `mark` refuses the same id twice, and anyone who is unknown, retired or in an unfinished merge or undo, even if the mark is there already. If someone has brought a spare back by hand, it's also refused while a record that they were merged into is in one. It doesn't read their items.
+- `mark` refuses the same id twice, and anyone who is unknown, retired or in an unfinished merge or undo, even if the mark is there already. An unknown id exits with 3, as it does for `merge`. If someone has brought a spare back by hand, it's also refused while a record that they were merged into is in one. It doesn't read their items.
 - `unmark` only needs the mark, so it works on retired volunteers too.
 
 **Merging**
 - The record with more items that count survives, and in a tie, the one that registered first.
 - For each field, any value beats a blank, a plausible one beats one that isn't, a name with more words that aren't initials beats one with fewer, and then the value that was given last wins. A birth date isn't plausible if it's after it was given, or more than 115 years before. A field that's edited on the survivor after the approval is left alone.
 - `--take FIELD=ID` gives the survivor that volunteer's value in place of the best one, even a blank, and the value keeps its age. For a merge that was already approved, or its late items, it changes nothing, with a warning. An id outside the pair is refused even then.
-- A PATCH may change `updated`. So a value that's unchanged since a merge or its undo is as old as it was before that merge, on the record that it came from. If both had it, however it was typed, that's the newer, even after an undo. Any other value was given at its record's `updated`.
+- A PATCH may change `updated`. So a value that's unchanged since a merge or its undo is as old as it was before that merge, on the record that it came from. If both had it, however it was typed, that's the newer, even after an undo. Any other value was given at its record's `updated`. A forgotten merge dates nothing.
 - Of double sign-ups, an attended one is kept. Of double hours, the longest is kept. In a tie it's the survivor's. The others are voided and filed under the survivor, and nothing is deleted. All certificates are kept, and so are all hours outside any shift, even with the same date and length.
 - A shift would drop if one record's entries of hours for it add up to more than the entry that's kept. Void entries don't count, and those with the same date and length count once. The plan has a line for each such shift, in order, and the merge is declined without `--allow-lost-hours`. Like a clash, this is only judged when the plan is shown.
 - A merge doesn't ask again after its approval. Items that arrive before it ends are merged by the same rules, it finishes even if a clash has appeared, and the survivor gets the field values that were approved, even if the spare's have been edited.
-- Late items are those that the spare has after its merge has ended, even void ones. Running the merge again shows a plan for them, and merges them with the usual approval, rules and refusals, under the same number. Text fields are left alone. It's declined if a later merge that isn't undone shares a volunteer with it. `preview` only says that the spare is retired.
+- Late items are those that the spare has after its merge has ended, even void ones. Running the merge again shows a plan for them, and merges them with the usual approval, rules and refusals, under the same number. Text fields are left alone. It's declined if a later merge that isn't undone shares a volunteer with it. A forgotten merge takes none, so merging that pair exits with 1 while the spare is retired. `preview` only says that the spare is retired.
 - If someone voids or removes the kept item while a merge is under way, its double stays void, and staff are told to check it.
-- An unfinished merge or undo holds up any other merge of its two volunteers, and any preview. A merge, an undo or a change to the marks waits a minute for another to end, and then gives up with exit 3. A merge or an undo also gives up after 20 batches of writes, and can be run again.
+- An unfinished merge or undo holds up any other merge of its two volunteers, and any preview. A merge, an undo, a `forget` or a change to the marks waits a minute for another to end, and then gives up with exit 3. A merge or an undo also gives up after 20 batches of writes, and can be run again.
 - If the server refuses to cancel a write of a merge or an undo that was cut off, staff are asked whether to go on, even with `--yes`. If they do, that write could still land.
 - A folder of accounts and marks belongs to one `CENTER_URL`. If the server's address changes, edit `server` in each file.
 
 **Triage**
 - It goes through the pairs that `suggest` lists at its start, in order, and lists all volunteers only once.
-- Each pair is read again when its turn comes, and a record that has been merged since the start is replaced by its survivor. The pair is passed over if `suggest` wouldn't list it now, or if those two ids have been shown already. Such pairs aren't counted.
+- Each pair is read again when its turn comes, and a record that has been merged since the start is replaced by its survivor. The pair is passed over if `suggest` wouldn't list it now, or if those two ids have been shown already. Such pairs aren't counted. That goes by ids, so if staff skip 1 and 2, and merge 1 into 3, it still asks about 2 and 3.
 - It holds nothing up while it waits for an answer. So on `merge` it reads the pair again, and if any line of the plan has changed, it says so, merges nothing, and judges the pair afresh. Any `keep` and `take` still stand, if it has the same two ids. It also judges the pair afresh if `mark` is refused by then.
 - It has no way to allow lost hours. That takes the `merge` command.
 - Answers may be in any case. A `keep` or a `take` with an id outside the pair changes nothing, and asks again.
@@ -71,3 +73,11 @@
 - An item that reached the survivor during the merge, and was voided by it, is asked about too. If it and an older double would give one person the same shift, only the one that the server lists first comes back.
 - Two other doubles stay void, and are only reported as "Not as it was": one that someone gave back to the spare by hand, and the first spare's in a chain of two merges, if a newer item for its shift kept it void when the second was undone.
 - If the server refuses to restore an item, staff are asked whether to leave it. If it refuses a volunteer's own record, the undo stops until that's put right on the server.
+
+**Forgetting**
+- `forget --before DATE` takes the merges that were first approved before the start of that day in UTC, however recent their late items or their undo. DATE may be in the future.
+- It keeps such a merge, with a warning, if that merge or its undo is unfinished, or if it would have to be undone before one that's kept. Those aren't listed or counted.
+- It goes oldest first, so if it's cut off, each merge is whole or forgotten, and the whole ones can still be undone.
+- All that stays of a merge is its number, the server's address, when it began, the two ids, how often it took late items, and whether it was undone. Its number is never given out again.
+- `undo` of a forgotten merge exits with 1, even if it had been undone.
+- Unless staff decline, it also removes any half-saved file that a killed run left in the folder.
