@@ -38,6 +38,8 @@ pub data Account {
   left: Set<ItemKey> = Set(),
   // The number of the latest merge when this one was undone. Older accounts don't have it.
   undone_after: Int? = none,
+  // If so, all that's left is what `forgotten` keeps.
+  is_forgotten: Bool = false,
 } where survivor.id != spare.id and (undone_after else number) >= number
 
 // A value that one of the survivor's fields was given after the merge.
@@ -68,6 +70,34 @@ pub fn Account.new(
     spare: pair.spare,
     fields,
     items: Map.of(pair.items, item => (item.key(), item)),
+  }
+}
+
+// Returns the account without anyone's details. It still says which id went into which and how that
+// ended, since marks are followed through it, and it keeps its number from being given out again.
+pub fn Account.forgotten(self) -> Account {
+  Account {
+    number: @number,
+    server: @server,
+    started: @started,
+    stage: @stage,
+    survivor: nameless(@survivor.id),
+    spare: nameless(@spare.id),
+    fields: [],
+    reopenings: @reopenings,
+    items: Map(),
+    is_forgotten: true,
+  }
+}
+
+// Only its id means anything.
+fn nameless(id: VolunteerId) -> Volunteer {
+  Volunteer {
+    id,
+    version: 0,
+    is_retired: false,
+    registered: Moment.epoch(),
+    updated: Moment.epoch(),
   }
 }
 

@@ -5,12 +5,14 @@ import ./dialog { say }
 import ./wording
 
 pub fn run(store: Archive) {
-  all = store.accounts()
-  if all.is_empty() { return say("No merges yet.") }
-  for account in all {
-    who = "{wording.volunteer(account.spare)} into {wording.volunteer(account.survivor)}"
-    say("Merge {account.number}, {wording.moment(account.started)}: {who}, {status(account)}")
-  }
+  remembered = store.accounts().filter(account => not account.is_forgotten)
+  if remembered.is_empty() { return say("No merges yet.") }
+  for account in remembered { say(line(account)) }
+}
+
+pub fn line(account: Account) -> Text {
+  who = "{wording.volunteer(account.spare)} into {wording.volunteer(account.survivor)}"
+  "Merge {account.number}, {wording.moment(account.started)}: {who}, {status(account)}"
 }
 
 fn status(account: Account) -> Text {

@@ -3,12 +3,14 @@ import cli
 import error
 import io
 import system
+import time
 import web
 import ./accounts { Account }
 import ./archive { Archive }
 import ./batches { Rejected }
 import ./center { Center, OddRecord }
 import ./dialog { Refusal }
+import ./forget
 import ./history
 import ./mark
 import ./marks
@@ -28,6 +30,7 @@ type Command =
   | merge(first: Int, second: Int, MergeOptions)  // merge two volunteers
   | undo(merge: Int)  // reverse a merge
   | history  // list past merges
+  | forget(ForgetOptions)  // erase the personal details of old merges, which can't be undone then
   | mark(first: Int, second: Int)  // record that two volunteers are different people
   | unmark(first: Int, second: Int)  // remove that mark
   | marks  // list the marks
@@ -45,10 +48,16 @@ data MergeOptions {
   allow_lost_hours: Bool,  // merge them even if a shift would be left with fewer minutes
 }
 
+data ForgetOptions {
+  before: time.Date,  // forget the merges that began before this day, in UTC, as in 2026-03-02
+  yes: Bool,          // don't ask for approval
+}
+
 type Picks = List<Pick>
   where Set.of(it.map(pick => pick.field)).size == it.size, "can't name a field twice"
 
 Command is cli.Cli
+ForgetOptions is cli.Cli { before as "--before DATE" }
 MergeOptions is cli.Cli { keep as "--keep ID", picks as "--take FIELD=ID" }
 PreviewOptions is cli.Cli { keep as "--keep ID", picks as "--take FIELD=ID" }
 
@@ -151,6 +160,7 @@ fn run(command: Command, server: Center, store: Archive) {
     }
     :undo(number) => undo.run(server, store, number)
     :history => history.run(store)
+    :forget(options) => forget.run(store, options.before.start_of_day(), options.yes)
     :mark(first, second) => mark.add(server, store, VolunteerId(first), VolunteerId(second))
     :unmark(first, second) => mark.remove(store, VolunteerId(first), VolunteerId(second))
     :marks => mark.list(store)

@@ -1,9 +1,10 @@
 // These tests run the real main against a fake center, on a simulated machine.
 import json
 import tasks
+import time
 import server/scenarios {
   Behavior, CommandResult, Peers, peer_address, read_file, start_command, wait, write_file,
-  set_peer, run_command, check_all_or_nothing, check_concurrent, set_peer_behavior,
+  set_peer, run_command, check_all_or_nothing, check_concurrent, set_peer_behavior, move_clock,
 }
 import ./doubles
 import ./fake_center { FakeCenter, Quirk, State, path_of }
@@ -1750,6 +1751,131 @@ test "nor are they if late items are merged while their sign-ups are being read"
       stdout: "No likely duplicates.\n",
       stderr: "Volunteers 1 and 2 were left out, as merge 1 was under way.\n",
     }
+  })
+}
+
+// ## Forgetting
+
+// The next command begins at this time.
+fn set_clock(to: Str) {
+  move_clock((time.parse(to) else panic("the test wrote it")) - Clock.now())
+}
+
+fn run_at(moment: Str, arguments: Str) {
+  set_clock(moment)
+  expect run_command(arguments).exit_code == 0
+}
+
+fn two_pairs_with_address() -> List<Volunteer> {
+  [two_pairs()[0], Volunteer { ..two_pairs()[1], address: "12 Elm St" }] + two_pairs()[2..]
+}
+
+// Merge 1 puts 2 into 1 in the last minute of March 1, and merge 2 puts 4 into 3 in the next.
+fn after_two_merges(story: fn()) {
+  with_center(two_pairs_with_address(), [1, 2].map(id => certificate(id, id, "CPR")), () => {
+    run_at("2026-03-01T23:59:00Z", "merge 1 2 --yes")
+    run_at("2026-03-02T00:00:00Z", "merge 3 4 --yes")
+    story()
+  })
+}
+
+const first_listed =
+  "Merge 1, 2026-03-01 23:59 UTC: 2 (Ann Lee) into 1 (Ann Lee), 1 moved, 0 voided\n"
+
+const second_listed = "Merge 2, 2026-03-02 00:00 UTC: 4 (Bo Li) into 3 (Bo Li), 0 moved, 0 voided\n"
+const forget_first = "forget --before 2026-03-02 --yes"
+const forget_all = "forget --before 9999-12-31 --yes"
+const anns_details: List<Text> = ["Ann Lee", "ann@example.org", "12 Elm St", "CPR"]
+
+// Returns the contents of every file in the folder of accounts, even a hidden one.
+fn saved_files() -> List<Text> {
+  var found = List<Text>()
+  scenarios.main_host().edit_disk(disk => {
+    for path, contents in disk.files {
+      if path.starts_with("merges/") { found.push(contents.utf8_lossy()) }
+    }
+  })
+
+  found
+}
+
+fn is_saved(detail: Str) -> Bool { saved_files().any(contents => contents.contains(detail)) }
+
+test "an old merge is forgotten with all its details, and a newer one can still be undone" {
+  after_two_merges(() => {
+    expect run_command("history").stdout == first_listed + second_listed
+    expect anns_details.all(detail => is_saved(detail))
+    (patches, newer) = (Peers.patches, read_file("merges/2.json"))
+
+    expect run_command(forget_first) == CommandResult { stdout: first_listed + "Forgot 1 merge.\n" }
+    expect not anns_details.any(detail => is_saved(detail)) and read_file("merges/2.json") == newer
+    expect run_command("history").stdout == second_listed
+    expect run_command("undo 1") == stopped(1, "merge 1 was forgotten, so it can't be undone")
+    expect Peers.patches == patches
+
+    expect run_command("undo 2").exit_code == 0 and not Peers.volunteer(4).is_retired
+    expect run_command(forget_first) == CommandResult { stdout: "Nothing to forget.\n" }
+  })
+}
+
+test "nothing is forgotten without approval, or if no merge is old enough" {
+  after_two_merges(() => {
+    (input, complaint) =
+      each(("n\n", "nothing was forgotten"), ("", "the question wasn't answered"))
+    saved = saved_files()
+    expect run_command("forget --before 2026-03-03", input: input) == CommandResult {
+      ..stopped(1, complaint),
+      stdout: first_listed + second_listed + "Forget them? [y/n]\n",
+    }
+
+    expect run_command("forget --before 2026-03-01")
+      == CommandResult { stdout: "Nothing to forget.\n" }
+    expect saved_files() == saved
+    for command in ["undo 1", "undo 2"] { expect run_command(command).exit_code == 0 }
+    expect Peers.state().volunteers == two_pairs_with_address()
+  })
+}
+
+test "a forgotten merge takes no late items" {
+  after_two_merges(() => {
+    expect run_command(forget_first).exit_code == 0
+    if each(false, true) { Peers.put_item(hours(1, 2, 7, 60)) }
+    (patches, saved) = (Peers.patches, saved_files())
+    expect run_command("merge 1 2 --yes") == stopped(1, "volunteer 2 is retired")
+    expect Peers.patches == patches and saved_files() == saved
+
+    set_retired(2, false)
+    expect run_command("merge 1 2 --yes").stdout.ends_with("This is merge 3.\n")
+  })
+}
+
+test "a mark still holds through a forgotten merge, unless that was undone" {
+  is_undone = each(false, true)
+  with_center(anns(3), [], () => {
+    for command in ["mark 1 2", "merge 2 3 --keep 3 --yes"] {
+      expect run_command(command).exit_code == 0
+    }
+
+    if is_undone { expect run_command("undo 1").exit_code == 0 }
+    expect run_command(forget_all).stdout.ends_with("Forgot 1 merge.\n") and not is_saved("Ann")
+    expect suggested_pairs().has((1, 3)) == is_undone
+    expect run_command("merge 1 3 --yes").exit_code == if is_undone { 0 } else { 1 }
+  })
+}
+
+test "forget needs a real date, and the settings" {
+  (arguments, complaint) = each(
+    ("forget --before 2026-03-02 --yes", "CENTER_URL"),
+    ("forget --yes", "--before"),
+    ("forget --before", "--before"),
+    ("forget --before 2026-02-30", "--before"),
+    ("forget --before March", "--before"),
+    ("forget --before 2026-3-2", "--before"),
+    ("forget --before 2026-03-02T12:00:00Z", "--before"),
+  )
+  scenarios.run(main, autostart: false, () => {
+    run = run_command(arguments)
+    expect run.exit_code == 2 and run.stdout == "" and run.stderr.contains(complaint)
   })
 }
 

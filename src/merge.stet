@@ -118,7 +118,7 @@ pub fn run(server: Center, store: Archive, request: Request, approval: Approval)
   _lock = store.lock()
   earlier = store.accounts()
   latest = earlier.last_where(account => request.is_for(account))
-  if latest is some(done) and done.stage is :merged {
+  if latest is some(done) and done.stage is :merged and not done.is_forgotten {
     spare = server.record(done.spare.id)
     if spare.volunteer.is_retired { request.warn_of_unused_picks(done) }
     if spare.volunteer.is_retired and spare.items.is_empty() {

@@ -32,6 +32,10 @@ pub fn run(server: Center, store: Archive, number: Int) {
   all = store.accounts()
   var account = copy all.first_where(found => found.number == number)
     else fail refuse("there's no merge {number}")
+  if account.is_forgotten {
+    fail refuse("merge {number} was forgotten, so it can't be undone")
+  }
+
   if account.stage is :undone { return say("Merge {number} is already undone.") }
   account.check_not_built_on(all)
 
