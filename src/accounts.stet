@@ -158,7 +158,7 @@ pub fn Account.check_not_built_on(self, all: [Account]) {
   }
 }
 
-fn is_built_on(later: Account, account: Account) -> Bool {
+pub fn is_built_on(later: Account, account: Account) -> Bool {
   later.number > account.number
     and later.stage is not :undone
     and (later.involves(account.survivor.id) or later.involves(account.spare.id))

@@ -1863,6 +1863,45 @@ test "a mark still holds through a forgotten merge, unless that was undone" {
   })
 }
 
+test "an unfinished merge or undo isn't forgotten until it has ended, but the others are" {
+  (unfinished, ending) =
+    each(("merge 1 2", "merge 1 2"), ("merge 1 2", "undo 1"), ("undo 1", "undo 1"))
+  with_center(two_pairs(), [1, 2].map(id => certificate(id, id, "CPR")), () => {
+    if unfinished == "undo 1" { expect run_command("merge 1 2 --yes").exit_code == 0 }
+    run_until_cut_off(unfinished, "y\n", 1)
+    expect run_command("merge 3 4 --yes").exit_code == 0
+    listed = run_command("history").stdout.lines()[1] + "\n"
+
+    stderr = "Merge 1 is kept, as it isn't finished. First run `volunteer-merge {unfinished}`.\n"
+    expect run_command(forget_all) == CommandResult { stdout: listed + "Forgot 1 merge.\n", stderr }
+    expect run_command(forget_all) == CommandResult { stdout: "Nothing to forget.\n", stderr }
+
+    expect run_command(ending).exit_code == 0
+    expect record_of(2) == if ending == "undo 1" { 2 } else { 1 }
+    expect run_command(forget_all).stdout.ends_with("Forgot 1 merge.\n") and not is_saved("Ann")
+  })
+}
+
+test "a newer merge can still be undone if the clock was put back for those that built on it" {
+  with_center(anns(6), [], () => {
+    run_at("2026-03-02T12:00:00Z", "merge 1 2 --yes")
+    for ids in ["1 3 --keep 3", "3 4", "5 6"] {
+      run_at("2026-03-01T12:00:00Z", "merge {ids} --yes")
+    }
+
+    run = run_command(forget_first)
+    expect run.stdout.starts_with("Merge 4, ") and run.stdout.ends_with("Forgot 1 merge.\n")
+    expect run.stderr == """
+      Merge 2 is kept, as merge 1 couldn't be undone without undoing it first.
+      Merge 3 is kept, as merge 2 couldn't be undone without undoing it first.
+
+      """
+    for number in [3, 2, 1] { expect run_command("undo {number}").exit_code == 0 }
+    expect Peers.state().volunteers[..4] == anns(4)
+    expect run_command(forget_first).stdout.ends_with("Forgot 2 merges.\n")
+  })
+}
+
 test "forget needs a real date, and the settings" {
   (arguments, complaint) = each(
     ("forget --before 2026-03-02 --yes", "CENTER_URL"),
