@@ -12,10 +12,11 @@ pub type Ages {
 }
 
 // Goes through the merges and their undos in the order in which they happened.
+// A forgotten one dates nothing.
 pub fn Ages.new(accounts: [Account]) -> Ages {
   // Those that were undone with no merge in between were undone newest first.
   undone = accounts
-    .filter(account => account.stage is :undone)
+    .filter(account => account.stage is :undone and not account.is_forgotten)
     .sorted_by(account => (undone_after(account), -account.number))
   var ages = Ages {}, next = 0
   for account in accounts {
@@ -24,7 +25,7 @@ pub fn Ages.new(accounts: [Account]) -> Ages {
       next += 1
     }
 
-    ages.replay_merge(account)
+    if not account.is_forgotten { ages.replay_merge(account) }
   }
 
   for account in undone[next..] { ages.replay_undo(account) }

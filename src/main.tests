@@ -1836,6 +1836,46 @@ test "nothing is forgotten without approval, or if no merge is old enough" {
   })
 }
 
+test "a forgotten merge isn't warned of, and its number isn't given out again" {
+  after_two_merges(() => {
+    expect run_command("undo 2").exit_code == 0
+    expect run_command("suggest").stdout.ends_with("same email (but merge 2 was undone)\n")
+
+    set_peer("center", :drop, optional: true)
+    run = run_command("forget --before 2026-03-03", input: "y\n")
+    expect run.exit_code == 0 and run.stdout.ends_with("[y/n]\nForgot 2 merges.\n")
+    expect run_command("history").stdout == "No merges yet.\n" and not is_saved("Bo Li")
+    expect run_command("undo 2") == stopped(1, "merge 2 was forgotten, so it can't be undone")
+
+    set_peer("center", :ok)
+    expect run_command("suggest").stdout == other_pair_line
+    expect run_command("triage").stdout.starts_with(other_pair_line)
+    expect run_command("merge 3 4 --yes").stdout.ends_with("This is merge 3.\n")
+  })
+}
+
+test "a forgotten merge dates no value, so each is as new as its record" {
+  with_stamping_center(registered_thrice(), () => {
+    expect run_command("merge 1 2 --yes").exit_code == 0
+    if each(false, true) { expect run_command("undo 1").exit_code == 0 }
+    expect run_command("preview 1 3").stdout.contains(`phone: change "555-010-1111"`)
+    expect run_command(forget_all).exit_code == 0
+    expect run_command("preview 1 3").stdout.contains(`phone: keep "555-010-1111"`)
+  })
+}
+
+test "a merge that's kept still dates its values" {
+  with_stamping_center(
+    registered_thrice() + [updated_in(1, 4, none), updated_in(1, 5, none)],
+    () => {
+      run_at("2026-03-01T12:00:00Z", "merge 4 5 --yes")
+      run_at("2026-03-02T12:00:00Z", "merge 1 2 --yes")
+      for command in ["undo 1", forget_first] { expect run_command(command).exit_code == 0 }
+      expect run_command("preview 1 3").stdout.contains(`phone: change "555-010-1111"`)
+    },
+  )
+}
+
 test "a forgotten merge takes no late items" {
   after_two_merges(() => {
     expect run_command(forget_first).exit_code == 0

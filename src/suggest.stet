@@ -35,7 +35,7 @@ pub fn run(server: Center, store: Archive) {
   found = find(server, store)
   if found.pairs.is_empty() { return say_none() }
 
-  undone = found.accounts.filter(account => account.stage is :undone)
+  undone = undone_merges(found.accounts)
   labels = labels_of(found.volunteers)
   for at, pair in found.pairs {
     invariant every done in 0..at { show(found.pairs[done]) called }
@@ -203,8 +203,13 @@ pub fn judge(
 }
 
 pub fn Suggestion.show(self) {
-  undone = @accounts.filter(account => account.stage is :undone)
+  undone = undone_merges(@accounts)
   show(@pair, labels_of([@first.volunteer, @second.volunteer]), undone)
+}
+
+// Returns the merges to warn of.
+fn undone_merges(all: [Account]) -> List<Account> {
+  all.filter(account => account.stage is :undone and not account.is_forgotten)
 }
 
 fn labels_of(volunteers: [Volunteer]) -> Map<VolunteerId, Text> {
