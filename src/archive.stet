@@ -1,6 +1,7 @@
 // The folder that holds the accounts of all merges, with one file for each, such as 12.json. It
 // also has the marks, in marks.json.
 import error
+import file_changes
 import io
 import json { Json }
 import settings
@@ -60,6 +61,13 @@ pub fn Archive.save(self, account: Account) {
   claim if succeeds { io.save_private returned _ }
 
   io.save_private("{@folder}/{account.number}.json", json.pretty(json.encode(account)) + "\n")
+}
+
+// A run that's killed as it saves an account leaves a hidden copy of it behind, or a change that a
+// power cut could still take back. This removes the copies, and makes the changes last.
+pub fn Archive.tidy(self) {
+  _ = file_changes.remove_temps(@folder)
+  io.sync(@folder)
 }
 
 data SavedMarks { server: Text, marks: List<Mark> }

@@ -7,10 +7,15 @@ import ./history
 pub fn run(store: Archive, cutoff: Moment, is_approved: Bool) {
   _lock = store.lock()
   due = due_accounts(store.accounts(), cutoff)
-  if due.is_empty() { return say("Nothing to forget.") }
-
   for account in due { say(history.line(account)) }
-  if not is_approved and not dialog.confirm("Forget them?") { fail refuse("nothing was forgotten") }
+  if not due.is_empty() and not is_approved and not dialog.confirm("Forget them?") {
+    fail refuse("nothing was forgotten")
+  }
+
+  // This is needed even if nothing is due, as an earlier run may have been cut off at its last
+  // save.
+  store.tidy()
+  if due.is_empty() { return say("Nothing to forget.") }
 
   // The oldest go first, so that if this is cut off, no whole merge has to wait for a forgotten
   // one.

@@ -5,6 +5,7 @@ import time
 import server/scenarios {
   Behavior, CommandResult, Peers, peer_address, read_file, start_command, wait, write_file,
   set_peer, run_command, check_all_or_nothing, check_concurrent, set_peer_behavior, move_clock,
+  power_loss,
 }
 import ./doubles
 import ./fake_center { FakeCenter, Quirk, State, path_of }
@@ -1939,6 +1940,46 @@ test "a newer merge can still be undone if the clock was put back for those that
     for number in [3, 2, 1] { expect run_command("undo {number}").exit_code == 0 }
     expect Peers.state().volunteers[..4] == anns(4)
     expect run_command(forget_first).stdout.ends_with("Forgot 2 merges.\n")
+  })
+}
+
+test "a merge is forgotten completely or not at all" {
+  after_two_merges(() => check_all_or_nothing(forget_first, reads: ["history"]))
+}
+
+test "whatever fails, each merge is whole or forgotten, and running it again does the rest" {
+  with_center(anns(3), [1, 2, 3].map(id => certificate(id, id, "CPR")), () => {
+    for id in [2, 3] { expect run_command("merge 1 {id} --yes").exit_code == 0 }
+    listed = run_command("history").stdout
+    _ = simulate(() => run_command(forget_all))
+
+    left = run_command("history").stdout
+    whole = [2, 1].filter(number => left.contains("Merge {number}, "))
+    expect if whole.is_empty() { left == "No merges yet.\n" } else { listed.ends_with(left) }
+    if each(false, true) {
+      for number in whole { expect run_command("undo {number}").exit_code == 0 }
+      for number in 1..=2 { expect (record_of(number + 1) != 1) == whole.has(number) }
+    }
+
+    expect run_command(forget_all).exit_code == 0
+    power_loss()
+    expect not anns_details.any(detail => is_saved(detail))
+  })
+}
+
+test "nothing is left of an account that a run was saving when it failed" {
+  with_center(twins(), [], () => {
+    command = each("merge 1 2 --yes", "undo 1")
+    if command == "undo 1" { expect run_command("merge 1 2 --yes").exit_code == 0 }
+    _ = simulate(() => run_command(command))
+    run = run_command(forget_all)
+    expect run.exit_code == 0
+    if run.stderr.contains("isn't finished") {
+      for next in [command, forget_all] { expect run_command(next).exit_code == 0 }
+    }
+
+    power_loss()
+    expect not anns_details.any(detail => is_saved(detail))
   })
 }
 
