@@ -1983,6 +1983,70 @@ test "nothing is left of an account that a run was saving when it failed" {
   })
 }
 
+test "a merge that's undone or given late items as it's forgotten gets all of that or none" {
+  (rival, owners) = each(("undo 1", [2, 2]), ("merge 1 2 --yes", [1, 1]))
+  with_center(twins(), [certificate(1, 2, "CPR")], () => {
+    expect run_command("merge 1 2 --yes --keep 1").exit_code == 0
+    Peers.put_item(certificate(2, 2, "CPR"))
+    commands: [Str] = [rival, forget_all, forget_all]
+    runs = simulate(only: [], () => tasks.map(commands, command => run_command(command)))
+
+    is_first = runs[0].exit_code == 0
+    expect is_first or runs[0].exit_code == 1
+    expect [record_of(1), record_of(2)] == if is_first { owners } else { [1, 2] }
+    expect runs.count(run => run.stdout.ends_with("Forgot 1 merge.\n")) == 1
+    expect runs.count(run => run == CommandResult { stdout: "Nothing to forget.\n" }) == 1
+    expect not anns_details.any(detail => is_saved(detail))
+  })
+}
+
+test "a merge that's forgotten while suggest reads only counts as under way if it was" {
+  is_merged_meanwhile = each(false, true)
+  with_center(anns(3), [signup(1, 2, 9), signup(2, 3, 9, place: "Park")], () => {
+    command = "merge 1 2 --yes --keep 1"
+    if not is_merged_meanwhile { expect run_command(command).exit_code == 0 }
+    set_peer_behavior("center", Behavior { path: "/volunteers/3/signups", response: :slow(8s) })
+    (run, _) = tasks.all(
+      () => run_command("suggest"),
+      () => {
+        _ = tasks.sleep(1s)
+        for next in [command, forget_all] { expect run_command(next).exit_code == 0 }
+      },
+    )
+    expect run.stdout == "No likely duplicates.\n"
+    expect run.stderr.contains("merge 1 was under way") == is_merged_meanwhile
+  })
+}
+
+test "triage follows a record through a merge that was forgotten while it waited" {
+  with_center(anns(3), [], () => {
+    run = triage_with_pause("merge\nmerge\n", () => {
+      for command in ["merge 2 3 --yes --keep 3", forget_all] {
+        expect run_command(command).exit_code == 0
+      }
+    })
+
+    expect pairs_in(run.stdout) == [(1, 2), (1, 3)]
+    expect run.stdout.ends_with("Merged 3 into 1. This is merge 2.\n" + counts(1, 0, 0))
+  })
+}
+
+test "a merge that began at the very start of the day is kept, even from an older account" {
+  (started, printed) = each(
+    ("2026-03-01T23:59:59.999Z", "Forgot 1 merge.\n"),
+    ("2026-03-02T00:00:00Z", "Nothing to forget.\n"),
+  )
+  after_merging_twins([], () => {
+    saved = read_file("merges/1.json") else panic("the merge saved it")
+    start_line =
+      saved.lines().first_where(line => line.contains(`"started"`)) else panic("it has one")
+    expect saved.contains(",\n  \"is_forgotten\": false")
+    older = saved.replace(",\n  \"is_forgotten\": false", "")
+    write_file("merges/1.json", older.replace(start_line, "\"started\": \"{started}\","))
+    expect run_command(forget_first).stdout.ends_with(printed)
+  })
+}
+
 test "forget needs a real date, and the settings" {
   (arguments, complaint) = each(
     ("forget --before 2026-03-02 --yes", "CENTER_URL"),
@@ -2481,7 +2545,12 @@ test "after any merges, undos and edits, the phone number that was given last wi
 
 // ## Generated marks
 
-type Ruling = merged(Choice, Choice) | undid_latest | marked(Choice, Choice) | unmarked(Choice)
+type Ruling =
+  | merged(Choice, Choice)
+  | undid_latest
+  | marked(Choice, Choice)
+  | unmarked(Choice)
+  | forgot_all
 
 // Each volunteer has a certificate with their own id, which shows what record they're on.
 fn record_of(id: Int) -> Int { Int(Peers.items[id - 1].volunteer) }
@@ -2523,6 +2592,10 @@ test "after any merges, undos and marks, just the records with two marked people
           (a, b) = marked.keys()[choice % marked.size]
           expect run_command("unmark {b} {a}").exit_code == 0
           _ = marked.swap_remove((a, b))
+        }
+        :forgot_all => {
+          expect run_command(forget_all).exit_code == 0
+          past.clear()
         }
       }
 
@@ -2584,5 +2657,71 @@ test "for any answers and clashes, triage asks about just the pairs that are due
 
     for number in reverse 1..merged + 1 { expect run_command("undo {number}").exit_code == 0 }
     expect Peers.state() == State { volunteers: anns(6), items }
+  })
+}
+
+// ## Generated dates
+
+// The clock may show any of a few days at each merge, and so may go backward.
+type Day = Int where 1 <= it <= 4
+type Act = merged(Choice, Choice, Day) | undid(Choice) | forgot(Day)
+data Modeled { number: Int, ids: [Int; 2], day: Day, is_undone: Bool = false }
+
+fn Modeled.waits_for(self, later: Modeled) -> Bool {
+  later.number > @number
+    and not (@is_undone or later.is_undone)
+    and later.ids.any(id => @ids.has(id))
+}
+
+// Returns the merges that are new enough, and all that have to be undone before one of those.
+fn still_needed(whole: [Modeled], day: Day) -> List<Modeled> {
+  var needed = whole.filter(past => past.day >= day)
+  for _ in whole {
+    needed = whole.filter(past => needed.any(other => other == past or other.waits_for(past)))
+  }
+
+  needed
+}
+
+test "for any merges, undos and dates, just the details that are still needed are kept" (
+  acts: [Act; 12],
+) {
+  var whole = List<Modeled>(), merges = 0
+  with_center(anns(6), List.filled_by(6, at => certificate(at + 1, at + 1, "CPR")), () => {
+    for act in acts {
+      match act {
+        :merged(first, second, day) => {
+          active = Peers.volunteers.filter(person => not person.is_retired)
+          ids = [Int(active[first % active.size].id), Int(active[second % active.size].id)]
+          if ids[0] == ids[1] { continue }
+
+          // The spare is given an address that only this merge saves.
+          merges += 1
+          Peers.put_volunteer(Volunteer { ..Peers.volunteer(ids[1]), address: "Flat {merges}." })
+          set_clock("2026-03-0{day}T12:00:00Z")
+          run = run_command("merge {ids[0]} {ids[1]} --yes --keep {ids[0]} --take address={ids[0]}")
+          expect run.stdout.ends_with("This is merge {merges}.\n")
+          Peers.put_volunteer(Volunteer { ..Peers.volunteer(ids[1]), address: none })
+          whole.push(Modeled { number: merges, ids, day })
+        }
+        :undid(choice) => if merges > 0 {
+          number = choice % merges + 1
+          at = whole.find_where(past => past.number == number)
+          can_undo = at is some(found) and not whole.any(later => whole[found].waits_for(later))
+          expect run_command("undo {number}").exit_code == if can_undo { 0 } else { 1 }
+          if can_undo and at is some(found) { whole[found].is_undone = true }
+        }
+        :forgot(day) => {
+          expect run_command("forget --before 2026-03-0{day} --yes").exit_code == 0
+          whole = still_needed(whole, day)
+        }
+      }
+
+      for number in 1..merges + 1 {
+        expect is_saved("Flat {number}.") == whole.any(past => past.number == number)
+      }
+    }
+
+    for past in reverse whole { expect run_command("undo {past.number}").exit_code == 0 }
   })
 }
