@@ -6,7 +6,9 @@ import datetime
 import http.server
 import json
 import os
+import pathlib
 import random
+import shutil
 import subprocess
 import threading
 import time
@@ -115,7 +117,8 @@ def state():
     return {name: [{**row, "version": 0} for row in rows.values()] for name, rows in tables.items()}
 
 
-threading.Thread(target=Server(("127.0.0.1", int(os.environ["PORT"])), Center).serve_forever, daemon=True).start()
+server = Server(("127.0.0.1", int(os.environ["PORT"])), Center)
+threading.Thread(target=server.serve_forever, daemon=True).start()
 
 suggested = {int(line.split()[0]) for line in run("suggest")}
 assert suggested == set(range(1, DUPLICATES + 1)) - {2, 3, 4}, suggested
@@ -164,3 +167,14 @@ assert [int(line.split()[0]) for line in run("suggest")] == [first for first, _ 
 assert os.stat("merges/marks.json").st_mode & 0o077 == 0
 assert run("triage", answers="keep 1\nmerge\nquit\n")[-1] == "Merged 1, marked 0, skipped 0."
 assert tables["volunteers"][twins[0]]["retired"]
+
+# Forgetting them all, along with what a killed save left, keeps nobody's details and needs no server.
+listed = run("history")
+shutil.copy("merges/1.json", f"merges/.{len(listed) + 1}.json.0123456789abcdef.saving~")
+server.shutdown()
+server.server_close()
+assert run("forget", "--before", "9999-01-01", "--yes") == [*listed, f"Forgot {len(merged) + 1} merges."]
+assert run("history") == ["No merges yet."] and len(run("marks")) == len(marked)
+left = "".join(path.read_text() for path in pathlib.Path("merges").iterdir()).lower()
+assert not any(detail.lower() in left for detail in [*names[:DUPLICATES], "example.org", "1900-", "Pantry", "CPR"])
+assert all(path.stat().st_mode & 0o077 == 0 for path in pathlib.Path("merges").iterdir())
