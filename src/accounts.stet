@@ -76,6 +76,9 @@ pub fn Account.new(
 // Returns the account without anyone's details. It still says which id went into which and how that
 // ended, since marks are followed through it, and it keeps its number from being given out again.
 pub fn Account.forgotten(self) -> Account {
+  claim result.is_forgotten and result.has_no_details()
+  claim result.number == @number and result.reopenings == @reopenings and result.has_link_of(self)
+
   Account {
     number: @number,
     server: @server,
@@ -88,6 +91,25 @@ pub fn Account.forgotten(self) -> Account {
     items: Map(),
     is_forgotten: true,
   }
+}
+
+pub spec fn Account.has_no_details(self) -> Bool {
+  (every field: Field { @survivor.get(field) is none and @spare.get(field) is none })
+    and @fields.is_empty()
+    and @edits.is_empty()
+    and @items.is_empty()
+    and @added.is_empty()
+    and @counted_at_reopening.is_empty()
+    and @moved.is_empty()
+    and @voided.is_empty()
+    and @in_flight.is_empty()
+    and @owners.is_empty()
+    and @left.is_empty()
+}
+
+// Whether the two agree about which id went into which, and how that stands.
+pub spec fn Account.has_link_of(self, other: Account) -> Bool {
+  @survivor.id == other.survivor.id and @spare.id == other.spare.id and @stage == other.stage
 }
 
 // Only its id means anything.
@@ -138,8 +160,22 @@ pub fn Account.command_to_finish(self) -> Text {
   "volunteer-merge merge {@survivor.id} {@spare.id}"
 }
 
+pub spec fn are_in_order(all: [Account]) -> Bool {
+  every at, later in all {
+    every before in 0..at { all[before].number <= later.number }
+  }
+}
+
 // Nothing else may be decided about these volunteers while a merge or an undo has them half moved.
 pub fn check_not_held_up(all: [Account], ids: [VolunteerId]) {
+  claim if succeeds {
+    every other in all {
+      if other.is_unfinished() {
+        not ids.has(other.survivor.id) and not ids.has(other.spare.id)
+      }
+    }
+  }
+
   for other in all {
     if other.is_unfinished() and ids.any(id => other.involves(id)) { fail other.held_up() }
   }

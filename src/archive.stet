@@ -30,6 +30,8 @@ pub fn Archive.lock(self) -> io.Lock {
 
 // Returns the accounts, oldest first.
 pub fn Archive.accounts(self) -> List<Account> {
+  claim if succeeds { accounts.are_in_order(result) }
+
   names = io.list_names(@folder) catch io.Error { reason: :missing, .. } { return [] }
   numbers = names.filter_map(name => (try name.strip_suffix(".json")).to_int())
   numbers.sorted().map(number => @load(number))

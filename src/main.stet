@@ -72,6 +72,9 @@ claim never uses Center.apply except [batches.send]
 // Nothing else changes the marks, so a merge or an undo never does.
 claim never uses Archive.save_marks except [mark.add, mark.remove]
 
+// Only `forget` forgets a merge.
+claim never uses Account.forgotten except [forget.run]
+
 // Each write is made from the latest read, which was of the two volunteers in the saved account.
 claim before Center.apply(_, write) {
   last Center.pair returned pair
@@ -143,6 +146,17 @@ fn run(command: Command, server: Center, store: Archive) {
   }
 
   claim before mark.remove(_, first, second) { command == :unmark(Int(first), Int(second)) }
+
+  // Forgetting takes the date that staff gave, and makes no call to the server.
+  claim before forget.run(_, cutoff, is_approved) {
+    command is :forget(options)
+      and cutoff == options.before.start_of_day()
+      and is_approved == options.yes
+  }
+
+  claim if command is :forget(_) {
+    Center.patch never called and web.Client.get_json never called
+  }
 
   match command {
     :suggest => suggest.run(server, store)

@@ -116,3 +116,21 @@ proof fn one_more_merge(merges: [Account], next: Account, id: VolunteerId, recor
     one_more_merge(merges[1..], next, oldest.survivor.id, record)
   }
 }
+
+// Forgetting any of the merges leaves everyone on the record that they were on, so each mark holds
+// apart just the pairs that it did.
+pub proof fn outlast_forgetting(
+  was: [Account],
+  now: [Account],
+  id: VolunteerId,
+  record: VolunteerId,
+) {
+  require now.size == was.size
+  require every at, account in now { account.has_link_of(was[at]) }
+  claim is_on_record(now, id, record) == is_on_record(was, id, record)
+
+  if was.first() is some(oldest) {
+    outlast_forgetting(was[1..], now[1..], id, record)
+    outlast_forgetting(was[1..], now[1..], oldest.survivor.id, record)
+  }
+}

@@ -95,6 +95,7 @@ pub fn run(server: Center, store: Archive, request: Request, approval: Approval)
     last Archive.accounts returned saved
       and identical(all, saved)
       and (any ended in saved { identical(done, ended) and ended.stage is :merged })
+      and not done.is_forgotten
       and spare.volunteer.is_retired
   }
 
@@ -219,6 +220,11 @@ pub fn run_approved(server: Center, store: Archive, earlier: [Account], plan: Pl
 }
 
 fn new_account(store: Archive, earlier: [Account], plan: Plan) -> Account {
+  // Its number is higher than any that's been given out, even to a merge that's forgotten.
+  claim if accounts.are_in_order(earlier) {
+    every other in earlier { other.number < result.number }
+  }
+
   Account((earlier.last()?.number else 0) + 1, store.server, Clock.now(), plan.pair, plan.fields)
 }
 

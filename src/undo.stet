@@ -19,6 +19,9 @@ pub fn run(server: Center, store: Archive, number: Int) {
       }
   }
 
+  // A forgotten merge is never undone.
+  claim before batches.cancel_in_flight(_, _, account) { not account.is_forgotten }
+
   // Nothing is planned until an earlier run's writes have been canceled.
   claim before finish(_, _, account, _) {
     last batches.cancel_in_flight(_, _, used) returned settled
