@@ -44,7 +44,14 @@ pub fn run(store: Archive, cutoff: Moment, is_approved: Bool) {
   if due.is_empty() { return say("Nothing to forget.") }
 
   // The oldest go first, so that a cut-off leaves no whole merge waiting for a forgotten one.
-  for account in due { store.save(account.forgotten()) }
+  for at, account in due {
+    invariant every done in 0..at {
+      any Archive.save(_, saved) returned _ { identical(saved, due[done].forgotten()) }
+    }
+
+    store.save(account.forgotten())
+  }
+
   say("Forgot {due.size} {if due.size == 1 { "merge" } else { "merges" }}.")
 }
 
