@@ -13,6 +13,7 @@ Build it with `stet release -o out/volunteer-merge`, and keep the files in out/ 
     volunteer-merge mark 1 2       # record that 1 and 2 are two people
     volunteer-merge unmark 1 2     # remove that mark
     volunteer-merge marks          # list the marks
+    volunteer-merge forget --before 2026-03-02   # erase the personal details of older merges
 
 `merge` takes `--keep ID` to choose the survivor, `--yes` to approve without being asked, and `--allow-clash` to merge two records that were booked at different places at once.
 
@@ -34,6 +35,20 @@ If a volunteer or an item breaks API.md, the message says which. `suggest` and `
 
 The exit code is 0 if it's done, 1 if the command or the person running it declined, 2 for a wrong option or setting, and 3 if the server or the disk failed.
 
+## Forgetting old merges
+`forget --before DATE` lists the merges that began before that day in UTC, undone or not, and asks, unless you add `--yes`. It then erases the names, text fields and items from their accounts. It makes no call to the server, and if it's cut off, run it again.
+
+**It can't be taken back.** For each merge that's forgotten, you give up:
+- **Its undo.** If they were two people after all, you have to separate them by hand, with no record of whose each item was or of the values that the merge replaced. An earlier undo stands.
+- **Its late items.** Whatever reaches the retired spare stays there, even if it has arrived already. So run the same `merge` once more before you forget it. Afterward, someone has to move them, or bring the spare back, on the server.
+- **The age of its values.** They count as given when their record was last updated, so in a later merge an old phone number may beat a newer one. `--take` overrides that.
+- **The warning that it was undone.** `suggest` lists the pair like any other, so if they're two people, `mark` them.
+- **Its line in `history`.** Its number is never used again.
+
+A small file stays for each, with its number, when it began, the two ids and how it ended, so that marks still hold. Don't delete it. Other merges keep their own copies of a person's details, and so do the server and **your backups of the folder**.
+
+An old merge is kept, with a warning, while it or its undo is unfinished. Finish or undo it, and run `forget` again. It's also kept if it would have to be undone before another that's kept, which only happens if the clock was wrong.
+
 ## Limits
 - It only works with a server that keeps to API.md.
 - That server can't say who made a change, so someone else's can be taken for the program's own. An undo:
@@ -45,6 +60,8 @@ The exit code is 0 if it's done, 1 if the command or the person running it decli
 - An undo leaves the spare without a shift, and only reports "Not as it was", in two cases. One is a double that someone gave back to the spare by hand. The other is the first spare's double in a chain of two merges, if a newer item for its shift kept it void when the second was undone.
 - A field that's changed after a merge and then changed back counts as unchanged, and so as old as it was.
 - A mark only binds this program, from the version that added marks. It doesn't stop anyone from moving items on the server by hand.
+- `forget` replaces files, and doesn't wipe the disk blocks that they were in.
+- Builds from before `forget` can't read the accounts that this one saves, and stop with exit 3.
 - Each turn of `triage` reads all the accounts, which takes about a tenth of a second with 11 MB of them.
 
 ## What's proved
@@ -53,7 +70,7 @@ The numbers are those of the rules in NOTES.md. The proofs are about what the pr
 1. **Each shift counts once.** Combining two histories leaves no shift with two sign-ups or two entries of hours. It loses no booking, no attendance and no shift's longest entry, and it only voids an item that has a double. A merge's writing only ends in success once a fresh read shows the survivor active, the spare retired, every item with the survivor and no doubles. `merge` never exits with 0 if its latest read shows an item with the spare.
 2. **Nobody is in two places.** `suggest` only prints a pair if it has fetched each one's own sign-ups, and there's no moment at which they're booked at different places. No sign-up on a fetched page is left out, each line begins with the labels of the two who were checked, and every likely pair with no clash is printed. The exceptions are anyone whose merge or undo is under way, who is never printed, a pair that a mark holds apart, and anyone whose record or items were found to break API.md. Which records those are, and the warnings, are only tested.
 3. **Only what staff approved changes.**
-   - A merge only goes ahead after a typed yes, a `--yes`, the answer `merge` in triage, or from the saved account of an unfinished one. `suggest`, `preview`, `history`, `mark`, `unmark` and `marks` send no changes.
+   - A merge only goes ahead after a typed yes, a `--yes`, the answer `merge` in triage, or from the saved account of an unfinished one. `suggest`, `preview`, `history`, `mark`, `unmark`, `marks` and `forget` send no changes.
    - If the two were booked at different places at once when the plan was shown, it also needs `--allow-clash`.
    - Late items need the same approval, after a line for each item that would change. They join the saved account of their merge, only if no later merge that isn't undone shares a volunteer with it, and no text field is written for them.
    - It's of the two volunteers that staff named. Before they're asked about a new merge, they get a line for the survivor and for each field and item that would change. The account has that survivor, spare and field changes, and the merge writes no other text field. Items are planned again from each read, so later arrivals are merged without being shown.
@@ -73,12 +90,15 @@ The numbers are those of the rules in NOTES.md. The proofs are about what the pr
 8. **No hours are lost unawares.** Without `--allow-lost-hours`, a plan is only approved if it leaves each shift with at least the minutes that either record had when it was shown, counting exact repeats once. That no other plan is declined for this, and the lines that name the shifts, are only tested.
 9. **Two people stay two.**
    - No pair is suggested, and no merge is begun or given late items, if a mark holds it apart as of the latest read of the marks and the accounts. That follows chains of any length. Any other merge leaves two marked people on separate records, if they were before.
+   - Forgetting a merge leaves each mark holding apart just the pairs that it did.
    - No mark is made that holds apart the two of an unfinished merge.
    - `mark` and `unmark` save just that one change. Nothing else changes the marks, apart from the answer `mark` in triage.
 10. **Triage keeps those rules.**
     - It lists the volunteers at most once. It only asks about two whom it has just read again, who have no clash, whom no mark holds apart, and who were in no merge or undo meanwhile.
     - It only merges after the answer `merge`, once the pair has passed those checks again, and if the plan from that fresh read has the very lines that it last showed. It never allows a clash or lost hours.
     - Its merges are written down and sent by the same code as any other, so rules 1, 4, 5 and 7 cover them.
+11. **A forgotten account has no details.** All that `forget` saves is accounts with no name, text field or item, and it only succeeds once it has saved one for each merge that began before the date. The exceptions are a merge that's unfinished or half undone, and one that would have to be undone before another that's kept. A forgotten merge is never undone or given late items, and a new merge's number is above all those in the folder. That no other file still has the details is only tested.
+12. **Forgetting takes nothing else.** It makes no call to the server. It only forgets a merge that began before the date and has ended, after showing its line, and after a typed yes or a `--yes`. It never forgets one that would have to be undone before another that it keeps. That the undo then works as before is only tested.
 
 ## What's checked as it runs
 - The server sent the volunteer that was asked for, listed only that volunteer's items, and gave no shift an end before its start.
@@ -88,9 +108,11 @@ The numbers are those of the rules in NOTES.md. The proofs are about what the pr
 - The routes, the bodies of the PATCHes, following a page's cursor, and reading a volunteer's items for a merge or an undo. Generated histories and fields are merged, counted and undone against a fake server, cut off at generated points.
 - That a saved account, or the saved marks, read back the same.
 - That a change to the marks is all or nothing after a kill, a power cut or a failing disk, and that marks, merges and triages which run at once keep out of each other's way.
+- That each merge is whole or forgotten after a kill, a power cut or a failing disk, that a second `forget` does the rest and removes any half-saved copy, and that it keeps out of the way of other runs. Generated merges, undos and dates are compared with a model.
+- That a forgotten merge is left out of `history`, dates no value and raises no warning.
 - Which pairs triage asks about and in what order, its counts, `keep` and `take`, and that it holds nothing up while it waits. Generated answers are compared with a model, and so are generated marks, merges and undos.
 - That a merge or an undo does finish, and a merge can be undone, after a lost or late call, a kill, a power cut or a failing disk, with someone else's edit between a read and a write, with a second run at the same time, and on a server that takes as few as two writes from each run.
 - That an undo gives late items back exactly as they were, along with the survivor's own entries that merging them voided.
 - That a double which someone cancels ahead of a cut-off merge stays canceled.
 - Which registrations look alike, which record survives, which field values win and how old each is, the order in which merges may be undone, and the wording of what's printed.
-- The built program, against a stand-in server with 50,000 volunteers and a pair that has 8,000 items and 4,000 late ones, and a triage of 497 pairs. It has never been run against a real center's server.
+- The built program, against a stand-in server with 50,000 volunteers, a pair that has 8,000 items and 4,000 late ones, a triage of 497 pairs, and forgetting its merges. It has never been run against a real center's server.
