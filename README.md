@@ -65,10 +65,16 @@ An old merge is kept, with a warning, while it or its undo is unfinished. Finish
 - Each turn of `triage` reads all the accounts, which takes about a tenth of a second with 11 MB of them.
 
 ## What's proved
-The numbers are those of the rules in NOTES.md. The proofs are about what the program reads, plans, saves and sends, so they all suppose that the server keeps to API.md. Rules 5 to 7 don't cover someone else's change that looks just like one which the program had planned (see Limits).
+The numbers are those of the rules in NOTES.md. Only the part of each rule that's given here is proved, and REVIEWS.md has cases in which the rest fails. Several rules share these gaps:
+- They suppose that the server keeps to API.md.
+- They're about what the program decides from what it has read. It's only tested that it reads every account and mark in the folder, that a merge or an undo reads every item, and that a PATCH, a saved file or a printed line says what was decided.
+- Rules 5 and 6 go by the account's record of whose each item was, and of what was moved and voided. Once anyone else has added or changed an item, it's only tested that a merge keeps that record right. That includes any merge of late items.
+- Rules 5 to 7 don't cover someone else's change that looks just like one which the program had planned (see Limits).
 
 1. **Each shift counts once.** Combining two histories leaves no shift with two sign-ups or two entries of hours. It loses no booking, no attendance and no shift's longest entry, and it only voids an item that has a double. A merge's writing only ends in success once a fresh read shows the survivor active, the spare retired, every item with the survivor and no doubles. `merge` never exits with 0 if its latest read shows an item with the spare.
-2. **Nobody is in two places.** `suggest` only prints a pair if it has fetched each one's own sign-ups, and there's no moment at which they're booked at different places. No sign-up on a fetched page is left out, each line begins with the labels of the two who were checked, and every likely pair with no clash is printed. The exceptions are anyone whose merge or undo is under way, who is never printed, a pair that a mark holds apart, and anyone whose record or items were found to break API.md. Which records those are, and the warnings, are only tested.
+2. **Records that clash aren't suggested.** Two records clash if they're booked at different places at the same moment.
+   - `suggest` only prints a pair after fetching each record's sign-ups and finding no clash. No sign-up on a fetched page is left out, and each line begins with the two who were checked. Sign-ups that have reached a retired spare aren't checked for its survivor.
+   - Every likely pair with no clash is printed, unless a mark holds it apart, or one of the two is in a merge or an undo that's under way, or has a record or an item that breaks API.md. Which records break it, and the warnings, are only tested.
 3. **Only what staff approved changes.**
    - A merge only goes ahead after a typed yes, a `--yes`, the answer `merge` in triage, or from the saved account of an unfinished one. `suggest`, `preview`, `history`, `mark`, `unmark`, `marks` and `forget` send no changes.
    - If the two were booked at different places at once when the plan was shown, it also needs `--allow-clash`.
@@ -78,16 +84,17 @@ The numbers are those of the rules in NOTES.md. The proofs are about what the pr
    - An undo works on the account whose number was given.
    - Every change is to one of the account's two volunteers, or to an item that one of them had at the latest read, and gives nothing to anyone else. The only other writes are empty PATCHes, for what the account lists as in flight.
 4. **It's written down first.** No change is sent until the account has been saved, and a merge's account names each move, void and new field value before it's sent. Each write waits for the one before it to land. Before a later run plans anything, it cancels the write that may still be on its way, with an empty PATCH. If the server refuses that, it only goes on after a typed yes.
-5. **An undo gives back what each person had.**
-   - If nobody else has changed or added an item, the undo's plan puts each one back exactly as it was. That's so for any number of batches, whichever of the merge's or the undo's writes landed. It's proved a step at a time: a new account describes every item, each batch keeps that true, and the plan follows from it. After a cut-off, the account forgets the voids from the canceled write onward, and no others. That none of those had landed is only tested.
-   - Whatever others have done, it only ends once a fresh read shows the spare active, no moved item with the survivor, and each of the survivor's fields either as it was or with an edit that staff said is its own. A double that the merge voided is only still void on the survivor if that shift counts for them by another item. The exception is an item that the server refused, and that staff agreed to leave.
-   - It never voids an item. As of the latest read, it never revives an item for someone who has that shift by another, unless both were theirs for it when the merge first saw them, or both counted on the survivor when late items were approved.
-6. **An undo never guesses.**
-   - Before it plans a change or ends, it asks about each item on the survivor that wasn't its own at the approval or moved there by the merge, and about each field whose value is neither the old one nor the merge's.
+5. **An undo gives back what the merge moved.**
+   - If nobody else has changed or added an item, the undo's plan puts each one back exactly as it was, wherever the merge or the undo was cut off. After a cut-off, the program takes it that the write which it canceled, and those after it, never landed. That's only tested.
+   - Whatever others have done, it only ends once a fresh read shows the spare active, no moved item with the survivor, and each of the survivor's fields either as it was or with an edit that staff said is its own. A double that the merge voided only stays void on the survivor if another of its items counts for that shift, even a shorter one. The exception is an item that the server refused, and that staff agreed to leave.
+   - If others have changed or added items, it isn't proved that the spare gets each shift back, or that everyone does once a chain of merges is undone. They may not (see Limits and REVIEWS.md).
+   - It never voids an item. It never revives one for someone who, at the latest read, has that shift by another, with two exceptions. One is if each of the two counted for that person when the merge first saw it, so an old item and a late one can both come back. The other is if both counted on the survivor when late items were approved.
+6. **An undo asks about added items and edited fields.**
+   - Before it plans a change or ends, it asks about each item on the survivor that wasn't its own at the approval or moved there by the merge, and about each field whose value is neither the old one nor the merge's. It doesn't ask about a change to an existing item, such as a mark of attendance or a cancellation.
    - An owner is only ever recorded from the id that staff typed in answer to that question.
-   - An item only changes hands if the merge took it from the spare, or staff said that it's the spare's, and the undo doesn't end until it has or staff have agreed to leave it. The spare only gets a field value that staff said is its own, and does get it unless its own field has changed since.
+   - An item only changes hands if the merge took it from the spare, or staff said that it's the spare's, and the undo doesn't end until it has or staff have agreed to leave it. The spare only gets a field value that staff said is its own, and does get it unless its own field has changed since that answer.
 7. **No write is blind.** Each change is made from an item or a volunteer exactly as it was at the latest read, and its PATCH has that version in `If-Match`. There's no other way for the program to write to the server.
-8. **No hours are lost unawares.** Without `--allow-lost-hours`, a plan is only approved if it leaves each shift with at least the minutes that either record had when it was shown, counting exact repeats once. That no other plan is declined for this, and the lines that name the shifts, are only tested.
+8. **No shift drops below either record's minutes.** Without `--allow-lost-hours`, a plan is only approved if it leaves each shift with at least the minutes that either record had when the plan was shown, counting exact repeats once. The two records' minutes aren't added together, so a late entry isn't added to one that the merge has already moved. That no other plan is declined for this, and the lines that name the shifts, are only tested.
 9. **Two people stay two.**
    - No pair is suggested, and no merge is begun or given late items, if a mark holds it apart as of the latest read of the marks and the accounts. That follows chains of any length. Any other merge leaves two marked people on separate records, if they were before.
    - Forgetting a merge leaves each mark holding apart just the pairs that it did.
@@ -97,7 +104,7 @@ The numbers are those of the rules in NOTES.md. The proofs are about what the pr
     - It lists the volunteers at most once. It only asks about two whom it has just read again, who have no clash, whom no mark holds apart, and who were in no merge or undo meanwhile.
     - It only merges after the answer `merge`, once the pair has passed those checks again, and if the plan from that fresh read has the very lines that it last showed. It never allows a clash or lost hours.
     - Its merges are written down and sent by the same code as any other, so rules 1, 4, 5 and 7 cover them.
-11. **A forgotten account has no details.** All that `forget` saves is accounts with no name, text field or item, and it only succeeds once it has saved one for each merge that began before the date. The exceptions are a merge that's unfinished or half undone, and one that would have to be undone before another that's kept. A forgotten merge is never undone or given late items, and a new merge's number is above all those in the folder. That no other file still has the details is only tested.
+11. **A forgotten account has no details.** All that `forget` saves is accounts with no name, text field or item, and it only succeeds once it has saved one for each merge that began before the date. The exceptions are a merge that's unfinished or half undone, and one that would have to be undone before another that's kept. A forgotten merge is never undone or given late items, and its number is never given out again. That no other file still has the details is only tested.
 12. **Forgetting takes nothing else.** It makes no call to the server. It only forgets a merge that began before the date and has ended, after showing its line, and after a typed yes or a `--yes`. It never forgets one that would have to be undone before another that it keeps. That the undo then works as before is only tested.
 
 ## What's checked as it runs
