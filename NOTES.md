@@ -1,9 +1,7 @@
 # Notes
 
 ## Open questions
-- **Should `forget` keep an old merge that's unfinished?** It does, since rule 4 outranks "every merge". It warns, forgets the others and exits with 0. The alternative is to exit with 1, so that a script would notice.
-- **Should it keep an old merge that a newer one's undo has to wait for?** It does, in the same way, since rule 12 says that the newer one can still be undone. This only arises if the clock was wrong, so that a later merge has the earlier date.
-- **May a forgotten merge leave its two ids behind?** It does, since rule 9 needs them to follow a mark through it. Anyone who can read the server can still look those ids up.
+None.
 
 ## Rules that must always hold
 1. After a merge, every shift that I worked counts exactly once: none is lost and none is doubled.
@@ -76,7 +74,7 @@
 
 **Forgetting**
 - `forget --before DATE` takes the merges that were first approved before the start of that day in UTC, however recent their late items or their undo. DATE may be in the future.
-- It keeps such a merge, with a warning, if that merge or its undo is unfinished, or if it would have to be undone before one that's kept. Those aren't listed or counted.
+- It keeps such a merge, with a warning, if that merge or its undo is unfinished, or if it would have to be undone before one that's kept. Those aren't listed or counted, and it still exits with 0.
 - It goes oldest first, so if it's cut off, each merge is whole or forgotten, and the whole ones can still be undone.
 - All that stays of a merge is its number, the server's address, when it began, the two ids, how often it took late items, and whether it was undone. Its number is never given out again.
 - `undo` of a forgotten merge exits with 1, even if it had been undone.

@@ -527,6 +527,19 @@ test "an undo asks about everything that was added, before it changes anything" 
   })
 }
 
+test "an undo needs the settings, and it, suggest and triage take none of a merge's options" {
+  (arguments, complaint) = each(
+    ("undo 1", "CENTER_URL"),
+    ("undo 1 --yes", "unknown"),
+    ("suggest --allow-clash", "unknown"),
+    ("triage --allow-lost-hours", "unknown"),
+  )
+  scenarios.run(main, autostart: false, () => {
+    run = run_command(arguments, input: "2\n")
+    expect run.exit_code == 2 and run.stdout == "" and run.stderr.contains(complaint)
+  })
+}
+
 test "an item that has gone to someone else is reported, and not taken back" {
   after_merge(() => {
     Peers.put_item(certificate(20, 3, "Food safety"))
