@@ -845,6 +845,37 @@ test "late items get the usual refusals" {
   })
 }
 
+fn drops_in(output: Str) -> Text {
+  output.lines().filter(line => line.starts_with("Shift")).join("\n")
+}
+
+test "late hours are added to those that the merge took from the spare" {
+  (own, kept) = each((0, 180), (200, 200))
+  after_merging_twins([hours(1, 2, 7, 180), hours(2, 1, 7, own)], () => {
+    Peers.put_item(hours(3, 2, 7, 150))
+    patches = Peers.patches
+    declined = run_command("merge 1 2 --yes")
+    expect drops_in(declined.stdout) == "Shift 7 would drop from 330 to {kept} minutes."
+    expect declined.exit_code == 1 and Peers.patches == patches
+    expect run_command("merge 1 2 --yes --allow-lost-hours").exit_code == 0
+
+    // A loss that has been allowed doesn't hold up other late items.
+    Peers.put_item(certificate(1, 2, "CPR"))
+    expect run_command("merge 1 2 --yes").exit_code == 0
+    expect counting().has(certificate(1, 1, "CPR"))
+  })
+}
+
+test "late hours aren't added to their exact repeat, or to an entry that staff voided or gave away" {
+  earlier = each(hours(1, 1, 7, 180), voided(hours(1, 1, 7, 150)), hours(1, 3, 7, 150))
+  after_merging_twins([hours(1, 2, 7, 180)], () => {
+    for item in [earlier, hours(2, 2, 7, 180)] { Peers.put_item(item) }
+    run = run_command("merge 1 2 --yes")
+    expect run.exit_code == 0 and drops_in(run.stdout) == ""
+    expect tally(Peers.items, [1], 7).minutes == [180]
+  })
+}
+
 test "late items leave the text fields alone, even one that has been put back as it was" {
   after_merge(() => {
     Peers.put_volunteer(people()[0])
