@@ -2202,10 +2202,11 @@ fn logged_items(logbook: [Logged]) -> List<Item> {
 }
 
 // Returns the lines that should warn of lost hours, and asks nothing of the program's own code.
-fn expected_drops(logbook: [Logged]) -> List<Text> {
+fn expected_drops(logbook: [Logged], kept_from: [Logged]) -> List<Text> {
   [1, 2, 3, 4].filter_map(shift => {
     entries = logbook.filter(entry => entry.shift == shift and not entry.is_void)
-    kept = try entries.map(entry => entry.minutes * 60).max()
+    rivals = kept_from.filter(entry => entry.shift == shift and not entry.is_void)
+    kept = try rivals.map(entry => entry.minutes * 60).max()
     sums = [1, 2].map(owner => {
       Set.of(entries.filter(entry => entry.owner == owner)).keys().sum(entry => entry.minutes * 60)
     })
@@ -2219,13 +2220,64 @@ test "for any hours, a merge is declined just if a shift would drop, and names e
   logbook: [Logged; 24],
   kept: Person,
 ) {
-  drops = expected_drops(logbook)
+  drops = expected_drops(logbook, kept_from: logbook)
   with_center(people(), logged_items(logbook), () => {
     run = run_command("merge 1 2 --yes --keep {kept}")
-    expect run.stdout.lines().filter(line => line.starts_with("Shift")).join("\n")
-      == drops.join("\n")
+    expect drops_in(run.stdout) == drops.join("\n")
     expect run.exit_code == if drops.is_empty() { 0 } else { 1 }
     expect (Peers.patches == 0) == not drops.is_empty()
+  })
+}
+
+// What staff do to an entry of hours between two merges.
+type Correction = nothing | changed(Logged) | canceled | given_away
+
+// The model goes by which record each entry was logged on, wherever a merge has put it since.
+test "for any rounds of late hours, a merge is declined just if someone's minutes would drop" (
+  rounds: [([Logged; 5], [(Size, Correction); 2]); 4],
+) {
+  var logbook = List<Logged>()
+  with_center(people(), [], () => {
+    for (arrivals, corrections) in rounds {
+      logbook.extend(arrivals)
+      for item in logged_items(logbook).last_items(arrivals.size) { Peers.put_item(item) }
+
+      // With nothing on the spare, there would be no plan.
+      Peers.put_item(certificate(logbook.size, 2, "CPR"))
+
+      late = arrivals.filter(entry => entry.owner == 2 and not entry.is_void)
+      spares =
+        logbook.filter(entry => entry.owner == 2 and late.any(new => new.shift == entry.shift))
+      survivors = counting()
+        .filter(item => Int(item.volunteer) == 1 and item.kind() is :hours)
+        .map(item => Logged { ..logbook[item.id], owner: 1 })
+      drops = expected_drops(survivors + spares, kept_from: survivors + late)
+
+      run = run_command("merge 1 2 --yes --keep 1")
+      expect drops_in(run.stdout) == drops.join("\n")
+      expect run.exit_code == if drops.is_empty() { 0 } else { 1 }
+      expect run_command("merge 1 2 --yes --keep 1 --allow-lost-hours").exit_code == 0
+
+      for (choice, correction) in corrections {
+        item = Peers.items.filter(found => found.kind() is :hours)[choice % logbook.size]
+        edit entry = logbook[item.id]
+        match correction {
+          :nothing => {}
+          :changed(new) => {
+            entry = Logged { ..new, owner: entry.owner, is_void: entry.is_void }
+            Peers.put_item(Item { ..item, content: logged_items([new])[0].content })
+          }
+          :canceled => if not item.is_void {
+            entry.is_void = true
+            Peers.put_item(voided(item))
+          }
+          :given_away => {
+            entry.is_void = true
+            Peers.put_item(Item { ..item, volunteer: VolunteerId(3) })
+          }
+        }
+      }
+    }
   })
 }
 
