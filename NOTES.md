@@ -11,7 +11,7 @@ None.
 5. Reversing a merge gives me back what I had, late items included.
 6. Reversing a merge never guesses whose something is. It asks about whatever was added since.
 7. What someone else changes while the command runs isn't overwritten.
-8. Unless staff allowed it, no approved plan gives me fewer minutes for a shift than either record had, exact repeats aside.
+8. Unless staff allowed it, no approved plan gives me fewer minutes for a shift than either record had, exact repeats aside. A late entry adds to those that the merge took from its record.
 9. Once staff have marked me and someone else as two people, we're never suggested, and no chain of merges puts us on one record, until that mark is removed.
 10. Triage keeps every rule of suggesting and merging, and each of its merges can be finished or reversed like any other.
 11. Once my merge is forgotten, none of the names, text fields or items that were saved for it are left in the folder of accounts. Other merges keep their own copies.
@@ -48,6 +48,7 @@ None.
 - A shift would drop if one record's entries of hours for it add up to more than the entry that's kept. Void entries don't count, and those with the same date and length count once. The plan has a line for each such shift, in order, and the merge is declined without `--allow-lost-hours`. Like a clash, this is only judged when the plan is shown.
 - A merge doesn't ask again after its approval. Items that arrive before it ends are merged by the same rules, it finishes even if a clash has appeared, and the survivor gets the field values that were approved, even if the spare's have been edited.
 - Late items are those that the spare has after its merge has ended, even void ones. Running the merge again shows a plan for them, and merges them with the usual approval, rules and refusals, under the same number. Text fields are left alone. It's declined if a later merge that isn't undone shares a volunteer with it. A forgotten merge takes none, so merging that pair exits with 1 while the spare is retired. `preview` only says that the spare is retired.
+- For a shift with a late entry that counts, the spare's minutes include its earlier entries that this merge moved or voided, as they now stand. Those that staff voided or gave to someone else don't count. So a drop that was allowed is shown again if that shift gets another late entry.
 - If someone voids or removes the kept item while a merge is under way, its double stays void, and staff are told to check it.
 - An unfinished merge or undo holds up any other merge of its two volunteers, and any preview. A merge, an undo, a `forget` or a change to the marks waits a minute for another to end, and then gives up with exit 3. A merge or an undo also gives up after 20 batches of writes, and can be run again.
 - If the server refuses to cancel a write of a merge or an undo that was cut off, staff are asked whether to go on, even with `--yes`. If they do, that write could still land.

@@ -153,6 +153,11 @@ pub fn Account.named_owner(self, key: ItemKey) -> VolunteerId? {
   if @involves(owner) { owner } else { none }
 }
 
+// Whether the merge took the item from the spare, and nobody else has voided it.
+pub fn Account.took(self, item: Item) -> Bool {
+  @moved.has(item.key()) and (not item.is_void or @voided.has(item.key()))
+}
+
 pub fn Account.is_unfinished(self) -> Bool { @stage is :merging | :undoing }
 
 pub fn Account.command_to_finish(self) -> Text {

@@ -1,5 +1,6 @@
 // A merge keeps one entry of hours for each shift, which may be less than a record's entries add
 // up to.
+import ./accounts { Account }
 import ./doubles
 import ./pairs { Pair }
 import ./records { Hours, Item, ShiftId }
@@ -17,23 +18,46 @@ spec fn minutes_for(items: [Item], shift: ShiftId) -> Int {
   }
 }
 
-// No shift has fewer minutes after the merge than either record had.
-pub spec fn keeps_all_minutes(pair: Pair) -> Bool {
+// No shift has fewer minutes after the merge than either record had. The spare's include those of
+// the entries that were `taken` from it earlier.
+pub spec fn keeps_all_minutes(pair: Pair, taken: [Item]) -> Bool {
   every shift: ShiftId {
     after = minutes_for(doubles.combine(pair.items, pair.survivor.id), shift)
     after >= minutes_for(pair.items_of(pair.survivor), shift)
-      and after >= minutes_for(pair.items_of(pair.spare), shift)
+      and after >= minutes_for(pair.items_of(pair.spare) + taken, shift)
   }
+}
+
+// Returns the entries that a merge took from the spare, for the shifts that it has logged again.
+// Each is as it now stands, but without the merge's void.
+pub fn taken_earlier(done: Account, pair: Pair) -> List<Item> {
+  claim every item in pair.items {
+    key = item.key()
+    if item.kind() is :hours
+        and done.moved.has(key)
+        and (not item.is_void or done.voided.has(key)) {
+      entry = Item { ..item, is_void: false }
+      every late in pair.items_of(pair.spare) {
+        if doubles.are_doubles(entry, late) { result.has(entry) }
+      }
+    }
+  }
+
+  late = pair.items_of(pair.spare).filter(item => item.kind() is :hours and not item.is_void)
+  late_slots = Set.of(late.filter_map(item => item.slot()))
+  pair.items
+    .filter(item => done.took(item) and item.slot() is some(slot) and late_slots.has(slot))
+    .map(item => Item { ..item, is_void: false })
 }
 
 pub data Drop { shift: ShiftId, before: i128, after: i128 }
 
 // Returns the shifts that a merge would leave with fewer minutes than one record had, in order.
-pub fn drops(pair: Pair) -> List<Drop> {
-  claim if result.is_empty() { keeps_all_minutes(pair) }
+pub fn drops(pair: Pair, taken: [Item]) -> List<Drop> {
+  claim if result.is_empty() { keeps_all_minutes(pair, taken) }
 
   survivors = totals(pair.items_of(pair.survivor))
-  spares = totals(pair.items_of(pair.spare))
+  spares = totals(pair.items_of(pair.spare) + taken)
   kept = totals(doubles.combine(pair.items, pair.survivor.id))
   var found = List<Drop>()
   shifts = survivors.keys() + spares.keys().filter(shift => not survivors.has(shift))

@@ -12,7 +12,7 @@ import ./marks { Mark }
 import ./merging
 import ./pairs { Pair }
 import ./picks { Pick }
-import ./plans { Plan }
+import ./plans { Background, Plan }
 import ./records { Record, VolunteerId }
 import ./wording
 
@@ -178,7 +178,7 @@ fn begin(
 
   // Nobody ends up with fewer minutes for a shift, unless staff allow it.
   claim if succeeds and not approval.allows_lost_hours {
-    last make_plan returned shown and lost_hours.keeps_all_minutes(shown.pair)
+    last make_plan returned shown and lost_hours.keeps_all_minutes(shown.pair, [])
   }
 
   // One plan is shown before staff are asked, and the account has that plan.
@@ -198,7 +198,7 @@ fn begin(
   accounts.check_not_held_up(earlier, [request.first, request.second])
   plan = make_plan(choose_survivor(server, request), request.picks, earlier, store.marks())
   plans.show(plan.lines())
-  if not is_approved(plan.pair, plan.marks, approval) { fail refuse("nothing was merged") }
+  if not is_approved(plan.pair, plan.background, approval) { fail refuse("nothing was merged") }
   new_account(store, earlier, plan)
 }
 
@@ -211,11 +211,11 @@ pub fn run_approved(server: Center, store: Archive, earlier: [Account], plan: Pl
       and account.spare == plan.pair.spare
       and account.fields == plan.fields
       and not plans.has_clash(plan.pair)
-      and lost_hours.keeps_all_minutes(plan.pair)
+      and lost_hours.keeps_all_minutes(plan.pair, plan.background.taken_hours)
   }
 
   approval = Approval { is_given: true, allows_clash: false, allows_lost_hours: false }
-  check_allowed(plan.pair, plan.marks, approval)
+  check_allowed(plan.pair, plan.background, approval)
   carry_out(server, store, new_account(store, earlier, plan))
 }
 
@@ -233,12 +233,8 @@ pub fn make_plan(pair: Pair, picks: [Pick], earlier: [Account], all_marks: [Mark
   claim result.fields == choices.chosen_fields(pair.survivor, pair.spare, Ages(earlier), picks)
 
   fields = choices.chosen_fields(pair.survivor, pair.spare, Ages(earlier), picks)
-  Plan {
-    pair,
-    fields,
-    picks,
-    marks: marks.between(all_marks, earlier, pair.survivor.id, pair.spare.id),
-  }
+  apart = marks.between(all_marks, earlier, pair.survivor.id, pair.spare.id)
+  Plan { pair, fields, picks, background: Background { marks: apart } }
 }
 
 // Returns the account of a merge that had ended, once staff have approved adding the spare's items.
@@ -270,7 +266,8 @@ fn reopen(
       and plans.show(lines) called
       and done.is_about(shown)
       and (approval.allows_clash or not plans.has_clash(shown))
-      and (approval.allows_lost_hours or lost_hours.keeps_all_minutes(shown))
+      and (approval.allows_lost_hours
+        or lost_hours.keeps_all_minutes(shown, lost_hours.taken_earlier(done, shown)))
   }
 
   claim before Account.reopen(_, pair) {
@@ -283,25 +280,29 @@ fn reopen(
   if survivor.volunteer.is_retired { fail refuse("volunteer {done.survivor.id} is retired") }
 
   pair = Pair(survivor, spare)
-  apart = marks.between(store.marks(), earlier, done.survivor.id, done.spare.id)
+  background = Background {
+    marks: marks.between(store.marks(), earlier, done.survivor.id, done.spare.id),
+    taken_hours: lost_hours.taken_earlier(done, pair),
+  }
+
   say(
     "Since merge {done.number}, {wording.volunteer(pair.spare)} has gained items. Give them to {wording.volunteer(pair.survivor)}."
   )
-  plans.show(plans.item_lines(pair, apart))
-  if not is_approved(pair, apart, approval) { fail refuse("nothing was merged") }
+  plans.show(plans.item_lines(pair, background))
+  if not is_approved(pair, background, approval) { fail refuse("nothing was merged") }
 
   var account = copy done
   account.reopen(pair)
   account
 }
 
-fn is_approved(pair: Pair, apart: [Mark], approval: Approval) -> Bool {
-  check_allowed(pair, apart, approval)
+fn is_approved(pair: Pair, background: Background, approval: Approval) -> Bool {
+  check_allowed(pair, background, approval)
   approval.is_given or dialog.confirm("Merge them?")
 }
 
-fn check_allowed(pair: Pair, apart: [Mark], approval: Approval) {
-  if apart.first() is some(mark) {
+fn check_allowed(pair: Pair, background: Background, approval: Approval) {
+  if background.marks.first() is some(mark) {
     fail refuse(
       "{mark} are marked as two people, so if they're one, first run `volunteer-merge unmark {mark.lower} {mark.higher}`"
     )
@@ -312,7 +313,8 @@ fn check_allowed(pair: Pair, apart: [Mark], approval: Approval) {
     objections.push("if you're sure that they're one person, add --allow-clash")
   }
 
-  if not lost_hours.drops(pair).is_empty() and not approval.allows_lost_hours {
+  if not lost_hours.drops(pair, background.taken_hours).is_empty()
+      and not approval.allows_lost_hours {
     objections.push("correct the hours on the server first, or add --allow-lost-hours")
   }
 

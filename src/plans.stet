@@ -7,12 +7,19 @@ import ./marks { Mark }
 import ./merging
 import ./pairs { Pair }
 import ./picks { Pick, picked_owner }
-import ./records { Field, Signup }
+import ./records { Field, Item, Signup }
 import ./wording
 import ./writes { ItemWrite }
 
-// `marks` are those that hold the pair apart.
-pub data Plan { pair: Pair, fields: List<FieldChange>, picks: List<Pick>, marks: List<Mark> }
+pub data Plan { pair: Pair, fields: List<FieldChange>, picks: List<Pick>, background: Background }
+
+// What may stand in the way of a merge, and isn't shown by the two records themselves.
+pub data Background {
+  // The marks that hold the pair apart.
+  marks: List<Mark>,
+  // The spare's earlier entries for the shifts that it has late hours for.
+  taken_hours: List<Item> = [],
+}
 
 pub fn show(lines: [Text]) {
   claim every line in lines { say(line) called }
@@ -33,7 +40,7 @@ pub fn Plan.lines(self) -> List<Text> {
     if changes.is_empty() and @kept_line(field) is some(line) { lines.push(line) }
   }
 
-  lines + item_lines(@pair, @marks)
+  lines + item_lines(@pair, @background)
 }
 
 // A field that stays as it is gets a line if staff picked it, or if the spare has another value.
@@ -45,11 +52,11 @@ fn Plan.kept_line(self, field: Field) -> Text? {
   if offered == held { line } else { "{line}, not {wording.value(offered)}" }
 }
 
-pub fn item_lines(pair: Pair, apart: [Mark]) -> List<Text> {
+pub fn item_lines(pair: Pair, background: Background) -> List<Text> {
   claim every change in merging.item_writes(pair) { result.has(item_line(change)) }
 
   var lines = merging.item_writes(pair).map(change => item_line(change))
-  for drop in lost_hours.drops(pair) {
+  for drop in lost_hours.drops(pair, background.taken_hours) {
     lines.push("Shift {drop.shift} would drop from {drop.before} to {drop.after} minutes.")
   }
 
@@ -59,7 +66,7 @@ pub fn item_lines(pair: Pair, apart: [Mark]) -> List<Text> {
     )
   }
 
-  lines + apart.map(mark => "{mark} are marked as two people.")
+  lines + background.marks.map(mark => "{mark} are marked as two people.")
 }
 
 pub spec fn has_clash(pair: Pair) -> Bool {
