@@ -20,6 +20,7 @@ pub shared type FakeCenter {
   pub present: Moment? = none,
   pub quirks: List<Quirk> = [],
   pub refuses_listings: Bool = false,
+  pub allows_double_bookings: Bool = false,
 }
 
 // A member of the volunteer or the item at `path` is sent as this JSON, or left out if that's none.
@@ -136,7 +137,8 @@ fn FakeCenter.patch_item(edit self, patched: Str, id: Str, request: PeerRequest)
 
   is_retired = @volunteers.any(volunteer => volunteer.id == now.volunteer and volunteer.is_retired)
   if is_retired and now.volunteer != was.volunteer { return 409 }
-  if @items.any(other => other.id != now.id and is_same_booking(other, now)) { return 409 }
+  is_double = @items.any(other => other.id != now.id and is_same_booking(other, now))
+  if is_double and not @allows_double_bookings { return 409 }
   @items[at] = now
   200
 }
@@ -178,6 +180,8 @@ pub fn FakeCenter.cut_off_after(edit self, patches: Int?) {
 }
 
 pub fn FakeCenter.refuse_listings(edit self) { @refuses_listings = true }
+
+pub fn FakeCenter.allow_double_bookings(edit self) { @allows_double_bookings = true }
 
 // Makes the change just as the next PATCH of the same item or volunteer arrives.
 pub fn FakeCenter.get_in_first(edit self, change: OtherEdit) { @rival = change }

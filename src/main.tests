@@ -953,6 +953,33 @@ test "of two merges of the same late items at once, only one writes" {
   })
 }
 
+// ## A shift that the spare booked again
+
+// Returns the ids of the sign-ups that an undo reported.
+fn unrestored_in(output: Str) -> List<Int> {
+  output.lines().filter_map(line => {
+    [_, "sign-up", id, ..] =
+      (try line.strip_prefix("Not as it was, and now with ")).words().list() else return none
+    id.to_int()
+  })
+}
+
+test "after an undo the spare's newer sign-up counts, unless only the older is attended" {
+  if each(true, false) { Peers.allow_double_bookings() }
+  (came_first, came_later) = (each(true, false), each(true, false))
+  (older, newer) = (signup(1, 2, 7, came_first), signup(2, 2, 7, came_later))
+  own = each(List<Item>(), [signup(3, 1, 7, attended: true)])
+  after_merging_twins([older] + own, () => {
+    Peers.put_item(newer)
+    if each(false, true) { expect run_command("merge 1 2 --yes").exit_code == 0 }
+    run = run_command("undo 1")
+    dropped = if came_first and not came_later { newer } else { older }
+    expect Peers.state().items
+      == ([older] + own + [newer]).map(item => Item { ..item, is_void: item == dropped })
+    expect run.exit_code == 0 and unrestored_in(run.stdout) == [dropped.id]
+  })
+}
+
 // ## The age of a value
 
 fn updated_in(month: Int, id: Int, phone: Text?) -> Volunteer {
