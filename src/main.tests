@@ -2500,6 +2500,63 @@ test "sign-ups of any length at two places clash just if they share a moment" {
   })
 }
 
+// ## Generated bookings of one shift
+
+// Whether each sign-up is attended.
+type Bookings = List<Bool> where it.size <= 2
+
+// How the spare's last sign-up stands at the undo.
+type Arrival = never_made | on_spare | merged(Patches) | on_survivor
+
+test "however often the spare books a shift, an undo leaves it counted once, with any attendance" (
+  own: Bool?,
+  at_first: Bookings,
+  merged_late: Bookings,
+  last: (Arrival, Bool),
+  undo_patches: Patches,
+  is_strict: Bool,
+) {
+  (arrival, came_last) = last
+  if not is_strict or at_first.size > 1 or arrival is :on_survivor { Peers.allow_double_bookings() }
+  survivors = [own].filter_map(came => signup(1, 1, 7, try came))
+
+  // Newer sign-ups have lower ids, as API.md doesn't say that ids rise.
+  var spares = List.filled_by(at_first.size, at => signup(90 + at, 2, 7, at_first[at]))
+  after_merging_twins(survivors + spares, () => {
+    for at, came in merged_late {
+      spares.push(signup(50 - at, 2, 7, came))
+      Peers.put_item(spares[spares.size - 1])
+      expect run_command("merge 1 2 --yes").exit_code == 0
+    }
+
+    if arrival is not :never_made {
+      spares.push(signup(10, 2, 7, came_last))
+      Peers.put_item(signup(10, if arrival is :on_survivor { 1 } else { 2 }, 7, came_last))
+    }
+
+    if arrival is :merged(patches) { run_until_cut_off("merge 1 2 --yes", "", patches) }
+    printed = undo_in_two_runs(if arrival is :on_survivor { "2\n" } else { "" }, undo_patches)
+
+    // Those that the spare had together before the merge only give way if it has booked again.
+    kept =
+      spares.last_where(item => item == signup(item.id, 2, 7, attended: true)) else spares.last()
+    dropped = spares.filter(item => item.id != kept?.id and spares.size > at_first.size)
+    expect Peers.state().items
+      == survivors + spares.map(item => Item { ..item, is_void: dropped.has(item) })
+    expect unrestored_in(printed).sorted() == dropped.map(item => item.id).sorted()
+  })
+}
+
+// Undoes merge 1, with a cut-off after this many writes. Returns all that was printed.
+fn undo_in_two_runs(answers: Str, patches: Int) -> Text {
+  Peers.cut_off_after(patches)
+  first = run_command("undo 1", input: answers)
+  Peers.cut_off_after(none)
+  second = run_command("undo 1")
+  expect second.exit_code == 0
+  first.stdout + second.stdout
+}
+
 // ## Generated fields
 
 // Whether each of the two filled a field in, and whose a later edit of the survivor's is.
