@@ -8,7 +8,7 @@ None.
 2. I'm never suggested as a duplicate of someone who was booked at another place at the same time as me.
 3. Nothing on the server changes unless staff approved it, and nobody else's records change.
 4. Whatever a merge changes was written down first, so a merge that's cut off at any point can be finished or reversed.
-5. Reversing a merge gives me back what I had, late items included.
+5. Reversing a merge gives me back what I had, late items included. But a shift that I booked again counts once.
 6. Reversing a merge never guesses whose something is. It asks about whatever was added since.
 7. What someone else changes while the command runs isn't overwritten.
 8. Unless staff allowed it, no approved plan gives me fewer minutes for a shift than either record had, exact repeats aside. A late entry adds to those that the merge took from its record.
@@ -65,7 +65,9 @@ None.
 **Undoing**
 - Merges that share a volunteer are undone newest first.
 - It asks about each item on the survivor that wasn't its own at the approval and that the merge didn't move there, and about each of its fields that has been edited. There's no default answer. If an edit is the spare's, the spare gets it and the survivor gets its old value back.
-- Late items go back to the spare as they were, without a question. What the survivor has gained is still judged from the first approval. If the spare has booked a shift again, its old booking that the merge voided stays void. Its old hours come back beside the late ones, since both may be rightful, even if a late entry only repeats an old one.
+- Late items go back to the spare as they were, without a question. What the survivor has gained is still judged from the first approval. The spare's old hours come back beside the late ones, since both may be rightful, even if a late entry only repeats an old one.
+- Where the spare booked a shift again after the merge took its sign-up, the newest one that's attended counts, or else the newest. The others are void, and are reported as "Not as it was". An undo voids nothing for any other reason. The newer one may have been merged or not, or be one on the survivor that staff say is the spare's. One that someone else canceled stays canceled, and takes no part.
+- The newer of two sign-ups is the one that the program saw later, or the one with the higher id if it saw them together. If the server refuses to void one and staff leave it, the other comes back all the same, so that no attendance is lost.
 - A moved item goes back with any corrections that were made to it since, such as a mark of attendance. One that has been deleted or given to a third person is reported, and left alone.
 - A voided double stays void if its owner now has that shift by another item that they didn't have for it before, such as a new one, one that they've been given, or one whose shift was corrected. But items that counted together on the survivor when late items were approved may count together again.
 - A double that someone canceled before the merge got to it stays canceled, apart from the blind spot above.

@@ -29,6 +29,11 @@ pub data Account {
   // The items that the merge took from the spare, and those that it voided, or was about to.
   moved: Set<ItemKey> = Set(),
   voided: Set<ItemKey> = Set(),
+  // The sign-ups with which the spare booked a shift again after the merge had taken one for it.
+  // They're numbered from 1, in the order they were seen.
+  rebooked: Map<ItemKey, Size> = Map(),
+  // The sign-ups that an undo voided or kept void for that reason, or was about to.
+  dropped: Set<ItemKey> = Set(),
   // The latest batch of writes, any of which may still be on its way to the server.
   in_flight: List<Revision> = [],
   // What staff answered during an undo: whose each added item is, whose each edit is, and which
@@ -89,6 +94,8 @@ pub fn Account.forgotten(self) -> Account {
     fields: [],
     reopenings: @reopenings,
     items: Map(),
+    rebooked: Map(),
+    dropped: Set(),
     is_forgotten: true,
   }
 }
@@ -102,6 +109,8 @@ pub spec fn Account.has_no_details(self) -> Bool {
     and @counted_at_reopening.is_empty()
     and @moved.is_empty()
     and @voided.is_empty()
+    and @rebooked.is_empty()
+    and @dropped.is_empty()
     and @in_flight.is_empty()
     and @owners.is_empty()
     and @left.is_empty()
@@ -212,24 +221,43 @@ pub fn Account.reopen(edit self, pair: Pair) {
 
   @stage = :merging
   @reopenings += 1
-  late = pair.items_of(pair.spare).filter(item => not item.is_void)
-  late_slots = Set.of(late.filter_map(item => item.slot()))
+  @note_rebookings(pair)
   for item in pair.items_of(pair.survivor) {
-    slot = item.slot() else continue
-    if not item.is_void {
-      @counted_at_reopening[item.key()] = slot
-    } else if slot.kind is :signup and late_slots.has(slot) and @moved.has(item.key()) {
-      // The spare has booked this shift again, so an undo mustn't revive its old booking too.
-      _ = @voided.swap_remove(item.key())
-    }
+    if not item.is_void and item.slot() is some(slot) { @counted_at_reopening[item.key()] = slot }
   }
 
   // Whatever a late item was before, an undo is to give it back as it is now. A void one keeps its
   // past, so that staff are told if it's a double that someone gave back by hand.
-  for item in late {
+  for item in pair.items_of(pair.spare).filter(late => not late.is_void) {
     @items[item.key()] = item
     _ = @added.swap_remove(item.key())
   }
+}
+
+// Writes down each sign-up that the spare has gained for a shift whose sign-up the merge took.
+pub fn Account.note_rebookings(edit self, pair: Pair) {
+  claim identical(self, Account { ..old self, rebooked: @rebooked })
+
+  // One that's with the spare was never taken, unless the latest batch has just given it back.
+  just_sent = Set.of(@in_flight.map(revision => revision.subject))
+  signups = pair.items.filter(item => item.kind() is :signup)
+  taken = signups.filter(item => {
+    @took(item) and (item.volunteer == @survivor.id or just_sent.has(:item(item.key())))
+  })
+
+  slots = Set.of(taken.map(item => item.slot()))
+  gained = signups.filter(item => @is_gain_of_spare(item) and slots.has(item.slot()))
+  for item in gained.sorted_by(found => found.id) {
+    if not @rebooked.has(item.key()) { @rebooked[item.key()] = @rebooked.size + 1 }
+  }
+}
+
+// Whether the item counts and is the spare's, though that wasn't so when the merge first saw it.
+fn Account.is_gain_of_spare(self, item: Item) -> Bool {
+  key = item.key()
+  is_spares = item.volunteer == @spare.id or @moved.has(key) or @named_owner(key) == @spare.id
+  was_spares = @items.get(key) is some(was) and was.volunteer == @spare.id and not was.is_void
+  not item.is_void and is_spares and not was_spares
 }
 
 // Whether the account says enough to reverse this write of a merge.
@@ -317,6 +345,8 @@ pub fn Account.note(edit self, pair: Pair, batch: [Write]) {
         and change.after.is_void != change.before.is_void
     }
   }
+
+  @note_rebookings(pair)
 
   // An earlier batch may have stopped before it voided these. If someone else voids one later, an
   // undo mustn't take that for the merge's doing. The write that voids a double also files it under

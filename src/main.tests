@@ -980,6 +980,65 @@ test "after an undo the spare's newer sign-up counts, unless only the older is a
   })
 }
 
+test "the spare keeps its shift and its attendance if the server refuses either sign-up" {
+  Peers.allow_double_bookings()
+  (refused, older_with) = each((1, 1), (2, 2))
+  after_merging_twins([signup(1, 2, 7, attended: true)], () => {
+    Peers.put_item(signup(2, 2, 7))
+    set_peer_behavior("center", Behavior { path: "/signups/{refused}", response: :status(409) })
+    expect run_command("undo 1", input: "y\n").exit_code == 0
+    expect Peers.state().items == [signup(1, older_with, 7, attended: true), signup(2, 2, 7)]
+  })
+}
+
+test "a shift that's booked again between an undo's read and its write counts once" {
+  Peers.allow_double_bookings()
+  after_merging_twins([signup(1, 2, 7)], () => {
+    set_peer_behavior("center", Behavior { path: "/signups/1", response: :slow(2s) })
+    (run, _) = tasks.all(
+      () => run_command("undo 1"),
+      () => {
+        _ = tasks.sleep(1s)
+        Peers.put_item(signup(2, 2, 7))
+      },
+    )
+    expect unrestored_in(run.stdout) == [1] and counting() == [signup(2, 2, 7)]
+  })
+}
+
+test "a sign-up that someone canceled doesn't displace the spare's other one" {
+  after_merging_twins([signup(1, 2, 7, attended: true)], () => {
+    is_older_canceled = each(false, true)
+    Peers.put_item(Item { ..signup(1, 1, 7, attended: true), is_void: is_older_canceled })
+    Peers.put_item(Item { ..signup(2, 2, 7), is_void: not is_older_canceled })
+    expect run_command("undo 1").exit_code == 0
+    expect counting()
+      == [if is_older_canceled { signup(2, 2, 7) } else { signup(1, 2, 7, attended: true) }]
+  })
+}
+
+test "an undo voids neither of two sign-ups if the merge hadn't taken one when the other was made" {
+  Peers.allow_double_bookings()
+  both = [signup(1, 2, 7), signup(2, 2, 7)]
+  are_both_late = each(false, true)
+  with_center(twins(), if are_both_late { both[..0] } else { both[..1] }, () => {
+    run_until_cut_off("merge 1 2 --yes --keep 1", "", if are_both_late { 9 } else { 0 })
+    for item in both { Peers.put_item(item) }
+    if are_both_late { expect run_command("merge 1 2 --yes").exit_code == 0 }
+    expect run_command("undo 1").exit_code == 0 and Peers.state().items == both
+  })
+}
+
+test "an undo that's cut off keeps to its choice between two equal sign-ups" {
+  Peers.allow_double_bookings()
+  after_merging_twins([1, 2].map(id => signup(id, 2, 7, attended: true)), () => {
+    Peers.put_item(signup(3, 2, 7))
+    expect run_command("merge 1 2 --yes").exit_code == 0
+    expect unrestored_in(undo_in_two_runs("", 2)) == [2, 3]
+    expect counting() == [signup(1, 2, 7, attended: true)]
+  })
+}
+
 // ## The age of a value
 
 fn updated_in(month: Int, id: Int, phone: Text?) -> Volunteer {
@@ -2362,7 +2421,7 @@ test "any history comes back, wherever its merge and its undo are cut off" (
 fn late_items(entries: [Entry], before: [Item]) -> List<Item> {
   drawn_items(entries.map(entry => Entry { ..entry, owner: 2 }))
     .map(item => Item { ..item, id: 100 + item.id })
-    // The fake doesn't let one record hold a shift twice, as an undo would have the spare do.
+    // A shift that the spare books again doesn't come back as it was, and has its own test below.
     .filter(item => {
       item.kind() is not :signup
         or not before.any(had => had.volunteer == item.volunteer and had.slot() == item.slot())
@@ -2538,8 +2597,9 @@ test "however often the spare books a shift, an undo leaves it counted once, wit
     printed = undo_in_two_runs(if arrival is :on_survivor { "2\n" } else { "" }, undo_patches)
 
     // Those that the spare had together before the merge only give way if it has booked again.
-    kept =
-      spares.last_where(item => item == signup(item.id, 2, 7, attended: true)) else spares.last()
+    // Neither of those is the newer, and the merge kept the first.
+    by_age = spares[..at_first.size].reversed() + spares[at_first.size..]
+    kept = by_age.last_where(item => item.is_attended()) else by_age.last()
     dropped = spares.filter(item => item.id != kept?.id and spares.size > at_first.size)
     expect Peers.state().items
       == survivors + spares.map(item => Item { ..item, is_void: dropped.has(item) })

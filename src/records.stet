@@ -71,6 +71,8 @@ pub fn Item.kind(self) -> Kind {
 
 pub fn Item.key(self) -> ItemKey { ItemKey { kind: @kind(), id: @id } }
 
+pub fn Item.is_attended(self) -> Bool { @content is :signup(signup) and signup.attended }
+
 // One person should have at most one sign-up for a shift, and one entry of hours.
 pub data Slot { kind: Kind, shift: ShiftId }
 

@@ -90,11 +90,13 @@ fn finish(server: Center, store: Archive, edit account: Account, latest_number: 
     invariant has_only_agreed_to_leave(old account, account)
 
     pair = server.pair(account.survivor.id, account.spare.id)
+    account.note_rebookings(pair)
     match undoing.next_step(account, pair) {
       :ask(questions) => for question in questions { ask(edit account, pair, question) }
       :send(batch) => {
         if sent == batches.max_batches { fail batches.never_settles() }
         account.stage = :undoing
+        account.dropped.add_all(undoing.superseded(account, pair))
         batches.send(server, store, edit account, batch) catch Rejected(rejected) {
           offer_to_leave(edit account, rejected)
           continue
@@ -199,17 +201,32 @@ fn offer_to_leave(edit account: Account, rejected: Rejected) {
   account.left.add(change.before.key())
 }
 
-// Lists the items that the merge changed, and that didn't end up as they were.
+// Lists the items that the merge or its undo changed, and that didn't end up as they were.
 fn report_unrestored(account: Account, pair: Pair) {
   current = Map.of(pair.items, item => (item.key(), item))
+  changed = account.moved.union(account.voided)
   for key, was in account.items {
-    if not account.moved.has(key) and not account.voided.has(key) { continue }
+    if not changed.has(key) { continue }
     owner = account.owners.get(key) else was.volunteer
     match current.get(key) {
       none => say("Neither of them has this any more: {wording.item(was)}")
-      some(now) => if now.volunteer != owner or now.is_void != was.is_void {
-        say("Not as it was, and now with {now.volunteer}: {wording.item(now)}")
+      some(now) => if now.volunteer != owner
+          or now.is_void != was.is_void
+          or gave_way(account, now) {
+        report_item(now)
       }
     }
   }
+
+  for item in pair.items {
+    if gave_way(account, item) and not changed.has(item.key()) { report_item(item) }
+  }
+}
+
+fn gave_way(account: Account, item: Item) -> Bool {
+  item.is_void and account.dropped.has(item.key())
+}
+
+fn report_item(item: Item) {
+  say("Not as it was, and now with {item.volunteer}: {wording.item(item)}")
 }

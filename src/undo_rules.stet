@@ -114,10 +114,48 @@ spec fn is_fair_to(account: Account, write: VolunteerWrite) -> Bool {
 
 // ## Doubles
 
-// Whatever counted before a batch still counts after it.
-spec fn voids_nothing(batch: [Write]) -> Bool {
+// Whatever counted before a batch still counts after it, except for a sign-up of the spare's for a
+// shift that it booked again. The spare is then left with another, which is attended if that was.
+spec fn voids_only_for_rebooking(account: Account, pair: Pair, batch: [Write]) -> Bool {
   every write in batch {
-    if write is :item(change) { change.before.is_void or not change.after.is_void }
+    if write is :item(change) and change.after.is_void and not change.before.is_void {
+      change.after.volunteer == account.spare.id
+        and is_rebooked(account, pair, change.before)
+        and any kept: Item {
+          is_left_by(batch, pair, kept) and replaces(account, kept, change.before)
+        }
+    }
+  }
+}
+
+spec fn is_rebooked(account: Account, pair: Pair, item: Item) -> Bool {
+  item.kind() is :signup and any newer in pair.items {
+    account.rebooked.has(newer.key()) and newer.slot() == item.slot()
+  }
+}
+
+spec fn replaces(account: Account, kept: Item, other: Item) -> Bool {
+  kept.volunteer == account.spare.id
+    and not kept.is_void
+    and kept.slot() == other.slot()
+    and (kept.is_attended() or not other.is_attended())
+}
+
+// A sign-up with which the spare booked a shift again never counts beside another, unless staff
+// agreed to leave one for that shift.
+spec fn rebookings_count_once(account: Account, pair: Pair) -> Bool {
+  every newer in pair.items {
+    every other in pair.items {
+      if newer.kind() is :signup
+          and account.rebooked.has(newer.key())
+          and newer.volunteer == account.spare.id
+          and other.volunteer == account.spare.id
+          and doubles.are_doubles(newer, other) {
+        other == newer or any stuck in pair.items {
+          account.left.has(stuck.key()) and stuck.slot() == newer.slot()
+        }
+      }
+    }
   }
 }
 
@@ -175,6 +213,8 @@ spec fn counts_as_before(account: Account, item: Item) -> Bool {
 spec fn is_undisturbed(account: Account, pair: Pair) -> Bool {
   account.owners.is_empty()
     and account.left.is_empty()
+    and account.rebooked.is_empty()
+    and account.dropped.is_empty()
     and every item in pair.items { account.explains(item) }
 }
 
@@ -199,20 +239,25 @@ spec fn is_as_it_began(account: Account, item: Item) -> Bool {
 // ## Lemmas
 // Unlike the rules above, these speak of the code's own helpers.
 
-spec fn will_count(revived: Set<ItemKey>, item: Item) -> Bool {
-  not item.is_void or revived.has(item.key())
+spec fn will_count(dropped: Set<ItemKey>, revived: Set<ItemKey>, item: Item) -> Bool {
+  not dropped.has(item.key()) and (not item.is_void or revived.has(item.key()))
 }
 
 spec fn share_seat(account: Account, first: Item, second: Item) -> Bool {
   seat_afterward(account, first) is some(seat) and seat_afterward(account, second) == seat
 }
 
-spec fn shares_only_as_before(account: Account, pair: Pair, revived: Set<ItemKey>) -> Bool {
+spec fn shares_only_as_before(
+  account: Account,
+  pair: Pair,
+  dropped: Set<ItemKey>,
+  revived: Set<ItemKey>,
+) -> Bool {
   every i, item in pair.items {
     every j, other in pair.items {
       if i != j
           and revived.has(item.key())
-          and will_count(revived, other)
+          and will_count(dropped, revived, other)
           and share_seat(account, item, other) {
         (counted_before(account, item) and counted_before(account, other))
           or (counted_at_reopening(account, item) and counted_at_reopening(account, other))
@@ -221,9 +266,15 @@ spec fn shares_only_as_before(account: Account, pair: Pair, revived: Set<ItemKey
   }
 }
 
-spec fn is_displaced(account: Account, pair: Pair, revived: Set<ItemKey>, item: Item) -> Bool {
+spec fn is_displaced(
+  account: Account,
+  pair: Pair,
+  dropped: Set<ItemKey>,
+  revived: Set<ItemKey>,
+  item: Item,
+) -> Bool {
   any other in pair.items {
-    will_count(revived, other)
+    will_count(dropped, revived, other)
       and share_seat(account, item, other)
       and not (counted_before(account, item) and counted_before(account, other))
   }
@@ -232,18 +283,20 @@ spec fn is_displaced(account: Account, pair: Pair, revived: Set<ItemKey>, item: 
 proof fn batch_doubles_nothing(
   account: Account,
   pair: Pair,
+  dropped: Set<ItemKey>,
   revived: Set<ItemKey>,
   batch: [Write],
 ) {
-  require shares_only_as_before(account, pair, revived)
+  require shares_only_as_before(account, pair, dropped, revived)
   require every write in batch {
     if write is :item(change) {
-      pair.items.has(change.before) and change.after == restored(account, change.before, revived)
+      pair.items.has(change.before)
+        and change.after == restored(account, change.before, dropped, revived)
     }
   }
 
   require every before in pair.items {
-    after = restored(account, before, revived)
+    after = restored(account, before, dropped, revived)
     after == before or batch.has(:item(ItemWrite { before, after }))
   }
 
@@ -254,34 +307,46 @@ proof fn batch_doubles_nothing(
       if revived.has(item.key()) {
         is_no_new_double(
           account,
-          restored(account, item, revived),
-          restored(account, other, revived),
+          restored(account, item, dropped, revived),
+          restored(account, other, dropped, revived),
         )
       }
     }
   }
 }
 
-proof fn no_shift_is_lost(account: Account, pair: Pair, revived: Set<ItemKey>) {
-  require every item in pair.items { restored(account, item, revived) == item }
+proof fn no_shift_is_lost(
+  account: Account,
+  pair: Pair,
+  dropped: Set<ItemKey>,
+  revived: Set<ItemKey>,
+) {
+  require every item in pair.items { restored(account, item, dropped, revived) == item }
   require every item in pair.items {
-    if is_voided_by_merge(account, item) and not revived.has(item.key()) {
-      is_displaced(account, pair, revived, item)
+    if is_due_back(account, dropped, item) and not revived.has(item.key()) {
+      is_displaced(account, pair, dropped, revived, item)
     }
   }
 
   claim loses_no_shift(account, pair)
 }
 
-proof fn restoring_reverses(account: Account, pair: Pair, revived: Set<ItemKey>) {
+proof fn restoring_reverses(
+  account: Account,
+  pair: Pair,
+  dropped: Set<ItemKey>,
+  revived: Set<ItemKey>,
+) {
   require account.is_about(pair) and is_undisturbed(account, pair)
   require every item in pair.items {
     if revived.has(item.key()) {
-      is_voided_by_merge(account, item)
-    } else if is_voided_by_merge(account, item) {
-      is_displaced(account, pair, revived, item)
+      is_due_back(account, dropped, item)
+    } else if is_due_back(account, dropped, item) {
+      is_displaced(account, pair, dropped, revived, item)
     }
   }
 
-  claim every item in pair.items { is_as_it_began(account, restored(account, item, revived)) }
+  claim every item in pair.items {
+    is_as_it_began(account, restored(account, item, dropped, revived))
+  }
 }

@@ -39,7 +39,7 @@ pub fn next_step(account: Account, pair: Pair) -> Step {
 
   claim asks_what_it_must(account, pair, result)
   claim if result is :send(batch) { moves_only_the_spares(account, batch) }
-  claim if result is :send(batch) { voids_nothing(batch) }
+  claim if result is :send(batch) { voids_only_for_rebooking(account, pair, batch) }
   claim if result is :send(batch) { doubles_nothing(account, pair, batch) }
   claim if result is :send(batch) {
     every write in batch {
@@ -51,6 +51,7 @@ pub fn next_step(account: Account, pair: Pair) -> Step {
   claim if result is :done { survivor_has_its_fields(account, pair) }
   claim if result is :done { spare_has_its_edits(account, pair) }
   claim if result is :done { loses_no_shift(account, pair) }
+  claim if result is :done { rebookings_count_once(account, pair) }
   claim if is_undisturbed(account, pair) { reverses_merge(account, pair, result) }
 
   added = pair.items.filter(item => is_unexplained(account, item))
@@ -59,16 +60,21 @@ pub fn next_step(account: Account, pair: Pair) -> Step {
     return :ask(edited.map(field => Question.field(field)) + added.map(item => Question.item(item)))
   }
 
-  revived = revivals(account, pair)
-  batch = in_order(volunteer_writes(account, pair), item_writes(account, pair, revived))
-  proof batch_doubles_nothing(account, pair, revived, batch)
-  proof if batch.is_empty() { no_shift_is_lost(account, pair, revived) }
-  proof if is_undisturbed(account, pair) { restoring_reverses(account, pair, revived) }
+  dropped = superseded(account, pair)
+  revived = revivals(account, pair, dropped)
+  batch = in_order(
+    pair.spare.id,
+    volunteer_writes(account, pair),
+    item_writes(account, pair, dropped, revived),
+  )
+  proof batch_doubles_nothing(account, pair, dropped, revived, batch)
+  proof if batch.is_empty() { no_shift_is_lost(account, pair, dropped, revived) }
+  proof if is_undisturbed(account, pair) { restoring_reverses(account, pair, dropped, revived) }
   if batch.is_empty() { :done } else { :send(batch) }
 }
 
 // This is the reverse of a merge's order, and for the same reasons.
-fn in_order(volunteers: [VolunteerWrite], items: [ItemWrite]) -> List<Write> {
+fn in_order(spare: VolunteerId, volunteers: [VolunteerWrite], items: [ItemWrite]) -> List<Write> {
   claim every write in result {
     match write {
       :item(change) => items.has(change)
@@ -79,10 +85,20 @@ fn in_order(volunteers: [VolunteerWrite], items: [ItemWrite]) -> List<Write> {
   claim every change in items { result.has(:item(change)) }
   claim result.is_empty() == (volunteers.is_empty() and items.is_empty())
 
-  moves = items.filter(change => change.after.is_void == change.before.is_void)
-  revived = items.filter(change => change.after.is_void != change.before.is_void)
   volunteers.map(change => Write.volunteer(change))
-    + (moves + revived).map(change => Write.item(change))
+    + items.sorted_by(change => Int(turn_of(spare, change))).map(change => Write.item(change))
+}
+
+// In this order nobody has a shift twice, and a sign-up's replacement counts as early as it can.
+type Turn = void_on_spare | move | revive_for_spare | void_on_survivor | revive_for_survivor
+
+fn turn_of(spare: VolunteerId, change: ItemWrite) -> Turn {
+  if change.after.is_void == change.before.is_void { return :move }
+  if change.after.is_void {
+    if change.before.volunteer == spare { :void_on_spare } else { :void_on_survivor }
+  } else {
+    if change.after.volunteer == spare { :revive_for_spare } else { :revive_for_survivor }
+  }
 }
 
 // ## Items
@@ -100,27 +116,33 @@ fn is_on_record(account: Account, key: ItemKey) -> Bool {
   account.moved.has(key) or (was.volunteer == account.survivor.id and not account.added.has(key))
 }
 
-fn item_writes(account: Account, pair: Pair, revived: Set<ItemKey>) -> List<ItemWrite> {
+fn item_writes(
+  account: Account,
+  pair: Pair,
+  dropped: Set<ItemKey>,
+  revived: Set<ItemKey>,
+) -> List<ItemWrite> {
   claim every change in result {
-    pair.items.has(change.before) and change.after == restored(account, change.before, revived)
+    pair.items.has(change.before)
+      and change.after == restored(account, change.before, dropped, revived)
   }
 
   claim every before in pair.items {
-    after = restored(account, before, revived)
+    after = restored(account, before, dropped, revived)
     after == before or result.has(ItemWrite { before, after })
   }
 
   pair.items
-    .map(before => ItemWrite { before, after: restored(account, before, revived) })
+    .map(before => ItemWrite { before, after: restored(account, before, dropped, revived) })
     .filter(change => change.after != change.before)
 }
 
 // Returns the item as it should be after the undo. What the merge didn't change is left as it is.
-fn restored(account: Account, item: Item, revived: Set<ItemKey>) -> Item {
+fn restored(account: Account, item: Item, dropped: Set<ItemKey>, revived: Set<ItemKey>) -> Item {
   Item {
     ..item,
     volunteer: owner_afterward(account, item),
-    is_void: item.is_void and not revived.has(item.key()),
+    is_void: dropped.has(item.key()) or (item.is_void and not revived.has(item.key())),
   }
 }
 
@@ -142,25 +164,76 @@ fn seat_afterward(account: Account, item: Item) -> Seat? {
   Seat { owner: owner_afterward(account, item), slot: try item.slot() }
 }
 
-fn is_voided_by_merge(account: Account, item: Item) -> Bool {
-  item.is_void and account.voided.has(item.key()) and is_ours_to_change(account, item)
+// Whether it's only void because of the merge or its undo, and may be brought back.
+fn is_revivable(account: Account, item: Item) -> Bool {
+  key = item.key()
+  item.is_void
+    and ((account.voided.has(key) and is_ours_to_change(account, item))
+      or (account.dropped.has(key) and not account.left.has(key)))
+}
+
+// Whether it's a sign-up that could count for the spare after the undo.
+fn is_spares_booking(account: Account, item: Item) -> Bool {
+  item.kind() is :signup
+    and owner_afterward(account, item) == account.spare.id
+    and (not item.is_void or is_revivable(account, item))
+}
+
+// Returns the sign-ups that give way where the spare has booked a shift again. The one that counts
+// is the newest that's attended, or else the newest.
+pub fn superseded(account: Account, pair: Pair) -> Set<ItemKey> {
+  bookings = pair.items.filter(item => is_spares_booking(account, item))
+  best = best_bookings(account, bookings)
+  rebooked = slots_of(bookings.filter(item => account.rebooked.has(item.key())))
+
+  // If the server won't void one, the others mustn't be lost to it.
+  stuck = slots_of(bookings.filter(item => account.left.has(item.key())))
+  losers = bookings.filter(item => {
+    rebooked.has(item.slot()) and not stuck.has(item.slot()) and best.get(item.slot()) != item
+  })
+
+  Set.of(losers.map(item => item.key()))
+}
+
+fn slots_of(items: [Item]) -> Set<Slot?> { Set.of(items.map(item => item.slot())) }
+
+fn best_bookings(account: Account, bookings: [Item]) -> Map<Slot?, Item> {
+  var best = Map<Slot?, Item>()
+  for item in bookings {
+    if best.get(item.slot()) is some(kept) and rank(account, kept) >= rank(account, item) {
+      continue
+    }
+
+    best[item.slot()] = item
+  }
+
+  best
+}
+
+// In a tie, one that counts already stays, so that an undo that's cut off doesn't change its mind.
+fn rank(account: Account, item: Item) -> (Bool, Size, Bool) {
+  (item.is_attended(), account.rebooked.get(item.key()) else 0, not item.is_void)
+}
+
+fn is_due_back(account: Account, dropped: Set<ItemKey>, item: Item) -> Bool {
+  is_revivable(account, item) and not dropped.has(item.key())
 }
 
 // Returns the doubles to bring back. Two items may only share a seat if both had it before, or if
 // both counted when the merge was reopened.
-fn revivals(account: Account, pair: Pair) -> Set<ItemKey> {
+fn revivals(account: Account, pair: Pair, dropped: Set<ItemKey>) -> Set<ItemKey> {
   claim every item in pair.items {
-    if result.has(item.key()) { is_voided_by_merge(account, item) }
+    if result.has(item.key()) { is_due_back(account, dropped, item) }
   }
 
-  claim shares_only_as_before(account, pair, result)
+  claim shares_only_as_before(account, pair, dropped, result)
   claim every item in pair.items {
-    if is_voided_by_merge(account, item) and not result.has(item.key()) {
-      is_displaced(account, pair, result, item)
+    if is_due_back(account, dropped, item) and not result.has(item.key()) {
+      is_displaced(account, pair, dropped, result, item)
     }
   }
 
-  counting = pair.items.filter(item => not item.is_void)
+  counting = pair.items.filter(item => not item.is_void and not dropped.has(item.key()))
   newcomers = counting.filter(item => not counted_before(account, item))
   var filled = Set.of(counting.filter_map(item => seat_afterward(account, item)))
   var taken = Set.of(newcomers.filter_map(item => seat_afterward(account, item)))
@@ -169,11 +242,11 @@ fn revivals(account: Account, pair: Pair) -> Set<ItemKey> {
   var revived = Set<ItemKey>()
   for at, item in pair.items {
     invariant every i, other in pair.items {
-      if revived.has(other.key()) { i < at and is_voided_by_merge(account, other) }
+      if revived.has(other.key()) { i < at and is_due_back(account, dropped, other) }
     }
 
     invariant every other in pair.items {
-      if will_count(revived, other) and seat_afterward(account, other) is some(seat) {
+      if will_count(dropped, revived, other) and seat_afterward(account, other) is some(seat) {
         filled.has(seat)
           and (counted_before(account, other) or taken.has(seat))
           and (counted_at_reopening(account, other) or taken_by_outsider.has(seat))
@@ -182,26 +255,26 @@ fn revivals(account: Account, pair: Pair) -> Set<ItemKey> {
 
     invariant every seat in filled {
       any other in pair.items {
-        will_count(revived, other) and seat_afterward(account, other) == seat
+        will_count(dropped, revived, other) and seat_afterward(account, other) == seat
       }
     }
 
     invariant every seat in taken {
       any other in pair.items {
-        will_count(revived, other)
+        will_count(dropped, revived, other)
           and seat_afterward(account, other) == seat
           and not counted_before(account, other)
       }
     }
 
-    invariant shares_only_as_before(account, pair, revived)
+    invariant shares_only_as_before(account, pair, dropped, revived)
     invariant every i in 0..at {
-      if is_voided_by_merge(account, pair.items[i]) and not revived.has(pair.items[i].key()) {
-        is_displaced(account, pair, revived, pair.items[i])
+      if is_due_back(account, dropped, pair.items[i]) and not revived.has(pair.items[i].key()) {
+        is_displaced(account, pair, dropped, revived, pair.items[i])
       }
     }
 
-    if not is_voided_by_merge(account, item) { continue }
+    if not is_due_back(account, dropped, item) { continue }
     if seat_afterward(account, item) is some(seat) {
       is_newcomer = not counted_before(account, item)
       is_outsider = not counted_at_reopening(account, item)
