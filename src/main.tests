@@ -1039,6 +1039,30 @@ test "an undo that's cut off keeps to its choice between two equal sign-ups" {
   })
 }
 
+// ## A shift that both had booked
+
+const which_twin = "Does it belong to 1 (Ann Lee) or 2 (Ann Lee)? [1/2]\n"
+const twins_separate = "Merge 1 is undone: 1 (Ann Lee) and 2 (Ann Lee) are separate again.\n"
+
+test "an undo asks who attended or canceled a shift that both had booked" {
+  (changed, word) =
+    each((signup(1, 1, 9, attended: true), "attended"), (voided(signup(1, 1, 9)), "void"))
+  after_merging_twins([signup(1, 1, 9), signup(2, 2, 9)], () => {
+    Peers.put_item(changed)
+    asked =
+      "Changed since the merge: sign-up 1 (Pantry on 2027-01-04 09:00 UTC, {word})\n" + which_twin
+    patches = Peers.patches
+    unanswered = run_command("undo 1")
+    expect unanswered.stdout == asked and unanswered.exit_code == 1 and Peers.patches == patches
+
+    named = each(1, 2)
+    expect run_command("undo 1", input: "{named}\n")
+      == CommandResult { stdout: asked + twins_separate }
+    expect Peers.state().items
+      == [Item { ..changed, volunteer: VolunteerId(named) }, signup(2, 3 - named, 9)]
+  })
+}
+
 // ## The age of a value
 
 fn updated_in(month: Int, id: Int, phone: Text?) -> Volunteer {
