@@ -64,7 +64,7 @@ pub FakeCenter is Peers {
         }
 
         // Not even for a moment does a worked shift go uncounted.
-        expect @worked_shifts() == worked
+        expect worked.difference(@worked_shifts()).is_empty()
         FakeResponse { status }
       }
       else => FakeResponse { status: 404 }

@@ -2631,6 +2631,66 @@ test "however often the spare books a shift, an undo leaves it counted once, wit
   })
 }
 
+// What happens to the sign-up that a merge has kept.
+type Change = nothing | attended | canceled | attended_and_canceled
+
+// Each Bool? is a sign-up, if there is one, and says whether it's attended.
+data ShiftStory {
+  own: Bool?,
+  spares: Bool?,
+  is_spares_late: Bool,
+  change: Change,
+  booked_again: Bool?,
+  named: Person,
+}
+
+fn changed_by(change: Change, item: Item) -> Item {
+  came = item.is_attended() or change is :attended | :attended_and_canceled
+  Item {
+    ..signup(item.id, Int(item.volunteer), 7, came),
+    is_void: change is :canceled | :attended_and_canceled,
+  }
+}
+
+test "whatever happens to a shift after a merge, an undo gives it to whoever it happened to" (
+  story: ShiftStory,
+  undo_patches: Patches,
+) {
+  own = story.own.map(came => signup(1, 1, 7, came))
+  spares = story.spares.map(came => signup(2, 2, 7, came))
+  var expected = [own, spares].filter_map(item => item)
+  after_merging_twins(expected.filter(item => item.id == 1 or not story.is_spares_late), () => {
+    if story.is_spares_late and spares is some(late) { Peers.put_item(late) }
+    expect run_command("merge 1 2 --yes").exit_code == 0
+    for kept in counting() {
+      Peers.put_item(changed_by(story.change, kept))
+      expected =
+        expected.map(item => if item.id == kept.id { changed_by(story.change, item) } else { item })
+    }
+
+    // If both were booked and neither had come yet, only staff can know whose doing it was.
+    is_in_doubt = story.own == false and story.spares == false and story.change is not :nothing
+    if is_in_doubt and story.named == 2 {
+      for edit item in expected { item.volunteer = VolunteerId(3 - Int(item.volunteer)) }
+    }
+
+    if story.booked_again is some(came) {
+      var newer = signup(3, 2, 7, came)
+      Peers.put_item(newer)
+      for edit older in expected {
+        if older.volunteer != newer.volunteer or older.is_void { continue }
+        if older.is_attended() and not came { newer.is_void = true } else { older.is_void = true }
+      }
+
+      expected.push(newer)
+    }
+
+    printed = undo_in_two_runs("{story.named}\n", undo_patches)
+    expect printed.count(which_twin) == if is_in_doubt { 1 } else { 0 }
+    expect Peers.state().items == expected
+  })
+}
+
 // Undoes merge 1, with a cut-off after this many writes. Returns all that was printed.
 fn undo_in_two_runs(answers: Str, patches: Int) -> Text {
   Peers.cut_off_after(patches)
