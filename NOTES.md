@@ -9,7 +9,7 @@ None.
 3. Nothing on the server changes unless staff approved it, and nobody else's records change.
 4. Whatever a merge changes was written down first, so a merge that's cut off at any point can be finished or reversed.
 5. Reversing a merge gives me back what I had, late items included. But a shift that I booked again counts once.
-6. Reversing a merge never guesses whose something is. It asks about whatever was added since.
+6. Reversing a merge never guesses whose something is. It asks about whatever was added since, and who attended or canceled a shift that we'd both booked.
 7. What someone else changes while the command runs isn't overwritten.
 8. Unless staff allowed it, no approved plan gives me fewer minutes for a shift than either record had, exact repeats aside. A late entry adds to those that the merge took from its record.
 9. Once staff have marked me and someone else as two people, we're never suggested, and no chain of merges puts us on one record, until that mark is removed.
@@ -65,6 +65,8 @@ None.
 **Undoing**
 - Merges that share a volunteer are undone newest first.
 - It asks about each item on the survivor that wasn't its own at the approval and that the merge didn't move there, and about each of its fields that has been edited. There's no default answer. If an edit is the spare's, the spare gets it and the survivor gets its old value back.
+- If the merge kept an unattended sign-up for a shift that both had booked, and it's now attended or canceled, it asks about that too, after the added items. If staff don't name its first owner, the two trade their sign-ups for that shift, and the one that the merge voided counts again, by the rules below. A trade isn't reported as "Not as it was".
+- A kept sign-up that was itself added since the merge is first asked about as added, since that says whether both had booked. One that came in a later merge's trade is only asked about as added, and takes the place of the one that it was traded for.
 - Late items go back to the spare as they were, without a question. What the survivor has gained is still judged from the first approval. The spare's old hours come back beside the late ones, since both may be rightful, even if a late entry only repeats an old one.
 - Where the spare booked a shift again after the merge took its sign-up, the newest one that's attended counts, or else the newest. The others are void, and are reported as "Not as it was". An undo voids nothing for any other reason. The newer one may have been merged or not, or be one on the survivor that staff say is the spare's. One that someone else canceled stays canceled, and takes no part.
 - The newer of two sign-ups is the one that the program saw later, or the one with the higher id if it saw them together. If the server refuses to void one and staff leave it, the other comes back all the same, so that no attendance is lost.

@@ -29,6 +29,10 @@ pub data Account {
   // The items that the merge took from the spare, and those that it voided, or was about to.
   moved: Set<ItemKey> = Set(),
   voided: Set<ItemKey> = Set(),
+  // For each sign-up that it voided in favor of an unattended one, the one that it kept.
+  kept_for: Map<ItemKey, ItemKey> = Map(),
+  // What came in place of each kept sign-up that a later merge's undo traded away.
+  stand_ins: Map<ItemKey, ItemKey> = Map(),
   // The sign-ups with which the spare booked a shift again after the merge had taken one for it.
   // They're numbered from 1, in the order they were seen.
   rebooked: Map<ItemKey, Size> = Map(),
@@ -36,9 +40,11 @@ pub data Account {
   dropped: Set<ItemKey> = Set(),
   // The latest batch of writes, any of which may still be on its way to the server.
   in_flight: List<Revision> = [],
-  // What staff answered during an undo: whose each added item is, whose each edit is, and which
-  // items to leave as they are because the server won't restore them.
+  // What staff answered during an undo: whose each added item is, who attended or canceled each
+  // kept sign-up, whose each edit is, and which items to leave because the server won't restore
+  // them.
   owners: Map<ItemKey, VolunteerId> = Map(),
+  doers: Map<ItemKey, VolunteerId> = Map(),
   edits: List<Edit> = [],
   left: Set<ItemKey> = Set(),
   // The number of the latest merge when this one was undone. Older accounts don't have it.
@@ -66,6 +72,7 @@ pub fn Account.new(
   }
 
   claim result.owners.is_empty() and result.edits.is_empty() and result.left.is_empty()
+  claim result.doers.is_empty() and result.rebooked.is_empty() and result.dropped.is_empty()
 
   Account {
     number,
@@ -94,8 +101,11 @@ pub fn Account.forgotten(self) -> Account {
     fields: [],
     reopenings: @reopenings,
     items: Map(),
+    kept_for: Map(),
+    stand_ins: Map(),
     rebooked: Map(),
     dropped: Set(),
+    doers: Map(),
     is_forgotten: true,
   }
 }
@@ -109,10 +119,13 @@ pub spec fn Account.has_no_details(self) -> Bool {
     and @counted_at_reopening.is_empty()
     and @moved.is_empty()
     and @voided.is_empty()
+    and @kept_for.is_empty()
+    and @stand_ins.is_empty()
     and @rebooked.is_empty()
     and @dropped.is_empty()
     and @in_flight.is_empty()
     and @owners.is_empty()
+    and @doers.is_empty()
     and @left.is_empty()
 }
 
@@ -154,12 +167,72 @@ pub spec fn Account.has_record_of(self, other: Account) -> Bool {
     and identical(@counted_at_reopening, other.counted_at_reopening)
     and identical(@moved, other.moved)
     and identical(@voided, other.voided)
+    and identical(@kept_for, other.kept_for)
 }
 
 // Whose staff said an item is. A file that names anyone else has been damaged, so that's no answer.
 pub fn Account.named_owner(self, key: ItemKey) -> VolunteerId? {
   owner = try @owners.get(key)
   if @involves(owner) { owner } else { none }
+}
+
+pub fn Account.named_doer(self, key: ItemKey) -> VolunteerId? {
+  doer = try @doers.get(key)
+  if @involves(doer) { doer } else { none }
+}
+
+// Whose the item was at first. Only staff can say, unless it was the survivor's own or the merge
+// moved it.
+pub fn Account.first_owner(self, key: ItemKey) -> VolunteerId? {
+  was = @items.get(key) else return @named_owner(key)
+  if @moved.has(key) { return @spare.id }
+  if was.volunteer == @survivor.id and not @added.has(key) {
+    @survivor.id
+  } else {
+    @named_owner(key)
+  }
+}
+
+// If staff have given a kept sign-up to the other of the two, its first owner gets its double.
+pub fn Account.traded_to(self, double: ItemKey) -> VolunteerId? {
+  kept = try @kept_for.get(double)
+  first = try @first_owner(kept)
+  named = try (@named_doer(kept) else @named_owner(try @stand_ins.get(kept)))
+  if @voided.has(double) and named != first { first } else { none }
+}
+
+// Who gets the item by staff's answers, if they bear on it.
+pub fn Account.given_to(self, key: ItemKey) -> VolunteerId? {
+  @named_doer(key) else @traded_to(key) else @named_owner(key)
+}
+
+// Finds the stand-ins, by going through the later merges in the order that they were undone.
+pub fn Account.follow_trades(edit self, all: [Account]) {
+  claim identical(self, Account { ..old self, stand_ins: @stand_ins })
+
+  later = all.filter(other => other.number > @number and other.involves(@survivor.id))
+  var found = Map<ItemKey, ItemKey>()
+  for undone in later.sorted_by(other => (other.undone_after else other.number, -other.number)) {
+    partners = undone.trade_partners()
+    for kept in Set.of(@kept_for.values()) {
+      if partners.get(found.get(kept) else kept) is some(partner) { found[kept] = partner }
+    }
+  }
+
+  @stand_ins = found
+}
+
+// Returns what each traded sign-up was traded for.
+fn Account.trade_partners(self) -> Map<ItemKey, ItemKey> {
+  var partners = Map<ItemKey, ItemKey>()
+  for double, kept in @kept_for {
+    if @traded_to(double) is none { continue }
+    named = @stand_ins.get(kept) else kept
+    partners[double] = named
+    if not partners.has(named) { partners[named] = double }
+  }
+
+  partners
 }
 
 // Whether the merge took the item from the spare, and nobody else has voided it.
@@ -217,7 +290,7 @@ pub fn is_built_on(later: Account, account: Account) -> Bool {
 // Reopens a merge that had ended, for the items that the spare of `pair` has gained since.
 pub fn Account.reopen(edit self, pair: Pair) {
   claim @has_plan_of(old self) and @stage is :merging and @reopenings == old @reopenings + 1
-  claim identical(@owners, old @owners) and @edits == old @edits
+  claim identical(@owners, old @owners) and identical(@doers, old @doers) and @edits == old @edits
 
   @stage = :merging
   @reopenings += 1
@@ -253,11 +326,13 @@ pub fn Account.note_rebookings(edit self, pair: Pair) {
 }
 
 // Whether the item counts and is the spare's, though that wasn't so when the merge first saw it.
+// One that it gets in a trade only takes the place of its own.
 fn Account.is_gain_of_spare(self, item: Item) -> Bool {
   key = item.key()
   is_spares = item.volunteer == @spare.id or @moved.has(key) or @named_owner(key) == @spare.id
   was_spares = @items.get(key) is some(was) and was.volunteer == @spare.id and not was.is_void
-  not item.is_void and is_spares and not was_spares
+  is_traded = @traded_to(key) is not none or @doers.has(key)
+  not item.is_void and is_spares and not was_spares and not is_traded
 }
 
 // Whether the account says enough to reverse this write of a merge.
@@ -375,6 +450,23 @@ pub fn Account.note(edit self, pair: Pair, batch: [Write]) {
 
     if change.after.volunteer != change.before.volunteer { @moved.add(key) }
     if change.after.is_void != change.before.is_void { @voided.add(key) }
+  }
+
+  @note_kept(pair.items)
+}
+
+// Writes down which sign-up is kept for each of these that's about to be voided.
+fn Account.note_kept(edit self, items: [Item]) {
+  claim identical(self, Account { ..old self, kept_for: @kept_for })
+
+  signups = items.filter(item => item.kind() is :signup and not item.is_void)
+  unattended = signups.filter(item => not item.is_attended() and not @voided.has(item.key()))
+  kept = Map.of(unattended, item => (item.slot(), item.key()))
+  for double in signups.filter(item => @voided.has(item.key())) {
+    match kept.get(double.slot()) {
+      some(key) => @kept_for[double.key()] = key
+      none => _ = @kept_for.swap_remove(double.key())
+    }
   }
 }
 

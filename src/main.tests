@@ -1063,6 +1063,68 @@ test "an undo asks who attended or canceled a shift that both had booked" {
   })
 }
 
+test "nothing is asked about a sign-up that was attended when the merge kept it" {
+  after_merging_twins([signup(1, 1, 9)], () => {
+    both = [signup(1, 1, 9, attended: true), signup(2, 2, 9)]
+    for item in both { Peers.put_item(item) }
+    expect run_command("merge 1 2 --yes").exit_code == 0
+    expect run_command("undo 1").stdout == twins_separate and Peers.state().items == both
+  })
+}
+
+test "a trade works the other way if the kept sign-up was the spare's" {
+  after_merging_twins([signup(1, 2, 9)], () => {
+    for item in [signup(2, 1, 9), certificate(1, 2, "CPR")] { Peers.put_item(item) }
+    expect run_command("merge 1 2 --yes").exit_code == 0
+    Peers.put_item(signup(1, 1, 9, attended: true))
+    run = run_command("undo 1", input: "1\n1\n")
+    expect run.stdout.count(which_twin) == 2 and run.stdout.ends_with(which_twin + twins_separate)
+    expect counting()[..2] == [signup(1, 1, 9, attended: true), signup(2, 2, 9)]
+  })
+}
+
+test "an undo asks both who booked a kept sign-up that was added, and who attended it" {
+  after_merging_twins([], () => {
+    for id in [1, 2] { Peers.put_item(signup(id, id, 9)) }
+    expect run_command("merge 1 2 --yes").exit_code == 0
+    Peers.put_item(signup(1, 1, 9, attended: true))
+    run = run_command("undo 1", input: "1\n2\n")
+    expect run.stdout.starts_with("Added since") and run.stdout.contains("Changed since")
+    expect counting() == [signup(1, 2, 9, attended: true), signup(2, 1, 9)]
+  })
+}
+
+test "a traded double stays void if its new owner has booked the shift again" {
+  after_merging_twins([signup(1, 1, 9), signup(2, 2, 9)], () => {
+    for item in [voided(signup(1, 1, 9)), signup(3, 1, 9)] { Peers.put_item(item) }
+    expect unrestored_in(run_command("undo 1", input: "1\n2\n").stdout) == [2]
+    expect Peers.state().items
+      == [voided(signup(1, 2, 9)), voided(signup(2, 1, 9)), signup(3, 1, 9)]
+  })
+}
+
+test "a double is traded even if someone has given it back to the spare" {
+  after_merging_twins([signup(1, 1, 9), signup(2, 2, 9)], () => {
+    for item in [signup(1, 1, 9, attended: true), voided(signup(2, 2, 9))] { Peers.put_item(item) }
+    expect run_command("undo 1", input: "2\n").exit_code == 0
+    expect counting() == [signup(1, 2, 9, attended: true), signup(2, 1, 9)]
+  })
+}
+
+test "of three who booked a shift, each has a sign-up once both merges are undone" {
+  (last_kept, came) = (each(1, 3), each(1, 2, 3))
+  after_merging_twins([1, 2, 3].map(id => signup(id, id, 9)), () => {
+    expect run_command("merge 1 3 --yes --keep {last_kept}").exit_code == 0
+    Peers.put_item(signup(last_kept, last_kept, 9, attended: true))
+    expect run_command("undo 2", input: if came == 3 { "3\n" } else { "1\n" }).exit_code == 0
+    expect run_command("undo 1", input: "{if came == 3 { each(1, 2) } else { came }}\n").exit_code
+      == 0
+    for id in 1..=3 {
+      expect tally(Peers.items, [id], 9).attendance == [id == came]
+    }
+  })
+}
+
 // ## The age of a value
 
 fn updated_in(month: Int, id: Int, phone: Text?) -> Volunteer {

@@ -332,7 +332,9 @@ fn finish(server: Center, store: Archive, edit account: Account) {
 
   // A merge records no answers.
   claim before Archive.save(_, saved) {
-    identical(saved.owners, (old account).owners) and saved.edits == (old account).edits
+    identical(saved.owners, (old account).owners)
+      and identical(saved.doers, (old account).doers)
+      and saved.edits == (old account).edits
   }
 
   // The only fields that are written are the survivor's, and only as approved.

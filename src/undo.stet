@@ -44,7 +44,7 @@ pub fn run(server: Center, store: Archive, number: Int) {
 
   pair = {
     account = batches.cancel_in_flight(server, store, account)
-    finish(server, store, edit account, latest_number: all[all.size - 1].number)
+    finish(server, store, edit account, all)
   } catch e {
     if account.stage is :undoing {
       dialog.warn("The undo isn't finished. To finish it, run `{account.command_to_finish()}`.")
@@ -60,7 +60,7 @@ pub fn run(server: Center, store: Archive, number: Int) {
 }
 
 // Returns the pair as it ended up.
-fn finish(server: Center, store: Archive, edit account: Account, latest_number: Int) -> Pair {
+fn finish(server: Center, store: Archive, edit account: Account, all: [Account]) -> Pair {
   // An owner is only ever recorded from an answer.
   claim before undoing.next_step(used, _) { has_only_answers(old account, used) }
   claim before Archive.save(_, saved) { has_only_answers(old account, saved) }
@@ -84,6 +84,7 @@ fn finish(server: Center, store: Archive, edit account: Account, latest_number: 
     last Center.pair returned pair and undoing.next_step(account, pair) is :done
   }
 
+  account.follow_trades(all)
   var sent = 0
   loop {
     invariant has_only_answers(old account, account)
@@ -109,7 +110,7 @@ fn finish(server: Center, store: Archive, edit account: Account, latest_number: 
           ..account,
           stage: :undone,
           in_flight: [],
-          undone_after: latest_number,
+          undone_after: all[all.size - 1].number,
         })
 
         return pair
@@ -124,6 +125,10 @@ spec fn has_only_answers(was: Account, now: Account) -> Bool {
     was.owners.get(key) == owner
       or any ask_about_item(_, item) returned answer { item.key() == key and answer == owner }
   })
+    and (every key, doer in now.doers {
+      was.doers.get(key) == doer
+        or any ask_about_change(_, item) returned answer { item.key() == key and answer == doer }
+    })
     and every recorded in now.edits {
       was.edits.has(recorded) or any ask_about_field(_, field, value) returned answer {
         recorded.field == field and recorded.value == value and recorded.owner == answer
@@ -150,6 +155,10 @@ fn ask(edit account: Account, pair: Pair, question: Question) {
       owner = ask_about_item(account, item)
       account.owners[item.key()] = owner
     }
+    :changed_signup(item) => {
+      doer = ask_about_change(account, item)
+      account.doers[item.key()] = doer
+    }
     :field(field) => {
       value = pair.survivor.get(field)
       owner = ask_about_field(account, field, value)
@@ -162,6 +171,13 @@ fn ask_about_item(account: Account, item: Item) -> VolunteerId {
   claim if succeeds { was_typed(result) }
 
   say("Added since the merge: {wording.item(item)}")
+  ask_whose(account)
+}
+
+fn ask_about_change(account: Account, item: Item) -> VolunteerId {
+  claim if succeeds { was_typed(result) }
+
+  say("Changed since the merge: {wording.item(item)}")
   ask_whose(account)
 }
 
@@ -207,7 +223,7 @@ fn report_unrestored(account: Account, pair: Pair) {
   changed = account.moved.union(account.voided)
   for key, was in account.items {
     if not changed.has(key) { continue }
-    owner = account.owners.get(key) else was.volunteer
+    owner = account.given_to(key) else was.volunteer
     match current.get(key) {
       none => say("Neither of them has this any more: {wording.item(was)}")
       some(now) => if now.volunteer != owner

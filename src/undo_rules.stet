@@ -3,16 +3,19 @@ part of undoing
 
 // ## Asking
 
-// Staff are asked about each added item and each edited field, and about nothing else.
+// Staff are asked about each added item, changed sign-up and edited field, and about nothing else.
 spec fn asks_what_it_must(account: Account, pair: Pair, step: Step) -> Bool {
   questions: [Question] = if step is :ask(asked) { asked } else { [] }
   (step is :ask(_)) == (questions.size > 0)
     and (every item in pair.items { needs_owner(account, item) == questions.has(:item(item)) })
+    and (every item in pair.items {
+      needs_doer(account, item) == questions.has(:changed_signup(item))
+    })
     and (every field in Field.all {
       needs_author(account, field, pair.survivor.get(field)) == questions.has(:field(field))
     })
     and every question in questions {
-      if question is :item(item) { pair.items.has(item) }
+      if question is :item(item) | :changed_signup(item) { pair.items.has(item) }
     }
 }
 
@@ -26,6 +29,26 @@ spec fn needs_owner(account: Account, item: Item) -> Bool {
     and not (first_owner is not none and account.moved.has(key))
     and account.owners.get(key) != account.survivor.id
     and account.owners.get(key) != account.spare.id
+}
+
+// Whether the survivor has a sign-up that was kept for both, someone has since marked it attended
+// or canceled it, and nobody has said whose doing that was.
+spec fn needs_doer(account: Account, item: Item) -> Bool {
+  key = item.key()
+  item.volunteer == account.survivor.id
+    and was_kept_for_both(account, key)
+    and (item.is_attended() or (item.is_void and not account.voided.has(key)))
+    and account.doers.get(key) != account.survivor.id
+    and account.doers.get(key) != account.spare.id
+}
+
+spec fn was_kept_for_both(account: Account, key: ItemKey) -> Bool {
+  account.first_owner(key) is some(first) and any double, kept in account.kept_for {
+    kept == key
+      and account.voided.has(double)
+      and account.first_owner(double) is some(other)
+      and other != first
+  }
 }
 
 // Whether a value of the survivor's is neither its old one nor the merge's, and nobody has said
@@ -49,24 +72,43 @@ spec fn was_named(account: Account, field: Field, value: Text?, owner: Volunteer
 
 // ## Owners
 
-// An item only changes hands if the merge took it from the spare, or staff said it's the spare's.
-spec fn moves_only_the_spares(account: Account, batch: [Write]) -> Bool {
+// An item only changes hands as staff's answers say, or else goes back to the spare because the
+// merge took it.
+spec fn moves_only_to_owners(account: Account, batch: [Write]) -> Bool {
   every write in batch {
     if write is :item(change) and change.after.volunteer != change.before.volunteer {
       key = change.before.key()
-      change.after.volunteer == account.spare.id
-        and (account.moved.has(key) or account.owners.get(key) == account.spare.id)
+      is_spares = account.moved.has(key) or account.owners.get(key) == account.spare.id
+      (is_spares and change.after.volunteer == account.spare.id)
+        or account.doers.get(key) == change.after.volunteer
+        or account.traded_to(key) == change.after.volunteer
     }
   }
 }
 
-// The spare has each item that staff said is its own, unless they agreed to leave it.
+// The spare has each item that staff said is its own, unless it was then traded, or they agreed to
+// leave it.
 spec fn spare_has_its_items(account: Account, pair: Pair) -> Bool {
   every item in pair.items {
-    if account.owners.get(item.key()) == account.spare.id {
-      item.volunteer == account.spare.id or account.left.has(item.key())
+    key = item.key()
+    if account.owners.get(key) == account.spare.id and owner_by_trade(account, key) is none {
+      item.volunteer == account.spare.id or account.left.has(key)
     }
   }
+}
+
+// Whoever attended or canceled a kept sign-up has it, and whoever gave it up has its double, unless
+// staff agreed to leave it.
+spec fn trades_are_made(account: Account, pair: Pair) -> Bool {
+  every item in pair.items {
+    if owner_by_trade(account, item.key()) is some(owner) {
+      item.volunteer == owner or account.left.has(item.key())
+    }
+  }
+}
+
+spec fn owner_by_trade(account: Account, key: ItemKey) -> VolunteerId? {
+  account.named_doer(key) else account.traded_to(key)
 }
 
 // ## Fields
@@ -212,6 +254,7 @@ spec fn counts_as_before(account: Account, item: Item) -> Bool {
 // Nobody else has changed or added an item since the merge was approved.
 spec fn is_undisturbed(account: Account, pair: Pair) -> Bool {
   account.owners.is_empty()
+    and account.doers.is_empty()
     and account.left.is_empty()
     and account.rebooked.is_empty()
     and account.dropped.is_empty()

@@ -8,8 +8,8 @@ import ./pairs { Pair }
 import ./records { Field, Item, ItemKey, Slot, VolunteerId }
 import ./writes { ItemWrite, VolunteerWrite, Write }
 
-// Something that the survivor has gained since the merge, which could belong to either person.
-pub type Question = item(Item) | field(Field)
+// Something that has been added or changed since the merge, which could belong to either person.
+pub type Question = item(Item) | changed_signup(Item) | field(Field)
 
 pub type Step = ask(List<Question>) | send(List<Write>) | done
 
@@ -28,17 +28,18 @@ pub fn next_step(account: Account, pair: Pair) -> Step {
   }
 
   // In the end the spare is back, and the survivor has nothing that the merge took from it, unless
-  // staff agreed to leave it.
+  // staff gave it to the survivor in a trade, or agreed to leave it.
   claim if result is :done {
     not pair.spare.is_retired and every item in pair.items {
       item.volunteer != account.survivor.id
         or not account.moved.has(item.key())
+        or account.given_to(item.key()) == account.survivor.id
         or account.left.has(item.key())
     }
   }
 
   claim asks_what_it_must(account, pair, result)
-  claim if result is :send(batch) { moves_only_the_spares(account, batch) }
+  claim if result is :send(batch) { moves_only_to_owners(account, batch) }
   claim if result is :send(batch) { voids_only_for_rebooking(account, pair, batch) }
   claim if result is :send(batch) { doubles_nothing(account, pair, batch) }
   claim if result is :send(batch) {
@@ -48,6 +49,7 @@ pub fn next_step(account: Account, pair: Pair) -> Step {
   }
 
   claim if result is :done { spare_has_its_items(account, pair) }
+  claim if result is :done { trades_are_made(account, pair) }
   claim if result is :done { survivor_has_its_fields(account, pair) }
   claim if result is :done { spare_has_its_edits(account, pair) }
   claim if result is :done { loses_no_shift(account, pair) }
@@ -56,8 +58,14 @@ pub fn next_step(account: Account, pair: Pair) -> Step {
 
   added = pair.items.filter(item => is_unexplained(account, item))
   edited = Field.all.filter(field => is_edited(account, field, pair.survivor.get(field)))
-  if not added.is_empty() or not edited.is_empty() {
-    return :ask(edited.map(field => Question.field(field)) + added.map(item => Question.item(item)))
+  shared = kept_for_both(account)
+  changed = pair.items.filter(item => shared.has(item.key()) and is_changed(account, item))
+  if not added.is_empty() or not edited.is_empty() or not changed.is_empty() {
+    return :ask(
+      edited.map(field => Question.field(field))
+        + added.map(item => Question.item(item))
+        + changed.map(item => Question.changed_signup(item))
+    )
   }
 
   dropped = superseded(account, pair)
@@ -104,16 +112,28 @@ fn turn_of(spare: VolunteerId, change: ItemWrite) -> Turn {
 // ## Items
 
 fn is_unexplained(account: Account, item: Item) -> Bool {
-  item.volunteer == account.survivor.id
-    and not is_on_record(account, item.key())
-    and account.named_owner(item.key()) is none
+  item.volunteer == account.survivor.id and account.first_owner(item.key()) is none
 }
 
-// Whether the account says how the survivor came by the item: it was its own, or the merge moved
-// it.
-fn is_on_record(account: Account, key: ItemKey) -> Bool {
-  was = account.items.get(key) else return false
-  account.moved.has(key) or (was.volunteer == account.survivor.id and not account.added.has(key))
+// Returns the unattended sign-ups that the merge kept for a shift that both had booked.
+fn kept_for_both(account: Account) -> Set<ItemKey> {
+  claim every key: ItemKey { result.has(key) == was_kept_for_both(account, key) }
+
+  var shared = Set<ItemKey>()
+  for double, kept in account.kept_for {
+    first = account.first_owner(kept) else continue
+    other = account.first_owner(double) else continue
+    if account.voided.has(double) and first != other { shared.add(kept) }
+  }
+
+  shared
+}
+
+// Whether such a sign-up has been attended or canceled since, and nobody has said by whom.
+fn is_changed(account: Account, item: Item) -> Bool {
+  item.volunteer == account.survivor.id
+    and (item.is_attended() or (item.is_void and not account.voided.has(item.key())))
+    and account.named_doer(item.key()) is none
 }
 
 fn item_writes(
@@ -146,15 +166,17 @@ fn restored(account: Account, item: Item, dropped: Set<ItemKey>, revived: Set<It
   }
 }
 
-// An item that's with the spare has been restored already, or was never merged.
+// An item that's with the spare has been restored already, or was never merged. Only a trade takes
+// it from there.
 fn is_ours_to_change(account: Account, item: Item) -> Bool {
-  item.volunteer == account.survivor.id and not account.left.has(item.key())
+  (item.volunteer == account.survivor.id or account.traded_to(item.key()) == account.survivor.id)
+    and not account.left.has(item.key())
 }
 
 fn owner_afterward(account: Account, item: Item) -> VolunteerId {
   if not is_ours_to_change(account, item) { return item.volunteer }
-  if account.moved.has(item.key()) { return account.spare.id }
-  account.named_owner(item.key()) else item.volunteer
+  if account.given_to(item.key()) is some(owner) { return owner }
+  if account.moved.has(item.key()) { account.spare.id } else { item.volunteer }
 }
 
 // One person's slot for a shift.
