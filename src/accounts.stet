@@ -1,4 +1,6 @@
 // The account of one merge, which has all that's needed to finish it or to reverse it.
+part old_accounts
+
 import json { Json }
 import ./choices { FieldChange }
 import ./dialog
@@ -56,7 +58,11 @@ pub data Account {
 // A value that one of the survivor's fields was given after the merge.
 pub data Edit { field: Field, value: Text?, owner: VolunteerId, spare_had: Text? }
 
-pub Account is Json { is_saved = true }
+pub Account is Json {
+  is_saved = true
+  version = 2
+  fn upgrade(take old: AccountV1) -> Account { old.upgraded() }
+}
 
 pub fn Account.new(
   number: Int,
@@ -429,7 +435,10 @@ pub fn Account.note(edit self, pair: Pair, batch: [Write]) {
   for item in pair.items {
     invariant still_explains(old self, self, pair)
 
-    if not item.is_void or item.volunteer == @spare.id { _ = @voided.swap_remove(item.key()) }
+    if not item.is_void or item.volunteer == @spare.id {
+      _ = @voided.swap_remove(item.key())
+      _ = @kept_for.swap_remove(item.key())
+    }
   }
 
   for at, write in batch {
@@ -452,22 +461,16 @@ pub fn Account.note(edit self, pair: Pair, batch: [Write]) {
     if change.after.is_void != change.before.is_void { @voided.add(key) }
   }
 
-  @note_kept(pair.items)
+  for double, kept in unattended_keepers(pair.items, @voided) { @kept_for[double] = kept }
 }
 
-// Writes down which sign-up is kept for each of these that's about to be voided.
-fn Account.note_kept(edit self, items: [Item]) {
-  claim identical(self, Account { ..old self, kept_for: @kept_for })
-
+// For each of these sign-ups that's about to be voided for an unattended one, returns that one.
+fn unattended_keepers(items: [Item], voided: Set<ItemKey>) -> Map<ItemKey, ItemKey> {
   signups = items.filter(item => item.kind() is :signup and not item.is_void)
-  unattended = signups.filter(item => not item.is_attended() and not @voided.has(item.key()))
+  unattended = signups.filter(item => not item.is_attended() and not voided.has(item.key()))
   kept = Map.of(unattended, item => (item.slot(), item.key()))
-  for double in signups.filter(item => @voided.has(item.key())) {
-    match kept.get(double.slot()) {
-      some(key) => @kept_for[double.key()] = key
-      none => _ = @kept_for.swap_remove(double.key())
-    }
-  }
+  doubles = signups.filter(item => voided.has(item.key()))
+  Map.of_pairs(doubles.filter_map(item => (item.key(), try kept.get(item.slot()))))
 }
 
 // Takes back the voids that were noted for these writes of a merge, which never landed. If one of

@@ -1125,6 +1125,22 @@ test "of three who booked a shift, each has a sign-up once both merges are undon
   })
 }
 
+test "an older account's undo also asks about a shared shift, and counts a rebooked one once" {
+  after_merging_twins([signup(1, 1, 9), signup(2, 2, 9), signup(3, 2, 7)], () => {
+    Peers.put_item(signup(4, 2, 7))
+    expect run_command("merge 1 2 --yes").exit_code == 0
+    var older = json.parse(read_file("merges/1.json") else panic("the merge saved it")).tree()
+    for member in "stet_version kept_for stand_ins rebooked dropped doers".words() {
+      expect older.remove(member) is not none
+    }
+
+    write_file("merges/1.json", older.json())
+    Peers.put_item(signup(1, 1, 9, attended: true))
+    expect unrestored_in(run_command("undo 1", input: "2\n").stdout) == [3]
+    expect counting() == [signup(1, 2, 9, attended: true), signup(2, 1, 9), signup(4, 2, 7)]
+  })
+}
+
 // ## The age of a value
 
 fn updated_in(month: Int, id: Int, phone: Text?) -> Volunteer {
