@@ -1141,6 +1141,46 @@ test "an older account's undo also asks about a shared shift, and counts a reboo
   })
 }
 
+// ## Bookings that are still on a retired record
+
+const no_duplicates = "No likely duplicates.\n"
+
+// 2 has been merged into 1, and then booked at the Pantry while 3 is at the Park.
+fn with_stranded_booking(story: fn()) {
+  with_center(anns(3), [], () => {
+    expect run_command("merge 1 2 --yes").exit_code == 0
+    for item in [signup(1, 2, 7), signup(2, 3, 8, place: "Park")] { Peers.put_item(item) }
+    story()
+  })
+}
+
+test "a booking on a retired record clashes as its survivor's own, even if the merge is forgotten" {
+  with_stranded_booking(() => {
+    if each(false, true) { expect run_command(forget_all).exit_code == 0 }
+    patches = Peers.patches
+    expect run_command("suggest") == CommandResult { stdout: no_duplicates }
+    expect run_command("triage", input: "merge\n") == CommandResult { stdout: counts(0, 0, 0) }
+
+    ids = "1 3 --keep {each(1, 3)}"
+    declined = run_command("merge {ids} --yes")
+    expect declined.exit_code == 1 and declined.stdout.contains("These may be two people")
+    expect run_command("preview {ids}").stdout == declined.stdout and Peers.patches == patches
+    expect run_command("merge {ids} --yes --allow-clash").exit_code == 0
+  })
+}
+
+test "it doesn't if it's canceled, or if that record is gone or has been brought back" {
+  with_stranded_booking(() => {
+    match each(1, 2, 3) {
+      1 => Peers.put_item(voided(signup(1, 2, 7)))
+      2 => Peers.load([1, 3].map(id => Peers.volunteer(id)), Peers.state().items)
+      else => set_retired(2, false)
+    }
+
+    expect suggested_pairs().has((1, 3)) and run_command("merge 1 3 --yes").exit_code == 0
+  })
+}
+
 // ## The age of a value
 
 fn updated_in(month: Int, id: Int, phone: Text?) -> Volunteer {
