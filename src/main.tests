@@ -3046,6 +3046,59 @@ test "after any merges, undos and marks, just the records with two marked people
   })
 }
 
+type Event = merged(Choice, Choice) | undid_latest | booked(Choice, is_at_park: Bool) | forgot_all
+
+// Returns where the record's people are booked, whichever of their records each booking is on.
+fn places_of(record: Int) -> List<Text> {
+  counting().filter_map(item => {
+    :signup(booking) = item.content else return none
+    if record_of(Int(item.volunteer)) == record { booking.place } else { none }
+  })
+}
+
+test "wherever bookings land among any merges and undos, every command sees just the real clashes" (
+  events: [Event; 12],
+) {
+  var past = List<Int>(), merges = 0
+  Peers.allow_double_bookings()
+  with_center(anns(5), List.filled_by(5, at => certificate(at + 1, at + 1, "CPR")), () => {
+    for id, event in events {
+      active =
+        Peers.volunteers.filter(person => not person.is_retired).map(person => Int(person.id))
+      pairs = active.flat_map(a => active.filter(b => a < b).map(b => (a, b)))
+      free =
+        pairs.filter(((a, b)) => places_of(a).all(here => places_of(b).all(there => here == there)))
+      expect suggested_pairs() == free
+      expect pairs_in(run_command("triage").stdout) == free.first_items(1)
+
+      match event {
+        :merged(first, second) => {
+          (a, b) = (active[first % active.size], active[second % active.size])
+          if a == b { continue }
+          has_clash = not free.has(in_order(a, b))
+          expect run_command("preview {a} {b}").stdout.contains("may be two people") == has_clash
+          command = "merge {a} {b} --keep {a} --yes"
+          expect run_command(command).exit_code == if has_clash { 1 } else { 0 }
+          if has_clash { expect run_command("{command} --allow-clash").exit_code == 0 }
+          merges += 1
+          past.push(merges)
+        }
+        :undid_latest => if past.pop() is some(number) {
+          expect run_command("undo {number}", input: "1\n2\n3\n4\n".repeat(12)).exit_code == 0
+        }
+        :booked(choice, is_at_park) => {
+          (shift, place) = if is_at_park { (8, "Park") } else { (7, "Pantry") }
+          Peers.put_item(signup(id, choice % 5 + 1, shift, place: place))
+        }
+        :forgot_all => {
+          expect run_command(forget_all).exit_code == 0
+          past.clear()
+        }
+      }
+    }
+  })
+}
+
 type Reply = merge | merge_into_higher | mark | skip
 
 // The model goes by where each volunteer's certificate is, and asks nothing of the program's code.
