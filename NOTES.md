@@ -5,7 +5,7 @@ None.
 
 ## Rules that must always hold
 1. After a merge, every shift that I worked counts exactly once: none is lost and none is doubled.
-2. I'm never suggested as a duplicate of someone who was booked at another place at the same time as me.
+2. I'm never suggested as a duplicate of someone who was booked at another place at the same time as me, even if a booking is still on a retired record.
 3. Nothing on the server changes unless staff approved it, and nobody else's records change.
 4. Whatever a merge changes was written down first, so a merge that's cut off at any point can be finished or reversed.
 5. Reversing a merge gives me back what I had, late items included. But a shift that I booked again counts once.
@@ -28,6 +28,7 @@ None.
 - The family name is the last word, or what comes before a comma, unless only a suffix such as Jr. follows that. One name of a pair may also begin with it, with no comma.
 - A pair with different family names needs the same given name and birth date, and one more detail. A pair with different birth dates needs the same name and email.
 - Places are the same only if they're spelled the same. Canceled sign-ups don't clash, and nor do shifts that only touch. A sign-up of no length lasts one minute.
+- For `suggest`, `triage`, a preview or a new merge, a volunteer's bookings include those still on any retired record that was merged into them, through any chain of merges that aren't undone, even forgotten ones. An odd sign-up there counts as their own, but nothing else that's odd there does. A record that the server no longer has, or that has been brought back by hand, is passed over. A plan for late items only compares its own two records.
 - The two volunteers of a merge or an undo that's under way are left out, with a warning, since their sign-ups may be on each other's records.
 - It reads every volunteer, and all the items of those in a likely pair, even hours and certificates. Anyone with an odd record among those is left out, with a warning. If a call fails or a page can't be read, nothing is suggested.
 - A pair whose merge was undone is still suggested, with a warning until that merge is forgotten.

@@ -146,6 +146,20 @@ pub fn Center.volunteer(self, id: VolunteerId) -> Volunteer {
   volunteer
 }
 
+data Standing is Json { id: VolunteerId, retired: Bool }
+
+// A spare is retired unless the server no longer has it, or plainly says that it's back. The rest
+// of its record may be odd.
+pub fn Center.is_still_retired(self, id: VolunteerId) -> Bool {
+  entry = @api.get_json<RawJson>(
+    "/volunteers/{Int(id)}"
+  ) catch error.Error { cause: :missing, .. } {
+    return false
+  }
+
+  json.try_decode<Standing>(entry.text()) != Standing { id, retired: false }
+}
+
 pub fn Center.record(self, id: VolunteerId) -> Record {
   claim if succeeds {
     result.volunteer.id == id and records.has_only_its_own(result)

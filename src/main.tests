@@ -1181,6 +1181,43 @@ test "it doesn't if it's canceled, or if that record is gone or has been brought
   })
 }
 
+test "an odd sign-up on a retired record stops its survivor, but nothing else there does" {
+  with_center(anns(3), [], () => {
+    expect run_command("merge 1 2 --yes").exit_code == 0
+    for item in [signup(5, 2, 7), hours(5, 2, 7, 60)] { Peers.put_item(item) }
+    Peers.send_as("/hours/5", "minutes", "null")
+    Peers.send_as("/volunteers/2", "updated", "null")
+    expect suggested_pairs() == [(1, 3)] and run_command("preview 1 3").exit_code == 0
+
+    Peers.send_as("/signups/5", "end", "null")
+    (command, exit_code, printed) = each(
+      ("suggest", 0, "{no_duplicates}"),
+      ("triage", 0, counts(0, 0, 0)),
+      ("preview 1 3", 3, Text()),
+      ("merge 1 3 --yes", 3, Text()),
+    )
+    run = run_command(command)
+    expect run.exit_code == exit_code and run.stdout == printed
+    expect run.stderr.contains("volunteer 2's sign-up 5") and run.stderr.contains("volunteer 1")
+  })
+}
+
+test "a retired record isn't passed over because a call for it failed" {
+  with_stranded_booking(() => {
+    path = each("/volunteers/2", "/volunteers/2/signups")
+    set_peer_behavior("center", Behavior { path, response: :status(503) })
+    expect run_command(each("suggest", "preview 1 3", "merge 1 3 --yes")).exit_code == 3
+  })
+}
+
+test "triage doesn't merge a pair whose clash reached a retired record while it waited" {
+  with_stranded_booking(() => {
+    Peers.put_item(voided(signup(1, 2, 7)))
+    run = triage_with_pause("merge\n", () => Peers.put_item(signup(1, 2, 7)))
+    expect run.stdout.ends_with(plan_changed + counts(0, 0, 0))
+  })
+}
+
 // ## The age of a value
 
 fn updated_in(month: Int, id: Int, phone: Text?) -> Volunteer {

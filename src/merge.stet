@@ -8,12 +8,13 @@ import ./center { Center }
 import ./choices
 import ./dialog { refuse, say }
 import ./lost_hours
-import ./marks { Mark }
+import ./marks
 import ./merging
 import ./pairs { Pair }
 import ./picks { Pick }
 import ./plans { Background, Plan }
 import ./records { Record, VolunteerId }
+import ./stranded
 import ./wording
 
 // The two volunteers that staff named, and any survivor and values that they chose.
@@ -64,8 +65,7 @@ pub fn preview(server: Center, store: Archive, request: Request) {
   request.check()
   earlier = store.accounts()
   accounts.check_not_held_up(earlier, [request.first, request.second])
-  pair = choose_survivor(server, request)
-  plans.show(make_plan(pair, request.picks, earlier, store.marks()).lines())
+  plans.show(read_plan(server, store, earlier, request).lines())
 }
 
 pub data Approval { is_given: Bool, allows_clash: Bool, allows_lost_hours: Bool }
@@ -173,7 +173,7 @@ fn begin(
 
   // Two who were booked at different places at once are only merged if staff insist.
   claim if succeeds and not approval.allows_clash {
-    last make_plan returned shown and not plans.has_clash(shown.pair)
+    last make_plan returned shown and not plans.has_clash(shown.pair, shown.background)
   }
 
   // Nobody ends up with fewer minutes for a shift, unless staff allow it.
@@ -196,7 +196,7 @@ fn begin(
   claim before make_plan(_, picks, _, _) { picks == request.picks }
 
   accounts.check_not_held_up(earlier, [request.first, request.second])
-  plan = make_plan(choose_survivor(server, request), request.picks, earlier, store.marks())
+  plan = read_plan(server, store, earlier, request)
   plans.show(plan.lines())
   if not is_approved(plan.pair, plan.background, approval) { fail refuse("nothing was merged") }
   new_account(store, earlier, plan)
@@ -210,7 +210,7 @@ pub fn run_approved(server: Center, store: Archive, earlier: [Account], plan: Pl
     account.survivor == plan.pair.survivor
       and account.spare == plan.pair.spare
       and account.fields == plan.fields
-      and not plans.has_clash(plan.pair)
+      and not plans.has_clash(plan.pair, plan.background)
       and lost_hours.keeps_all_minutes(plan.pair, plan.background.taken_hours)
   }
 
@@ -228,13 +228,32 @@ fn new_account(store: Archive, earlier: [Account], plan: Plan) -> Account {
   Account((earlier.last()?.number else 0) + 1, store.server, Clock.now(), plan.pair, plan.fields)
 }
 
-pub fn make_plan(pair: Pair, picks: [Pick], earlier: [Account], all_marks: [Mark]) -> Plan {
-  claim result.pair == pair
+fn read_plan(server: Center, store: Archive, earlier: [Account], request: Request) -> Plan {
+  claim if succeeds {
+    stranded.signups(
+      _, earlier, result.pair.survivor.id,
+    ) returned result.background.survivors_stranded
+      and stranded.signups(
+        _, earlier, result.pair.spare.id,
+      ) returned result.background.spares_stranded
+  }
+
+  pair = choose_survivor(server, request)
+  background = Background {
+    marks: marks.between(store.marks(), earlier, pair.survivor.id, pair.spare.id),
+    survivors_stranded: stranded.signups(server, earlier, pair.survivor.id),
+    spares_stranded: stranded.signups(server, earlier, pair.spare.id),
+  }
+
+  make_plan(pair, request.picks, earlier, background)
+}
+
+pub fn make_plan(pair: Pair, picks: [Pick], earlier: [Account], background: Background) -> Plan {
+  claim result.pair == pair and result.background == background
   claim result.fields == choices.chosen_fields(pair.survivor, pair.spare, Ages(earlier), picks)
 
   fields = choices.chosen_fields(pair.survivor, pair.spare, Ages(earlier), picks)
-  apart = marks.between(all_marks, earlier, pair.survivor.id, pair.spare.id)
-  Plan { pair, fields, picks, background: Background { marks: apart } }
+  Plan { pair, fields, picks, background }
 }
 
 // Returns the account of a merge that had ended, once staff have approved adding the spare's items.
@@ -262,10 +281,10 @@ fn reopen(
   claim plans.item_lines.calls.size <= 1 and plans.show.calls.size <= 1
   claim before dialog.confirm(_) { plans.show returned _ }
   claim if succeeds {
-    last plans.item_lines(shown, _) returned lines
+    last plans.item_lines(shown, background) returned lines
       and plans.show(lines) called
       and done.is_about(shown)
-      and (approval.allows_clash or not plans.has_clash(shown))
+      and (approval.allows_clash or not plans.has_clash(shown, background))
       and (approval.allows_lost_hours
         or lost_hours.keeps_all_minutes(shown, lost_hours.taken_earlier(done, shown)))
   }
@@ -309,7 +328,7 @@ fn check_allowed(pair: Pair, background: Background, approval: Approval) {
   }
 
   var objections = List<Str>()
-  if plans.clash(pair) is not none and not approval.allows_clash {
+  if plans.clash(pair, background) is not none and not approval.allows_clash {
     objections.push("if you're sure that they're one person, add --allow-clash")
   }
 

@@ -19,6 +19,9 @@ pub data Background {
   marks: List<Mark>,
   // The spare's earlier entries for the shifts that it has late hours for.
   taken_hours: List<Item> = [],
+  // The sign-ups that are still on the retired records that were merged into each.
+  survivors_stranded: List<Item> = [],
+  spares_stranded: List<Item> = [],
 }
 
 pub fn show(lines: [Text]) {
@@ -60,7 +63,7 @@ pub fn item_lines(pair: Pair, background: Background) -> List<Text> {
     lines.push("Shift {drop.shift} would drop from {drop.before} to {drop.after} minutes.")
   }
 
-  if clash(pair) is some((a, b)) {
+  if clash(pair, background) is some((a, b)) {
     lines.push(
       "These may be two people: one is booked at {wording.booking(a)}, and the other at {wording.booking(b)}."
     )
@@ -69,12 +72,18 @@ pub fn item_lines(pair: Pair, background: Background) -> List<Text> {
   lines + background.marks.map(mark => "{mark} are marked as two people.")
 }
 
-pub spec fn has_clash(pair: Pair) -> Bool {
-  clashes.have_clash(pair.items_of(pair.survivor), pair.items_of(pair.spare))
+pub spec fn has_clash(pair: Pair, background: Background) -> Bool {
+  clashes.have_clash(
+    pair.items_of(pair.survivor) + background.survivors_stranded,
+    pair.items_of(pair.spare) + background.spares_stranded,
+  )
 }
 
-pub fn clash(pair: Pair) -> (Signup, Signup)? {
-  clashes.find_clash(pair.items_of(pair.survivor), pair.items_of(pair.spare))
+pub fn clash(pair: Pair, background: Background) -> (Signup, Signup)? {
+  clashes.find_clash(
+    pair.items_of(pair.survivor) + background.survivors_stranded,
+    pair.items_of(pair.spare) + background.spares_stranded,
+  )
 }
 
 fn heading(pair: Pair) -> Text {

@@ -8,6 +8,7 @@ import ./dialog { say }
 import ./likeness { Candidate }
 import ./marks { Mark }
 import ./records { Item, Record, Volunteer, VolunteerId }
+import ./stranded
 import ./wording
 
 const max_calls_at_once = 8
@@ -48,16 +49,19 @@ pub fn run(server: Center, store: Archive) {
 pub data Found { pairs: List<Candidate>, volunteers: List<Volunteer>, accounts: List<Account> }
 
 pub fn find(server: Center, store: Archive) -> Found {
-  // A pair is only suggested if each one's own sign-ups were fetched, and they have no clash.
+  // A pair is only suggested if each one's bookings were fetched, and they have no clash.
   claim if succeeds {
     every pair in result.pairs {
-      any Center.signups(_, first) returned firsts {
-        first == pair.first
-          and any Center.signups(_, second) returned seconds {
-            second == pair.second and not clashes.have_clash(firsts, seconds)
-          }
+      any bookings_of(_, _, first) returned firsts {
+        first == pair.first and any bookings_of(_, _, second) returned seconds {
+          second == pair.second and not clashes.have_clash(firsts, seconds)
+        }
       }
     }
+  }
+
+  claim before bookings_of(_, merges, _) {
+    last Archive.accounts returned saved and identical(merges, saved)
   }
 
   // Those were all of their sign-ups, since no merge or undo of theirs was under way at any time
@@ -118,7 +122,7 @@ pub fn find(server: Center, store: Archive) -> Found {
   for record in odd { warn_of(record) }
 
   likely = likeness.candidates(volunteers)
-  signups = signups_of(server, likely)
+  signups = signups_of(server, earlier, likely)
   latest = store.accounts()
   all_marks = store.marks()
 
@@ -160,7 +164,15 @@ pub fn judge(
       and found.second.volunteer.id == second_id
       and Center.record(_, first_id) returned found.first
       and Center.record(_, second_id) returned found.second
-      and not clashes.have_clash(found.first.items, found.second.items)
+      and (any stranded.signups(_, first_merges, first) returned firsts {
+        first == first_id
+          and first_merges == earlier
+          and any stranded.signups(_, second_merges, second) returned seconds {
+            second == second_id
+              and second_merges == earlier
+              and not clashes.have_clash(found.first.items + firsts, found.second.items + seconds)
+          }
+      })
       and last Archive.marks returned all
       and all == found.marks
       and not marks.are_held_apart(all, found.accounts, first_id, second_id)
@@ -182,7 +194,12 @@ pub fn judge(
       }
   }
 
-  (first, second) = (server.record(first_id), server.record(second_id)) catch OddRecord(odd) {
+  (first, second, firsts_stranded, seconds_stranded) = (
+    server.record(first_id),
+    server.record(second_id),
+    stranded.signups(server, earlier, first_id),
+    stranded.signups(server, earlier, second_id),
+  ) catch OddRecord(odd) {
     warn_of(odd)
     return none
   }
@@ -198,7 +215,8 @@ pub fn judge(
   }
 
   if not marks.between(all_marks, latest, first_id, second_id).is_empty() { return none }
-  if clashes.find_clash(first.items, second.items) is not none { return none }
+  clash = clashes.find_clash(first.items + firsts_stranded, second.items + seconds_stranded)
+  if clash is not none { return none }
   Suggestion { pair, first, second, accounts: latest, marks: all_marks }
 }
 
@@ -250,16 +268,25 @@ fn warn_of_merge(under_way: Account) {
 
 fn warn_of(odd: OddRecord) { dialog.warn("Left out, as {odd.message}") }
 
+fn bookings_of(server: Center, merges: [Account], id: VolunteerId) -> List<Item> {
+  claim if succeeds {
+    last stranded.signups(_, merges, id) returned others
+      and any Center.signups(_, owner) returned own { owner == id and result == own + others }
+  }
+
+  server.signups(id) + stranded.signups(server, merges, id)
+}
+
 type Fetched = signups(List<Item>) | odd(OddRecord)
 
 // Only sign-ups are compared, but any odd item would stop a merge, so the rest are read too.
-fn fetch(server: Center, id: VolunteerId) -> Fetched {
+fn fetch(server: Center, merges: [Account], id: VolunteerId) -> Fetched {
   claim if succeeds and result is :signups(signups) {
-    last Center.signups(_, owner) returned fetched and owner == id and fetched == signups
+    last bookings_of(_, _, owner) returned fetched and owner == id and fetched == signups
   }
 
   {
-    signups = server.signups(id)
+    signups = bookings_of(server, merges, id)
     _ = server.hours_and_certificates(id)
     Fetched.signups(signups)
   } catch OddRecord(odd) {
@@ -268,10 +295,14 @@ fn fetch(server: Center, id: VolunteerId) -> Fetched {
 }
 
 // Leaves out anyone who has an odd item, since a pair that wasn't checked mustn't be suggested.
-fn signups_of(server: Center, candidates: [Candidate]) -> Map<VolunteerId, List<Item>> {
+fn signups_of(
+  server: Center,
+  merges: [Account],
+  candidates: [Candidate],
+) -> Map<VolunteerId, List<Item>> {
   claim if succeeds {
     every id, signups in result {
-      any Center.signups(_, owner) returned fetched { owner == id and fetched == signups }
+      any bookings_of(_, _, owner) returned fetched { owner == id and fetched == signups }
     }
   }
 
@@ -283,7 +314,7 @@ fn signups_of(server: Center, candidates: [Candidate]) -> Map<VolunteerId, List<
   }
 
   ids = Set.of(candidates.flat_map(pair => [pair.first, pair.second])).keys()
-  answers = tasks.map(ids, max_tasks: max_calls_at_once, id => (id, fetch(server, id)))
+  answers = tasks.map(ids, max_tasks: max_calls_at_once, id => (id, fetch(server, merges, id)))
   prove every at, id in ids { answers[at].0 == id }
   prove every answer in answers {
     if answer.1 is :odd(_) { has_odd_item(answer.0) }
@@ -305,5 +336,5 @@ fn signups_of(server: Center, candidates: [Candidate]) -> Map<VolunteerId, List<
 }
 
 spec fn has_odd_item(id: VolunteerId) -> Bool {
-  any fetch(_, owner) returned fetched { owner == id and fetched is :odd(_) }
+  any fetch(_, _, owner) returned fetched { owner == id and fetched is :odd(_) }
 }

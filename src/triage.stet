@@ -6,9 +6,10 @@ import ./center { Center }
 import ./dialog { Refusal, say }
 import ./likeness { Candidate }
 import ./mark
+import ./marks
 import ./merge { Request }
 import ./picks { Pick }
-import ./plans { Plan }
+import ./plans { Background, Plan }
 import ./records { VolunteerId }
 import ./suggest { Suggestion }
 
@@ -180,7 +181,10 @@ fn show_plan(suggestion: Suggestion, request: Request) -> List<Text> {
 
 fn plan_for(suggestion: Suggestion, request: Request) -> Plan {
   pair = request.pair_of(suggestion.first, suggestion.second)
-  merge.make_plan(pair, request.picks, suggestion.accounts, suggestion.marks)
+
+  // Their stranded sign-ups have no clash, or they wouldn't have been suggested.
+  apart = marks.between(suggestion.marks, suggestion.accounts, pair.survivor.id, pair.spare.id)
+  merge.make_plan(pair, request.picks, suggestion.accounts, Background { marks: apart })
 }
 
 type Answer = merge | mark | keep(VolunteerId) | pick(Pick) | skip | quit
