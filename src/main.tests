@@ -1844,6 +1844,41 @@ test "triages that run at once don't merge across each other's marks, or share a
   })
 }
 
+// ## A merge that fails before its approval is saved
+
+// Runs the command, and has the server answer 503 from when it's given its answer.
+fn approve_as_server_fails(command: Str, answer: Str) {
+  waiting = start_command(command)
+  wait(5s)
+  set_peer("center", :status(503))
+  waiting.type_text(answer)
+  expect waiting.wait_for_exit(5m) == 3
+  expect waiting.stderr().starts_with(nothing_merged)
+  expect not waiting.stderr().lower_ascii().contains("merge 1")
+  set_peer("center", :ok)
+}
+
+const nothing_merged = "Nothing was merged.\n"
+
+test "a merge that fails just after its approval says that nothing was merged" {
+  (command, answer) = each(("merge 1 2 --keep 2", "y\n"), ("triage", "merge\n"))
+  with_center(twins(), [], () => {
+    approve_as_server_fails(command, answer)
+    expect run_command("history").stdout == "No merges yet.\n"
+  })
+}
+
+test "so does a merge of late items, which can then be run again" {
+  after_merging_twins([], () => {
+    Peers.put_item(hours(1, 2, 7, 60))
+    listed = run_command("history").stdout
+    approve_as_server_fails("merge 1 2", "y\n")
+    expect run_command("history").stdout == listed
+    expect run_command("merge 1 2 --yes").stdout.ends_with(merge_done)
+    expect counting() == [hours(1, 1, 7, 60)]
+  })
+}
+
 // ## Odd records
 
 const twins_line = "1 (Ann Lee) and 2 (Ann Lee): same name, same email\n"
