@@ -1879,6 +1879,33 @@ test "so does a merge of late items, which can then be run again" {
   })
 }
 
+test "whatever fails, what a merge or an undo says of itself agrees with the history" {
+  (command, is_merged) = each(
+    ("merge 1 2 --yes --keep 1", false),
+    ("triage", false),
+    ("merge 1 2 --yes", true),
+    ("undo 1", true),
+  )
+  with_center(twins(), [], () => {
+    if is_merged { expect run_command("merge 1 2 --yes").exit_code == 0 }
+    Peers.put_item(certificate(1, 2, "CPR"))
+    patches = Peers.patches
+    run = simulate(() => run_command(command, input: "merge\n"))
+    if each(false, true) { power_loss() }
+
+    listed = run_command("history").stdout
+    if run.stderr.contains("isn't finished") { expect listed.contains("unfinished") }
+    if run.stdout.contains("This is merge 1.") { expect listed.ends_with(" voided\n") }
+    if run.stderr.contains(nothing_merged) { expect Peers.patches == patches }
+
+    // A merge that fails before its first write says one or the other.
+    is_merge = command.starts_with("merge") or run.stdout.contains(what_now)
+    if is_merge and run.exit_code == 3 and Peers.patches == patches {
+      expect run.stderr.contains(nothing_merged) != run.stderr.contains("Merge 1 isn't finished")
+    }
+  })
+}
+
 // ## Odd records
 
 const twins_line = "1 (Ann Lee) and 2 (Ann Lee): same name, same email\n"
