@@ -16,6 +16,7 @@ None.
 10. Triage keeps every rule of suggesting and merging, and each of its merges can be finished or reversed like any other.
 11. Once my merge is forgotten, none of the names, text fields or items that were saved for it are left in the folder of accounts. Other merges keep their own copies.
 12. Forgetting changes nothing on the server, and a merge that began on the given date or later can be undone just as before.
+13. A merge's number, once printed, always means that merge.
 
 ## Other rules
 **The server**
@@ -35,7 +36,7 @@ None.
 
 **Marks**
 - A mark stays on its two ids, and changes nothing on the server. An undo never makes, removes or asks about one.
-- It holds apart those two, and whichever records they've been merged into, through any chain of merges that aren't undone, even forgotten ones. A merge counts from its approval until its undo has ended.
+- It holds apart those two, and whichever records they've been merged into, through any chain of merges that aren't undone, even forgotten ones. A merge counts from when its approval is saved until its undo has ended.
 - `suggest` omits a pair that's held apart. Its plan names each such mark, and `merge` declines whatever its options, even for late items.
 - `mark` refuses the same id twice, and anyone who is unknown, retired or in an unfinished merge or undo, even if the mark is there already. An unknown id exits with 3, as it does for `merge`. If someone has brought a spare back by hand, it's also refused while a record that they were merged into is in one. It doesn't read their items.
 - `unmark` only needs the mark, so it works on retired volunteers too.
@@ -52,6 +53,8 @@ None.
 - For a shift with a late entry that counts, the spare's minutes include its earlier entries that this merge moved or voided, as they now stand. Those that staff voided or gave to someone else don't count. So a drop that was allowed is shown again if that shift gets another late entry.
 - If someone voids or removes the kept item while a merge is under way, its double stays void, and staff are told to check it.
 - An unfinished merge or undo holds up any other merge of its two volunteers, and any preview. A merge, an undo, a `forget` or a change to the marks waits a minute for another to end, and then gives up with exit 3. A merge or an undo also gives up after 20 batches of writes, and can be run again.
+- If the server or the disk fails before a merge's approval is saved, it says `Nothing was merged.` and names no number. That includes late items, triage once staff have answered `merge`, and a failure before the plan is shown. It's about that run, so it's also said if the accounts can't be locked or read.
+- A merge or an undo is only called unfinished if its account is safely on the disk and says so. If a merge had begun and that can't be confirmed, staff are sent to `history`.
 - If the server refuses to cancel a write of a merge or an undo that was cut off, staff are asked whether to go on, even with `--yes`. If they do, that write could still land.
 - A folder of accounts and marks belongs to one `CENTER_URL`. If the server's address changes, edit `server` in each file.
 

@@ -65,6 +65,17 @@ pub fn Archive.save(self, account: Account) {
   io.save_private("{@folder}/{account.number}.json", json.pretty(json.encode(account)) + "\n")
 }
 
+// Whether the account is known to be at that stage, and would still be after a power cut. A save
+// that failed may or may not have taken effect.
+pub fn Archive.has_saved(self, number: Int, stage: accounts.Stage) -> Bool {
+  {
+    io.sync(@folder)
+    @load(number).stage == stage
+  } catch _ {
+    false
+  }
+}
+
 // A run that's killed as it saves an account leaves a hidden copy of it behind, or a change that a
 // power cut could still take back. This removes the copies, and makes the changes last.
 pub fn Archive.tidy(self) {

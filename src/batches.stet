@@ -36,13 +36,21 @@ pub fn send(server: Center, store: Archive, edit account: Account, batch: [Write
   }
 
   claim identical(account, Account { ..old account, in_flight: account.in_flight })
-  claim account.in_flight == batch.map(write => write.revision())
+  claim account.in_flight
+    == if Archive.save returned _ {
+      batch.map(write => write.revision())
+    } else {
+      (old account).in_flight
+    }
+
   claim if succeeds {
     last Archive.save(_, saved) returned _ and identical(saved, account)
   }
 
-  account.in_flight = batch.map(write => write.revision())
-  store.save(account)
+  // If the save fails, none of these is in flight.
+  in_flight = batch.map(write => write.revision())
+  store.save(Account { ..account, in_flight })
+  account.in_flight = in_flight
   for at, write in batch {
     invariant Center.apply.calls.size == at
 

@@ -187,6 +187,12 @@ fn stopped(exit_code: Int, message: Str) -> CommandResult {
   CommandResult { exit_code, stderr: "volunteer-merge: {message}\n" }
 }
 
+const nothing_merged = "Nothing was merged.\n"
+
+fn failed_to_merge(message: Str) -> CommandResult {
+  CommandResult { exit_code: 3, stderr: nothing_merged + stopped(3, message).stderr }
+}
+
 test "a pair has to be two volunteers who aren't retired" {
   with_center(people() + [Volunteer { ..volunteer(4, "Cy"), is_retired: true }], [], () => {
     expect run_command("preview 1 1") == stopped(1, "a volunteer can't be merged with themselves")
@@ -212,7 +218,7 @@ test "a server that sends the wrong volunteer isn't believed" {
   with_center(people(), history(), () => {
     set_peer_behavior("center", Behavior { path: "/volunteers/2", body: json.encode(people()[2]) })
     expect run_command("merge 1 2 --yes")
-      == stopped(3, "the server sent someone else for volunteer 2")
+      == failed_to_merge("the server sent someone else for volunteer 2")
   })
 }
 
@@ -253,9 +259,8 @@ test "nothing is merged while an account can't be read" {
 test "one server's accounts aren't used for another" {
   with_center(people(), history(), () => {
     expect run_command("merge 1 2 --yes").exit_code == 0
-    expect run_command("CENTER_URL={peer_address("other")} merge 1 3 --yes") == stopped(
-      3,
-      "these accounts are for {peer_address("center")}, so set MERGE_ACCOUNTS to another folder",
+    expect run_command("CENTER_URL={peer_address("other")} merge 1 3 --yes") == failed_to_merge(
+      "these accounts are for {peer_address("center")}, so set MERGE_ACCOUNTS to another folder"
     )
   })
 }
@@ -271,7 +276,8 @@ test "a merge that's waiting for approval keeps other changes out" {
   with_center(people(), history(), () => {
     waiting = start_command("merge 1 2")
     wait(5s)
-    expect run_command("merge 1 3 --yes") == stopped(3, "another merge or undo is still running")
+    expect run_command("merge 1 3 --yes")
+      == failed_to_merge("another merge or undo is still running")
     waiting.signal(:kill)
     expect Peers.patches == 0
   })
@@ -1433,7 +1439,10 @@ test "a mark is refused for anyone whom a merge would be refused for" {
     for ids in ["1 2", "2 5", "5 3", "4 5", "5 9"] {
       refused = run_command("mark {ids}")
       expect refused.exit_code == if ids == "5 9" { 3 } else { 1 }
-      if ids != "1 2" { expect refused == run_command("merge {ids}") }
+      stderr = "{if refused.exit_code == 3 { nothing_merged } else { "" }}{refused.stderr}"
+      if ids != "1 2" {
+        expect run_command("merge {ids}") == CommandResult { ..refused, stderr }
+      }
     }
 
     expect run_command("marks").stdout == "No marks.\n"
@@ -1858,8 +1867,6 @@ fn approve_as_server_fails(command: Str, answer: Str) {
   set_peer("center", :ok)
 }
 
-const nothing_merged = "Nothing was merged.\n"
-
 test "a merge that fails just after its approval says that nothing was merged" {
   (command, answer) = each(("merge 1 2 --keep 2", "y\n"), ("triage", "merge\n"))
   with_center(twins(), [], () => {
@@ -1899,7 +1906,8 @@ test "whatever fails, what a merge or an undo says of itself agrees with the his
     if run.stderr.contains(nothing_merged) { expect Peers.patches == patches }
 
     // A merge that fails before its first write says one or the other.
-    is_merge = command.starts_with("merge") or run.stdout.contains(what_now)
+    has_answer = run.stdout.contains(what_now) and not run.stderr.contains("standard input")
+    is_merge = command.starts_with("merge") or has_answer
     if is_merge and run.exit_code == 3 and Peers.patches == patches {
       expect run.stderr.contains(nothing_merged) != run.stderr.contains("Merge 1 isn't finished")
     }

@@ -6,7 +6,7 @@ import ./archive { Archive }
 import ./batches
 import ./center { Center }
 import ./choices
-import ./dialog { refuse, say }
+import ./dialog { Refusal, refuse, say }
 import ./lost_hours
 import ./marks
 import ./merging
@@ -116,46 +116,72 @@ pub fn run(server: Center, store: Archive, request: Request, approval: Approval)
   }
 
   request.check()
-  _lock = store.lock()
-  earlier = store.accounts()
+  (_lock, earlier, approved) = {
+    lock = store.lock()
+    saved = store.accounts()
+    account = approved_account(server, store, saved, request, approval)
+    (lock, saved, account)
+  } catch e {
+    if e is not Refusal(_) { warn_of_no_merge() }
+    fail e
+  }
+
+  if approved is some(account) { carry_out(server, store, earlier, account) }
+}
+
+// Returns the account of the merge to carry out, or none if there's nothing left to merge.
+fn approved_account(
+  server: Center,
+  store: Archive,
+  earlier: [Account],
+  request: Request,
+  approval: Approval,
+) -> Account? {
   latest = earlier.last_where(account => request.is_for(account))
   if latest is some(done) and done.stage is :merged and not done.is_forgotten {
     spare = server.record(done.spare.id)
     if spare.volunteer.is_retired { request.warn_of_unused_picks(done) }
     if spare.volunteer.is_retired and spare.items.is_empty() {
-      return say(
-        "{done.spare.id} is already merged into {done.survivor.id}, by merge {done.number}."
-      )
+      say("{done.spare.id} is already merged into {done.survivor.id}, by merge {done.number}.")
+      return none
     }
 
-    if spare.volunteer.is_retired {
-      return carry_out(server, store, reopen(server, store, earlier, done, spare, approval))
-    }
+    if spare.volunteer.is_retired { return reopen(server, store, earlier, done, spare, approval) }
   }
 
   if latest is some(begun) and begun.stage is :merging {
     request.warn_of_unused_picks(begun)
     say("Finishing merge {begun.number}.")
-    return carry_out(server, store, begun)
+    return begun
   }
 
-  carry_out(server, store, begin(server, store, earlier, request, approval))
+  begin(server, store, earlier, request, approval)
 }
 
-fn carry_out(server: Center, store: Archive, approved: Account) {
+fn carry_out(server: Center, store: Archive, earlier: [Account], approved: Account) {
   var account = copy approved
   {
     account = batches.cancel_in_flight(server, store, account)
     finish(server, store, edit account)
   } catch e {
-    dialog.warn(
-      "Merge {account.number} isn't finished. To finish it, run `{account.command_to_finish()}`."
-    )
+    was_begun = earlier.any(saved => saved.number == account.number and saved.is_unfinished())
+    if store.has_saved(account.number, :merging) {
+      dialog.warn(
+        "Merge {account.number} isn't finished. To finish it, run `{account.command_to_finish()}`."
+      )
+    } else if was_begun or not account.in_flight.is_empty() {
+      dialog.warn("To see how far the merge got, run `volunteer-merge history`.")
+    } else {
+      warn_of_no_merge()
+    }
+
     fail e
   }
 
   say("Merged {account.spare.id} into {account.survivor.id}. This is merge {account.number}.")
 }
+
+pub fn warn_of_no_merge() { dialog.warn("Nothing was merged.") }
 
 // Returns the account of a new merge, once staff have approved it.
 fn begin(
@@ -206,7 +232,7 @@ fn begin(
 // before reading `earlier` and all that the plan was made from.
 pub fn run_approved(server: Center, store: Archive, earlier: [Account], plan: Plan) {
   // It's a new merge with that plan, and neither a clash nor lost hours can be allowed.
-  claim before carry_out(_, _, account) {
+  claim before carry_out(_, _, _, account) {
     account.survivor == plan.pair.survivor
       and account.spare == plan.pair.spare
       and account.fields == plan.fields
@@ -216,7 +242,7 @@ pub fn run_approved(server: Center, store: Archive, earlier: [Account], plan: Pl
 
   approval = Approval { is_given: true, allows_clash: false, allows_lost_hours: false }
   check_allowed(plan.pair, plan.background, approval)
-  carry_out(server, store, new_account(store, earlier, plan))
+  carry_out(server, store, earlier, new_account(store, earlier, plan))
 }
 
 fn new_account(store: Archive, earlier: [Account], plan: Plan) -> Account {
@@ -372,9 +398,7 @@ fn finish(server: Center, store: Archive, edit account: Account) {
     say("Check this, as the item that was kept in its place no longer counts: {wording.item(item)}")
   }
 
-  account.stage = :merged
-  account.in_flight = []
-  store.save(account)
+  store.save(Account { ..account, stage: :merged, in_flight: [] })
 }
 
 // Returns the pair as it ended up.

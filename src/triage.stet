@@ -164,9 +164,15 @@ fn merge_as_shown(server: Center, store: Archive, request: Request, shown: [Text
     ids == (request.first, request.second) or ids == (request.second, request.first)
   }
 
-  _lock = store.lock()
-  fresh =
-    suggest.judge(server, store, store.accounts(), request.first, request.second) else return false
+  (_lock, judged) = (
+    store.lock(),
+    suggest.judge(server, store, store.accounts(), request.first, request.second),
+  ) catch e {
+    merge.warn_of_no_merge()
+    fail e
+  }
+
+  fresh = judged else return false
   plan = plan_for(fresh, request)
   if plan.lines() != shown { return false }
   merge.run_approved(server, store, fresh.accounts, plan)

@@ -46,7 +46,7 @@ pub fn run(server: Center, store: Archive, number: Int) {
     account = batches.cancel_in_flight(server, store, account)
     finish(server, store, edit account, all)
   } catch e {
-    if account.stage is :undoing {
+    if account.stage is :undoing and store.has_saved(number, :undoing) {
       dialog.warn("The undo isn't finished. To finish it, run `{account.command_to_finish()}`.")
     }
 
