@@ -199,19 +199,19 @@ fn begin(
 
   // Two who were booked at different places at once are only merged if staff insist.
   claim if succeeds and not approval.allows_clash {
-    last make_plan returned shown and not plans.has_clash(shown.pair, shown.background)
+    last read_plan returned shown and not plans.has_clash(shown.pair, shown.background)
   }
 
   // Nobody ends up with fewer minutes for a shift, unless staff allow it.
   claim if succeeds and not approval.allows_lost_hours {
-    last make_plan returned shown and lost_hours.keeps_all_minutes(shown.pair, [])
+    last read_plan returned shown and lost_hours.keeps_all_minutes(shown.pair, [])
   }
 
   // One plan is shown before staff are asked, and the account has that plan.
   claim make_plan.calls.size <= 1 and plans.show.calls.size <= 1
   claim before dialog.confirm(_) { plans.show returned _ }
   claim if succeeds {
-    last make_plan returned shown
+    last read_plan returned shown
       and last plans.show(lines) returned _
       and lines == shown.lines()
       and result.survivor == shown.pair.survivor
@@ -256,12 +256,9 @@ fn new_account(store: Archive, earlier: [Account], plan: Plan) -> Account {
 
 fn read_plan(server: Center, store: Archive, earlier: [Account], request: Request) -> Plan {
   claim if succeeds {
-    stranded.signups(
-      _, earlier, result.pair.survivor.id,
-    ) returned result.background.survivors_stranded
-      and stranded.signups(
-        _, earlier, result.pair.spare.id,
-      ) returned result.background.spares_stranded
+    Plan { pair, background, .. } = result
+    stranded.signups(_, earlier, pair.survivor.id) returned background.survivors_stranded
+      and stranded.signups(_, earlier, pair.spare.id) returned background.spares_stranded
   }
 
   pair = choose_survivor(server, request)

@@ -6,8 +6,11 @@ part of undoing
 // Staff are asked about each added item, changed sign-up and edited field, and about nothing else.
 spec fn asks_what_it_must(account: Account, pair: Pair, step: Step) -> Bool {
   questions: [Question] = if step is :ask(asked) { asked } else { [] }
-  (step is :ask(_)) == (questions.size > 0)
-    and (every item in pair.items { needs_owner(account, item) == questions.has(:item(item)) })
+  (step is :ask(_)) == (questions.size > 0) and are_the_due_questions(account, pair, questions)
+}
+
+spec fn are_the_due_questions(account: Account, pair: Pair, questions: [Question]) -> Bool {
+  (every item in pair.items { needs_owner(account, item) == questions.has(:item(item)) })
     and (every item in pair.items {
       needs_doer(account, item) == questions.has(:changed_signup(item))
     })
@@ -43,12 +46,14 @@ spec fn needs_doer(account: Account, item: Item) -> Bool {
 }
 
 spec fn was_kept_for_both(account: Account, key: ItemKey) -> Bool {
-  account.first_owner(key) is some(first) and any double, kept in account.kept_for {
-    kept == key
-      and account.voided.has(double)
-      and account.first_owner(double) is some(other)
-      and other != first
-  }
+  any double, kept in account.kept_for { kept == key and were_both_booked(account, kept, double) }
+}
+
+spec fn were_both_booked(account: Account, kept: ItemKey, double: ItemKey) -> Bool {
+  account.voided.has(double)
+    and account.first_owner(kept) is some(first)
+    and account.first_owner(double) is some(other)
+    and other != first
 }
 
 // Whether a value of the survivor's is neither its old one nor the merge's, and nobody has said
@@ -97,12 +102,14 @@ spec fn spare_has_its_items(account: Account, pair: Pair) -> Bool {
   }
 }
 
-// Whoever attended or canceled a kept sign-up has it, and whoever gave it up has its double, unless
-// staff agreed to leave it.
+// The spare has each kept sign-up that it attended or canceled, and whoever gave one up has its
+// double, unless staff agreed to leave it.
 spec fn trades_are_made(account: Account, pair: Pair) -> Bool {
   every item in pair.items {
-    if owner_by_trade(account, item.key()) is some(owner) {
-      item.volunteer == owner or account.left.has(item.key())
+    key = item.key()
+    if owner_by_trade(account, key) is some(owner)
+        and account.doers.get(key) != account.survivor.id {
+      item.volunteer == owner or account.left.has(key)
     }
   }
 }
@@ -258,7 +265,10 @@ spec fn is_undisturbed(account: Account, pair: Pair) -> Bool {
     and account.left.is_empty()
     and account.rebooked.is_empty()
     and account.dropped.is_empty()
-    and every item in pair.items { account.explains(item) }
+    and (every item in pair.items { account.explains(item) })
+    and every _, kept in account.kept_for {
+      account.items.get(kept) is some(was) and not was.is_void and not was.is_attended()
+    }
 }
 
 // Nothing is asked about items, and each is exactly as it began once the step has been taken.
@@ -323,6 +333,102 @@ spec fn is_displaced(
   }
 }
 
+// Whether the spare has booked the shift again, and staff have left none of its sign-ups.
+spec fn is_contested(account: Account, pair: Pair, slot: Slot?) -> Bool {
+  (any item in pair.items {
+    account.rebooked.has(item.key()) and is_spares_booking(account, item) and item.slot() == slot
+  }) and not is_booked_by(account, pair, account.left, slot)
+}
+
+spec fn is_booked_by(account: Account, pair: Pair, keys: Set<ItemKey>, slot: Slot?) -> Bool {
+  any item in pair.items {
+    keys.has(item.key()) and is_spares_booking(account, item) and item.slot() == slot
+  }
+}
+
+spec fn give_way_to_better(account: Account, pair: Pair, dropped: Set<ItemKey>) -> Bool {
+  every item in pair.items {
+    if dropped.has(item.key()) {
+      is_spares_booking(account, item)
+        and is_contested(account, pair, item.slot())
+        and any kept in pair.items {
+          is_spares_booking(account, kept)
+            and not dropped.has(kept.key())
+            and kept.slot() == item.slot()
+            and (kept.is_attended() or not item.is_attended())
+        }
+    }
+  }
+}
+
+spec fn leave_one_each(account: Account, pair: Pair, dropped: Set<ItemKey>) -> Bool {
+  every item in pair.items {
+    every other in pair.items {
+      if is_spares_booking(account, item)
+          and is_spares_booking(account, other)
+          and item.slot() == other.slot()
+          and is_contested(account, pair, item.slot()) {
+        item == other or dropped.has(item.key()) or dropped.has(other.key())
+      }
+    }
+  }
+}
+
+// The batch writes just the items that aren't yet as they should be.
+spec fn restores_all(
+  account: Account,
+  pair: Pair,
+  dropped: Set<ItemKey>,
+  revived: Set<ItemKey>,
+  batch: [Write],
+) -> Bool {
+  (every write in batch {
+    if write is :item(change) {
+      pair.items.has(change.before)
+        and change.after == restored(account, change.before, dropped, revived)
+    }
+  })
+    and every before in pair.items {
+      after = restored(account, before, dropped, revived)
+      after == before or batch.has(:item(ItemWrite { before, after }))
+    }
+}
+
+proof fn voids_are_replaced(
+  account: Account,
+  pair: Pair,
+  dropped: Set<ItemKey>,
+  revived: Set<ItemKey>,
+  batch: [Write],
+) {
+  require restores_all(account, pair, dropped, revived, batch)
+  require give_way_to_better(account, pair, dropped) and leave_one_each(account, pair, dropped)
+  require every item in pair.items {
+    if is_due_back(account, dropped, item) and not revived.has(item.key()) {
+      is_displaced(account, pair, dropped, revived, item)
+    }
+  }
+
+  require every item in pair.items {
+    if revived.has(item.key()) { is_due_back(account, dropped, item) }
+  }
+
+  claim voids_only_for_rebooking(account, pair, batch)
+
+  // The one that's kept has no rival left to displace it.
+  prove every kept in pair.items {
+    if is_spares_booking(account, kept)
+        and is_contested(account, pair, kept.slot())
+        and not dropped.has(kept.key()) {
+      will_count(dropped, revived, kept)
+    }
+  }
+
+  prove every item in pair.items {
+    is_left_by(batch, pair, restored(account, item, dropped, revived))
+  }
+}
+
 proof fn batch_doubles_nothing(
   account: Account,
   pair: Pair,
@@ -331,18 +437,7 @@ proof fn batch_doubles_nothing(
   batch: [Write],
 ) {
   require shares_only_as_before(account, pair, dropped, revived)
-  require every write in batch {
-    if write is :item(change) {
-      pair.items.has(change.before)
-        and change.after == restored(account, change.before, dropped, revived)
-    }
-  }
-
-  require every before in pair.items {
-    after = restored(account, before, dropped, revived)
-    after == before or batch.has(:item(ItemWrite { before, after }))
-  }
-
+  require restores_all(account, pair, dropped, revived, batch)
   claim doubles_nothing(account, pair, batch)
 
   prove every item in pair.items {
@@ -364,6 +459,7 @@ proof fn no_shift_is_lost(
   dropped: Set<ItemKey>,
   revived: Set<ItemKey>,
 ) {
+  require give_way_to_better(account, pair, dropped)
   require every item in pair.items { restored(account, item, dropped, revived) == item }
   require every item in pair.items {
     if is_due_back(account, dropped, item) and not revived.has(item.key()) {
@@ -374,6 +470,12 @@ proof fn no_shift_is_lost(
   claim loses_no_shift(account, pair)
 }
 
+proof fn no_item_is_in_doubt(account: Account, pair: Pair) {
+  require is_undisturbed(account, pair)
+  claim every item in pair.items { not needs_owner(account, item) }
+  claim every item in pair.items { not needs_doer(account, item) }
+}
+
 proof fn restoring_reverses(
   account: Account,
   pair: Pair,
@@ -381,6 +483,7 @@ proof fn restoring_reverses(
   revived: Set<ItemKey>,
 ) {
   require account.is_about(pair) and is_undisturbed(account, pair)
+  require give_way_to_better(account, pair, dropped)
   require every item in pair.items {
     if revived.has(item.key()) {
       is_due_back(account, dropped, item)

@@ -56,17 +56,9 @@ pub fn next_step(account: Account, pair: Pair) -> Step {
   claim if result is :done { rebookings_count_once(account, pair) }
   claim if is_undisturbed(account, pair) { reverses_merge(account, pair, result) }
 
-  added = pair.items.filter(item => is_unexplained(account, item))
-  edited = Field.all.filter(field => is_edited(account, field, pair.survivor.get(field)))
-  shared = kept_for_both(account)
-  changed = pair.items.filter(item => shared.has(item.key()) and is_changed(account, item))
-  if not added.is_empty() or not edited.is_empty() or not changed.is_empty() {
-    return :ask(
-      edited.map(field => Question.field(field))
-        + added.map(item => Question.item(item))
-        + changed.map(item => Question.changed_signup(item))
-    )
-  }
+  questions = open_questions(account, pair)
+  proof if is_undisturbed(account, pair) { no_item_is_in_doubt(account, pair) }
+  if not questions.is_empty() { return :ask(questions) }
 
   dropped = superseded(account, pair)
   revived = revivals(account, pair, dropped)
@@ -76,9 +68,22 @@ pub fn next_step(account: Account, pair: Pair) -> Step {
     item_writes(account, pair, dropped, revived),
   )
   proof batch_doubles_nothing(account, pair, dropped, revived, batch)
+  proof voids_are_replaced(account, pair, dropped, revived, batch)
   proof if batch.is_empty() { no_shift_is_lost(account, pair, dropped, revived) }
   proof if is_undisturbed(account, pair) { restoring_reverses(account, pair, dropped, revived) }
   if batch.is_empty() { :done } else { :send(batch) }
+}
+
+fn open_questions(account: Account, pair: Pair) -> List<Question> {
+  claim are_the_due_questions(account, pair, result)
+
+  edited = Field.all.filter(field => is_edited(account, field, pair.survivor.get(field)))
+  added = pair.items.filter(item => is_unexplained(account, item))
+  shared = kept_for_both(account)
+  changed = pair.items.filter(item => shared.has(item.key()) and is_changed(account, item))
+  edited.map(field => Question.field(field))
+    + added.map(item => Question.item(item))
+    + changed.map(item => Question.changed_signup(item))
 }
 
 // This is the reverse of a merge's order, and for the same reasons.
@@ -121,6 +126,11 @@ fn kept_for_both(account: Account) -> Set<ItemKey> {
 
   var shared = Set<ItemKey>()
   for double, kept in account.kept_for {
+    invariant every key in shared { was_kept_for_both(account, key) }
+    invariant every done, key in account.kept_for {
+      _rest.has(done) or not were_both_booked(account, key, done) or shared.has(key)
+    }
+
     first = account.first_owner(kept) else continue
     other = account.first_owner(double) else continue
     if account.voided.has(double) and first != other { shared.add(kept) }
@@ -186,6 +196,18 @@ fn seat_afterward(account: Account, item: Item) -> Seat? {
   Seat { owner: owner_afterward(account, item), slot: try item.slot() }
 }
 
+fn seats_of(account: Account, items: [Item]) -> Set<Seat> {
+  claim every seat in result {
+    any item in items { seat_afterward(account, item) == seat }
+  }
+
+  claim every item in items {
+    if seat_afterward(account, item) is some(seat) { result.has(seat) }
+  }
+
+  Set.of(items.filter_map(item => seat_afterward(account, item)))
+}
+
 // Whether it's only void because of the merge or its undo, and may be brought back.
 fn is_revivable(account: Account, item: Item) -> Bool {
   key = item.key()
@@ -204,22 +226,45 @@ fn is_spares_booking(account: Account, item: Item) -> Bool {
 // Returns the sign-ups that give way where the spare has booked a shift again. The one that counts
 // is the newest that's attended, or else the newest.
 pub fn superseded(account: Account, pair: Pair) -> Set<ItemKey> {
+  claim give_way_to_better(account, pair, result)
+  claim leave_one_each(account, pair, result)
+
   bookings = pair.items.filter(item => is_spares_booking(account, item))
   best = best_bookings(account, bookings)
-  rebooked = slots_of(bookings.filter(item => account.rebooked.has(item.key())))
+  contested = contested_slots(account, pair)
+  losers = bookings.filter(item => contested.has(item.slot()) and best.get(item.slot()) != item)
+  dropped = Set.of(losers.map(item => item.key()))
+  prove every item in pair.items { dropped.has(item.key()) == losers.has(item) }
+  prove every item in bookings {
+    best.get(item.slot()) is some(kept) and pair.items.has(kept) and not dropped.has(kept.key())
+  }
 
-  // If the server won't void one, the others mustn't be lost to it.
-  stuck = slots_of(bookings.filter(item => account.left.has(item.key())))
-  losers = bookings.filter(item => {
-    rebooked.has(item.slot()) and not stuck.has(item.slot()) and best.get(item.slot()) != item
-  })
-
-  Set.of(losers.map(item => item.key()))
+  dropped
 }
 
-fn slots_of(items: [Item]) -> Set<Slot?> { Set.of(items.map(item => item.slot())) }
+fn contested_slots(account: Account, pair: Pair) -> Set<Slot?> {
+  claim every slot: Slot? { result.has(slot) == is_contested(account, pair, slot) }
+
+  rebooked = booked_slots(account, pair, Set.of(account.rebooked.keys()))
+
+  // If the server won't void one, the others mustn't be lost to it.
+  rebooked.difference(booked_slots(account, pair, account.left))
+}
+
+// Returns the slots that the spare could have by these sign-ups.
+fn booked_slots(account: Account, pair: Pair, keys: Set<ItemKey>) -> Set<Slot?> {
+  claim every slot: Slot? { result.has(slot) == is_booked_by(account, pair, keys, slot) }
+
+  bookings = pair.items.filter(item => keys.has(item.key()) and is_spares_booking(account, item))
+  Set.of(bookings.map(item => item.slot()))
+}
 
 fn best_bookings(account: Account, bookings: [Item]) -> Map<Slot?, Item> {
+  claim every slot, kept in result { bookings.has(kept) and kept.slot() == slot }
+  claim every item in bookings {
+    result.get(item.slot()) is some(kept) and (kept.is_attended() or not item.is_attended())
+  }
+
   var best = Map<Slot?, Item>()
   for item in bookings {
     if best.get(item.slot()) is some(kept) and rank(account, kept) >= rank(account, item) {
@@ -257,10 +302,10 @@ fn revivals(account: Account, pair: Pair, dropped: Set<ItemKey>) -> Set<ItemKey>
 
   counting = pair.items.filter(item => not item.is_void and not dropped.has(item.key()))
   newcomers = counting.filter(item => not counted_before(account, item))
-  var filled = Set.of(counting.filter_map(item => seat_afterward(account, item)))
-  var taken = Set.of(newcomers.filter_map(item => seat_afterward(account, item)))
+  var filled = seats_of(account, counting)
+  var taken = seats_of(account, newcomers)
   outsiders = counting.filter(item => not counted_at_reopening(account, item))
-  var taken_by_outsider = Set.of(outsiders.filter_map(item => seat_afterward(account, item)))
+  var taken_by_outsider = seats_of(account, outsiders)
   var revived = Set<ItemKey>()
   for at, item in pair.items {
     invariant every i, other in pair.items {
@@ -347,6 +392,10 @@ fn is_edited(account: Account, field: Field, value: Text?) -> Bool {
 }
 
 fn volunteer_writes(account: Account, pair: Pair) -> List<VolunteerWrite> {
+  claim every change in result {
+    change.before == pair.survivor or change.before == pair.spare
+  }
+
   claim if account.is_about(pair) {
     every change in result { is_fair_to(account, change) }
   }
