@@ -317,6 +317,17 @@ pub fn Account.reopen(edit self, pair: Pair) {
 pub fn Account.note_rebookings(edit self, pair: Pair) {
   claim identical(self, Account { ..old self, rebooked: @rebooked })
 
+  // No new sign-up on the spare is missed, and none is noted if nothing has been added or changed.
+  claim every older in pair.items {
+    every newer in pair.items {
+      if (old self).is_booked_again(older, newer) { @rebooked.has(newer.key()) }
+    }
+  }
+
+  claim if @owners.is_empty() and every item in pair.items { (old self).explains(item) } {
+    identical(@rebooked, old @rebooked)
+  }
+
   // One that's with the spare was never taken, unless the latest batch has just given it back.
   just_sent = Set.of(@in_flight.map(revision => revision.subject))
   signups = pair.items.filter(item => item.kind() is :signup)
@@ -329,6 +340,14 @@ pub fn Account.note_rebookings(edit self, pair: Pair) {
   for item in gained.sorted_by(found => found.id) {
     if not @rebooked.has(item.key()) { @rebooked[item.key()] = @rebooked.size + 1 }
   }
+}
+
+spec fn Account.is_booked_again(self, older: Item, newer: Item) -> Bool {
+  older.kind() is :signup
+    and older.volunteer == @survivor.id
+    and @took(older)
+    and newer.slot() == older.slot()
+    and @is_gain_of_spare(newer)
 }
 
 // Whether the item counts and is the spare's, though that wasn't so when the merge first saw it.

@@ -159,6 +159,16 @@ fn approved_account(
 }
 
 fn carry_out(server: Center, store: Archive, earlier: [Account], approved: Account) {
+  // Staff are never told that nothing was merged once a change has been sent.
+  claim before warn_of_no_merge { not Center.apply called }
+
+  // A merge is only announced once it has been saved under that number.
+  claim if succeeds {
+    last Archive.save(_, saved) returned _
+      and saved.number == approved.number
+      and saved.stage is :merged
+  }
+
   var account = copy approved
   {
     account = batches.cancel_in_flight(server, store, account)
@@ -424,6 +434,8 @@ fn send_batches(server: Center, store: Archive, edit account: Account) -> Pair {
   }
 
   for _ in 0..batches.max_batches {
+    invariant not Center.apply called or not account.in_flight.is_empty()
+
     pair = server.pair(account.survivor.id, account.spare.id)
     if pair.survivor.is_retired {
       fail error.other("volunteer {pair.survivor.id} has been retired")
