@@ -34,10 +34,14 @@ def register(name, **fields):
     return add("volunteers", name=name, retired=False, registered=at(0), updated=at(0), **{**blanks, **fields})
 
 
+def book(volunteer, shift, place="Pantry", attended=False):
+    times = {"start": at(8 * shift), "end": at(8 * shift + 3)}
+    return add("signups", volunteer=volunteer, void=False, shift=shift, place=place, **times, attended=attended)
+
+
 def work(volunteer, shift, minutes, place="Pantry"):
-    item = {"volunteer": volunteer, "void": False, "shift": shift}
-    add("signups", **item, place=place, start=at(8 * shift), end=at(8 * shift + 3), attended=True)
-    add("hours", **item, date=at(8 * shift)[:10], minutes=minutes)
+    book(volunteer, shift, place, attended=True)
+    add("hours", volunteer=volunteer, void=False, shift=shift, date=at(8 * shift)[:10], minutes=minutes)
 
 
 def word():
@@ -147,6 +151,25 @@ added = add("certificates", volunteer=1, void=False, course="CPR")
 run("undo", 1, answers=f"{twins[0]}\n")
 before["certificates"].append({**tables["certificates"][added], "version": 0, "volunteer": twins[0]})
 assert state() == before
+
+# Two people share all their bookings, and are merged by mistake. The spare's owner attends each shift,
+# and books half of them again.
+first, second, third = range(DUPLICATES + 1, DUPLICATES + 4)
+other_signups = tables["signups"].copy()
+kept = [book(first, shift) for shift in range(SHIFTS)]
+doubles = [book(second, shift) for shift in range(SHIFTS)]
+run("merge", first, second, "--keep", first, "--yes")
+for number in kept:
+    tables["signups"][number].update(attended=True, version=2)
+again = [book(second, shift) for shift in range(0, SHIFTS, 2)]
+book(second, SHIFTS)
+book(third, SHIFTS, place="Park")
+assert run("preview", first, third)[-1].startswith("These may be two people")
+printed = collections.Counter(line.split()[0] for line in run("undo", 2, answers=f"{second}\n" * SHIFTS))
+assert printed == {"Changed": SHIFTS, "Does": SHIFTS, "Not": len(again), "Merge": 1}, printed
+for numbers, ending in [(kept, (second, False)), (doubles, (first, False)), (again, (second, True))]:
+    assert {(tables["signups"][n]["volunteer"], tables["signups"][n]["void"]) for n in numbers} == {ending}
+tables["signups"] = other_signups
 
 # Triage marks a tenth of the pairs, skips a tenth and merges the rest. Each turn reads every account,
 # so the large pair's is put aside, and that pair is merged last.
