@@ -1131,19 +1131,37 @@ test "of three who booked a shift, each has a sign-up once both merges are undon
   })
 }
 
+// Leaves merge 1 with only what an earlier build would have saved.
+fn make_account_older(struck_off: Item? = none) {
+  var account =
+    json.decode_saved<Account>(read_file("merges/1.json") else panic("the merge saved it"))
+  if struck_off is some(item) { _ = account.voided.swap_remove(item.key()) }
+  var older = json.parse(json.encode(account)).tree()
+  for member in "stet_version kept_for stand_ins rebooked dropped doers".words() {
+    expect older.remove(member) is not none
+  }
+
+  write_file("merges/1.json", older.json())
+}
+
 test "an older account's undo also asks about a shared shift, and counts a rebooked one once" {
   after_merging_twins([signup(1, 1, 9), signup(2, 2, 9), signup(3, 2, 7)], () => {
     Peers.put_item(signup(4, 2, 7))
     expect run_command("merge 1 2 --yes").exit_code == 0
-    var older = json.parse(read_file("merges/1.json") else panic("the merge saved it")).tree()
-    for member in "stet_version kept_for stand_ins rebooked dropped doers".words() {
-      expect older.remove(member) is not none
-    }
-
-    write_file("merges/1.json", older.json())
+    make_account_older()
     Peers.put_item(signup(1, 1, 9, attended: true))
     expect unrestored_in(run_command("undo 1", input: "2\n").stdout) == [3]
     expect counting() == [signup(1, 2, 9, attended: true), signup(2, 1, 9), signup(4, 2, 7)]
+  })
+}
+
+test "an older account's undo gives back an attended double that the spare had booked again" {
+  both = [1, 2].map(id => signup(id, id, 7, attended: true))
+  after_merging_twins(both, () => {
+    Peers.put_item(signup(3, 2, 7))
+    expect run_command("merge 1 2 --yes").exit_code == 0
+    make_account_older(struck_off: both[1])
+    expect unrestored_in(run_command("undo 1").stdout) == [3] and counting() == both
   })
 }
 

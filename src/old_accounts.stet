@@ -27,8 +27,8 @@ pub AccountV1 is Json
 
 // Works out both from the items, which are as they were first seen, and in that order.
 fn AccountV1.upgraded(take self) -> Account {
+  (rebooked, struck_off) = @likely_rebookings()
   kept_for = unattended_keepers(@items.values(), @voided)
-  rebooked = @likely_rebookings()
   Account {
     number: @number,
     server: @server,
@@ -42,7 +42,7 @@ fn AccountV1.upgraded(take self) -> Account {
     added: @added,
     counted_at_reopening: @counted_at_reopening,
     moved: @moved,
-    voided: @voided,
+    voided: @voided.union(struck_off),
     kept_for,
     rebooked,
     in_flight: @in_flight,
@@ -55,14 +55,27 @@ fn AccountV1.upgraded(take self) -> Account {
 }
 
 // It doesn't say which items were late. So a sign-up is taken for a late one if it comes after
-// another for its shift, which the merge had moved by the time that it was reopened.
-fn AccountV1.likely_rebookings(self) -> Map<ItemKey, Size> {
-  var rebooked = Map<ItemKey, Size>(), taken = Set<Slot?>()
+// another for its shift, which the merge had taken by the time that it was reopened. Reopening
+// struck that other one off `voided`, so this also returns those that an undo needs for their
+// attendance.
+fn AccountV1.likely_rebookings(self) -> (Map<ItemKey, Size>, Set<ItemKey>) {
+  var rebooked = Map<ItemKey, Size>(), struck_off = Set<ItemKey>()
+  var taken = Set<Slot?>(), attended = Set<Slot?>(), unlisted_doubles = Map<Slot?, ItemKey>()
   for key, item in @items {
-    if item.kind() is not :signup or item.is_void or not @moved.has(key) { continue }
-    if taken.has(item.slot()) { rebooked[key] = rebooked.size + 1 }
-    if @counted_at_reopening.get(key) is some(slot) { taken.add(slot) }
+    if item.kind() is not :signup or item.is_void { continue }
+    slot = item.slot()
+    is_attended_double = item.is_attended() and attended.has(slot)
+    if item.is_attended() { attended.add(slot) }
+    if not @moved.has(key) { continue }
+
+    if unlisted_doubles.get(slot) is some(older) { struck_off.add(older) }
+    if taken.has(slot) or unlisted_doubles.has(slot) { rebooked[key] = rebooked.size + 1 }
+    if @counted_at_reopening.get(key) is some(counted) {
+      taken.add(counted)
+    } else if is_attended_double and not @voided.has(key) and @reopenings > 0 {
+      unlisted_doubles[slot] = key
+    }
   }
 
-  rebooked
+  (rebooked, struck_off)
 }
