@@ -9,7 +9,7 @@ Build it with `stet release -o out/volunteer-merge`, and keep the files in out/ 
     volunteer-merge preview 1 2    # show what merging volunteers 1 and 2 would do
     volunteer-merge merge 1 2      # show the same, ask, and merge them
     volunteer-merge history        # list past merges, with their numbers
-    volunteer-merge undo 1         # reverse merge 1, asking whose each later addition is
+    volunteer-merge undo 1         # reverse merge 1, asking whose each later change is
     volunteer-merge mark 1 2       # record that 1 and 2 are two people
     volunteer-merge unmark 1 2     # remove that mark
     volunteer-merge marks          # list the marks
@@ -25,9 +25,13 @@ A mark keeps two people out of the suggestions and stops their merge, whatever t
 
 A shift keeps just one entry of hours. If a record has several that add up to more, the plan says `Shift 7 would drop from 330 to 180 minutes.` and `merge` declines. Correct the entries on the server, or add `--allow-lost-hours`.
 
-If a merge or an undo is cut off, run it again to finish it. An unfinished merge can also be undone.
+If a merge or an undo is cut off, run it again to finish it. An unfinished merge can also be undone. One that fails before its approval is saved says `Nothing was merged.` and has no number, so run it again with the same options.
 
-If items reach the retired spare later, run the same `merge` again. It shows a plan for them, asks, and adds them to that merge, so its undo gives them back too.
+If items reach the retired spare later, run the same `merge` again. It shows a plan for them, asks, and adds them to that merge, so its undo gives them back too. Late hours are added to what the spare had for that shift, so they may need `--allow-lost-hours`. Until they're moved, its bookings count as the survivor's when a clash is looked for.
+
+If the spare booked a shift again after the merge took its sign-up, an undo lets the newer one count, unless only the older is attended. The other is void, and is reported as "Not as it was".
+
+If both had booked a shift, and the sign-up that was kept has since been attended or canceled, an undo prints `Changed since the merge:` and asks whose it is. Name the one who came or canceled, and the other gets the remaining sign-up.
 
 Accounts and marks are JSON files in `MERGE_ACCOUNTS`, or else in ~/.local/share/volunteer-merge. They hold personal details, so only their owner can read them. **Run every merge for a server from the same folder, and back it up:** it's the only way to undo one, the only record of the marks, and what keeps two merges from running at once.
 
@@ -58,26 +62,29 @@ An old merge is kept, with a warning, while it or its undo is unfinished. Finish
 - Hours outside any shift are all kept, so work that was logged on both records counts twice.
 - A merge doesn't ask again after its approval, even if a clash or a second entry of hours appears, or the spare's fields are edited. If someone voids the item that was kept, the shift is left uncounted, with a warning.
 - An undo leaves the spare without a shift, and only reports "Not as it was", in two cases. One is a double that someone gave back to the spare by hand. The other is the first spare's double in a chain of two merges, if a newer item for its shift kept it void when the second was undone.
+- An undo gives the attendance of a shared shift to just one of the two. If both came, mark the other on the server afterward.
+- If the server won't void the spare's second sign-up for a shift, and you agree to leave it, both may count.
 - A field that's changed after a merge and then changed back counts as unchanged, and so as old as it was.
 - A mark only binds this program, from the version that added marks. It doesn't stop anyone from moving items on the server by hand.
 - `forget` replaces files, and doesn't wipe the disk blocks that they were in.
-- Builds from before `forget` can't read the accounts that this one saves, and stop with exit 3.
+- Earlier builds can't read the accounts that this one saves, and stop with exit 3.
+- Their accounts don't say which items were late, so an undo goes by the order in which they were first seen. If such a merge took late items, two sign-ups that the spare always had for one shift may be taken for a shift that it booked again. One that it booked again before the merge had ended is missed.
 - Each turn of `triage` reads all the accounts, which takes about a tenth of a second with 11 MB of them.
 
 ## What's proved
 The numbers are those of the rules in NOTES.md. Only the part of each rule that's given here is proved, and REVIEWS.md has cases in which the rest fails. Several rules share these gaps:
 - They suppose that the server keeps to API.md.
 - They're about what the program decides from what it has read. It's only tested that it reads every account and mark in the folder, that a merge or an undo reads every item, and that a PATCH, a saved file or a printed line says what was decided.
-- Rules 5 and 6 go by the account's record of whose each item was, and of what was moved and voided. Once anyone else has added or changed an item, it's only tested that a merge keeps that record right. That includes any merge of late items.
+- Rules 5 and 6 go by the account's record of whose each item was, of what was moved and voided, and of which sign-ups were kept for a double or booked again. Once anyone else has added or changed an item, it's only tested that a merge keeps that record right. That includes any merge of late items.
 - Rules 5 to 7 don't cover someone else's change that looks just like one which the program had planned (see Limits).
 
 1. **Each shift counts once.** Combining two histories leaves no shift with two sign-ups or two entries of hours. It loses no booking, no attendance and no shift's longest entry, and it only voids an item that has a double. A merge's writing only ends in success once a fresh read shows the survivor active, the spare retired, every item with the survivor and no doubles. `merge` never exits with 0 if its latest read shows an item with the spare.
 2. **Records that clash aren't suggested.** Two records clash if they're booked at different places at the same moment.
-   - `suggest` only prints a pair after fetching each record's sign-ups and finding no clash. No sign-up on a fetched page is left out, and each line begins with the two who were checked. Sign-ups that have reached a retired spare aren't checked for its survivor.
+   - `suggest` only prints a pair after fetching each record's sign-ups and finding no clash. No sign-up on a fetched page is left out, and each line begins with the two who were checked. That includes the sign-ups on each record that was merged into them, through any chain, unless it's gone or active again. Telling that from the server's answer is only tested.
    - Every likely pair with no clash is printed, unless a mark holds it apart, or one of the two is in a merge or an undo that's under way, or has a record or an item that breaks API.md. Which records break it, and the warnings, are only tested.
 3. **Only what staff approved changes.**
    - A merge only goes ahead after a typed yes, a `--yes`, the answer `merge` in triage, or from the saved account of an unfinished one. `suggest`, `preview`, `history`, `mark`, `unmark`, `marks` and `forget` send no changes.
-   - If the two were booked at different places at once when the plan was shown, it also needs `--allow-clash`.
+   - If the two were booked at different places at once when the plan was shown, it also needs `--allow-clash`. For a new merge, that includes the bookings on their retired records.
    - Late items need the same approval, after a line for each item that would change. They join the saved account of their merge, only if no later merge that isn't undone shares a volunteer with it, and no text field is written for them.
    - It's of the two volunteers that staff named. Before they're asked about a new merge, they get a line for the survivor and for each field and item that would change. The account has that survivor, spare and field changes, and the merge writes no other text field. Items are planned again from each read, so later arrivals are merged without being shown.
    - The plan of a new merge leaves the survivor with each value that `--take` picked, and gives it no other blank. Reading the option is only tested.
@@ -85,16 +92,17 @@ The numbers are those of the rules in NOTES.md. Only the part of each rule that'
    - Every change is to one of the account's two volunteers, or to an item that one of them had at the latest read, and gives nothing to anyone else. The only other writes are empty PATCHes, for what the account lists as in flight.
 4. **It's written down first.** No change is sent until the account has been saved, and a merge's account names each move, void and new field value before it's sent. Each write waits for the one before it to land. Before a later run plans anything, it cancels the write that may still be on its way, with an empty PATCH. If the server refuses that, it only goes on after a typed yes.
 5. **An undo gives back what the merge moved.**
-   - If nobody else has changed or added an item, the undo's plan puts each one back exactly as it was, wherever the merge or the undo was cut off. After a cut-off, the program takes it that the write which it canceled, and those after it, never landed. That's only tested.
-   - Whatever others have done, it only ends once a fresh read shows the spare active, no moved item with the survivor, and each of the survivor's fields either as it was or with an edit that staff said is its own. A double that the merge voided only stays void on the survivor if another of its items counts for that shift, even a shorter one. The exception is an item that the server refused, and that staff agreed to leave.
+   - If nobody else has changed or added an item, the undo's plan puts each one back exactly as it was, wherever the merge or the undo was cut off. After a cut-off, the program takes it that the write which it canceled, and those after it, never landed. That's only tested, and so is that the account notes no attended sign-up as one to ask about.
+   - Whatever others have done, it only ends once a fresh read shows the spare active, no moved item with the survivor unless it was traded, and each of the survivor's fields either as it was or with an edit that staff said is its own. A double that the merge voided only stays void on the survivor if another of its items counts for that shift, even a shorter one. The exception is an item that the server refused, and that staff agreed to leave.
    - If others have changed or added items, it isn't proved that the spare gets each shift back, or that everyone does once a chain of merges is undone. They may not (see Limits and REVIEWS.md).
-   - It never voids an item. It never revives one for someone who, at the latest read, has that shift by another, with two exceptions. One is if each of the two counted for that person when the merge first saw it, so an old item and a late one can both come back. The other is if both counted on the survivor when late items were approved.
-6. **An undo asks about added items and edited fields.**
-   - Before it plans a change or ends, it asks about each item on the survivor that wasn't its own at the approval or moved there by the merge, and about each field whose value is neither the old one nor the merge's. It doesn't ask about a change to an existing item, such as a mark of attendance or a cancellation.
+   - It only voids a sign-up of the spare's, for a shift that's noted as booked again, and its plan then leaves the spare another for that shift, which is attended if that one was. It doesn't end while a sign-up that's so noted counts beside another of the spare's, unless staff agreed to leave one. That it's the newer which counts is only tested.
+   - It never revives an item for someone who, at the latest read, has that shift by another, with two exceptions. One is if each of the two counted for that person when the merge first saw it, so old hours and late ones can both come back. The other is if both counted on the survivor when late items were approved.
+6. **An undo asks about added items, shared shifts and edited fields.**
+   - Before it plans a change or ends, it asks about each item on the survivor that wasn't its own at the approval or moved there by the merge, and about each field whose value is neither the old one nor the merge's. It also asks about each sign-up on the survivor that's noted as kept for both, and is now attended or canceled. It asks about no other change to an item.
    - An owner is only ever recorded from the id that staff typed in answer to that question.
-   - An item only changes hands if the merge took it from the spare, or staff said that it's the spare's, and the undo doesn't end until it has or staff have agreed to leave it. The spare only gets a field value that staff said is its own, and does get it unless its own field has changed since that answer.
+   - An item only changes hands if the merge took it from the spare, staff said that it's the spare's, or it's traded because of their answer, and the undo doesn't end until it has or staff have agreed to leave it. The spare only gets a field value that staff said is its own, and does get it unless its own field has changed since that answer.
 7. **No write is blind.** Each change is made from an item or a volunteer exactly as it was at the latest read, and its PATCH has that version in `If-Match`. There's no other way for the program to write to the server.
-8. **No shift drops below either record's minutes.** Without `--allow-lost-hours`, a plan is only approved if it leaves each shift with at least the minutes that either record had when the plan was shown, counting exact repeats once. The two records' minutes aren't added together, so a late entry isn't added to one that the merge has already moved. That no other plan is declined for this, and the lines that name the shifts, are only tested.
+8. **No shift drops below either record's minutes.** Without `--allow-lost-hours`, a plan is only approved if it leaves each shift with at least the minutes that either record had when the plan was shown, counting exact repeats once. For a shift with a late entry, the spare's minutes include those that the account says the merge took from it. The two records' minutes aren't added together. That no other plan is declined for this, and the lines that name the shifts, are only tested.
 9. **Two people stay two.**
    - No pair is suggested, and no merge is begun or given late items, if a mark holds it apart as of the latest read of the marks and the accounts. That follows chains of any length. Any other merge leaves two marked people on separate records, if they were before.
    - Forgetting a merge leaves each mark holding apart just the pairs that it did.
@@ -106,6 +114,7 @@ The numbers are those of the rules in NOTES.md. Only the part of each rule that'
     - Its merges are written down and sent by the same code as any other, so rules 1, 4, 5 and 7 cover them.
 11. **A forgotten account has no details.** All that `forget` saves is accounts with no name, text field or item, and it only succeeds once it has saved one for each merge that began before the date. The exceptions are a merge that's unfinished or half undone, and one that would have to be undone before another that's kept. A forgotten merge is never undone or given late items, and its number is never given out again. That no other file still has the details is only tested.
 12. **Forgetting takes nothing else.** It makes no call to the server. It only forgets a merge that began before the date and has ended, after showing its line, and after a typed yes or a `--yes`. It never forgets one that would have to be undone before another that it keeps. That the undo then works as before is only tested.
+13. **A number means one merge.** A new merge's number is higher than any in the accounts that were read, and a merge only succeeds once its account is saved under that number. Once it has sent a change, its failure is never reported as `Nothing was merged.` That it's only called unfinished if `history` agrees is only tested.
 
 ## What's checked as it runs
 - The server sent the volunteer that was asked for, listed only that volunteer's items, and gave no shift an end before its start.
@@ -119,7 +128,8 @@ The numbers are those of the rules in NOTES.md. Only the part of each rule that'
 - That a forgotten merge is left out of `history`, dates no value and raises no warning.
 - Which pairs triage asks about and in what order, its counts, `keep` and `take`, and that it holds nothing up while it waits. Generated answers are compared with a model, and so are generated marks, merges and undos.
 - That a merge or an undo does finish, and a merge can be undone, after a lost or late call, a kill, a power cut or a failing disk, with someone else's edit between a read and a write, with a second run at the same time, and on a server that takes as few as two writes from each run.
-- That an undo gives late items back exactly as they were, along with the survivor's own entries that merging them voided.
+- That an undo gives late items back exactly as they were, apart from a shift that was booked again, along with the survivor's own entries that merging them voided.
+- Which sign-ups a merge notes as kept for both, that a traded double counts again for the spare, following a trade through a chain of merges, and undoing what earlier builds saved. Generated bookings, changes and late hours are compared with models.
 - That a double which someone cancels ahead of a cut-off merge stays canceled.
 - Which registrations look alike, which record survives, which field values win and how old each is, the order in which merges may be undone, and the wording of what's printed.
-- The built program, against a stand-in server with 50,000 volunteers, a pair that has 8,000 items and 4,000 late ones, a triage of 497 pairs, and forgetting its merges. It has never been run against a real center's server.
+- The built program, against a stand-in server with 50,000 volunteers, a pair that has 8,000 items and 4,000 late ones, an undo that trades 2,000 shifts, a triage of 497 pairs, and forgetting its merges. It has never been run against a real center's server.

@@ -1,4 +1,5 @@
 # Reviews
+Each review describes the program as it was then. Bugs 1, 2, 3, 6 and 7 have since been mended, and so have the gaps about a shared sign-up and about a late booking that kept an attended one void.
 
 ## 2027-01-07, of 1faf7d9
 I read the code, and ran the built program against a stand-in server that was written from API.md. These turned up no bug:
