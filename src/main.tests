@@ -25,6 +25,14 @@ fn with_center(volunteers: [Volunteer], items: [Item], story: fn()) {
   scenarios.run(main, autostart: false, settings: settings, story)
 }
 
+// Runs the command with no settings, so one whose options are right complains of CENTER_URL.
+fn expect_usage_error(arguments: Str, complaint: Str, input: Str = "") {
+  scenarios.run(main, autostart: false, () => {
+    run = run_command(arguments, input: input)
+    expect run.exit_code == 2 and run.stdout == "" and run.stderr.contains(complaint)
+  })
+}
+
 // Ann has registered twice, as 1 and 2.
 fn people() -> List<Volunteer> {
   [
@@ -85,6 +93,10 @@ fn merged() -> State {
 
 // ## Suggesting
 
+fn triplets() -> List<Volunteer> {
+  [1, 2, 3].map(id => Volunteer { ..volunteer(id, "Ann Lee"), phone: "555-0101" })
+}
+
 test "likely duplicates are listed, from every page" {
   third_bo = Volunteer { ..volunteer(5, "Park, Bo"), email: "bo@example.org" }
   with_center(people() + [volunteer(9, "Cy"), third_bo], [signup(1, 1, 9), signup(2, 2, 9)], () => {
@@ -101,14 +113,13 @@ test "likely duplicates are listed, from every page" {
 test "people who are booked at different places at once aren't suggested" {
   earlier = [signup(1, 2, 1), signup(2, 2, 3), signup(3, 2, 5), signup(4, 2, 7)]
   with_center(people(), earlier + [signup(5, 1, 12), signup(6, 2, 13, place: "Park")], () => {
-    expect run_command("suggest") == CommandResult { stdout: "No likely duplicates.\n" }
+    expect run_command("suggest") == CommandResult { stdout: no_duplicates }
   })
 }
 
 test "a clash only rules out its own pair" {
-  triplets = [1, 2, 3].map(id => Volunteer { ..volunteer(id, "Ann Lee"), phone: "555-0101" })
   (first, second) = each((1, 2), (1, 3), (2, 3))
-  with_center(triplets, [signup(1, first, 9), signup(2, second, 9, place: "Park")], () => {
+  with_center(triplets(), [signup(1, first, 9), signup(2, second, 9, place: "Park")], () => {
     others = [(1, 2), (1, 3), (2, 3)].filter(pair => pair != (first, second))
     lines = others.map(((a, b)) => "{a} (Ann Lee) and {b} (Ann Lee): same name, same phone\n")
     expect run_command("suggest") == CommandResult { stdout: lines.join("") }
@@ -231,7 +242,7 @@ test "a merge shows its plan, asks, and then carries it out" {
     expect run_command("merge 2 1", input: "maybe\nY\n")
       == CommandResult { stdout: plan + "Merge them? [y/n]\n".repeat(2) + merge_done }
     expect Peers.state() == merged()
-    expect run_command("suggest").stdout == "No likely duplicates.\n"
+    expect run_command("suggest").stdout == no_duplicates
   })
 }
 
@@ -294,14 +305,10 @@ test "a server that ignores writes doesn't get them forever" {
 
 // ## Hours that would be lost
 
-fn twins() -> List<Volunteer> {
-  [1, 2].map(id => Volunteer { ..volunteer(id, "Ann Lee"), email: "ann@example.org" })
-}
-
 fn counting() -> List<Item> { Peers.state().items.filter(item => not item.is_void) }
 
 test "a merge that would lose hours says so, and only goes on if staff allow it" {
-  with_center(twins(), [hours(1, 1, 7, 180), hours(2, 1, 7, 150), certificate(1, 2, "CPR")], () => {
+  with_center(anns(2), [hours(1, 1, 7, 180), hours(2, 1, 7, 150), certificate(1, 2, "CPR")], () => {
     preview = run_command("preview 1 2")
     expect preview.exit_code == 0
     expect preview.stdout.lines().has("Shift 7 would drop from 330 to 180 minutes.")
@@ -319,7 +326,7 @@ test "a merge that would lose hours says so, and only goes on if staff allow it"
 
 test "no hours are lost to an exact repeat, or to an entry that's as long as the rest together" {
   split = [hours(1, 1, 7, 180), hours(2, 1, 7, 150), hours(3, 1, 8, 60), hours(4, 1, 8, 60)]
-  with_center(twins(), split + [hours(5, 2, 7, 330)], () => {
+  with_center(anns(2), split + [hours(5, 2, 7, 330)], () => {
     run = run_command("merge 1 2 --yes")
     expect run.exit_code == 0 and not run.stdout.contains("would drop")
     expect counting() == [hours(3, 1, 8, 60), hours(5, 1, 7, 330)]
@@ -328,7 +335,7 @@ test "no hours are lost to an exact repeat, or to an entry that's as long as the
 
 test "a merge with both a clash and lost hours names both options, and needs both" {
   clashing = [signup(1, 1, 9), signup(2, 2, 9, place: "Park")]
-  with_center(twins(), clashing + [hours(1, 2, 7, 180), hours(2, 2, 7, 150)], () => {
+  with_center(anns(2), clashing + [hours(1, 2, 7, 180), hours(2, 2, 7, 150)], () => {
     advice = run_command("merge 1 2 --yes").stderr
     expect advice.contains("--allow-clash") and advice.contains("--allow-lost-hours")
     expect run_command("merge 1 2 --yes --allow-lost-hours").exit_code == 1 and Peers.patches == 0
@@ -337,14 +344,14 @@ test "a merge with both a clash and lost hours names both options, and needs bot
 }
 
 test "lost hours are only judged when the plan is shown" {
-  with_center(twins(), [hours(1, 1, 7, 180), hours(2, 1, 7, 150)], () => {
+  with_center(anns(2), [hours(1, 1, 7, 180), hours(2, 1, 7, 150)], () => {
     run_until_cut_off("merge 1 2 --yes --allow-lost-hours", "", 0)
     expect run_command("merge 1 2").exit_code == 0 and counting() == [hours(1, 1, 7, 180)]
   })
 }
 
 test "the longest entries that can be read still add up" {
-  with_center(twins(), List.filled_by(200, id => hours(id, 1, 7, (1 << 56) - id)), () => {
+  with_center(anns(2), List.filled_by(200, id => hours(id, 1, 7, (1 << 56) - id)), () => {
     expect run_command("preview 1 2").stdout
       .ends_with("Shift 7 would drop from 14411518807585567300 to 72057594037927936 minutes.\n")
   })
@@ -357,10 +364,7 @@ test "only a merge takes --allow-lost-hours" {
     ("preview 1 2 --allow-lost-hours", "unknown"),
     ("undo 1 --allow-lost-hours", "unknown"),
   )
-  scenarios.run(main, autostart: false, () => {
-    run = run_command(arguments)
-    expect run.exit_code == 2 and run.stdout == "" and run.stderr.contains(complaint)
-  })
+  expect_usage_error(arguments, complaint)
 }
 
 // ## Finishing a merge that was cut off
@@ -381,8 +385,7 @@ test "a merge that was cut off is finished by running it again" {
     cut_off_merge(each(:status(500), :status(409), :status(401), :drop, :stall))
     expect run_command("merge 2 1") == CommandResult { stdout: "Finishing merge 1.\n" + merge_done }
     expect Peers.state() == merged()
-    expect run_command("merge 1 2")
-      == CommandResult { stdout: "2 is already merged into 1, by merge 1.\n" }
+    expect run_command("merge 1 2") == CommandResult { stdout: already_merged }
   })
 }
 
@@ -540,10 +543,7 @@ test "an undo needs the settings, and it, suggest and triage take none of a merg
     ("suggest --allow-clash", "unknown"),
     ("triage --allow-lost-hours", "unknown"),
   )
-  scenarios.run(main, autostart: false, () => {
-    run = run_command(arguments, input: "2\n")
-    expect run.exit_code == 2 and run.stdout == "" and run.stderr.contains(complaint)
-  })
+  expect_usage_error(arguments, complaint, input: "2\n")
 }
 
 test "an item that has gone to someone else is reported, and not taken back" {
@@ -777,8 +777,8 @@ test "of two undos at once, only one asks and writes" {
 
 // ## Items that reach the retired spare
 
-fn after_merging_twins(items: [Item], story: fn()) {
-  with_center(twins() + [volunteer(3, "Ann Lee")], items, () => {
+fn after_merging_anns(items: [Item], story: fn()) {
+  with_center(anns(2) + [volunteer(3, "Ann Lee")], items, () => {
     expect run_command("merge 1 2 --yes --keep 1").exit_code == 0
     story()
   })
@@ -787,7 +787,7 @@ fn after_merging_twins(items: [Item], story: fn()) {
 const already_merged = "2 is already merged into 1, by merge 1.\n"
 
 test "items that reach the retired spare are merged under the same number, and given back" {
-  after_merging_twins([hours(1, 1, 7, 60)], () => {
+  after_merging_anns([hours(1, 1, 7, 60)], () => {
     for item in [hours(2, 2, 7, 90), hours(3, 2, 8, 120), certificate(1, 1, "CPR")] {
       Peers.put_item(item)
     }
@@ -815,7 +815,7 @@ test "items that reach the retired spare are merged under the same number, and g
 }
 
 test "late items aren't merged past a later merge of the same volunteer" {
-  after_merging_twins([], () => {
+  after_merging_anns([], () => {
     expect run_command("merge 1 3 --yes --keep {each(1, 3)}").exit_code == 0
     expect run_command("merge 1 2") == CommandResult { stdout: already_merged }
 
@@ -831,7 +831,7 @@ test "late items aren't merged past a later merge of the same volunteer" {
 }
 
 test "late items get the usual refusals" {
-  after_merging_twins([signup(1, 1, 9)], () => {
+  after_merging_anns([signup(1, 1, 9)], () => {
     (late, option) = each(
       ([signup(2, 2, 9, place: "Park"), certificate(1, 2, "CPR")], "--allow-clash"),
       ([hours(1, 2, 7, 180), hours(2, 2, 7, 150)], "--allow-lost-hours"),
@@ -842,11 +842,11 @@ test "late items get the usual refusals" {
     expect run.exit_code == 1 and run.stderr.contains(option)
     expect run_command("merge 1 2 --yes --keep 2 {option}") == stopped(1, "volunteer 2 is retired")
 
-    Peers.put_volunteer(Volunteer { ..twins()[0], is_retired: true })
+    Peers.put_volunteer(Volunteer { ..anns(2)[0], is_retired: true })
     expect run_command("merge 1 2 --yes {option}") == stopped(1, "volunteer 1 is retired")
     expect Peers.patches == patches
 
-    Peers.put_volunteer(twins()[0])
+    Peers.put_volunteer(anns(2)[0])
     expect run_command("merge 2 1 --yes {option}").exit_code == 0
   })
 }
@@ -857,7 +857,7 @@ fn drops_in(output: Str) -> Text {
 
 test "late hours are added to those that the merge took from the spare" {
   (own, kept) = each((0, 180), (200, 200))
-  after_merging_twins([hours(1, 2, 7, 180), hours(2, 1, 7, own)], () => {
+  after_merging_anns([hours(1, 2, 7, 180), hours(2, 1, 7, own)], () => {
     Peers.put_item(hours(3, 2, 7, 150))
     patches = Peers.patches
     declined = run_command("merge 1 2 --yes")
@@ -874,7 +874,7 @@ test "late hours are added to those that the merge took from the spare" {
 
 test "late hours aren't added to their exact repeat, or to an entry that staff voided or gave away" {
   earlier = each(hours(1, 1, 7, 180), voided(hours(1, 1, 7, 150)), hours(1, 3, 7, 150))
-  after_merging_twins([hours(1, 2, 7, 180)], () => {
+  after_merging_anns([hours(1, 2, 7, 180)], () => {
     for item in [earlier, hours(2, 2, 7, 180)] { Peers.put_item(item) }
     run = run_command("merge 1 2 --yes")
     expect run.exit_code == 0 and drops_in(run.stdout) == ""
@@ -896,7 +896,7 @@ test "late items leave the text fields alone, even one that has been put back as
 }
 
 test "an item that someone gave to the retired spare goes back there as it was" {
-  after_merging_twins([hours(1, 1, 7, 60), hours(2, 1, 8, 60)], () => {
+  after_merging_anns([hours(1, 1, 7, 60), hours(2, 1, 8, 60)], () => {
     given = [hours(1, 2, 7, 60), hours(2, 2, 7, 90)]
     for item in given { Peers.put_item(item) }
     expect run_command("merge 1 2 --yes --allow-lost-hours").exit_code == 0
@@ -906,7 +906,7 @@ test "an item that someone gave to the retired spare goes back there as it was" 
 }
 
 test "entries that counted together until late items were merged come back together" {
-  after_merging_twins([hours(1, 1, 7, 180)], () => {
+  after_merging_anns([hours(1, 1, 7, 180)], () => {
     Peers.put_item(hours(2, 1, 7, each(150, 200)))
     Peers.put_item(hours(3, 2, 7, each(30, 400)))
     before = Peers.state().items
@@ -917,7 +917,7 @@ test "entries that counted together until late items were merged come back toget
 }
 
 test "late items don't bring back a double whose owner has logged that shift again" {
-  after_merging_twins([hours(1, 1, 7, 60), hours(2, 2, 7, 90)], () => {
+  after_merging_anns([hours(1, 1, 7, 60), hours(2, 2, 7, 90)], () => {
     Peers.put_item(hours(3, 1, 7, 120))
     Peers.put_item(certificate(1, 2, "CPR"))
     expect run_command("merge 1 2 --yes --allow-lost-hours").exit_code == 0
@@ -927,7 +927,7 @@ test "late items don't bring back a double whose owner has logged that shift aga
 }
 
 test "an undo gives the spare a late booking in place of the one that the merge voided" {
-  after_merging_twins([signup(1, 1, 9), signup(2, 2, 9)], () => {
+  after_merging_anns([signup(1, 1, 9), signup(2, 2, 9)], () => {
     late = signup(3, 2, 9, attended: each(false, true))
     Peers.put_item(late)
     expect run_command("merge 1 2 --yes").exit_code == 0
@@ -951,7 +951,7 @@ test "whatever fails while late items are merged, that can be finished or undone
 }
 
 test "of two merges of the same late items at once, only one writes" {
-  after_merging_twins([], () => {
+  after_merging_anns([], () => {
     Peers.put_item(hours(1, 2, 7, 60))
     runs = simulate(only: [], () => tasks.map([1, 2], _ => run_command("merge 1 2 --yes")))
     expect runs.count(run => run.stdout == already_merged) == 1
@@ -975,7 +975,7 @@ test "after an undo the spare's newer sign-up counts, unless only the older is a
   (came_first, came_later) = (each(true, false), each(true, false))
   (older, newer) = (signup(1, 2, 7, came_first), signup(2, 2, 7, came_later))
   own = each(List<Item>(), [signup(3, 1, 7, attended: true)])
-  after_merging_twins([older] + own, () => {
+  after_merging_anns([older] + own, () => {
     Peers.put_item(newer)
     if each(false, true) { expect run_command("merge 1 2 --yes").exit_code == 0 }
     run = run_command("undo 1")
@@ -989,7 +989,7 @@ test "after an undo the spare's newer sign-up counts, unless only the older is a
 test "the spare keeps its shift and its attendance if the server refuses either sign-up" {
   Peers.allow_double_bookings()
   (refused, older_with) = each((1, 1), (2, 2))
-  after_merging_twins([signup(1, 2, 7, attended: true)], () => {
+  after_merging_anns([signup(1, 2, 7, attended: true)], () => {
     Peers.put_item(signup(2, 2, 7))
     set_peer_behavior("center", Behavior { path: "/signups/{refused}", response: :status(409) })
     expect run_command("undo 1", input: "y\n").exit_code == 0
@@ -999,7 +999,7 @@ test "the spare keeps its shift and its attendance if the server refuses either 
 
 test "a shift that's booked again between an undo's read and its write counts once" {
   Peers.allow_double_bookings()
-  after_merging_twins([signup(1, 2, 7)], () => {
+  after_merging_anns([signup(1, 2, 7)], () => {
     set_peer_behavior("center", Behavior { path: "/signups/1", response: :slow(2s) })
     (run, _) = tasks.all(
       () => run_command("undo 1"),
@@ -1013,7 +1013,7 @@ test "a shift that's booked again between an undo's read and its write counts on
 }
 
 test "a sign-up that someone canceled doesn't displace the spare's other one" {
-  after_merging_twins([signup(1, 2, 7, attended: true)], () => {
+  after_merging_anns([signup(1, 2, 7, attended: true)], () => {
     is_older_canceled = each(false, true)
     Peers.put_item(Item { ..signup(1, 1, 7, attended: true), is_void: is_older_canceled })
     Peers.put_item(Item { ..signup(2, 2, 7), is_void: not is_older_canceled })
@@ -1027,7 +1027,7 @@ test "an undo voids neither of two sign-ups if the merge hadn't taken one when t
   Peers.allow_double_bookings()
   both = [signup(1, 2, 7), signup(2, 2, 7)]
   are_both_late = each(false, true)
-  with_center(twins(), if are_both_late { both[..0] } else { both[..1] }, () => {
+  with_center(anns(2), if are_both_late { both[..0] } else { both[..1] }, () => {
     run_until_cut_off("merge 1 2 --yes --keep 1", "", if are_both_late { 9 } else { 0 })
     for item in both { Peers.put_item(item) }
     if are_both_late { expect run_command("merge 1 2 --yes").exit_code == 0 }
@@ -1037,7 +1037,7 @@ test "an undo voids neither of two sign-ups if the merge hadn't taken one when t
 
 test "an undo that's cut off keeps to its choice between two equal sign-ups" {
   Peers.allow_double_bookings()
-  after_merging_twins([1, 2].map(id => signup(id, 2, 7, attended: true)), () => {
+  after_merging_anns([1, 2].map(id => signup(id, 2, 7, attended: true)), () => {
     Peers.put_item(signup(3, 2, 7))
     expect run_command("merge 1 2 --yes").exit_code == 0
     expect unrestored_in(undo_in_two_runs("", 2)) == [2, 3]
@@ -1047,50 +1047,50 @@ test "an undo that's cut off keeps to its choice between two equal sign-ups" {
 
 // ## A shift that both had booked
 
-const which_twin = "Does it belong to 1 (Ann Lee) or 2 (Ann Lee)? [1/2]\n"
-const twins_separate = "Merge 1 is undone: 1 (Ann Lee) and 2 (Ann Lee) are separate again.\n"
+const which_ann = "Does it belong to 1 (Ann Lee) or 2 (Ann Lee)? [1/2]\n"
+const anns_separate = "Merge 1 is undone: 1 (Ann Lee) and 2 (Ann Lee) are separate again.\n"
 
 test "an undo asks who attended or canceled a shift that both had booked" {
   (changed, word) =
     each((signup(1, 1, 9, attended: true), "attended"), (voided(signup(1, 1, 9)), "void"))
-  after_merging_twins([signup(1, 1, 9), signup(2, 2, 9)], () => {
+  after_merging_anns([signup(1, 1, 9), signup(2, 2, 9)], () => {
     Peers.put_item(changed)
     asked =
-      "Changed since the merge: sign-up 1 (Pantry on 2027-01-04 09:00 UTC, {word})\n" + which_twin
+      "Changed since the merge: sign-up 1 (Pantry on 2027-01-04 09:00 UTC, {word})\n" + which_ann
     patches = Peers.patches
     unanswered = run_command("undo 1")
     expect unanswered.stdout == asked and unanswered.exit_code == 1 and Peers.patches == patches
 
     named = each(1, 2)
     expect run_command("undo 1", input: "{named}\n")
-      == CommandResult { stdout: asked + twins_separate }
+      == CommandResult { stdout: asked + anns_separate }
     expect Peers.state().items
       == [Item { ..changed, volunteer: VolunteerId(named) }, signup(2, 3 - named, 9)]
   })
 }
 
 test "nothing is asked about a sign-up that was attended when the merge kept it" {
-  after_merging_twins([signup(1, 1, 9)], () => {
+  after_merging_anns([signup(1, 1, 9)], () => {
     both = [signup(1, 1, 9, attended: true), signup(2, 2, 9)]
     for item in both { Peers.put_item(item) }
     expect run_command("merge 1 2 --yes").exit_code == 0
-    expect run_command("undo 1").stdout == twins_separate and Peers.state().items == both
+    expect run_command("undo 1").stdout == anns_separate and Peers.state().items == both
   })
 }
 
 test "a trade works the other way if the kept sign-up was the spare's" {
-  after_merging_twins([signup(1, 2, 9)], () => {
+  after_merging_anns([signup(1, 2, 9)], () => {
     for item in [signup(2, 1, 9), certificate(1, 2, "CPR")] { Peers.put_item(item) }
     expect run_command("merge 1 2 --yes").exit_code == 0
     Peers.put_item(signup(1, 1, 9, attended: true))
     run = run_command("undo 1", input: "1\n1\n")
-    expect run.stdout.count(which_twin) == 2 and run.stdout.ends_with(which_twin + twins_separate)
+    expect run.stdout.count(which_ann) == 2 and run.stdout.ends_with(which_ann + anns_separate)
     expect counting()[..2] == [signup(1, 1, 9, attended: true), signup(2, 2, 9)]
   })
 }
 
 test "an undo asks both who booked a kept sign-up that was added, and who attended it" {
-  after_merging_twins([], () => {
+  after_merging_anns([], () => {
     for id in [1, 2] { Peers.put_item(signup(id, id, 9)) }
     expect run_command("merge 1 2 --yes").exit_code == 0
     Peers.put_item(signup(1, 1, 9, attended: true))
@@ -1101,7 +1101,7 @@ test "an undo asks both who booked a kept sign-up that was added, and who attend
 }
 
 test "a traded double stays void if its new owner has booked the shift again" {
-  after_merging_twins([signup(1, 1, 9), signup(2, 2, 9)], () => {
+  after_merging_anns([signup(1, 1, 9), signup(2, 2, 9)], () => {
     for item in [voided(signup(1, 1, 9)), signup(3, 1, 9)] { Peers.put_item(item) }
     expect unrestored_in(run_command("undo 1", input: "1\n2\n").stdout) == [2]
     expect Peers.state().items
@@ -1110,7 +1110,7 @@ test "a traded double stays void if its new owner has booked the shift again" {
 }
 
 test "a double is traded even if someone has given it back to the spare" {
-  after_merging_twins([signup(1, 1, 9), signup(2, 2, 9)], () => {
+  after_merging_anns([signup(1, 1, 9), signup(2, 2, 9)], () => {
     for item in [signup(1, 1, 9, attended: true), voided(signup(2, 2, 9))] { Peers.put_item(item) }
     expect run_command("undo 1", input: "2\n").exit_code == 0
     expect counting() == [signup(1, 2, 9, attended: true), signup(2, 1, 9)]
@@ -1119,7 +1119,7 @@ test "a double is traded even if someone has given it back to the spare" {
 
 test "of three who booked a shift, each has a sign-up once both merges are undone" {
   (last_kept, came) = (each(1, 3), each(1, 2, 3))
-  after_merging_twins([1, 2, 3].map(id => signup(id, id, 9)), () => {
+  after_merging_anns([1, 2, 3].map(id => signup(id, id, 9)), () => {
     expect run_command("merge 1 3 --yes --keep {last_kept}").exit_code == 0
     Peers.put_item(signup(last_kept, last_kept, 9, attended: true))
     expect run_command("undo 2", input: if came == 3 { "3\n" } else { "1\n" }).exit_code == 0
@@ -1145,7 +1145,7 @@ fn make_account_older(struck_off: Item? = none) {
 }
 
 test "an older account's undo also asks about a shared shift, and counts a rebooked one once" {
-  after_merging_twins([signup(1, 1, 9), signup(2, 2, 9), signup(3, 2, 7)], () => {
+  after_merging_anns([signup(1, 1, 9), signup(2, 2, 9), signup(3, 2, 7)], () => {
     Peers.put_item(signup(4, 2, 7))
     expect run_command("merge 1 2 --yes").exit_code == 0
     make_account_older()
@@ -1157,7 +1157,7 @@ test "an older account's undo also asks about a shared shift, and counts a reboo
 
 test "an older account's undo gives back an attended double that the spare had booked again" {
   both = [1, 2].map(id => signup(id, id, 7, attended: true))
-  after_merging_twins(both, () => {
+  after_merging_anns(both, () => {
     Peers.put_item(signup(3, 2, 7))
     expect run_command("merge 1 2 --yes").exit_code == 0
     make_account_older(struck_off: both[1])
@@ -1396,10 +1396,7 @@ test "a --take that's malformed, or whose field is unknown or repeated, is a wro
     ("merge 1 2 --take phone=1 --take phone=1", "--take"),
     ("preview 1 2 --take phone=1 --take phone=2", "--take"),
   )
-  scenarios.run(main, autostart: false, () => {
-    run = run_command(arguments)
-    expect run.exit_code == 2 and run.stdout == "" and run.stderr.contains(complaint)
-  })
+  expect_usage_error(arguments, complaint)
 }
 
 test "--take changes nothing in a merge that was already approved, and says so" {
@@ -1468,7 +1465,7 @@ test "a mark is refused for anyone whom a merge would be refused for" {
 }
 
 test "marks only belong to one server" {
-  with_center(twins(), [], () => {
+  with_center(anns(2), [], () => {
     expect run_command("mark 1 2").exit_code == 0
     run = run_command(
       "CENTER_URL={peer_address("other")} {each("marks", "unmark 1 2", "mark 1 2")}"
@@ -1509,7 +1506,7 @@ test "a mark holds apart the records that its two have been merged into, until t
     expect run_command("mark 2 1").stdout == "Marked 1 and 2 as two people.\n"
     expect run_command("merge 2 3 --keep 3 --yes").exit_code == 0
     expect run_command("merge 1 4 --keep 4 --yes").exit_code == 0
-    expect run_command("suggest") == CommandResult { stdout: "No likely duplicates.\n" }
+    expect run_command("suggest") == CommandResult { stdout: no_duplicates }
     expect run_command("marks").stdout == "1 and 2\n"
 
     shown = "Keep 3 (Ann Lee) and retire 4 (Ann Lee).\n" + marked_line
@@ -1534,7 +1531,7 @@ fn set_retired(id: Int, is_retired: Bool) {
 }
 
 test "late items aren't merged across a mark" {
-  after_merging_twins([], () => {
+  after_merging_anns([], () => {
     set_retired(2, false)
     expect run_command("mark 1 2").exit_code == 0
     Peers.put_item(certificate(1, 2, "CPR"))
@@ -1559,7 +1556,7 @@ test "a spare that was brought back by hand can't be marked while its survivor i
 }
 
 test "nothing is suggested or merged while the marks can't be read" {
-  with_center(twins(), [], () => {
+  with_center(anns(2), [], () => {
     write_file("merges/marks.json", "\{")
     run = run_command(each("suggest", "preview 1 2", "merge 1 2 --yes", "mark 1 2", "marks"))
     expect run.exit_code == 3 and run.stdout == "" and Peers.patches == 0
@@ -1568,7 +1565,7 @@ test "nothing is suggested or merged while the marks can't be read" {
 }
 
 test "of a mark and a merge of one pair at once, only one happens" {
-  with_center(twins(), [], () => {
+  with_center(anns(2), [], () => {
     commands: [Str] = ["mark 1 2", "merge 1 2 --yes"]
     runs = simulate(only: [], () => tasks.map(commands, command => run_command(command)))
     expect runs.map(run => run.exit_code).sorted() == [0, 1]
@@ -1597,11 +1594,7 @@ fn triage_with_pause(answers: Str, meanwhile: fn()) -> CommandResult {
 }
 
 test "triage and the marks need the settings" {
-  arguments = each("triage", "mark 1 2", "unmark 1 2", "marks")
-  scenarios.run(main, autostart: false, () => {
-    run = run_command(arguments)
-    expect run.exit_code == 2 and run.stdout == "" and run.stderr.contains("CENTER_URL")
-  })
+  expect_usage_error(each("triage", "mark 1 2", "unmark 1 2", "marks"), "CENTER_URL")
 }
 
 test "triage shows each suggestion with its plan, and a skip isn't remembered" {
@@ -1666,7 +1659,7 @@ test "triage replaces a record that was merged meanwhile by its survivor, unless
 }
 
 test "triage doesn't replace a spare that was brought back by hand before it began" {
-  after_merging_twins([], () => {
+  after_merging_anns([], () => {
     set_retired(2, false)
     expect pairs_in(run_command("triage").stdout) == [(1, 2)]
   })
@@ -1705,7 +1698,7 @@ test "no pair has two turns" {
 }
 
 test "triage says why it can't merge a pair that would lose hours, and asks again" {
-  with_center(twins(), [hours(1, 1, 7, 180), hours(2, 1, 7, 150)], () => {
+  with_center(anns(2), [hours(1, 1, 7, 180), hours(2, 1, 7, 150)], () => {
     run = run_command("triage", input: "merge\nmaybe\n")
     expect run.exit_code == 0 and run.stdout.ends_with(counts(0, 0, 0))
     expect run.stdout.contains("Shift 7 would drop from 330 to 180 minutes.\n")
@@ -1726,14 +1719,14 @@ test "triage doesn't merge a pair that stopped being a suggestion while it waite
 }
 
 test "a plan that changed while triage waited is shown again, and needs another answer" {
-  with_center(twins(), [], () => {
+  with_center(anns(2), [], () => {
     run = triage_with_pause("merge\nmerge\n", () => Peers.put_item(certificate(1, 2, "CPR")))
     expect run == CommandResult {
-      stdout: twins_line
+      stdout: anns_line
         + "Keep 1 (Ann Lee) and retire 2 (Ann Lee).\n"
         + what_now
         + plan_changed
-        + twins_line
+        + anns_line
         + "Keep 2 (Ann Lee) and retire 1 (Ann Lee).\n"
         + what_now
         + "Merged 1 into 2. This is merge 1.\n"
@@ -1842,7 +1835,7 @@ test "whatever fails in triage, its merge can be finished or undone" {
 }
 
 test "of a mark and triage's merge of one pair at once, only one happens" {
-  with_center(twins(), [], () => {
+  with_center(anns(2), [], () => {
     commands: [Str] = ["mark 1 2", "triage"]
     runs = simulate(
       only: [],
@@ -1887,14 +1880,14 @@ fn approve_as_server_fails(command: Str, answer: Str) {
 
 test "a merge that fails just after its approval says that nothing was merged" {
   (command, answer) = each(("merge 1 2 --keep 2", "y\n"), ("triage", "merge\n"))
-  with_center(twins(), [], () => {
+  with_center(anns(2), [], () => {
     approve_as_server_fails(command, answer)
     expect run_command("history").stdout == "No merges yet.\n"
   })
 }
 
 test "so does a merge of late items, which can then be run again" {
-  after_merging_twins([], () => {
+  after_merging_anns([], () => {
     Peers.put_item(hours(1, 2, 7, 60))
     listed = run_command("history").stdout
     approve_as_server_fails("merge 1 2", "y\n")
@@ -1911,7 +1904,7 @@ test "whatever fails, what a merge or an undo says of itself agrees with the his
     ("merge 1 2 --yes", true),
     ("undo 1", true),
   )
-  with_center(twins(), [], () => {
+  with_center(anns(2), [], () => {
     if is_merged { expect run_command("merge 1 2 --yes").exit_code == 0 }
     Peers.put_item(certificate(1, 2, "CPR"))
     patches = Peers.patches
@@ -1934,7 +1927,7 @@ test "whatever fails, what a merge or an undo says of itself agrees with the his
 
 // ## Odd records
 
-const twins_line = "1 (Ann Lee) and 2 (Ann Lee): same name, same email\n"
+const anns_line = "1 (Ann Lee) and 2 (Ann Lee): same name, same email\n"
 
 fn set_times(signup_id: Int, start: Moment, end: Moment) {
   Peers.send_as("/signups/{signup_id}", "start", json.encode(start))
@@ -1942,18 +1935,18 @@ fn set_times(signup_id: Int, start: Moment, end: Moment) {
 }
 
 test "a sign-up of no length is suggested, merged and given back like any other" {
-  with_center(twins(), [signup(5, 1, 9)], () => {
+  with_center(anns(2), [signup(5, 1, 9)], () => {
     set_times(5, at_hour(9), at_hour(9))
-    expect run_command("suggest") == CommandResult { stdout: twins_line }
+    expect run_command("suggest") == CommandResult { stdout: anns_line }
     expect run_command("merge 1 2 --yes --keep {each(1, 2)}").exit_code == 0
     expect run_command("undo 1").exit_code == 0
-    expect Peers.state() == State { volunteers: twins(), items: [signup(5, 1, 9)] }
+    expect Peers.state() == State { volunteers: anns(2), items: [signup(5, 1, 9)] }
   })
 }
 
 test "a sign-up of no length clashes with a shift that starts then, but not one that ends then" {
-  (start, end, printed) = each((9, 12, "No likely duplicates.\n"), (8, 9, twins_line))
-  with_center(twins(), [signup(5, 1, 9), signup(6, 2, 10, place: "Park")], () => {
+  (start, end, printed) = each((9, 12, no_duplicates), (8, 9, anns_line))
+  with_center(anns(2), [signup(5, 1, 9), signup(6, 2, 10, place: "Park")], () => {
     set_times(5, at_hour(9), at_hour(9))
     set_times(6, at_hour(start), at_hour(end))
     expect run_command("suggest") == CommandResult { stdout: printed }
@@ -1961,7 +1954,7 @@ test "a sign-up of no length clashes with a shift that starts then, but not one 
 }
 
 fn two_pairs() -> List<Volunteer> {
-  twins() + [3, 4].map(id => Volunteer { ..volunteer(id, "Bo Li"), email: "bo@example.org" })
+  anns(2) + [3, 4].map(id => Volunteer { ..volunteer(id, "Bo Li"), email: "bo@example.org" })
 }
 
 const other_pair_line = "3 (Bo Li) and 4 (Bo Li): same name, same email\n"
@@ -1983,7 +1976,7 @@ test "an odd volunteer is named once, and the rest are still suggested" {
   with_center(two_pairs(), [], () => {
     Peers.send_as("/volunteers/3", "updated", "null")
     run = run_command("suggest")
-    expect run.exit_code == 0 and run.stdout == twins_line
+    expect run.exit_code == 0 and run.stdout == anns_line
     expect run.stderr.contains("volunteer 3") and run.stderr.lines().size == 1
   })
 }
@@ -2105,20 +2098,18 @@ test "a suggestion says if merging that pair has been undone before" {
 }
 
 test "people who clash aren't suggested while their sign-ups are on another record" {
-  triplets = [1, 2, 3].map(id => Volunteer { ..volunteer(id, "Ann Lee"), phone: "555-0101" })
-  with_center(triplets, [signup(1, 2, 9), signup(2, 3, 9, place: "Park")], () => {
+  with_center(triplets(), [signup(1, 2, 9), signup(2, 3, 9, place: "Park")], () => {
     expect run_command("merge 1 2 --yes --keep 1").exit_code == 0
     run_until_cut_off("undo 1", "", 1)
     expect run_command("suggest") == CommandResult {
-      stdout: "No likely duplicates.\n",
+      stdout: no_duplicates,
       stderr: "Volunteers 1 and 2 were left out, as merge 1 was under way.\n",
     }
   })
 }
 
 test "nor are they if a merge moves their sign-ups while those are being read" {
-  triplets = [1, 2, 3].map(id => Volunteer { ..volunteer(id, "Ann Lee"), phone: "555-0101" })
-  with_center(triplets, [signup(1, 2, 9), signup(2, 3, 9, place: "Park")], () => {
+  with_center(triplets(), [signup(1, 2, 9), signup(2, 3, 9, place: "Park")], () => {
     set_peer_behavior("center", Behavior { path: "/volunteers/2/signups", response: :slow(8s) })
     (run, _) = tasks.all(
       () => run_command("suggest"),
@@ -2128,13 +2119,12 @@ test "nor are they if a merge moves their sign-ups while those are being read" {
         expect run_command("merge 1 2 --yes --keep 1").exit_code == 0
       },
     )
-    expect run.stdout == "No likely duplicates.\n"
+    expect run.stdout == no_duplicates
   })
 }
 
 test "nor are they if late items are merged while their sign-ups are being read" {
-  triplets = [1, 2, 3].map(id => Volunteer { ..volunteer(id, "Ann Lee"), phone: "555-0101" })
-  with_center(triplets, [signup(1, 3, 9, place: "Park")], () => {
+  with_center(triplets(), [signup(1, 3, 9, place: "Park")], () => {
     expect run_command("merge 1 2 --yes --keep 1").exit_code == 0
     Peers.put_item(signup(2, 2, 9))
     set_peer_behavior("center", Behavior { path: "/volunteers/3/signups", response: :slow(8s) })
@@ -2146,7 +2136,7 @@ test "nor are they if late items are merged while their sign-ups are being read"
       },
     )
     expect run == CommandResult {
-      stdout: "No likely duplicates.\n",
+      stdout: no_duplicates,
       stderr: "Volunteers 1 and 2 were left out, as merge 1 was under way.\n",
     }
   })
@@ -2365,7 +2355,7 @@ test "whatever fails, each merge is whole or forgotten, and running it again doe
 }
 
 test "nothing is left of an account that a run was saving when it failed" {
-  with_center(twins(), [], () => {
+  with_center(anns(2), [], () => {
     command = each("merge 1 2 --yes", "undo 1")
     if command == "undo 1" { expect run_command("merge 1 2 --yes").exit_code == 0 }
     _ = simulate(() => run_command(command))
@@ -2382,7 +2372,7 @@ test "nothing is left of an account that a run was saving when it failed" {
 
 test "a merge that's undone or given late items as it's forgotten gets all of that or none" {
   (rival, owners) = each(("undo 1", [2, 2]), ("merge 1 2 --yes", [1, 1]))
-  with_center(twins(), [certificate(1, 2, "CPR")], () => {
+  with_center(anns(2), [certificate(1, 2, "CPR")], () => {
     expect run_command("merge 1 2 --yes --keep 1").exit_code == 0
     Peers.put_item(certificate(2, 2, "CPR"))
     commands: [Str] = [rival, forget_all, forget_all]
@@ -2410,7 +2400,7 @@ test "a merge that's forgotten while suggest reads only counts as under way if i
         for next in [command, forget_all] { expect run_command(next).exit_code == 0 }
       },
     )
-    expect run.stdout == "No likely duplicates.\n"
+    expect run.stdout == no_duplicates
     expect run.stderr.contains("merge 1 was under way") == is_merged_meanwhile
   })
 }
@@ -2433,7 +2423,7 @@ test "a merge that began at the very start of the day is kept, even from an olde
     ("2026-03-01T23:59:59.999Z", "Forgot 1 merge.\n"),
     ("2026-03-02T00:00:00Z", "Nothing to forget.\n"),
   )
-  after_merging_twins([], () => {
+  after_merging_anns([], () => {
     saved = read_file("merges/1.json") else panic("the merge saved it")
     start_line =
       saved.lines().first_where(line => line.contains(`"started"`)) else panic("it has one")
@@ -2454,10 +2444,7 @@ test "forget needs a real date, and the settings" {
     ("forget --before 2026-3-2", "--before"),
     ("forget --before 2026-03-02T12:00:00Z", "--before"),
   )
-  scenarios.run(main, autostart: false, () => {
-    run = run_command(arguments)
-    expect run.exit_code == 2 and run.stdout == "" and run.stderr.contains(complaint)
-  })
+  expect_usage_error(arguments, complaint)
 }
 
 // ## Generated histories
@@ -2811,7 +2798,7 @@ test "for any history, a likely pair is suggested unless it has a clash" (entrie
 
 test "sign-ups of any length at two places clash just if they share a moment" {
   spans = [(2, each(0..=3)), (each(0..=5), each(0..=3))]
-  with_center(twins(), [signup(1, 1, 9), signup(2, 2, 10, place: "Park")], () => {
+  with_center(anns(2), [signup(1, 1, 9), signup(2, 2, 10, place: "Park")], () => {
     // Times are in half minutes, so a sign-up of no length takes up two.
     var booked = List<Int>()
     for at, (start, length) in spans {
@@ -2821,7 +2808,7 @@ test "sign-ups of any length at two places clash just if they share a moment" {
 
     has_clash = Set.of(booked).size < booked.size
     expect run_command("suggest")
-      == CommandResult { stdout: if has_clash { "No likely duplicates.\n" } else { twins_line } }
+      == CommandResult { stdout: if has_clash { no_duplicates } else { anns_line } }
     expect run_command("merge 1 2 --yes").exit_code == if has_clash { 1 } else { 0 }
   })
 }
@@ -2848,7 +2835,7 @@ test "however often the spare books a shift, an undo leaves it counted once, wit
 
   // Newer sign-ups have lower ids, as API.md doesn't say that ids rise.
   var spares = List.filled_by(at_first.size, at => signup(90 + at, 2, 7, at_first[at]))
-  after_merging_twins(survivors + spares, () => {
+  after_merging_anns(survivors + spares, () => {
     for at, came in merged_late {
       spares.push(signup(50 - at, 2, 7, came))
       Peers.put_item(spares[spares.size - 1])
@@ -2902,7 +2889,7 @@ test "whatever happens to a shift after a merge, an undo gives it to whoever it 
   own = story.own.map(came => signup(1, 1, 7, came))
   spares = story.spares.map(came => signup(2, 2, 7, came))
   var expected = [own, spares].filter_map(item => item)
-  after_merging_twins(expected.filter(item => item.id == 1 or not story.is_spares_late), () => {
+  after_merging_anns(expected.filter(item => item.id == 1 or not story.is_spares_late), () => {
     if story.is_spares_late and spares is some(late) { Peers.put_item(late) }
     expect run_command("merge 1 2 --yes").exit_code == 0
     for kept in counting() {
@@ -2929,7 +2916,7 @@ test "whatever happens to a shift after a merge, an undo gives it to whoever it 
     }
 
     printed = undo_in_two_runs("{story.named}\n", undo_patches)
-    expect printed.count(which_twin) == if is_in_doubt { 1 } else { 0 }
+    expect printed.count(which_ann) == if is_in_doubt { 1 } else { 0 }
     expect Peers.state().items == expected
   })
 }
