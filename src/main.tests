@@ -126,6 +126,51 @@ test "a clash only rules out its own pair" {
   })
 }
 
+test "people who clash aren't suggested while their sign-ups are on another record" {
+  with_center(triplets(), [signup(1, 2, 9), signup(2, 3, 9, place: "Park")], () => {
+    expect run_command("merge 1 2 --yes --keep 1").exit_code == 0
+    run_until_cut_off("undo 1", "", 1)
+    expect run_command("suggest") == CommandResult {
+      stdout: no_duplicates,
+      stderr: "Volunteers 1 and 2 were left out, as merge 1 was under way.\n",
+    }
+  })
+}
+
+test "people who clash aren't suggested if a merge moves their sign-ups while those are read" {
+  with_center(triplets(), [signup(1, 2, 9), signup(2, 3, 9, place: "Park")], () => {
+    set_peer_behavior("center", Behavior { path: "/volunteers/2/signups", response: :slow(8s) })
+    (run, _) = tasks.all(
+      () => run_command("suggest"),
+      () => {
+        _ = tasks.sleep(1s)
+        set_peer("center", :ok)
+        expect run_command("merge 1 2 --yes --keep 1").exit_code == 0
+      },
+    )
+    expect run.stdout == no_duplicates
+  })
+}
+
+test "people who clash aren't suggested if late items are merged while their sign-ups are read" {
+  with_center(triplets(), [signup(1, 3, 9, place: "Park")], () => {
+    expect run_command("merge 1 2 --yes --keep 1").exit_code == 0
+    Peers.put_item(signup(2, 2, 9))
+    set_peer_behavior("center", Behavior { path: "/volunteers/3/signups", response: :slow(8s) })
+    (run, _) = tasks.all(
+      () => run_command("suggest"),
+      () => {
+        _ = tasks.sleep(1s)
+        expect run_command("merge 1 2 --yes").exit_code == 0
+      },
+    )
+    expect run == CommandResult {
+      stdout: no_duplicates,
+      stderr: "Volunteers 1 and 2 were left out, as merge 1 was under way.\n",
+    }
+  })
+}
+
 test "nothing is suggested if someone's sign-ups can't be read" {
   with_center(people(), [], () => {
     path = "/volunteers/2/signups"
@@ -412,7 +457,7 @@ test "a preview doesn't show a new plan while an unfinished merge stands in its 
   })
 }
 
-test "what's added to the spare in the meantime is merged too" {
+test "what's added to the spare while a merge is cut off is merged when that's finished" {
   with_center(people(), history(), () => {
     cut_off_merge()
     Peers.put_item(hours(21, 2, 1, 30))
@@ -669,7 +714,7 @@ test "merges that share a volunteer are undone newest first" {
   })
 }
 
-test "a later merge of the spare alone also has to be undone first" {
+test "a merge can't be undone before a later merge of its spare" {
   after_merge(() => {
     Peers.put_volunteer(Volunteer { ..people()[1], email: none })
     expect run_command("merge 2 3 --yes").exit_code == 0
@@ -830,7 +875,7 @@ test "late items aren't merged past a later merge of the same volunteer" {
   })
 }
 
-test "late items get the usual refusals" {
+test "late items are declined for a clash, lost hours or a retired survivor" {
   after_merging_anns([signup(1, 1, 9)], () => {
     (late, option) = each(
       ([signup(2, 2, 9, place: "Park"), certificate(1, 2, "CPR")], "--allow-clash"),
@@ -1078,7 +1123,7 @@ test "nothing is asked about a sign-up that was attended when the merge kept it"
   })
 }
 
-test "a trade works the other way if the kept sign-up was the spare's" {
+test "the survivor gets a kept sign-up of the spare's if staff say that the survivor attended it" {
   after_merging_anns([signup(1, 2, 9)], () => {
     for item in [signup(2, 1, 9), certificate(1, 2, "CPR")] { Peers.put_item(item) }
     expect run_command("merge 1 2 --yes").exit_code == 0
@@ -1144,7 +1189,7 @@ fn make_account_older(struck_off: Item? = none) {
   write_file("merges/1.json", older.json())
 }
 
-test "an older account's undo also asks about a shared shift, and counts a rebooked one once" {
+test "an older account's undo asks about a shared shift, and counts a rebooked one once" {
   after_merging_anns([signup(1, 1, 9), signup(2, 2, 9), signup(3, 2, 7)], () => {
     Peers.put_item(signup(4, 2, 7))
     expect run_command("merge 1 2 --yes").exit_code == 0
@@ -1193,7 +1238,7 @@ test "a booking on a retired record clashes as its survivor's own, even if the m
   })
 }
 
-test "it doesn't if it's canceled, or if that record is gone or has been brought back" {
+test "a booking on a merged record doesn't clash if it's canceled, or the record is gone or back" {
   with_stranded_booking(() => {
     match each(1, 2, 3) {
       1 => Peers.put_item(voided(signup(1, 2, 7)))
@@ -1683,7 +1728,7 @@ test "triage carries out the same merge as the command" {
   })
 }
 
-test "no pair has two turns" {
+test "triage gives no pair two turns" {
   (answers, ending, retired, listed) = each(
     ("merge\nskip\n", counts(1, 0, 1), 2, "No marks.\n"),
     ("skip\nmerge\n", counts(1, 0, 1), 3, "No marks.\n"),
@@ -1767,7 +1812,7 @@ test "triage doesn't show a pair whose clash came from one of its own merges" {
   })
 }
 
-test "keep and take change the plan as the options do, and the latest choice wins" {
+test "triage's keep and take change the plan as merge's options do, and the latest choice wins" {
   steps: [(Str, Str)] = [
     ("take address=2", "--take address=2"),
     ("keep 2", "--take address=2 --keep 2"),
@@ -1886,7 +1931,7 @@ test "a merge that fails just after its approval says that nothing was merged" {
   })
 }
 
-test "so does a merge of late items, which can then be run again" {
+test "a merge of late items that fails just after its approval merges nothing, and can be run again" {
   after_merging_anns([], () => {
     Peers.put_item(hours(1, 2, 7, 60))
     listed = run_command("history").stdout
@@ -1995,7 +2040,7 @@ test "an entry that isn't even an object, or repeats a member, is named as far a
   })
 }
 
-test "a failed call or a page that can't be read still stops the suggestions" {
+test "a failed call or a page that can't be read stops the suggestions" {
   with_center(two_pairs(), [], () => {
     path = each("/volunteers", "/volunteers/4/hours")
     set_peer_behavior(
@@ -2094,51 +2139,6 @@ test "a suggestion says if merging that pair has been undone before" {
     expect run_command("undo 1").exit_code == 0
     expect run_command("suggest").stdout
       == "1 (Ann Lee) and 2 (A. Lee): similar name, same phone (but merge 1 was undone)\n"
-  })
-}
-
-test "people who clash aren't suggested while their sign-ups are on another record" {
-  with_center(triplets(), [signup(1, 2, 9), signup(2, 3, 9, place: "Park")], () => {
-    expect run_command("merge 1 2 --yes --keep 1").exit_code == 0
-    run_until_cut_off("undo 1", "", 1)
-    expect run_command("suggest") == CommandResult {
-      stdout: no_duplicates,
-      stderr: "Volunteers 1 and 2 were left out, as merge 1 was under way.\n",
-    }
-  })
-}
-
-test "nor are they if a merge moves their sign-ups while those are being read" {
-  with_center(triplets(), [signup(1, 2, 9), signup(2, 3, 9, place: "Park")], () => {
-    set_peer_behavior("center", Behavior { path: "/volunteers/2/signups", response: :slow(8s) })
-    (run, _) = tasks.all(
-      () => run_command("suggest"),
-      () => {
-        _ = tasks.sleep(1s)
-        set_peer("center", :ok)
-        expect run_command("merge 1 2 --yes --keep 1").exit_code == 0
-      },
-    )
-    expect run.stdout == no_duplicates
-  })
-}
-
-test "nor are they if late items are merged while their sign-ups are being read" {
-  with_center(triplets(), [signup(1, 3, 9, place: "Park")], () => {
-    expect run_command("merge 1 2 --yes --keep 1").exit_code == 0
-    Peers.put_item(signup(2, 2, 9))
-    set_peer_behavior("center", Behavior { path: "/volunteers/3/signups", response: :slow(8s) })
-    (run, _) = tasks.all(
-      () => run_command("suggest"),
-      () => {
-        _ = tasks.sleep(1s)
-        expect run_command("merge 1 2 --yes").exit_code == 0
-      },
-    )
-    expect run == CommandResult {
-      stdout: no_duplicates,
-      stderr: "Volunteers 1 and 2 were left out, as merge 1 was under way.\n",
-    }
   })
 }
 
