@@ -1,16 +1,25 @@
-// These tests run the real main against a fake center, on a simulated machine.
+// How a test runs the real main against a fake center, on a simulated machine, and the tests of its
+// options and settings. Those of what each command does are in end_to_end/.
 import json
 import tasks
 import time
 import server/scenarios {
-  Behavior, CommandResult, Peers, peer_address, read_file, start_command, wait, write_file,
-  set_peer, run_command, check_all_or_nothing, check_concurrent, set_peer_behavior, move_clock,
-  power_loss,
+  Behavior, CommandResult, Peers, check_all_or_nothing, check_concurrent, move_clock, peer_address,
+  power_loss, read_file, run_command, set_peer, set_peer_behavior, start_command, wait, write_file,
 }
 import ./doubles
 import ./fake_center { FakeCenter, Quirk, State, path_of }
 import ./records { Field, Item, Volunteer, VolunteerId }
 import ./samples { at_hour, certificate, hours, signup, voided, volunteer }
+import ./end_to_end/fixtures {
+  anns, history, merged, people, registered_thrice, three_addresses, two_pairs, unmerged,
+  updated_in,
+}
+import ./end_to_end/outputs {
+  already_merged, anns_line, counts, drops_in, failed_to_merge, merge_done, no_duplicates,
+  nothing_merged, other_pair_line, pairs_in, plan, plan_changed, stopped, undo_done, unrestored_in,
+  what_now, whose,
+}
 
 with scenarios
 with Peers = FakeCenter {}
@@ -31,64 +40,6 @@ fn expect_usage_error(arguments: Str, complaint: Str, input: Str = "") {
     run = run_command(arguments, input: input)
     expect run.exit_code == 2 and run.stdout == "" and run.stderr.contains(complaint)
   })
-}
-
-// Ann has registered twice, as 1 and 2.
-fn people() -> List<Volunteer> {
-  [
-    Volunteer { ..volunteer(1, "Ann Lee"), email: "ann@old.example", phone: "555-0101" },
-    Volunteer {
-      ..volunteer(2, "A. Lee"),
-      email: "ann@new.example",
-      phone: "555 0101",
-      address: "12 Elm St",
-    },
-    Volunteer { ..volunteer(3, "Bo Park"), email: "bo@example.org" },
-  ]
-}
-
-// Both of Ann's records have shift 9. The second has her attendance, and more of her minutes.
-fn history() -> List<Item> {
-  [
-    signup(10, 1, 1, attended: true),
-    hours(10, 1, 1, 120),
-    signup(11, 1, 9),
-    hours(11, 1, 9, 60),
-    certificate(10, 1, "First aid"),
-    signup(20, 2, 9, attended: true),
-    hours(20, 2, 9, 110),
-    voided(signup(21, 2, 14)),
-    signup(22, 2, 1),
-    certificate(20, 2, "Food safety"),
-    signup(30, 3, 9),
-    hours(30, 3, 9, 120),
-  ]
-}
-
-fn unmerged() -> State { State { volunteers: people(), items: history() } }
-
-fn merged() -> State {
-  State {
-    volunteers: [
-      Volunteer { ..people()[0], email: "ann@new.example", address: "12 Elm St" },
-      Volunteer { ..people()[1], is_retired: true },
-      people()[2],
-    ],
-    items: [
-      signup(10, 1, 1, attended: true),
-      hours(10, 1, 1, 120),
-      voided(signup(11, 1, 9)),
-      voided(hours(11, 1, 9, 60)),
-      certificate(10, 1, "First aid"),
-      signup(20, 1, 9, attended: true),
-      hours(20, 1, 9, 110),
-      voided(signup(21, 1, 14)),
-      voided(signup(22, 1, 1)),
-      certificate(20, 1, "Food safety"),
-      signup(30, 3, 9),
-      hours(30, 3, 9, 120),
-    ],
-  }
 }
 
 // ## Suggesting
@@ -208,22 +159,6 @@ test "a missing setting or a wrong token is reported" {
 
 // ## Previewing
 
-const plan = """
-  Keep 1 (Ann Lee) and retire 2 (A. Lee).
-    name: keep "Ann Lee", not "A. Lee"
-    email: change "ann@old.example" to "ann@new.example"
-    phone: keep "555-0101", not "555 0101"
-    address: change nothing to "12 Elm St"
-    void as a double: sign-up 11 (Pantry on 2027-01-04 09:00 UTC)
-    void as a double: hours 11 (60 minutes on 2027-01-04)
-    move: sign-up 20 (Pantry on 2027-01-04 09:00 UTC, attended)
-    move: sign-up 21 (Pantry on 2027-01-04 14:00 UTC, void)
-    void as a double: sign-up 22 (Pantry on 2027-01-04 01:00 UTC)
-    move: hours 20 (110 minutes on 2027-01-04)
-    move: certificate 20 (Food safety)
-
-  """
-
 test "a preview shows the survivor, its fields and what happens to each item" {
   with_center(people(), history(), () => {
     expect run_command(each("preview 1 2", "preview 2 1")) == CommandResult { stdout: plan }
@@ -237,16 +172,6 @@ test "a preview warns of a clash" {
       "one is booked at Pantry on 2027-01-04 09:00 UTC, and the other at Park on 2027-01-04 10:00 UTC.\n"
     )
   })
-}
-
-fn stopped(exit_code: Int, message: Str) -> CommandResult {
-  CommandResult { exit_code, stderr: "volunteer-merge: {message}\n" }
-}
-
-const nothing_merged = "Nothing was merged.\n"
-
-fn failed_to_merge(message: Str) -> CommandResult {
-  CommandResult { exit_code: 3, stderr: nothing_merged + stopped(3, message).stderr }
 }
 
 test "a pair has to be two volunteers who aren't retired" {
@@ -279,8 +204,6 @@ test "a server that sends the wrong volunteer isn't believed" {
 }
 
 // ## Merging
-
-const merge_done = "Merged 2 into 1. This is merge 1.\n"
 
 test "a merge shows its plan, asks, and then carries it out" {
   with_center(people(), history(), () => {
@@ -533,9 +456,6 @@ test "of two opposite merges at once, only one happens" {
 }
 
 // ## Undoing
-
-const undo_done = "Merge 1 is undone: 1 (Ann Lee) and 2 (A. Lee) are separate again.\n"
-const whose = "Does it belong to 1 (Ann Lee) or 2 (A. Lee)? [1/2]\n"
 
 fn after_merge(story: fn()) {
   with_center(people(), history(), () => {
@@ -829,8 +749,6 @@ fn after_merging_anns(items: [Item], story: fn()) {
   })
 }
 
-const already_merged = "2 is already merged into 1, by merge 1.\n"
-
 test "items that reach the retired spare are merged under the same number, and given back" {
   after_merging_anns([hours(1, 1, 7, 60)], () => {
     for item in [hours(2, 2, 7, 90), hours(3, 2, 8, 120), certificate(1, 1, "CPR")] {
@@ -894,10 +812,6 @@ test "late items are declined for a clash, lost hours or a retired survivor" {
     Peers.put_volunteer(anns(2)[0])
     expect run_command("merge 2 1 --yes {option}").exit_code == 0
   })
-}
-
-fn drops_in(output: Str) -> Text {
-  output.lines().filter(line => line.starts_with("Shift")).join("\n")
 }
 
 test "late hours are added to those that the merge took from the spare" {
@@ -1006,15 +920,6 @@ test "of two merges of the same late items at once, only one writes" {
 
 // ## A shift that the spare booked again
 
-// Returns the ids of the sign-ups that an undo reported.
-fn unrestored_in(output: Str) -> List<Int> {
-  output.lines().filter_map(line => {
-    [_, "sign-up", id, ..] =
-      (try line.strip_prefix("Not as it was, and now with ")).words().list() else return none
-    id.to_int()
-  })
-}
-
 test "after an undo the spare's newer sign-up counts, unless only the older is attended" {
   if each(true, false) { Peers.allow_double_bookings() }
   (came_first, came_later) = (each(true, false), each(true, false))
@@ -1093,6 +998,7 @@ test "an undo that's cut off keeps to its choice between two equal sign-ups" {
 // ## A shift that both had booked
 
 const which_ann = "Does it belong to 1 (Ann Lee) or 2 (Ann Lee)? [1/2]\n"
+
 const anns_separate = "Merge 1 is undone: 1 (Ann Lee) and 2 (Ann Lee) are separate again.\n"
 
 test "an undo asks who attended or canceled a shift that both had booked" {
@@ -1212,8 +1118,6 @@ test "an older account's undo gives back an attended double that the spare had b
 
 // ## Bookings that are still on a retired record
 
-const no_duplicates = "No likely duplicates.\n"
-
 // 2 has been merged into 1, and then booked at the Pantry while 3 is at the Park.
 fn with_stranded_booking(story: fn()) {
   with_center(anns(3), [], () => {
@@ -1289,22 +1193,10 @@ test "triage doesn't merge a pair whose clash reached a retired record while it 
 
 // ## The age of a value
 
-fn updated_in(month: Int, id: Int, phone: Text?) -> Volunteer {
-  Volunteer { ..volunteer(id, "Ann Lee"), updated: at_hour((month - 13) * 730), phone }
-}
-
 // On this server, every PATCH of a volunteer sets its `updated`.
 fn with_stamping_center(volunteers: [Volunteer], story: fn()) {
   Peers.set_updated_from(at_hour(0))
   with_center(volunteers, [], story)
-}
-
-fn registered_thrice() -> List<Volunteer> {
-  [
-    updated_in(1, 1, "555-010-1111"),
-    Volunteer { ..updated_in(2, 2, none), address: "12 Elm St" },
-    updated_in(3, 3, "555-010-3333"),
-  ]
 }
 
 test "neither a merge nor its undo makes an old phone number beat a newer one" {
@@ -1377,23 +1269,6 @@ test "values are dated from accounts that don't say when they were undone" {
 }
 
 // ## Picking a value
-
-// Each is Ann Lee, with one email.
-fn anns(count: Size) -> List<Volunteer> {
-  List.filled_by(count, at => Volunteer {
-    ..volunteer(at + 1, "Ann Lee"),
-    email: "ann@example.org",
-  })
-}
-
-// They were updated in January, March and February.
-fn three_addresses() -> List<Volunteer> {
-  [(1, 1, "12 Elm St"), (3, 2, "x"), (2, 3, "3 Oak Rd")].map(((month, id, address)) => Volunteer {
-    ..updated_in(month, id, if id == 1 { "555-010-1111" } else { none }),
-    email: "ann@example.org",
-    address,
-  })
-}
 
 test "the survivor ends with the values that staff picked, and an undo reverses that" {
   with_center(three_addresses(), [], () => {
@@ -1536,14 +1411,6 @@ test "no mark is lost when two runs change them at once" {
 
 fn suggested_pairs() -> List<(Int, Int)> { pairs_in(run_command("suggest").stdout) }
 
-// Returns the ids in each line that suggests a pair.
-fn pairs_in(output: Str) -> List<(Int, Int)> {
-  output.lines().filter_map(line => {
-    [first, _, _, "and", second, ..] = line.words().list() else return none
-    (try first.to_int(), try second.to_int())
-  })
-}
-
 const marked_line = "1 and 2 are marked as two people.\n"
 
 test "a mark holds apart the records that its two have been merged into, until that's undone" {
@@ -1619,12 +1486,6 @@ test "of a mark and a merge of one pair at once, only one happens" {
 }
 
 // ## Triage
-
-const what_now = "What now? [merge/mark/keep ID/take FIELD=ID/skip/quit]\n"
-
-fn counts(merged: Int, marked: Int, skipped: Int) -> Text {
-  "Merged {merged}, marked {marked}, skipped {skipped}.\n"
-}
 
 // Runs triage, and does something else while it waits for its first answer.
 fn triage_with_pause(answers: Str, meanwhile: fn()) -> CommandResult {
@@ -1751,8 +1612,6 @@ test "triage says why it can't merge a pair that would lose hours, and asks agai
     expect Peers.patches == 0 and read_file("merges/1.json") is none
   })
 }
-
-const plan_changed = "The plan has changed since it was shown, so nothing was merged.\n"
 
 test "triage doesn't merge a pair that stopped being a suggestion while it waited" {
   hindrance = each(Hindrance.all)
@@ -1972,8 +1831,6 @@ test "whatever fails, what a merge or an undo says of itself agrees with the his
 
 // ## Odd records
 
-const anns_line = "1 (Ann Lee) and 2 (Ann Lee): same name, same email\n"
-
 fn set_times(signup_id: Int, start: Moment, end: Moment) {
   Peers.send_as("/signups/{signup_id}", "start", json.encode(start))
   Peers.send_as("/signups/{signup_id}", "end", json.encode(end))
@@ -1997,12 +1854,6 @@ test "a sign-up of no length clashes with a shift that starts then, but not one 
     expect run_command("suggest") == CommandResult { stdout: printed }
   })
 }
-
-fn two_pairs() -> List<Volunteer> {
-  anns(2) + [3, 4].map(id => Volunteer { ..volunteer(id, "Bo Li"), email: "bo@example.org" })
-}
-
-const other_pair_line = "3 (Bo Li) and 4 (Bo Li): same name, same email\n"
 
 test "an odd item is named, and only keeps its own volunteer out of the suggestions" {
   with_center(two_pairs(), [signup(5, 1, 9)], () => {
@@ -2171,8 +2022,11 @@ const first_listed =
   "Merge 1, 2026-03-01 23:59 UTC: 2 (Ann Lee) into 1 (Ann Lee), 1 moved, 0 voided\n"
 
 const second_listed = "Merge 2, 2026-03-02 00:00 UTC: 4 (Bo Li) into 3 (Bo Li), 0 moved, 0 voided\n"
+
 const forget_first = "forget --before 2026-03-02 --yes"
+
 const forget_all = "forget --before 9999-12-31 --yes"
+
 const anns_details: List<Text> = ["Ann Lee", "ann@example.org", "12 Elm St", "CPR"]
 
 // Returns the contents of every file in the folder of accounts, even a hidden one.
