@@ -11,6 +11,10 @@ import ./doubles
 import ./fake_center { FakeCenter, Quirk, State, path_of }
 import ./records { Field, Item, Volunteer, VolunteerId }
 import ./samples { at_hour, certificate, hours, signup, voided, volunteer }
+import ./end_to_end/drawn {
+  Choice, Entries, Entry, Minutes, Patches, Person, Shift, drawn_items, in_order, typed,
+  with_fields,
+}
 import ./end_to_end/fixtures {
   anns, history, merged, people, registered_thrice, three_addresses, two_pairs, unmerged,
   updated_in,
@@ -20,11 +24,16 @@ import ./end_to_end/outputs {
   nothing_merged, other_pair_line, pairs_in, plan, plan_changed, stopped, undo_done, unrestored_in,
   what_now, whose,
 }
+import ./end_to_end/steps {
+  Tally, after_merge, after_merging_anns, counting, cut_off_merge, forget_all, record_of,
+  run_until_cut_off, set_retired, suggested_pairs, tally, triage_with_pause, undo_in_two_runs,
+  with_stamping_center,
+}
 
 with scenarios
 with Peers = FakeCenter {}
 
-fn with_center(volunteers: [Volunteer], items: [Item], story: fn()) {
+pub fn with_center(volunteers: [Volunteer], items: [Item], story: fn()) {
   Peers.load(volunteers, items)
   settings: [Str] = [
     "CENTER_URL={peer_address("center")}",
@@ -273,8 +282,6 @@ test "a server that ignores writes doesn't get them forever" {
 
 // ## Hours that would be lost
 
-fn counting() -> List<Item> { Peers.state().items.filter(item => not item.is_void) }
-
 test "a merge that would lose hours says so, and only goes on if staff allow it" {
   with_center(anns(2), [hours(1, 1, 7, 180), hours(2, 1, 7, 150), certificate(1, 2, "CPR")], () => {
     preview = run_command("preview 1 2")
@@ -336,17 +343,6 @@ test "only a merge takes --allow-lost-hours" {
 }
 
 // ## Finishing a merge that was cut off
-
-// Leaves merge 1 with its doubles voided, sign-ups 20 and 21 moved, and the rest still to do.
-fn cut_off_merge(response: scenarios.PeerResponse = :status(500)) {
-  set_peer_behavior("center", Behavior { path: "/hours/20", response })
-  run = run_command("merge 1 2 --yes")
-  expect run.exit_code == 3
-  expect run.stderr.contains(
-    "Merge 1 isn't finished. To finish it, run `volunteer-merge merge 1 2`."
-  )
-  set_peer("center", :ok)
-}
 
 test "a merge that was cut off is finished by running it again" {
   with_center(people(), history(), () => {
@@ -456,13 +452,6 @@ test "of two opposite merges at once, only one happens" {
 }
 
 // ## Undoing
-
-fn after_merge(story: fn()) {
-  with_center(people(), history(), () => {
-    expect run_command("merge 1 2 --yes").exit_code == 0
-    story()
-  })
-}
 
 test "an undo puts everything back, and the pair can be merged again" {
   after_merge(() => {
@@ -741,13 +730,6 @@ test "of two undos at once, only one asks and writes" {
 }
 
 // ## Items that reach the retired spare
-
-fn after_merging_anns(items: [Item], story: fn()) {
-  with_center(anns(2) + [volunteer(3, "Ann Lee")], items, () => {
-    expect run_command("merge 1 2 --yes --keep 1").exit_code == 0
-    story()
-  })
-}
 
 test "items that reach the retired spare are merged under the same number, and given back" {
   after_merging_anns([hours(1, 1, 7, 60)], () => {
@@ -1193,12 +1175,6 @@ test "triage doesn't merge a pair whose clash reached a retired record while it 
 
 // ## The age of a value
 
-// On this server, every PATCH of a volunteer sets its `updated`.
-fn with_stamping_center(volunteers: [Volunteer], story: fn()) {
-  Peers.set_updated_from(at_hour(0))
-  with_center(volunteers, [], story)
-}
-
 test "neither a merge nor its undo makes an old phone number beat a newer one" {
   with_stamping_center(registered_thrice(), () => {
     expect run_command("merge 1 2 --yes").exit_code == 0
@@ -1409,8 +1385,6 @@ test "no mark is lost when two runs change them at once" {
   })
 }
 
-fn suggested_pairs() -> List<(Int, Int)> { pairs_in(run_command("suggest").stdout) }
-
 const marked_line = "1 and 2 are marked as two people.\n"
 
 test "a mark holds apart the records that its two have been merged into, until that's undone" {
@@ -1436,10 +1410,6 @@ test "a mark holds apart the records that its two have been merged into, until t
     expect suggested_pairs() == [(2, 3), (2, 4), (3, 4)]
     expect run_command("unmark 1 2").exit_code == 1
   })
-}
-
-fn set_retired(id: Int, is_retired: Bool) {
-  Peers.put_volunteer(Volunteer { ..Peers.volunteer(id), is_retired })
 }
 
 test "late items aren't merged across a mark" {
@@ -1486,18 +1456,6 @@ test "of a mark and a merge of one pair at once, only one happens" {
 }
 
 // ## Triage
-
-// Runs triage, and does something else while it waits for its first answer.
-fn triage_with_pause(answers: Str, meanwhile: fn()) -> CommandResult {
-  triage = start_command("triage")
-  wait(5s)
-  expect triage.stdout().ends_with(what_now)
-  meanwhile()
-  triage.type_text(answers)
-  triage.close_input()
-  exit_code = triage.wait_for_exit(5m) else panic("its input has ended")
-  CommandResult { exit_code, stdout: triage.stdout(), stderr: triage.stderr() }
-}
 
 test "triage and the marks need the settings" {
   expect_usage_error(each("triage", "mark 1 2", "unmark 1 2", "marks"), "CENTER_URL")
@@ -2025,8 +1983,6 @@ const second_listed = "Merge 2, 2026-03-02 00:00 UTC: 4 (Bo Li) into 3 (Bo Li), 
 
 const forget_first = "forget --before 2026-03-02 --yes"
 
-const forget_all = "forget --before 9999-12-31 --yes"
-
 const anns_details: List<Text> = ["Ann Lee", "ann@example.org", "12 Elm St", "CPR"]
 
 // Returns the contents of every file in the folder of accounts, even a hidden one.
@@ -2303,53 +2259,6 @@ test "forget needs a real date, and the settings" {
 
 // ## Generated histories
 
-// There are few shifts, so that doubles and overlaps are common.
-type Shift = Int where 1 <= it <= 4
-type Minutes = Int where 0 <= it <= 3
-type Owner = Int where 1 <= it <= 3
-type Drawn = booked(Shift, attended: Bool) | logged(Shift?, Minutes) | trained
-data Entry { owner: Owner, is_void: Bool, drawn: Drawn }
-type Entries = List<Entry> where it.size <= 16
-
-fn drawn_items(entries: [Entry]) -> List<Item> {
-  var items = List<Item>(), bookings = Set<(Int, Int)>()
-  for id, entry in entries {
-    item = match entry.drawn {
-      :booked(shift, attended) => {
-        // The fake doesn't let one record hold a shift twice.
-        if bookings.has((entry.owner, shift)) { continue }
-        if not entry.is_void { bookings.add((entry.owner, shift)) }
-        signup(id, entry.owner, shift, attended, if shift <= 2 { "Pantry" } else { "Park" })
-      }
-      :logged(shift, minutes) => hours(id, entry.owner, shift, minutes)
-      :trained => certificate(id, entry.owner, "CPR")
-    }
-
-    items.push(Item { ..item, is_void: entry.is_void })
-  }
-
-  items
-}
-
-// What counts for these volunteers in the center's reports.
-data Tally { minutes: List<Int> = [], attendance: List<Bool> = [], certificates: Int = 0 }
-
-fn tally(items: [Item], owners: [Int], shift: Int?) -> Tally {
-  var found = Tally {}
-  for item in items {
-    if item.is_void or not owners.has(Int(item.volunteer)) { continue }
-    match item.content {
-      :hours(logged) => if logged.shift.map(id => Int(id)) == shift {
-        found.minutes.push(logged.minutes)
-      }
-      :signup(booked) => if Int(booked.shift) == shift { found.attendance.push(booked.attended) }
-      :certificate(_) => if shift is none { found.certificates += 1 }
-    }
-  }
-
-  found
-}
-
 test "any history counts each shift once after a merge, and comes back after an undo" (
   entries: Entries,
   keeps_first: Bool,
@@ -2475,16 +2384,7 @@ test "for any rounds of late hours, a merge is declined just if someone's minute
   })
 }
 
-type Patches = Int where 0 <= it <= 8
 type Additions = List<(Shift, Minutes)> where it.size <= 3
-
-// The server stops taking writes after this many, unless the command finishes first.
-fn run_until_cut_off(arguments: Str, input: Str, patches: Int) {
-  Peers.cut_off_after(patches)
-  run = run_command(arguments, input: input)
-  Peers.cut_off_after(none)
-  expect run.exit_code == if run.stderr.contains("status 403") { 3 } else { 0 }
-}
 
 test "any history comes back, wherever its merge and its undo are cut off" (
   entries: Entries,
@@ -2775,43 +2675,10 @@ test "whatever happens to a shift after a merge, an undo gives it to whoever it 
   })
 }
 
-// Undoes merge 1, with a cut-off after this many writes. Returns all that was printed.
-fn undo_in_two_runs(answers: Str, patches: Int) -> Text {
-  Peers.cut_off_after(patches)
-  first = run_command("undo 1", input: answers)
-  Peers.cut_off_after(none)
-  second = run_command("undo 1")
-  expect second.exit_code == 0
-  first.stdout + second.stdout
-}
-
 // ## Generated fields
 
 // Whether each of the two filled a field in, and whose a later edit of the survivor's is.
 data FieldStory { survivor_has: Bool, spare_has: Bool, edit_for: Person? }
-type Person = Int where 1 <= it <= 2
-
-// The values of a field are all different, and equally plausible.
-fn typed(field: Field, variant: Int) -> Text {
-  match field {
-    :email => "ann{variant}@example.org"
-    :phone => "555-010{variant}"
-    :birth_date => "1990-02-0{variant}"
-    :name | :address | :emergency_contact => "{field.label} no{variant}"
-  }
-}
-
-fn with_fields(id: Int, value: fn(Field) -> Text?) -> Volunteer {
-  Volunteer {
-    ..volunteer(id, ""),
-    name: value(:name),
-    email: value(:email),
-    phone: value(:phone),
-    address: value(:address),
-    birth_date: value(:birth_date),
-    emergency_contact: value(:emergency_contact),
-  }
-}
 
 test "any fields come back after an undo, and each edit goes where staff say" (
   stories: [FieldStory; 6],
@@ -2880,8 +2747,6 @@ test "any picks decide just their own fields, and are undone, wherever the merge
 
 // ## Generated registrations
 
-// Each number picks one of the volunteers who are active at that point.
-type Choice = Int where 0 <= it <= 11
 type Deed = merged(Choice, Choice) | undid_latest | edited_phone(Choice) | touched(Choice)
 type Month = Int where 1 <= it <= 6
 type PhoneVariant = Int where 1 <= it <= 3
@@ -2959,11 +2824,6 @@ type Ruling =
   | marked(Choice, Choice)
   | unmarked(Choice)
   | forgot_all
-
-// Each volunteer has a certificate with their own id, which shows what record they're on.
-fn record_of(id: Int) -> Int { Int(Peers.items[id - 1].volunteer) }
-
-fn in_order(first: Int, second: Int) -> (Int, Int) { (min(first, second), max(first, second)) }
 
 test "after any merges, undos and marks, just the records with two marked people are held apart" (
   rulings: [Ruling; 12],
