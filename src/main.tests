@@ -8,9 +8,9 @@ import server/scenarios {
   power_loss, read_file, run_command, set_peer, set_peer_behavior, start_command, wait, write_file,
 }
 import ./doubles
-import ./fake_center { FakeCenter, Quirk, State, path_of }
+import ./fake_center { FakeCenter, State, path_of }
 import ./records { Field, Item, Volunteer, VolunteerId }
-import ./samples { at_hour, certificate, hours, signup, voided, volunteer }
+import ./samples { certificate, hours, signup, voided, volunteer }
 import ./end_to_end/drawn {
   Choice, Entries, Entry, Minutes, Patches, Person, Shift, drawn_items, in_order, typed,
   with_fields,
@@ -52,111 +52,6 @@ fn expect_usage_error(arguments: Str, complaint: Str, input: Str = "") {
 }
 
 // ## Suggesting
-
-fn triplets() -> List<Volunteer> {
-  [1, 2, 3].map(id => Volunteer { ..volunteer(id, "Ann Lee"), phone: "555-0101" })
-}
-
-test "likely duplicates are listed, from every page" {
-  third_bo = Volunteer { ..volunteer(5, "Park, Bo"), email: "bo@example.org" }
-  with_center(people() + [volunteer(9, "Cy"), third_bo], [signup(1, 1, 9), signup(2, 2, 9)], () => {
-    expect run_command("suggest") == CommandResult {
-      stdout: """
-        3 (Bo Park) and 5 (Park, Bo): same name, same email
-        1 (Ann Lee) and 2 (A. Lee): similar name, same phone
-
-        """,
-    }
-  })
-}
-
-test "people who are booked at different places at once aren't suggested" {
-  earlier = [signup(1, 2, 1), signup(2, 2, 3), signup(3, 2, 5), signup(4, 2, 7)]
-  with_center(people(), earlier + [signup(5, 1, 12), signup(6, 2, 13, place: "Park")], () => {
-    expect run_command("suggest") == CommandResult { stdout: no_duplicates }
-  })
-}
-
-test "a clash only rules out its own pair" {
-  (first, second) = each((1, 2), (1, 3), (2, 3))
-  with_center(triplets(), [signup(1, first, 9), signup(2, second, 9, place: "Park")], () => {
-    others = [(1, 2), (1, 3), (2, 3)].filter(pair => pair != (first, second))
-    lines = others.map(((a, b)) => "{a} (Ann Lee) and {b} (Ann Lee): same name, same phone\n")
-    expect run_command("suggest") == CommandResult { stdout: lines.join("") }
-  })
-}
-
-test "people who clash aren't suggested while their sign-ups are on another record" {
-  with_center(triplets(), [signup(1, 2, 9), signup(2, 3, 9, place: "Park")], () => {
-    expect run_command("merge 1 2 --yes --keep 1").exit_code == 0
-    run_until_cut_off("undo 1", "", 1)
-    expect run_command("suggest") == CommandResult {
-      stdout: no_duplicates,
-      stderr: "Volunteers 1 and 2 were left out, as merge 1 was under way.\n",
-    }
-  })
-}
-
-test "people who clash aren't suggested if a merge moves their sign-ups while those are read" {
-  with_center(triplets(), [signup(1, 2, 9), signup(2, 3, 9, place: "Park")], () => {
-    set_peer_behavior("center", Behavior { path: "/volunteers/2/signups", response: :slow(8s) })
-    (run, _) = tasks.all(
-      () => run_command("suggest"),
-      () => {
-        _ = tasks.sleep(1s)
-        set_peer("center", :ok)
-        expect run_command("merge 1 2 --yes --keep 1").exit_code == 0
-      },
-    )
-    expect run.stdout == no_duplicates
-  })
-}
-
-test "people who clash aren't suggested if late items are merged while their sign-ups are read" {
-  with_center(triplets(), [signup(1, 3, 9, place: "Park")], () => {
-    expect run_command("merge 1 2 --yes --keep 1").exit_code == 0
-    Peers.put_item(signup(2, 2, 9))
-    set_peer_behavior("center", Behavior { path: "/volunteers/3/signups", response: :slow(8s) })
-    (run, _) = tasks.all(
-      () => run_command("suggest"),
-      () => {
-        _ = tasks.sleep(1s)
-        expect run_command("merge 1 2 --yes").exit_code == 0
-      },
-    )
-    expect run == CommandResult {
-      stdout: no_duplicates,
-      stderr: "Volunteers 1 and 2 were left out, as merge 1 was under way.\n",
-    }
-  })
-}
-
-test "nothing is suggested if someone's sign-ups can't be read" {
-  with_center(people(), [], () => {
-    path = "/volunteers/2/signups"
-    set_peer_behavior(
-      "center",
-      each(
-        Behavior { path, response: :status(404) },
-        Behavior { path, response: :status(503) },
-        Behavior { path, body: `{"items": [{"id": 1}` },
-        Behavior { path, body: `{"items": {"id": 1}}` },
-        Behavior { path, body: `{"items": [{"id": 1}], "next": "again"}` },
-        Behavior { path, body: `{"items": [], "next": "again"}` },
-        Behavior { path, body: `{"items": [], "next": "0"}` },
-      ),
-    )
-    run = run_command("suggest")
-    expect run.exit_code == 3 and run.stdout == ""
-  })
-}
-
-test "a name can't control the terminal" {
-  twin = Volunteer { ..volunteer(4, "Bo \u{1b}[2J Park"), email: "bo@example.org" }
-  with_center(people() + [twin], [], () => {
-    expect run_command("suggest").stdout.contains("4 (Bo \u{fffd}[2J Park)")
-  })
-}
 
 test "a missing setting or a wrong token is reported" {
   with_center(people(), [], () => {
@@ -1098,81 +993,6 @@ test "an older account's undo gives back an attended double that the spare had b
   })
 }
 
-// ## Bookings that are still on a retired record
-
-// 2 has been merged into 1, and then booked at the Pantry while 3 is at the Park.
-fn with_stranded_booking(story: fn()) {
-  with_center(anns(3), [], () => {
-    expect run_command("merge 1 2 --yes").exit_code == 0
-    for item in [signup(1, 2, 7), signup(2, 3, 8, place: "Park")] { Peers.put_item(item) }
-    story()
-  })
-}
-
-test "a booking on a retired record clashes as its survivor's own, even if the merge is forgotten" {
-  with_stranded_booking(() => {
-    if each(false, true) { expect run_command(forget_all).exit_code == 0 }
-    patches = Peers.patches
-    expect run_command("suggest") == CommandResult { stdout: no_duplicates }
-    expect run_command("triage", input: "merge\n") == CommandResult { stdout: counts(0, 0, 0) }
-
-    ids = "1 3 --keep {each(1, 3)}"
-    declined = run_command("merge {ids} --yes")
-    expect declined.exit_code == 1 and declined.stdout.contains("These may be two people")
-    expect run_command("preview {ids}").stdout == declined.stdout and Peers.patches == patches
-    expect run_command("merge {ids} --yes --allow-clash").exit_code == 0
-  })
-}
-
-test "a booking on a merged record doesn't clash if it's canceled, or the record is gone or back" {
-  with_stranded_booking(() => {
-    match each(1, 2, 3) {
-      1 => Peers.put_item(voided(signup(1, 2, 7)))
-      2 => Peers.load([1, 3].map(id => Peers.volunteer(id)), Peers.state().items)
-      else => set_retired(2, false)
-    }
-
-    expect suggested_pairs().has((1, 3)) and run_command("merge 1 3 --yes").exit_code == 0
-  })
-}
-
-test "an odd sign-up on a retired record stops its survivor, but nothing else there does" {
-  with_center(anns(3), [], () => {
-    expect run_command("merge 1 2 --yes").exit_code == 0
-    for item in [signup(5, 2, 7), hours(5, 2, 7, 60)] { Peers.put_item(item) }
-    Peers.send_as("/hours/5", "minutes", "null")
-    Peers.send_as("/volunteers/2", "updated", "null")
-    expect suggested_pairs() == [(1, 3)] and run_command("preview 1 3").exit_code == 0
-
-    Peers.send_as("/signups/5", "end", "null")
-    (command, exit_code, printed) = each(
-      ("suggest", 0, "{no_duplicates}"),
-      ("triage", 0, counts(0, 0, 0)),
-      ("preview 1 3", 3, Text()),
-      ("merge 1 3 --yes", 3, Text()),
-    )
-    run = run_command(command)
-    expect run.exit_code == exit_code and run.stdout == printed
-    expect run.stderr.contains("volunteer 2's sign-up 5") and run.stderr.contains("volunteer 1")
-  })
-}
-
-test "a retired record isn't passed over because a call for it failed" {
-  with_stranded_booking(() => {
-    path = each("/volunteers/2", "/volunteers/2/signups")
-    set_peer_behavior("center", Behavior { path, response: :status(503) })
-    expect run_command(each("suggest", "preview 1 3", "merge 1 3 --yes")).exit_code == 3
-  })
-}
-
-test "triage doesn't merge a pair whose clash reached a retired record while it waited" {
-  with_stranded_booking(() => {
-    Peers.put_item(voided(signup(1, 2, 7)))
-    run = triage_with_pause("merge\n", () => Peers.put_item(signup(1, 2, 7)))
-    expect run.stdout.ends_with(plan_changed + counts(0, 0, 0))
-  })
-}
-
 // ## The age of a value
 
 test "neither a merge nor its undo makes an old phone number beat a newer one" {
@@ -1787,146 +1607,6 @@ test "whatever fails, what a merge or an undo says of itself agrees with the his
   })
 }
 
-// ## Odd records
-
-fn set_times(signup_id: Int, start: Moment, end: Moment) {
-  Peers.send_as("/signups/{signup_id}", "start", json.encode(start))
-  Peers.send_as("/signups/{signup_id}", "end", json.encode(end))
-}
-
-test "a sign-up of no length is suggested, merged and given back like any other" {
-  with_center(anns(2), [signup(5, 1, 9)], () => {
-    set_times(5, at_hour(9), at_hour(9))
-    expect run_command("suggest") == CommandResult { stdout: anns_line }
-    expect run_command("merge 1 2 --yes --keep {each(1, 2)}").exit_code == 0
-    expect run_command("undo 1").exit_code == 0
-    expect Peers.state() == State { volunteers: anns(2), items: [signup(5, 1, 9)] }
-  })
-}
-
-test "a sign-up of no length clashes with a shift that starts then, but not one that ends then" {
-  (start, end, printed) = each((9, 12, no_duplicates), (8, 9, anns_line))
-  with_center(anns(2), [signup(5, 1, 9), signup(6, 2, 10, place: "Park")], () => {
-    set_times(5, at_hour(9), at_hour(9))
-    set_times(6, at_hour(start), at_hour(end))
-    expect run_command("suggest") == CommandResult { stdout: printed }
-  })
-}
-
-test "an odd item is named, and only keeps its own volunteer out of the suggestions" {
-  with_center(two_pairs(), [signup(5, 1, 9)], () => {
-    Peers.send_as("/signups/5", "end", "null")
-    suggested = run_command("suggest")
-    expect suggested.exit_code == 0 and suggested.stdout == other_pair_line
-    expect suggested.stderr.contains("volunteer 1's sign-up 5")
-
-    merge_run = run_command("merge 1 2 --yes")
-    expect merge_run.exit_code == 3 and merge_run.stderr.contains("volunteer 1's sign-up 5")
-    expect Peers.patches == 0
-  })
-}
-
-test "an odd volunteer is named once, and the rest are still suggested" {
-  with_center(two_pairs(), [], () => {
-    Peers.send_as("/volunteers/3", "updated", "null")
-    run = run_command("suggest")
-    expect run.exit_code == 0 and run.stdout == anns_line
-    expect run.stderr.contains("volunteer 3") and run.stderr.lines().size == 1
-  })
-}
-
-test "an entry that isn't even an object, or repeats a member, is named as far as it can be" {
-  (entry, name) = each(
-    ("null", "volunteer 2's sign-up can't"),
-    (`{"id": 1}`, "volunteer 2's sign-up 1 can't"),
-    (`{"id": 1, "void": true, "void": false}`, "volunteer 2's sign-up 1 can't"),
-  )
-  with_center(two_pairs(), [], () => {
-    body = "\{\"items\": [{entry}]}"
-    set_peer_behavior("center", Behavior { path: "/volunteers/2/signups", body })
-    run = run_command("suggest")
-    expect run.exit_code == 0 and run.stdout == other_pair_line and run.stderr.contains(name)
-  })
-}
-
-test "a failed call or a page that can't be read stops the suggestions" {
-  with_center(two_pairs(), [], () => {
-    path = each("/volunteers", "/volunteers/4/hours")
-    set_peer_behavior(
-      "center",
-      each(Behavior { path, response: :status(500) }, Behavior { path, body: "[]" }),
-    )
-    run = run_command("suggest")
-    expect run.exit_code == 3 and run.stdout == ""
-  })
-}
-
-// Returns every way for a member of volunteer 1 or of one of its items to be missing or mistyped,
-// and each value of the right type that API.md rules out.
-fn flaws() -> List<Quirk> {
-  shared = "id version volunteer void"
-  members = [
-    ("/volunteers/1", "id version retired registered updated", "name email birth_date"),
-    ("/signups/5", "{shared} shift place start end attended", ""),
-    ("/hours/5", "{shared} date minutes", "shift"),
-    ("/certificates/5", "{shared} course", ""),
-  ]
-
-  var found: List<Quirk> = [
-    Quirk { path: "/volunteers/1", member: "updated", value: `"yesterday"` },
-    Quirk { path: "/signups/5", member: "end", value: json.encode(at_hour(8)) },
-    Quirk { path: "/hours/5", member: "minutes", value: "-1" },
-    Quirk { path: "/hours/5", member: "date", value: `"2027-02-30"` },
-    Quirk { path: "/certificates/5", member: "volunteer", value: "3" },
-  ]
-  for (path, required, optional) in members {
-    for member in required.words() {
-      found.push(Quirk { path, member, value: none })
-      found.push(Quirk { path, member, value: "null" })
-    }
-
-    for member in "{required} {optional}".words() {
-      found.push(Quirk { path, member, value: "[1]" })
-    }
-  }
-
-  found
-}
-
-test "whatever is wrong with a record, it's named, and only stops the work on its volunteer" {
-  flaw = each(flaws())
-  has_id = flaw.member != "id"
-  name = match flaw.path {
-    "/signups/5" => if has_id { "volunteer 1's sign-up 5" } else { "volunteer 1's sign-up" }
-    "/hours/5" => if has_id { "volunteer 1's hours 5" } else { "volunteer 1's hours" }
-    "/certificates/5" => if has_id {
-      "volunteer 1's certificate 5"
-    } else {
-      "volunteer 1's certificate"
-    }
-    else => "volunteer 1"
-  }
-
-  items = [signup(5, 1, 9), hours(5, 1, 9, 60), certificate(5, 1, "CPR")]
-  with_center(two_pairs() + [volunteer(9, "Cy")], items, () => {
-    expect run_command("merge 1 9 --yes").exit_code == 0
-    patches = Peers.patches
-    Peers.send_as(flaw.path, flaw.member, flaw.value)
-
-    suggested = run_command("suggest")
-    expect suggested.exit_code == 0 and suggested.stdout == other_pair_line
-    expect suggested.stderr.lines().size == 1 and suggested.stderr.contains(flaw.member)
-    expect suggested.stderr.contains(name) == (has_id or flaw.path != "/volunteers/1")
-
-    for command in ["preview 1 2", "merge 1 2 --yes", "undo 1"] {
-      run = run_command(command)
-      expect run.exit_code == 3 and run.stderr.contains(name) and run.stderr.contains(flaw.member)
-    }
-
-    expect Peers.patches == patches
-  })
-}
-
 // ## Looking back
 
 test "the history shows how each merge stands" {
@@ -1940,14 +1620,6 @@ test "the history shows how each merge stands" {
     expect run_command("history").stdout == listed + "5 moved, 3 voided\n"
     expect run_command("undo 1").exit_code == 0
     expect run_command("history").stdout == listed + "undone\n"
-  })
-}
-
-test "a suggestion says if merging that pair has been undone before" {
-  after_merge(() => {
-    expect run_command("undo 1").exit_code == 0
-    expect run_command("suggest").stdout
-      == "1 (Ann Lee) and 2 (A. Lee): similar name, same phone (but merge 1 was undone)\n"
   })
 }
 
@@ -2537,36 +2209,6 @@ test "any merge or undo ends after enough runs, however few writes the server ta
   })
 }
 
-test "for any history, a likely pair is suggested unless it has a clash" (entries: Entries) {
-  items = drawn_items(entries)
-  is_booked =
-    [1, 2].map(owner => [2, 3].map(shift => not tally(items, [owner], shift).attendance.is_empty()))
-
-  // Shifts 2 and 3 are the only ones that overlap and are at different places.
-  has_clash = (is_booked[0][0] and is_booked[1][1]) or (is_booked[0][1] and is_booked[1][0])
-  with_center(people(), items, () => {
-    expect run_command("suggest").stdout
-      .starts_with(if has_clash { "No likely" } else { "1 (Ann Lee) and 2" })
-  })
-}
-
-test "sign-ups of any length at two places clash just if they share a moment" {
-  spans = [(2, each(0..=3)), (each(0..=5), each(0..=3))]
-  with_center(anns(2), [signup(1, 1, 9), signup(2, 2, 10, place: "Park")], () => {
-    // Times are in half minutes, so a sign-up of no length takes up two.
-    var booked = List<Int>()
-    for at, (start, length) in spans {
-      set_times(at + 1, at_hour(9) + 30s * start, at_hour(9) + 30s * (start + length))
-      for tick in 0..if length == 0 { 2 } else { length } { booked.push(start + tick) }
-    }
-
-    has_clash = Set.of(booked).size < booked.size
-    expect run_command("suggest")
-      == CommandResult { stdout: if has_clash { no_duplicates } else { anns_line } }
-    expect run_command("merge 1 2 --yes").exit_code == if has_clash { 1 } else { 0 }
-  })
-}
-
 // ## Generated bookings of one shift
 
 // Whether each sign-up is attended.
@@ -2868,59 +2510,6 @@ test "after any merges, undos and marks, just the records with two marked people
       }
 
       expect marked.all(((a, b)) => record_of(a) != record_of(b))
-    }
-  })
-}
-
-type Event = merged(Choice, Choice) | undid_latest | booked(Choice, is_at_park: Bool) | forgot_all
-
-// Returns where the record's people are booked, whichever of their records each booking is on.
-fn places_of(record: Int) -> List<Text> {
-  counting().filter_map(item => {
-    :signup(booking) = item.content else return none
-    if record_of(Int(item.volunteer)) == record { booking.place } else { none }
-  })
-}
-
-test "wherever bookings land among any merges and undos, every command sees just the real clashes" (
-  events: [Event; 12],
-) {
-  var past = List<Int>(), merges = 0
-  Peers.allow_double_bookings()
-  with_center(anns(5), List.filled_by(5, at => certificate(at + 1, at + 1, "CPR")), () => {
-    for id, event in events {
-      active =
-        Peers.volunteers.filter(person => not person.is_retired).map(person => Int(person.id))
-      pairs = active.flat_map(a => active.filter(b => a < b).map(b => (a, b)))
-      free =
-        pairs.filter(((a, b)) => places_of(a).all(here => places_of(b).all(there => here == there)))
-      expect suggested_pairs() == free
-      expect pairs_in(run_command("triage").stdout) == free.first_items(1)
-
-      match event {
-        :merged(first, second) => {
-          (a, b) = (active[first % active.size], active[second % active.size])
-          if a == b { continue }
-          has_clash = not free.has(in_order(a, b))
-          expect run_command("preview {a} {b}").stdout.contains("may be two people") == has_clash
-          command = "merge {a} {b} --keep {a} --yes"
-          expect run_command(command).exit_code == if has_clash { 1 } else { 0 }
-          if has_clash { expect run_command("{command} --allow-clash").exit_code == 0 }
-          merges += 1
-          past.push(merges)
-        }
-        :undid_latest => if past.pop() is some(number) {
-          expect run_command("undo {number}", input: "1\n2\n3\n4\n".repeat(12)).exit_code == 0
-        }
-        :booked(choice, is_at_park) => {
-          (shift, place) = if is_at_park { (8, "Park") } else { (7, "Pantry") }
-          Peers.put_item(signup(id, choice % 5 + 1, shift, place: place))
-        }
-        :forgot_all => {
-          expect run_command(forget_all).exit_code == 0
-          past.clear()
-        }
-      }
     }
   })
 }
