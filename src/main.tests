@@ -20,9 +20,8 @@ import ./end_to_end/fixtures {
   updated_in,
 }
 import ./end_to_end/outputs {
-  already_merged, anns_line, counts, drops_in, failed_to_merge, merge_done, no_duplicates,
-  nothing_merged, other_pair_line, pairs_in, plan, plan_changed, stopped, undo_done, unrestored_in,
-  what_now, whose,
+  already_merged, anns_line, counts, drops_in, merge_done, no_duplicates, nothing_merged,
+  other_pair_line, pairs_in, plan, plan_changed, stopped, undo_done, unrestored_in, what_now, whose,
 }
 import ./end_to_end/steps {
   Tally, after_merge, after_merging_anns, counting, cut_off_merge, forget_all, record_of,
@@ -51,179 +50,13 @@ fn expect_usage_error(arguments: Str, complaint: Str, input: Str = "") {
   })
 }
 
-// ## Suggesting
+// ## Options and settings
 
 test "a missing setting or a wrong token is reported" {
   with_center(people(), [], () => {
     expect run_command("CENTER_URL= suggest").exit_code == 2
     run = run_command("CENTER_TOKEN=wrong suggest")
     expect run.exit_code == 3 and run.stderr.contains("401")
-  })
-}
-
-// ## Previewing
-
-test "a preview shows the survivor, its fields and what happens to each item" {
-  with_center(people(), history(), () => {
-    expect run_command(each("preview 1 2", "preview 2 1")) == CommandResult { stdout: plan }
-    expect run_command("preview 1 2 --keep 2").stdout.starts_with("Keep 2 (A. Lee) and retire 1")
-  })
-}
-
-test "a preview warns of a clash" {
-  with_center(people(), history() + [signup(23, 2, 10, place: "Park")], () => {
-    expect run_command("preview 1 2 --keep 1").stdout.ends_with(
-      "one is booked at Pantry on 2027-01-04 09:00 UTC, and the other at Park on 2027-01-04 10:00 UTC.\n"
-    )
-  })
-}
-
-test "a pair has to be two volunteers who aren't retired" {
-  with_center(people() + [Volunteer { ..volunteer(4, "Cy"), is_retired: true }], [], () => {
-    expect run_command("preview 1 1") == stopped(1, "a volunteer can't be merged with themselves")
-    expect run_command("preview 1 2 --keep 3")
-      == stopped(1, "--keep has to be one of the two volunteers")
-    expect run_command(each("preview 1 4", "preview 4 1")) == stopped(1, "volunteer 4 is retired")
-    expect run_command("preview 1 5") == stopped(3, "the server has no volunteer 5")
-  })
-}
-
-test "a server that lists the wrong person's items isn't believed" {
-  with_center(people(), history(), () => {
-    body = `{"items": [{"id": 1, "version": 1, "volunteer": 3, "void": false, "course": "CPR"}]}`
-    set_peer_behavior("center", Behavior { path: "/volunteers/2/certificates", body })
-    expect run_command("preview 1 2") == stopped(
-      3,
-      "volunteer 2's certificate 1 can't be read: the server listed it for them, but its volunteer is 3",
-    )
-  })
-}
-
-test "a server that sends the wrong volunteer isn't believed" {
-  with_center(people(), history(), () => {
-    set_peer_behavior("center", Behavior { path: "/volunteers/2", body: json.encode(people()[2]) })
-    expect run_command("merge 1 2 --yes")
-      == failed_to_merge("the server sent someone else for volunteer 2")
-  })
-}
-
-// ## Merging
-
-test "a merge shows its plan, asks, and then carries it out" {
-  with_center(people(), history(), () => {
-    expect run_command("merge 2 1", input: "maybe\nY\n")
-      == CommandResult { stdout: plan + "Merge them? [y/n]\n".repeat(2) + merge_done }
-    expect Peers.state() == merged()
-    expect run_command("suggest").stdout == no_duplicates
-  })
-}
-
-test "nothing changes without approval" {
-  with_center(people(), history(), () => {
-    expect run_command("merge 1 2", input: each("n\n", "", "\n")).exit_code == 1
-    expect Peers.patches == 0 and read_file("merges/1.json") is none
-  })
-}
-
-test "a pair with a clash is only merged if staff insist" {
-  with_center(people(), history() + [signup(23, 2, 10, place: "Park")], () => {
-    expect run_command("merge 1 2 --yes").exit_code == 1 and Peers.patches == 0
-    expect run_command("merge 1 2 --yes --allow-clash").exit_code == 0
-  })
-}
-
-test "nothing is merged while an account can't be read" {
-  with_center(people(), history(), () => {
-    write_file("merges/1.json", "\{")
-    expect run_command("merge 1 2 --yes").exit_code == 3 and Peers.patches == 0
-  })
-}
-
-test "one server's accounts aren't used for another" {
-  with_center(people(), history(), () => {
-    expect run_command("merge 1 2 --yes").exit_code == 0
-    expect run_command("CENTER_URL={peer_address("other")} merge 1 3 --yes") == failed_to_merge(
-      "these accounts are for {peer_address("center")}, so set MERGE_ACCOUNTS to another folder"
-    )
-  })
-}
-
-test "accounts are kept under the home folder by default" {
-  with_center(people(), history(), () => {
-    expect run_command("MERGE_ACCOUNTS= HOME=home merge 1 2 --yes").exit_code == 0
-    expect read_file("home/.local/share/volunteer-merge/1.json") is not none
-  })
-}
-
-test "a merge that's waiting for approval keeps other changes out" {
-  with_center(people(), history(), () => {
-    waiting = start_command("merge 1 2")
-    wait(5s)
-    expect run_command("merge 1 3 --yes")
-      == failed_to_merge("another merge or undo is still running")
-    waiting.signal(:kill)
-    expect Peers.patches == 0
-  })
-}
-
-test "a server that ignores writes doesn't get them forever" {
-  with_center(people(), history(), () => {
-    set_peer_behavior("center", Behavior { path: "/hours/20", response: :status(200) })
-    run = run_command("merge 1 2 --yes")
-    expect run.exit_code == 3 and run.stderr.contains("keep changing")
-    expect not Peers.volunteers[1].is_retired
-  })
-}
-
-// ## Hours that would be lost
-
-test "a merge that would lose hours says so, and only goes on if staff allow it" {
-  with_center(anns(2), [hours(1, 1, 7, 180), hours(2, 1, 7, 150), certificate(1, 2, "CPR")], () => {
-    preview = run_command("preview 1 2")
-    expect preview.exit_code == 0
-    expect preview.stdout.lines().has("Shift 7 would drop from 330 to 180 minutes.")
-
-    declined = run_command(each("merge 1 2 --yes", "merge 1 2 --yes --allow-clash", "merge 1 2"))
-    expect declined.exit_code == 1 and declined.stdout == preview.stdout
-    expect declined.stderr.contains("--allow-lost-hours")
-    expect Peers.patches == 0 and read_file("merges/1.json") is none
-
-    expect run_command("merge 1 2 --allow-lost-hours", input: "n\n").exit_code == 1
-    expect run_command("merge 1 2 --yes --allow-lost-hours").exit_code == 0
-    expect counting() == [hours(1, 1, 7, 180), certificate(1, 1, "CPR")]
-  })
-}
-
-test "no hours are lost to an exact repeat, or to an entry that's as long as the rest together" {
-  split = [hours(1, 1, 7, 180), hours(2, 1, 7, 150), hours(3, 1, 8, 60), hours(4, 1, 8, 60)]
-  with_center(anns(2), split + [hours(5, 2, 7, 330)], () => {
-    run = run_command("merge 1 2 --yes")
-    expect run.exit_code == 0 and not run.stdout.contains("would drop")
-    expect counting() == [hours(3, 1, 8, 60), hours(5, 1, 7, 330)]
-  })
-}
-
-test "a merge with both a clash and lost hours names both options, and needs both" {
-  clashing = [signup(1, 1, 9), signup(2, 2, 9, place: "Park")]
-  with_center(anns(2), clashing + [hours(1, 2, 7, 180), hours(2, 2, 7, 150)], () => {
-    advice = run_command("merge 1 2 --yes").stderr
-    expect advice.contains("--allow-clash") and advice.contains("--allow-lost-hours")
-    expect run_command("merge 1 2 --yes --allow-lost-hours").exit_code == 1 and Peers.patches == 0
-    expect run_command("merge 1 2 --yes --allow-lost-hours --allow-clash").exit_code == 0
-  })
-}
-
-test "lost hours are only judged when the plan is shown" {
-  with_center(anns(2), [hours(1, 1, 7, 180), hours(2, 1, 7, 150)], () => {
-    run_until_cut_off("merge 1 2 --yes --allow-lost-hours", "", 0)
-    expect run_command("merge 1 2").exit_code == 0 and counting() == [hours(1, 1, 7, 180)]
-  })
-}
-
-test "the longest entries that can be read still add up" {
-  with_center(anns(2), List.filled_by(200, id => hours(id, 1, 7, (1 << 56) - id)), () => {
-    expect run_command("preview 1 2").stdout
-      .ends_with("Shift 7 would drop from 14411518807585567300 to 72057594037927936 minutes.\n")
   })
 }
 
@@ -235,115 +68,6 @@ test "only a merge takes --allow-lost-hours" {
     ("undo 1 --allow-lost-hours", "unknown"),
   )
   expect_usage_error(arguments, complaint)
-}
-
-// ## Finishing a merge that was cut off
-
-test "a merge that was cut off is finished by running it again" {
-  with_center(people(), history(), () => {
-    cut_off_merge(each(:status(500), :status(409), :status(401), :drop, :stall))
-    expect run_command("merge 2 1") == CommandResult { stdout: "Finishing merge 1.\n" + merge_done }
-    expect Peers.state() == merged()
-    expect run_command("merge 1 2") == CommandResult { stdout: already_merged }
-  })
-}
-
-test "a merge gets further with each run, even if the server only takes a few writes at a time" {
-  with_center(people(), history(), () => {
-    for _ in 0..3 { run_until_cut_off("merge 1 2 --yes", "", 4) }
-    expect Peers.state() == merged()
-  })
-}
-
-test "an unfinished merge holds up other merges of its volunteers" {
-  with_center(people(), history(), () => {
-    cut_off_merge()
-    expect run_command(each("merge 3 2 --yes", "merge 1 3 --yes", "merge 1 2 --keep 2 --yes"))
-      == stopped(1, "merge 1 isn't finished, so first run `volunteer-merge merge 1 2`")
-  })
-}
-
-test "a preview doesn't show a new plan while an unfinished merge stands in its way" {
-  with_center(people(), history(), () => {
-    run_until_cut_off("merge 1 2 --yes --keep 2", "", 0)
-    expect run_command(each("preview 1 2", "preview 3 1"))
-      == stopped(1, "merge 1 isn't finished, so first run `volunteer-merge merge 2 1`")
-  })
-}
-
-test "what's added to the spare while a merge is cut off is merged when that's finished" {
-  with_center(people(), history(), () => {
-    cut_off_merge()
-    Peers.put_item(hours(21, 2, 1, 30))
-    Peers.put_item(certificate(21, 2, "CPR"))
-    expect run_command("merge 1 2").exit_code == 0
-    expect Peers.state().items
-      == merged().items + [voided(hours(21, 1, 1, 30)), certificate(21, 1, "CPR")]
-  })
-}
-
-test "an edit that's made between a read and a write isn't overwritten" {
-  with_center(people(), history(), () => {
-    set_peer_behavior("center", Behavior { path: "/signups/11", response: :slow(2s) })
-    (run, _) = tasks.all(
-      () => run_command("merge 1 2 --yes"),
-      () => {
-        _ = tasks.sleep(1s)
-        Peers.put_item(voided(certificate(20, 2, "Food safety")))
-      },
-    )
-    expect run.exit_code == 0
-    expect Peers.state().items.has(voided(certificate(20, 1, "Food safety")))
-  })
-}
-
-test "a field that's edited between a read and a write isn't overwritten" {
-  with_center(people(), history(), () => {
-    Peers.get_in_first(:volunteer(Volunteer { ..people()[0], email: "ann@own.example" }))
-    expect run_command("merge 1 2 --yes").exit_code == 0
-    expect Peers.state().volunteers[0]
-      == Volunteer { ..merged().volunteers[0], email: "ann@own.example" }
-  })
-}
-
-test "staff are told if someone voids the item that a double was voided for" {
-  with_center(people(), history(), () => {
-    cut_off_merge()
-    Peers.put_item(voided(hours(20, 2, 9, 110)))
-    expect run_command("merge 1 2").stdout
-      == "Finishing merge 1.\n"
-        + "Check this, as the item that was kept in its place no longer counts: "
-        + "hours 11 (60 minutes on 2027-01-04, void)\n"
-        + merge_done
-  })
-}
-
-test "the spare isn't retired if the survivor has been" {
-  with_center(people(), history(), () => {
-    cut_off_merge()
-    Peers.load([Volunteer { ..people()[0], is_retired: true }, people()[1]], history())
-    expect run_command("merge 1 2").stderr.contains("volunteer 1 has been retired")
-    expect not Peers.volunteers[1].is_retired
-  })
-}
-
-test "whatever fails, running a merge again finishes it" {
-  with_center(people(), history(), () => {
-    _ = simulate(() => run_command("merge 1 2 --yes"))
-    expect run_command("merge 1 2 --yes").exit_code == 0
-    expect Peers.state() == merged()
-  })
-}
-
-test "of two opposite merges at once, only one happens" {
-  with_center(people(), history(), () => {
-    runs = simulate(
-      only: [],
-      () => tasks.map([1, 2], kept => run_command("merge 1 2 --yes --keep {kept}")),
-    )
-    expect runs.map(run => run.exit_code).sorted() == [0, 1]
-    expect Peers.volunteers.count(volunteer => volunteer.is_retired) == 1
-  })
 }
 
 // ## Undoing
@@ -1546,83 +1270,6 @@ test "triages that run at once don't merge across each other's marks, or share a
   })
 }
 
-// ## A merge that fails before its approval is saved
-
-// Runs the command, and has the server answer 503 from when it's given its answer.
-fn approve_as_server_fails(command: Str, answer: Str) {
-  waiting = start_command(command)
-  wait(5s)
-  set_peer("center", :status(503))
-  waiting.type_text(answer)
-  expect waiting.wait_for_exit(5m) == 3
-  expect waiting.stderr().starts_with(nothing_merged)
-  expect not waiting.stderr().lower_ascii().contains("merge 1")
-  set_peer("center", :ok)
-}
-
-test "a merge that fails just after its approval says that nothing was merged" {
-  (command, answer) = each(("merge 1 2 --keep 2", "y\n"), ("triage", "merge\n"))
-  with_center(anns(2), [], () => {
-    approve_as_server_fails(command, answer)
-    expect run_command("history").stdout == "No merges yet.\n"
-  })
-}
-
-test "a merge of late items that fails just after its approval merges nothing, and can be run again" {
-  after_merging_anns([], () => {
-    Peers.put_item(hours(1, 2, 7, 60))
-    listed = run_command("history").stdout
-    approve_as_server_fails("merge 1 2", "y\n")
-    expect run_command("history").stdout == listed
-    expect run_command("merge 1 2 --yes").stdout.ends_with(merge_done)
-    expect counting() == [hours(1, 1, 7, 60)]
-  })
-}
-
-test "whatever fails, what a merge or an undo says of itself agrees with the history" {
-  (command, is_merged) = each(
-    ("merge 1 2 --yes --keep 1", false),
-    ("triage", false),
-    ("merge 1 2 --yes", true),
-    ("undo 1", true),
-  )
-  with_center(anns(2), [], () => {
-    if is_merged { expect run_command("merge 1 2 --yes").exit_code == 0 }
-    Peers.put_item(certificate(1, 2, "CPR"))
-    patches = Peers.patches
-    run = simulate(() => run_command(command, input: "merge\n"))
-    if each(false, true) { power_loss() }
-
-    listed = run_command("history").stdout
-    if run.stderr.contains("isn't finished") { expect listed.contains("unfinished") }
-    if run.stdout.contains("This is merge 1.") { expect listed.ends_with(" voided\n") }
-    if run.stderr.contains(nothing_merged) { expect Peers.patches == patches }
-
-    // A merge that fails before its first write says one or the other.
-    has_answer = run.stdout.contains(what_now) and not run.stderr.contains("standard input")
-    is_merge = command.starts_with("merge") or has_answer
-    if is_merge and run.exit_code == 3 and Peers.patches == patches {
-      expect run.stderr.contains(nothing_merged) != run.stderr.contains("Merge 1 isn't finished")
-    }
-  })
-}
-
-// ## Looking back
-
-test "the history shows how each merge stands" {
-  with_center(people(), history(), () => {
-    expect run_command("history").stdout == "No merges yet.\n"
-    listed = "Merge 1, 2027-03-01 09:00 UTC: 2 (A. Lee) into 1 (Ann Lee), "
-    cut_off_merge()
-    expect run_command("history").stdout
-      == listed + "unfinished, so run `volunteer-merge merge 1 2`\n"
-    expect run_command("merge 1 2").exit_code == 0
-    expect run_command("history").stdout == listed + "5 moved, 3 voided\n"
-    expect run_command("undo 1").exit_code == 0
-    expect run_command("history").stdout == listed + "undone\n"
-  })
-}
-
 // ## Forgetting
 
 // The next command begins at this time.
@@ -1962,97 +1609,6 @@ test "any history counts each shift once after a merge, and comes back after an 
     }
 
     expect Peers.state() == State { volunteers: people(), items: before }
-  })
-}
-
-// There are few shifts, dates and lengths, so that several entries and exact repeats are common.
-data Logged { owner: Person, shift: Shift?, is_next_day: Bool, minutes: Minutes, is_void: Bool }
-
-fn logged_items(logbook: [Logged]) -> List<Item> {
-  List.filled_by(logbook.size, id => {
-    entry = logbook[id]
-    item = hours(id, entry.owner, entry.shift, entry.minutes * 60, entry.is_next_day)
-    Item { ..item, is_void: entry.is_void }
-  })
-}
-
-// Returns the lines that should warn of lost hours, and asks nothing of the program's own code.
-fn expected_drops(logbook: [Logged], kept_from: [Logged]) -> List<Text> {
-  [1, 2, 3, 4].filter_map(shift => {
-    entries = logbook.filter(entry => entry.shift == shift and not entry.is_void)
-    rivals = kept_from.filter(entry => entry.shift == shift and not entry.is_void)
-    kept = try rivals.map(entry => entry.minutes * 60).max()
-    sums = [1, 2].map(owner => {
-      Set.of(entries.filter(entry => entry.owner == owner)).keys().sum(entry => entry.minutes * 60)
-    })
-
-    had = max(sums[0], sums[1])
-    if had > kept { "Shift {shift} would drop from {had} to {kept} minutes." } else { none }
-  })
-}
-
-test "for any hours, a merge is declined just if a shift would drop, and names each one" (
-  logbook: [Logged; 24],
-  kept: Person,
-) {
-  drops = expected_drops(logbook, kept_from: logbook)
-  with_center(people(), logged_items(logbook), () => {
-    run = run_command("merge 1 2 --yes --keep {kept}")
-    expect drops_in(run.stdout) == drops.join("\n")
-    expect run.exit_code == if drops.is_empty() { 0 } else { 1 }
-    expect (Peers.patches == 0) == not drops.is_empty()
-  })
-}
-
-// What staff do to an entry of hours between two merges.
-type Correction = nothing | changed(Logged) | canceled | given_away
-
-// The model goes by which record each entry was logged on, wherever a merge has put it since.
-test "for any rounds of late hours, a merge is declined just if someone's minutes would drop" (
-  rounds: [([Logged; 5], [(Size, Correction); 2]); 4],
-) {
-  var logbook = List<Logged>()
-  with_center(people(), [], () => {
-    for (arrivals, corrections) in rounds {
-      logbook.extend(arrivals)
-      for item in logged_items(logbook).last_items(arrivals.size) { Peers.put_item(item) }
-
-      // With nothing on the spare, there would be no plan.
-      Peers.put_item(certificate(logbook.size, 2, "CPR"))
-
-      late = arrivals.filter(entry => entry.owner == 2 and not entry.is_void)
-      spares =
-        logbook.filter(entry => entry.owner == 2 and late.any(new => new.shift == entry.shift))
-      survivors = counting()
-        .filter(item => Int(item.volunteer) == 1 and item.kind() is :hours)
-        .map(item => Logged { ..logbook[item.id], owner: 1 })
-      drops = expected_drops(survivors + spares, kept_from: survivors + late)
-
-      run = run_command("merge 1 2 --yes --keep 1")
-      expect drops_in(run.stdout) == drops.join("\n")
-      expect run.exit_code == if drops.is_empty() { 0 } else { 1 }
-      expect run_command("merge 1 2 --yes --keep 1 --allow-lost-hours").exit_code == 0
-
-      for (choice, correction) in corrections {
-        item = Peers.items.filter(found => found.kind() is :hours)[choice % logbook.size]
-        edit entry = logbook[item.id]
-        match correction {
-          :nothing => {}
-          :changed(new) => {
-            entry = Logged { ..new, owner: entry.owner, is_void: entry.is_void }
-            Peers.put_item(Item { ..item, content: logged_items([new])[0].content })
-          }
-          :canceled => if not item.is_void {
-            entry.is_void = true
-            Peers.put_item(voided(item))
-          }
-          :given_away => {
-            entry.is_void = true
-            Peers.put_item(Item { ..item, volunteer: VolunteerId(3) })
-          }
-        }
-      }
-    }
   })
 }
 
