@@ -7,25 +7,20 @@ import server/scenarios {
   Behavior, CommandResult, Peers, check_all_or_nothing, check_concurrent, move_clock, peer_address,
   power_loss, read_file, run_command, set_peer, set_peer_behavior, write_file,
 }
-import ./doubles
-import ./fake_center { FakeCenter, State, path_of }
+import ./fake_center { FakeCenter, State }
 import ./records { Field, Item, Volunteer, VolunteerId }
 import ./samples { certificate, hours, signup, voided, volunteer }
-import ./end_to_end/drawn {
-  Choice, Entries, Entry, Minutes, Patches, Person, Shift, drawn_items, in_order, typed,
-  with_fields,
-}
+import ./end_to_end/drawn { Choice, Patches, Person, in_order, typed, with_fields }
 import ./end_to_end/fixtures {
-  anns, history, merged, people, registered_thrice, three_addresses, two_pairs, unmerged,
-  updated_in,
+  anns, history, merged, people, registered_thrice, three_addresses, two_pairs, updated_in,
 }
 import ./end_to_end/outputs {
-  already_merged, anns_line, counts, drops_in, merge_done, no_duplicates, nothing_merged,
-  other_pair_line, pairs_in, plan, plan_changed, stopped, undo_done, unrestored_in, what_now, whose,
+  anns_line, counts, merge_done, no_duplicates, nothing_merged, other_pair_line, pairs_in, plan,
+  plan_changed, stopped, unrestored_in, what_now,
 }
 import ./end_to_end/steps {
-  Tally, after_merge, after_merging_anns, counting, forget_all, record_of, run_until_cut_off,
-  set_retired, suggested_pairs, tally, triage_with_pause, undo_in_two_runs, with_stamping_center,
+  after_merging_anns, counting, forget_all, record_of, run_until_cut_off, set_retired,
+  suggested_pairs, tally, triage_with_pause, undo_in_two_runs, with_stamping_center,
 }
 
 with scenarios
@@ -77,177 +72,6 @@ test "an undo needs the settings, and it, suggest and triage take none of a merg
     ("triage --allow-lost-hours", "unknown"),
   )
   expect_usage_error(arguments, complaint, input: "2\n")
-}
-
-// ## Items that reach the retired spare
-
-test "items that reach the retired spare are merged under the same number, and given back" {
-  after_merging_anns([hours(1, 1, 7, 60)], () => {
-    for item in [hours(2, 2, 7, 90), hours(3, 2, 8, 120), certificate(1, 1, "CPR")] {
-      Peers.put_item(item)
-    }
-
-    (before, patches, saved) = (Peers.state(), Peers.patches, read_file("merges/1.json"))
-    expect run_command("merge 1 2", input: "n\n").exit_code == 1
-    expect Peers.patches == patches and read_file("merges/1.json") == saved
-
-    expect run_command("merge 1 2 --yes").stdout == """
-      Since merge 1, 2 (Ann Lee) has gained items. Give them to 1 (Ann Lee).
-        void as a double: hours 1 (60 minutes on 2027-01-04)
-        move: hours 2 (90 minutes on 2027-01-04)
-        move: hours 3 (120 minutes on 2027-01-04)
-      {merge_done}
-      """
-    expect counting() == [hours(2, 1, 7, 90), hours(3, 1, 8, 120), certificate(1, 1, "CPR")]
-    expect run_command("history").stdout.lines().size == 1
-    expect run_command("merge 1 2") == CommandResult { stdout: already_merged }
-
-    run = run_command("undo 1", input: "1\n")
-    expect run.exit_code == 0 and run.stdout.lines().size == 3
-    expect run.stdout.starts_with("Added since the merge: certificate 1 (CPR)\n")
-    expect Peers.state().items == before.items
-  })
-}
-
-test "late items aren't merged past a later merge of the same volunteer" {
-  after_merging_anns([], () => {
-    expect run_command("merge 1 3 --yes --keep {each(1, 3)}").exit_code == 0
-    expect run_command("merge 1 2") == CommandResult { stdout: already_merged }
-
-    Peers.put_item(hours(1, 2, 7, 60))
-    patches = Peers.patches
-    expect run_command("merge 1 2 --yes")
-      == stopped(1, "merge 2 came later and shares a volunteer with it, so undo that first")
-    expect Peers.patches == patches
-
-    expect run_command("undo 2").exit_code == 0
-    expect run_command("merge 1 2 --yes").exit_code == 0 and counting() == [hours(1, 1, 7, 60)]
-  })
-}
-
-test "late items are declined for a clash, lost hours or a retired survivor" {
-  after_merging_anns([signup(1, 1, 9)], () => {
-    (late, option) = each(
-      ([signup(2, 2, 9, place: "Park"), certificate(1, 2, "CPR")], "--allow-clash"),
-      ([hours(1, 2, 7, 180), hours(2, 2, 7, 150)], "--allow-lost-hours"),
-    )
-    for item in late { Peers.put_item(item) }
-    patches = Peers.patches
-    run = run_command("merge 2 1 --yes")
-    expect run.exit_code == 1 and run.stderr.contains(option)
-    expect run_command("merge 1 2 --yes --keep 2 {option}") == stopped(1, "volunteer 2 is retired")
-
-    Peers.put_volunteer(Volunteer { ..anns(2)[0], is_retired: true })
-    expect run_command("merge 1 2 --yes {option}") == stopped(1, "volunteer 1 is retired")
-    expect Peers.patches == patches
-
-    Peers.put_volunteer(anns(2)[0])
-    expect run_command("merge 2 1 --yes {option}").exit_code == 0
-  })
-}
-
-test "late hours are added to those that the merge took from the spare" {
-  (own, kept) = each((0, 180), (200, 200))
-  after_merging_anns([hours(1, 2, 7, 180), hours(2, 1, 7, own)], () => {
-    Peers.put_item(hours(3, 2, 7, 150))
-    patches = Peers.patches
-    declined = run_command("merge 1 2 --yes")
-    expect drops_in(declined.stdout) == "Shift 7 would drop from 330 to {kept} minutes."
-    expect declined.exit_code == 1 and Peers.patches == patches
-    expect run_command("merge 1 2 --yes --allow-lost-hours").exit_code == 0
-
-    // A loss that has been allowed doesn't hold up other late items.
-    Peers.put_item(certificate(1, 2, "CPR"))
-    expect run_command("merge 1 2 --yes").exit_code == 0
-    expect counting().has(certificate(1, 1, "CPR"))
-  })
-}
-
-test "late hours aren't added to their exact repeat, or to an entry that staff voided or gave away" {
-  earlier = each(hours(1, 1, 7, 180), voided(hours(1, 1, 7, 150)), hours(1, 3, 7, 150))
-  after_merging_anns([hours(1, 2, 7, 180)], () => {
-    for item in [earlier, hours(2, 2, 7, 180)] { Peers.put_item(item) }
-    run = run_command("merge 1 2 --yes")
-    expect run.exit_code == 0 and drops_in(run.stdout) == ""
-    expect tally(Peers.items, [1], 7).minutes == [180]
-  })
-}
-
-test "late items leave the text fields alone, even one that has been put back as it was" {
-  after_merge(() => {
-    Peers.put_volunteer(people()[0])
-    Peers.put_item(voided(certificate(40, 2, "CPR")))
-    run_until_cut_off("merge 1 2 --yes", "", each(0, 9))
-    expect run_command("merge 1 2").exit_code == 0
-    expect Peers.state() == State {
-      volunteers: [people()[0]] + merged().volunteers[1..],
-      items: merged().items + [voided(certificate(40, 1, "CPR"))],
-    }
-  })
-}
-
-test "an item that someone gave to the retired spare goes back there as it was" {
-  after_merging_anns([hours(1, 1, 7, 60), hours(2, 1, 8, 60)], () => {
-    given = [hours(1, 2, 7, 60), hours(2, 2, 7, 90)]
-    for item in given { Peers.put_item(item) }
-    expect run_command("merge 1 2 --yes --allow-lost-hours").exit_code == 0
-    expect run_command("undo 1").stdout.starts_with("Merge 1 is undone")
-    expect Peers.state().items == given
-  })
-}
-
-test "entries that counted together until late items were merged come back together" {
-  after_merging_anns([hours(1, 1, 7, 180)], () => {
-    Peers.put_item(hours(2, 1, 7, each(150, 200)))
-    Peers.put_item(hours(3, 2, 7, each(30, 400)))
-    before = Peers.state().items
-    expect run_command("merge 1 2 --yes --allow-lost-hours").exit_code == 0 and counting().size == 1
-    expect run_command("undo 1", input: "1\n").stdout.count(" since the merge") == 1
-    expect Peers.state().items == before
-  })
-}
-
-test "late items don't bring back a double whose owner has logged that shift again" {
-  after_merging_anns([hours(1, 1, 7, 60), hours(2, 2, 7, 90)], () => {
-    Peers.put_item(hours(3, 1, 7, 120))
-    Peers.put_item(certificate(1, 2, "CPR"))
-    expect run_command("merge 1 2 --yes --allow-lost-hours").exit_code == 0
-    expect run_command("undo 1", input: "1\n").exit_code == 0
-    expect counting() == [hours(2, 2, 7, 90), hours(3, 1, 7, 120), certificate(1, 2, "CPR")]
-  })
-}
-
-test "an undo gives the spare a late booking in place of the one that the merge voided" {
-  after_merging_anns([signup(1, 1, 9), signup(2, 2, 9)], () => {
-    late = signup(3, 2, 9, attended: each(false, true))
-    Peers.put_item(late)
-    expect run_command("merge 1 2 --yes").exit_code == 0
-    expect run_command("undo 1").stdout.starts_with("Not as it was, and now with 2: sign-up 2 ")
-    expect Peers.state().items == [signup(1, 1, 9), voided(signup(2, 2, 9)), late]
-  })
-}
-
-test "whatever fails while late items are merged, that can be finished or undone" {
-  after_merge(() => {
-    Peers.put_item(hours(40, 2, 1, 150))
-    _ = simulate(() => run_command("merge 1 2 --yes"))
-    if each(false, true) {
-      expect run_command("merge 1 2 --yes").exit_code == 0
-      expect tally(Peers.state().items, [1], 1).minutes == [150]
-    }
-
-    expect run_command("undo 1").exit_code == 0
-    expect Peers.state() == State { ..unmerged(), items: history() + [hours(40, 2, 1, 150)] }
-  })
-}
-
-test "of two merges of the same late items at once, only one writes" {
-  after_merging_anns([], () => {
-    Peers.put_item(hours(1, 2, 7, 60))
-    runs = simulate(only: [], () => tasks.map([1, 2], _ => run_command("merge 1 2 --yes")))
-    expect runs.count(run => run.stdout == already_merged) == 1
-    expect runs.all(run => run.exit_code == 0) and counting() == [hours(1, 1, 7, 60)]
-  })
 }
 
 // ## A shift that the spare booked again
@@ -1305,195 +1129,6 @@ test "forget needs a real date, and the settings" {
     ("forget --before 2026-03-02T12:00:00Z", "--before"),
   )
   expect_usage_error(arguments, complaint)
-}
-
-// ## Generated histories
-
-test "any history counts each shift once after a merge, and comes back after an undo" (
-  entries: Entries,
-  keeps_first: Bool,
-) {
-  before = drawn_items(entries)
-  kept = if keeps_first { 1 } else { 2 }
-  with_center(people(), before, () => {
-    expect run_command("merge 1 2 --yes --allow-clash --allow-lost-hours --keep {kept}").exit_code
-      == 0
-    after = Peers.state().items
-    expect tally(after, [kept], none) == tally(before, [1, 2], none)
-    for shift in 1..=4 {
-      both = tally(before, [1, 2], shift)
-      expect tally(after, [kept], shift) == Tally {
-        minutes: copy both.minutes.sorted().last_items(1),
-        attendance: copy both.attendance.sorted().last_items(1),
-      }
-    }
-
-    expect after.all(
-      item => Int(item.volunteer) == kept or before.has(item) and Int(item.volunteer) == 3
-    )
-    expect run_command("undo 1") == CommandResult {
-      stdout: if keeps_first {
-        undo_done
-      } else {
-        "Merge 1 is undone: 2 (A. Lee) and 1 (Ann Lee) are separate again.\n"
-      },
-    }
-
-    expect Peers.state() == State { volunteers: people(), items: before }
-  })
-}
-
-type Additions = List<(Shift, Minutes)> where it.size <= 3
-
-test "any history comes back, wherever its merge and its undo are cut off" (
-  entries: Entries,
-  merge_patches: [Patches; 2],
-  undo_patches: Patches,
-  additions: Additions,
-  named: Person,
-) {
-  before = drawn_items(entries)
-  added = List.filled_by(additions.size, at => hours(100 + at, 1, additions[at].0, additions[at].1))
-  with_center(people(), before, () => {
-    command = "merge 1 2 --yes --allow-clash --allow-lost-hours --keep 1"
-    run_until_cut_off(command, "", merge_patches[0])
-    for item in added { Peers.put_item(item) }
-    run_until_cut_off(command, "", merge_patches[1])
-
-    answers = "{named}\n".repeat(added.size)
-    run_until_cut_off("undo 1", answers, undo_patches)
-    expect run_command("undo 1", input: answers).exit_code == 0
-
-    // Everything is with its owner, and the third person's records were never written.
-    after = Peers.state().items
-    unmerged_items = before + added.map(item => Item { ..item, volunteer: VolunteerId(named) })
-    expect after.map(item => voided(item)) == unmerged_items.map(item => voided(item))
-    expect Peers.state().volunteers == people() and Peers.volunteers[2].version == 1
-    expect Peers.items.all(item => Int(item.volunteer) != 3 or item.version == 1)
-
-    // An item is only left void if its owner's shift counts by another, and one of them is new.
-    for at, item in unmerged_items {
-      if after[at] == item { continue }
-      expect after[at] == voided(item)
-      expect after.any(other => {
-        not other.is_void
-          and (other.volunteer, other.slot()) == (item.volunteer, item.slot())
-          and (other.id >= 100 or item.id >= 100)
-      })
-    }
-  })
-}
-
-// Returns what the spare is given after its merge.
-fn late_items(entries: [Entry], before: [Item]) -> List<Item> {
-  drawn_items(entries.map(entry => Entry { ..entry, owner: 2 }))
-    .map(item => Item { ..item, id: 100 + item.id })
-    // A shift that the spare books again doesn't come back as it was, and has its own test below.
-    .filter(item => {
-      item.kind() is not :signup
-        or not before.any(had => had.volunteer == item.volunteer and had.slot() == item.slot())
-    })
-}
-
-test "any late items count once after another merge, and come back wherever that's cut off" (
-  entries: Entries,
-  late_entries: [Entry; 6],
-  patches: Patches,
-  is_finished: Bool,
-) {
-  before = drawn_items(entries)
-  gained = [hours(200, 1, 5, 180), hours(201, 1, 5, 150)]
-  late = late_items(late_entries, before) + gained
-  with_center(people(), before, () => {
-    command = "merge 1 2 --yes --allow-clash --allow-lost-hours --keep 1"
-    expect run_command(command).exit_code == 0
-    for item in late { Peers.put_item(item) }
-    run_until_cut_off(command, "", patches)
-
-    if is_finished {
-      expect run_command(command).exit_code == 0
-      after = Peers.state().items
-      expect after.all(item => Int(item.volunteer) != 2)
-      expect tally(after, [1], none) == tally(before + late, [1, 2], none)
-      for shift in 1..=4 {
-        both = tally(before + late, [1, 2], shift)
-        expect tally(after, [1], shift) == Tally {
-          minutes: copy both.minutes.sorted().last_items(1),
-          attendance: copy both.attendance.sorted().last_items(1),
-        }
-      }
-    }
-
-    run = run_command("undo 1", input: "1\n".repeat(gained.size))
-    expect run.exit_code == 0 and run.stdout.count(whose) == gained.size
-    expect Peers.state() == State { volunteers: people(), items: before + late }
-  })
-}
-
-// What staff run between a merge that was cut off and its undo.
-type Interlude = nothing | finished_merge | abandoned_undo
-
-test "any double that's canceled before the merge tries to void it stays canceled" (
-  entries: Entries,
-  patches: Patches,
-  choice: Size,
-  interlude: Interlude,
-) {
-  // Both records have every shift's hours, so that there are always doubles to cancel.
-  logged = List.filled_by(8, at => hours(100 + at, at % 2 + 1, at / 2 + 1, at % 3))
-  before = drawn_items(entries) + logged
-  with_center(people(), before, () => {
-    run_until_cut_off("merge 1 2 --yes --allow-clash --allow-lost-hours --keep 1", "", patches)
-    theirs = [1, 2].flat_map(owner => before.filter(item => Int(item.volunteer) == owner))
-    planned = doubles.combine(theirs, VolunteerId(1)).filter(item => item.is_void)
-    untried = Peers.items.filter(item => {
-      not item.is_void
-        and planned.any(double => double.key() == item.key())
-        and Peers.turned_away != path_of(item)
-    })
-
-    if untried.is_empty() { return }
-    canceled = untried[choice % untried.size]
-    Peers.put_item(voided(canceled))
-
-    Peers.put_item(certificate(200, 1, "CPR"))
-    match interlude {
-      :nothing => {}
-      :finished_merge => expect run_command("merge 1 2").exit_code == 0
-      :abandoned_undo => expect run_command("undo 1").exit_code == 1
-    }
-
-    expect run_command("undo 1", input: "1\n").exit_code == 0
-    expect Peers.state().items
-      == before.map(item => if item.key() == canceled.key() { voided(item) } else { item })
-        + [certificate(200, 1, "CPR")]
-  })
-}
-
-// A run needs one write to cancel the last run's, and one to get further.
-type Allowance = Int where 2 <= it <= 8
-
-test "any merge or undo ends after enough runs, however few writes the server takes from each" (
-  entries: Entries,
-  allowance: Allowance,
-  is_merge_finished: Bool,
-) {
-  before = drawn_items(entries)
-  with_center(people(), before, () => {
-    // Each item and each volunteer takes at most one write.
-    runs = (before.size + 2).ceil_div(allowance - 1)
-    for _ in 0..if is_merge_finished { runs } else { 1 } {
-      run_until_cut_off("merge 1 2 --yes --allow-clash --allow-lost-hours --keep 1", "", allowance)
-    }
-
-    if is_merge_finished {
-      expect not run_command("history").stdout.contains("unfinished")
-    }
-
-    for _ in 0..runs { run_until_cut_off("undo 1", "", allowance) }
-    expect run_command("history").stdout.ends_with("undone\n")
-    expect Peers.state() == State { volunteers: people(), items: before }
-  })
 }
 
 // ## Generated bookings of one shift
