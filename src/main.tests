@@ -36,6 +36,12 @@ test "a missing setting or a wrong token is reported" {
   })
 }
 
+test "an unknown command, and an id that's missing or isn't a number, are wrong options" {
+  (arguments, complaint) =
+    each(("split 1 2", "unknown"), ("merge 1", "few"), ("merge 1 two", "integer"))
+  expect_usage_error(arguments, complaint)
+}
+
 test "only a merge takes --allow-lost-hours" {
   (arguments, complaint) = each(
     ("merge 1 2 --allow-lost-hours", "CENTER_URL"),
@@ -69,8 +75,8 @@ test "a --take that's malformed, or whose field is unknown or repeated, is a wro
   expect_usage_error(arguments, complaint)
 }
 
-test "triage and the marks need the settings" {
-  expect_usage_error(each("triage", "mark 1 2", "unmark 1 2", "marks"), "CENTER_URL")
+test "triage, the history and the marks need the settings" {
+  expect_usage_error(each("triage", "history", "mark 1 2", "unmark 1 2", "marks"), "CENTER_URL")
 }
 
 test "forget needs a real date, and the settings" {

@@ -7,7 +7,7 @@ import ../records { Item, Volunteer }
 import ../samples { certificate, hours, signup, voided }
 import ./drawn { Entries, Entry, Patches, drawn_items }
 import ./fixtures { anns, history, merged, people, unmerged }
-import ./outputs { already_merged, drops_in, merge_done, stopped, whose }
+import ./outputs { already_merged, anns_separate, drops_in, merge_done, stopped, whose }
 import ./steps { Tally, after_merge, after_merging_anns, counting, run_until_cut_off, tally }
 
 with scenarios
@@ -146,6 +146,28 @@ test "late items don't bring back a double whose owner has logged that shift aga
     expect run_command("merge 1 2 --yes --allow-lost-hours").exit_code == 0
     expect run_command("undo 1", input: "1\n").exit_code == 0
     expect counting() == [hours(2, 2, 7, 90), hours(3, 1, 7, 120), certificate(1, 2, "CPR")]
+  })
+}
+
+test "late hours keep the spare's voided entry void at an undo, unless they were merged" {
+  (own, older, late) = (hours(1, 1, 7, 180), hours(2, 2, 7, 120), hours(3, 2, 7, 30))
+  is_late_merged = each(false, true)
+  after_merging_anns([own, older], () => {
+    Peers.put_item(late)
+    if is_late_merged { expect run_command("merge 1 2 --yes").exit_code == 0 }
+    report = "Not as it was, and now with 2: hours 2 (120 minutes on 2027-01-04, void)\n"
+    expect run_command("undo 1")
+      == CommandResult { stdout: (if is_late_merged { "" } else { report }) + anns_separate }
+    expect counting() == [own, older, late].filter(item => is_late_merged or item != older)
+  })
+}
+
+test "a preview of late items only says that the spare is retired" {
+  after_merging_anns([], () => {
+    Peers.put_item(certificate(1, 2, "CPR"))
+    (patches, saved) = (Peers.patches, read_file("merges/1.json"))
+    expect run_command("preview 1 2") == stopped(1, "volunteer 2 is retired")
+    expect Peers.patches == patches and read_file("merges/1.json") == saved
   })
 }
 

@@ -1,10 +1,11 @@
 // Volunteers and items that break API.md.
 import json
-import server/scenarios { Behavior, Peers, run_command, set_peer_behavior }
+import server/scenarios { Behavior, CommandResult, Peers, run_command, set_peer_behavior }
 import ../fake_center { FakeCenter, Quirk }
 import ../main { with_center }
+import ../records { Volunteer }
 import ../samples { at_hour, certificate, hours, signup, volunteer }
-import ./fixtures { two_pairs }
+import ./fixtures { anns, two_pairs }
 import ./outputs { anns_line, other_pair_line }
 
 with scenarios
@@ -55,6 +56,34 @@ test "a failed call or a page that can't be read stops the suggestions" {
     )
     run = run_command("suggest")
     expect run.exit_code == 3 and run.stdout == ""
+  })
+}
+
+test "an odd volunteer can't be marked" {
+  with_center(anns(2), [], () => {
+    Peers.send_as("/volunteers/2", "updated", "null")
+    run = run_command("mark 1 2")
+    expect run.exit_code == 3 and run.stderr.contains("volunteer 2")
+    expect run_command("marks") == CommandResult { stdout: "No marks.\n" }
+  })
+}
+
+test "a volunteer who only has an odd item can be marked" {
+  with_center(anns(2), [hours(1, 2, 7, 60)], () => {
+    Peers.send_as("/hours/1", "minutes", "-1")
+    expect run_command("mark 1 2") == CommandResult { stdout: "Marked 1 and 2 as two people.\n" }
+  })
+}
+
+test "a birth date in another form isn't odd, and isn't compared" {
+  (birth_date, clue) = each(("03/04/1960", ""), ("1960-03-04", ", different birth dates"))
+  both = [
+    Volunteer { ..anns(2)[0], birth_date },
+    Volunteer { ..anns(2)[1], birth_date: "1990-07-08" },
+  ]
+  with_center(both, [], () => {
+    expect run_command("suggest")
+      == CommandResult { stdout: "1 (Ann Lee) and 2 (Ann Lee): same name, same email{clue}\n" }
   })
 }
 

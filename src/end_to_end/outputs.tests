@@ -27,6 +27,8 @@ pub const nothing_merged = "Nothing was merged.\n"
 
 pub const undo_done = "Merge 1 is undone: 1 (Ann Lee) and 2 (A. Lee) are separate again.\n"
 
+pub const anns_separate = "Merge 1 is undone: 1 (Ann Lee) and 2 (Ann Lee) are separate again.\n"
+
 pub const whose = "Does it belong to 1 (Ann Lee) or 2 (A. Lee)? [1/2]\n"
 
 pub const no_duplicates = "No likely duplicates.\n"

@@ -11,7 +11,7 @@ import ../records { Item, VolunteerId }
 import ../samples { certificate, signup, voided }
 import ./drawn { Patches, Person }
 import ./fixtures { anns }
-import ./outputs { unrestored_in }
+import ./outputs { anns_separate, unrestored_in }
 import ./steps { after_merging_anns, counting, run_until_cut_off, tally, undo_in_two_runs }
 
 with scenarios
@@ -97,8 +97,6 @@ test "an undo that's cut off keeps to its choice between two equal sign-ups" {
 // ## A shift that both had booked
 
 const which_ann = "Does it belong to 1 (Ann Lee) or 2 (Ann Lee)? [1/2]\n"
-
-const anns_separate = "Merge 1 is undone: 1 (Ann Lee) and 2 (Ann Lee) are separate again.\n"
 
 test "an undo asks who attended or canceled a shift that both had booked" {
   (changed, word) =
