@@ -3,7 +3,6 @@ part old_accounts
 
 import json { Json }
 import ./choices { FieldChange }
-import ./dialog
 import ./pairs { Pair }
 import ./records { Field, Item, ItemKey, Slot, Volunteer, VolunteerId }
 import ./writes { Revision, Write }
@@ -251,46 +250,6 @@ pub fn Account.is_unfinished(self) -> Bool { @stage is :merging | :undoing }
 pub fn Account.command_to_finish(self) -> Text {
   if @stage is :undoing { return "volunteer-merge undo {@number}" }
   "volunteer-merge merge {@survivor.id} {@spare.id}"
-}
-
-pub spec fn are_in_order(all: [Account]) -> Bool {
-  every at, later in all {
-    every before in 0..at { all[before].number <= later.number }
-  }
-}
-
-// Nothing else may be decided about these volunteers while a merge or an undo has them half moved.
-pub fn check_not_held_up(all: [Account], ids: [VolunteerId]) {
-  claim if succeeds {
-    every other in all {
-      if other.is_unfinished() {
-        not ids.has(other.survivor.id) and not ids.has(other.spare.id)
-      }
-    }
-  }
-
-  for other in all {
-    if other.is_unfinished() and ids.any(id => other.involves(id)) { fail other.held_up() }
-  }
-}
-
-pub fn Account.held_up(self) -> dialog.Refusal {
-  dialog.refuse("merge {@number} isn't finished, so first run `{@command_to_finish()}`")
-}
-
-// An account only describes its two records for as long as no later merge has changed them.
-pub fn Account.check_not_built_on(self, all: [Account]) {
-  if all.last_where(later => is_built_on(later, self)) is some(later) {
-    fail dialog.refuse(
-      "merge {later.number} came later and shares a volunteer with it, so undo that first"
-    )
-  }
-}
-
-pub fn is_built_on(later: Account, account: Account) -> Bool {
-  later.number > account.number
-    and later.stage is not :undone
-    and (later.involves(account.survivor.id) or later.involves(account.spare.id))
 }
 
 // Reopens a merge that had ended, for the items that the spare of `pair` has gained since.

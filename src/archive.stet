@@ -7,6 +7,7 @@ import json { Json }
 import settings
 import ./accounts { Account }
 import ./marks { Mark }
+import ./merge_order
 
 // `server` is the address that the accounts belong to, since ids mean nothing on another server.
 pub type Archive { folder: Path, pub readonly server: Text }
@@ -30,7 +31,7 @@ pub fn Archive.lock(self) -> io.Lock {
 
 // Returns the accounts, oldest first.
 pub fn Archive.accounts(self) -> List<Account> {
-  claim if succeeds { accounts.are_in_order(result) }
+  claim if succeeds { merge_order.are_in_order(result) }
 
   names = io.list_names(@folder) catch io.Error { reason: :missing, .. } { return [] }
   numbers = names.filter_map(name => (try name.strip_suffix(".json")).to_int())

@@ -3,6 +3,7 @@ import ./accounts { Account }
 import ./archive { Archive }
 import ./dialog { refuse, say }
 import ./history
+import ./merge_order
 
 pub fn run(store: Archive, cutoff: Moment, is_approved: Bool) {
   // It only saves the forgotten form of a merge that is due, and that staff have seen and approved.
@@ -57,7 +58,7 @@ pub fn run(store: Archive, cutoff: Moment, is_approved: Bool) {
 
 // Returns the accounts to forget, oldest first, and warns of each old one that has to be kept.
 fn due_accounts(all: [Account], cutoff: Moment) -> List<Account> {
-  proved require accounts.are_in_order(all)
+  proved require merge_order.are_in_order(all)
   claim every account in result {
     all.has(account) and account.started < cutoff and account.stage is :merged | :undone
   }
@@ -126,7 +127,7 @@ spec fn waits_for(earlier: Account, later: Account) -> Bool {
 
 // A later merge can have the older date, if the clock was wrong for one of them.
 fn holds_up_undo(later: Account, earlier: Account) -> Bool {
-  earlier.stage is not :undone and accounts.is_built_on(later, earlier)
+  earlier.stage is not :undone and merge_order.is_built_on(later, earlier)
 }
 
 fn warn_of_kept(account: Account, reason: Str) {

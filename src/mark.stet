@@ -4,6 +4,7 @@ import ./archive { Archive }
 import ./center { Center }
 import ./dialog { refuse, say }
 import ./marks { Mark, mark_on }
+import ./merge_order
 import ./records { VolunteerId }
 
 pub fn add(server: Center, store: Archive, first: VolunteerId, second: VolunteerId) {
@@ -55,7 +56,7 @@ fn check_settled(merges: [Account], mark: Mark) {
   for account in merges {
     if not account.is_unfinished() { continue }
     ids = marks.merged_into(merges, account.survivor.id)
-    if ids.has(mark.lower) or ids.has(mark.higher) { fail account.held_up() }
+    if ids.has(mark.lower) or ids.has(mark.higher) { fail merge_order.held_up_by(account) }
   }
 }
 

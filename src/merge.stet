@@ -9,6 +9,7 @@ import ./choices
 import ./dialog { Refusal, refuse, say }
 import ./lost_hours
 import ./marks
+import ./merge_order
 import ./merging
 import ./pairs { Pair }
 import ./picks { Pick }
@@ -64,7 +65,7 @@ fn Request.warn_of_unused_picks(self, approved: Account) {
 pub fn preview(server: Center, store: Archive, request: Request) {
   request.check()
   earlier = store.accounts()
-  accounts.check_not_held_up(earlier, [request.first, request.second])
+  merge_order.check_not_held_up(earlier, [request.first, request.second])
   plans.show(read_plan(server, store, earlier, request).lines())
 }
 
@@ -231,7 +232,7 @@ fn begin(
 
   claim before make_plan(_, picks, _, _) { picks == request.picks }
 
-  accounts.check_not_held_up(earlier, [request.first, request.second])
+  merge_order.check_not_held_up(earlier, [request.first, request.second])
   plan = read_plan(server, store, earlier, request)
   plans.show(plan.lines())
   if not is_approved(plan.pair, plan.background, approval) { fail refuse("nothing was merged") }
@@ -257,7 +258,7 @@ pub fn run_approved(server: Center, store: Archive, earlier: [Account], plan: Pl
 
 fn new_account(store: Archive, earlier: [Account], plan: Plan) -> Account {
   // Its number is higher than any that's been given out, even to a merge that's forgotten.
-  claim if accounts.are_in_order(earlier) {
+  claim if merge_order.are_in_order(earlier) {
     every other in earlier { other.number < result.number }
   }
 
@@ -327,7 +328,7 @@ fn reopen(
       and not marks.are_held_apart(all, earlier, pair.survivor.id, pair.spare.id)
   }
 
-  done.check_not_built_on(earlier)
+  merge_order.check_not_built_on(done, earlier)
   survivor = server.record(done.survivor.id)
   if survivor.volunteer.is_retired { fail refuse("volunteer {done.survivor.id} is retired") }
 

@@ -5,6 +5,7 @@ import ./archive { Archive }
 import ./batches { Rejected }
 import ./center { Center }
 import ./dialog { refuse, say }
+import ./merge_order
 import ./pairs { Pair }
 import ./records { Field, Item, VolunteerId }
 import ./undoing { Question }
@@ -40,7 +41,7 @@ pub fn run(server: Center, store: Archive, number: Int) {
   }
 
   if account.stage is :undone { return say("Merge {number} is already undone.") }
-  account.check_not_built_on(all)
+  merge_order.check_not_built_on(account, all)
 
   pair = {
     account = batches.cancel_in_flight(server, store, account)
