@@ -5,6 +5,7 @@ import json { Json }
 import ./choices { FieldChange }
 import ./pairs { Pair }
 import ./records { Field, Item, ItemKey, Slot, Volunteer, VolunteerId }
+import ./trades
 import ./writes { Revision, Write }
 
 pub type Stage = merging | merged | undoing | undone
@@ -198,48 +199,6 @@ pub fn Account.first_owner(self, key: ItemKey) -> VolunteerId? {
   }
 }
 
-// If staff have given a kept sign-up to the other of the two, its first owner gets its double.
-pub fn Account.traded_to(self, double: ItemKey) -> VolunteerId? {
-  kept = try @kept_for.get(double)
-  first = try @first_owner(kept)
-  named = try (@named_doer(kept) else @named_owner(try @stand_ins.get(kept)))
-  if @voided.has(double) and named != first { first } else { none }
-}
-
-// Who gets the item by staff's answers, if they bear on it.
-pub fn Account.given_to(self, key: ItemKey) -> VolunteerId? {
-  @named_doer(key) else @traded_to(key) else @named_owner(key)
-}
-
-// Finds the stand-ins, by going through the later merges in the order that they were undone.
-pub fn Account.follow_trades(edit self, all: [Account]) {
-  claim identical(self, Account { ..old self, stand_ins: @stand_ins })
-
-  later = all.filter(other => other.number > @number and other.involves(@survivor.id))
-  var found = Map<ItemKey, ItemKey>()
-  for undone in later.sorted_by(other => (other.undone_after else other.number, -other.number)) {
-    partners = undone.trade_partners()
-    for kept in Set.of(@kept_for.values()) {
-      if partners.get(found.get(kept) else kept) is some(partner) { found[kept] = partner }
-    }
-  }
-
-  @stand_ins = found
-}
-
-// Returns what each traded sign-up was traded for.
-fn Account.trade_partners(self) -> Map<ItemKey, ItemKey> {
-  var partners = Map<ItemKey, ItemKey>()
-  for double, kept in @kept_for {
-    if @traded_to(double) is none { continue }
-    named = @stand_ins.get(kept) else kept
-    partners[double] = named
-    if not partners.has(named) { partners[named] = double }
-  }
-
-  partners
-}
-
 // Whether the merge took the item from the spare, and nobody else has voided it.
 pub fn Account.took(self, item: Item) -> Bool {
   @moved.has(item.key()) and (not item.is_void or @voided.has(item.key()))
@@ -315,7 +274,7 @@ fn Account.is_gain_of_spare(self, item: Item) -> Bool {
   key = item.key()
   is_spares = item.volunteer == @spare.id or @moved.has(key) or @named_owner(key) == @spare.id
   was_spares = @items.get(key) is some(was) and was.volunteer == @spare.id and not was.is_void
-  is_traded = @traded_to(key) is not none or @doers.has(key)
+  is_traded = trades.traded_to(self, key) is not none or @doers.has(key)
   not item.is_void and is_spares and not was_spares and not is_traded
 }
 
@@ -439,16 +398,7 @@ pub fn Account.note(edit self, pair: Pair, batch: [Write]) {
     if change.after.is_void != change.before.is_void { @voided.add(key) }
   }
 
-  for double, kept in unattended_keepers(pair.items, @voided) { @kept_for[double] = kept }
-}
-
-// For each of these sign-ups that's about to be voided for an unattended one, returns that one.
-fn unattended_keepers(items: [Item], voided: Set<ItemKey>) -> Map<ItemKey, ItemKey> {
-  signups = items.filter(item => item.kind() is :signup and not item.is_void)
-  unattended = signups.filter(item => not item.is_attended() and not voided.has(item.key()))
-  kept = Map.of(unattended, item => (item.slot(), item.key()))
-  doubles = signups.filter(item => voided.has(item.key()))
-  Map.of_pairs(doubles.filter_map(item => (item.key(), try kept.get(item.slot()))))
+  for double, kept in trades.unattended_keepers(pair.items, @voided) { @kept_for[double] = kept }
 }
 
 // Takes back the voids that were noted for these writes of a merge, which never landed. If one of

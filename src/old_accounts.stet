@@ -28,7 +28,7 @@ pub AccountV1 is Json
 // Works out both from the items, which are as they were first seen, and in that order.
 fn AccountV1.upgraded(take self) -> Account {
   (rebooked, struck_off) = @likely_rebookings()
-  kept_for = unattended_keepers(@items.values(), @voided)
+  kept_for = trades.unattended_keepers(@items.values(), @voided)
   Account {
     number: @number,
     server: @server,

@@ -6,8 +6,10 @@ import ./batches { Rejected }
 import ./center { Center }
 import ./dialog { refuse, say }
 import ./merge_order
+import ./owners
 import ./pairs { Pair }
 import ./records { Field, Item, VolunteerId }
+import ./trades
 import ./undoing { Question }
 import ./wording
 
@@ -85,7 +87,7 @@ fn finish(server: Center, store: Archive, edit account: Account, all: [Account])
     last Center.pair returned pair and undoing.next_step(account, pair) is :done
   }
 
-  account.follow_trades(all)
+  trades.find_stand_ins(edit account, all)
   var sent = 0
   loop {
     invariant has_only_answers(old account, account)
@@ -224,7 +226,7 @@ fn report_unrestored(account: Account, pair: Pair) {
   changed = account.moved.union(account.voided)
   for key, was in account.items {
     if not changed.has(key) { continue }
-    owner = account.given_to(key) else was.volunteer
+    owner = owners.given_to(account, key) else was.volunteer
     match current.get(key) {
       none => say("Neither of them has this any more: {wording.item(was)}")
       some(now) => if now.volunteer != owner

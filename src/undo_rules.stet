@@ -39,21 +39,10 @@ spec fn needs_owner(account: Account, item: Item) -> Bool {
 spec fn needs_doer(account: Account, item: Item) -> Bool {
   key = item.key()
   item.volunteer == account.survivor.id
-    and was_kept_for_both(account, key)
+    and trades.was_kept_for_both(account, key)
     and (item.is_attended() or (item.is_void and not account.voided.has(key)))
     and account.doers.get(key) != account.survivor.id
     and account.doers.get(key) != account.spare.id
-}
-
-spec fn was_kept_for_both(account: Account, key: ItemKey) -> Bool {
-  any double, kept in account.kept_for { kept == key and were_both_booked(account, kept, double) }
-}
-
-spec fn were_both_booked(account: Account, kept: ItemKey, double: ItemKey) -> Bool {
-  account.voided.has(double)
-    and account.first_owner(kept) is some(first)
-    and account.first_owner(double) is some(other)
-    and other != first
 }
 
 // Whether a value of the survivor's is neither its old one nor the merge's, and nobody has said
@@ -86,7 +75,7 @@ spec fn moves_only_to_owners(account: Account, batch: [Write]) -> Bool {
       is_spares = account.moved.has(key) or account.owners.get(key) == account.spare.id
       (is_spares and change.after.volunteer == account.spare.id)
         or account.doers.get(key) == change.after.volunteer
-        or account.traded_to(key) == change.after.volunteer
+        or trades.traded_to(account, key) == change.after.volunteer
     }
   }
 }
@@ -115,7 +104,7 @@ spec fn trades_are_made(account: Account, pair: Pair) -> Bool {
 }
 
 spec fn owner_by_trade(account: Account, key: ItemKey) -> VolunteerId? {
-  account.named_doer(key) else account.traded_to(key)
+  account.named_doer(key) else trades.traded_to(account, key)
 }
 
 // ## Fields

@@ -4,8 +4,10 @@ part undo_rules
 import ./accounts { Account }
 import ./choices { FieldChange }
 import ./doubles
+import ./owners { is_revivable, owner_afterward }
 import ./pairs { Pair }
 import ./records { Field, Item, ItemKey, Slot, VolunteerId }
+import ./trades
 import ./writes { ItemWrite, VolunteerWrite, Write }
 
 // Something that has been added or changed since the merge, which could belong to either person.
@@ -33,7 +35,7 @@ pub fn next_step(account: Account, pair: Pair) -> Step {
     not pair.spare.is_retired and every item in pair.items {
       item.volunteer != account.survivor.id
         or not account.moved.has(item.key())
-        or account.given_to(item.key()) == account.survivor.id
+        or owners.given_to(account, item.key()) == account.survivor.id
         or account.left.has(item.key())
     }
   }
@@ -79,8 +81,7 @@ fn open_questions(account: Account, pair: Pair) -> List<Question> {
 
   edited = Field.all.filter(field => is_edited(account, field, pair.survivor.get(field)))
   added = pair.items.filter(item => is_unexplained(account, item))
-  shared = kept_for_both(account)
-  changed = pair.items.filter(item => shared.has(item.key()) and is_changed(account, item))
+  changed = trades.in_doubt(account, pair)
   edited.map(field => Question.field(field))
     + added.map(item => Question.item(item))
     + changed.map(item => Question.changed_signup(item))
@@ -120,32 +121,6 @@ fn is_unexplained(account: Account, item: Item) -> Bool {
   item.volunteer == account.survivor.id and account.first_owner(item.key()) is none
 }
 
-// Returns the unattended sign-ups that the merge kept for a shift that both had booked.
-fn kept_for_both(account: Account) -> Set<ItemKey> {
-  claim every key: ItemKey { result.has(key) == was_kept_for_both(account, key) }
-
-  var shared = Set<ItemKey>()
-  for double, kept in account.kept_for {
-    invariant every key in shared { was_kept_for_both(account, key) }
-    invariant every done, key in account.kept_for {
-      _rest.has(done) or not were_both_booked(account, key, done) or shared.has(key)
-    }
-
-    first = account.first_owner(kept) else continue
-    other = account.first_owner(double) else continue
-    if account.voided.has(double) and first != other { shared.add(kept) }
-  }
-
-  shared
-}
-
-// Whether such a sign-up has been attended or canceled since, and nobody has said by whom.
-fn is_changed(account: Account, item: Item) -> Bool {
-  item.volunteer == account.survivor.id
-    and (item.is_attended() or (item.is_void and not account.voided.has(item.key())))
-    and account.named_doer(item.key()) is none
-}
-
 fn item_writes(
   account: Account,
   pair: Pair,
@@ -176,19 +151,6 @@ fn restored(account: Account, item: Item, dropped: Set<ItemKey>, revived: Set<It
   }
 }
 
-// An item that's with the spare has been restored already, or was never merged. Only a trade takes
-// it from there.
-fn is_ours_to_change(account: Account, item: Item) -> Bool {
-  (item.volunteer == account.survivor.id or account.traded_to(item.key()) == account.survivor.id)
-    and not account.left.has(item.key())
-}
-
-fn owner_afterward(account: Account, item: Item) -> VolunteerId {
-  if not is_ours_to_change(account, item) { return item.volunteer }
-  if account.given_to(item.key()) is some(owner) { return owner }
-  if account.moved.has(item.key()) { account.spare.id } else { item.volunteer }
-}
-
 // One person's slot for a shift.
 data Seat { owner: VolunteerId, slot: Slot }
 
@@ -206,14 +168,6 @@ fn seats_of(account: Account, items: [Item]) -> Set<Seat> {
   }
 
   Set.of(items.filter_map(item => seat_afterward(account, item)))
-}
-
-// Whether it's only void because of the merge or its undo, and may be brought back.
-fn is_revivable(account: Account, item: Item) -> Bool {
-  key = item.key()
-  item.is_void
-    and ((account.voided.has(key) and is_ours_to_change(account, item))
-      or (account.dropped.has(key) and not account.left.has(key)))
 }
 
 // Whether it's a sign-up that could count for the spare after the undo.
