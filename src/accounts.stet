@@ -4,6 +4,7 @@ part old_accounts
 import json { Json }
 import ./choices { FieldChange }
 import ./pairs { Pair }
+import ./rebookings
 import ./records { Field, Item, ItemKey, Slot, Volunteer, VolunteerId }
 import ./trades
 import ./writes { Revision, Write }
@@ -218,7 +219,7 @@ pub fn Account.reopen(edit self, pair: Pair) {
 
   @stage = :merging
   @reopenings += 1
-  @note_rebookings(pair)
+  rebookings.note(edit self, pair)
   for item in pair.items_of(pair.survivor) {
     if not item.is_void and item.slot() is some(slot) { @counted_at_reopening[item.key()] = slot }
   }
@@ -229,53 +230,6 @@ pub fn Account.reopen(edit self, pair: Pair) {
     @items[item.key()] = item
     _ = @added.swap_remove(item.key())
   }
-}
-
-// Writes down each sign-up that the spare has gained for a shift whose sign-up the merge took.
-pub fn Account.note_rebookings(edit self, pair: Pair) {
-  claim identical(self, Account { ..old self, rebooked: @rebooked })
-
-  // No new sign-up on the spare is missed, and none is noted if nothing has been added or changed.
-  claim every older in pair.items {
-    every newer in pair.items {
-      if (old self).is_booked_again(older, newer) { @rebooked.has(newer.key()) }
-    }
-  }
-
-  claim if @owners.is_empty() and every item in pair.items { (old self).explains(item) } {
-    identical(@rebooked, old @rebooked)
-  }
-
-  // One that's with the spare was never taken, unless the latest batch has just given it back.
-  just_sent = Set.of(@in_flight.map(revision => revision.subject))
-  signups = pair.items.filter(item => item.kind() is :signup)
-  taken = signups.filter(item => {
-    @took(item) and (item.volunteer == @survivor.id or just_sent.has(:item(item.key())))
-  })
-
-  slots = Set.of(taken.map(item => item.slot()))
-  gained = signups.filter(item => @is_gain_of_spare(item) and slots.has(item.slot()))
-  for item in gained.sorted_by(found => found.id) {
-    if not @rebooked.has(item.key()) { @rebooked[item.key()] = @rebooked.size + 1 }
-  }
-}
-
-spec fn Account.is_booked_again(self, older: Item, newer: Item) -> Bool {
-  older.kind() is :signup
-    and older.volunteer == @survivor.id
-    and @took(older)
-    and newer.slot() == older.slot()
-    and @is_gain_of_spare(newer)
-}
-
-// Whether the item counts and is the spare's, though that wasn't so when the merge first saw it.
-// One that it gets in a trade only takes the place of its own.
-fn Account.is_gain_of_spare(self, item: Item) -> Bool {
-  key = item.key()
-  is_spares = item.volunteer == @spare.id or @moved.has(key) or @named_owner(key) == @spare.id
-  was_spares = @items.get(key) is some(was) and was.volunteer == @spare.id and not was.is_void
-  is_traded = trades.traded_to(self, key) is not none or @doers.has(key)
-  not item.is_void and is_spares and not was_spares and not is_traded
 }
 
 // Whether the account says enough to reverse this write of a merge.
@@ -364,7 +318,7 @@ pub fn Account.note(edit self, pair: Pair, batch: [Write]) {
     }
   }
 
-  @note_rebookings(pair)
+  rebookings.note(edit self, pair)
 
   // An earlier batch may have stopped before it voided these. If someone else voids one later, an
   // undo mustn't take that for the merge's doing. The write that voids a double also files it under

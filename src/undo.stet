@@ -8,6 +8,7 @@ import ./dialog { refuse, say }
 import ./merge_order
 import ./owners
 import ./pairs { Pair }
+import ./rebookings
 import ./records { Field, Item, VolunteerId }
 import ./trades
 import ./undoing { Question }
@@ -94,13 +95,13 @@ fn finish(server: Center, store: Archive, edit account: Account, all: [Account])
     invariant has_only_agreed_to_leave(old account, account)
 
     pair = server.pair(account.survivor.id, account.spare.id)
-    account.note_rebookings(pair)
+    rebookings.note(edit account, pair)
     match undoing.next_step(account, pair) {
       :ask(questions) => for question in questions { ask(edit account, pair, question) }
       :send(batch) => {
         if sent == batches.max_batches { fail batches.never_settles() }
         account.stage = :undoing
-        account.dropped.add_all(undoing.superseded(account, pair))
+        account.dropped.add_all(rebookings.superseded(account, pair))
         batches.send(server, store, edit account, batch) catch Rejected(rejected) {
           offer_to_leave(edit account, rejected)
           continue

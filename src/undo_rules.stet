@@ -322,47 +322,6 @@ spec fn is_displaced(
   }
 }
 
-// Whether the spare has booked the shift again, and staff have left none of its sign-ups.
-spec fn is_contested(account: Account, pair: Pair, slot: Slot?) -> Bool {
-  (any item in pair.items {
-    account.rebooked.has(item.key()) and is_spares_booking(account, item) and item.slot() == slot
-  }) and not is_booked_by(account, pair, account.left, slot)
-}
-
-spec fn is_booked_by(account: Account, pair: Pair, keys: Set<ItemKey>, slot: Slot?) -> Bool {
-  any item in pair.items {
-    keys.has(item.key()) and is_spares_booking(account, item) and item.slot() == slot
-  }
-}
-
-spec fn give_way_to_better(account: Account, pair: Pair, dropped: Set<ItemKey>) -> Bool {
-  every item in pair.items {
-    if dropped.has(item.key()) {
-      is_spares_booking(account, item)
-        and is_contested(account, pair, item.slot())
-        and any kept in pair.items {
-          is_spares_booking(account, kept)
-            and not dropped.has(kept.key())
-            and kept.slot() == item.slot()
-            and (kept.is_attended() or not item.is_attended())
-        }
-    }
-  }
-}
-
-spec fn leave_one_each(account: Account, pair: Pair, dropped: Set<ItemKey>) -> Bool {
-  every item in pair.items {
-    every other in pair.items {
-      if is_spares_booking(account, item)
-          and is_spares_booking(account, other)
-          and item.slot() == other.slot()
-          and is_contested(account, pair, item.slot()) {
-        item == other or dropped.has(item.key()) or dropped.has(other.key())
-      }
-    }
-  }
-}
-
 // The batch writes just the items that aren't yet as they should be.
 spec fn restores_all(
   account: Account,

@@ -6,6 +6,7 @@ import ./choices { FieldChange }
 import ./doubles
 import ./owners { is_revivable, owner_afterward }
 import ./pairs { Pair }
+import ./rebookings { give_way_to_better, is_contested, is_spares_booking, leave_one_each }
 import ./records { Field, Item, ItemKey, Slot, VolunteerId }
 import ./trades
 import ./writes { ItemWrite, VolunteerWrite, Write }
@@ -62,7 +63,7 @@ pub fn next_step(account: Account, pair: Pair) -> Step {
   proof if is_undisturbed(account, pair) { no_item_is_in_doubt(account, pair) }
   if not questions.is_empty() { return :ask(questions) }
 
-  dropped = superseded(account, pair)
+  dropped = rebookings.superseded(account, pair)
   revived = revivals(account, pair, dropped)
   batch = in_order(
     pair.spare.id,
@@ -168,72 +169,6 @@ fn seats_of(account: Account, items: [Item]) -> Set<Seat> {
   }
 
   Set.of(items.filter_map(item => seat_afterward(account, item)))
-}
-
-// Whether it's a sign-up that could count for the spare after the undo.
-fn is_spares_booking(account: Account, item: Item) -> Bool {
-  item.kind() is :signup
-    and owner_afterward(account, item) == account.spare.id
-    and (not item.is_void or is_revivable(account, item))
-}
-
-// Returns the sign-ups that give way where the spare has booked a shift again. The one that counts
-// is the newest that's attended, or else the newest.
-pub fn superseded(account: Account, pair: Pair) -> Set<ItemKey> {
-  claim give_way_to_better(account, pair, result)
-  claim leave_one_each(account, pair, result)
-
-  bookings = pair.items.filter(item => is_spares_booking(account, item))
-  best = best_bookings(account, bookings)
-  contested = contested_slots(account, pair)
-  losers = bookings.filter(item => contested.has(item.slot()) and best.get(item.slot()) != item)
-  dropped = Set.of(losers.map(item => item.key()))
-  prove every item in pair.items { dropped.has(item.key()) == losers.has(item) }
-  prove every item in bookings {
-    best.get(item.slot()) is some(kept) and pair.items.has(kept) and not dropped.has(kept.key())
-  }
-
-  dropped
-}
-
-fn contested_slots(account: Account, pair: Pair) -> Set<Slot?> {
-  claim every slot: Slot? { result.has(slot) == is_contested(account, pair, slot) }
-
-  rebooked = booked_slots(account, pair, Set.of(account.rebooked.keys()))
-
-  // If the server won't void one, the others mustn't be lost to it.
-  rebooked.difference(booked_slots(account, pair, account.left))
-}
-
-// Returns the slots that the spare could have by these sign-ups.
-fn booked_slots(account: Account, pair: Pair, keys: Set<ItemKey>) -> Set<Slot?> {
-  claim every slot: Slot? { result.has(slot) == is_booked_by(account, pair, keys, slot) }
-
-  bookings = pair.items.filter(item => keys.has(item.key()) and is_spares_booking(account, item))
-  Set.of(bookings.map(item => item.slot()))
-}
-
-fn best_bookings(account: Account, bookings: [Item]) -> Map<Slot?, Item> {
-  claim every slot, kept in result { bookings.has(kept) and kept.slot() == slot }
-  claim every item in bookings {
-    result.get(item.slot()) is some(kept) and (kept.is_attended() or not item.is_attended())
-  }
-
-  var best = Map<Slot?, Item>()
-  for item in bookings {
-    if best.get(item.slot()) is some(kept) and rank(account, kept) >= rank(account, item) {
-      continue
-    }
-
-    best[item.slot()] = item
-  }
-
-  best
-}
-
-// In a tie, one that counts already stays, so that an undo that's cut off doesn't change its mind.
-fn rank(account: Account, item: Item) -> (Bool, Size, Bool) {
-  (item.is_attended(), account.rebooked.get(item.key()) else 0, not item.is_void)
 }
 
 fn is_due_back(account: Account, dropped: Set<ItemKey>, item: Item) -> Bool {
