@@ -2,12 +2,12 @@
 part old_accounts
 
 import json { Json }
+import ./bookkeeping
 import ./choices { FieldChange }
 import ./pairs { Pair }
-import ./rebookings
 import ./records { Field, Item, ItemKey, Slot, Volunteer, VolunteerId }
 import ./trades
-import ./writes { Revision, Write }
+import ./writes { Revision }
 
 pub type Stage = merging | merged | undoing | undone
 
@@ -75,7 +75,7 @@ pub fn Account.new(
   claim result.survivor == pair.survivor and result.spare == pair.spare
   claim result.fields == fields
   claim every item in pair.items {
-    result.explains(item) and result.items.get(item.key()) == item
+    bookkeeping.explains(result, item) and result.items.get(item.key()) == item
   }
 
   claim result.owners.is_empty() and result.edits.is_empty() and result.left.is_empty()
@@ -108,11 +108,6 @@ pub fn Account.forgotten(self) -> Account {
     fields: [],
     reopenings: @reopenings,
     items: Map(),
-    kept_for: Map(),
-    stand_ins: Map(),
-    rebooked: Map(),
-    dropped: Set(),
-    doers: Map(),
     is_forgotten: true,
   }
 }
@@ -210,161 +205,4 @@ pub fn Account.is_unfinished(self) -> Bool { @stage is :merging | :undoing }
 pub fn Account.command_to_finish(self) -> Text {
   if @stage is :undoing { return "volunteer-merge undo {@number}" }
   "volunteer-merge merge {@survivor.id} {@spare.id}"
-}
-
-// Reopens a merge that had ended, for the items that the spare of `pair` has gained since.
-pub fn Account.reopen(edit self, pair: Pair) {
-  claim @has_plan_of(old self) and @stage is :merging and @reopenings == old @reopenings + 1
-  claim identical(@owners, old @owners) and identical(@doers, old @doers) and @edits == old @edits
-
-  @stage = :merging
-  @reopenings += 1
-  rebookings.note(edit self, pair)
-  for item in pair.items_of(pair.survivor) {
-    if not item.is_void and item.slot() is some(slot) { @counted_at_reopening[item.key()] = slot }
-  }
-
-  // Whatever a late item was before, an undo is to give it back as it is now. A void one keeps its
-  // past, so that staff are told if it's a double that someone gave back by hand.
-  for item in pair.items_of(pair.spare).filter(late => not late.is_void) {
-    @items[item.key()] = item
-    _ = @added.swap_remove(item.key())
-  }
-}
-
-// Whether the account says enough to reverse this write of a merge.
-pub spec fn can_reverse(account: Account, write: Write) -> Bool {
-  match write {
-    :item(change) => {
-      key = change.before.key()
-      account.items.has(key)
-        and (change.after.volunteer == change.before.volunteer or account.moved.has(key))
-        and (change.after.is_void == change.before.is_void or account.voided.has(key))
-    }
-    :volunteer(change) => every field in change.fields { account.fields.has(field) }
-  }
-}
-
-// Whether the account has the item as it began, and notes all that has happened to it since, except
-// for its version. That's so for as long as only this merge and its undo write to it.
-pub spec fn Account.explains(self, item: Item) -> Bool {
-  key = item.key()
-  @items.get(key) is some(was)
-    and not @added.has(key)
-    and @involves(was.volunteer)
-    and item.id == was.id
-    and item.content == was.content
-    and (not @moved.has(key) or was.volunteer == @spare.id)
-    and (not @voided.has(key) or not was.is_void)
-    and (item.volunteer == was.volunteer or (item.volunteer == @survivor.id and @moved.has(key)))
-    and (item.is_void == was.is_void or (item.volunteer == @survivor.id and @voided.has(key)))
-}
-
-// Whether each item that `was` explained is explained by `now`, from the same beginning.
-spec fn still_explains(was: Account, now: Account, pair: Pair) -> Bool {
-  every item in pair.items {
-    if was.explains(item) {
-      now.explains(item) and now.items.get(item.key()) == was.items.get(item.key())
-    }
-  }
-}
-
-// The same, whichever of the batch's writes land.
-pub spec fn keeps_track(was: Account, now: Account, pair: Pair, batch: [Write]) -> Bool {
-  still_explains(was, now, pair) and every write in batch {
-    if write is :item(change) and was.explains(change.before) { now.explains(change.after) }
-  }
-}
-
-// Whether all that the batch does to the pair's items is to give them to the survivor and void
-// them.
-pub spec fn only_merges(pair: Pair, batch: [Write]) -> Bool {
-  every write in batch {
-    if write is :item(change) {
-      pair.items.has(change.before)
-        and change.after == Item {
-          ..change.before,
-          volunteer: pair.survivor.id,
-          is_void: change.before.is_void or change.after.is_void,
-        }
-    }
-  }
-}
-
-// Writes down what a merge is about to do to the items of `pair`.
-pub fn Account.note(edit self, pair: Pair, batch: [Write]) {
-  claim every write in batch {
-    if write is :item(_) { can_reverse(self, write) }
-  }
-
-  claim if (old self).is_about(pair) and only_merges(pair, batch) {
-    keeps_track(old self, self, pair, batch)
-  }
-
-  // It doesn't record a move or a void that isn't in the batch.
-  claim every key in @moved {
-    (old @moved).has(key) or any write in batch {
-      write is :item(change)
-        and change.before.key() == key
-        and change.after.volunteer != change.before.volunteer
-    }
-  }
-
-  claim every key in @voided {
-    (old @voided).has(key) or any write in batch {
-      write is :item(change)
-        and change.before.key() == key
-        and change.after.is_void != change.before.is_void
-    }
-  }
-
-  rebookings.note(edit self, pair)
-
-  // An earlier batch may have stopped before it voided these. If someone else voids one later, an
-  // undo mustn't take that for the merge's doing. The write that voids a double also files it under
-  // the survivor, so one that's still with the spare wasn't voided by the merge either.
-  for item in pair.items {
-    invariant still_explains(old self, self, pair)
-
-    if not item.is_void or item.volunteer == @spare.id {
-      _ = @voided.swap_remove(item.key())
-      _ = @kept_for.swap_remove(item.key())
-    }
-  }
-
-  for at, write in batch {
-    invariant if (old self).is_about(pair) and only_merges(pair, batch) {
-      still_explains(old self, self, pair)
-    }
-
-    invariant every done in 0..at {
-      if batch[done] is :item(_) { can_reverse(self, batch[done]) }
-    }
-
-    :item(change) = write else continue
-    key = change.before.key()
-    if not @items.has(key) {
-      @items[key] = change.before
-      if change.before.volunteer == @survivor.id { @added.add(key) }
-    }
-
-    if change.after.volunteer != change.before.volunteer { @moved.add(key) }
-    if change.after.is_void != change.before.is_void { @voided.add(key) }
-  }
-
-  for double, kept in trades.unattended_keepers(pair.items, @voided) { @kept_for[double] = kept }
-}
-
-// Takes back the voids that were noted for these writes of a merge, which never landed. If one of
-// those items is void all the same, that's someone else's doing, and an undo mustn't revive it.
-pub fn Account.forget_voids(edit self, unmade: [Revision]) {
-  claim identical(self, Account { ..old self, voided: @voided })
-  claim every key: ItemKey {
-    @voided.has(key)
-      == ((old @voided).has(key) and not unmade.any(revision => revision.subject == :item(key)))
-  }
-
-  for revision in unmade {
-    if revision.subject is :item(key) { _ = @voided.swap_remove(key) }
-  }
 }

@@ -2,6 +2,7 @@
 import error
 import ./accounts { Account }
 import ./archive { Archive }
+import ./bookkeeping
 import ./center { Center }
 import ./dialog
 import ./wording
@@ -88,7 +89,10 @@ pub fn cancel_in_flight(server: Center, store: Archive, account: Account) -> Acc
   if account.in_flight.is_empty() { return account }
   first_unmade = stop_writes(server, account)
   var settled = Account { ..copy account, in_flight: [] }
-  if account.stage is :merging { settled.forget_voids(account.in_flight[first_unmade..]) }
+  if account.stage is :merging {
+    bookkeeping.retract_voids(edit settled, account.in_flight[first_unmade..])
+  }
+
   store.save(settled)
   settled
 }

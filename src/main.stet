@@ -8,6 +8,7 @@ import web
 import ./accounts { Account }
 import ./archive { Archive }
 import ./batches { Rejected }
+import ./bookkeeping
 import ./center { Center, OddRecord }
 import ./dialog { Refusal }
 import ./forget
@@ -106,7 +107,7 @@ spec fn is_free_to_merge(first: VolunteerId, second: VolunteerId) -> Bool {
 }
 
 claim before Account.new(_, _, _, pair, _) { is_free_to_merge(pair.survivor.id, pair.spare.id) }
-claim before Account.reopen(_, pair) { is_free_to_merge(pair.survivor.id, pair.spare.id) }
+claim before bookkeeping.reopen(_, pair) { is_free_to_merge(pair.survivor.id, pair.spare.id) }
 
 const exit_refused: u8 = 1
 const exit_bad_usage: u8 = 2

@@ -4,6 +4,7 @@ import ./accounts { Account }
 import ./ages { Ages }
 import ./archive { Archive }
 import ./batches
+import ./bookkeeping
 import ./center { Center }
 import ./choices
 import ./dialog { Refusal, refuse, say }
@@ -323,7 +324,7 @@ fn reopen(
         or lost_hours.keeps_all_minutes(shown, lost_hours.taken_earlier(done, shown)))
   }
 
-  claim before Account.reopen(_, pair) {
+  claim before bookkeeping.reopen(_, pair) {
     last Archive.marks returned all
       and not marks.are_held_apart(all, earlier, pair.survivor.id, pair.spare.id)
   }
@@ -345,7 +346,7 @@ fn reopen(
   if not is_approved(pair, background, approval) { fail refuse("nothing was merged") }
 
   var account = copy done
-  account.reopen(pair)
+  bookkeeping.reopen(edit account, pair)
   account
 }
 
@@ -380,7 +381,7 @@ fn finish(server: Center, store: Archive, edit account: Account) {
   // However many batches it takes, and wherever one is cut off, the account can reverse the merge.
   claim before Archive.save(_, saved) {
     last merging.next_batch(earlier, pair) returned batch
-      and accounts.keeps_track(earlier, saved, pair, batch)
+      and bookkeeping.keeps_track(earlier, saved, pair, batch)
   }
 
   // A merge records no answers.
@@ -413,7 +414,7 @@ fn finish(server: Center, store: Archive, edit account: Account) {
 fn send_batches(server: Center, store: Archive, edit account: Account) -> Pair {
   // The account that's saved before a batch has all that's needed to reverse it.
   claim before batches.send(_, _, noted, batch) {
-    every write in batch { accounts.can_reverse(noted, write) }
+    every write in batch { bookkeeping.can_reverse(noted, write) }
   }
 
   // What's sent is the plan, which is made from the account as it was last saved.
@@ -443,7 +444,7 @@ fn send_batches(server: Center, store: Archive, edit account: Account) -> Pair {
     }
 
     batch = merging.next_batch(account, pair)
-    account.note(pair, batch)
+    bookkeeping.note(edit account, pair, batch)
     if batch.is_empty() { return pair }
     batches.send(server, store, edit account, batch)
   }

@@ -1,5 +1,6 @@
 // Works out what's left of a merge from what the server has now, so it can start at any point.
 import ./accounts { Account }
+import ./bookkeeping
 import ./doubles
 import ./pairs { Pair }
 import ./records { Item }
@@ -23,7 +24,7 @@ pub spec fn is_planned(pair: Pair, change: ItemWrite) -> Bool {
 pub fn next_batch(account: Account, pair: Pair) -> List<Write> {
   claim if result.is_empty() { pair.spare.is_retired and is_one_history(pair) }
   claim every write in result { writes.is_made_from(write, pair) }
-  claim accounts.only_merges(pair, result)
+  claim bookkeeping.only_merges(pair, result)
 
   // Only the spare is ever retired, and only once it has nothing left.
   claim every write in result {

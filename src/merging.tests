@@ -38,10 +38,10 @@ test "an item that reached the spare just before it was retired still moves" {
 test "the account forgets a void that was planned but never made" {
   var account = approved()
   doubled = pair_of(survivor(), spare(), [hours(1, 1, 9, 60), hours(2, 2, 9, 90)])
-  account.note(doubled, next_batch(account, doubled))
+  bookkeeping.note(edit account, doubled, next_batch(account, doubled))
   expect account.voided.keys() == [hours(1, 1, 9, 60).key()]
 
   corrected = pair_of(survivor(), spare(), [hours(1, 1, 9, 60), voided(hours(2, 2, 9, 90))])
-  account.note(corrected, next_batch(account, corrected))
+  bookkeeping.note(edit account, corrected, next_batch(account, corrected))
   expect account.voided.is_empty() and account.moved.keys() == [hours(2, 2, 9, 90).key()]
 }

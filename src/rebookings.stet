@@ -1,6 +1,7 @@
 // The rule for a shift that the spare booked again after the merge took its sign-up. An undo lets
 // just one of the spare's sign-ups for it count, and the others are superseded.
 import ./accounts { Account }
+import ./bookkeeping
 import ./owners { is_revivable, owner_afterward }
 import ./pairs { Pair }
 import ./records { Item, ItemKey, Slot }
@@ -19,7 +20,8 @@ pub fn note(edit account: Account, pair: Pair) {
     }
   }
 
-  claim if account.owners.is_empty() and every item in pair.items { (old account).explains(item) } {
+  claim if account.owners.is_empty()
+      and every item in pair.items { bookkeeping.explains(old account, item) } {
     identical(account.rebooked, (old account).rebooked)
   }
 

@@ -254,7 +254,7 @@ spec fn is_undisturbed(account: Account, pair: Pair) -> Bool {
     and account.left.is_empty()
     and account.rebooked.is_empty()
     and account.dropped.is_empty()
-    and (every item in pair.items { account.explains(item) })
+    and (every item in pair.items { bookkeeping.explains(account, item) })
     and every _, kept in account.kept_for {
       account.items.get(kept) is some(was) and not was.is_void and not was.is_attended()
     }
@@ -275,7 +275,7 @@ spec fn reverses_merge(account: Account, pair: Pair, step: Step) -> Bool {
 spec fn is_as_it_began(account: Account, item: Item) -> Bool {
   account.items.get(item.key()) is some(was)
     and item == Item { ..was, version: item.version }
-    and account.explains(item)
+    and bookkeeping.explains(account, item)
 }
 
 // ## Lemmas

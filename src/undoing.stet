@@ -2,6 +2,7 @@
 part undo_rules
 
 import ./accounts { Account }
+import ./bookkeeping
 import ./choices { FieldChange }
 import ./doubles
 import ./owners { is_revivable, owner_afterward }

@@ -10,7 +10,7 @@ fn spare() -> Volunteer { volunteer(2, "Ann Lee") }
 fn merged() -> Account {
   pair = pair_of(survivor(), spare(), [hours(1, 1, 9, 60), hours(2, 2, 9, 90)])
   var account = account_of(pair)
-  account.note(pair, merging.next_batch(account, pair))
+  bookkeeping.note(edit account, pair, merging.next_batch(account, pair))
   account
 }
 
@@ -89,7 +89,7 @@ test "a double stays void if the item that displaced it has to stay" {
 test "a double stays void if its owner has been given the item that displaced it" {
   before = pair_of(survivor(), spare(), [hours(1, 1, 9, 90), hours(2, 2, 9, 60)])
   var account = account_of(before)
-  account.note(before, merging.next_batch(account, before))
+  bookkeeping.note(edit account, before, merging.next_batch(account, before))
 
   double = voided(hours(2, 1, 9, 60))
   pair = pair_of(survivor(), spare(), [double, hours(1, 2, 9, 90)])
@@ -101,7 +101,7 @@ test "of an old double and one that was added during the merge, only the first c
   added = hours(3, 1, 9, 30)
   var account = merged()
   late = pair_of(survivor(), spare(), [voided(old_one), hours(2, 1, 9, 90), added])
-  account.note(late, merging.next_batch(account, late))
+  bookkeeping.note(edit account, late, merging.next_batch(account, late))
   account.owners[added.key()] = VolunteerId(1)
 
   (first, second) = each((old_one, added), (added, old_one))
