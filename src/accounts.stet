@@ -39,8 +39,9 @@ pub data Account {
   // The sign-ups with which the spare booked a shift again after the merge had taken one for it.
   // They're numbered from 1, in the order they were seen.
   rebooked: Map<ItemKey, Size> = Map(),
-  // The sign-ups that an undo voided or kept void for that reason, or was about to.
-  dropped: Set<ItemKey> = Set(),
+  // The sign-ups that another superseded for that reason, so that an undo voided them or kept them
+  // void, or was about to.
+  superseded: Set<ItemKey> = Set(),
   // The latest batch of writes, any of which may still be on its way to the server.
   in_flight: List<Revision> = [],
   // What staff answered during an undo: whose each added item is, who attended or canceled each
@@ -62,6 +63,7 @@ pub data Edit { field: Field, value: Text?, owner: VolunteerId, spare_had: Text?
 pub Account is Json {
   is_saved = true
   version = 2
+  superseded as "dropped"
   fn upgrade(take old: AccountV1) -> Account { old.upgraded() }
 }
 
@@ -79,7 +81,7 @@ pub fn Account.new(
   }
 
   claim result.owners.is_empty() and result.edits.is_empty() and result.left.is_empty()
-  claim result.doers.is_empty() and result.rebooked.is_empty() and result.dropped.is_empty()
+  claim result.doers.is_empty() and result.rebooked.is_empty() and result.superseded.is_empty()
 
   Account {
     number,
@@ -124,7 +126,7 @@ pub spec fn Account.has_no_details(self) -> Bool {
     and @kept_for.is_empty()
     and @stand_ins.is_empty()
     and @rebooked.is_empty()
-    and @dropped.is_empty()
+    and @superseded.is_empty()
     and @in_flight.is_empty()
     and @owners.is_empty()
     and @doers.is_empty()

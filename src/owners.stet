@@ -27,5 +27,5 @@ pub fn is_revivable(account: Account, item: Item) -> Bool {
   key = item.key()
   item.is_void
     and ((account.voided.has(key) and is_ours_to_change(account, item))
-      or (account.dropped.has(key) and not account.left.has(key)))
+      or (account.superseded.has(key) and not account.left.has(key)))
 }

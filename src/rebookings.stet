@@ -65,23 +65,23 @@ fn is_gain_of_spare(account: Account, item: Item) -> Bool {
 
 // ## Which one counts
 
-// Returns the sign-ups that give way where the spare has booked a shift again. The one that counts
-// is the newest that's attended, or else the newest.
-pub fn superseded(account: Account, pair: Pair) -> Set<ItemKey> {
-  claim give_way_to_better(account, pair, result)
+// Returns the sign-ups that are superseded where the spare has booked a shift again. The one that
+// counts is the newest that's attended, or else the newest.
+pub fn find_superseded(account: Account, pair: Pair) -> Set<ItemKey> {
+  claim are_superseded_by_better(account, pair, result)
   claim leave_one_each(account, pair, result)
 
   bookings = pair.items.filter(item => is_spares_booking(account, item))
   best = best_bookings(account, bookings)
   contested = contested_slots(account, pair)
-  losers = bookings.filter(item => contested.has(item.slot()) and best.get(item.slot()) != item)
-  dropped = Set.of(losers.map(item => item.key()))
-  prove every item in pair.items { dropped.has(item.key()) == losers.has(item) }
+  items = bookings.filter(item => contested.has(item.slot()) and best.get(item.slot()) != item)
+  superseded = Set.of(items.map(item => item.key()))
+  prove every item in pair.items { superseded.has(item.key()) == items.has(item) }
   prove every item in bookings {
-    best.get(item.slot()) is some(kept) and pair.items.has(kept) and not dropped.has(kept.key())
+    best.get(item.slot()) is some(kept) and pair.items.has(kept) and not superseded.has(kept.key())
   }
 
-  dropped
+  superseded
 }
 
 // Whether it's a sign-up that could count for the spare after the undo.
@@ -133,14 +133,18 @@ fn rank(account: Account, item: Item) -> (Bool, Size, Bool) {
 
 // ## What the claims mean
 
-pub spec fn give_way_to_better(account: Account, pair: Pair, dropped: Set<ItemKey>) -> Bool {
+pub spec fn are_superseded_by_better(
+  account: Account,
+  pair: Pair,
+  superseded: Set<ItemKey>,
+) -> Bool {
   every item in pair.items {
-    if dropped.has(item.key()) {
+    if superseded.has(item.key()) {
       is_spares_booking(account, item)
         and is_contested(account, pair, item.slot())
         and any kept in pair.items {
           is_spares_booking(account, kept)
-            and not dropped.has(kept.key())
+            and not superseded.has(kept.key())
             and kept.slot() == item.slot()
             and (kept.is_attended() or not item.is_attended())
         }
@@ -148,14 +152,14 @@ pub spec fn give_way_to_better(account: Account, pair: Pair, dropped: Set<ItemKe
   }
 }
 
-pub spec fn leave_one_each(account: Account, pair: Pair, dropped: Set<ItemKey>) -> Bool {
+pub spec fn leave_one_each(account: Account, pair: Pair, superseded: Set<ItemKey>) -> Bool {
   every item in pair.items {
     every other in pair.items {
       if is_spares_booking(account, item)
           and is_spares_booking(account, other)
           and item.slot() == other.slot()
           and is_contested(account, pair, item.slot()) {
-        item == other or dropped.has(item.key()) or dropped.has(other.key())
+        item == other or superseded.has(item.key()) or superseded.has(other.key())
       }
     }
   }

@@ -101,7 +101,7 @@ fn finish(server: Center, store: Archive, edit account: Account, all: [Account])
       :send(batch) => {
         if sent == batches.max_batches { fail batches.never_settles() }
         account.stage = :undoing
-        account.dropped.add_all(rebookings.superseded(account, pair))
+        account.superseded.add_all(rebookings.find_superseded(account, pair))
         batches.send(server, store, edit account, batch) catch Rejected(rejected) {
           offer_to_leave(edit account, rejected)
           continue
@@ -232,19 +232,19 @@ fn report_unrestored(account: Account, pair: Pair) {
       none => say("Neither of them has this any more: {wording.item(was)}")
       some(now) => if now.volunteer != owner
           or now.is_void != was.is_void
-          or gave_way(account, now) {
+          or is_superseded(account, now) {
         report_item(now)
       }
     }
   }
 
   for item in pair.items {
-    if gave_way(account, item) and not changed.has(item.key()) { report_item(item) }
+    if is_superseded(account, item) and not changed.has(item.key()) { report_item(item) }
   }
 }
 
-fn gave_way(account: Account, item: Item) -> Bool {
-  item.is_void and account.dropped.has(item.key())
+fn is_superseded(account: Account, item: Item) -> Bool {
+  item.is_void and account.superseded.has(item.key())
 }
 
 fn report_item(item: Item) {

@@ -253,7 +253,7 @@ spec fn is_undisturbed(account: Account, pair: Pair) -> Bool {
     and account.doers.is_empty()
     and account.left.is_empty()
     and account.rebooked.is_empty()
-    and account.dropped.is_empty()
+    and account.superseded.is_empty()
     and (every item in pair.items { bookkeeping.explains(account, item) })
     and every _, kept in account.kept_for {
       account.items.get(kept) is some(was) and not was.is_void and not was.is_attended()
@@ -281,8 +281,8 @@ spec fn is_as_it_began(account: Account, item: Item) -> Bool {
 // ## Lemmas
 // Unlike the rules above, these speak of the code's own helpers.
 
-spec fn will_count(dropped: Set<ItemKey>, revived: Set<ItemKey>, item: Item) -> Bool {
-  not dropped.has(item.key()) and (not item.is_void or revived.has(item.key()))
+spec fn will_count(superseded: Set<ItemKey>, revived: Set<ItemKey>, item: Item) -> Bool {
+  not superseded.has(item.key()) and (not item.is_void or revived.has(item.key()))
 }
 
 spec fn share_seat(account: Account, first: Item, second: Item) -> Bool {
@@ -292,14 +292,14 @@ spec fn share_seat(account: Account, first: Item, second: Item) -> Bool {
 spec fn shares_only_as_before(
   account: Account,
   pair: Pair,
-  dropped: Set<ItemKey>,
+  superseded: Set<ItemKey>,
   revived: Set<ItemKey>,
 ) -> Bool {
   every i, item in pair.items {
     every j, other in pair.items {
       if i != j
           and revived.has(item.key())
-          and will_count(dropped, revived, other)
+          and will_count(superseded, revived, other)
           and share_seat(account, item, other) {
         (counted_before(account, item) and counted_before(account, other))
           or (counted_at_reopening(account, item) and counted_at_reopening(account, other))
@@ -311,12 +311,12 @@ spec fn shares_only_as_before(
 spec fn is_displaced(
   account: Account,
   pair: Pair,
-  dropped: Set<ItemKey>,
+  superseded: Set<ItemKey>,
   revived: Set<ItemKey>,
   item: Item,
 ) -> Bool {
   any other in pair.items {
-    will_count(dropped, revived, other)
+    will_count(superseded, revived, other)
       and share_seat(account, item, other)
       and not (counted_before(account, item) and counted_before(account, other))
   }
@@ -326,18 +326,18 @@ spec fn is_displaced(
 spec fn restores_all(
   account: Account,
   pair: Pair,
-  dropped: Set<ItemKey>,
+  superseded: Set<ItemKey>,
   revived: Set<ItemKey>,
   batch: [Write],
 ) -> Bool {
   (every write in batch {
     if write is :item(change) {
       pair.items.has(change.before)
-        and change.after == restored(account, change.before, dropped, revived)
+        and change.after == restored(account, change.before, superseded, revived)
     }
   })
     and every before in pair.items {
-      after = restored(account, before, dropped, revived)
+      after = restored(account, before, superseded, revived)
       after == before or batch.has(:item(ItemWrite { before, after }))
     }
 }
@@ -345,20 +345,21 @@ spec fn restores_all(
 proof fn voids_are_replaced(
   account: Account,
   pair: Pair,
-  dropped: Set<ItemKey>,
+  superseded: Set<ItemKey>,
   revived: Set<ItemKey>,
   batch: [Write],
 ) {
-  require restores_all(account, pair, dropped, revived, batch)
-  require give_way_to_better(account, pair, dropped) and leave_one_each(account, pair, dropped)
+  require restores_all(account, pair, superseded, revived, batch)
+  require are_superseded_by_better(account, pair, superseded)
+    and leave_one_each(account, pair, superseded)
   require every item in pair.items {
-    if is_due_back(account, dropped, item) and not revived.has(item.key()) {
-      is_displaced(account, pair, dropped, revived, item)
+    if is_due_back(account, superseded, item) and not revived.has(item.key()) {
+      is_displaced(account, pair, superseded, revived, item)
     }
   }
 
   require every item in pair.items {
-    if revived.has(item.key()) { is_due_back(account, dropped, item) }
+    if revived.has(item.key()) { is_due_back(account, superseded, item) }
   }
 
   claim voids_only_for_rebooking(account, pair, batch)
@@ -367,25 +368,25 @@ proof fn voids_are_replaced(
   prove every kept in pair.items {
     if is_spares_booking(account, kept)
         and is_contested(account, pair, kept.slot())
-        and not dropped.has(kept.key()) {
-      will_count(dropped, revived, kept)
+        and not superseded.has(kept.key()) {
+      will_count(superseded, revived, kept)
     }
   }
 
   prove every item in pair.items {
-    is_left_by(batch, pair, restored(account, item, dropped, revived))
+    is_left_by(batch, pair, restored(account, item, superseded, revived))
   }
 }
 
 proof fn batch_doubles_nothing(
   account: Account,
   pair: Pair,
-  dropped: Set<ItemKey>,
+  superseded: Set<ItemKey>,
   revived: Set<ItemKey>,
   batch: [Write],
 ) {
-  require shares_only_as_before(account, pair, dropped, revived)
-  require restores_all(account, pair, dropped, revived, batch)
+  require shares_only_as_before(account, pair, superseded, revived)
+  require restores_all(account, pair, superseded, revived, batch)
   claim doubles_nothing(account, pair, batch)
 
   prove every item in pair.items {
@@ -393,8 +394,8 @@ proof fn batch_doubles_nothing(
       if revived.has(item.key()) {
         is_no_new_double(
           account,
-          restored(account, item, dropped, revived),
-          restored(account, other, dropped, revived),
+          restored(account, item, superseded, revived),
+          restored(account, other, superseded, revived),
         )
       }
     }
@@ -404,14 +405,14 @@ proof fn batch_doubles_nothing(
 proof fn no_shift_is_lost(
   account: Account,
   pair: Pair,
-  dropped: Set<ItemKey>,
+  superseded: Set<ItemKey>,
   revived: Set<ItemKey>,
 ) {
-  require give_way_to_better(account, pair, dropped)
-  require every item in pair.items { restored(account, item, dropped, revived) == item }
+  require are_superseded_by_better(account, pair, superseded)
+  require every item in pair.items { restored(account, item, superseded, revived) == item }
   require every item in pair.items {
-    if is_due_back(account, dropped, item) and not revived.has(item.key()) {
-      is_displaced(account, pair, dropped, revived, item)
+    if is_due_back(account, superseded, item) and not revived.has(item.key()) {
+      is_displaced(account, pair, superseded, revived, item)
     }
   }
 
@@ -427,20 +428,20 @@ proof fn no_item_is_in_doubt(account: Account, pair: Pair) {
 proof fn restoring_reverses(
   account: Account,
   pair: Pair,
-  dropped: Set<ItemKey>,
+  superseded: Set<ItemKey>,
   revived: Set<ItemKey>,
 ) {
   require account.is_about(pair) and is_undisturbed(account, pair)
-  require give_way_to_better(account, pair, dropped)
+  require are_superseded_by_better(account, pair, superseded)
   require every item in pair.items {
     if revived.has(item.key()) {
-      is_due_back(account, dropped, item)
-    } else if is_due_back(account, dropped, item) {
-      is_displaced(account, pair, dropped, revived, item)
+      is_due_back(account, superseded, item)
+    } else if is_due_back(account, superseded, item) {
+      is_displaced(account, pair, superseded, revived, item)
     }
   }
 
   claim every item in pair.items {
-    is_as_it_began(account, restored(account, item, dropped, revived))
+    is_as_it_began(account, restored(account, item, superseded, revived))
   }
 }

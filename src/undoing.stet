@@ -7,7 +7,7 @@ import ./choices { FieldChange }
 import ./doubles
 import ./owners { is_revivable, owner_afterward }
 import ./pairs { Pair }
-import ./rebookings { give_way_to_better, is_contested, is_spares_booking, leave_one_each }
+import ./rebookings { are_superseded_by_better, is_contested, is_spares_booking, leave_one_each }
 import ./records { Field, Item, ItemKey, Slot, VolunteerId }
 import ./trades
 import ./writes { ItemWrite, VolunteerWrite, Write }
@@ -64,17 +64,17 @@ pub fn next_step(account: Account, pair: Pair) -> Step {
   proof if is_undisturbed(account, pair) { no_item_is_in_doubt(account, pair) }
   if not questions.is_empty() { return :ask(questions) }
 
-  dropped = rebookings.superseded(account, pair)
-  revived = revivals(account, pair, dropped)
+  superseded = rebookings.find_superseded(account, pair)
+  revived = revivals(account, pair, superseded)
   batch = in_order(
     pair.spare.id,
     volunteer_writes(account, pair),
-    item_writes(account, pair, dropped, revived),
+    item_writes(account, pair, superseded, revived),
   )
-  proof batch_doubles_nothing(account, pair, dropped, revived, batch)
-  proof voids_are_replaced(account, pair, dropped, revived, batch)
-  proof if batch.is_empty() { no_shift_is_lost(account, pair, dropped, revived) }
-  proof if is_undisturbed(account, pair) { restoring_reverses(account, pair, dropped, revived) }
+  proof batch_doubles_nothing(account, pair, superseded, revived, batch)
+  proof voids_are_replaced(account, pair, superseded, revived, batch)
+  proof if batch.is_empty() { no_shift_is_lost(account, pair, superseded, revived) }
+  proof if is_undisturbed(account, pair) { restoring_reverses(account, pair, superseded, revived) }
   if batch.is_empty() { :done } else { :send(batch) }
 }
 
@@ -126,30 +126,30 @@ fn is_unexplained(account: Account, item: Item) -> Bool {
 fn item_writes(
   account: Account,
   pair: Pair,
-  dropped: Set<ItemKey>,
+  superseded: Set<ItemKey>,
   revived: Set<ItemKey>,
 ) -> List<ItemWrite> {
   claim every change in result {
     pair.items.has(change.before)
-      and change.after == restored(account, change.before, dropped, revived)
+      and change.after == restored(account, change.before, superseded, revived)
   }
 
   claim every before in pair.items {
-    after = restored(account, before, dropped, revived)
+    after = restored(account, before, superseded, revived)
     after == before or result.has(ItemWrite { before, after })
   }
 
   pair.items
-    .map(before => ItemWrite { before, after: restored(account, before, dropped, revived) })
+    .map(before => ItemWrite { before, after: restored(account, before, superseded, revived) })
     .filter(change => change.after != change.before)
 }
 
 // Returns the item as it should be after the undo. What the merge didn't change is left as it is.
-fn restored(account: Account, item: Item, dropped: Set<ItemKey>, revived: Set<ItemKey>) -> Item {
+fn restored(account: Account, item: Item, superseded: Set<ItemKey>, revived: Set<ItemKey>) -> Item {
   Item {
     ..item,
     volunteer: owner_afterward(account, item),
-    is_void: dropped.has(item.key()) or (item.is_void and not revived.has(item.key())),
+    is_void: superseded.has(item.key()) or (item.is_void and not revived.has(item.key())),
   }
 }
 
@@ -172,25 +172,25 @@ fn seats_of(account: Account, items: [Item]) -> Set<Seat> {
   Set.of(items.filter_map(item => seat_afterward(account, item)))
 }
 
-fn is_due_back(account: Account, dropped: Set<ItemKey>, item: Item) -> Bool {
-  is_revivable(account, item) and not dropped.has(item.key())
+fn is_due_back(account: Account, superseded: Set<ItemKey>, item: Item) -> Bool {
+  is_revivable(account, item) and not superseded.has(item.key())
 }
 
 // Returns the doubles to bring back. Two items may only share a seat if both had it before, or if
 // both counted when the merge was reopened.
-fn revivals(account: Account, pair: Pair, dropped: Set<ItemKey>) -> Set<ItemKey> {
+fn revivals(account: Account, pair: Pair, superseded: Set<ItemKey>) -> Set<ItemKey> {
   claim every item in pair.items {
-    if result.has(item.key()) { is_due_back(account, dropped, item) }
+    if result.has(item.key()) { is_due_back(account, superseded, item) }
   }
 
-  claim shares_only_as_before(account, pair, dropped, result)
+  claim shares_only_as_before(account, pair, superseded, result)
   claim every item in pair.items {
-    if is_due_back(account, dropped, item) and not result.has(item.key()) {
-      is_displaced(account, pair, dropped, result, item)
+    if is_due_back(account, superseded, item) and not result.has(item.key()) {
+      is_displaced(account, pair, superseded, result, item)
     }
   }
 
-  counting = pair.items.filter(item => not item.is_void and not dropped.has(item.key()))
+  counting = pair.items.filter(item => not item.is_void and not superseded.has(item.key()))
   newcomers = counting.filter(item => not counted_before(account, item))
   var filled = seats_of(account, counting)
   var taken = seats_of(account, newcomers)
@@ -199,11 +199,11 @@ fn revivals(account: Account, pair: Pair, dropped: Set<ItemKey>) -> Set<ItemKey>
   var revived = Set<ItemKey>()
   for at, item in pair.items {
     invariant every i, other in pair.items {
-      if revived.has(other.key()) { i < at and is_due_back(account, dropped, other) }
+      if revived.has(other.key()) { i < at and is_due_back(account, superseded, other) }
     }
 
     invariant every other in pair.items {
-      if will_count(dropped, revived, other) and seat_afterward(account, other) is some(seat) {
+      if will_count(superseded, revived, other) and seat_afterward(account, other) is some(seat) {
         filled.has(seat)
           and (counted_before(account, other) or taken.has(seat))
           and (counted_at_reopening(account, other) or taken_by_outsider.has(seat))
@@ -212,26 +212,26 @@ fn revivals(account: Account, pair: Pair, dropped: Set<ItemKey>) -> Set<ItemKey>
 
     invariant every seat in filled {
       any other in pair.items {
-        will_count(dropped, revived, other) and seat_afterward(account, other) == seat
+        will_count(superseded, revived, other) and seat_afterward(account, other) == seat
       }
     }
 
     invariant every seat in taken {
       any other in pair.items {
-        will_count(dropped, revived, other)
+        will_count(superseded, revived, other)
           and seat_afterward(account, other) == seat
           and not counted_before(account, other)
       }
     }
 
-    invariant shares_only_as_before(account, pair, dropped, revived)
+    invariant shares_only_as_before(account, pair, superseded, revived)
     invariant every i in 0..at {
-      if is_due_back(account, dropped, pair.items[i]) and not revived.has(pair.items[i].key()) {
-        is_displaced(account, pair, dropped, revived, pair.items[i])
+      if is_due_back(account, superseded, pair.items[i]) and not revived.has(pair.items[i].key()) {
+        is_displaced(account, pair, superseded, revived, pair.items[i])
       }
     }
 
-    if not is_due_back(account, dropped, item) { continue }
+    if not is_due_back(account, superseded, item) { continue }
     if seat_afterward(account, item) is some(seat) {
       is_newcomer = not counted_before(account, item)
       is_outsider = not counted_at_reopening(account, item)

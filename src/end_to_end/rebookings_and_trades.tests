@@ -28,10 +28,10 @@ test "after an undo the spare's newer sign-up counts, unless only the older is a
     Peers.put_item(newer)
     if each(false, true) { expect run_command("merge 1 2 --yes").exit_code == 0 }
     run = run_command("undo 1")
-    dropped = if came_first and not came_later { newer } else { older }
+    superseded = if came_first and not came_later { newer } else { older }
     expect Peers.state().items
-      == ([older] + own + [newer]).map(item => Item { ..item, is_void: item == dropped })
-    expect run.exit_code == 0 and unrestored_in(run.stdout) == [dropped.id]
+      == ([older] + own + [newer]).map(item => Item { ..item, is_void: item == superseded })
+    expect run.exit_code == 0 and unrestored_in(run.stdout) == [superseded.id]
   })
 }
 
@@ -256,10 +256,10 @@ test "however often the spare books a shift, an undo leaves it counted once, wit
     // Neither of those is the newer, and the merge kept the first.
     by_age = spares[..at_first.size].reversed() + spares[at_first.size..]
     kept = by_age.last_where(item => item.is_attended()) else by_age.last()
-    dropped = spares.filter(item => item.id != kept?.id and spares.size > at_first.size)
+    superseded = spares.filter(item => item.id != kept?.id and spares.size > at_first.size)
     expect Peers.state().items
-      == survivors + spares.map(item => Item { ..item, is_void: dropped.has(item) })
-    expect unrestored_in(printed).sorted() == dropped.map(item => item.id).sorted()
+      == survivors + spares.map(item => Item { ..item, is_void: superseded.has(item) })
+    expect unrestored_in(printed).sorted() == superseded.map(item => item.id).sorted()
   })
 }
 
