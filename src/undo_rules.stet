@@ -281,141 +281,57 @@ spec fn is_as_it_began(account: Account, item: Item) -> Bool {
 // ## Lemmas
 // Unlike the rules above, these speak of the code's own helpers.
 
-spec fn will_count(superseded: Set<ItemKey>, revived: Set<ItemKey>, item: Item) -> Bool {
-  not superseded.has(item.key()) and (not item.is_void or revived.has(item.key()))
-}
-
-spec fn share_seat(account: Account, first: Item, second: Item) -> Bool {
-  seat_afterward(account, first) is some(seat) and seat_afterward(account, second) == seat
-}
-
-spec fn shares_only_as_before(
-  account: Account,
-  pair: Pair,
-  superseded: Set<ItemKey>,
-  revived: Set<ItemKey>,
-) -> Bool {
-  every i, item in pair.items {
-    every j, other in pair.items {
-      if i != j
-          and revived.has(item.key())
-          and will_count(superseded, revived, other)
-          and share_seat(account, item, other) {
-        (counted_before(account, item) and counted_before(account, other))
-          or (counted_at_reopening(account, item) and counted_at_reopening(account, other))
-      }
-    }
-  }
-}
-
-spec fn is_displaced(
-  account: Account,
-  pair: Pair,
-  superseded: Set<ItemKey>,
-  revived: Set<ItemKey>,
-  item: Item,
-) -> Bool {
-  any other in pair.items {
-    will_count(superseded, revived, other)
-      and share_seat(account, item, other)
-      and not (counted_before(account, item) and counted_before(account, other))
-  }
-}
-
 // The batch writes just the items that aren't yet as they should be.
-spec fn restores_all(
-  account: Account,
-  pair: Pair,
-  superseded: Set<ItemKey>,
-  revived: Set<ItemKey>,
-  batch: [Write],
-) -> Bool {
+spec fn restores_all(account: Account, pair: Pair, recount: Recount, batch: [Write]) -> Bool {
   (every write in batch {
     if write is :item(change) {
-      pair.items.has(change.before)
-        and change.after == restored(account, change.before, superseded, revived)
+      pair.items.has(change.before) and change.after == restored(account, change.before, recount)
     }
   })
     and every before in pair.items {
-      after = restored(account, before, superseded, revived)
+      after = restored(account, before, recount)
       after == before or batch.has(:item(ItemWrite { before, after }))
     }
 }
 
-proof fn voids_are_replaced(
-  account: Account,
-  pair: Pair,
-  superseded: Set<ItemKey>,
-  revived: Set<ItemKey>,
-  batch: [Write],
-) {
-  require restores_all(account, pair, superseded, revived, batch)
-  require are_superseded_by_better(account, pair, superseded)
-    and leave_one_each(account, pair, superseded)
-  require every item in pair.items {
-    if is_due_back(account, superseded, item) and not revived.has(item.key()) {
-      is_displaced(account, pair, superseded, revived, item)
-    }
-  }
-
-  require every item in pair.items {
-    if revived.has(item.key()) { is_due_back(account, superseded, item) }
-  }
-
+proof fn voids_are_replaced(account: Account, pair: Pair, recount: Recount, batch: [Write]) {
+  require restores_all(account, pair, recount, batch)
+  require recount.is_right(account, pair)
   claim voids_only_for_rebooking(account, pair, batch)
 
   // The one that's kept has no rival left to displace it.
   prove every kept in pair.items {
-    if is_spares_booking(account, kept)
-        and is_contested(account, pair, kept.slot())
-        and not superseded.has(kept.key()) {
-      will_count(superseded, revived, kept)
+    if rebookings.is_spares_booking(account, kept)
+        and rebookings.is_contested(account, pair, kept.slot())
+        and not recount.superseded.has(kept.key()) {
+      recount.will_count(kept)
     }
   }
 
-  prove every item in pair.items {
-    is_left_by(batch, pair, restored(account, item, superseded, revived))
-  }
+  prove every item in pair.items { is_left_by(batch, pair, restored(account, item, recount)) }
 }
 
-proof fn batch_doubles_nothing(
-  account: Account,
-  pair: Pair,
-  superseded: Set<ItemKey>,
-  revived: Set<ItemKey>,
-  batch: [Write],
-) {
-  require shares_only_as_before(account, pair, superseded, revived)
-  require restores_all(account, pair, superseded, revived, batch)
+proof fn batch_doubles_nothing(account: Account, pair: Pair, recount: Recount, batch: [Write]) {
+  require recount.is_right(account, pair)
+  require restores_all(account, pair, recount, batch)
   claim doubles_nothing(account, pair, batch)
 
   prove every item in pair.items {
     every other in pair.items {
-      if revived.has(item.key()) {
+      if recount.revived.has(item.key()) {
         is_no_new_double(
           account,
-          restored(account, item, superseded, revived),
-          restored(account, other, superseded, revived),
+          restored(account, item, recount),
+          restored(account, other, recount),
         )
       }
     }
   }
 }
 
-proof fn no_shift_is_lost(
-  account: Account,
-  pair: Pair,
-  superseded: Set<ItemKey>,
-  revived: Set<ItemKey>,
-) {
-  require are_superseded_by_better(account, pair, superseded)
-  require every item in pair.items { restored(account, item, superseded, revived) == item }
-  require every item in pair.items {
-    if is_due_back(account, superseded, item) and not revived.has(item.key()) {
-      is_displaced(account, pair, superseded, revived, item)
-    }
-  }
-
+proof fn no_shift_is_lost(account: Account, pair: Pair, recount: Recount) {
+  require recount.is_right(account, pair)
+  require every item in pair.items { restored(account, item, recount) == item }
   claim loses_no_shift(account, pair)
 }
 
@@ -425,23 +341,8 @@ proof fn no_item_is_in_doubt(account: Account, pair: Pair) {
   claim every item in pair.items { not needs_doer(account, item) }
 }
 
-proof fn restoring_reverses(
-  account: Account,
-  pair: Pair,
-  superseded: Set<ItemKey>,
-  revived: Set<ItemKey>,
-) {
+proof fn restoring_reverses(account: Account, pair: Pair, recount: Recount) {
   require account.is_about(pair) and is_undisturbed(account, pair)
-  require are_superseded_by_better(account, pair, superseded)
-  require every item in pair.items {
-    if revived.has(item.key()) {
-      is_due_back(account, superseded, item)
-    } else if is_due_back(account, superseded, item) {
-      is_displaced(account, pair, superseded, revived, item)
-    }
-  }
-
-  claim every item in pair.items {
-    is_as_it_began(account, restored(account, item, superseded, revived))
-  }
+  require recount.is_right(account, pair)
+  claim every item in pair.items { is_as_it_began(account, restored(account, item, recount)) }
 }

@@ -5,10 +5,11 @@ import ./accounts { Account }
 import ./bookkeeping
 import ./choices { FieldChange }
 import ./doubles
-import ./owners { is_revivable, owner_afterward }
+import ./owners
 import ./pairs { Pair }
-import ./rebookings { are_superseded_by_better, is_contested, is_spares_booking, leave_one_each }
-import ./records { Field, Item, ItemKey, Slot, VolunteerId }
+import ./rebookings
+import ./records { Field, Item, ItemKey, VolunteerId }
+import ./recounts { Recount }
 import ./trades
 import ./writes { ItemWrite, VolunteerWrite, Write }
 
@@ -64,17 +65,13 @@ pub fn next_step(account: Account, pair: Pair) -> Step {
   proof if is_undisturbed(account, pair) { no_item_is_in_doubt(account, pair) }
   if not questions.is_empty() { return :ask(questions) }
 
-  superseded = rebookings.find_superseded(account, pair)
-  revived = revivals(account, pair, superseded)
-  batch = in_order(
-    pair.spare.id,
-    volunteer_writes(account, pair),
-    item_writes(account, pair, superseded, revived),
-  )
-  proof batch_doubles_nothing(account, pair, superseded, revived, batch)
-  proof voids_are_replaced(account, pair, superseded, revived, batch)
-  proof if batch.is_empty() { no_shift_is_lost(account, pair, superseded, revived) }
-  proof if is_undisturbed(account, pair) { restoring_reverses(account, pair, superseded, revived) }
+  recount = recounts.decide(account, pair)
+  batch =
+    in_order(pair.spare.id, volunteer_writes(account, pair), item_writes(account, pair, recount))
+  proof batch_doubles_nothing(account, pair, recount, batch)
+  proof voids_are_replaced(account, pair, recount, batch)
+  proof if batch.is_empty() { no_shift_is_lost(account, pair, recount) }
+  proof if is_undisturbed(account, pair) { restoring_reverses(account, pair, recount) }
   if batch.is_empty() { :done } else { :send(batch) }
 }
 
@@ -123,144 +120,28 @@ fn is_unexplained(account: Account, item: Item) -> Bool {
   item.volunteer == account.survivor.id and account.first_owner(item.key()) is none
 }
 
-fn item_writes(
-  account: Account,
-  pair: Pair,
-  superseded: Set<ItemKey>,
-  revived: Set<ItemKey>,
-) -> List<ItemWrite> {
+fn item_writes(account: Account, pair: Pair, recount: Recount) -> List<ItemWrite> {
   claim every change in result {
-    pair.items.has(change.before)
-      and change.after == restored(account, change.before, superseded, revived)
+    pair.items.has(change.before) and change.after == restored(account, change.before, recount)
   }
 
   claim every before in pair.items {
-    after = restored(account, before, superseded, revived)
+    after = restored(account, before, recount)
     after == before or result.has(ItemWrite { before, after })
   }
 
   pair.items
-    .map(before => ItemWrite { before, after: restored(account, before, superseded, revived) })
+    .map(before => ItemWrite { before, after: restored(account, before, recount) })
     .filter(change => change.after != change.before)
 }
 
 // Returns the item as it should be after the undo. What the merge didn't change is left as it is.
-fn restored(account: Account, item: Item, superseded: Set<ItemKey>, revived: Set<ItemKey>) -> Item {
+fn restored(account: Account, item: Item, recount: Recount) -> Item {
   Item {
     ..item,
-    volunteer: owner_afterward(account, item),
-    is_void: superseded.has(item.key()) or (item.is_void and not revived.has(item.key())),
+    volunteer: owners.owner_afterward(account, item),
+    is_void: not recount.will_count(item),
   }
-}
-
-// One person's slot for a shift.
-data Seat { owner: VolunteerId, slot: Slot }
-
-fn seat_afterward(account: Account, item: Item) -> Seat? {
-  Seat { owner: owner_afterward(account, item), slot: try item.slot() }
-}
-
-fn seats_of(account: Account, items: [Item]) -> Set<Seat> {
-  claim every seat in result {
-    any item in items { seat_afterward(account, item) == seat }
-  }
-
-  claim every item in items {
-    if seat_afterward(account, item) is some(seat) { result.has(seat) }
-  }
-
-  Set.of(items.filter_map(item => seat_afterward(account, item)))
-}
-
-fn is_due_back(account: Account, superseded: Set<ItemKey>, item: Item) -> Bool {
-  is_revivable(account, item) and not superseded.has(item.key())
-}
-
-// Returns the doubles to bring back. Two items may only share a seat if both had it before, or if
-// both counted when the merge was reopened.
-fn revivals(account: Account, pair: Pair, superseded: Set<ItemKey>) -> Set<ItemKey> {
-  claim every item in pair.items {
-    if result.has(item.key()) { is_due_back(account, superseded, item) }
-  }
-
-  claim shares_only_as_before(account, pair, superseded, result)
-  claim every item in pair.items {
-    if is_due_back(account, superseded, item) and not result.has(item.key()) {
-      is_displaced(account, pair, superseded, result, item)
-    }
-  }
-
-  counting = pair.items.filter(item => not item.is_void and not superseded.has(item.key()))
-  newcomers = counting.filter(item => not counted_before(account, item))
-  var filled = seats_of(account, counting)
-  var taken = seats_of(account, newcomers)
-  outsiders = counting.filter(item => not counted_at_reopening(account, item))
-  var taken_by_outsider = seats_of(account, outsiders)
-  var revived = Set<ItemKey>()
-  for at, item in pair.items {
-    invariant every i, other in pair.items {
-      if revived.has(other.key()) { i < at and is_due_back(account, superseded, other) }
-    }
-
-    invariant every other in pair.items {
-      if will_count(superseded, revived, other) and seat_afterward(account, other) is some(seat) {
-        filled.has(seat)
-          and (counted_before(account, other) or taken.has(seat))
-          and (counted_at_reopening(account, other) or taken_by_outsider.has(seat))
-      }
-    }
-
-    invariant every seat in filled {
-      any other in pair.items {
-        will_count(superseded, revived, other) and seat_afterward(account, other) == seat
-      }
-    }
-
-    invariant every seat in taken {
-      any other in pair.items {
-        will_count(superseded, revived, other)
-          and seat_afterward(account, other) == seat
-          and not counted_before(account, other)
-      }
-    }
-
-    invariant shares_only_as_before(account, pair, superseded, revived)
-    invariant every i in 0..at {
-      if is_due_back(account, superseded, pair.items[i]) and not revived.has(pair.items[i].key()) {
-        is_displaced(account, pair, superseded, revived, pair.items[i])
-      }
-    }
-
-    if not is_due_back(account, superseded, item) { continue }
-    if seat_afterward(account, item) is some(seat) {
-      is_newcomer = not counted_before(account, item)
-      is_outsider = not counted_at_reopening(account, item)
-      may_share =
-        not (is_newcomer or taken.has(seat)) or not (is_outsider or taken_by_outsider.has(seat))
-      if filled.has(seat) and not may_share { continue }
-      filled.add(seat)
-      if is_newcomer { taken.add(seat) }
-      if is_outsider { taken_by_outsider.add(seat) }
-    }
-
-    revived.add(item.key())
-  }
-
-  revived
-}
-
-// Whether the item counted before the merge for the same person and shift as it will afterward.
-fn counted_before(account: Account, item: Item) -> Bool {
-  was = account.items.get(item.key()) else return false
-  not was.is_void
-    and not account.added.has(item.key())
-    and was.volunteer == owner_afterward(account, item)
-    and was.slot() == item.slot()
-}
-
-// Whether the item counted on the survivor, for the same shift, when late items were approved.
-fn counted_at_reopening(account: Account, item: Item) -> Bool {
-  item.slot() is some(slot) and account.counted_at_reopening.get(item.key()) == slot
 }
 
 // ## Fields
