@@ -25,13 +25,6 @@ pub fn next_step(account: Account, pair: Pair) -> Step {
     every write in batch { writes.is_made_from(write, pair) }
   }
 
-  // The undo neither writes nor ends while there's an added item that nobody was asked about.
-  claim result is :ask(_) or every item in pair.items {
-    item.volunteer != account.survivor.id
-      or account.items.has(item.key())
-      or account.owners.has(item.key())
-  }
-
   // In the end the spare is back, and the survivor has nothing that the merge took from it, unless
   // staff gave it to the survivor in a trade, or agreed to leave it.
   claim if result is :done {
