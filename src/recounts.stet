@@ -9,8 +9,8 @@ import ./records { Item, ItemKey, Slot, VolunteerId }
 // count again. Any other item counts if it does now.
 pub data Recount { superseded: Set<ItemKey>, revived: Set<ItemKey> = Set() }
 
-pub fn Recount.will_count(self, item: Item) -> Bool {
-  not @superseded.has(item.key()) and (not item.is_void or @revived.has(item.key()))
+pub fn Recount.leaves_void(self, item: Item) -> Bool {
+  @superseded.has(item.key()) or (item.is_void and not @revived.has(item.key()))
 }
 
 // Each double comes back unless its seat is taken, and there are no grounds for sharing that.
@@ -18,7 +18,7 @@ pub fn decide(account: Account, pair: Pair) -> Recount {
   claim result.is_right(account, pair)
 
   var recount = Recount { superseded: rebookings.find_superseded(account, pair) }
-  var seating = seating_of(account, pair.items.filter(item => recount.will_count(item)))
+  var seating = seating_of(account, pair.items.filter(item => not recount.leaves_void(item)))
   spec superseded = recount.superseded
   for at, item in pair.items {
     invariant identical(recount.superseded, superseded)
@@ -138,6 +138,10 @@ pub spec fn Recount.is_right(self, account: Account, pair: Pair) -> Bool {
         @displaces(account, pair, item)
       }
     }
+}
+
+pub spec fn Recount.will_count(self, item: Item) -> Bool {
+  not @superseded.has(item.key()) and (not item.is_void or @revived.has(item.key()))
 }
 
 spec fn Recount.shares_only_as_before(self, account: Account, pair: Pair) -> Bool {

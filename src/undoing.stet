@@ -133,7 +133,7 @@ fn restored(account: Account, item: Item, recount: Recount) -> Item {
   Item {
     ..item,
     volunteer: owners.owner_afterward(account, item),
-    is_void: not recount.will_count(item),
+    is_void: recount.leaves_void(item),
   }
 }
 
