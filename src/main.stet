@@ -18,6 +18,7 @@ import ./marks
 import ./merge
 import ./picks { Pick }
 import ./records { VolunteerId }
+import ./requests { Request }
 import ./suggest
 import ./triage
 import ./undo
@@ -113,8 +114,8 @@ const exit_refused: u8 = 1
 const exit_bad_usage: u8 = 2
 const exit_failed: u8 = 3
 
-fn request(first: Int, second: Int, keep: Int?, picks: [Pick]) -> merge.Request {
-  merge.Request {
+fn request(first: Int, second: Int, keep: Int?, picks: [Pick]) -> Request {
+  Request {
     first: VolunteerId(first),
     second: VolunteerId(second),
     keep: keep.map(id => VolunteerId(id)),

@@ -16,52 +16,9 @@ import ./pairs { Pair }
 import ./picks { Pick }
 import ./plans { Background, Plan }
 import ./records { Record, VolunteerId }
+import ./requests { Request, is_as_named }
 import ./stranded
 import ./wording
-
-// The two volunteers that staff named, and any survivor and values that they chose.
-pub data Request {
-  first: VolunteerId,
-  second: VolunteerId,
-  keep: VolunteerId? = none,
-  picks: List<Pick> = [],
-}
-
-spec fn Request.is_valid(self) -> Bool {
-  @first != @second
-    and (@keep is none or @keep == @first or @keep == @second)
-    and every pick in @picks { pick.owner == @first or pick.owner == @second }
-}
-
-pub fn Request.involves(self, id: VolunteerId) -> Bool { id == @first or id == @second }
-
-fn Request.check(self) {
-  claim succeeds == @is_valid()
-
-  if @first == @second { fail refuse("a volunteer can't be merged with themselves") }
-  if @keep is some(kept) and not @involves(kept) {
-    fail refuse("--keep has to be one of the two volunteers")
-  }
-
-  if @picks.any(pick => not @involves(pick.owner)) {
-    fail refuse("--take has to name one of the two volunteers")
-  }
-}
-
-fn Request.is_for(self, account: Account) -> Bool {
-  account.involves(@first) and account.involves(@second) and @keep != account.spare.id
-}
-
-spec fn is_as_named(request: Request, survivor: VolunteerId, spare: VolunteerId) -> Bool {
-  ((survivor == request.first and spare == request.second)
-      or (survivor == request.second and spare == request.first))
-    and (request.keep is none or request.keep == survivor)
-}
-
-fn Request.warn_of_unused_picks(self, approved: Account) {
-  if @picks.is_empty() { return }
-  dialog.warn("--take changes nothing, as merge {approved.number} was already approved.")
-}
 
 pub fn preview(server: Center, store: Archive, request: Request) {
   request.check()
@@ -462,16 +419,4 @@ fn choose_survivor(server: Center, request: Request) -> Pair {
   if first.volunteer.is_retired { fail refuse("volunteer {request.first} is retired") }
   if second.volunteer.is_retired { fail refuse("volunteer {request.second} is retired") }
   request.pair_of(first, second)
-}
-
-pub fn Request.pair_of(self, first: Record, second: Record) -> Pair {
-  proved require records.has_only_its_own(first) and records.has_only_its_own(second)
-
-  first_survives = if @keep is some(kept) {
-    kept == @first
-  } else {
-    choices.should_survive(first, second)
-  }
-
-  if first_survives { Pair(first, second) } else { Pair(second, first) }
 }

@@ -7,10 +7,11 @@ import ./dialog { Refusal, say }
 import ./likeness { Candidate }
 import ./mark
 import ./marks
-import ./merge { Request }
+import ./merge
 import ./picks { Pick }
 import ./plans { Background, Plan }
 import ./records { VolunteerId }
+import ./requests { Request }
 import ./suggest { Suggestion }
 
 type Outcome = merged | marked | skipped | passed_over | quit
