@@ -1,21 +1,18 @@
 // The `preview` and `merge` commands.
 import error
 import ./accounts { Account }
-import ./ages { Ages }
 import ./archive { Archive }
 import ./batches
 import ./bookkeeping
 import ./center { Center }
-import ./choices
 import ./dialog { Refusal, refuse, say }
 import ./lost_hours
 import ./marks
 import ./merge_order
 import ./merging
 import ./pairs { Pair }
-import ./picks { Pick }
-import ./plans { Background, Plan }
-import ./records { Record, VolunteerId }
+import ./plans { Plan }
+import ./records { Record }
 import ./requests { Request, is_as_named }
 import ./stranded
 import ./wording
@@ -99,13 +96,12 @@ fn approved_account(
   latest = earlier.last_where(account => request.is_for(account))
   if latest is some(done) and done.stage is :merged and not done.is_forgotten {
     spare = server.record(done.spare.id)
-    if spare.volunteer.is_retired { request.warn_of_unused_picks(done) }
-    if spare.volunteer.is_retired and spare.items.is_empty() {
+    if spare.volunteer.is_retired {
+      request.warn_of_unused_picks(done)
+      if not spare.items.is_empty() { return reopen(server, store, earlier, done, spare, approval) }
       say("{done.spare.id} is already merged into {done.survivor.id}, by merge {done.number}.")
       return none
     }
-
-    if spare.volunteer.is_retired { return reopen(server, store, earlier, done, spare, approval) }
   }
 
   if latest is some(begun) and begun.stage is :merging {
@@ -160,41 +156,73 @@ fn begin(
   request: Request,
   approval: Approval,
 ) -> Account {
-  claim if succeeds { approval.is_given or dialog.confirm returned true }
   claim Center.apply never called
   claim if succeeds and request.is_valid() {
     is_as_named(request, result.survivor.id, result.spare.id)
   }
 
-  // Two who were booked at different places at once are only merged if staff insist.
-  claim if succeeds and not approval.allows_clash {
-    last read_plan returned shown and not plans.has_clash(shown.pair, shown.background)
-  }
-
-  // Nobody ends up with fewer minutes for a shift, unless staff allow it.
-  claim if succeeds and not approval.allows_lost_hours {
-    last read_plan returned shown and lost_hours.keeps_all_minutes(shown.pair, [])
-  }
-
-  // One plan is shown before staff are asked, and the account has that plan.
-  claim make_plan.calls.size <= 1 and plans.show.calls.size <= 1
-  claim before dialog.confirm(_) { plans.show returned _ }
+  // One plan is made and put to staff, and the account has that plan.
+  claim plans.for_new_merge.calls.size <= 1 and approve.calls.size <= 1
+  claim never uses plans.show except [approve]
+  claim never uses dialog.confirm except [approve]
+  claim before plans.for_new_merge(_, picks, _, _, _, _) { picks == request.picks }
   claim if succeeds {
-    last read_plan returned shown
-      and last plans.show(lines) returned _
-      and lines == shown.lines()
-      and result.survivor == shown.pair.survivor
-      and result.spare == shown.pair.spare
-      and result.fields == shown.fields
+    last read_plan returned plan
+      and approve(plan, approval) returned _
+      and plan.taken_hours.is_empty()
+      and result.survivor == plan.pair.survivor
+      and result.spare == plan.pair.spare
+      and result.fields == plan.fields
   }
-
-  claim before make_plan(_, picks, _, _) { picks == request.picks }
 
   merge_order.check_not_held_up(earlier, [request.first, request.second])
   plan = read_plan(server, store, earlier, request)
-  plans.show(plan.lines())
-  if not is_approved(plan.pair, plan.background, approval) { fail refuse("nothing was merged") }
+  approve(plan, approval)
   new_account(store, earlier, plan)
+}
+
+// Returns the account of a merge that had ended, once staff have approved adding the spare's items.
+fn reopen(
+  server: Center,
+  store: Archive,
+  earlier: [Account],
+  done: Account,
+  spare: Record,
+  approval: Approval,
+) -> Account {
+  proved require spare.volunteer.id == done.spare.id and records.has_only_its_own(spare)
+  claim Center.apply never called
+  claim if succeeds { result.has_plan_of(done) and result.reopenings > 0 }
+  claim if succeeds {
+    every other in earlier {
+      if other.involves(done.survivor.id) or other.involves(done.spare.id) {
+        other.number <= done.number or other.stage is :undone
+      }
+    }
+  }
+
+  // One plan is made and put to staff, and it counts the hours that the merge took earlier.
+  claim plans.for_late_items.calls.size <= 1 and approve.calls.size <= 1
+  claim never uses plans.show except [approve]
+  claim never uses dialog.confirm except [approve]
+  claim if succeeds {
+    last read_late_plan returned plan
+      and approve(plan, approval) returned _
+      and done.is_about(plan.pair)
+      and plan.taken_hours == lost_hours.taken_earlier(done, plan.pair)
+  }
+
+  claim before bookkeeping.reopen(_, pair) {
+    last Archive.marks returned all
+      and not marks.are_held_apart(all, earlier, pair.survivor.id, pair.spare.id)
+  }
+
+  merge_order.check_not_built_on(done, earlier)
+  plan = read_late_plan(server, store, earlier, done, spare)
+  approve(plan, approval)
+  var account = copy done
+  bookkeeping.reopen(edit account, plan.pair)
+  account
 }
 
 // Carries out a plan that staff have said yes to, unless `run` would decline it. Hold the lock from
@@ -205,12 +233,12 @@ pub fn run_approved(server: Center, store: Archive, earlier: [Account], plan: Pl
     account.survivor == plan.pair.survivor
       and account.spare == plan.pair.spare
       and account.fields == plan.fields
-      and not plans.has_clash(plan.pair, plan.background)
-      and lost_hours.keeps_all_minutes(plan.pair, plan.background.taken_hours)
+      and not plan.has_clash()
+      and lost_hours.keeps_all_minutes(plan.pair, plan.taken_hours)
   }
 
   approval = Approval { is_given: true, allows_clash: false, allows_lost_hours: false }
-  check_allowed(plan.pair, plan.background, approval)
+  check_allowed(plan, approval)
   carry_out(server, store, earlier, new_account(store, earlier, plan))
 }
 
@@ -225,107 +253,68 @@ fn new_account(store: Archive, earlier: [Account], plan: Plan) -> Account {
 
 fn read_plan(server: Center, store: Archive, earlier: [Account], request: Request) -> Plan {
   claim if succeeds {
-    Plan { pair, background, .. } = result
-    stranded.signups(_, earlier, pair.survivor.id) returned background.survivors_stranded
-      and stranded.signups(_, earlier, pair.spare.id) returned background.spares_stranded
+    stranded.signups(_, earlier, result.pair.survivor.id) returned result.survivors_stranded
+      and stranded.signups(_, earlier, result.pair.spare.id) returned result.spares_stranded
   }
 
   pair = choose_survivor(server, request)
-  background = Background {
-    marks: marks.between(store.marks(), earlier, pair.survivor.id, pair.spare.id),
-    survivors_stranded: stranded.signups(server, earlier, pair.survivor.id),
-    spares_stranded: stranded.signups(server, earlier, pair.spare.id),
-  }
-
-  make_plan(pair, request.picks, earlier, background)
+  all_marks = store.marks()
+  survivors_stranded = stranded.signups(server, earlier, pair.survivor.id)
+  spares_stranded = stranded.signups(server, earlier, pair.spare.id)
+  plans.for_new_merge(pair, request.picks, earlier, all_marks, survivors_stranded, spares_stranded)
 }
 
-pub fn make_plan(pair: Pair, picks: [Pick], earlier: [Account], background: Background) -> Plan {
-  claim result.pair == pair and result.background == background
-  claim result.fields == choices.chosen_fields(pair.survivor, pair.spare, Ages(earlier), picks)
-
-  fields = choices.chosen_fields(pair.survivor, pair.spare, Ages(earlier), picks)
-  Plan { pair, fields, picks, background }
-}
-
-// Returns the account of a merge that had ended, once staff have approved adding the spare's items.
-fn reopen(
+fn read_late_plan(
   server: Center,
   store: Archive,
   earlier: [Account],
   done: Account,
   spare: Record,
-  approval: Approval,
-) -> Account {
-  proved require spare.volunteer.id == done.spare.id and records.has_only_its_own(spare)
-  claim if succeeds { approval.is_given or dialog.confirm returned true }
-  claim Center.apply never called
-  claim if succeeds { result.has_plan_of(done) and result.reopenings > 0 }
-  claim if succeeds {
-    every other in earlier {
-      if other.involves(done.survivor.id) or other.involves(done.spare.id) {
-        other.number <= done.number or other.stage is :undone
-      }
-    }
-  }
+) -> Plan {
+  proved require records.has_only_its_own(spare)
 
-  // One plan is shown before staff are asked, and it's declined for the same reasons as a new one.
-  claim plans.item_lines.calls.size <= 1 and plans.show.calls.size <= 1
-  claim before dialog.confirm(_) { plans.show returned _ }
-  claim if succeeds {
-    last plans.item_lines(shown, background) returned lines
-      and plans.show(lines) called
-      and done.is_about(shown)
-      and (approval.allows_clash or not plans.has_clash(shown, background))
-      and (approval.allows_lost_hours
-        or lost_hours.keeps_all_minutes(shown, lost_hours.taken_earlier(done, shown)))
-  }
-
-  claim before bookkeeping.reopen(_, pair) {
-    last Archive.marks returned all
-      and not marks.are_held_apart(all, earlier, pair.survivor.id, pair.spare.id)
-  }
-
-  merge_order.check_not_built_on(done, earlier)
   survivor = server.record(done.survivor.id)
   if survivor.volunteer.is_retired { fail refuse("volunteer {done.survivor.id} is retired") }
+  plans.for_late_items(Pair(survivor, spare), done, earlier, store.marks())
+}
 
-  pair = Pair(survivor, spare)
-  background = Background {
-    marks: marks.between(store.marks(), earlier, done.survivor.id, done.spare.id),
-    taken_hours: lost_hours.taken_earlier(done, pair),
+// Shows the plan, and only returns if it's allowed and staff approve it.
+fn approve(plan: Plan, approval: Approval) {
+  claim if succeeds { approval.is_given or dialog.confirm returned true }
+
+  // Two who were booked at different places at once are only merged if staff insist.
+  claim if succeeds and not approval.allows_clash { not plan.has_clash() }
+
+  // Nobody ends up with fewer minutes for a shift, unless staff allow it.
+  claim if succeeds and not approval.allows_lost_hours {
+    lost_hours.keeps_all_minutes(plan.pair, plan.taken_hours)
   }
 
-  say(
-    "Since merge {done.number}, {wording.volunteer(pair.spare)} has gained items. Give them to {wording.volunteer(pair.survivor)}."
-  )
-  plans.show(plans.item_lines(pair, background))
-  if not is_approved(pair, background, approval) { fail refuse("nothing was merged") }
+  // Just this plan is shown, before staff are asked.
+  claim plans.show.calls.size <= 1
+  claim before dialog.confirm(_) { plans.show returned _ }
+  claim if succeeds { last plans.show(lines) returned _ and lines == plan.lines() }
 
-  var account = copy done
-  bookkeeping.reopen(edit account, pair)
-  account
+  plans.show(plan.lines())
+  check_allowed(plan, approval)
+  if not approval.is_given and not dialog.confirm("Merge them?") {
+    fail refuse("nothing was merged")
+  }
 }
 
-fn is_approved(pair: Pair, background: Background, approval: Approval) -> Bool {
-  check_allowed(pair, background, approval)
-  approval.is_given or dialog.confirm("Merge them?")
-}
-
-fn check_allowed(pair: Pair, background: Background, approval: Approval) {
-  if background.marks.first() is some(mark) {
+fn check_allowed(plan: Plan, approval: Approval) {
+  if plan.marks.first() is some(mark) {
     fail refuse(
       "{mark} are marked as two people, so if they're one, first run `volunteer-merge unmark {mark.lower} {mark.higher}`"
     )
   }
 
   var objections = List<Str>()
-  if plans.clash(pair, background) is not none and not approval.allows_clash {
+  if plan.clash() is not none and not approval.allows_clash {
     objections.push("if you're sure that they're one person, add --allow-clash")
   }
 
-  if not lost_hours.drops(pair, background.taken_hours).is_empty()
-      and not approval.allows_lost_hours {
+  if not plan.drops().is_empty() and not approval.allows_lost_hours {
     objections.push("correct the hours on the server first, or add --allow-lost-hours")
   }
 

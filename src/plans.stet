@@ -1,8 +1,10 @@
 // What a merge would do, as staff see it before they approve it.
+import ./accounts { Account }
+import ./ages { Ages }
 import ./choices { FieldChange }
 import ./clashes
 import ./dialog { say }
-import ./lost_hours
+import ./lost_hours { Drop }
 import ./marks { Mark }
 import ./merging
 import ./pairs { Pair }
@@ -11,18 +13,73 @@ import ./records { Field, Item, Signup }
 import ./wording
 import ./writes { ItemWrite }
 
-pub data Plan { pair: Pair, fields: List<FieldChange>, picks: List<Pick>, background: Background }
-
-// What may stand in the way of a merge, and isn't shown by the two records themselves.
-pub data Background {
+pub type Plan {
+  pub readonly pair: Pair,
   // The marks that hold the pair apart.
-  marks: List<Mark>,
-  // The spare's earlier entries for the shifts that it has late hours for.
-  taken_hours: List<Item> = [],
-  // The sign-ups that are still on the retired records that were merged into each.
-  survivors_stranded: List<Item> = [],
-  spares_stranded: List<Item> = [],
+  pub readonly marks: List<Mark>,
+  // Only a new merge changes text fields, or looks at the sign-ups that are still on the retired
+  // records that were merged into each of the two.
+  pub readonly fields: List<FieldChange> = [],
+  picks: List<Pick> = [],
+  pub readonly survivors_stranded: List<Item> = [],
+  pub readonly spares_stranded: List<Item> = [],
+  // Only a plan for late items reopens a merge, or has the spare's earlier entries for the shifts
+  // that it has late hours for.
+  reopens: Int? = none,
+  pub readonly taken_hours: List<Item> = [],
 }
+
+pub fn for_new_merge(
+  pair: Pair,
+  picks: [Pick],
+  earlier: [Account],
+  all_marks: [Mark],
+  survivors_stranded: [Item],
+  spares_stranded: [Item],
+) -> Plan {
+  claim result.pair == pair and result.taken_hours.is_empty()
+  claim result.marks == marks.between(all_marks, earlier, pair.survivor.id, pair.spare.id)
+  claim result.survivors_stranded == survivors_stranded
+    and result.spares_stranded == spares_stranded
+  claim result.fields == choices.chosen_fields(pair.survivor, pair.spare, Ages(earlier), picks)
+
+  Plan {
+    pair,
+    marks: marks.between(all_marks, earlier, pair.survivor.id, pair.spare.id),
+    fields: choices.chosen_fields(pair.survivor, pair.spare, Ages(earlier), picks),
+    picks,
+    survivors_stranded,
+    spares_stranded,
+  }
+}
+
+// Plans for the items that the spare has gained since the merge in `done` ended.
+pub fn for_late_items(pair: Pair, done: Account, earlier: [Account], all_marks: [Mark]) -> Plan {
+  Plan {
+    pair,
+    marks: marks.between(all_marks, earlier, pair.survivor.id, pair.spare.id),
+    reopens: done.number,
+    taken_hours: lost_hours.taken_earlier(done, pair),
+  }
+}
+
+pub spec fn Plan.has_clash(self) -> Bool {
+  clashes.have_clash(
+    @pair.items_of(@pair.survivor) + @survivors_stranded,
+    @pair.items_of(@pair.spare) + @spares_stranded,
+  )
+}
+
+pub fn Plan.clash(self) -> (Signup, Signup)? {
+  clashes.find_clash(
+    @pair.items_of(@pair.survivor) + @survivors_stranded,
+    @pair.items_of(@pair.spare) + @spares_stranded,
+  )
+}
+
+pub fn Plan.drops(self) -> List<Drop> { lost_hours.drops(@pair, @taken_hours) }
+
+// ## Showing a plan
 
 pub fn show(lines: [Text]) {
   claim every line in lines { say(line) called }
@@ -32,22 +89,31 @@ pub fn show(lines: [Text]) {
 
 pub fn Plan.lines(self) -> List<Text> {
   // Staff see who's kept, and every change to a field or an item.
-  claim result.has(heading(@pair))
+  claim result.has(@heading())
   claim every change in @fields { result.has(field_line(change)) }
   claim every change in merging.item_writes(@pair) { result.has(item_line(change)) }
 
-  var lines: List<Text> = [heading(@pair)]
+  var lines: List<Text> = [@heading()]
   for field in Field.all {
     changes = @fields.filter(change => change.field == field)
     lines += changes.map(change => field_line(change))
     if changes.is_empty() and @kept_line(field) is some(line) { lines.push(line) }
   }
 
-  lines + item_lines(@pair, @background)
+  lines + merging.item_writes(@pair).map(change => item_line(change)) + @warnings()
+}
+
+fn Plan.heading(self) -> Text {
+  (survivor, spare) = (wording.volunteer(@pair.survivor), wording.volunteer(@pair.spare))
+  match @reopens {
+    none => "Keep {survivor} and retire {spare}."
+    some(number) => "Since merge {number}, {spare} has gained items. Give them to {survivor}."
+  }
 }
 
 // A field that stays as it is gets a line if staff picked it, or if the spare has another value.
 fn Plan.kept_line(self, field: Field) -> Text? {
+  if @reopens is not none { return none }
   held = @pair.survivor.get(field)
   offered = @pair.spare.get(field)
   if picked_owner(@picks, field) is none and (offered is none or offered == held) { return none }
@@ -55,39 +121,17 @@ fn Plan.kept_line(self, field: Field) -> Text? {
   if offered == held { line } else { "{line}, not {wording.value(offered)}" }
 }
 
-pub fn item_lines(pair: Pair, background: Background) -> List<Text> {
-  claim every change in merging.item_writes(pair) { result.has(item_line(change)) }
-
-  var lines = merging.item_writes(pair).map(change => item_line(change))
-  for drop in lost_hours.drops(pair, background.taken_hours) {
-    lines.push("Shift {drop.shift} would drop from {drop.before} to {drop.after} minutes.")
-  }
-
-  if clash(pair, background) is some((a, b)) {
+// Returns a line for each thing that stands in the merge's way.
+fn Plan.warnings(self) -> List<Text> {
+  var lines = @drops()
+    .map(drop => "Shift {drop.shift} would drop from {drop.before} to {drop.after} minutes.")
+  if @clash() is some((a, b)) {
     lines.push(
       "These may be two people: one is booked at {wording.booking(a)}, and the other at {wording.booking(b)}."
     )
   }
 
-  lines + background.marks.map(mark => "{mark} are marked as two people.")
-}
-
-pub spec fn has_clash(pair: Pair, background: Background) -> Bool {
-  clashes.have_clash(
-    pair.items_of(pair.survivor) + background.survivors_stranded,
-    pair.items_of(pair.spare) + background.spares_stranded,
-  )
-}
-
-pub fn clash(pair: Pair, background: Background) -> (Signup, Signup)? {
-  clashes.find_clash(
-    pair.items_of(pair.survivor) + background.survivors_stranded,
-    pair.items_of(pair.spare) + background.spares_stranded,
-  )
-}
-
-fn heading(pair: Pair) -> Text {
-  "Keep {wording.volunteer(pair.survivor)} and retire {wording.volunteer(pair.spare)}."
+  lines + @marks.map(mark => "{mark} are marked as two people.")
 }
 
 fn field_line(change: FieldChange) -> Text { "  {wording.field_change(change)}" }

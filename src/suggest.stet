@@ -145,6 +145,8 @@ pub type Suggestion {
   pub readonly pair: Candidate,
   pub readonly first: Record,
   pub readonly second: Record,
+  firsts_stranded: List<Item>,
+  seconds_stranded: List<Item>,
   pub readonly accounts: List<Account>,
   pub readonly marks: List<Mark>,
 }
@@ -217,7 +219,20 @@ pub fn judge(
   if not marks.between(all_marks, latest, first_id, second_id).is_empty() { return none }
   clash = clashes.find_clash(first.items + firsts_stranded, second.items + seconds_stranded)
   if clash is not none { return none }
-  Suggestion { pair, first, second, accounts: latest, marks: all_marks }
+  Suggestion {
+    pair,
+    first,
+    second,
+    firsts_stranded,
+    seconds_stranded,
+    accounts: latest,
+    marks: all_marks,
+  }
+}
+
+// Returns the sign-ups on the retired records that were merged into one of the two.
+pub fn Suggestion.stranded_of(self, id: VolunteerId) -> [Item] {
+  if id == @first.volunteer.id { @firsts_stranded } else { @seconds_stranded }
 }
 
 pub fn Suggestion.show(self) {

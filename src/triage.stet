@@ -6,10 +6,9 @@ import ./center { Center }
 import ./dialog { Refusal, say }
 import ./likeness { Candidate }
 import ./mark
-import ./marks
 import ./merge
 import ./picks { Pick }
-import ./plans { Background, Plan }
+import ./plans { Plan }
 import ./records { VolunteerId }
 import ./requests { Request }
 import ./suggest { Suggestion }
@@ -188,10 +187,14 @@ fn show_plan(suggestion: Suggestion, request: Request) -> List<Text> {
 
 fn plan_for(suggestion: Suggestion, request: Request) -> Plan {
   pair = request.pair_of(suggestion.first, suggestion.second)
-
-  // Their stranded sign-ups have no clash, or they wouldn't have been suggested.
-  apart = marks.between(suggestion.marks, suggestion.accounts, pair.survivor.id, pair.spare.id)
-  merge.make_plan(pair, request.picks, suggestion.accounts, Background { marks: apart })
+  plans.for_new_merge(
+    pair,
+    request.picks,
+    suggestion.accounts,
+    suggestion.marks,
+    survivors_stranded: suggestion.stranded_of(pair.survivor.id),
+    spares_stranded: suggestion.stranded_of(pair.spare.id),
+  )
 }
 
 type Answer = merge | mark | keep(VolunteerId) | pick(Pick) | skip | quit
