@@ -6,6 +6,7 @@ import system
 import time
 import web
 import ./accounts { Account }
+import ./approvals { Approval }
 import ./archive { Archive }
 import ./batches { Rejected }
 import ./bookkeeping
@@ -17,6 +18,8 @@ import ./mark
 import ./marks
 import ./merge
 import ./picks { Pick }
+import ./planning
+import ./preview
 import ./records { VolunteerId }
 import ./requests { Request }
 import ./suggest
@@ -86,7 +89,7 @@ claim before Center.apply(_, write) {
 }
 
 // No new plan is made for anyone whose earlier merge or undo is unfinished.
-claim before merge.choose_survivor(_, asked) {
+claim before planning.choose_survivor(_, asked) {
   last Archive.accounts returned saved and every account in saved {
     account.stage is :merged | :undone
       or not (account.involves(asked.first) or account.involves(asked.second))
@@ -164,9 +167,9 @@ fn run(command: Command, server: Center, store: Archive) {
     :suggest => suggest.run(server, store)
     :triage => triage.run(server, store)
     :preview(first, second, options) =>
-      merge.preview(server, store, request(first, second, options.keep, options.picks))
+      preview.run(server, store, request(first, second, options.keep, options.picks))
     :merge(first, second, options) => {
-      approval = merge.Approval {
+      approval = Approval {
         is_given: options.yes,
         allows_clash: options.allow_clash,
         allows_lost_hours: options.allow_lost_hours,

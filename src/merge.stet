@@ -1,6 +1,7 @@
-// The `preview` and `merge` commands.
+// The `merge` command.
 import error
 import ./accounts { Account }
+import ./approvals { Approval, approve }
 import ./archive { Archive }
 import ./batches
 import ./bookkeeping
@@ -11,20 +12,11 @@ import ./marks
 import ./merge_order
 import ./merging
 import ./pairs { Pair }
+import ./planning
 import ./plans { Plan }
 import ./records { Record }
 import ./requests { Request, is_as_named }
-import ./stranded
 import ./wording
-
-pub fn preview(server: Center, store: Archive, request: Request) {
-  request.check()
-  earlier = store.accounts()
-  merge_order.check_not_held_up(earlier, [request.first, request.second])
-  plans.show(read_plan(server, store, earlier, request).lines())
-}
-
-pub data Approval { is_given: Bool, allows_clash: Bool, allows_lost_hours: Bool }
 
 pub fn run(server: Center, store: Archive, request: Request, approval: Approval) {
   // Nothing is written unless this run got approval, or an earlier one did and saved an account.
@@ -167,7 +159,7 @@ fn begin(
   claim never uses dialog.confirm except [approve]
   claim before plans.for_new_merge(_, picks, _, _, _, _) { picks == request.picks }
   claim if succeeds {
-    last read_plan returned plan
+    last planning.read_plan returned plan
       and approve(plan, approval) returned _
       and plan.taken_hours.is_empty()
       and result.survivor == plan.pair.survivor
@@ -176,7 +168,7 @@ fn begin(
   }
 
   merge_order.check_not_held_up(earlier, [request.first, request.second])
-  plan = read_plan(server, store, earlier, request)
+  plan = planning.read_plan(server, store, earlier, request)
   approve(plan, approval)
   new_account(store, earlier, plan)
 }
@@ -206,7 +198,7 @@ fn reopen(
   claim never uses plans.show except [approve]
   claim never uses dialog.confirm except [approve]
   claim if succeeds {
-    last read_late_plan returned plan
+    last planning.read_late_plan returned plan
       and approve(plan, approval) returned _
       and done.is_about(plan.pair)
       and plan.taken_hours == lost_hours.taken_earlier(done, plan.pair)
@@ -218,7 +210,7 @@ fn reopen(
   }
 
   merge_order.check_not_built_on(done, earlier)
-  plan = read_late_plan(server, store, earlier, done, spare)
+  plan = planning.read_late_plan(server, store, earlier, done, spare)
   approve(plan, approval)
   var account = copy done
   bookkeeping.reopen(edit account, plan.pair)
@@ -238,7 +230,7 @@ pub fn run_approved(server: Center, store: Archive, earlier: [Account], plan: Pl
   }
 
   approval = Approval { is_given: true, allows_clash: false, allows_lost_hours: false }
-  check_allowed(plan, approval)
+  approvals.check_allowed(plan, approval)
   carry_out(server, store, earlier, new_account(store, earlier, plan))
 }
 
@@ -249,76 +241,6 @@ fn new_account(store: Archive, earlier: [Account], plan: Plan) -> Account {
   }
 
   Account((earlier.last()?.number else 0) + 1, store.server, Clock.now(), plan.pair, plan.fields)
-}
-
-fn read_plan(server: Center, store: Archive, earlier: [Account], request: Request) -> Plan {
-  claim if succeeds {
-    stranded.signups(_, earlier, result.pair.survivor.id) returned result.survivors_stranded
-      and stranded.signups(_, earlier, result.pair.spare.id) returned result.spares_stranded
-  }
-
-  pair = choose_survivor(server, request)
-  all_marks = store.marks()
-  survivors_stranded = stranded.signups(server, earlier, pair.survivor.id)
-  spares_stranded = stranded.signups(server, earlier, pair.spare.id)
-  plans.for_new_merge(pair, request.picks, earlier, all_marks, survivors_stranded, spares_stranded)
-}
-
-fn read_late_plan(
-  server: Center,
-  store: Archive,
-  earlier: [Account],
-  done: Account,
-  spare: Record,
-) -> Plan {
-  proved require records.has_only_its_own(spare)
-
-  survivor = server.record(done.survivor.id)
-  if survivor.volunteer.is_retired { fail refuse("volunteer {done.survivor.id} is retired") }
-  plans.for_late_items(Pair(survivor, spare), done, earlier, store.marks())
-}
-
-// Shows the plan, and only returns if it's allowed and staff approve it.
-fn approve(plan: Plan, approval: Approval) {
-  claim if succeeds { approval.is_given or dialog.confirm returned true }
-
-  // Two who were booked at different places at once are only merged if staff insist.
-  claim if succeeds and not approval.allows_clash { not plan.has_clash() }
-
-  // Nobody ends up with fewer minutes for a shift, unless staff allow it.
-  claim if succeeds and not approval.allows_lost_hours {
-    lost_hours.keeps_all_minutes(plan.pair, plan.taken_hours)
-  }
-
-  // Just this plan is shown, before staff are asked.
-  claim plans.show.calls.size <= 1
-  claim before dialog.confirm(_) { plans.show returned _ }
-  claim if succeeds { last plans.show(lines) returned _ and lines == plan.lines() }
-
-  plans.show(plan.lines())
-  check_allowed(plan, approval)
-  if not approval.is_given and not dialog.confirm("Merge them?") {
-    fail refuse("nothing was merged")
-  }
-}
-
-fn check_allowed(plan: Plan, approval: Approval) {
-  if plan.marks.first() is some(mark) {
-    fail refuse(
-      "{mark} are marked as two people, so if they're one, first run `volunteer-merge unmark {mark.lower} {mark.higher}`"
-    )
-  }
-
-  var objections = List<Str>()
-  if plan.clash() is not none and not approval.allows_clash {
-    objections.push("if you're sure that they're one person, add --allow-clash")
-  }
-
-  if not plan.drops().is_empty() and not approval.allows_lost_hours {
-    objections.push("correct the hours on the server first, or add --allow-lost-hours")
-  }
-
-  if not objections.is_empty() { fail refuse(objections.join("; ")) }
 }
 
 fn finish(server: Center, store: Archive, edit account: Account) {
@@ -396,16 +318,4 @@ fn send_batches(server: Center, store: Archive, edit account: Account) -> Pair {
   }
 
   fail batches.never_settles()
-}
-
-fn choose_survivor(server: Center, request: Request) -> Pair {
-  claim if succeeds and request.is_valid() {
-    is_as_named(request, result.survivor.id, result.spare.id)
-  }
-
-  first = server.record(request.first)
-  second = server.record(request.second)
-  if first.volunteer.is_retired { fail refuse("volunteer {request.first} is retired") }
-  if second.volunteer.is_retired { fail refuse("volunteer {request.second} is retired") }
-  request.pair_of(first, second)
 }
