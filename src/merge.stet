@@ -1,22 +1,20 @@
 // The `merge` command.
-import error
 import ./accounts { Account }
 import ./approvals { Approval, approve }
 import ./archive { Archive }
 import ./batches
 import ./bookkeeping
+import ./carrying_out
 import ./center { Center }
-import ./dialog { Refusal, refuse, say }
+import ./dialog { say }
 import ./lost_hours
 import ./marks
 import ./merge_order
 import ./merging
-import ./pairs { Pair }
 import ./planning
 import ./plans { Plan }
 import ./records { Record }
 import ./requests { Request, is_as_named }
-import ./wording
 
 pub fn run(server: Center, store: Archive, request: Request, approval: Approval) {
   // Nothing is written unless this run got approval, or an earlier one did and saved an account.
@@ -48,11 +46,11 @@ pub fn run(server: Center, store: Archive, request: Request, approval: Approval)
   }
 
   // Nothing is planned until an earlier run's writes have been canceled.
-  claim before finish(_, _, account) {
+  claim before carrying_out.finish(_, _, account) {
     last batches.cancel_in_flight returned settled and identical(account, settled)
   }
 
-  claim never uses batches.send except [finish]
+  claim never uses batches.send except [carrying_out.finish]
 
   // It never reports success while the spare still has an item, as far as the latest read shows.
   claim if succeeds {
@@ -64,17 +62,9 @@ pub fn run(server: Center, store: Archive, request: Request, approval: Approval)
   }
 
   request.check()
-  (_lock, earlier, approved) = {
-    lock = store.lock()
-    saved = store.accounts()
-    account = approved_account(server, store, saved, request, approval)
-    (lock, saved, account)
-  } catch e {
-    if e is not Refusal(_) { warn_of_no_merge() }
-    fail e
-  }
-
-  if approved is some(account) { carry_out(server, store, earlier, account) }
+  _ = carrying_out.attempt(server, store, earlier => {
+    approved_account(server, store, earlier, request, approval)
+  })
 }
 
 // Returns the account of the merge to carry out, or none if there's nothing left to merge.
@@ -104,41 +94,6 @@ fn approved_account(
 
   begin(server, store, earlier, request, approval)
 }
-
-fn carry_out(server: Center, store: Archive, earlier: [Account], approved: Account) {
-  // Staff are never told that nothing was merged once a change has been sent.
-  claim before warn_of_no_merge { not Center.apply called }
-
-  // A merge is only announced once it has been saved under that number.
-  claim if succeeds {
-    last Archive.save(_, saved) returned _
-      and saved.number == approved.number
-      and saved.stage is :merged
-  }
-
-  var account = copy approved
-  {
-    account = batches.cancel_in_flight(server, store, account)
-    finish(server, store, edit account)
-  } catch e {
-    was_begun = earlier.any(saved => saved.number == account.number and saved.is_unfinished())
-    if store.has_saved(account.number, :merging) {
-      dialog.warn(
-        "Merge {account.number} isn't finished. To finish it, run `{account.command_to_finish()}`."
-      )
-    } else if was_begun or not account.in_flight.is_empty() {
-      dialog.warn("To see how far the merge got, run `volunteer-merge history`.")
-    } else {
-      warn_of_no_merge()
-    }
-
-    fail e
-  }
-
-  say("Merged {account.spare.id} into {account.survivor.id}. This is merge {account.number}.")
-}
-
-pub fn warn_of_no_merge() { dialog.warn("Nothing was merged.") }
 
 // Returns the account of a new merge, once staff have approved it.
 fn begin(
@@ -217,21 +172,21 @@ fn reopen(
   account
 }
 
-// Carries out a plan that staff have said yes to, unless `run` would decline it. Hold the lock from
-// before reading `earlier` and all that the plan was made from.
-pub fn run_approved(server: Center, store: Archive, earlier: [Account], plan: Plan) {
-  // It's a new merge with that plan, and neither a clash nor lost hours can be allowed.
-  claim before carry_out(_, _, _, account) {
-    account.survivor == plan.pair.survivor
-      and account.spare == plan.pair.spare
-      and account.fields == plan.fields
+// Returns the account of a new merge whose plan staff have already seen and said yes to, unless
+// `run` would decline it.
+pub fn begin_as_shown(store: Archive, earlier: [Account], plan: Plan) -> Account {
+  // It has that plan, and neither a clash nor lost hours can be allowed.
+  claim if succeeds {
+    result.survivor == plan.pair.survivor
+      and result.spare == plan.pair.spare
+      and result.fields == plan.fields
       and not plan.has_clash()
       and lost_hours.keeps_all_minutes(plan.pair, plan.taken_hours)
   }
 
   approval = Approval { is_given: true, allows_clash: false, allows_lost_hours: false }
   approvals.check_allowed(plan, approval)
-  carry_out(server, store, earlier, new_account(store, earlier, plan))
+  new_account(store, earlier, plan)
 }
 
 fn new_account(store: Archive, earlier: [Account], plan: Plan) -> Account {
@@ -241,81 +196,4 @@ fn new_account(store: Archive, earlier: [Account], plan: Plan) -> Account {
   }
 
   Account((earlier.last()?.number else 0) + 1, store.server, Clock.now(), plan.pair, plan.fields)
-}
-
-fn finish(server: Center, store: Archive, edit account: Account) {
-  claim before Archive.save(_, saved) { saved.has_plan_of(old account) }
-
-  // However many batches it takes, and wherever one is cut off, the account can reverse the merge.
-  claim before Archive.save(_, saved) {
-    last merging.next_batch(earlier, pair) returned batch
-      and bookkeeping.keeps_track(earlier, saved, pair, batch)
-  }
-
-  // A merge records no answers.
-  claim before Archive.save(_, saved) {
-    identical(saved.owners, (old account).owners)
-      and identical(saved.doers, (old account).doers)
-      and saved.edits == (old account).edits
-  }
-
-  // The only fields that are written are the survivor's, and only as approved.
-  claim before Center.apply(_, write) {
-    if write is :volunteer(change) {
-      every field in change.fields {
-        change.before.id == (old account).survivor.id
-          and (old account).fields.has(field)
-          and (old account).reopenings == 0
-      }
-    }
-  }
-
-  pair = send_batches(server, store, edit account)
-  for item in merging.uncovered_doubles(account, pair) {
-    say("Check this, as the item that was kept in its place no longer counts: {wording.item(item)}")
-  }
-
-  store.save(Account { ..account, stage: :merged, in_flight: [] })
-}
-
-// Returns the pair as it ended up.
-fn send_batches(server: Center, store: Archive, edit account: Account) -> Pair {
-  // The account that's saved before a batch has all that's needed to reverse it.
-  claim before batches.send(_, _, noted, batch) {
-    every write in batch { bookkeeping.can_reverse(noted, write) }
-  }
-
-  // What's sent is the plan, which is made from the account as it was last saved.
-  claim before batches.send(_, _, _, batch) {
-    last merging.next_batch returned planned and planned == batch
-  }
-
-  claim before merging.next_batch(used, _) {
-    (not Archive.save called and identical(used, old account))
-      or (last Archive.save(_, saved) returned _ and identical(used, saved))
-  }
-
-  // A merge only ends once a fresh read shows one history, on the one record that's active.
-  claim if succeeds {
-    last Center.pair returned pair
-      and not pair.survivor.is_retired
-      and pair.spare.is_retired
-      and merging.is_one_history(pair)
-  }
-
-  for _ in 0..batches.max_batches {
-    invariant not Center.apply called or not account.in_flight.is_empty()
-
-    pair = server.pair(account.survivor.id, account.spare.id)
-    if pair.survivor.is_retired {
-      fail error.other("volunteer {pair.survivor.id} has been retired")
-    }
-
-    batch = merging.next_batch(account, pair)
-    bookkeeping.note(edit account, pair, batch)
-    if batch.is_empty() { return pair }
-    batches.send(server, store, edit account, batch)
-  }
-
-  fail batches.never_settles()
 }

@@ -36,7 +36,7 @@ pub fn read_late_plan(
   plans.for_late_items(Pair(survivor, spare), done, earlier, store.marks())
 }
 
-pub fn choose_survivor(server: Center, request: Request) -> Pair {
+fn choose_survivor(server: Center, request: Request) -> Pair {
   claim if succeeds and request.is_valid() {
     is_as_named(request, result.survivor.id, result.spare.id)
   }

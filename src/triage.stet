@@ -2,6 +2,7 @@
 import io
 import ./accounts { Account }
 import ./archive { Archive }
+import ./carrying_out
 import ./center { Center }
 import ./dialog { Refusal, say }
 import ./likeness { Candidate }
@@ -19,8 +20,7 @@ pub fn run(server: Center, store: Archive) {
   claim Center.volunteers.calls.size <= 1
 
   // Nothing changes on the server, except by a plan that staff approved.
-  claim never uses Center.patch except [merge.run_approved]
-  claim never uses merge.run_approved except [merge_as_shown]
+  claim never uses Center.patch except [merge_as_shown]
   claim never uses merge_as_shown except [decide]
   claim never uses mark.add except [decide]
 
@@ -152,31 +152,30 @@ fn decide(
 // Returns false if its plan is no longer the one that was shown.
 fn merge_as_shown(server: Center, store: Archive, request: Request, shown: [Text]) -> Bool {
   claim before Archive.accounts(_) { Archive.lock returned _ }
-  claim before merge.run_approved(_, _, earlier, plan) {
+  claim before merge.begin_as_shown(_, earlier, plan) {
     plan.lines() == shown
       and last suggest.judge(_, _, _, request.first, request.second) returned some(fresh)
       and identical(earlier, fresh.accounts)
       and plan == plan_for(fresh, request)
   }
 
-  claim before merge.run_approved(_, _, _, plan) {
+  claim before merge.begin_as_shown(_, _, plan) {
     ids = (plan.pair.survivor.id, plan.pair.spare.id)
     ids == (request.first, request.second) or ids == (request.second, request.first)
   }
 
-  (_lock, judged) = (
-    store.lock(),
-    suggest.judge(server, store, store.accounts(), request.first, request.second),
-  ) catch e {
-    merge.warn_of_no_merge()
-    fail e
+  // That's the merge which is carried out.
+  claim never uses Center.patch except [carrying_out.carry_out]
+  claim before carrying_out.carry_out(_, _, account) {
+    last merge.begin_as_shown returned approved and identical(account, approved)
   }
 
-  fresh = judged else return false
-  plan = plan_for(fresh, request)
-  if plan.lines() != shown { return false }
-  merge.run_approved(server, store, fresh.accounts, plan)
-  true
+  carrying_out.attempt(server, store, earlier => {
+    fresh = try suggest.judge(server, store, earlier, request.first, request.second)
+    plan = plan_for(fresh, request)
+    if plan.lines() != shown { return none }
+    merge.begin_as_shown(store, fresh.accounts, plan)
+  })
 }
 
 fn show_plan(suggestion: Suggestion, request: Request) -> List<Text> {
