@@ -1,6 +1,5 @@
 // Nobody can be in two places at once, so two records that are booked that way are two people.
-import ./likeness { Candidate }
-import ./records { Item, Signup, VolunteerId }
+import ./records { Item, Signup }
 
 // Canceled sign-ups aren't bookings.
 fn booking(item: Item) -> Signup? {
@@ -29,31 +28,10 @@ pub spec fn have_clash(first: [Item], second: [Item]) -> Bool {
 pub fn find_clash(first: [Item], second: [Item]) -> (Signup, Signup)? {
   claim (result is not none) == have_clash(first, second)
 
-  for x in first {
-    if x.is_void { continue }
-    :signup(a) = x.content else continue
-    for y in second {
-      if not y.is_void and y.content is :signup(b) and is_clash(a, b) { return (a, b) }
-    }
-  }
-
-  none
-}
-
-// Returns the candidates that have no clash. `signups` has the sign-ups of everyone in them.
-pub fn without_clashes(
-  candidates: [Candidate],
-  signups: Map<VolunteerId, List<Item>>,
-) -> List<Candidate> {
-  require every pair in candidates { signups.has(pair.first) and signups.has(pair.second) }
-  claim every pair in candidates {
-    result.has(pair) == not have_clash(signups[pair.first], signups[pair.second])
-  }
-
-  // There's no moment at which the two people of a suggested pair are booked at different places.
-  claim every pair in result {
-    every x in signups[pair.first] {
-      every y in signups[pair.second] {
+  // If it finds none, there's no moment at which the two are booked at different places.
+  claim if result is none {
+    every x in first {
+      every y in second {
         every moment: Moment {
           if place_at(x, moment) is some(here) and place_at(y, moment) is some(there) {
             here == there
@@ -63,7 +41,15 @@ pub fn without_clashes(
     }
   }
 
-  candidates.filter(pair => find_clash(signups[pair.first], signups[pair.second]) is none)
+  for x in first {
+    if x.is_void { continue }
+    :signup(a) = x.content else continue
+    for y in second {
+      if not y.is_void and y.content is :signup(b) and is_clash(a, b) { return (a, b) }
+    }
+  }
+
+  none
 }
 
 // Where the item has its volunteer be at that moment, if anywhere.

@@ -8,6 +8,7 @@ import ./dialog { say }
 import ./likeness { Candidate }
 import ./marks { Mark }
 import ./records { Item, Record, Volunteer, VolunteerId }
+import ./screening
 import ./stranded
 import ./wording
 
@@ -96,25 +97,23 @@ pub fn find(server: Center, store: Archive) -> Found {
       }
   }
 
-  // Every other likely pair with no odd item is checked for a clash, and kept if it passes.
-  claim before clashes.without_clashes(checked, _) {
+  // Every other likely pair with no odd item is kept.
+  claim if succeeds {
     last likeness.candidates returned likely and every pair in likely {
-      checked.has(pair)
+      result.pairs.has(pair)
         or has_odd_item(pair.first)
         or has_odd_item(pair.second)
+        or has_clash(pair)
         or (last Archive.accounts returned latest
           and last Archive.marks returned all
           and marks.are_held_apart(all, latest, pair.first, pair.second))
         or any Archive.accounts(_) returned earlier {
           last Archive.accounts returned latest and any account in latest {
-            is_about_either(account, pair) and was_under_way(account, earlier)
+            (account.involves(pair.first) or account.involves(pair.second))
+              and screening.was_under_way(account, earlier)
           }
         }
     }
-  }
-
-  claim if succeeds {
-    last clashes.without_clashes returned passed and passed == result.pairs
   }
 
   earlier = store.accounts()
@@ -123,21 +122,24 @@ pub fn find(server: Center, store: Archive) -> Found {
 
   likely = likeness.candidates(volunteers)
   signups = signups_of(server, earlier, likely)
-  latest = store.accounts()
-  all_marks = store.marks()
+  screen = screening.read_screen(store, earlier)
+  for account in screen.under_way { warn_of_merge(account) }
 
-  // While a merge or an undo is under way, one person's sign-ups may be on the other's record.
-  under_way = latest.filter(account => was_under_way(account, earlier))
-  for account in under_way { warn_of_merge(account) }
-
-  candidates = likely.filter(pair => {
+  pairs = likely.filter(pair => {
     signups.has(pair.first)
       and signups.has(pair.second)
-      and not under_way.any(account => is_about_either(account, pair))
-      and marks.between(all_marks, latest, pair.first, pair.second).is_empty()
+      and screen.passes(pair.first, pair.second, signups[pair.first], signups[pair.second])
   })
 
-  Found { pairs: clashes.without_clashes(candidates, signups), volunteers, accounts: latest }
+  Found { pairs, volunteers, accounts: screen.accounts }
+}
+
+spec fn has_clash(pair: Candidate) -> Bool {
+  any bookings_of(_, _, first) returned firsts {
+    first == pair.first and any bookings_of(_, _, second) returned seconds {
+      second == pair.second and clashes.have_clash(firsts, seconds)
+    }
+  }
 }
 
 // One pair that would be suggested, and what it was judged from.
@@ -152,7 +154,7 @@ pub type Suggestion {
 }
   claim records.has_only_its_own(@first) and records.has_only_its_own(@second)
 
-// Judges just these two by the rules of `find`. `earlier` has the accounts as they were last read.
+// Judges just these two, as `find` would. `earlier` has the accounts as they were last read.
 pub fn judge(
   server: Center,
   store: Archive,
@@ -206,27 +208,21 @@ pub fn judge(
     return none
   }
 
-  latest = store.accounts()
-  all_marks = store.marks()
+  screen = screening.read_screen(store, earlier)
   pair = try likeness.candidates([first.volunteer, second.volunteer]).first()
-  if latest.first_where(account => {
-    (account.involves(first_id) or account.involves(second_id)) and was_under_way(account, earlier)
-  }) is some(under_way) {
-    warn_of_merge(under_way)
-    return none
-  }
+  if screen.merge_under_way(first_id, second_id) is some(account) { warn_of_merge(account) }
 
-  if not marks.between(all_marks, latest, first_id, second_id).is_empty() { return none }
-  clash = clashes.find_clash(first.items + firsts_stranded, second.items + seconds_stranded)
-  if clash is not none { return none }
+  firsts_bookings = first.items + firsts_stranded
+  seconds_bookings = second.items + seconds_stranded
+  if not screen.passes(first_id, second_id, firsts_bookings, seconds_bookings) { return none }
   Suggestion {
     pair,
     first,
     second,
     firsts_stranded,
     seconds_stranded,
-    accounts: latest,
-    marks: all_marks,
+    accounts: screen.accounts,
+    marks: screen.marks,
   }
 }
 
@@ -247,18 +243,6 @@ fn undone_merges(all: [Account]) -> List<Account> {
 
 fn labels_of(volunteers: [Volunteer]) -> Map<VolunteerId, Text> {
   Map.of(volunteers, volunteer => (volunteer.id, wording.volunteer(volunteer)))
-}
-
-fn was_under_way(account: Account, earlier: [Account]) -> Bool {
-  account.is_unfinished() or not earlier.any(was => {
-    was.number == account.number
-      and was.stage == account.stage
-      and was.reopenings == account.reopenings
-  })
-}
-
-fn is_about_either(account: Account, pair: Candidate) -> Bool {
-  account.involves(pair.first) or account.involves(pair.second)
 }
 
 fn say_none() { say("No likely duplicates.") }
