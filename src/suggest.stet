@@ -53,15 +53,15 @@ pub fn find(server: Center, store: Archive) -> Found {
   // A pair is only suggested if each one's bookings were fetched, and they have no clash.
   claim if succeeds {
     every pair in result.pairs {
-      any bookings_of(_, _, first) returned firsts {
-        first == pair.first and any bookings_of(_, _, second) returned seconds {
+      any own_and_stranded_signups(_, _, first) returned firsts {
+        first == pair.first and any own_and_stranded_signups(_, _, second) returned seconds {
           second == pair.second and not clashes.have_clash(firsts, seconds)
         }
       }
     }
   }
 
-  claim before bookings_of(_, merges, _) {
+  claim before own_and_stranded_signups(_, merges, _) {
     last Archive.accounts returned saved and identical(merges, saved)
   }
 
@@ -121,7 +121,7 @@ pub fn find(server: Center, store: Archive) -> Found {
   for record in odd { warn_of(record) }
 
   likely = likeness.candidates(volunteers)
-  signups = signups_of(server, earlier, likely)
+  signups = signups_by_candidate(server, earlier, likely)
   screen = screening.read_screen(store, earlier)
   for account in screen.under_way { warn_of_merge(account) }
 
@@ -135,8 +135,8 @@ pub fn find(server: Center, store: Archive) -> Found {
 }
 
 spec fn has_clash(pair: Candidate) -> Bool {
-  any bookings_of(_, _, first) returned firsts {
-    first == pair.first and any bookings_of(_, _, second) returned seconds {
+  any own_and_stranded_signups(_, _, first) returned firsts {
+    first == pair.first and any own_and_stranded_signups(_, _, second) returned seconds {
       second == pair.second and clashes.have_clash(firsts, seconds)
     }
   }
@@ -267,7 +267,7 @@ fn warn_of_merge(under_way: Account) {
 
 fn warn_of(odd: OddRecord) { dialog.warn("Left out, as {odd.message}") }
 
-fn bookings_of(server: Center, merges: [Account], id: VolunteerId) -> List<Item> {
+fn own_and_stranded_signups(server: Center, merges: [Account], id: VolunteerId) -> List<Item> {
   claim if succeeds {
     last stranded.signups(_, merges, id) returned others
       and any Center.signups(_, owner) returned own { owner == id and result == own + others }
@@ -279,13 +279,15 @@ fn bookings_of(server: Center, merges: [Account], id: VolunteerId) -> List<Item>
 type Fetched = signups(List<Item>) | odd(OddRecord)
 
 // Only sign-ups are compared, but any odd item would stop a merge, so the rest are read too.
-fn fetch(server: Center, merges: [Account], id: VolunteerId) -> Fetched {
+fn signups_unless_odd(server: Center, merges: [Account], id: VolunteerId) -> Fetched {
   claim if succeeds and result is :signups(signups) {
-    last bookings_of(_, _, owner) returned fetched and owner == id and fetched == signups
+    last own_and_stranded_signups(_, _, owner) returned fetched
+      and owner == id
+      and fetched == signups
   }
 
   {
-    signups = bookings_of(server, merges, id)
+    signups = own_and_stranded_signups(server, merges, id)
     _ = server.hours_and_certificates(id)
     Fetched.signups(signups)
   } catch OddRecord(odd) {
@@ -293,15 +295,18 @@ fn fetch(server: Center, merges: [Account], id: VolunteerId) -> Fetched {
   }
 }
 
-// Leaves out anyone who has an odd item, since a pair that wasn't checked mustn't be suggested.
-fn signups_of(
+// Reads several volunteers at once. It leaves out anyone who has an odd item, since a pair that
+// wasn't checked mustn't be suggested.
+fn signups_by_candidate(
   server: Center,
   merges: [Account],
   candidates: [Candidate],
 ) -> Map<VolunteerId, List<Item>> {
   claim if succeeds {
     every id, signups in result {
-      any bookings_of(_, _, owner) returned fetched { owner == id and fetched == signups }
+      any own_and_stranded_signups(_, _, owner) returned fetched {
+        owner == id and fetched == signups
+      }
     }
   }
 
@@ -313,7 +318,8 @@ fn signups_of(
   }
 
   ids = Set.of(candidates.flat_map(pair => [pair.first, pair.second])).keys()
-  answers = tasks.map(ids, max_tasks: max_calls_at_once, id => (id, fetch(server, merges, id)))
+  answers =
+    tasks.map(ids, max_tasks: max_calls_at_once, id => (id, signups_unless_odd(server, merges, id)))
   prove every at, id in ids { answers[at].0 == id }
   prove every answer in answers {
     if answer.1 is :odd(_) { has_odd_item(answer.0) }
@@ -335,5 +341,5 @@ fn signups_of(
 }
 
 spec fn has_odd_item(id: VolunteerId) -> Bool {
-  any fetch(_, _, owner) returned fetched { owner == id and fetched is :odd(_) }
+  any signups_unless_odd(_, _, owner) returned fetched { owner == id and fetched is :odd(_) }
 }
