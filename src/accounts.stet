@@ -95,7 +95,8 @@ pub fn Account.new(
 }
 
 // Returns the account without anyone's details. It still says which id went into which and how that
-// ended, since marks are followed through it, and it keeps its number from being given out again.
+// ended, since marks, stranded bookings and triage all follow chains of merges through it. It also
+// keeps its number from being given out again.
 pub fn Account.forgotten(self) -> Account {
   claim result.is_forgotten and result.has_no_details()
   claim result.number == @number and result.reopenings == @reopenings and result.has_link_of(self)

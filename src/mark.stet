@@ -2,6 +2,7 @@
 import ./accounts { Account }
 import ./archive { Archive }
 import ./center { Center }
+import ./chains
 import ./dialog { refuse, say }
 import ./marks { Mark, mark_on }
 import ./merge_order
@@ -55,7 +56,7 @@ fn check_settled(merges: [Account], mark: Mark) {
 
   for account in merges {
     if not account.is_unfinished() { continue }
-    ids = marks.merged_into(merges, account.survivor.id)
+    ids = chains.merged_into(merges, account.survivor.id)
     if ids.has(mark.lower) or ids.has(mark.higher) { fail merge_order.held_up_by(account) }
   }
 }

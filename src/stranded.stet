@@ -1,7 +1,7 @@
 // A sign-up that reaches a retired record is still a booking of whoever that was merged into.
 import ./accounts { Account }
 import ./center { Center, OddRecord }
-import ./marks
+import ./chains
 import ./records { Item, VolunteerId }
 
 // Returns the sign-ups on the retired records that were merged into this volunteer.
@@ -9,12 +9,12 @@ pub fn signups(server: Center, merges: [Account], id: VolunteerId) -> List<Item>
   // No record in any chain is passed over, unless the server says that it's gone or active.
   claim if succeeds {
     every spare: VolunteerId {
-      if spare != id and marks.is_on_record(merges, spare, id) { is_covered(spare, result) }
+      if spare != id and chains.is_on_record(merges, spare, id) { is_covered(spare, result) }
     }
   }
 
   var found = List<Item>()
-  spares = marks.merged_into(merges, id).keys().filter(other => other != id)
+  spares = chains.merged_into(merges, id).keys().filter(other => other != id)
   for at, spare in spares {
     invariant every done in 0..at { is_covered(spares[done], found) }
 
