@@ -14,7 +14,7 @@ import ./center { Center, OddRecord }
 import ./dialog { Refusal }
 import ./forget
 import ./history
-import ./mark
+import ./mark_commands
 import ./marks
 import ./merge
 import ./picks { Pick }
@@ -75,7 +75,7 @@ claim never uses Center.outdate except [batches.cancel_in_flight]
 claim never uses Center.apply except [batches.send]
 
 // Nothing else changes the marks, so a merge or an undo never does.
-claim never uses Archive.save_marks except [mark.add, mark.remove]
+claim never uses Archive.save_marks except [mark_commands.add, mark_commands.remove]
 
 // Only `forget` forgets a merge.
 claim never uses Account.forgotten except [forget.run]
@@ -146,11 +146,13 @@ fn run(command: Command, server: Center, store: Archive) {
 
   // Nor does marking, and a mark is only made or removed when staff ask for that.
   claim if command is :mark(_, _) | :unmark(_, _) | :marks { Center.patch never called }
-  claim before mark.add(_, _, first, second) {
+  claim before mark_commands.add(_, _, first, second) {
     command is :triage or command == :mark(Int(first), Int(second))
   }
 
-  claim before mark.remove(_, first, second) { command == :unmark(Int(first), Int(second)) }
+  claim before mark_commands.remove(_, first, second) {
+    command == :unmark(Int(first), Int(second))
+  }
 
   // Forgetting takes the date that staff gave, and makes no call to the server.
   claim before forget.run(_, cutoff, is_approved) {
@@ -180,9 +182,10 @@ fn run(command: Command, server: Center, store: Archive) {
     :undo(number) => undo.run(server, store, number)
     :history => history.run(store)
     :forget(options) => forget.run(store, options.before.start_of_day(), options.yes)
-    :mark(first, second) => mark.add(server, store, VolunteerId(first), VolunteerId(second))
-    :unmark(first, second) => mark.remove(store, VolunteerId(first), VolunteerId(second))
-    :marks => mark.list(store)
+    :mark(first, second) =>
+      mark_commands.add(server, store, VolunteerId(first), VolunteerId(second))
+    :unmark(first, second) => mark_commands.remove(store, VolunteerId(first), VolunteerId(second))
+    :marks => mark_commands.list(store)
   }
 }
 

@@ -19,8 +19,8 @@ pub spec fn Mark.is_on(self, first: VolunteerId, second: VolunteerId) -> Bool {
 // Returns none for the same id twice.
 pub fn mark_on(first: VolunteerId, second: VolunteerId) -> Mark? {
   if first == second { return none }
-  if Int(first) < Int(second) { return Mark { lower: first, higher: second } }
-  Mark { lower: second, higher: first }
+  (lower, higher) = records.lower_first(first, second)
+  Mark { lower, higher }
 }
 
 pub spec fn Mark.holds_apart(

@@ -5,6 +5,10 @@ import time
 pub type VolunteerId = distinct Int
 pub type ShiftId = distinct Int
 
+pub fn lower_first(first: VolunteerId, second: VolunteerId) -> (VolunteerId, VolunteerId) {
+  if Int(first) < Int(second) { (first, second) } else { (second, first) }
+}
+
 pub table Field     | label: Str {
   name              | "name"
   email             | "email"

@@ -6,7 +6,7 @@ import ./carrying_out
 import ./center { Center }
 import ./dialog { Refusal, say }
 import ./likeness { Candidate }
-import ./mark
+import ./mark_commands
 import ./merge
 import ./picks { Pick }
 import ./plans { Plan }
@@ -22,7 +22,7 @@ pub fn run(server: Center, store: Archive) {
   // Nothing changes on the server, except by a plan that staff approved.
   claim never uses Center.patch except [merge_as_shown]
   claim never uses merge_as_shown except [decide]
-  claim never uses mark.add except [decide]
+  claim never uses mark_commands.add except [decide]
 
   found = suggest.find(server, store)
   var progress = Progress { merges_before: found.accounts.last()?.number else 0 }
@@ -56,8 +56,7 @@ fn Progress.current_ids(self, listed: Candidate, merges: [Account]) -> (Voluntee
     if second == account.spare.id { second = account.survivor.id }
   }
 
-  if first == second { return none }
-  if Int(first) < Int(second) { (first, second) } else { (second, first) }
+  if first == second { none } else { records.lower_first(first, second) }
 }
 
 fn take_turn(
@@ -107,7 +106,7 @@ fn decide(
     was_typed("merge") and last plans.show(lines) returned _ and lines == approved
   }
 
-  claim before mark.add(_, _, first, second) {
+  claim before mark_commands.add(_, _, first, second) {
     was_typed("mark") and first == (old request).first and second == (old request).second
   }
 
@@ -125,7 +124,7 @@ fn decide(
         return none
       }
       :mark => {
-        mark.add(server, store, request.first, request.second) catch Refusal(refusal) {
+        mark_commands.add(server, store, request.first, request.second) catch Refusal(refusal) {
           say("Nothing was marked, as {refusal.reason}.")
           return none
         }

@@ -72,9 +72,9 @@ pub fn remove(store: Archive, first: VolunteerId, second: VolunteerId) {
 
   _lock = store.lock()
   all = store.marks()
-  mark = all.first_where(found => found == mark_on(first, second)) else fail refuse(
-    "there's no mark on {min(Int(first), Int(second))} and {max(Int(first), Int(second))}"
-  )
+  (lower, higher) = records.lower_first(first, second)
+  mark = all.first_where(found => found == mark_on(first, second))
+    else fail refuse("there's no mark on {lower} and {higher}")
 
   store.save_marks(all.filter(other => other != mark))
   say("Removed the mark on {mark}.")
