@@ -9,6 +9,7 @@ pub data Approval { is_given: Bool, allows_clash: Bool, allows_lost_hours: Bool 
 // Shows the plan, and only returns if it's allowed and staff approve it.
 pub fn approve(plan: Plan, approval: Approval) {
   claim if succeeds { approval.is_given or dialog.confirm returned true }
+  claim if succeeds { plan.marks.is_empty() }
 
   // Two who were booked at different places at once are only merged if staff insist.
   claim if succeeds and not approval.allows_clash { not plan.has_clash() }

@@ -132,6 +132,8 @@ fn send_batches(server: Center, store: Archive, edit account: Account) -> Pair {
 
   for _ in 0..batches.max_batches {
     invariant not Center.apply called or not account.in_flight.is_empty()
+    invariant (not Archive.save called and identical(account, old account))
+      or (last Archive.save(_, saved) returned _ and identical(account, saved))
 
     pair = server.pair(account.survivor.id, account.spare.id)
     if pair.survivor.is_retired {

@@ -36,6 +36,11 @@ pub fn run(server: Center, store: Archive, request: Request, approval: Approval)
         })
   }
 
+  // A new merge is judged by the accounts as they were last read.
+  claim before begin(_, _, all, _, _) {
+    last Archive.accounts returned saved and identical(all, saved)
+  }
+
   // Late items join the saved account of the merge that retired their owner.
   claim before reopen(_, _, all, done, spare, _) {
     last Archive.accounts returned saved
@@ -120,6 +125,16 @@ fn begin(
       and result.survivor == plan.pair.survivor
       and result.spare == plan.pair.spare
       and result.fields == plan.fields
+  }
+
+  // The account is for the two that staff named, and no mark holds them apart.
+  claim before Account.new(_, _, _, pair, _) {
+    if request.is_valid() { is_as_named(request, pair.survivor.id, pair.spare.id) }
+  }
+
+  claim before Account.new(_, _, _, pair, _) {
+    last Archive.marks returned all
+      and not marks.are_held_apart(all, earlier, pair.survivor.id, pair.spare.id)
   }
 
   merge_order.check_not_held_up(earlier, [request.first, request.second])

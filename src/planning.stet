@@ -3,6 +3,7 @@ import ./accounts { Account }
 import ./archive { Archive }
 import ./center { Center }
 import ./dialog { refuse }
+import ./marks
 import ./pairs { Pair }
 import ./plans { Plan }
 import ./records { Record }
@@ -13,6 +14,12 @@ pub fn read_plan(server: Center, store: Archive, earlier: [Account], request: Re
   claim if succeeds {
     stranded.signups(_, earlier, result.pair.survivor.id) returned result.survivors_stranded
       and stranded.signups(_, earlier, result.pair.spare.id) returned result.spares_stranded
+  }
+
+  claim if succeeds {
+    last Archive.marks returned all
+      and result.marks.is_empty()
+        == not marks.are_held_apart(all, earlier, result.pair.survivor.id, result.pair.spare.id)
   }
 
   pair = choose_survivor(server, request)

@@ -94,7 +94,11 @@ pub fn Plan.lines(self) -> List<Text> {
   claim every change in merging.item_writes(@pair) { result.has(item_line(change)) }
 
   var lines: List<Text> = [@heading()]
-  for field in Field.all {
+  for at, field in Field.all {
+    invariant every change in @fields {
+      if Int(change.field) < at { lines.has(field_line(change)) }
+    }
+
     changes = @fields.filter(change => change.field == field)
     lines += changes.map(change => field_line(change))
     if changes.is_empty() and @kept_line(field) is some(line) { lines.push(line) }

@@ -35,6 +35,11 @@ pub fn note(edit account: Account, pair: Pair) {
 
   slots = Set.of(taken.map(item => item.slot()))
   gained = signups.filter(item => is_gain_of_spare(account, item) and slots.has(item.slot()))
+  prove if account.owners.is_empty()
+      and every item in pair.items { bookkeeping.explains(account, item) } {
+    gained.is_empty()
+  }
+
   for item in gained.sorted_by(found => found.id) {
     if not account.rebooked.has(item.key()) {
       account.rebooked[item.key()] = account.rebooked.size + 1
