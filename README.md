@@ -1,8 +1,32 @@
 # volunteer-merge
-A command that merges duplicate volunteers on a server that has no merge feature. It suggests likely duplicates, moves the sign-ups, hours and certificates of an approved pair to one record, retires the other, and saves an account so that the merge can be reversed. [API.md](API.md) says what the server has to offer.
+People often register twice at a volunteer center, which splits their shifts, hours and certificates between two records. This command lets staff put those together, on a server that has no merge feature. It suggests likely duplicates. For a pair that staff approve, it moves every sign-up, entry of hours and certificate (the *items*) to one record (the *survivor*), and retires the other (the *spare*). It saves an *account* of each merge, so that a mistaken one can be undone.
+
+## Trying it
+This example needs Python 3, but no real server. Run `stet build` in the project's folder, which writes the program to tmp/main. The first line below starts a small stand-in for a center's server, where Ann has registered twice, and points this shell at it. The last line stops the stand-in, which otherwise ends after half an hour.
+
+```console
+$ eval "$(python3 test/stand_in.py)"
+$ tmp/main suggest
+1 (Ann Lee) and 2 (A. Lee): similar name, same phone
+$ tmp/main merge 1 2 --yes
+Keep 1 (Ann Lee) and retire 2 (A. Lee).
+  name: keep "Ann Lee", not "A. Lee"
+  phone: keep "555-0101", not "555 0101"
+  address: change nothing to "12 Elm St"
+  void as a double: hours 2 (60 minutes on 2020-01-02)
+  void as a double: sign-up 3 (Pantry on 2020-01-02 08:00 UTC, attended)
+  move: hours 3 (90 minutes on 2020-01-02)
+  move: certificate 1 (First aid)
+Merged 2 into 1. This is merge 1.
+$ tmp/main undo 1
+Merge 1 is undone: 1 (Ann Lee) and 2 (A. Lee) are separate again.
+$ kill $STAND_IN
+```
+
+Both records had the shift on January 2, so the merge kept one sign-up and the longer entry of hours. It *voided* their doubles, which stay on the server but don't count.
 
 ## Running it
-Build it with `stet release -o out/volunteer-merge`, and keep the files in out/ together. Set `CENTER_URL` to the server's address and `CENTER_TOKEN` to its token.
+Build it with `stet release -o out/volunteer-merge`, and keep the files in out/ together. Set `CENTER_URL` to the server's address and `CENTER_TOKEN` to its token. [API.md](API.md) says what the server has to offer.
 
     volunteer-merge suggest        # list likely duplicates, likeliest first
     volunteer-merge triage         # go through them, and ask what to do about each

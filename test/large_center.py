@@ -1,10 +1,7 @@
 #!/usr/bin/env python3
-# Runs the built program, $PROGRAM, over a real socket against a city-sized center, which was written
-# from API.md. Two of its 50,000 records have 2,000 shifts each, and share half of them. Two are odd.
+# Runs the built program, $PROGRAM, over a real socket against the stand-in, filled to the size of a
+# city. Two of its 50,000 records have 2,000 shifts each, and share half of them. Two are odd.
 import collections
-import datetime
-import http.server
-import json
 import os
 import pathlib
 import random
@@ -12,36 +9,11 @@ import shutil
 import subprocess
 import threading
 import time
-import urllib.parse
 
-VOLUNTEERS, DUPLICATES, SHIFTS, PAGE = 50_000, 500, 2_000, 500
+from stand_in import TOKEN, Center, Server, add, book, register, tables, work
+
+VOLUNTEERS, DUPLICATES, SHIFTS = 50_000, 500, 2_000
 rng = random.Random(1)
-tables = {"volunteers": {}, "signups": {}, "hours": {}, "certificates": {}}
-
-
-def add(table, **fields):
-    row = {"id": len(tables[table]) + 1, "version": 1, **fields}
-    tables[table][row["id"]] = row
-    return row["id"]
-
-
-def at(hour):
-    return (datetime.datetime(2020, 1, 1) + datetime.timedelta(hours=hour)).isoformat() + "Z"
-
-
-def register(name, **fields):
-    blanks = dict.fromkeys(["email", "phone", "address", "birth_date", "emergency_contact"])
-    return add("volunteers", name=name, retired=False, registered=at(0), updated=at(0), **{**blanks, **fields})
-
-
-def book(volunteer, shift, place="Pantry", attended=False):
-    times = {"start": at(8 * shift), "end": at(8 * shift + 3)}
-    return add("signups", volunteer=volunteer, void=False, shift=shift, place=place, **times, attended=attended)
-
-
-def work(volunteer, shift, minutes, place="Pantry"):
-    book(volunteer, shift, place, attended=True)
-    add("hours", volunteer=volunteer, void=False, shift=shift, date=at(8 * shift)[:10], minutes=minutes)
 
 
 def word():
@@ -63,51 +35,8 @@ work(3, 1, -60)
 tables["volunteers"][4]["updated"] = None
 
 
-class Center(http.server.BaseHTTPRequestHandler):
-    protocol_version = "HTTP/1.1"
-    disable_nagle_algorithm = True
-
-    def do_GET(self):
-        url = urllib.parse.urlparse(self.path)
-        route = url.path.split("/")[1:]
-        if len(route) == 2:
-            return self.reply(200, tables["volunteers"][int(route[1])])
-        if len(route) == 1:
-            rows = list(tables["volunteers"].values())
-        else:
-            owner = int(route[1])
-            rows = [row for row in tables[route[2]].values() if row["volunteer"] == owner]
-        start = int(dict(urllib.parse.parse_qsl(url.query)).get("page", 0))
-        end = start + PAGE
-        self.reply(200, {"items": rows[start:end], "next": str(end) if end < len(rows) else None})
-
-    def do_PATCH(self):
-        changes = json.loads(self.rfile.read(int(self.headers["Content-Length"])))
-        _, table, number = self.path.split("/")
-        row = tables[table][int(number)]
-        if self.headers["If-Match"] != f'"{row["version"]}"':
-            return self.reply(412, {})
-        row.update(changes, version=row["version"] + 1)
-        self.reply(200, row)
-
-    def reply(self, status, value):
-        assert self.headers["Authorization"] == "Bearer placeholder"
-        body = json.dumps(value).encode()
-        self.send_response(status)
-        self.send_header("Content-Length", str(len(body)))
-        self.end_headers()
-        self.wfile.write(body)
-
-    def log_message(self, *_):
-        pass
-
-
-class Server(http.server.ThreadingHTTPServer):
-    request_queue_size = 64
-
-
 def run(*arguments, answers=""):
-    settings = {"CENTER_URL": os.environ["URL"], "CENTER_TOKEN": "placeholder", "MERGE_ACCOUNTS": "merges"}
+    settings = {"CENTER_URL": os.environ["URL"], "CENTER_TOKEN": TOKEN, "MERGE_ACCOUNTS": "merges"}
     started = time.monotonic()
     result = subprocess.run(
         [os.environ["PROGRAM"], *map(str, arguments)],
