@@ -96,64 +96,24 @@ An old merge is kept, with a warning, while it or its undo is unfinished. Finish
 - Each turn of `triage` reads all the accounts, which takes about a tenth of a second with 11 MB of them.
 
 ## What's proved
-The numbers are those of the rules in NOTES.md. Only the part of each rule that's given here is proved, and REVIEWS.md has cases in which the rest fails. Several rules share these gaps:
-- They suppose that the server keeps to API.md.
-- They're about what the program decides from what it has read. It's only tested that it reads every account and mark in the folder, that a merge or an undo reads every item, and that a PATCH, a saved file or a printed line says what was decided.
-- Rules 5 and 6 go by the account's record of whose each item was, of what was moved and voided, and of which sign-ups were kept for a double or booked again. Once anyone else has added or changed an item, it's only tested that a merge keeps that record right. That includes any merge of late items.
-- Rules 5 to 7 don't cover someone else's change that looks just like one which the program had planned (see Limits).
+These rules are proved of what the program decides from what it has read. They suppose that the server keeps to API.md, and that nobody else makes a change that looks just like the program's own.
 
-1. **Each shift counts once.** Combining two histories leaves no shift with two sign-ups or two entries of hours. It loses no booking, no attendance and no shift's longest entry, and it only voids an item that has a double. A merge's writing only ends in success once a fresh read shows the survivor active, the spare retired, every item with the survivor and no doubles. `merge` never exits with 0 if its latest read shows an item with the spare.
-2. **Records that clash aren't suggested.** Two records clash if they're booked at different places at the same moment.
-   - `suggest` only prints a pair after fetching each record's sign-ups and finding no clash. No sign-up on a fetched page is left out, and each line begins with the two who were checked. That includes the sign-ups on each record that was merged into them, through any chain, unless it's gone or active again. Telling that from the server's answer is only tested.
-   - Every likely pair with no clash is printed, unless a mark holds it apart, or one of the two is in a merge or an undo that's under way, or has a record or an item that breaks API.md. Which records break it, and the warnings, are only tested.
-3. **Only what staff approved changes.**
-   - A merge only goes ahead after a typed yes, a `--yes`, the answer `merge` in triage, or from the saved account of an unfinished one. `suggest`, `preview`, `history`, `mark`, `unmark`, `marks` and `forget` send no changes.
-   - If the two were booked at different places at once when the plan was shown, it also needs `--allow-clash`. For a new merge, that includes the bookings on their retired records.
-   - Late items need the same approval, after a line for each item that would change. They join the saved account of their merge, only if no later merge that isn't undone shares a volunteer with it, and no text field is written for them.
-   - It's of the two volunteers that staff named. Before they're asked about a new merge, they get a line for the survivor and for each field and item that would change. The account has that survivor, spare and field changes, and the merge writes no other text field. Items are planned again from each read, so later arrivals are merged without being shown.
-   - The plan of a new merge leaves the survivor with each value that `--take` picked, and gives it no other blank. Reading the option is only tested.
-   - An undo works on the account whose number was given.
-   - Every change is to one of the account's two volunteers, or to an item that one of them had at the latest read, and gives nothing to anyone else. The only other writes are empty PATCHes, for what the account lists as in flight.
-4. **It's written down first.** No change is sent until the account has been saved, and a merge's account names each move, void and new field value before it's sent. Each write waits for the one before it to land. Before a later run plans anything, it cancels the write that may still be on its way, with an empty PATCH. If the server refuses that, it only goes on after a typed yes.
-5. **An undo gives back what the merge moved.**
-   - If nobody else has changed or added an item, the undo's plan puts each one back exactly as it was, wherever the merge or the undo was cut off. After a cut-off, the program takes it that the write which it canceled, and those after it, never landed. That's only tested, and so is that the account notes no attended sign-up as one to ask about.
-   - Whatever others have done, it only ends once a fresh read shows the spare active, no moved item with the survivor unless it was traded, and each of the survivor's fields either as it was or with an edit that staff said is its own. A double that the merge voided only stays void on the survivor if another of its items counts for that shift, even a shorter one. The exception is an item that the server refused, and that staff agreed to leave.
-   - If others have changed or added items, it isn't proved that the spare gets each shift back, or that everyone does once a chain of merges is undone. They may not (see Limits and REVIEWS.md).
-   - It only voids a sign-up of the spare's, for a shift that's noted as booked again, and its plan then leaves the spare another for that shift, which is attended if that one was. It doesn't end while a sign-up that's so noted counts beside another of the spare's, unless staff agreed to leave one. That it's the newer which counts is only tested.
-   - It never revives an item for someone who, at the latest read, has that shift by another, with two exceptions. One is if each of the two counted for that person when the merge first saw it, so old hours and late ones can both come back. The other is if both counted on the survivor when late items were approved.
-6. **An undo asks about added items, shared shifts and edited fields.**
-   - Before it plans a change or ends, it asks about each item on the survivor that wasn't its own at the approval or moved there by the merge, and about each field whose value is neither the old one nor the merge's. It also asks about each sign-up on the survivor that's noted as kept for both, and is now attended or canceled. It asks about no other change to an item.
-   - An owner is only ever recorded from the id that staff typed in answer to that question.
-   - An item only changes hands if the merge took it from the spare, staff said that it's the spare's, or it's traded because of their answer, and the undo doesn't end until it has or staff have agreed to leave it. The spare only gets a field value that staff said is its own, and does get it unless its own field has changed since that answer.
-7. **No write is blind.** Each change is made from an item or a volunteer exactly as it was at the latest read, and its PATCH has that version in `If-Match`. There's no other way for the program to write to the server.
-8. **No shift drops below either record's minutes.** Without `--allow-lost-hours`, a plan is only approved if it leaves each shift with at least the minutes that either record had when the plan was shown, counting exact repeats once. For a shift with a late entry, the spare's minutes include those that the account says the merge took from it. The two records' minutes aren't added together. That no other plan is declined for this, and the lines that name the shifts, are only tested.
-9. **Two people stay two.**
-   - No pair is suggested, and no merge is begun or given late items, if a mark holds it apart as of the latest read of the marks and the accounts. That follows chains of any length. Any other merge leaves two marked people on separate records, if they were before.
-   - Forgetting a merge leaves each mark holding apart just the pairs that it did.
-   - No mark is made that holds apart the two of an unfinished merge.
-   - `mark` and `unmark` save just that one change. Nothing else changes the marks, apart from the answer `mark` in triage.
-10. **Triage keeps those rules.**
-    - It lists the volunteers at most once. It only asks about two whom it has just read again, who have no clash, whom no mark holds apart, and who were in no merge or undo meanwhile.
-    - It only merges after the answer `merge`, once the pair has passed those checks again, and if the plan from that fresh read has the very lines that it last showed. It never allows a clash or lost hours.
-    - Its merges are written down and sent by the same code as any other, so rules 1, 4, 5 and 7 cover them.
-11. **A forgotten account has no details.** All that `forget` saves is accounts with no name, text field or item, and it only succeeds once it has saved one for each merge that began before the date. The exceptions are a merge that's unfinished or half undone, and one that would have to be undone before another that's kept. A forgotten merge is never undone or given late items, and its number is never given out again. That no other file still has the details is only tested.
-12. **Forgetting takes nothing else.** It makes no call to the server. It only forgets a merge that began before the date and has ended, after showing its line, and after a typed yes or a `--yes`. It never forgets one that would have to be undone before another that it keeps. That the undo then works as before is only tested.
-13. **A number means one merge.** A new merge's number is higher than any in the accounts that were read, and a merge only succeeds once its account is saved under that number. Once it has sent a change, its failure is never reported as `Nothing was merged.` That it's only called unfinished if `history` agrees is only tested.
-
-## What's checked as it runs
-- The server sent the volunteer that was asked for, listed only that volunteer's items, and gave no shift an end before its start.
-- The marks and each account are for this server, and an account is filed under its own number.
+- **Each shift counts once.** Combining two histories leaves no doubles, and loses no booking, no attendance and no shift's longest entry. A merge only ends once a fresh read shows every item with the survivor, and no doubles.
+- **Lost hours need permission.** Without `--allow-lost-hours`, no plan is approved that leaves a shift with fewer minutes than either record had, counting exact repeats once.
+- **People who clash aren't suggested.** Neither `suggest` nor `triage` offers two who are booked at different places at once.
+- **A merge needs approval.** It only begins once staff have been shown its plan and said yes, or given `--yes`. It only changes those two volunteers and their items, though that includes items which arrive after the plan is shown.
+- **Changes are written down first.** A merge's account is saved with each change before that's sent, and every write names the version that was read. A new merge's number is higher than any saved one.
+- **An undo gives items back.** If nobody else has changed or added an item, its plan puts each one back exactly as it was. Otherwise, it's proved to take back from the survivor what the merge moved, unless staff traded or left it, but not that everyone gets each shift back.
+- **An undo asks first.** It asks about the survivor's added items and edited fields, and about a shared sign-up that has been attended or canceled. It only records the owner that staff type.
+- **Marks hold.** No pair is suggested, and no merge is begun or given late items, while a mark holds it apart, through any chain of merges.
+- **Forgetting takes just what staff approved.** It only forgets a merge that has ended and began before the date, and saves it with no name, text field or item. It makes no call to the server.
 
 ## What's only tested
-- The routes, the bodies of the PATCHes, following a page's cursor, and reading a volunteer's items for a merge or an undo. Generated histories and fields are merged, counted and undone against a fake server, cut off at generated points.
-- That a saved account, or the saved marks, read back the same.
-- That a change to the marks is all or nothing after a kill, a power cut or a failing disk, and that marks, merges and triages which run at once keep out of each other's way.
-- That each merge is whole or forgotten after a kill, a power cut or a failing disk, that a second `forget` does the rest and removes any half-saved copy, and that it keeps out of the way of other runs. Generated merges, undos and dates are compared with a model.
-- That a forgotten merge is left out of `history`, dates no value and raises no warning.
-- Which pairs triage asks about and in what order, its counts, `keep` and `take`, and that it holds nothing up while it waits. Generated answers are compared with a model, and so are generated marks, merges and undos.
-- That a merge or an undo does finish, and a merge can be undone, after a lost or late call, a kill, a power cut or a failing disk, with someone else's edit between a read and a write, with a second run at the same time, and on a server that takes as few as two writes from each run.
-- That an undo gives late items back exactly as they were, apart from a shift that was booked again, along with the survivor's own entries that merging them voided.
-- Which sign-ups a merge notes as kept for both, that a traded double counts again for the spare, following a trade through a chain of merges, and undoing what earlier builds saved. Generated bookings, changes and late hours are compared with models.
-- That a double which someone cancels ahead of a cut-off merge stays canceled.
-- Which registrations look alike, which record survives, which field values win and how old each is, the order in which merges may be undone, and the wording of what's printed.
-- The built program, against a stand-in server with 50,000 volunteers, a pair that has 8,000 items and 4,000 late ones, an undo that trades 2,000 shifts, a triage of 497 pairs, and forgetting its merges. It has never been run against a real center's server.
+The rest is tested against a fake server, with generated histories, lost calls, kills, power cuts, failing disks and runs at the same time. That includes:
+- That the program reads every item, account and mark, and that its calls, files and printed lines say what it decided.
+- That an account stays right, as the rules for undoing suppose: after a cut-off, in which sign-ups it notes as shared, and once anyone else has added or changed an item, as with late items.
+- That a merge or an undo which was cut off does finish, and that runs keep out of each other's way.
+- Which registrations look alike, which record and values win, and the order in which merges may be undone.
+- That no other file in the folder keeps a forgotten merge's details.
+
+The built program is also run against the stand-in, with 50,000 volunteers and a pair that has 12,000 items. **It has never been run against a real center's server.**
