@@ -10,7 +10,7 @@ Every call has `Authorization: Bearer TOKEN`, and every body is JSON. Ids and ve
 
 A page is `{"items": […], "next": "CURSOR"}`. The next one is fetched by adding `?page=CURSOR`, and the last has a null `next`. An entry may be on two pages, but none may be skipped.
 
-A volunteer has `id`, `version`, `retired`, `registered` and `updated`. These are text, and may be null or missing: `name`, `email`, `phone`, `address`, `birth_date` (as 1990-02-28) and `emergency_contact`.
+A volunteer has `id`, `version`, `retired`, `registered` and `updated`. These are text, and may be null or missing: `name`, `email`, `phone`, `address`, `birth_date` (as 1990-02-28) and `emergency_contact`. A birth date in any other form isn't refused, but it isn't compared with anyone's.
 
 Every item has `id`, `version`, `volunteer` and `void`. A void item, such as a canceled sign-up, is still listed but doesn't count.
 

@@ -1,10 +1,5 @@
 # Notes
 
-## Open questions
-- **If the server won't void the spare's unattended second sign-up, should its attended one still come back?** It does, once staff agree to leave the second, so both may count. Rule 5 outranks "never doubles my sign-up" here, since the alternative loses the attendance.
-- **Should an undo ask about a sign-up that was marked attended before the spare's late one was merged?** It doesn't, whether or not that's merged later, since no merge kept an unattended one. The attendance stays with the survivor, though the spare may have been the one who came.
-- **Should late hours that were never merged keep the spare's old, voided entry void?** They do, even if they're shorter, since "hours come back as they do today". It's reported as "Not as it was", but it can cost minutes that staff didn't allow.
-
 ## Rules that must always hold
 1. After a merge, every shift that I worked counts exactly once: none is lost and none is doubled.
 2. I'm never suggested as a duplicate of someone who was booked at another place at the same time as me, even if a booking is still on a retired record.

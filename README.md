@@ -39,7 +39,7 @@ Build it with `stet release -o out/volunteer-merge`, and keep the files in out/ 
     volunteer-merge marks          # list the marks
     volunteer-merge forget --before 2026-03-02   # erase the personal details of older merges
 
-`merge` takes `--keep ID` to choose the survivor, `--yes` to approve without being asked, and `--allow-clash` to merge two records that were booked at different places at once.
+`merge` takes `--keep ID` to choose the survivor, `--yes` to approve without being asked, and `--allow-clash` to merge two records that were booked at different places at once (a *clash*).
 
 `merge` and `preview` take `--take FIELD=ID`, as in `--take address=1`, to give the survivor that volunteer's value, even a blank. The fields are `name`, `email`, `phone`, `address`, `birth_date` and `emergency_contact`.
 
@@ -51,7 +51,7 @@ A shift keeps just one entry of hours. If a record has several that add up to mo
 
 If a merge or an undo is cut off, run it again to finish it. An unfinished merge can also be undone. One that fails before its approval is saved says `Nothing was merged.` and has no number, so run it again with the same options.
 
-If items reach the retired spare later, run the same `merge` again. It shows a plan for them, asks, and adds them to that merge, so its undo gives them back too. Late hours are added to what the spare had for that shift, so they may need `--allow-lost-hours`. Until they're moved, its bookings count as the survivor's when a clash is looked for.
+If items reach the retired spare later (*late items*), run the same `merge` again. It shows a plan for them, asks, and adds them to that merge, so its undo gives them back too. Late hours are added to what the spare had for that shift, so they may need `--allow-lost-hours`. Until they're moved, its bookings count as the survivor's when a clash is looked for.
 
 If the spare booked a shift again after the merge took its sign-up, an undo lets the newer one count, unless only the older is attended. The other is void, and is reported as "Not as it was".
 
@@ -59,7 +59,7 @@ If both had booked a shift, and the sign-up that was kept has since been attende
 
 Accounts and marks are JSON files in `MERGE_ACCOUNTS`, or else in ~/.local/share/volunteer-merge. They hold personal details, so only their owner can read them. **Run every merge for a server from the same folder, and back it up:** it's the only way to undo one, the only record of the marks, and what keeps two merges from running at once.
 
-If a volunteer or an item breaks API.md, the message says which. `suggest` and `triage` warn and leave that volunteer out, and a preview, a merge or an undo stops until it's put right on the server.
+If a volunteer or an item breaks API.md, other than by the form of a birth date, the message says which. `suggest` and `triage` warn and leave that volunteer out, and a preview, a merge or an undo stops until it's put right on the server.
 
 The exit code is 0 if it's done, 1 if the command or the person running it declined, 2 for a wrong option or setting, and 3 if the server or the disk failed.
 
@@ -78,22 +78,51 @@ A small file stays for each, with its number, when it began, the two ids and how
 An old merge is kept, with a warning, while it or its undo is unfinished. Finish or undo it, and run `forget` again. It's also kept if it would have to be undone before another that's kept, which only happens if the clock was wrong.
 
 ## Limits
-- It only works with a server that keeps to API.md.
-- That server can't say who made a change, so someone else's can be taken for the program's own. An undo:
+**The server**
+- It has to keep to API.md, and there are two limits that API.md doesn't give. A page of 15 MB is read, but one of 31 MB, or one that takes 11 seconds, stops the command with exit 3.
+
+**`suggest` and `triage`**
+- A title is taken for the given name, and a suffix for the family name. So "Mr. John Smith" is similar to "Mrs. Mary Smith", and "Mary Jones, RN" to "Mark Patel, RN", but neither "Dr. Ann Lee" nor "Ann Lee, RN" matches "Ann Lee".
+- Punctuation splits a word, and the order of an address's words counts. So "Al-Hassan" differs from "Alhassan", "P.O. Box 12" from "PO Box 12", and "Apt 4, 12 Elm St" from "12 Elm St, Apt 4".
+- A birth date in another form than 1990-02-28 is ignored with no warning, so it can't tell a father from his son.
+- A merge can hide a third registration, if the only detail that it shared was a value that lost. It can also erase a clash, if the double that it voids was the longer booking.
+- The warning that a pair's merge was undone doesn't follow either of them into a later merge.
+- Each turn of `triage` reads all the accounts, which takes about a tenth of a second with 11 MB of them.
+
+**`preview` and `merge`**
+- Hours outside any shift are all kept, so work that was logged on both records counts twice.
+- A shift's hours can shrink with no warning. Those that are split between the two records aren't added up, even on different dates, and two equal entries on one record and date count as one.
+- The worse value can win, so check the plan and use `--take`. A newer "555-2233" replaces "+1 212 555 2233", a newer "Mrs. Lee" replaces "Ann Lee", "JOSE DIAZ" is kept over a newer "José Díaz", and a birth date of "n/a" beats a blank.
+- A field that's changed after a merge and then changed back counts as unchanged, and so as old as it was.
+- A merge doesn't ask again after its approval, even if a clash or a second entry of hours appears, or the spare's fields are edited. If someone voids the item that was kept, the shift is left uncounted, with a warning.
+- If the server always refuses one item, the merge can't finish, though it can be undone.
+- A `merge` that's left at its question holds up everyone else's, which give up after a minute.
+
+**`undo`**
+- The server can't say who made a change, so someone else's can be taken for the program's own. An undo:
   - revives a double of the survivor's that someone canceled between the merge's read and its write, or whose write was the very one that the merge was cut off at;
   - revives a double a second time if someone canceled it again while the undo was unfinished;
   - takes back, without a question, a field value or an item of the spare's that someone gave to the survivor by hand while the merge was cut off.
-- Hours outside any shift are all kept, so work that was logged on both records counts twice.
-- A merge doesn't ask again after its approval, even if a clash or a second entry of hours appears, or the spare's fields are edited. If someone voids the item that was kept, the shift is left uncounted, with a warning.
-- An undo leaves the spare without a shift, and only reports "Not as it was", in two cases. One is a double that someone gave back to the spare by hand. The other is the first spare's double in a chain of two merges, if a newer item for its shift kept it void when the second was undone.
-- An undo gives the attendance of a shared shift to just one of the two. If both came, mark the other on the server afterward.
-- If the server won't void the spare's second sign-up for a shift, and you agree to leave it, both may count.
-- A field that's changed after a merge and then changed back counts as unchanged, and so as old as it was.
+- It leaves the spare without a shift, and only reports "Not as it was", if someone gave its voided double back to it by hand, or switched which of two doubles counts.
+- In a chain of two merges, a double stays void for good if a newer item for its shift kept it void when the second was undone. That can leave the first spare or the survivor without the shift, and for the survivor, the last undo says nothing of it.
+- A voided entry of hours stays void if its owner gets a new one for that shift, even a shorter one. That includes late hours on the spare that were never merged. It's reported as "Not as it was", but can cost minutes.
+- If staff corrected the kept entry to include its double's minutes, the double still comes back, and those minutes count twice with no warning.
+- It gives the attendance of a shared shift to just one of the two. If both came, mark the other on the server afterward.
+- It doesn't ask about a sign-up that was already attended when the spare's late one for that shift was merged, or if that was never merged. The attendance stays with the survivor, though the spare may have been the one who came.
+- If the server won't void the spare's second sign-up for a shift, and you agree to leave it, the other still comes back, so that no attendance is lost. Both may then count.
+- An item that you agreed to leave can't be tried again, once the undo has ended.
+- An edit that you say is the spare's replaces any that was made to the retired spare's own field, which you aren't shown.
+- If it writes to a record on a server that then sets `updated`, an edit that was made since the merge looks newer than it is in a later merge.
+
+**`mark` and `forget`**
 - A mark only binds this program, from the version that added marks. It doesn't stop anyone from moving items on the server by hand.
+- Two who are separated by hand after their merge was forgotten stay one for marks, so a mark on the spare holds the survivor apart too.
+- You can't merge late items before forgetting, if a later merge shares a volunteer and isn't undone. `forget` then leaves them on the spare with no warning.
 - `forget` replaces files, and doesn't wipe the disk blocks that they were in.
-- Earlier builds can't read the accounts that this one saves, and stop with exit 3.
+
+**Earlier builds**
+- Those from before an undo asked about shared shifts can't read the accounts that this one saves, and stop with exit 3.
 - Their accounts don't say which items were late, so an undo goes by the order in which they were first seen. If such a merge took late items, two sign-ups that the spare always had for one shift may be taken for a shift that it booked again. One that it booked again before the merge had ended is missed.
-- Each turn of `triage` reads all the accounts, which takes about a tenth of a second with 11 MB of them.
 
 ## What's proved
 These rules are proved of what the program decides from what it has read. They suppose that the server keeps to API.md, and that nobody else makes a change that looks just like the program's own.
