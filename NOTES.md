@@ -45,7 +45,7 @@ These add to SPEC.md and README.md.
 - `--take` changes nothing in a merge that was already approved, or its late items, and warns of that. An id outside the pair is refused even then.
 - Of double sign-ups, an attended one is kept. Of double hours, the longest is kept. In a tie it's the survivor's. The others are voided and filed under the survivor. All certificates are kept. Items that arrive before the merge ends are merged by the same rules.
 - A plan has a line for each shift that would drop, in order. Void entries don't count toward that. For a shift with a late entry that counts, the spare's minutes include its earlier entries that this merge moved or voided, as they now stand, but not those that staff voided or gave to someone else. So a drop that was allowed is shown again if that shift gets another late entry.
-- Late items include void ones. They're merged with the usual approval, rules and refusals, and text fields are left alone. `preview` only says that the spare is retired, and so does `merge` once their merge is forgotten. Both exit with 1.
+- Late items include void ones. They're merged with the usual approval, rules and refusals, and text fields are left alone. They're declined if a later merge that isn't undone shares a volunteer. `preview` only says that the spare is retired, and so does `merge` once their merge is forgotten. Both exit with 1.
 - An unfinished merge or undo holds up any other merge of its two volunteers, and any preview. A merge or an undo gives up after 20 batches of writes, and can be run again.
 - `Nothing was merged.` is about that run, and follows any failure of the server or the disk before its approval is saved. That includes late items, triage once staff have answered `merge`, a failure before the plan is shown, and accounts that can't be locked or read.
 - A merge or an undo is only called unfinished if its account is safely on the disk and says so. If a merge had begun and that can't be confirmed, staff are sent to `history`.

@@ -108,7 +108,7 @@ An old merge is kept, with a warning, while it or its undo is unfinished. Finish
 - A voided entry of hours stays void if its owner gets a new one for that shift, even a shorter one. That includes late hours on the spare that were never merged. It's reported as "Not as it was", but can cost minutes.
 - If staff corrected the kept entry to include its double's minutes, the double still comes back, and those minutes count twice with no warning.
 - It gives the attendance of a shared shift to just one of the two. If both came, mark the other on the server afterward.
-- It doesn't ask about a sign-up that was already attended when the spare's late one for that shift was merged, or if that was never merged. The attendance stays with the survivor, though the spare may have been the one who came.
+- If the spare got a late sign-up for one of the survivor's shifts, the undo only asks about an attendance that was marked after that was merged. Any other stays with the survivor, though the spare may have been the one who came.
 - If the server won't void the spare's second sign-up for a shift, and you agree to leave it, the other still comes back, so that no attendance is lost. Both may then count.
 - An item that you agreed to leave can't be tried again, once the undo has ended.
 - An edit that you say is the spare's replaces any that was made to the retired spare's own field, which you aren't shown.
